@@ -1,0 +1,47 @@
+// The frame around the screens that need an account.
+import avatar { Avatar }
+import icons { Icon }
+import router
+import widgets/dialog
+import widgets/toasts
+import ../../src/account
+import ./layout { Brand, Layout }
+
+pub view Shell(children: view()) in Layout {
+  live name = await Server.account.my_name()
+  live is_clerk = await Server.account.is_clerk()
+
+  // Shows what other people have done meanwhile.
+  task live { await Server.follow_changes() }
+
+  <div class="shell side">
+    <header>
+      <Brand/>
+      <nav>
+        <NavLink to="/schools" sections={["schools"]} icon={icons.school}>"Schools"</NavLink>
+        if @is_clerk {
+          <NavLink to="/people" sections={["people"]} icon={icons.users}>"People"</NavLink>
+        }
+      </nav>
+      <div class="row account">
+        <a href="/account" aria-label="Your account">
+          <Avatar name={@name}/>
+          <span class="wide-only">{@name}</span>
+        </a>
+        <button class="ghost small" on.click={Server.sign_out("/")}>"Sign out"</button>
+      </div>
+    </header>
+    <main class="flow">children()</main>
+  </div>
+  <dialog.ConfirmDialog/>
+  <toasts.ToastList/>
+}
+
+// The link is marked while the address begins with one of `sections`.
+view NavLink(to: Href, sections: [Text], icon: icons.Drawing, children: view(), ...a) {
+  live is_current = router.segments().first() is some(section) and sections.has(section)
+
+  <a href={to} aria-current={if @is_current { "page" }} ...>
+    <Icon name={icon}/>children()
+  </a>
+}
