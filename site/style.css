@@ -11,6 +11,19 @@
 .account { justify-content: space-between }
 .account a { display: flex; align-items: center; gap: 0.5rem; color: inherit; text-decoration: none }
 .narrow-form { max-width: 28rem }
+.back-link { display: inline-flex; align-items: center; gap: 0.35rem; width: fit-content; color: var(--muted-foreground); text-decoration: none }
+.with-aside { display: grid; gap: 1.5rem; align-items: start }
+@media (min-width: 64rem) { .with-aside { grid-template-columns: minmax(0, 1fr) 23rem } }
+
+/* Distances */
+.distance-fields { display: grid; grid-template-columns: repeat(auto-fill, minmax(17rem, 1fr)); gap: 0.6rem 2.5rem }
+.distance-fields label { grid-template-columns: 1fr 6.5rem; align-items: center; gap: 0.75rem }
+.distance-fields input { min-width: 0; text-align: end; font-variant-numeric: tabular-nums }
+.mileage-chart { max-height: 72vh }
+.mileage-chart th { white-space: normal }
+.mileage-chart td:has(.same-school) { background: var(--muted); color: var(--muted-foreground) }
+.mileage-chart .badge { text-decoration: none }
+.school-name { font-weight: 550 }
 
 /* Signing in */
 .doorway { max-width: 28rem; padding-top: 12vh }

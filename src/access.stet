@@ -12,5 +12,5 @@ pub fn read_chart(db: State, _user: User) -> Chart {
   })
 
   text_order.sort_by(edit schools, school => school.name)
-  Chart { schools }
+  Chart { schools, distances: db.distances.all().to_map() }
 }

@@ -9,15 +9,18 @@ pub State is saved_state.Stored {
 
   fn rules(before: State, after: State, edit tx: saved_state.Tx) {
     // A new table won't compile until it's listed here.
-    State { names, schools } = after
+    State { names, schools, distances } = after
     is_clerk = tx.role >= Role.clerk.rank()
 
     only_own_name = names.all_changes(before.names, (id, _, _) => id == tx.user_id)
     tx.guard_rule("only a clerk can set someone else's name", only_own_name or is_clerk)
 
-    by_clerk =
-      schools.all_changes(before.schools, (_, _, school) => is_clerk and school is not none)
-    kept_by_clerk = tx.keeps_rule("only a clerk keeps the schools, and none is deleted", by_clerk)
+    by_clerk = schools.all_changes(
+      before.schools,
+      (_, _, school) => is_clerk and school is not none,
+    ) and distances.all_changes(before.distances, (_, _, _) => is_clerk)
+    kept_by_clerk =
+      tx.keeps_rule("only a clerk keeps the chart, and no school is deleted", by_clerk)
     proved require kept_by_clerk
   }
 }

@@ -1,18 +1,56 @@
-// The clerk's list of schools.
-import calls
+// The clerk's list of schools, and the distances between them.
+import calls { Edit }
 import unicode
 import server/backend { Staff, Tx, User }
-import ../share/chart { Chart, SchoolName }
+import ../share/chart { Chart, DistanceTo, School, SchoolName, pair_of }
 import ./access
 import ./state { SavedSchool, State }
 
 export query current(user: User, db: State) -> Chart { access.read_chart(db, user) }
+
+export query one(clerk: Staff, db: State, id: Text) -> School {
+  access.read_chart(db, User.of_staff(clerk)).school(id) else fail no_such_school()
+}
 
 export mutation add(_clerk: Staff, edit db: State, edit tx: Tx, name: SchoolName) -> Text {
   id = tx.new_id()
   db.schools.insert(id, SavedSchool { name: free_name(db, id, name) })
   id
 }
+
+pub data Details { name: SchoolName, is_closed: Bool }
+
+export mutation update(_clerk: Staff, edit db: State, id: Text, change: Edit<Details>) -> Details {
+  saved = db.schools.get(id) else fail no_such_school()
+  typed = change.over(Details { name: saved.name, is_closed: saved.is_closed })
+  name = free_name(db, id, typed.name)
+  db.schools.put(id, SavedSchool { name, is_closed: typed.is_closed })
+  Details { name, is_closed: typed.is_closed }
+}
+
+// Saves the distances from one school to the others.
+export mutation set_distances(
+  clerk: Staff,
+  edit db: State,
+  id: Text,
+  change: Edit<List<DistanceTo>>,
+) -> List<DistanceTo> {
+  if not db.schools.has(id) { fail no_such_school() }
+  user = User.of_staff(clerk)
+  for line in change.over(access.read_chart(db, user).distances_from(id)) {
+    if line.school_id == id or not db.schools.has(line.school_id) { fail no_such_school() }
+    pair = pair_of(id, line.school_id)
+    if line.miles is some(miles) {
+      db.distances.put(pair, miles)
+    } else {
+      db.distances.remove(pair)
+    }
+  }
+
+  access.read_chart(db, user).distances_from(id)
+}
+
+pub fn no_such_school() -> calls.CallError { calls.not_found("There's no such school.") }
 
 // Returns `typed` without its outer spaces, if no other stop on a route could be mistaken for it.
 fn free_name(db: State, school_id: Str, typed: SchoolName) -> SchoolName {

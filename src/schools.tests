@@ -1,7 +1,9 @@
+import calls { Edit }
 import test_tabs { css }
 import server/scenarios
 import ./account { joined, signed_in }
 import ./main { play }
+import ./district { new_district, with_distance }
 
 test "a clerk adds schools, which are listed by name" with scenarios, test_tabs {
   play(() => {
@@ -36,5 +38,53 @@ test "a traveler can read the schools, but can't add one" with scenarios, test_t
     tab = ann.open_tab("/schools")
     expect tab.is_visible("Alder") and not tab.is_visible("Add school")
     expect ann.send(Server.schools.add("Birch")) fails e and e.kind is :forbidden
+  })
+}
+
+test "a distance is entered once, and counts in both directions" with scenarios, test_tabs {
+  play(() => {
+    tab = new_district().clerk.open_tab("/schools")
+    tab.click("Add the miles from Dogwood to Cedar")
+    tab.type("Miles to Cedar", "-2")
+    tab.click("Save distances")
+    expect tab.is_visible("Enter miles from 0 to 999.9.")
+    tab.type("Miles to Cedar", "2.4")
+    tab.type("Miles to Alder", "")
+    tab.click("Save distances")
+    expect tab.texts(css("tbody td")).chunks(5).map(row => row.join(" ")) == [
+      "Alder · 4.0 7.5 Add",
+      "Birch 4.0 · 5.2 9.3",
+      "Cedar 7.5 5.2 · 2.4",
+      "Dogwood Add 9.3 2.4 ·",
+    ]
+  })
+}
+
+test "a form that's out of date doesn't undo another clerk's distance" with scenarios {
+  play(() => {
+    district = new_district()
+    admin = signed_in("admin")
+    seen = admin.send(Server.schools.current()).distances_from(district.alder)
+    district.set_distance(district.birch, district.alder, 4.4)
+    change = Edit.of(seen, with_distance(seen, district.cedar, 8.0))
+    expect admin.send(Server.schools.set_distances(district.alder, change)) fails e
+      and e.message.contains("changed")
+    expect admin.send(Server.schools.current()).between(district.alder, district.birch) == 4.4
+  })
+}
+
+test "a school is renamed, and leaves the chart when it's closed" with scenarios, test_tabs {
+  play(() => {
+    district = new_district()
+    tab = district.clerk.open_tab("/schools/{district.alder}")
+    tab.type("Name", "birch")
+    tab.click("Save details")
+    expect tab.is_visible("There's already a school with that name.")
+    tab.type("Name", "Old Alder")
+    tab.click("Closed")
+    tab.click("Save details")
+    tab.click("All schools")
+    expect tab.texts(css(".school-name")) == ["Birch", "Cedar", "Dogwood"]
+    expect tab.is_visible("Old Alder")
   })
 }

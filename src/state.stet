@@ -6,7 +6,8 @@ import unicode
 import server/members
 import server/saved_state
 import server/store
-import ../share/chart { SchoolName }
+import ../share/chart { Pair, SchoolName }
+import ../share/miles { Distance }
 import ./roles { Role }
 
 // A form shows the message that follows each `where`.
@@ -27,6 +28,7 @@ pub type State {
   // By user id. Show these to others, and not email addresses.
   pub names: store.Table<Text, UserName> = store.Table(),
   pub schools: store.Table<Text, SavedSchool, store.InMemory, SchoolIndexes> = store.Table(),
+  pub distances: store.Table<Pair, Distance> = store.Table(),
 }
 
 pub State is store.Tables

@@ -22,9 +22,11 @@ test "only a clerk can set someone else's name" {
   expect not is_allowed("bo", db => db.names.put("ann", "Ann"))
 }
 
-test "only a clerk keeps the schools, and none is deleted" {
+test "only a clerk keeps the chart, and no school is deleted" {
   (id, school) = (each("alder", "birch"), SavedSchool { name: "Birch" })
   expect is_allowed("cy", db => db.schools.put(id, school))
   expect not is_allowed("ann", db => db.schools.put(id, school))
   expect not is_allowed("cy", db => db.schools.remove("alder"))
+  expect is_allowed("cy", db => db.distances.put(("alder", "birch"), 4.0))
+  expect not is_allowed("ann", db => db.distances.put(("alder", "birch"), 4.0))
 }

@@ -7,6 +7,7 @@ import ./people_screen
 import ./reset_screens
 import ./schools_screen
 import ./sign_in { SignInForm }
+import ./school_screen
 
 const config = site.Config {}
 

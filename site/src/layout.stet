@@ -38,3 +38,7 @@ pub view Empty(icon: icons.Drawing, title: Str, children: view()) {
     children()
   </div>
 }
+
+pub view BackLink(children: view(), ...a) {
+  <a class="back-link" ...><Icon name={icons.arrow_left}/>children()</a>
+}

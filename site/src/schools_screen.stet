@@ -1,17 +1,28 @@
-// The district's schools. Everyone may read them, and a clerk adds to them.
+// The district's chart of distances. Everyone may read it, and a clerk adds to it.
 import icons
 import ../../src/account
 import ../../src/schools
 import ./layout { Empty }
 import ./shell { Shell }
+import ./mileage_chart { MileageChart }
 
 view SchoolsScreen() at "/schools" in Shell {
   live chart = await Server.schools.current()
   live is_clerk = await Server.account.is_clerk()
+  live closed = @chart.schools.filter(school => school.is_closed)
 
   <title>"Schools"</title>
   <header>
-    <h1>"Schools"</h1>
+    <hgroup>
+      <h1>"Schools"</h1>
+      <p>
+        if @is_clerk {
+          "Open a school to change its distances."
+        } else {
+          "The clerk keeps these distances."
+        }
+      </p>
+    </hgroup>
     if @is_clerk { <NewSchoolForm/> }
   </header>
   if @chart.schools.is_empty() {
@@ -24,10 +35,15 @@ view SchoolsScreen() at "/schools" in Shell {
         }
       </p>
     </Empty>
+  } else {
+    <MileageChart chart={@chart} is_editable={@is_clerk}/>
   }
-  <ul class="list">
-    for school in @chart.schools { <li class="school-name">{school.name}</li> }
-  </ul>
+  if @is_clerk and not @closed.is_empty() {
+    <p class="row muted">
+      "Closed:"
+      for school in @closed { <a href="/schools/{school.id}">{school.name}</a> }
+    </p>
+  }
 }
 
 view NewSchoolForm() {

@@ -1,0 +1,47 @@
+// A small district for the scenes, whose distances are easy to add up by hand.
+//
+//            Alder  Birch  Cedar
+//   Birch      4.0
+//   Cedar      7.5    5.2
+//   Dogwood   11.0    9.3  (not entered)
+import calls { Edit }
+import server/scenarios { TestClient }
+import ../share/chart { DistanceTo }
+import ../share/miles { Distance }
+import ./people { invited }
+import ./schools
+
+// The schools are their ids.
+pub data District { clerk: TestClient, alder: Text, birch: Text, cedar: Text, dogwood: Text }
+
+pub fn new_district() -> District {
+  clerk = invited("cy", :clerk).0
+  district = District {
+    alder: clerk.send(Server.schools.add("Alder")),
+    birch: clerk.send(Server.schools.add("Birch")),
+    cedar: clerk.send(Server.schools.add("Cedar")),
+    dogwood: clerk.send(Server.schools.add("Dogwood")),
+    clerk,
+  }
+
+  district.set_distance(district.alder, district.birch, 4.0)
+  district.set_distance(district.alder, district.cedar, 7.5)
+  district.set_distance(district.birch, district.cedar, 5.2)
+  district.set_distance(district.dogwood, district.alder, 11.0)
+  district.set_distance(district.dogwood, district.birch, 9.3)
+  district
+}
+
+pub fn District.set_distance(self, from: Str, to: Str, miles: Distance?) {
+  saved = @clerk.send(Server.schools.current()).distances_from(from)
+  typed = with_distance(saved, to, miles)
+  _ = @clerk.send(Server.schools.set_distances(from, Edit.of(saved, typed)))
+}
+
+pub fn with_distance(lines: [DistanceTo], to: Str, miles: Distance?) -> List<DistanceTo> {
+  lines.map(line => if line.school_id == to {
+    DistanceTo { school_id: to, miles }
+  } else {
+    copy line
+  })
+}
