@@ -24,6 +24,11 @@
 .mileage-chart td:has(.same-school) { background: var(--muted); color: var(--muted-foreground) }
 .mileage-chart .badge { text-decoration: none }
 .school-name { font-weight: 550 }
+.base-school { display: flex; flex-wrap: wrap; align-items: end; gap: 0.5rem 1.5rem; padding-bottom: 1.25rem; border-bottom: 1px solid var(--border) }
+.base-school > div { flex: 0 1 17rem }
+.commute { padding-bottom: 0.45rem }
+.privacy-note { --gap: 0.75rem; padding: 1.25rem; border-radius: var(--radius); background: var(--selected) }
+.privacy-note h2 { display: flex; align-items: center; gap: 0.5rem; color: var(--primary-text) }
 
 /* Signing in */
 .doorway { max-width: 28rem; padding-top: 12vh }

@@ -2,8 +2,10 @@
 // test the user themselves.
 import extra/text_order
 import server/backend { User }
+import server/private_rows { Private }
 import ../share/chart { Chart, School }
 import ./state { State }
+import ../share/mileage { Home }
 
 // Everyone who is signed in may read the chart.
 pub fn read_chart(db: State, _user: User) -> Chart {
@@ -13,4 +15,19 @@ pub fn read_chart(db: State, _user: User) -> Chart {
 
   text_order.sort_by(edit schools, school => school.name)
   Chart { schools, distances: db.distances.all().to_map() }
+}
+
+// This is the only way into a private row. Nobody's role opens someone else's.
+pub fn own<T>(user: User, stored: Private<T>) -> read T? {
+  from stored
+
+  claim if result is not none { stored.owner == user.id }
+
+  stored.read(private_rows.read_as(user.id))
+}
+
+// It's blank until they've saved it.
+pub fn own_home(db: State, user: User) -> Home {
+  stored = db.homes.get(user.id) else return Home {}
+  own(user, stored) else panic("a home is saved under its owner's id")
 }

@@ -10,6 +10,7 @@ import ../share/chart { DistanceTo }
 import ../share/miles { Distance }
 import ./people { invited }
 import ./schools
+import ./homes { HomeForm }
 
 // The schools are their ids.
 pub data District { clerk: TestClient, alder: Text, birch: Text, cedar: Text, dogwood: Text }
@@ -36,6 +37,23 @@ pub fn District.set_distance(self, from: Str, to: Str, miles: Distance?) {
   saved = @clerk.send(Server.schools.current()).distances_from(from)
   typed = with_distance(saved, to, miles)
   _ = @clerk.send(Server.schools.set_distances(from, Edit.of(saved, typed)))
+}
+
+// Their base is Alder, 6.0 miles from home, so their commute is 12.0. Birch is 2.5 miles from home
+// and Cedar is 10.1. They haven't entered Dogwood.
+pub fn District.move_in(self, traveler: TestClient) {
+  saved = traveler.send(Server.homes.mine())
+  var distances = copy saved.distances
+  distances = with_distance(distances, @alder, 6.0)
+  distances = with_distance(distances, @birch, 2.5)
+  distances = with_distance(distances, @cedar, 10.1)
+  _ = traveler.send(Server.homes.save(Edit.of(saved, HomeForm { base: @alder, distances })))
+}
+
+pub fn District.traveler(self, name: Str) -> TestClient {
+  traveler = invited(name).0
+  @move_in(traveler)
+  traveler
 }
 
 pub fn with_distance(lines: [DistanceTo], to: Str, miles: Distance?) -> List<DistanceTo> {

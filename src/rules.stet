@@ -9,7 +9,7 @@ pub State is saved_state.Stored {
 
   fn rules(before: State, after: State, edit tx: saved_state.Tx) {
     // A new table won't compile until it's listed here.
-    State { names, schools, distances } = after
+    State { names, schools, distances, homes } = after
     is_clerk = tx.role >= Role.clerk.rank()
 
     only_own_name = names.all_changes(before.names, (id, _, _) => id == tx.user_id)
@@ -22,5 +22,12 @@ pub State is saved_state.Stored {
     kept_by_clerk =
       tx.keeps_rule("only a clerk keeps the chart, and no school is deleted", by_clerk)
     proved require kept_by_clerk
+
+    only_own_home = homes.all_changes(before.homes, (traveler_id, _, home) => {
+      traveler_id == tx.user_id and (home is none or home?.owner == tx.user_id)
+    })
+
+    kept_own_home = tx.keeps_rule("only I can change my distances from home", only_own_home)
+    proved require kept_own_home
   }
 }

@@ -4,11 +4,13 @@ part rules
 
 import unicode
 import server/members
+import server/private_rows { Private }
 import server/saved_state
 import server/store
 import ../share/chart { Pair, SchoolName }
 import ../share/miles { Distance }
 import ./roles { Role }
+import ../share/mileage { Home }
 
 // A form shows the message that follows each `where`.
 pub type UserName = Text
@@ -29,6 +31,7 @@ pub type State {
   pub names: store.Table<Text, UserName> = store.Table(),
   pub schools: store.Table<Text, SavedSchool, store.InMemory, SchoolIndexes> = store.Table(),
   pub distances: store.Table<Pair, Distance> = store.Table(),
+  pub homes: store.Table<Text, Private<Home>> = store.Table(),  // by traveler
 }
 
 pub State is store.Tables

@@ -14,6 +14,7 @@ fn is_allowed(user_id: Str, make_edit: fn(edit State)) -> Bool {
 fn sample_state() -> State {
   var db = State {}
   db.schools.insert("alder", SavedSchool { name: "Alder" })
+  db.homes.insert("ann", Private("ann", Home { base: "alder" }))
   db
 }
 
@@ -29,4 +30,12 @@ test "only a clerk keeps the chart, and no school is deleted" {
   expect not is_allowed("cy", db => db.schools.remove("alder"))
   expect is_allowed("cy", db => db.distances.put(("alder", "birch"), 4.0))
   expect not is_allowed("ann", db => db.distances.put(("alder", "birch"), 4.0))
+}
+
+test "only I can change my distances from home" {
+  expect is_allowed("ann", db => db.homes.put("ann", Private("ann", Home {})))
+  other = each("bo", "cy")
+  expect not is_allowed(other, db => db.homes.put("ann", Private(each("ann", other), Home {})))
+  expect not is_allowed(other, db => db.homes.remove("ann"))
+  expect not is_allowed("ann", db => db.homes.put("ann", Private(other, Home {})))
 }

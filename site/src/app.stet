@@ -8,6 +8,7 @@ import ./reset_screens
 import ./schools_screen
 import ./sign_in { SignInForm }
 import ./school_screen
+import ./home_screen
 
 const config = site.Config {}
 

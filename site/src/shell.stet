@@ -18,6 +18,7 @@ pub view Shell(children: view()) in Layout {
     <header>
       <Brand/>
       <nav>
+        <NavLink to="/home" sections={["home"]} icon={icons.house}>"From home"</NavLink>
         <NavLink to="/schools" sections={["schools"]} icon={icons.school}>"Schools"</NavLink>
         if @is_clerk {
           <NavLink to="/people" sections={["people"]} icon={icons.users}>"People"</NavLink>
