@@ -1,11 +1,13 @@
 // Who may see and do what. Queries and mutations get their rows from these functions, and don't
 // test the user themselves.
+import time { Date }
 import extra/text_order
 import server/backend { User }
 import server/private_rows { Private }
 import ../share/chart { Chart, School }
 import ./state { State }
 import ../share/mileage { Home }
+import ../share/trip { Trip }
 
 // Everyone who is signed in may read the chart.
 pub fn read_chart(db: State, _user: User) -> Chart {
@@ -30,4 +32,19 @@ pub fn own<T>(user: User, stored: Private<T>) -> read T? {
 pub fn own_home(db: State, user: User) -> Home {
   stored = db.homes.get(user.id) else return Home {}
   own(user, stored) else panic("a home is saved under its owner's id")
+}
+
+// It has no stops if nothing is saved for that date.
+pub fn own_trip(db: State, user: User, date: Date) -> Trip {
+  db.days.get((user.id, date)) else Trip {}
+}
+
+// The newest come first.
+pub fn latest_own_trips(db: State, user: User, limit: Int) -> List<Trip> {
+  db.days.all().under(user.id).reversed().limit(limit).map(row => row.value())
+}
+
+// Returns why a traveler may not save their day for `date`, or none if they may.
+pub fn day_refusal(date: Date, today: Date) -> Text? {
+  if date > today { "That day hasn't come yet." } else { none }
 }

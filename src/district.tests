@@ -5,12 +5,17 @@
 //   Cedar      7.5    5.2
 //   Dogwood   11.0    9.3  (not entered)
 import calls { Edit }
+import time { Date }
 import server/scenarios { TestClient }
 import ../share/chart { DistanceTo }
 import ../share/miles { Distance }
 import ./people { invited }
 import ./schools
-import ./homes { HomeForm }
+import ./homes
+import ../share/home_form { HomeForm }
+import ../share/trip { Trip }
+import ../share/mileage { Stop }
+import ./days
 
 // The schools are their ids.
 pub data District { clerk: TestClient, alder: Text, birch: Text, cedar: Text, dogwood: Text }
@@ -62,4 +67,13 @@ pub fn with_distance(lines: [DistanceTo], to: Str, miles: Distance?) -> List<Dis
   } else {
     copy line
   })
+}
+
+pub fn on(date: Str) -> Date { Date.parse(date) else panic("that isn't a date") }
+
+// Saves a day that goes from home to these schools and back.
+pub fn log_day(traveler: TestClient, date: Str, schools: [Text], note: Str = "") {
+  saved = traveler.send(Server.days.to_edit(on(date))).saved.trip
+  trip = Trip { stops: schools.map(id => Stop.school(id)), note }
+  _ = traveler.send(Server.days.save(on(date), Edit.of(saved, trip)))
 }

@@ -52,7 +52,7 @@ test "a distance to a school that doesn't exist is refused" with scenarios {
     ann = new_district().traveler("ann")
     saved = ann.send(Server.homes.mine())
     var typed = copy saved
-    typed.distances.push(DistanceTo { school_id: "nowhere", miles: 1.0 })
+    typed.distances.push(chart.DistanceTo { school_id: "nowhere", miles: 1.0 })
     expect ann.send(Server.homes.save(Edit.of(saved, typed))) fails e and e.kind is :not_found
   })
 }

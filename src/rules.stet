@@ -9,7 +9,7 @@ pub State is saved_state.Stored {
 
   fn rules(before: State, after: State, edit tx: saved_state.Tx) {
     // A new table won't compile until it's listed here.
-    State { names, schools, distances, homes } = after
+    State { names, schools, distances, homes, days } = after
     is_clerk = tx.role >= Role.clerk.rank()
 
     only_own_name = names.all_changes(before.names, (id, _, _) => id == tx.user_id)
@@ -29,5 +29,9 @@ pub State is saved_state.Stored {
 
     kept_own_home = tx.keeps_rule("only I can change my distances from home", only_own_home)
     proved require kept_own_home
+
+    only_own_days = days.all_changes(before.days, (key, _, _) => key.0 == tx.user_id)
+    kept_own_days = tx.keeps_rule("only I can change my days", only_own_days)
+    proved require kept_own_days
   }
 }

@@ -2,6 +2,7 @@
 // the reply is sent. rules.stet has the rules that every change follows.
 part rules
 
+import time { Date }
 import unicode
 import server/members
 import server/private_rows { Private }
@@ -11,6 +12,7 @@ import ../share/chart { Pair, SchoolName }
 import ../share/miles { Distance }
 import ./roles { Role }
 import ../share/mileage { Home }
+import ../share/trip { Trip }
 
 // A form shows the message that follows each `where`.
 pub type UserName = Text
@@ -26,12 +28,15 @@ pub SchoolIndexes is store.Indexes<Text, SavedSchool> {
   }
 }
 
+pub type Day = Trip where it.problem() is none
+
 pub type State {
   // By user id. Show these to others, and not email addresses.
   pub names: store.Table<Text, UserName> = store.Table(),
   pub schools: store.Table<Text, SavedSchool, store.InMemory, SchoolIndexes> = store.Table(),
   pub distances: store.Table<Pair, Distance> = store.Table(),
   pub homes: store.Table<Text, Private<Home>> = store.Table(),  // by traveler
+  pub days: store.Table<(Text, Date), Day> = store.Table(),     // by traveler and date
 }
 
 pub State is store.Tables

@@ -1,5 +1,6 @@
 // These tests break each rule in `State.rules` on purpose. The mutations never do, so nothing else
 // would notice if a rule were weakened or removed.
+import ./district { on }
 
 // Ann and Bo are travelers, and Cy is a clerk.
 fn is_allowed(user_id: Str, make_edit: fn(edit State)) -> Bool {
@@ -38,4 +39,12 @@ test "only I can change my distances from home" {
   expect not is_allowed(other, db => db.homes.put("ann", Private(each("ann", other), Home {})))
   expect not is_allowed(other, db => db.homes.remove("ann"))
   expect not is_allowed("ann", db => db.homes.put("ann", Private(other, Home {})))
+}
+
+const visit: Day = Trip { stops: [:school("alder")] }
+
+test "only I can change my days" {
+  key = (Text("ann"), on("2027-02-10"))
+  expect is_allowed("ann", db => db.days.put(key, visit))
+  expect not is_allowed(each("bo", "cy"), db => db.days.put(key, visit))
 }

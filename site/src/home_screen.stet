@@ -3,7 +3,8 @@ import editing { Draft }
 import icons { Icon }
 import widgets/toasts
 import ../../share/chart { Chart }
-import ../../src/homes { HomeForm }
+import ../../share/home_form { HomeForm }
+import ../../src/homes
 import ../../src/schools
 import ./distance_fields { DistanceFields }
 import ./layout { Empty }

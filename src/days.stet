@@ -1,0 +1,64 @@
+// A traveler's days. Each is saved under their id and its date, so there's never a second for one
+// date to take a second commute from, or to be paid twice.
+import calls { Edit, Seen }
+import time { Date }
+import server/backend { Now, ServerZone, User }
+import ../share/trip { Trip }
+import ./access
+import ./schools { no_such_school }
+import ./state { Day, State }
+
+// The date in the district's time zone, which the setting TZ gives.
+export query today(_user: User, now: Now, zone: ServerZone) -> Date { zone.to_local(now).date }
+
+// `trip` has no stops if nothing is saved for that date.
+pub data DatedTrip { date: Date, trip: Trip }
+
+// `recent` has routes that they've driven lately, to start a day from.
+pub data DayToEdit { saved: DatedTrip, recent: List<Trip>, refusal: Text? }
+
+export query to_edit(user: User, db: State, now: Now, zone: ServerZone, date: Date) -> DayToEdit {
+  DayToEdit {
+    saved: DatedTrip { date, trip: access.own_trip(db, user, date) },
+    recent: distinct_routes(access.latest_own_trips(db, user, 30), 4),
+    refusal: access.day_refusal(date, zone.to_local(now).date),
+  }
+}
+
+// allow(mass-assignment): a traveler sets all of their own trip.
+export mutation save(
+  user: User,
+  edit db: State,
+  now: Now,
+  zone: ServerZone,
+  date: Date,
+  change: Edit<Trip>,
+) -> Trip {
+  if access.day_refusal(date, zone.to_local(now).date) is some(why) { fail calls.forbidden(why) }
+  trip = change.over(access.own_trip(db, user, date))
+  for stop in trip.stops {
+    if stop is :school(id) and not db.schools.has(id) { fail no_such_school() }
+  }
+
+  if trip.problem() is some(problem) { fail calls.invalid(problem) }
+  db.days.put((user.id, date), Day(trip))
+  trip
+}
+
+// allow(mass-assignment): the trip is only compared.
+export mutation delete(user: User, edit db: State, seen: Seen<DatedTrip>) {
+  date = seen.value.date
+  if not db.days.has((user.id, date)) { return }
+  seen.check_unchanged(DatedTrip { date, trip: access.own_trip(db, user, date) })
+  db.days.remove((user.id, date))
+}
+
+fn distinct_routes(trips: [Trip], limit: Int) -> List<Trip> {
+  var routes = List<Trip>()
+  for trip in trips {
+    route = Trip { ..trip, note: "" }
+    if routes.size < limit and not routes.has(route) { routes.push(route) }
+  }
+
+  routes
+}
