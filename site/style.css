@@ -30,6 +30,39 @@
 .privacy-note { --gap: 0.75rem; padding: 1.25rem; border-radius: var(--radius); background: var(--selected) }
 .privacy-note h2 { display: flex; align-items: center; gap: 0.5rem; color: var(--primary-text) }
 
+/* A month */
+.month-heading { --gap: 0.25rem }
+.month-heading h1 { margin-inline-end: 0.5rem }
+.notice { display: flex; flex-wrap: wrap; align-items: center; justify-content: space-between; gap: 0.75rem 1.5rem }
+.notice > div { flex: 1 1 18rem }
+.gaps { margin: 0.25rem 0 0; padding-inline-start: 1.2rem; list-style: disc }
+.stats .payable dd:first-of-type { width: fit-content; background: linear-gradient(var(--bus), var(--bus)) bottom / 100% 0.2rem no-repeat }
+.route-cell { display: grid; white-space: normal; overflow-wrap: anywhere }
+
+.calendar { display: grid; grid-template-columns: repeat(7, minmax(0, 1fr)); gap: 0.3rem }
+.weekday { padding-inline: 0.5rem; font-size: 0.8rem; color: var(--muted-foreground) }
+.date { display: grid; grid-template: auto 1fr / auto 1fr; gap: 0.2rem; min-height: 4.9rem; padding: 0.4rem 0.5rem; border: 1px solid var(--border); border-radius: 0.5rem; color: inherit; text-decoration: none; font-variant-numeric: tabular-nums }
+.date.future { border-style: dashed; color: var(--muted-foreground) }
+.date.logged { border-color: transparent; background: var(--selected) }
+a.date:hover { border-color: var(--primary-text) }
+.date[aria-current] { outline: 2px solid var(--primary-text); outline-offset: -2px }
+.day-number { font-size: 0.85rem }
+.date .miles { place-self: start end; padding-inline: 0.4rem; border-radius: 0.3rem; background: var(--bus); color: var(--on-bus); font-size: 0.85rem; font-weight: 650 }
+.date .miles.zero { background: var(--accent); color: var(--foreground); font-weight: 500 }
+.date .miles.missing { background: var(--destructive-fill); color: var(--destructive-foreground) }
+.date .schools { grid-column: 1 / -1; max-height: 2.6em; overflow: hidden; font-size: 0.75rem; line-height: 1.3; color: var(--muted-foreground) }
+.date .add { grid-column: 1 / -1; place-self: start center; color: var(--primary-text); opacity: 0 }
+.date:is(:hover, :focus-visible, [aria-current]) .add { opacity: 1 }
+@media (min-width: 48rem) {
+  .calendar { grid-template-columns: minmax(0, 0.6fr) repeat(5, minmax(0, 1fr)) minmax(0, 0.6fr) }
+}
+@media (max-width: 48rem) {
+  .calendar { gap: 0.2rem }
+  .weekday { padding: 0; text-align: center }
+  .date { grid-template: auto 1fr / 1fr; justify-items: center; min-height: 3.3rem; padding: 0.25rem 0 }
+  .date .miles { place-self: start center; padding-inline: 0.25rem; font-size: 0.75rem }
+}
+
 /* Signing in */
 .doorway { max-width: 28rem; padding-top: 12vh }
 .doorway .brand { font-size: 1.4rem }

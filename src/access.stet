@@ -1,6 +1,6 @@
 // Who may see and do what. Queries and mutations get their rows from these functions, and don't
 // test the user themselves.
-import time { Date }
+import time { Date, YearMonth }
 import extra/text_order
 import server/backend { User }
 import server/private_rows { Private }
@@ -37,6 +37,12 @@ pub fn own_home(db: State, user: User) -> Home {
 // It has no stops if nothing is saved for that date.
 pub fn own_trip(db: State, user: User, date: Date) -> Trip {
   db.days.get((user.id, date)) else Trip {}
+}
+
+// They're in the order of their dates.
+pub fn own_trips_in(db: State, user: User, month: YearMonth) -> List<(Date, Trip)> {
+  days = db.days.all().from((user.id, month.first_day())).through((user.id, month.last_day()))
+  days.map(row => (row.key().1, row.value()))
 }
 
 // The newest come first.

@@ -5,6 +5,7 @@
 //   Cedar      7.5    5.2
 //   Dogwood   11.0    9.3  (not entered)
 import calls { Edit }
+import test_tabs { BrowserTab, css }
 import time { Date }
 import server/scenarios { TestClient }
 import ../share/chart { DistanceTo }
@@ -77,3 +78,18 @@ pub fn log_day(traveler: TestClient, date: Str, schools: [Text], note: Str = "")
   trip = Trip { stops: schools.map(id => Stop.school(id)), note }
   _ = traveler.send(Server.days.save(on(date), Edit.of(saved, trip)))
 }
+
+// Saves three days, which pay 5.8, 0.0 and 15.0 miles.
+pub fn District.log_february(self, traveler: TestClient) {
+  log_day(traveler, "2027-02-28", [@alder, @cedar, @alder])
+  log_day(traveler, "2027-02-01", [@birch, @cedar], note: "Sound field check")
+  log_day(traveler, "2027-02-10", [@birch])
+}
+
+// ## Reading a screen
+
+pub fn rows_of(tab: BrowserTab, column_count: Int) -> List<Text> {
+  tab.texts(css("tbody td")).chunks(column_count).map(row => row.join(" | "))
+}
+
+pub fn stats_of(tab: BrowserTab) -> List<Text> { tab.texts(css(".stats > div")) }

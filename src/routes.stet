@@ -9,6 +9,7 @@ import ./reset
 import ./state { database }
 import ./homes
 import ./days
+import ./months
 
 // To keep one user from filling the server, add `calls_per_tenant` (`stet doc OVERLOAD`).
 pub fn config() -> http.Config {
@@ -23,6 +24,7 @@ pub fn add(edit router: backend.Router) {
   schools.add_routes(edit router)
   days.add_routes(edit router)
   homes.add_routes(edit router)
+  months.add_routes(edit router)
   people.add_routes(edit router)
   reset.add_routes(edit router)
   backend.add_sign_out(edit router, database)

@@ -9,6 +9,7 @@ import ./schools_screen
 import ./sign_in { SignInForm }
 import ./school_screen
 import ./home_screen
+import ./month_screen
 
 const config = site.Config {}
 

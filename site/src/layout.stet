@@ -42,3 +42,12 @@ pub view Empty(icon: icons.Drawing, title: Str, children: view()) {
 pub view BackLink(children: view(), ...a) {
   <a class="back-link" ...><Icon name={icons.arrow_left}/>children()</a>
 }
+
+// One figure in a `<dl class="stats">`.
+pub view Stat(label: Str, value: Str, detail: Str = "", ...div) {
+  <div ...>
+    <dt>{label}</dt>
+    <dd>{value}</dd>
+    if not detail.is_empty() { <dd>{detail}</dd> }
+  </div>
+}

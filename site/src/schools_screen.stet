@@ -66,5 +66,3 @@ view NewSchoolForm() {
     <button class="primary">"Add school"</button>
   </form>
 }
-
-view Start() at "/" in Shell { <a href="/schools">"See the schools"</a> }

@@ -18,6 +18,9 @@ pub view Shell(children: view()) in Layout {
     <header>
       <Brand/>
       <nav>
+        <NavLink to="/" sections={["months", "days"]} icon={icons.calendar_days}>
+          "My miles"
+        </NavLink>
         <NavLink to="/home" sections={["home"]} icon={icons.house}>"From home"</NavLink>
         <NavLink to="/schools" sections={["schools"]} icon={icons.school}>"Schools"</NavLink>
         if @is_clerk {

@@ -1,0 +1,53 @@
+// A month's calendar, with each day's stops and payable miles.
+import icons { Icon }
+import time { Date, YearMonth }
+import ../../share/worksheet { WorkedDay }
+import ./words { day_text, miles_text }
+
+pub view Calendar(month: YearMonth, days: [WorkedDay], today: Date, is_editable: Bool) {
+  live dates = month.first_day().through(month.last_day())
+
+  <div class="calendar" role="group" aria-label="Calendar">
+    for name in ["Sun", "Mon", "Tue", "Wed", "Thu", "Fri", "Sat"] {
+      <div class="weekday" aria-hidden="true">{name}</div>
+    }
+
+    // Monday is weekday 1 and Sunday is 7.
+    for _blank in 0..month.first_day().weekday() % 7 { <div class="blank"></div> }
+    for date in @dates key date {
+      day = days.first_where(it => it.date == date)
+      if is_editable and date <= today {
+        <a
+          class="date"
+          class.logged={day is not none}
+          href="/days/{date}"
+          aria-label={label_for(date, day)}
+          aria-current={if date == today { "date" }}
+        >
+          <DateContents date={date} day={day}/>
+          if day is none { <Icon name={icons.plus} class="add"/> }
+        </a>
+      } else {
+        <div class="date" class.logged={day is not none} class.future={date > today}>
+          <DateContents date={date} day={day}/>
+        </div>
+      }
+    }
+  </div>
+}
+
+fn label_for(date: Date, day: WorkedDay?) -> Text {
+  if day is none { "Add {day_text(date)}" } else { "Change {day_text(date)}" }
+}
+
+view DateContents(date: Date, day: WorkedDay?) {
+  <span class="day-number">"{date.day}"</span>
+  if day is some(worked) {
+    if worked.figures is some(figures) {
+      <span class="miles" class.zero={figures.payable == 0}>{miles_text(figures.payable)}</span>
+    } else {
+      <span class="miles missing">"?"</span>
+    }
+    <span class="schools wide-only">{worked.stops.filter(name => name != "Home").join(", ")}</span>
+  }
+}

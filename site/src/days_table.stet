@@ -1,0 +1,73 @@
+// The arithmetic of each day in a month, for its traveler.
+import fields
+import time { Date }
+import extra/data_table
+import ../../share/miles { Miles }
+import ../../share/worksheet { WorkedDay, deducted }
+import ./words { day_text, miles_text, route_text }
+
+data DayRow {
+  date: Date,
+  route: Text,
+  note: Text,
+  driven: Miles?,
+  commute: Miles?,
+  payable: Miles?,
+}
+
+DayRow is fields.Fields
+
+fn row_for(day: WorkedDay) -> DayRow {
+  DayRow {
+    date: day.date,
+    route: route_text(day.stops),
+    note: day.note,
+    driven: day.figures?.driven,
+    commute: day.figures.map(figures => deducted(figures)),
+    payable: day.figures.map(figures => figures.payable),
+  }
+}
+
+pub view DaysTable(days: [WorkedDay], is_editable: Bool) {
+  live columns = [
+    data_table.column("date", "Date"),
+    data_table.column("route", "Route", sortable: false),
+    data_table.column("driven", "Driven", numeric: true),
+    data_table.column("commute", "Less commute", sortable: false, numeric: true),
+    data_table.column("payable", "Payable", numeric: true),
+  ]
+
+  live table = data_table.table(
+    days.map(row_for),
+    row => "{row.date}",
+    @columns,
+    default_sort: "date",
+    is_paged: false,
+  )
+
+  <data_table.Table table={@table} label="Days" class="days">
+    view cell(row, field) {
+      match field {
+        "date" if is_editable => <a class="row-link" href="/days/{row.date}">
+          {day_text(row.date)}
+        </a>
+        "date" => "{day_text(row.date)}"
+        "route" => <Route route={row.route} note={row.note}/>
+        "driven" => "{or_dash(row.driven)}"
+        "commute" => <span class="muted">{or_dash(row.commute)}</span>
+        else => <strong>{or_dash(row.payable)}</strong>
+      }
+    }
+  </data_table.Table>
+}
+
+pub view Route(route: Str, note: Str) {
+  <div class="route-cell">
+    <span>{route}</span>
+    if not note.is_blank() { <small class="muted">{note}</small> }
+  </div>
+}
+
+fn or_dash(miles: Miles?) -> Text {
+  if miles is some(known) { miles_text(known) } else { "–" }
+}

@@ -1,0 +1,90 @@
+// A traveler's month: its totals, its calendar and its days.
+import icons { Icon }
+import router
+import time { Date, YearMonth }
+import ../../share/chart { Chart }
+import ../../share/trip { Gap }
+import ../../share/worksheet { WorkedDay, deducted }
+import ../../src/days
+import ../../src/months
+import ../../src/schools
+import ./calendar { Calendar }
+import ./days_table { DaysTable }
+import ./gaps { GapList }
+import ./layout { Stat }
+import ./shell { Shell }
+import ./words { miles_text, month_text }
+
+view Start() at "/" in Shell {
+  live today = await Server.days.today()
+
+  task go { router.replace("/months/{@today.year_month()}") }
+}
+
+view MonthScreen(month: YearMonth) at "/months/{month}" in Shell {
+  live shown = await Server.months.one(month)
+  live today = await Server.days.today()
+  live chart = await Server.schools.current()
+
+  <title>{month_text(month)}</title>
+  <header>
+    <MonthHeading month={month} today={@today}/>
+    if month == @today.year_month() {
+      <a class="button primary" href="/days/{@today}">
+        <Icon name={icons.map_pin}/>"Today's stops"
+      </a>
+    }
+  </header>
+  if not @shown.gaps.is_empty() { <MissingDistances gaps={@shown.gaps} chart={@chart}/> }
+  <Totals days={@shown.days}/>
+  <Calendar month={month} days={@shown.days} today={@today} is_editable={true}/>
+  if @shown.days.is_empty() {
+    <p class="muted">"No days yet. Pick a date, and tick the schools that you visited."</p>
+  } else {
+    <DaysTable days={@shown.days} is_editable={true}/>
+  }
+}
+
+view MonthHeading(month: YearMonth, today: Date) {
+  <div class="row month-heading">
+    <h1>{month_text(month)}</h1>
+    if month.plus_months(-1) is some(earlier) {
+      <a class="button ghost icon" href="/months/{earlier}" aria-label="Previous month">
+        <Icon name={icons.chevron_left}/>
+      </a>
+    }
+    if month.plus_months(1) is some(later) and later.first_day() <= today {
+      <a class="button ghost icon" href="/months/{later}" aria-label="Next month">
+        <Icon name={icons.chevron_right}/>
+      </a>
+    }
+  </div>
+}
+
+view MissingDistances(gaps: [Gap], chart: Chart) {
+  <div class="alert warning notice">
+    <div>
+      <strong>"Needed to work out this month"</strong>
+      <GapList gaps={gaps} chart={chart}/>
+    </div>
+    if gaps.any(gap => gap is not :between(_)) {
+      <a class="button" href="/home">"Enter distances from home"</a>
+    }
+  </div>
+}
+
+view Totals(days: [WorkedDay]) {
+  live known = days.filter_map(day => day.figures)
+  live left_out = days.size - @known.size
+
+  <dl class="stats">
+    <Stat label="Payable miles" class="payable" value={miles_text(@known.sum(day => day.payable))}/>
+    <Stat label="Driven" value={miles_text(@known.sum(day => day.driven))}/>
+    <Stat label="Less commute" value={miles_text(@known.sum(day => deducted(day)))}/>
+    <Stat
+      label="Days"
+      value="{days.size}"
+      detail={if @left_out > 0 { "{@left_out} not counted yet" } else { "" }}
+    />
+  </dl>
+}

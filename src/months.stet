@@ -1,0 +1,19 @@
+// A traveler's view of their own months.
+import time { YearMonth }
+import server/backend { User }
+import ../share/trip { Gap, gaps_in }
+import ../share/worksheet { WorkedDay, worked_day }
+import ./access
+import ./state { State }
+
+// `gaps` is what has to be entered before every day can be worked out.
+pub data Month { days: List<WorkedDay>, gaps: List<Gap> }
+
+export query one(user: User, db: State, month: YearMonth) -> Month {
+  (chart, home) = (access.read_chart(db, user), access.own_home(db, user))
+  trips = access.own_trips_in(db, user, month)
+  Month {
+    days: trips.map(((date, trip)) => worked_day(date, trip, chart, home)),
+    gaps: gaps_in(trips.map(((_, trip)) => trip.route()), chart, home),
+  }
+}

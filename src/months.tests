@@ -1,0 +1,61 @@
+import test_tabs { css }
+import server/scenarios { wait }
+import ./account { joined }
+import ./district { log_day, new_district, rows_of, stats_of }
+import ./main { play }
+
+test "a month shows each day's arithmetic, and adds up only its own days"
+    with scenarios, test_tabs {
+  play(() => {
+    district = new_district()
+    ann = district.traveler("ann")
+    district.log_february(ann)
+    for date in ["2027-01-31", "2027-03-01"] { log_day(ann, date, [district.cedar]) }
+    log_day(district.traveler("bo"), "2027-02-11", [district.cedar])
+
+    tab = ann.open_tab("/months/2027-02")
+    expect rows_of(tab, 5) == [
+      "Mon, Feb 1 | Home → Birch → Cedar → Home Sound field check | 17.8 | 12.0 | 5.8",
+      "Wed, Feb 10 | Home → Birch → Home | 5.0 | 5.0 | 0.0",
+      "Sun, Feb 28 | Home → Alder → Cedar → Alder → Home | 27.0 | 12.0 | 15.0",
+    ]
+    expect stats_of(tab) == ["Payable miles 20.8", "Driven 49.8", "Less commute 29.0", "Days 3"]
+    expect tab.texts(css(".logged .day-number")) == ["1", "10", "28"]
+    expect tab.texts(css(".logged .miles")) == ["5.8", "0.0", "15.0"]
+  })
+}
+
+test "the calendar starts on the right weekday, and offers no day to come"
+    with scenarios, test_tabs {
+  play(() => {
+    tab = joined("ann").open_tab("/")
+    expect tab.address() == "/months/2027-03" and not tab.is_visible("Next month")
+    expect tab.count(css(".calendar .blank")) == 1 and tab.count(css(".calendar .date")) == 31
+    expect tab.count(css("a.date")) == 1
+    expect tab.is_visible("Your base school, and its distance from home.")
+    tab.click("Previous month")
+    tab.click("Previous month")
+    expect tab.is_visible("January 2027") and tab.count(css(".calendar .blank")) == 5
+  })
+}
+
+test "a day with a missing distance isn't counted until that's entered" with scenarios, test_tabs {
+  play(() => {
+    district = new_district()
+    ann = district.traveler("ann")
+    log_day(ann, "2027-02-01", [district.cedar])
+    log_day(ann, "2027-02-02", [district.cedar, district.dogwood, district.birch])
+    log_day(ann, "2027-02-03", [district.dogwood])
+    tab = ann.open_tab("/months/2027-02")
+    expect tab.texts(css(".gaps li")) == [
+      "Cedar to Dogwood, which is on the clerk's list to enter.",
+      "Your distance from home to Dogwood.",
+    ]
+    expect tab.texts(css(".logged .miles")) == ["8.2", "?", "?"]
+    expect tab.is_visible("2 not counted yet")
+
+    district.set_distance(district.cedar, district.dogwood, 3.0)
+    wait(5s)
+    expect tab.texts(css(".logged .miles")) == ["8.2", "12.9", "?"]
+  })
+}
