@@ -63,6 +63,30 @@ a.date:hover { border-color: var(--primary-text) }
   .date .miles { place-self: start center; padding-inline: 0.25rem; font-size: 0.75rem }
 }
 
+/* A day */
+.tiles { display: grid; grid-template-columns: repeat(auto-fill, minmax(min(11rem, 45%), 1fr)); gap: 0.5rem }
+.tile { display: flex; align-items: center; gap: 0.6rem; min-height: 3.6rem; padding: 0.5rem 0.7rem; border: 1px solid var(--border); border-radius: var(--radius); text-align: start; line-height: 1.25; white-space: normal }
+.tile:hover { border-color: var(--primary-text) }
+.tile small { display: block; color: var(--muted-foreground) }
+.tile[aria-pressed=true] { border-color: var(--primary-text); background: var(--selected) }
+.tick { display: grid; flex: none; place-items: center; min-width: 1.6rem; height: 1.6rem; padding-inline: 0.35rem; border: 1.5px solid var(--input); border-radius: 1rem; font-size: 0.8rem; font-weight: 650 }
+.tick:not(:empty) { border-color: transparent; background: var(--primary); color: var(--primary-foreground) }
+.recent { display: grid; gap: 0.4rem }
+.recent button { display: flex; align-items: center; gap: 0.6rem; padding: 0.6rem 0.7rem; border-radius: var(--radius); background: var(--muted); text-align: start; white-space: normal }
+.recent button:hover { background: var(--selected) }
+.recent svg { flex: none; color: var(--primary-text) }
+.route-end { display: flex; align-items: center; gap: 0.5rem; min-height: 2.4rem }
+.route-end .leg { margin-inline: auto 2.6rem }
+.no-stops { padding: 1rem; border: 1px dashed var(--border); border-radius: var(--radius); color: var(--muted-foreground); text-align: center }
+.visit-name { flex: 1; min-width: 0; overflow-wrap: anywhere }
+.leg { color: var(--muted-foreground); font-size: 0.875rem; font-variant-numeric: tabular-nums; white-space: nowrap }
+.sum { display: grid; gap: 0.35rem; padding-top: 1rem; border-top: 1px solid var(--border) }
+.sum > div { display: flex; align-items: center; justify-content: space-between; gap: 1rem; padding-inline: 0.75rem }
+.sum dd { margin: 0; font-variant-numeric: tabular-nums }
+.sum .total { margin-top: 0.35rem; padding-block: 0.5rem; border-radius: 0.5rem; background: var(--bus); color: var(--on-bus) }
+.sum .total > * { color: inherit; font-weight: 650 }
+.sum .total dd { font-size: 1.4rem }
+
 /* Signing in */
 .doorway { max-width: 28rem; padding-top: 12vh }
 .doorway .brand { font-size: 1.4rem }

@@ -1,5 +1,6 @@
+import test_tabs { css }
 import server/scenarios { kill, start }
-import ./district { log_day, new_district, on }
+import ./district { log_day, new_district, on, rows_of }
 import ./main { play }
 
 test "a day is saved, replaced and deleted, and outlasts a restart" with scenarios {
@@ -54,5 +55,71 @@ test "a day can't be logged before it has come, in the district's time zone" wit
     start(["TZ=HST10"])
     expect ann.send(Server.days.today()) == on("2027-02-28")
     expect log_day(ann, "2027-03-01", [district.cedar]) fails e and e.kind is :forbidden
+  })
+}
+
+// ## Through the page
+
+test "the figures follow the ticks, and the server saves the same" with scenarios, test_tabs {
+  play(() => {
+    tab = new_district().traveler("ann").open_tab("/")
+    tab.click("Today's stops")
+    tab.click("Save day")
+    expect tab.is_visible("Tick at least one school.")
+
+    // The second tick of Dogwood undoes the first, but the second of Birch is another visit.
+    for name in ["Birch", "Dogwood", "Dogwood", "Cedar", "Birch"] {
+      tab.click(css(".tile[aria-label={name}]"))
+    }
+
+    expect tab.texts(css(".tile[aria-pressed=true] .tick")) == ["1, 3", "2"]
+    expect tab.texts(css(".leg")) == ["2.5 mi", "5.2 mi", "5.2 mi", "2.5 mi"]
+    expect tab.texts(css(".sum dd")) == ["15.4", "−12.0", "3.4"]
+    tab.click("Remove stop 1, Birch")
+    expect tab.texts(css(".sum dd")) == ["17.8", "−12.0", "5.8"]
+    tab.type("Note for the clerk (optional)", "New microphone")
+    tab.click("Save day")
+    expect rows_of(tab, 5)
+      == ["Mon, Mar 1 | Home → Cedar → Birch → Home New microphone | 17.8 | 12.0 | 5.8"]
+  })
+}
+
+test "a recent route is repeated, put in another order, and deleted" with scenarios, test_tabs {
+  play(() => {
+    district = new_district()
+    ann = district.traveler("ann")
+    for date in ["2027-02-01", "2027-02-08"] {
+      log_day(ann, date, [district.alder, district.birch, district.cedar], note: date)
+    }
+
+    tab = ann.open_tab("/days/2027-02-15")
+    tab.click("Home → Alder → Birch → Cedar → Home")
+    expect tab.texts(css(".sum dd")) == ["25.3", "−12.0", "13.3"]
+    tab.focus("Move Alder")
+    for key in ["space", "arrowdown", "space"] { tab.press(key) }
+    expect tab.texts(css(".visit-name")) == ["Birch", "Alder", "Cedar"]
+    tab.click("Save day")
+    expect tab.texts(css(".logged .miles")) == ["13.3", "13.3", "12.1"]
+
+    tab.click("Change Mon, Feb 8")
+    tab.click("Delete day")
+    tab.click("Delete")
+    expect tab.texts(css(".logged .day-number")) == ["1", "15"]
+  })
+}
+
+test "a traveler is warned of a route that could give away a distance" with scenarios, test_tabs {
+  play(() => {
+    warning = "might be able to work out a distance"
+    tab = new_district().traveler("ann").open_tab("/days/2027-02-15")
+    for name in ["Alder", "Cedar"] { tab.click(css(".tile[aria-label={name}]")) }
+    expect not tab.has_text(css("form"), warning)
+    tab.click("Start from home")
+    expect tab.texts(css(".sum dd")) == ["17.6", "−12.0", "5.6"]
+    expect tab.has_text(css("form"), warning) and tab.has_text(css("form"), "still comes off")
+    tab.click("Start from home")
+    for name in ["Home", "Birch"] { tab.click(css(".tile[aria-label={name}]")) }
+    expect tab.texts(css(".sum dd")) == ["28.6", "−12.0", "16.6"]
+    expect tab.has_text(css("form"), warning)
   })
 }

@@ -10,6 +10,7 @@ import ./sign_in { SignInForm }
 import ./school_screen
 import ./home_screen
 import ./month_screen
+import ./day_screen
 
 const config = site.Config {}
 
