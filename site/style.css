@@ -12,15 +12,18 @@
 .account a { display: flex; align-items: center; gap: 0.5rem; color: inherit; text-decoration: none }
 .narrow-form { max-width: 28rem }
 .back-link { display: inline-flex; align-items: center; gap: 0.35rem; width: fit-content; color: var(--muted-foreground); text-decoration: none }
-.with-aside { display: grid; gap: 1.5rem; align-items: start }
-@media (min-width: 64rem) { .with-aside { grid-template-columns: minmax(0, 1fr) 23rem } }
+.with-aside { display: grid; max-width: none; gap: 1.5rem; align-items: start }
+@media (min-width: 64rem) { .with-aside { grid-template-columns: minmax(0, 1fr) 24rem } }
 
 /* Distances */
-.distance-fields { display: grid; grid-template-columns: repeat(auto-fill, minmax(17rem, 1fr)); gap: 0.6rem 2.5rem }
-.distance-fields label { grid-template-columns: 1fr 6.5rem; align-items: center; gap: 0.75rem }
+.distance-fields { display: grid; grid-template-columns: repeat(auto-fill, minmax(18rem, 1fr)); gap: 0.5rem 2.5rem }
+.with-aside > form { max-width: none }
+.distance-fields .input { flex: 0 0 6.5rem; padding-inline-end: 0.6rem }
+.distance-fields label { display: flex; justify-content: space-between; align-items: center; gap: 0.75rem }
 .distance-fields input { min-width: 0; text-align: end; font-variant-numeric: tabular-nums }
 .mileage-chart { max-height: 72vh }
-.mileage-chart th { white-space: normal }
+.mileage-chart th { white-space: normal; font-size: 0.75rem; line-height: 1.25; vertical-align: bottom; padding-block: 0.4rem }
+.mileage-chart td:first-child { white-space: normal; line-height: 1.25 }
 .mileage-chart td:has(.same-school) { background: var(--muted); color: var(--muted-foreground) }
 .mileage-chart .badge { text-decoration: none }
 .school-name { font-weight: 550 }
@@ -37,9 +40,9 @@
 .notice > div { flex: 1 1 18rem }
 .gaps { margin: 0.25rem 0 0; padding-inline-start: 1.2rem; list-style: disc }
 .stats .payable dd:first-of-type { width: fit-content; background: linear-gradient(var(--bus), var(--bus)) bottom / 100% 0.2rem no-repeat }
-.route-cell { display: grid; white-space: normal; overflow-wrap: anywhere }
+.route-cell { display: grid; padding-block: 0.35rem; white-space: normal; overflow-wrap: anywhere }
 
-.calendar { display: grid; grid-template-columns: repeat(7, minmax(0, 1fr)); gap: 0.3rem }
+.calendar { display: grid; margin-top: 2rem; grid-template-columns: repeat(7, minmax(0, 1fr)); gap: 0.3rem }
 .weekday { padding-inline: 0.5rem; font-size: 0.8rem; color: var(--muted-foreground) }
 .date { display: grid; grid-template: auto 1fr / auto 1fr; gap: 0.2rem; min-height: 4.9rem; padding: 0.4rem 0.5rem; border: 1px solid var(--border); border-radius: 0.5rem; color: inherit; text-decoration: none; font-variant-numeric: tabular-nums }
 .date.future { border-style: dashed; color: var(--muted-foreground) }
@@ -50,7 +53,7 @@ a.date:hover { border-color: var(--primary-text) }
 .date .miles { place-self: start end; padding-inline: 0.4rem; border-radius: 0.3rem; background: var(--bus); color: var(--on-bus); font-size: 0.85rem; font-weight: 650 }
 .date .miles.zero { background: var(--accent); color: var(--foreground); font-weight: 500 }
 .date .miles.missing { background: var(--destructive-fill); color: var(--destructive-foreground) }
-.date .schools { grid-column: 1 / -1; max-height: 2.6em; overflow: hidden; font-size: 0.75rem; line-height: 1.3; color: var(--muted-foreground) }
+.date .schools { grid-column: 1 / -1; align-self: start; display: -webkit-box; -webkit-box-orient: vertical; -webkit-line-clamp: 2; overflow: hidden; font-size: 0.75rem; line-height: 1.3; color: var(--muted-foreground) }
 .date .add { grid-column: 1 / -1; place-self: start center; color: var(--primary-text); opacity: 0 }
 .date:is(:hover, :focus-visible, [aria-current]) .add { opacity: 1 }
 @media (min-width: 48rem) {
@@ -65,20 +68,22 @@ a.date:hover { border-color: var(--primary-text) }
 
 /* A day */
 .tiles { display: grid; grid-template-columns: repeat(auto-fill, minmax(min(11rem, 45%), 1fr)); gap: 0.5rem }
-.tile { display: flex; align-items: center; gap: 0.6rem; min-height: 3.6rem; padding: 0.5rem 0.7rem; border: 1px solid var(--border); border-radius: var(--radius); text-align: start; line-height: 1.25; white-space: normal }
+.tile { display: flex; justify-content: start; align-items: center; gap: 0.6rem; min-height: 3.6rem; padding: 0.5rem 0.7rem; border: 1px solid var(--border); border-radius: var(--radius); text-align: start; line-height: 1.25; white-space: normal }
 .tile:hover { border-color: var(--primary-text) }
 .tile small { display: block; color: var(--muted-foreground) }
 .tile[aria-pressed=true] { border-color: var(--primary-text); background: var(--selected) }
 .tick { display: grid; flex: none; place-items: center; min-width: 1.6rem; height: 1.6rem; padding-inline: 0.35rem; border: 1.5px solid var(--input); border-radius: 1rem; font-size: 0.8rem; font-weight: 650 }
 .tick:not(:empty) { border-color: transparent; background: var(--primary); color: var(--primary-foreground) }
 .recent { display: grid; gap: 0.4rem }
-.recent button { display: flex; align-items: center; gap: 0.6rem; padding: 0.6rem 0.7rem; border-radius: var(--radius); background: var(--muted); text-align: start; white-space: normal }
+.recent button { display: flex; justify-content: start; align-items: center; gap: 0.6rem; padding: 0.6rem 0.7rem; border-radius: var(--radius); background: var(--muted); text-align: start; white-space: normal }
 .recent button:hover { background: var(--selected) }
 .recent svg { flex: none; color: var(--primary-text) }
 .route-end { display: flex; align-items: center; gap: 0.5rem; min-height: 2.4rem }
 .route-end .leg { margin-inline: auto 2.6rem }
 .no-stops { padding: 1rem; border: 1px dashed var(--border); border-radius: var(--radius); color: var(--muted-foreground); text-align: center }
-.visit-name { flex: 1; min-width: 0; overflow-wrap: anywhere }
+.route { --gap: 0.9rem }
+.route > .primary { width: 100% }
+.visit-name { flex: 1; min-width: 0; margin-inline: 0.35rem; line-height: 1.25; overflow-wrap: anywhere }
 .leg { color: var(--muted-foreground); font-size: 0.875rem; font-variant-numeric: tabular-nums; white-space: nowrap }
 .sum { display: grid; gap: 0.35rem; padding-top: 1rem; border-top: 1px solid var(--border) }
 .sum > div { display: flex; align-items: center; justify-content: space-between; gap: 1rem; padding-inline: 0.75rem }

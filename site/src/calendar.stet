@@ -15,7 +15,7 @@ pub view Calendar(month: YearMonth, days: [WorkedDay], today: Date, is_editable:
     // Monday is weekday 1 and Sunday is 7.
     for _blank in 0..month.first_day().weekday() % 7 { <div class="blank"></div> }
     for date in @dates key date {
-      day = days.first_where(it => it.date == date)
+      day = copy days.first_where(it => it.date == date)
       if is_editable and date <= today {
         <a
           class="date"

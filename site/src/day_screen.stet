@@ -54,8 +54,8 @@ view DayEditor(saved: DatedTrip, recent: [Trip], chart: Chart, home: Home) {
     to_home: @draft.to_home.value() == true,
   }
 
-  fn set_stops(stops: List<Stop>) {
-    if Stops.of(stops) is some(fitting) { @draft.stops.set(fitting) }
+  fn set_stops(stops: [Stop]) {
+    if Stops.of(copy stops) is some(fitting) { @draft.stops.set(fitting) }
   }
 
   fn repeat(earlier: Trip) {

@@ -30,11 +30,11 @@ fn row_for(day: WorkedDay) -> DayRow {
 
 pub view DaysTable(days: [WorkedDay], is_editable: Bool) {
   live columns = [
-    data_table.column("date", "Date"),
+    data_table.column("date", "Date", width: 120),
     data_table.column("route", "Route", sortable: false),
-    data_table.column("driven", "Driven", numeric: true),
-    data_table.column("commute", "Less commute", sortable: false, numeric: true),
-    data_table.column("payable", "Payable", numeric: true),
+    data_table.column("driven", "Driven", width: 96, numeric: true),
+    data_table.column("commute", "Less commute", sortable: false, width: 124, numeric: true),
+    data_table.column("payable", "Payable", width: 100, numeric: true),
   ]
 
   live table = data_table.table(

@@ -10,8 +10,8 @@ ChartRow is fields.Fields
 pub view MileageChart(chart: Chart, is_editable: Bool) {
   live schools = chart.open_schools()
   live rows = @schools.map(school => ChartRow { id: school.id, name: school.name })
-  live columns =
-    [data_table.column("name", "Miles from", sortable: false)] + @schools.map(column_for)
+  live columns = [data_table.column("name", "Miles from", sortable: false, width: 164)]
+    + @schools.map(column_for)
   live table = data_table.table(@rows, row => row.id, @columns, is_paged: false)
 
   <data_table.Table
@@ -47,5 +47,12 @@ pub view MileageChart(chart: Chart, is_editable: Bool) {
 }
 
 fn column_for(school: School) -> data_table.Column {
-  data_table.column(school.id, school.name, sortable: false, numeric: true, has_data: false)
+  data_table.column(
+    school.id,
+    school.name,
+    sortable: false,
+    width: 88,
+    numeric: true,
+    has_data: false,
+  )
 }

@@ -67,7 +67,7 @@ view DetailsForm(school: School) {
     <Field label="Name" value={edit @draft.name} required autocomplete="off"/>
     <label><input type="checkbox" role="switch" checked={edit @draft.is_closed}/> "Closed"</label>
     <small class="muted">
-      "A closed school isn't offered for new days. Days that have it still count."
+      "A closed school leaves the chart, and travelers find it under “Closed schools”. Days that have it still count."
     </small>
     <footer><button>"Save details"</button></footer>
   </form>
