@@ -22,6 +22,18 @@ pub fn Trip.route(self) -> List<Stop> {
   route
 }
 
+// The distances between schools that this day needs, each once.
+pub fn Trip.school_pairs(self) -> List<Pair> {
+  var pairs = List<Pair>()
+  for leg in legs_of(@stops) {
+    (:school(one), :school(other)) = (leg.from, leg.to) else continue
+    pair = pair_of(one, other)
+    if not pairs.has(pair) { pairs.push(pair) }
+  }
+
+  pairs
+}
+
 // Returns why this can't be saved as a day, or none if it can.
 pub fn Trip.problem(self) -> Str? {
   route = @route()

@@ -2,9 +2,9 @@
 // test the user themselves.
 import time { Date, YearMonth }
 import extra/text_order
-import server/backend { User }
+import server/backend { Staff, User }
 import server/private_rows { Private }
-import ../share/chart { Chart, School }
+import ../share/chart { Chart, Pair, School }
 import ./state { State }
 import ../share/mileage { Home }
 import ../share/trip { Trip }
@@ -48,6 +48,11 @@ pub fn own_trips_in(db: State, user: User, month: YearMonth) -> List<(Date, Trip
 // The newest come first.
 pub fn latest_own_trips(db: State, user: User, limit: Int) -> List<Trip> {
   db.days.all().under(user.id).reversed().limit(limit).map(row => row.value())
+}
+
+// This is all that a clerk learns of days that haven't been sent. It doesn't say whose, or when.
+pub fn is_driven(db: State, _clerk: Staff, pair: Pair) -> Bool {
+  db.days.count_by(it => it.school_pair, pair) > 0
 }
 
 // Returns why a traveler may not save their day for `date`, or none if they may.

@@ -2,7 +2,7 @@
 import calls { Edit }
 import unicode
 import server/backend { Staff, Tx, User }
-import ../share/chart { Chart, DistanceTo, School, SchoolName, pair_of }
+import ../share/chart { Chart, DistanceTo, Pair, School, SchoolName, pair_of }
 import ./access
 import ./state { SavedSchool, State }
 
@@ -10,6 +10,13 @@ export query current(user: User, db: State) -> Chart { access.read_chart(db, use
 
 export query one(clerk: Staff, db: State, id: Text) -> School {
   access.read_chart(db, User.of_staff(clerk)).school(id) else fail no_such_school()
+}
+
+// The distances that someone has driven, but that haven't been entered. Each holds up a claim.
+export query needed(clerk: Staff, db: State) -> List<Pair> {
+  ids = db.schools.all().keys()
+  pairs = ids.flat_map(id => ids.filter(other => id < other).map(other => pair_of(id, other)))
+  pairs.filter(pair => not db.distances.has(pair) and access.is_driven(db, clerk, pair))
 }
 
 export mutation add(_clerk: Staff, edit db: State, edit tx: Tx, name: SchoolName) -> Text {

@@ -3,7 +3,7 @@ import test_tabs { css }
 import server/scenarios
 import ./account { joined, signed_in }
 import ./main { play }
-import ./district { new_district, with_distance }
+import ./district { log_day, new_district, with_distance }
 
 test "a clerk adds schools, which are listed by name" with scenarios, test_tabs {
   play(() => {
@@ -86,5 +86,21 @@ test "a school is renamed, and leaves the chart when it's closed" with scenarios
     tab.click("All schools")
     expect tab.texts(css(".school-name")) == ["Birch", "Cedar", "Dogwood"]
     expect tab.is_visible("Old Alder")
+  })
+}
+
+test "the clerk is asked for a missing distance once someone drives it" with scenarios, test_tabs {
+  play(() => {
+    district = new_district()
+    ann = district.traveler("ann")
+    log_day(ann, "2027-02-01", [district.cedar, district.birch, district.dogwood])
+    expect district.clerk.send(Server.schools.needed()).is_empty()
+    log_day(ann, "2027-02-02", [district.dogwood, district.cedar, district.dogwood])
+    tab = district.clerk.open_tab("/schools")
+    expect tab.texts(css(".gaps li")) == ["Cedar to Dogwood"]
+    tab.click("Cedar to Dogwood")
+    tab.type("Miles to Dogwood", "3")
+    tab.click("Save distances")
+    expect tab.address() == "/schools" and tab.count(css(".gaps li")) == 0
   })
 }

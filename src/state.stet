@@ -30,13 +30,22 @@ pub SchoolIndexes is store.Indexes<Text, SavedSchool> {
 
 pub type Day = Trip where it.problem() is none
 
+pub data DayIndexes { school_pair: store.Index<Pair> }
+
+pub DayIndexes is store.Indexes<(Text, Date), Day> {
+  fn add_keys(edit self, _key: (Text, Date), day: Day) {
+    for pair in day.school_pairs() { @school_pair.add(pair) }
+  }
+}
+
 pub type State {
   // By user id. Show these to others, and not email addresses.
   pub names: store.Table<Text, UserName> = store.Table(),
   pub schools: store.Table<Text, SavedSchool, store.InMemory, SchoolIndexes> = store.Table(),
   pub distances: store.Table<Pair, Distance> = store.Table(),
   pub homes: store.Table<Text, Private<Home>> = store.Table(),  // by traveler
-  pub days: store.Table<(Text, Date), Day> = store.Table(),     // by traveler and date
+  // by traveler and date
+  pub days: store.Table<(Text, Date), Day, store.InMemory, DayIndexes> = store.Table(),
 }
 
 pub State is store.Tables

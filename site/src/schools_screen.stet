@@ -5,6 +5,7 @@ import ../../src/schools
 import ./layout { Empty }
 import ./shell { Shell }
 import ./mileage_chart { MileageChart }
+import ./needed_distances { NeededDistances }
 
 view SchoolsScreen() at "/schools" in Shell {
   live chart = await Server.schools.current()
@@ -25,6 +26,7 @@ view SchoolsScreen() at "/schools" in Shell {
     </hgroup>
     if @is_clerk { <NewSchoolForm/> }
   </header>
+  if @is_clerk { <NeededDistances chart={@chart}/> }
   if @chart.schools.is_empty() {
     <Empty icon={icons.school} title="No schools yet">
       <p>
