@@ -6,7 +6,7 @@
 //   Dogwood   11.0    9.3  (not entered)
 import calls { Edit }
 import test_tabs { BrowserTab, css }
-import time { Date }
+import time { Date, YearMonth }
 import server/scenarios { TestClient }
 import ../share/chart { DistanceTo }
 import ../share/miles { Distance }
@@ -71,6 +71,8 @@ pub fn with_distance(lines: [DistanceTo], to: Str, miles: Distance?) -> List<Dis
 }
 
 pub fn on(date: Str) -> Date { Date.parse(date) else panic("that isn't a date") }
+
+pub fn in_month(month: Str) -> YearMonth { YearMonth.parse(month) else panic("that isn't a month") }
 
 // Saves a day that goes from home to these schools and back.
 pub fn log_day(traveler: TestClient, date: Str, schools: [Text], note: Str = "") {

@@ -5,9 +5,11 @@ import ../share/trip { Gap, gaps_in }
 import ../share/worksheet { WorkedDay, worked_day }
 import ./access
 import ./state { State }
+import ../share/money { Rate }
+import ./rates { rate_in }
 
 // `gaps` is what has to be entered before every day can be worked out.
-pub data Month { days: List<WorkedDay>, gaps: List<Gap> }
+pub data Month { days: List<WorkedDay>, gaps: List<Gap>, rate: Rate? }
 
 export query one(user: User, db: State, month: YearMonth) -> Month {
   (chart, home) = (access.read_chart(db, user), access.own_home(db, user))
@@ -15,5 +17,6 @@ export query one(user: User, db: State, month: YearMonth) -> Month {
   Month {
     days: trips.map(((date, trip)) => worked_day(date, trip, chart, home)),
     gaps: gaps_in(trips.map(((_, trip)) => trip.route()), chart, home),
+    rate: rate_in(db, month),
   }
 }

@@ -10,6 +10,7 @@ import ./state { database }
 import ./homes
 import ./days
 import ./months
+import ./rates
 
 // To keep one user from filling the server, add `calls_per_tenant` (`stet doc OVERLOAD`).
 pub fn config() -> http.Config {
@@ -26,6 +27,7 @@ pub fn add(edit router: backend.Router) {
   homes.add_routes(edit router)
   months.add_routes(edit router)
   people.add_routes(edit router)
+  rates.add_routes(edit router)
   reset.add_routes(edit router)
   backend.add_sign_out(edit router, database)
   router.background(() => account_mail.send_codes(database))

@@ -9,7 +9,7 @@ pub State is saved_state.Stored {
 
   fn rules(before: State, after: State, edit tx: saved_state.Tx) {
     // A new table won't compile until it's listed here.
-    State { names, schools, distances, homes, days } = after
+    State { names, schools, distances, rates, homes, days } = after
     is_clerk = tx.role >= Role.clerk.rank()
 
     only_own_name = names.all_changes(before.names, (id, _, _) => id == tx.user_id)
@@ -18,9 +18,13 @@ pub State is saved_state.Stored {
     by_clerk = schools.all_changes(
       before.schools,
       (_, _, school) => is_clerk and school is not none,
-    ) and distances.all_changes(before.distances, (_, _, _) => is_clerk)
-    kept_by_clerk =
-      tx.keeps_rule("only a clerk keeps the chart, and no school is deleted", by_clerk)
+    )
+      and distances.all_changes(before.distances, (_, _, _) => is_clerk)
+      and rates.all_changes(before.rates, (_, _, _) => is_clerk)
+    kept_by_clerk = tx.keeps_rule(
+      "only a clerk keeps the chart and the rates, and no school is deleted",
+      by_clerk,
+    )
     proved require kept_by_clerk
 
     only_own_home = homes.all_changes(before.homes, (traveler_id, _, home) => {

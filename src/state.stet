@@ -13,6 +13,7 @@ import ../share/miles { Distance }
 import ./roles { Role }
 import ../share/mileage { Home }
 import ../share/trip { Trip }
+import ../share/money { Rate }
 
 // A form shows the message that follows each `where`.
 pub type UserName = Text
@@ -43,6 +44,7 @@ pub type State {
   pub names: store.Table<Text, UserName> = store.Table(),
   pub schools: store.Table<Text, SavedSchool, store.InMemory, SchoolIndexes> = store.Table(),
   pub distances: store.Table<Pair, Distance> = store.Table(),
+  pub rates: store.Table<Date, Rate> = store.Table(),  // by the first day of its first month
   pub homes: store.Table<Text, Private<Home>> = store.Table(),  // by traveler
   // by traveler and date
   pub days: store.Table<(Text, Date), Day, store.InMemory, DayIndexes> = store.Table(),

@@ -24,13 +24,15 @@ test "only a clerk can set someone else's name" {
   expect not is_allowed("bo", db => db.names.put("ann", "Ann"))
 }
 
-test "only a clerk keeps the chart, and no school is deleted" {
+test "only a clerk keeps the chart and the rates, and no school is deleted" {
   (id, school) = (each("alder", "birch"), SavedSchool { name: "Birch" })
   expect is_allowed("cy", db => db.schools.put(id, school))
   expect not is_allowed("ann", db => db.schools.put(id, school))
   expect not is_allowed("cy", db => db.schools.remove("alder"))
   expect is_allowed("cy", db => db.distances.put(("alder", "birch"), 4.0))
   expect not is_allowed("ann", db => db.distances.put(("alder", "birch"), 4.0))
+  expect is_allowed("cy", db => db.rates.put(on("2027-01-01"), 0.725))
+  expect not is_allowed("ann", db => db.rates.put(on("2027-01-01"), 0.725))
 }
 
 test "only I can change my distances from home" {

@@ -11,6 +11,7 @@ import ./school_screen
 import ./home_screen
 import ./month_screen
 import ./day_screen
+import ./rates_screen
 
 const config = site.Config {}
 

@@ -13,7 +13,8 @@ import ./days_table { DaysTable }
 import ./gaps { GapList }
 import ./layout { Stat }
 import ./shell { Shell }
-import ./words { miles_text, month_text }
+import ./words { miles_text, month_text, pay_text }
+import ../../share/money { Rate }
 
 view Start() at "/" in Shell {
   live today = await Server.days.today()
@@ -36,7 +37,7 @@ view MonthScreen(month: YearMonth) at "/months/{month}" in Shell {
     }
   </header>
   if not @shown.gaps.is_empty() { <MissingDistances gaps={@shown.gaps} chart={@chart}/> }
-  <Totals days={@shown.days}/>
+  <Totals days={@shown.days} rate={@shown.rate}/>
   <Calendar month={month} days={@shown.days} today={@today} is_editable={true}/>
   if @shown.days.is_empty() {
     <p class="muted">"No days yet. Pick a date, and tick the schools that you visited."</p>
@@ -73,12 +74,18 @@ view MissingDistances(gaps: [Gap], chart: Chart) {
   </div>
 }
 
-view Totals(days: [WorkedDay]) {
+view Totals(days: [WorkedDay], rate: Rate?) {
   live known = days.filter_map(day => day.figures)
+  live payable = @known.sum(day => day.payable)
   live left_out = days.size - @known.size
 
   <dl class="stats">
-    <Stat label="Payable miles" class="payable" value={miles_text(@known.sum(day => day.payable))}/>
+    <Stat
+      label="Payable miles"
+      class="payable"
+      value={miles_text(@payable)}
+      detail={pay_text(@payable, rate)}
+    />
     <Stat label="Driven" value={miles_text(@known.sum(day => day.driven))}/>
     <Stat label="Less commute" value={miles_text(@known.sum(day => deducted(day)))}/>
     <Stat

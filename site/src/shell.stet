@@ -24,6 +24,7 @@ pub view Shell(children: view()) in Layout {
         <NavLink to="/home" sections={["home"]} icon={icons.house}>"From home"</NavLink>
         <NavLink to="/schools" sections={["schools"]} icon={icons.school}>"Schools"</NavLink>
         if @is_clerk {
+          <NavLink to="/rates" sections={["rates"]} icon={icons.circle_dollar_sign}>"Rate"</NavLink>
           <NavLink to="/people" sections={["people"]} icon={icons.users}>"People"</NavLink>
         }
       </nav>

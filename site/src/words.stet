@@ -1,9 +1,22 @@
 // How figures and dates are written, so that every screen agrees.
 import locale
 import time { Date, YearMonth }
-import ../../share/miles { Miles }
+import ../../share/miles { Miles, Payable }
+import ../../share/money { Rate, Usd, amount_for }
 
 pub fn miles_text(miles: Miles) -> Text { locale.number(miles, decimals: 1) }
+
+pub fn usd_text(amount: Usd) -> Text { locale.money(amount, "USD") }
+
+pub fn rate_text(rate: Rate) -> Text {
+  "{locale.money(rate, "USD", decimals: if rate.units % 10 == 0 { 2 } else { 3 })} a mile"
+}
+
+// As in "$15.08 at $0.725 a mile". It's blank if there's no rate.
+pub fn pay_text(miles: Payable, rate: Rate?) -> Text {
+  known = rate else return ""
+  "{usd_text(amount_for(miles, known))} at {rate_text(known)}"
+}
 
 pub fn month_text(month: YearMonth) -> Text { locale.date(month.first_day(), :month_and_year) }
 
