@@ -1,13 +1,15 @@
 // Who may see and do what. Queries and mutations get their rows from these functions, and don't
 // test the user themselves.
+import calls
 import time { Date, YearMonth }
 import extra/text_order
 import server/backend { Staff, User }
 import server/private_rows { Private }
 import ../share/chart { Chart, Pair, School }
-import ./state { State }
+import ./state { Claim, State, Worksheet, claim_key }
 import ../share/mileage { Home }
 import ../share/trip { Trip }
+import ../share/statement { is_locked }
 
 // Everyone who is signed in may read the chart.
 pub fn read_chart(db: State, _user: User) -> Chart {
@@ -55,7 +57,35 @@ pub fn is_driven(db: State, _clerk: Staff, pair: Pair) -> Bool {
   db.days.count_by(it => it.school_pair, pair) > 0
 }
 
+pub fn own_claim(db: State, user: User, month: YearMonth) -> Claim? {
+  db.claims.get(claim_key(user.id, month))
+}
+
+// This is for a month that has been sent.
+pub fn own_worksheet(db: State, user: User, month: YearMonth) -> Worksheet {
+  stored = db.worksheets.get(claim_key(user.id, month)) else panic("sending saves a worksheet")
+  own(user, stored) else panic("a worksheet is saved under its owner's id")
+}
+
+// Returns why a traveler may not change their month, or none if they may.
+fn month_refusal(db: State, user: User, month: YearMonth) -> Text? {
+  name = "{time.month_names[month.month - 1]} {month.year}"
+  match own_claim(db, user, month)?.status {
+    some(:sent) => "{name} is with the clerk. Take it back if you need to change it."
+    some(:accepted) => "{name} has been accepted, so it can't change."
+    else => none
+  }
+}
+
+pub fn check_unlocked(db: State, user: User, month: YearMonth) {
+  if month_refusal(db, user, month) is some(reason) { fail calls.forbidden(reason) }
+}
+
 // Returns why a traveler may not save their day for `date`, or none if they may.
-pub fn day_refusal(date: Date, today: Date) -> Text? {
-  if date > today { "That day hasn't come yet." } else { none }
+pub fn day_refusal(db: State, user: User, date: Date, today: Date) -> Text? {
+  if date > today {
+    "That day hasn't come yet."
+  } else {
+    month_refusal(db, user, date.year_month())
+  }
 }

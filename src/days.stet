@@ -21,7 +21,7 @@ export query to_edit(user: User, db: State, now: Now, zone: ServerZone, date: Da
   DayToEdit {
     saved: DatedTrip { date, trip: access.own_trip(db, user, date) },
     recent: distinct_routes(access.latest_own_trips(db, user, 30), 4),
-    refusal: access.day_refusal(date, zone.to_local(now).date),
+    refusal: access.day_refusal(db, user, date, zone.to_local(now).date),
   }
 }
 
@@ -34,7 +34,10 @@ export mutation save(
   date: Date,
   change: Edit<Trip>,
 ) -> Trip {
-  if access.day_refusal(date, zone.to_local(now).date) is some(why) { fail calls.forbidden(why) }
+  if access.day_refusal(db, user, date, zone.to_local(now).date) is some(why) {
+    fail calls.forbidden(why)
+  }
+
   trip = change.over(access.own_trip(db, user, date))
   for stop in trip.stops {
     if stop is :school(id) and not db.schools.has(id) { fail no_such_school() }
@@ -49,6 +52,7 @@ export mutation save(
 export mutation delete(user: User, edit db: State, seen: Seen<DatedTrip>) {
   date = seen.value.date
   if not db.days.has((user.id, date)) { return }
+  access.check_unlocked(db, user, date.year_month())
   seen.check_unchanged(DatedTrip { date, trip: access.own_trip(db, user, date) })
   db.days.remove((user.id, date))
 }

@@ -4,7 +4,7 @@
 //   Birch      4.0
 //   Cedar      7.5    5.2
 //   Dogwood   11.0    9.3  (not entered)
-import calls { Edit }
+import calls { Edit, Seen }
 import test_tabs { BrowserTab, css }
 import time { Date, YearMonth }
 import server/scenarios { TestClient }
@@ -17,6 +17,8 @@ import ../share/home_form { HomeForm }
 import ../share/trip { Trip }
 import ../share/mileage { Stop }
 import ./days
+import ./claims
+import ./months
 
 // The schools are their ids.
 pub data District { clerk: TestClient, alder: Text, birch: Text, cedar: Text, dogwood: Text }
@@ -86,6 +88,12 @@ pub fn District.log_february(self, traveler: TestClient) {
   log_day(traveler, "2027-02-28", [@alder, @cedar, @alder])
   log_day(traveler, "2027-02-01", [@birch, @cedar], note: "Sound field check")
   log_day(traveler, "2027-02-10", [@birch])
+}
+
+pub fn send_month(traveler: TestClient, month: Str) {
+  statement =
+    traveler.send(Server.months.one(in_month(month))).statement else panic("it's not ready")
+  traveler.send(Server.claims.send(Seen.of(statement)))
 }
 
 // ## Reading a screen

@@ -1,22 +1,67 @@
 // A traveler's view of their own months.
 import time { YearMonth }
 import server/backend { User }
+import ../share/money { Rate }
+import ../share/statement { Statement, Status, Step, claimed_days, is_locked }
 import ../share/trip { Gap, gaps_in }
 import ../share/worksheet { WorkedDay, worked_day }
 import ./access
-import ./state { State }
-import ../share/money { Rate }
+import ./account
 import ./rates { rate_in }
+import ./state { Claim, State }
 
-// `gaps` is what has to be entered before every day can be worked out.
-pub data Month { days: List<WorkedDay>, gaps: List<Gap>, rate: Rate? }
+pub data Month {
+  days: List<WorkedDay>,
+  gaps: List<Gap>,  // What has to be entered before every day can be worked out.
+  rate: Rate?,
+  statement: Statement?,  // What the clerk gets. It's none while there's a gap, or no day.
+  status: Status? = none,
+  history: List<Step> = [],
+}
 
 export query one(user: User, db: State, month: YearMonth) -> Month {
+  saved = access.own_claim(db, user, month) else return worked_out(db, user, month)
+  shown = if is_locked(saved.status) {
+    as_sent(db, user, saved)
+  } else {
+    worked_out(db, user, month)
+  }
+
+  Month { ..shown, status: saved.status, history: steps_of(db, saved) }
+}
+
+// Works the month out from today's distances.
+pub fn worked_out(db: State, user: User, month: YearMonth) -> Month {
   (chart, home) = (access.read_chart(db, user), access.own_home(db, user))
   trips = access.own_trips_in(db, user, month)
-  Month {
-    days: trips.map(((date, trip)) => worked_day(date, trip, chart, home)),
-    gaps: gaps_in(trips.map(((_, trip)) => trip.route()), chart, home),
-    rate: rate_in(db, month),
+  days = trips.map(((date, trip)) => worked_day(date, trip, chart, home))
+  rate = rate_in(db, month)
+  var statement: Statement? = none
+  if claimed_days(days) is some(claimed) and not claimed.is_empty() and home.base is some(base) {
+    statement = Statement { month, base: chart.name_of(base), days: claimed, rate }
   }
+
+  Month {
+    days,
+    gaps: gaps_in(trips.map(((_, trip)) => trip.route()), chart, home),
+    rate,
+    statement,
+  }
+}
+
+fn as_sent(db: State, user: User, saved: Claim) -> Month {
+  statement = saved.statement
+  days = access.own_worksheet(db, user, statement.month).days
+  Month { days, gaps: [], rate: statement.rate, statement }
+}
+
+pub fn steps_of(db: State, saved: Claim) -> List<Step> {
+  saved.history.map(event => {
+    Step {
+      status: event.status,
+      by: account.name_of(db, event.by),
+      at: event.at,
+      reason: event.reason,
+    }
+  })
 }

@@ -11,6 +11,7 @@ import ./homes
 import ./days
 import ./months
 import ./rates
+import ./claims
 
 // To keep one user from filling the server, add `calls_per_tenant` (`stet doc OVERLOAD`).
 pub fn config() -> http.Config {
@@ -23,6 +24,7 @@ pub fn config() -> http.Config {
 pub fn add(edit router: backend.Router) {
   account.add_routes(edit router)
   schools.add_routes(edit router)
+  claims.add_routes(edit router)
   days.add_routes(edit router)
   homes.add_routes(edit router)
   months.add_routes(edit router)

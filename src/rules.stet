@@ -9,7 +9,7 @@ pub State is saved_state.Stored {
 
   fn rules(before: State, after: State, edit tx: saved_state.Tx) {
     // A new table won't compile until it's listed here.
-    State { names, schools, distances, rates, homes, days } = after
+    State { names, schools, distances, rates, homes, days, claims, worksheets } = after
     is_clerk = tx.role >= Role.clerk.rank()
 
     only_own_name = names.all_changes(before.names, (id, _, _) => id == tx.user_id)
@@ -34,8 +34,48 @@ pub State is saved_state.Stored {
     kept_own_home = tx.keeps_rule("only I can change my distances from home", only_own_home)
     proved require kept_own_home
 
-    only_own_days = days.all_changes(before.days, (key, _, _) => key.0 == tx.user_id)
-    kept_own_days = tx.keeps_rule("only I can change my days", only_own_days)
-    proved require kept_own_days
+    only_open_days = days.all_changes(before.days, (key, _, _) => {
+      key.0 == tx.user_id and before.is_open(claim_key(key.0, key.1.year_month()))
+    })
+      and worksheets.all_changes(before.worksheets, (key, _, worksheet) => {
+        key.0 == tx.user_id and worksheet?.owner == tx.user_id and before.is_open(key)
+      })
+
+    kept_open_days = tx.keeps_rule(
+      "only I can change my days, and not in a sent or accepted month",
+      only_open_days,
+    )
+    proved require kept_open_days
+
+    // A claim's own type keeps its days in its month, and each date to one day.
+    in_own_month = claims.all_changes(before.claims, (key, _, saved) => {
+      saved is some(kept) and key.1 == kept.statement.month.first_day()
+    })
+
+    kept_own_month = tx.keeps_rule("a month has one claim, which is never deleted", in_own_month)
+    proved require kept_own_month
+
+    in_turn = claims.all_changes(before.claims, (key, earlier, later) => {
+      is_in_turn(earlier, later else return false, is_own: key.0 == tx.user_id)
+    })
+
+    kept_in_turn = tx.keeps_rule("only I can send or take back my claim", in_turn)
+    proved require kept_in_turn
+  }
+}
+
+// The mutations test this in their own way, in access.stet, so that one slip can't change both.
+fn State.is_open(self, key: ClaimKey) -> Bool {
+  @claims.get(key)?.status is none | some(:taken_back | :returned)
+}
+
+// Whether a claim may go from `earlier` to `later`. Only sending it can change its figures.
+fn is_in_turn(earlier: Claim?, later: Claim, is_own: Bool) -> Bool {
+  was_waiting = earlier?.status == :sent
+  has_same_figures = earlier?.statement == later.statement
+  match later.status {
+    :sent => is_own and not was_waiting
+    :taken_back => is_own and was_waiting and has_same_figures
+    :returned | :accepted => false
   }
 }

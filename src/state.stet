@@ -2,7 +2,7 @@
 // the reply is sent. rules.stet has the rules that every change follows.
 part rules
 
-import time { Date }
+import time { Date, YearMonth }
 import unicode
 import server/members
 import server/private_rows { Private }
@@ -14,6 +14,8 @@ import ./roles { Role }
 import ../share/mileage { Home }
 import ../share/trip { Trip }
 import ../share/money { Rate }
+import ../share/statement { Statement, Status }
+import ../share/worksheet { WorkedDay }
 
 // A form shows the message that follows each `where`.
 pub type UserName = Text
@@ -39,6 +41,32 @@ pub DayIndexes is store.Indexes<(Text, Date), Day> {
   }
 }
 
+// The traveler's id, and the month's first day.
+pub type ClaimKey = (Text, Date)
+
+pub fn claim_key(traveler_id: Str, month: YearMonth) -> ClaimKey {
+  (traveler_id, month.first_day())
+}
+
+// `by` is a user's id.
+pub data Event { status: Status, by: Text, at: Moment, reason: Text = "" }
+
+// A month as it was last sent. `distances` has those between schools that it was worked out from.
+pub data Claim {
+  status: Status,
+  statement: Statement,
+  distances: Map<Pair, Distance>,
+  history: List<Event>,
+}
+
+pub fn Claim.move_to(edit self, take event: Event) {
+  @status = event.status
+  @history.push(event)
+}
+
+// The arithmetic behind a claim, which only its traveler may see.
+pub data Worksheet { days: List<WorkedDay> }
+
 pub type State {
   // By user id. Show these to others, and not email addresses.
   pub names: store.Table<Text, UserName> = store.Table(),
@@ -48,6 +76,8 @@ pub type State {
   pub homes: store.Table<Text, Private<Home>> = store.Table(),  // by traveler
   // by traveler and date
   pub days: store.Table<(Text, Date), Day, store.InMemory, DayIndexes> = store.Table(),
+  pub claims: store.Table<ClaimKey, Claim> = store.Table(),
+  pub worksheets: store.Table<ClaimKey, Private<Worksheet>> = store.Table(),
 }
 
 pub State is store.Tables

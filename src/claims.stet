@@ -1,0 +1,55 @@
+// Sending a month to the clerk, and taking it back.
+import calls { Seen }
+import time { YearMonth }
+import server/backend { Tx, User }
+import server/private_rows { Private }
+import ../share/chart { Pair }
+import ../share/miles { Distance }
+import ../share/statement { Statement }
+import ./access
+import ./months
+import ./state { Claim, Event, State, Worksheet, claim_key }
+
+// Saves the month's figures as they are now. No later change to a distance or a rate reaches them.
+export mutation send(user: User, edit db: State, edit tx: Tx, seen: Seen<Statement>) {
+  month = seen.value.month
+  access.check_unlocked(db, user, month)
+  worked = months.worked_out(db, user, month)
+  statement = worked.statement else fail calls.invalid(
+    if worked.days.is_empty() {
+      "There are no days in this month to send."
+    } else {
+      "A distance is missing, so this month can't be sent yet."
+    }
+  )
+
+  seen.check_unchanged(statement)
+  var history = access.own_claim(db, user, month)?.history else []
+  history.push(Event { status: :sent, by: user.id, at: tx.now })
+  distances = school_distances_in(db, user, month)
+  db.claims.put(claim_key(user.id, month), Claim { status: :sent, statement, distances, history })
+  db.worksheets.put(claim_key(user.id, month), Private(user.id, Worksheet { days: worked.days }))
+}
+
+export mutation take_back(user: User, edit db: State, edit tx: Tx, month: YearMonth) {
+  var sent =
+    access.own_claim(db, user, month) else fail calls.not_found("That month hasn't been sent.")
+  match sent.status {
+    :accepted => fail calls.forbidden("The clerk has already accepted this month.")
+    :taken_back | :returned => return
+    :sent => sent.move_to(Event { status: :taken_back, by: user.id, at: tx.now })
+  }
+
+  db.claims.put(claim_key(user.id, month), sent)
+}
+
+fn school_distances_in(db: State, user: User, month: YearMonth) -> Map<Pair, Distance> {
+  var used = Map<Pair, Distance>()
+  for (_, trip) in access.own_trips_in(db, user, month) {
+    for pair in trip.school_pairs() {
+      used[pair] = db.distances.get(pair) else panic("the month has just been worked out")
+    }
+  }
+
+  used
+}
