@@ -40,6 +40,8 @@
 .notice > div { flex: 1 1 18rem }
 .gaps { margin: 0.25rem 0 0; padding-inline-start: 1.2rem; list-style: disc }
 .stats .payable dd:first-of-type { width: fit-content; background: linear-gradient(var(--bus), var(--bus)) bottom / 100% 0.2rem no-repeat }
+.stats .wordy dd { font-size: 1.15rem; line-height: 2 }
+.history small { overflow-wrap: anywhere }
 .route-cell { display: grid; padding-block: 0.35rem; white-space: normal; overflow-wrap: anywhere }
 
 .calendar { display: grid; margin-top: 2rem; grid-template-columns: repeat(7, minmax(0, 1fr)); gap: 0.3rem }

@@ -1,5 +1,8 @@
-import server/scenarios
-import ./district { in_month, log_day, new_district, on, send_month }
+import test_tabs { css }
+import server/scenarios { becomes_true }
+import ./district { in_month, log_day, new_district, on, rows_of, send_month, stats_of }
+import ./rates
+import ../share/trip { Trip }
 import ./main { play }
 import ./days
 
@@ -56,5 +59,62 @@ test "a month isn't sent with figures that its traveler hasn't seen" with scenar
     expect district.traveler("bo").send(Server.claims.send(Seen.of(seen))) fails e
       and e.message.contains("no days")
     expect ann.send(Server.months.one(february)).status is none
+  })
+}
+
+// ## Through the page
+
+test "a traveler previews what the clerk will see, sends it and takes it back"
+    with scenarios, test_tabs {
+  play(() => {
+    district = new_district()
+    district.clerk.send(Server.rates.add(in_month("2027-01"), 0.725))
+    ann = district.traveler("ann")
+    tab = ann.open_tab("/months/2027-02")
+    expect not tab.is_visible("Review and send")
+    district.log_february(ann)
+    tab.reload()
+    tab.click("Review and send")
+    expect stats_of(tab)
+      == ["Payable miles 20.8 $15.08 at $0.725 a mile", "Days 3", "Base school Alder"]
+    expect rows_of(tab, 3) == [
+      "Mon, Feb 1 | Home → Birch → Cedar → Home Sound field check | 5.8",
+      "Wed, Feb 10 | Home → Birch → Home | 0.0",
+      "Sun, Feb 28 | Home → Alder → Cedar → Alder → Home | 15.0",
+    ]
+    expect tab.count(css(".alert")) == 0
+
+    tab.click("Send to the clerk")
+    expect tab.is_visible("With the clerk") and tab.count(css("a[href^='/days/']")) == 0
+    tab.click("Take it back")
+    expect tab.is_visible("Not sent") and tab.count(css("a.date")) == 28
+    expect tab.texts(css(".history div")) == ["Sent by ann", "Taken back by ann"]
+  })
+}
+
+test "the preview warns of a month that isn't over, and of a revealing day"
+    with scenarios, test_tabs {
+  play(() => {
+    district = new_district()
+    ann = district.traveler("ann")
+    trip = Trip { from_home: false, stops: [:school(district.alder), :school(district.cedar)] }
+    _ = ann.send(Server.days.save(on("2027-03-01"), calls.Edit.of(Trip {}, trip)))
+    expect ann.open_tab("/months/2027-03/send").texts(css(".alert")) == [
+      "March 2027 isn't over. Once it's accepted, you can't add any more days to it.",
+      "The clerk might be able to work out a distance from your home from the payable miles for Mon, Mar 1.",
+    ]
+  })
+}
+
+test "a send whose reply is lost is made once" with scenarios, test_tabs {
+  play(() => {
+    district = new_district()
+    ann = district.traveler("ann")
+    district.log_february(ann)
+    tab = ann.open_tab("/months/2027-02/send")
+    tab.set_network(:lost_reply(1), only: "claims/send")
+    tab.click("Send to the clerk")
+    expect becomes_true(30s, () => tab.is_visible("With the clerk"))
+    expect tab.texts(css(".history div")) == ["Sent by ann"]
   })
 }

@@ -12,6 +12,7 @@ import ./home_screen
 import ./month_screen
 import ./day_screen
 import ./rates_screen
+import ./send_screen
 
 const config = site.Config {}
 

@@ -15,6 +15,9 @@ import ./layout { Stat }
 import ./shell { Shell }
 import ./words { miles_text, month_text, pay_text }
 import ../../share/money { Rate }
+import ../../share/statement { Status, is_locked }
+import ./claim_status { History, StatusBadge }
+import ./month_standing { MonthStanding }
 
 view Start() at "/" in Shell {
   live today = await Server.days.today()
@@ -26,29 +29,43 @@ view MonthScreen(month: YearMonth) at "/months/{month}" in Shell {
   live shown = await Server.months.one(month)
   live today = await Server.days.today()
   live chart = await Server.schools.current()
+  live is_editable = not is_locked(@shown.status)
+  live is_current = month == @today.year_month()
 
   <title>{month_text(month)}</title>
   <header>
-    <MonthHeading month={month} today={@today}/>
-    if month == @today.year_month() {
-      <a class="button primary" href="/days/{@today}">
-        <Icon name={icons.map_pin}/>"Today's stops"
-      </a>
+    <MonthHeading month={month} today={@today} status={@shown.status}/>
+    if @is_editable {
+      <div class="row">
+        if @shown.statement is not none {
+          <a class="button" class.primary={not @is_current} href="/months/{month}/send">
+            <Icon name={icons.send}/>"Review and send"
+          </a>
+        }
+        if @is_current {
+          <a class="button primary" href="/days/{@today}">
+            <Icon name={icons.map_pin}/>"Today's stops"
+          </a>
+        }
+      </div>
     }
   </header>
+  <MonthStanding month={month} shown={@shown}/>
   if not @shown.gaps.is_empty() { <MissingDistances gaps={@shown.gaps} chart={@chart}/> }
   <Totals days={@shown.days} rate={@shown.rate}/>
-  <Calendar month={month} days={@shown.days} today={@today} is_editable={true}/>
+  <Calendar month={month} days={@shown.days} today={@today} is_editable={@is_editable}/>
   if @shown.days.is_empty() {
     <p class="muted">"No days yet. Pick a date, and tick the schools that you visited."</p>
   } else {
-    <DaysTable days={@shown.days} is_editable={true}/>
+    <DaysTable days={@shown.days} is_editable={@is_editable}/>
   }
+  if not @shown.history.is_empty() { <History steps={@shown.history}/> }
 }
 
-view MonthHeading(month: YearMonth, today: Date) {
+view MonthHeading(month: YearMonth, today: Date, status: Status?) {
   <div class="row month-heading">
     <h1>{month_text(month)}</h1>
+    <StatusBadge status={status}/>
     if month.plus_months(-1) is some(earlier) {
       <a class="button ghost icon" href="/months/{earlier}" aria-label="Previous month">
         <Icon name={icons.chevron_left}/>

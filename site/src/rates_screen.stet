@@ -65,6 +65,7 @@ view RateRow(saved: RateFrom, is_current: Bool) {
 }
 
 view NewRateForm(this_month: YearMonth) {
+  // allow(unchecked-edit): this only suggests the current month, and never replaces a rate.
   <form
     class="card"
     on.submit={

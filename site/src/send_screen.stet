@@ -1,0 +1,76 @@
+// Shows a traveler just what the clerk will see, before they send it.
+import calls
+import icons { Icon }
+import router
+import time { Date, YearMonth }
+import widgets/toasts
+import ../../share/statement { Statement, is_locked }
+import ../../share/worksheet { WorkedDay }
+import ../../src/claims
+import ../../src/days
+import ../../src/months
+import ./layout { BackLink }
+import ./shell { Shell }
+import ./statement_view { StatementView }
+import ./words { day_text, month_text }
+
+view SendScreen(month: YearMonth) at "/months/{month}/send" in Shell {
+  live shown = await Server.months.one(month)
+  live today = await Server.days.today()
+
+  <title>"Send {month_text(month)}"</title>
+  <BackLink href="/months/{month}">{month_text(month)}</BackLink>
+  <header>
+    <hgroup>
+      <h1>"Send {month_text(month)}"</h1>
+      <p>
+        "This is all that the clerk will see. Your distances from home and your commute aren't sent."
+      </p>
+    </hgroup>
+    if not is_locked(@shown.status) and @shown.statement is some(statement) {
+      <SendButton statement={statement}/>
+    }
+  </header>
+  if is_locked(@shown.status) {
+    <p class="alert">"This month has been sent."</p>
+  } else if @shown.statement is some(statement) {
+    <Warnings month={month} days={@shown.days} today={@today}/>
+    <StatementView statement={statement}/>
+  } else {
+    <p class="alert warning">
+      "This month can't be sent until it has a day, and no distance is missing."
+    </p>
+  }
+}
+
+view SendButton(statement: Statement) {
+  live decision = calls.deciding_on(statement)
+
+  <button
+    class="primary"
+    on.click={
+      month = statement.month
+      await Server.claims.send(@decision.seen)
+      toasts.show("Sent {month_text(month)}", kind: :success)
+      router.push("/months/{month}")
+    }
+  >
+    <Icon name={icons.send}/>
+    "Send to the clerk"
+  </button>
+}
+
+view Warnings(month: YearMonth, days: [WorkedDay], today: Date) {
+  live revealing = days.filter(day => day.may_reveal_home).map(day => day_text(day.date))
+
+  if today < month.last_day() {
+    <p class="alert warning">
+      "{month_text(month)} isn't over. Once it's accepted, you can't add any more days to it."
+    </p>
+  }
+  if not @revealing.is_empty() {
+    <p class="alert warning">
+      "The clerk might be able to work out a distance from your home from the payable miles for {@revealing.join("; ")}."
+    </p>
+  }
+}
