@@ -6,10 +6,11 @@ import extra/text_order
 import server/backend { Staff, User }
 import server/private_rows { Private }
 import ../share/chart { Chart, Pair, School }
-import ./state { Claim, State, Worksheet, claim_key }
+import ./state { Claim, ClaimKey, State, Worksheet, claim_key }
 import ../share/mileage { Home }
 import ../share/trip { Trip }
 import ../share/statement { is_locked }
+import ../share/statement { Status }
 
 // Everyone who is signed in may read the chart.
 pub fn read_chart(db: State, _user: User) -> Chart {
@@ -20,6 +21,8 @@ pub fn read_chart(db: State, _user: User) -> Chart {
   text_order.sort_by(edit schools, school => school.name)
   Chart { schools, distances: db.distances.all().to_map() }
 }
+
+// ## What's a traveler's own
 
 // This is the only way into a private row. Nobody's role opens someone else's.
 pub fn own<T>(user: User, stored: Private<T>) -> read T? {
@@ -50,11 +53,6 @@ pub fn own_trips_in(db: State, user: User, month: YearMonth) -> List<(Date, Trip
 // The newest come first.
 pub fn latest_own_trips(db: State, user: User, limit: Int) -> List<Trip> {
   db.days.all().under(user.id).reversed().limit(limit).map(row => row.value())
-}
-
-// This is all that a clerk learns of days that haven't been sent. It doesn't say whose, or when.
-pub fn is_driven(db: State, _clerk: Staff, pair: Pair) -> Bool {
-  db.days.count_by(it => it.school_pair, pair) > 0
 }
 
 pub fn own_claim(db: State, user: User, month: YearMonth) -> Claim? {
@@ -88,4 +86,49 @@ pub fn day_refusal(db: State, user: User, date: Date, today: Date) -> Text? {
   } else {
     month_refusal(db, user, date.year_month())
   }
+}
+
+// ## What a clerk may see and do
+
+// This is all that a clerk learns of days that haven't been sent. It doesn't say whose, or when.
+pub fn is_driven(db: State, _clerk: Staff, pair: Pair) -> Bool {
+  db.days.count_by(it => it.school_pair, pair) > 0
+}
+
+pub fn claims_with(db: State, _clerk: Staff, status: Status) -> List<(ClaimKey, Claim)> {
+  db.claims.all_with_key(it => it.status, status.name).to_list()
+}
+
+pub fn claim_to_read(db: State, _clerk: Staff, traveler_id: Str, month: YearMonth) -> Claim {
+  saved =
+    db.claims.get(claim_key(traveler_id, month)) else fail calls.not_found("There's no such claim.")
+  if saved.status == :taken_back { fail calls.not_found(taken_back) }
+  saved
+}
+
+const taken_back = "The traveler has taken this claim back."
+
+// Returns why a clerk may not accept or return a claim, or none if they may.
+pub table decision_refusal(status: Status, is_own: Bool) -> Str? {
+  :sent       | false => none
+  :sent       | true  => "This is your own claim, so another clerk has to decide on it."
+  :taken_back | _     => taken_back
+  :returned   | _     => "This claim has already been returned."
+  :accepted   | _     => "This claim has already been accepted."
+}
+
+// `decider_id` is the change's `tx.user_id`, which is what the rules' proofs go by.
+pub fn claim_to_decide(
+  db: State,
+  clerk: Staff,
+  decider_id: Str,
+  traveler_id: Str,
+  month: YearMonth,
+) -> Claim {
+  saved = claim_to_read(db, clerk, traveler_id, month)
+  if decision_refusal(saved.status, is_own: traveler_id == decider_id) is some(reason) {
+    fail calls.forbidden(reason)
+  }
+
+  saved
 }

@@ -1,3 +1,4 @@
+import calls { Edit }
 import test_tabs { css }
 import server/scenarios { becomes_true }
 import ./district { in_month, log_day, new_district, on, rows_of, send_month, stats_of }
@@ -98,7 +99,7 @@ test "the preview warns of a month that isn't over, and of a revealing day"
     district = new_district()
     ann = district.traveler("ann")
     trip = Trip { from_home: false, stops: [:school(district.alder), :school(district.cedar)] }
-    _ = ann.send(Server.days.save(on("2027-03-01"), calls.Edit.of(Trip {}, trip)))
+    _ = ann.send(Server.days.save(on("2027-03-01"), Edit.of(Trip {}, trip)))
     expect ann.open_tab("/months/2027-03/send").texts(css(".alert")) == [
       "March 2027 isn't over. Once it's accepted, you can't add any more days to it.",
       "The clerk might be able to work out a distance from your home from the payable miles for Mon, Mar 1.",

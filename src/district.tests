@@ -19,6 +19,7 @@ import ../share/mileage { Stop }
 import ./days
 import ./claims
 import ./months
+import ./review { Submission }
 
 // The schools are their ids.
 pub data District { clerk: TestClient, alder: Text, birch: Text, cedar: Text, dogwood: Text }
@@ -94,6 +95,20 @@ pub fn send_month(traveler: TestClient, month: Str) {
   statement =
     traveler.send(Server.months.one(in_month(month))).statement else panic("it's not ready")
   traveler.send(Server.claims.send(Seen.of(statement)))
+}
+
+// A traveler who has sent those three days of February, for 20.8 miles.
+pub fn District.claimant(self, name: Str) -> TestClient {
+  traveler = @traveler(name)
+  @log_february(traveler)
+  send_month(traveler, "2027-02")
+  traveler
+}
+
+// The first claim that's waiting, as the clerk's screen would have it.
+pub fn seen_by(clerk: TestClient) -> Seen<Submission> {
+  first = copy clerk.send(Server.review.inbox()).waiting[0]
+  Seen.of(clerk.send(Server.review.one(first.traveler_id, first.month)).submission)
 }
 
 // ## Reading a screen

@@ -12,6 +12,7 @@ import ./days
 import ./months
 import ./rates
 import ./claims
+import ./review
 
 // To keep one user from filling the server, add `calls_per_tenant` (`stet doc OVERLOAD`).
 pub fn config() -> http.Config {
@@ -23,6 +24,7 @@ pub fn config() -> http.Config {
 // A file's add_routes serves its queries and mutations.
 pub fn add(edit router: backend.Router) {
   account.add_routes(edit router)
+  review.add_routes(edit router)
   schools.add_routes(edit router)
   claims.add_routes(edit router)
   days.add_routes(edit router)

@@ -48,19 +48,27 @@ pub State is saved_state.Stored {
     proved require kept_open_days
 
     // A claim's own type keeps its days in its month, and each date to one day.
-    in_own_month = claims.all_changes(before.claims, (key, _, saved) => {
-      saved is some(kept) and key.1 == kept.statement.month.first_day()
+    in_own_month = claims.all_changes(before.claims, (key, earlier, later) => {
+      month = later?.statement.month else return false
+      key.1 == month.first_day() or earlier?.statement.month == month
     })
 
     kept_own_month = tx.keeps_rule("a month has one claim, which is never deleted", in_own_month)
     proved require kept_own_month
 
     in_turn = claims.all_changes(before.claims, (key, earlier, later) => {
-      is_in_turn(earlier, later else return false, is_own: key.0 == tx.user_id)
+      is_in_turn(earlier, later else return false, is_own: key.0 == tx.user_id, is_clerk: is_clerk)
     })
 
-    kept_in_turn = tx.keeps_rule("only I can send or take back my claim", in_turn)
+    kept_in_turn = tx.keeps_rule(
+      "only I send my claim, and only another clerk decides on it, as it was sent",
+      in_turn,
+    )
     proved require kept_in_turn
+
+    is_final = claims.all_old_rows(before.claims, saved => saved.status != :accepted)
+    kept_final = tx.keeps_rule("an accepted month never changes", is_final)
+    proved require kept_final
   }
 }
 
@@ -70,12 +78,12 @@ fn State.is_open(self, key: ClaimKey) -> Bool {
 }
 
 // Whether a claim may go from `earlier` to `later`. Only sending it can change its figures.
-fn is_in_turn(earlier: Claim?, later: Claim, is_own: Bool) -> Bool {
+fn is_in_turn(earlier: Claim?, later: Claim, is_own: Bool, is_clerk: Bool) -> Bool {
   was_waiting = earlier?.status == :sent
   has_same_figures = earlier?.statement == later.statement
   match later.status {
     :sent => is_own and not was_waiting
     :taken_back => is_own and was_waiting and has_same_figures
-    :returned | :accepted => false
+    :returned | :accepted => is_clerk and not is_own and was_waiting and has_same_figures
   }
 }

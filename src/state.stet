@@ -64,6 +64,12 @@ pub fn Claim.move_to(edit self, take event: Event) {
   @history.push(event)
 }
 
+pub data ClaimIndexes { status: store.Index<Text> }
+
+pub ClaimIndexes is store.Indexes<ClaimKey, Claim> {
+  fn add_keys(edit self, _key: ClaimKey, saved: Claim) { @status.add(saved.status.name) }
+}
+
 // The arithmetic behind a claim, which only its traveler may see.
 pub data Worksheet { days: List<WorkedDay> }
 
@@ -76,7 +82,7 @@ pub type State {
   pub homes: store.Table<Text, Private<Home>> = store.Table(),  // by traveler
   // by traveler and date
   pub days: store.Table<(Text, Date), Day, store.InMemory, DayIndexes> = store.Table(),
-  pub claims: store.Table<ClaimKey, Claim> = store.Table(),
+  pub claims: store.Table<ClaimKey, Claim, store.InMemory, ClaimIndexes> = store.Table(),
   pub worksheets: store.Table<ClaimKey, Private<Worksheet>> = store.Table(),
 }
 

@@ -77,7 +77,7 @@ test "a month has one claim, which is never deleted" {
   )
 }
 
-test "only I can send or take back my claim" {
+test "only I send my claim or take it back" {
   (user_id, key) = (each("ann", "bo", "cy"), february_of("ann"))
   sending = is_allowed(
     user_id,
@@ -87,4 +87,26 @@ test "only I can send or take back my claim" {
   taking_back = is_allowed(user_id, :sent, db => db.claims.put(key, claim_for(5.8, :taken_back)))
   expect sending == (user_id == "ann") and taking_back == (user_id == "ann")
   expect not is_allowed(user_id, :sent, db => db.claims.put(key, claim_for(9.9, :sent)))
+}
+
+test "only another clerk decides on a claim, as it was sent" {
+  (user_id, traveler_id) = (each("ann", "bo", "cy"), each("ann", "cy"))
+  (status, decision) = (each(Status.all), each(Status.returned, Status.accepted))
+  payable: miles.Payable = each(5.8, 9.9)
+  decided = Claim {
+    ..claim_for(payable, decision),
+    history: [Event { status: decision, by: user_id, at: Moment.epoch() }],
+  }
+
+  expect is_allowed(user_id, status, db => db.claims.put(february_of(traveler_id), decided))
+    == (user_id == "cy" and traveler_id == "ann" and status == :sent and payable == 5.8)
+}
+
+test "an accepted month never changes" {
+  changed = claim_for(9.9, each(Status.all))
+  expect not is_allowed(
+    each("ann", "cy"),
+    :accepted,
+    db => db.claims.put(february_of("ann"), changed),
+  )
 }

@@ -1,0 +1,102 @@
+// The clerk's side of a claim: reading it, and accepting or returning it.
+import calls { Seen }
+import time { YearMonth }
+import server/backend { Staff, Tx }
+import ../share/miles { Payable }
+import ../share/money { Usd }
+import ../share/statement { Statement, Status, Step }
+import ./access
+import ./account
+import ./months { steps_of }
+import ./rates { rate_in }
+import ./state { Claim, Event, State, claim_key }
+
+pub type Reason = Text
+  where not it.is_blank() and it.char_count() <= 500, "Say what to change, in up to 500 characters."
+
+// `since` is when it got its status.
+pub data Summary {
+  traveler_id: Text,
+  traveler: Text,
+  month: YearMonth,
+  status: Status,
+  day_count: Int,
+  miles: Payable,
+  amount: Usd?,
+  since: Moment,
+}
+
+pub fn summary_of(db: State, traveler_id: Str, saved: Claim) -> Summary {
+  Summary {
+    traveler_id,
+    traveler: account.name_of(db, traveler_id),
+    month: saved.statement.month,
+    status: saved.status,
+    day_count: saved.statement.days.size,
+    miles: saved.statement.miles(),
+    amount: saved.statement.amount(),
+    since: saved.history.last()?.at else panic("sending starts a claim's history"),
+  }
+}
+
+pub data Inbox { waiting: List<Summary>, returned: List<Summary> }
+
+export query inbox(clerk: Staff, db: State) -> Inbox {
+  Inbox {
+    waiting: access.claims_with(db, clerk, :sent)
+      .map(((key, saved)) => summary_of(db, key.0, saved)),
+    returned: access.claims_with(db, clerk, :returned)
+      .map(((key, saved)) => summary_of(db, key.0, saved)),
+  }
+}
+
+// What a decision rests on. `revision` tells a claim that was sent again from the one before.
+pub data Submission { traveler_id: Text, statement: Statement, revision: Int }
+
+fn submission_of(traveler_id: Str, saved: Claim) -> Submission {
+  Submission { traveler_id, statement: saved.statement, revision: saved.history.size }
+}
+
+pub data Review {
+  submission: Submission,
+  traveler: Text,
+  status: Status,
+  history: List<Step>,
+  refusal: Text?,        // Why this clerk can't decide on it.
+  is_out_of_date: Bool,  // Whether the rate, or one of its distances between schools, has changed.
+}
+
+export query one(clerk: Staff, db: State, traveler_id: Text, month: YearMonth) -> Review {
+  saved = access.claim_to_read(db, clerk, traveler_id, month)
+  Review {
+    submission: submission_of(traveler_id, saved),
+    traveler: account.name_of(db, traveler_id),
+    status: saved.status,
+    history: steps_of(db, saved),
+    refusal: access.decision_refusal(saved.status, is_own: traveler_id == clerk.id),
+    is_out_of_date: saved.statement.rate != rate_in(db, month)
+      or saved.distances.any((pair, miles) => db.distances.get(pair) != miles),
+  }
+}
+
+export mutation accept(clerk: Staff, edit db: State, edit tx: Tx, seen: Seen<Submission>) {
+  decide(edit db, clerk, seen, Event { status: :accepted, by: tx.user_id, at: tx.now })
+}
+
+export mutation send_back(
+  clerk: Staff,
+  edit db: State,
+  edit tx: Tx,
+  seen: Seen<Submission>,
+  reason: Reason,
+) {
+  decide(edit db, clerk, seen, Event { status: :returned, by: tx.user_id, at: tx.now, reason })
+}
+
+fn decide(edit db: State, clerk: Staff, seen: Seen<Submission>, event: Event) {
+  (traveler_id, month) = (seen.value.traveler_id, seen.value.statement.month)
+  var saved = access.claim_to_decide(db, clerk, event.by, traveler_id, month)
+  seen.check_unchanged(submission_of(traveler_id, saved))
+  saved.move_to(event)
+  db.claims.put(claim_key(traveler_id, month), saved)
+}
