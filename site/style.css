@@ -94,6 +94,13 @@ a.date:hover { border-color: var(--primary-text) }
 .sum .total > * { color: inherit; font-weight: 650 }
 .sum .total dd { font-size: 1.4rem }
 
+/* Reviewing */
+.person { display: inline-flex; align-items: center; gap: 0.6rem; padding-block: 0.35rem }
+nav a { position: relative }
+.waiting { margin-inline-start: auto; padding-inline: 0.45rem; border-radius: 1rem; background: var(--bus); color: var(--on-bus); font-size: 0.75rem; font-weight: 650 }
+@media (max-width: 48rem) { .waiting { position: absolute; top: 0.15rem; inset-inline-start: 55% } }
+@media print { .no-print, .back-link, .account { display: none } }
+
 /* Signing in */
 .doorway { max-width: 28rem; padding-top: 12vh }
 .doorway .brand { font-size: 1.4rem }

@@ -1,9 +1,12 @@
 import calls { Edit }
 import tasks
-import server/scenarios { kill, start }
+import test_tabs { css }
+import server/scenarios { becomes_true, kill, start }
 import ./account { joined, signed_in }
 import ./claims
-import ./district { in_month, log_day, new_district, seen_by, send_month, with_distance }
+import ./district {
+  in_month, log_day, new_district, rows_of, seen_by, send_month, stats_of, with_distance,
+}
 import ./homes
 import ./main { play }
 import ./months
@@ -104,5 +107,104 @@ test "when two clerks and the traveler act at once, just one of them takes effec
       expect (accepting.status() < 300) == (month.status == :accepted)
       expect (returning.status() < 300) == (month.status == :returned)
     })
+  })
+}
+
+// ## Through the page
+
+test "a claim is returned with a reason, mended, sent again and accepted"
+    with scenarios, test_tabs {
+  play(() => {
+    district = new_district()
+    district.clerk.send(Server.rates.add(in_month("2027-01"), 0.725))
+    ann = district.claimant("ann")
+    (office, car) = (district.clerk.open_tab("/"), ann.open_tab("/months/2027-02"))
+    expect office.texts(css(".waiting")) == ["1"]
+    expect rows_of(office, 6) == ["a ann | February 2027 | Mar 1, 2027 | 3 | 20.8 | $15.08"]
+    office.click("ann, February 2027")
+    office.click("Return claim")
+    office.type("What should they change?", " ")
+    office.click("Return")
+    expect office.is_visible("Say what to change, in up to 500 characters.")
+    office.type("What should they change?", "The 28th was a Sunday.")
+    office.click("Return")
+    expect office.is_visible("Nothing is waiting")
+      and office.is_visible("Returned, and not sent again yet")
+
+    expect becomes_true(
+      5s,
+      () => car.is_visible("cy returned this month: “The 28th was a Sunday.”"),
+    )
+    for label in [
+      "Change Sun, Feb 28", "Delete day", "Delete", "Review and send", "Send to the clerk",
+    ] {
+      car.click(label)
+    }
+
+    expect becomes_true(5s, () => office.count(css(".waiting")) == 1)
+    office.click("ann, February 2027")
+    expect stats_of(office)
+      == ["Payable miles 5.8 $4.21 at $0.725 a mile", "Days 2", "Base school Alder"]
+    office.click("Accept claim")
+    expect office.is_visible("Accept 5.8 miles for ann?")
+    office.click("Accept")
+    expect becomes_true(5s, () => car.is_visible("Accepted")) and not car.is_visible("Take it back")
+    expect car.texts(css(".history div span"))
+      == ["Sent by ann", "Returned by cy", "Sent by ann", "Accepted by cy"]
+  })
+}
+
+test "the clerk is told if a claim's own distances or rate have changed" with scenarios, test_tabs {
+  play(() => {
+    district = new_district()
+    _ = district.claimant("ann")
+    tab = district.clerk.open_tab("/claims")
+    tab.click("ann, February 2027")
+    district.set_distance(district.alder, district.dogwood, 50.0)
+    tab.reload()
+    expect tab.count(css(".alert")) == 0
+    if each(true, false) {
+      district.set_distance(district.birch, district.cedar, 6.2)
+    } else {
+      district.clerk.send(Server.rates.add(in_month("2027-02"), 0.725))
+    }
+
+    tab.reload()
+    expect tab.has_text(css(".alert"), "has changed since this was sent")
+    expect stats_of(tab)[0] == "Payable miles 20.8"
+  })
+}
+
+test "a claim that changes while the clerk is asked isn't accepted" with scenarios, test_tabs {
+  play(() => {
+    district = new_district()
+    ann = district.claimant("ann")
+    tab = district.clerk.open_tab("/claims")
+    tab.click("ann, February 2027")
+    tab.click("Accept claim")
+    tab.hide()
+    ann.send(Server.claims.take_back(in_month("2027-02")))
+    log_day(ann, "2027-02-11", [district.cedar])
+    send_month(ann, "2027-02")
+    tab.show()
+    tab.click("Accept")
+    expect tab.has_text(css("body"), "has changed since")
+    expect ann.send(Server.months.one(in_month("2027-02"))).status == :sent
+  })
+}
+
+test "nothing that reaches the clerk's browser has a distance from home" with scenarios, test_tabs {
+  play(() => {
+    district = new_district()
+    _ = district.claimant("ann")
+    tab = district.clerk.open_tab("/claims")
+    tab.click("ann, February 2027")
+    received = tab.received_text()
+    expect received.contains(`"payable":5.8`)
+
+    // These are her distances, her commute, and what she drove on two of the days.
+    for secret in ["6.0", "2.5", "10.1", "12.0", "17.8", "27.0"] {
+      expect not received.contains(":{secret}")
+    }
   })
 }

@@ -13,6 +13,9 @@ import ./month_screen
 import ./day_screen
 import ./rates_screen
 import ./send_screen
+import ./inbox_screen
+import ./review_screen
+import ./start_screens
 
 const config = site.Config {}
 

@@ -1,6 +1,5 @@
 // A traveler's month: its totals, its calendar and its days.
 import icons { Icon }
-import router
 import time { Date, YearMonth }
 import ../../share/chart { Chart }
 import ../../share/trip { Gap }
@@ -18,12 +17,6 @@ import ../../share/money { Rate }
 import ../../share/statement { Status, is_locked }
 import ./claim_status { History, StatusBadge }
 import ./month_standing { MonthStanding }
-
-view Start() at "/" in Shell {
-  live today = await Server.days.today()
-
-  task go { router.replace("/months/{@today.year_month()}") }
-}
 
 view MonthScreen(month: YearMonth) at "/months/{month}" in Shell {
   live shown = await Server.months.one(month)

@@ -6,6 +6,7 @@ import widgets/dialog
 import widgets/toasts
 import ../../src/account
 import ./layout { Brand, Layout }
+import ../../src/review
 
 pub view Shell(children: view()) in Layout {
   live name = await Server.account.my_name()
@@ -18,7 +19,8 @@ pub view Shell(children: view()) in Layout {
     <header>
       <Brand/>
       <nav>
-        <NavLink to="/" sections={["months", "days"]} icon={icons.calendar_days}>
+        if @is_clerk { <InboxLink/> }
+        <NavLink to="/months" sections={["months", "days"]} icon={icons.calendar_days}>
           "My miles"
         </NavLink>
         <NavLink to="/home" sections={["home"]} icon={icons.house}>"From home"</NavLink>
@@ -40,6 +42,15 @@ pub view Shell(children: view()) in Layout {
   </div>
   <dialog.ConfirmDialog/>
   <toasts.ToastList/>
+}
+
+view InboxLink() {
+  live inbox = Server.review.inbox()
+
+  <NavLink to="/claims" sections={["claims"]} icon={icons.inbox}>
+    "Review"
+    if @inbox?.waiting.size is some(count) and count > 0 { <span class="waiting">"{count}"</span> }
+  </NavLink>
 }
 
 // The link is marked while the address begins with one of `sections`.

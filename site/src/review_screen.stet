@@ -1,0 +1,102 @@
+// Where a clerk reads one claim, and accepts or returns it.
+import calls
+import icons { Icon }
+import router
+import time { Date, YearMonth }
+import widgets/dialog
+import widgets/toasts
+import ../../src/days
+import ../../src/review { Reason, Review, Submission }
+import ./claim_status { History, StatusBadge }
+import ./layout { BackLink }
+import ./shell { Shell }
+import ./statement_view { StatementView }
+import ./words { miles_text, month_text }
+
+view ReviewScreen(traveler_id: Text, month: YearMonth) at "/claims/{traveler_id}/{month}" in Shell {
+  live shown = await Server.review.one(traveler_id, month)
+  live today = await Server.days.today()
+
+  <title>"{@shown.traveler}, {month_text(month)}"</title>
+  <BackLink href="/claims">"Claims to review"</BackLink>
+  <header>
+    <hgroup>
+      <h1>{@shown.traveler}</h1>
+      <p>"{month_text(month)} " <StatusBadge status={@shown.status}/></p>
+    </hgroup>
+    if @shown.refusal is none {
+      <Decision submission={@shown.submission} traveler={@shown.traveler}/>
+    } else if @shown.status == :accepted {
+      <button class="no-print" on.click={Window.print()}>
+        <Icon name={icons.printer}/>"Print"
+      </button>
+    }
+  </header>
+  if @shown.status == :sent { <Cautions shown={@shown} today={@today}/> }
+  <StatementView statement={@shown.submission.statement}/>
+  <History steps={@shown.history}/>
+}
+
+view Cautions(shown: Review, today: Date) {
+  if shown.refusal is some(reason) { <p class="alert">{reason}</p> }
+  if shown.is_out_of_date {
+    <p class="alert warning">
+      "The rate, or a distance between these schools, has changed since this was sent. Return it to have it worked out again."
+    </p>
+  }
+  if today < shown.submission.statement.month.last_day() {
+    <p class="alert warning">
+      "This month isn't over. Once it's accepted, no more days can be added."
+    </p>
+  }
+}
+
+view Decision(submission: Submission, traveler: Str) {
+  live decision = calls.deciding_on(submission)
+  var is_returning = false
+
+  fn accept() {
+    question = "Accept {miles_text(submission.statement.miles())} miles for {traveler}?"
+    if await dialog.confirm(
+      question,
+      detail: "An accepted month can't be changed or reopened.",
+      accept: "Accept",
+    ) {
+      await Server.review.accept(@decision.seen)
+      finish("Claim accepted")
+    }
+  }
+
+  fn send_back(reason: Reason) {
+    await Server.review.send_back(@decision.seen, reason)
+    finish("Claim returned")
+  }
+
+  <div class="row no-print">
+    <button on.click={@is_returning = true}><Icon name={icons.undo_2}/>"Return claim"</button>
+    <button class="primary" on.click={await accept()}>
+      <Icon name={icons.check}/>"Accept claim"
+    </button>
+  </div>
+  if @is_returning {
+    <dialog.Dialog aria-label="Return this claim" on.close={@is_returning = false}>
+      <form on.submit={await send_back(form)}>
+        <h2>"Return this claim to {traveler}"</h2>
+        <div>
+          <label>
+            "What should they change?" <textarea name="reason" required autofocus></textarea>
+          </label>
+        </div>
+        <footer>
+          <button type="button" on.click={@is_returning = false}>"Cancel"</button>
+          <button class="primary">"Return"</button>
+        </footer>
+      </form>
+    </dialog.Dialog>
+  }
+}
+
+fn finish(news: Str) {
+  toasts.show(news, kind: :success)
+  router.push("/claims")
+}
