@@ -42,6 +42,8 @@
 .stats .payable dd:first-of-type { width: fit-content; background: linear-gradient(var(--bus), var(--bus)) bottom / 100% 0.2rem no-repeat }
 .stats .wordy dd { font-size: 1.15rem; line-height: 2 }
 .history small { overflow-wrap: anywhere }
+.my-claims { max-width: 44rem }
+.my-claims .figures { flex: 0 0 8rem; text-align: end; font-variant-numeric: tabular-nums }
 .route-cell { display: grid; padding-block: 0.35rem; white-space: normal; overflow-wrap: anywhere }
 
 .calendar { display: grid; margin-top: 2rem; grid-template-columns: repeat(7, minmax(0, 1fr)); gap: 0.3rem }

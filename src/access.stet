@@ -50,6 +50,16 @@ pub fn own_trips_in(db: State, user: User, month: YearMonth) -> List<(Date, Trip
   days.map(row => (row.key().1, row.value()))
 }
 
+// The months that have a day, with the newest first.
+pub fn own_months(db: State, user: User) -> List<YearMonth> {
+  var months = List<YearMonth>()
+  for (_, date) in db.days.all().under(user.id).reversed().keys() {
+    if months.last() != date.year_month() { months.push(date.year_month()) }
+  }
+
+  months
+}
+
 // The newest come first.
 pub fn latest_own_trips(db: State, user: User, limit: Int) -> List<Trip> {
   db.days.all().under(user.id).reversed().limit(limit).map(row => row.value())

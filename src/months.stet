@@ -1,7 +1,8 @@
 // A traveler's view of their own months.
 import time { YearMonth }
 import server/backend { User }
-import ../share/money { Rate }
+import ../share/money { Rate, Usd }
+import ../share/miles { Payable }
 import ../share/statement { Statement, Status, Step, claimed_days, is_locked }
 import ../share/trip { Gap, gaps_in }
 import ../share/worksheet { WorkedDay, worked_day }
@@ -28,6 +29,28 @@ export query one(user: User, db: State, month: YearMonth) -> Month {
   }
 
   Month { ..shown, status: saved.status, history: steps_of(db, saved) }
+}
+
+// `miles` is none while a distance is missing.
+pub data MonthSummary {
+  month: YearMonth,
+  status: Status?,
+  day_count: Int,
+  miles: Payable?,
+  amount: Usd?,
+}
+
+export query list(user: User, db: State) -> List<MonthSummary> {
+  access.own_months(db, user).map(month => {
+    shown = one(user, db, month)
+    MonthSummary {
+      month,
+      status: shown.status,
+      day_count: shown.days.size,
+      miles: shown.statement?.miles(),
+      amount: shown.statement?.amount(),
+    }
+  })
 }
 
 // Works the month out from today's distances.

@@ -1,8 +1,10 @@
 import test_tabs { css }
 import server/scenarios { wait }
 import ./account { joined }
-import ./district { log_day, new_district, rows_of, stats_of }
+import ./district { log_day, new_district, in_month, rows_of, seen_by, send_month, stats_of }
 import ./main { play }
+import ./rates
+import ./review
 
 test "a month shows each day's arithmetic, and adds up only its own days"
     with scenarios, test_tabs {
@@ -57,5 +59,33 @@ test "a day with a missing distance isn't counted until that's entered" with sce
     district.set_distance(district.cedar, district.dogwood, 3.0)
     wait(5s)
     expect tab.texts(css(".logged .miles")) == ["8.2", "12.9", "?"]
+  })
+}
+
+test "a traveler's list has each of their months, and reminds them of two"
+    with scenarios, test_tabs {
+  play(() => {
+    district = new_district()
+    district.clerk.send(Server.rates.add(in_month("2027-01"), 0.725))
+    ann = district.claimant("ann")
+    district.clerk.send(Server.review.accept(seen_by(district.clerk)))
+    for date in ["2026-12-01", "2027-01-05", "2027-03-01"] { log_day(ann, date, [district.cedar]) }
+    log_day(ann, "2026-11-30", [district.dogwood])
+    send_month(ann, "2027-01")
+    district.clerk.send(Server.review.send_back(seen_by(district.clerk), "That was a snow day."))
+    send_month(ann, "2026-12")
+
+    tab = ann.open_tab("/")
+    expect tab.texts(css(".reminder"))
+      == ["January 2027 was returned to you.", "November 2026 hasn't been sent yet."]
+    tab.click("My claims")
+    expect tab.texts(css(".my-claims li")) == [
+      "March 2027 1 day Not sent 8.2 miles $5.95",
+      "February 2027 3 days Accepted 20.8 miles $15.08",
+      "January 2027 1 day Returned 8.2 miles $5.95",
+      "December 2026 1 day With the clerk 8.2 miles",
+      "November 2026 1 day Not sent Needs a distance",
+    ]
+    expect joined("bo").open_tab("/my-claims").is_visible("No claims yet")
   })
 }

@@ -16,6 +16,7 @@ import ./send_screen
 import ./inbox_screen
 import ./review_screen
 import ./start_screens
+import ./my_claims_screen
 
 const config = site.Config {}
 

@@ -17,11 +17,13 @@ import ../../share/money { Rate }
 import ../../share/statement { Status, is_locked }
 import ./claim_status { History, StatusBadge }
 import ./month_standing { MonthStanding }
+import ./my_claims_screen { Reminders }
 
 view MonthScreen(month: YearMonth) at "/months/{month}" in Shell {
   live shown = await Server.months.one(month)
   live today = await Server.days.today()
   live chart = await Server.schools.current()
+  live summaries = await Server.months.list()
   live is_editable = not is_locked(@shown.status)
   live is_current = month == @today.year_month()
 
@@ -43,6 +45,7 @@ view MonthScreen(month: YearMonth) at "/months/{month}" in Shell {
       </div>
     }
   </header>
+  if @is_current { <Reminders month={month} summaries={@summaries}/> }
   <MonthStanding month={month} shown={@shown}/>
   if not @shown.gaps.is_empty() { <MissingDistances gaps={@shown.gaps} chart={@chart}/> }
   <Totals days={@shown.days} rate={@shown.rate}/>

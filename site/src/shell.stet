@@ -23,6 +23,9 @@ pub view Shell(children: view()) in Layout {
         <NavLink to="/months" sections={["months", "days"]} icon={icons.calendar_days}>
           "My miles"
         </NavLink>
+        <NavLink to="/my-claims" sections={["my-claims"]} icon={icons.receipt_text}>
+          "My claims"
+        </NavLink>
         <NavLink to="/home" sections={["home"]} icon={icons.house}>"From home"</NavLink>
         <NavLink to="/schools" sections={["schools"]} icon={icons.school}>"Schools"</NavLink>
         if @is_clerk {

@@ -1,0 +1,57 @@
+// All of a traveler's months, and where each stands.
+import icons
+import time { YearMonth }
+import ../../share/statement { is_locked }
+import ../../src/months { MonthSummary }
+import ./claim_status { StatusBadge }
+import ./layout { Empty }
+import ./shell { Shell }
+import ./words { miles_text, month_text, usd_text }
+
+view MyClaimsScreen() at "/my-claims" in Shell {
+  live summaries = await Server.months.list()
+
+  <title>"My claims"</title>
+  <h1>"My claims"</h1>
+  if @summaries.is_empty() {
+    <Empty icon={icons.receipt_text} title="No claims yet">
+      <p>"Each month that you log a day in is listed here."</p>
+      <a class="button primary" href="/months">"Log a day"</a>
+    </Empty>
+  }
+  <ul class="list my-claims">
+    for summary in @summaries key summary.month { <MonthRow summary={summary}/> }
+  </ul>
+}
+
+view MonthRow(summary: MonthSummary) {
+  <li>
+    <div>
+      <a href="/months/{summary.month}">{month_text(summary.month)}</a>
+      <small>{summary.day_count.with_noun("day", "days")}</small>
+    </div>
+    <StatusBadge status={summary.status}/>
+    <div class="figures">
+      if summary.miles is some(miles) {
+        <strong>"{miles_text(miles)} miles"</strong>
+      } else {
+        <span class="muted">"Needs a distance"</span>
+      }
+      if summary.amount is some(amount) { <small>{usd_text(amount)}</small> }
+    </div>
+  </li>
+}
+
+// Points to the months before `month` that are still the traveler's to send.
+pub view Reminders(month: YearMonth, summaries: [MonthSummary]) {
+  for earlier in summaries key earlier.month {
+    if earlier.month.first_day() >= month.first_day() or is_locked(earlier.status) { continue }
+    is_returned = earlier.status == :returned
+    <p class="alert reminder" class.danger={is_returned}>
+      <span>
+        <a href="/months/{earlier.month}">{month_text(earlier.month)}</a>
+        if is_returned { " was returned to you." } else { " hasn't been sent yet." }
+      </span>
+    </p>
+  }
+}
