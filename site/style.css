@@ -10,6 +10,7 @@
 .brand-mark svg { color: inherit }
 .account { justify-content: space-between }
 .account a { display: flex; align-items: center; gap: 0.5rem; color: inherit; text-decoration: none }
+.nav-heading { margin: 1.25rem 0.6rem 0.25rem; color: var(--muted-foreground) }
 .narrow-form { max-width: 28rem }
 .back-link { display: inline-flex; align-items: center; gap: 0.35rem; width: fit-content; color: var(--muted-foreground); text-decoration: none }
 .with-aside { display: grid; max-width: none; gap: 1.5rem; align-items: start }

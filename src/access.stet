@@ -52,8 +52,12 @@ pub fn own_trips_in(db: State, user: User, month: YearMonth) -> List<(Date, Trip
 
 // The months that have a day, with the newest first.
 pub fn own_months(db: State, user: User) -> List<YearMonth> {
+  months_of(db.days.all().under(user.id).keys())
+}
+
+fn months_of(keys: [(Text, Date)]) -> List<YearMonth> {
   var months = List<YearMonth>()
-  for (_, date) in db.days.all().under(user.id).reversed().keys() {
+  for date in reverse keys.map(key => key.1).sorted() {
     if months.last() != date.year_month() { months.push(date.year_month()) }
   }
 
@@ -107,6 +111,15 @@ pub fn is_driven(db: State, _clerk: Staff, pair: Pair) -> Bool {
 
 pub fn claims_with(db: State, _clerk: Staff, status: Status) -> List<(ClaimKey, Claim)> {
   db.claims.all_with_key(it => it.status, status.name).to_list()
+}
+
+// The newest come first.
+pub fn accepted_months(db: State, _clerk: Staff) -> List<YearMonth> {
+  months_of(db.claims.all_by(it => it.accepted_month).keys())
+}
+
+pub fn accepted_in(db: State, _clerk: Staff, month: YearMonth) -> List<(ClaimKey, Claim)> {
+  db.claims.all_with_key(it => it.accepted_month, month.first_day()).to_list()
 }
 
 pub fn claim_to_read(db: State, _clerk: Staff, traveler_id: Str, month: YearMonth) -> Claim {

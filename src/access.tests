@@ -48,9 +48,9 @@ fn set_up_users(name: Str) -> Customer {
     people: [user],
     staff: [copy admin, copy clerk],  // They may see every user's data.
     staff_only: [
-      "/_calls/people/*", "/_calls/review/*", "/_calls/rates/*", "/_calls/schools/add",
-      "/_calls/schools/one", "/_calls/schools/needed", "/_calls/schools/update",
-      "/_calls/schools/set_distances",
+      "/_calls/people/*", "/_calls/payroll/*", "/payroll/*", "/_calls/review/*", "/_calls/rates/*",
+      "/_calls/schools/add", "/_calls/schools/one", "/_calls/schools/needed",
+      "/_calls/schools/update", "/_calls/schools/set_distances",
     ],
     refused: [(signed_out, "/_calls/account/my_name"), (clerk, only_for_admins)],
     leavers: [(leaver, admin.new_call(Server.people.set_disabled(leaver_id, true)))],

@@ -13,6 +13,7 @@ import ./months
 import ./rates
 import ./claims
 import ./review
+import ./payroll
 
 // To keep one user from filling the server, add `calls_per_tenant` (`stet doc OVERLOAD`).
 pub fn config() -> http.Config {
@@ -30,6 +31,8 @@ pub fn add(edit router: backend.Router) {
   days.add_routes(edit router)
   homes.add_routes(edit router)
   months.add_routes(edit router)
+  payroll.add_routes(edit router)
+  payroll.add_download(edit router)
   people.add_routes(edit router)
   rates.add_routes(edit router)
   reset.add_routes(edit router)

@@ -64,10 +64,13 @@ pub fn Claim.move_to(edit self, take event: Event) {
   @history.push(event)
 }
 
-pub data ClaimIndexes { status: store.Index<Text> }
+pub data ClaimIndexes { status: store.Index<Text>, accepted_month: store.Index<Date> }
 
 pub ClaimIndexes is store.Indexes<ClaimKey, Claim> {
-  fn add_keys(edit self, _key: ClaimKey, saved: Claim) { @status.add(saved.status.name) }
+  fn add_keys(edit self, key: ClaimKey, saved: Claim) {
+    @status.add(saved.status.name)
+    if saved.status == :accepted { @accepted_month.add(key.1) }
+  }
 }
 
 // The arithmetic behind a claim, which only its traveler may see.

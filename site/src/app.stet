@@ -17,6 +17,7 @@ import ./inbox_screen
 import ./review_screen
 import ./start_screens
 import ./my_claims_screen
+import ./accepted_screen
 
 const config = site.Config {}
 

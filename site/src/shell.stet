@@ -19,19 +19,7 @@ pub view Shell(children: view()) in Layout {
     <header>
       <Brand/>
       <nav>
-        if @is_clerk { <InboxLink/> }
-        <NavLink to="/months" sections={["months", "days"]} icon={icons.calendar_days}>
-          "My miles"
-        </NavLink>
-        <NavLink to="/my-claims" sections={["my-claims"]} icon={icons.receipt_text}>
-          "My claims"
-        </NavLink>
-        <NavLink to="/home" sections={["home"]} icon={icons.house}>"From home"</NavLink>
-        <NavLink to="/schools" sections={["schools"]} icon={icons.school}>"Schools"</NavLink>
-        if @is_clerk {
-          <NavLink to="/rates" sections={["rates"]} icon={icons.circle_dollar_sign}>"Rate"</NavLink>
-          <NavLink to="/people" sections={["people"]} icon={icons.users}>"People"</NavLink>
-        }
+        if @is_clerk { <ClerkLinks/> } else { <TravelerLinks/> }
       </nav>
       <div class="row account">
         <a href="/account" aria-label="Your account">
@@ -45,6 +33,47 @@ pub view Shell(children: view()) in Layout {
   </div>
   <dialog.ConfirmDialog/>
   <toasts.ToastList/>
+}
+
+view TravelerLinks() {
+  <NavLink to="/months" sections={["months", "days"]} icon={icons.calendar_days}>
+    "My miles"
+  </NavLink>
+  <NavLink to="/my-claims" sections={["my-claims"]} icon={icons.receipt_text}>"My claims"</NavLink>
+  <NavLink to="/home" sections={["home"]} icon={icons.house}>"From home"</NavLink>
+  <NavLink to="/schools" sections={["schools"]} icon={icons.school}>"Schools"</NavLink>
+}
+
+// A phone has room for five links, so the rest are behind "More".
+view ClerkLinks() {
+  <InboxLink/>
+  <NavLink to="/accepted" sections={["accepted"]} icon={icons.badge_check}>"Accepted"</NavLink>
+  <NavLink to="/schools" sections={["schools"]} icon={icons.school}>"Schools"</NavLink>
+  <NavLink to="/rates" sections={["rates"]} icon={icons.circle_dollar_sign} class="wide-only">
+    "Rate"
+  </NavLink>
+  <NavLink to="/people" sections={["people"]} icon={icons.users} class="wide-only">
+    "People"
+  </NavLink>
+  <small class="nav-heading wide-only">"Your own travel"</small>
+  <NavLink to="/months" sections={["months", "days"]} icon={icons.calendar_days}>
+    "My miles"
+  </NavLink>
+  <NavLink to="/my-claims" sections={["my-claims"]} icon={icons.receipt_text} class="wide-only">
+    "My claims"
+  </NavLink>
+  <NavLink to="/home" sections={["home"]} icon={icons.house} class="wide-only">"From home"</NavLink>
+  <NavLink to="/more" sections={["more"]} icon={icons.ellipsis} class="narrow-only">"More"</NavLink>
+}
+
+view MoreScreen() at "/more" in Shell {
+  <h1>"More"</h1>
+  <ul class="list">
+    <li><a href="/rates">"Rate per mile"</a></li>
+    <li><a href="/people">"People"</a></li>
+    <li><a href="/my-claims">"My claims"</a></li>
+    <li><a href="/home">"My distances from home"</a></li>
+  </ul>
 }
 
 view InboxLink() {
