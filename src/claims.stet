@@ -43,6 +43,16 @@ export mutation take_back(user: User, edit db: State, edit tx: Tx, month: YearMo
   db.claims.put(claim_key(user.id, month), sent)
 }
 
+// A returned month that has lost its last day can't be sent again, so the clerk stops waiting for
+// it.
+pub fn take_back_if_emptied(edit db: State, user: User, now: Moment, month: YearMonth) {
+  var saved = access.own_claim(db, user, month) else return
+  if saved.status == :returned and access.own_trips_in(db, user, month).is_empty() {
+    saved.move_to(Event { status: :taken_back, by: user.id, at: now })
+    db.claims.put(claim_key(user.id, month), saved)
+  }
+}
+
 fn school_distances_in(db: State, user: User, month: YearMonth) -> Map<Pair, Distance> {
   var used = Map<Pair, Distance>()
   for (_, trip) in access.own_trips_in(db, user, month) {

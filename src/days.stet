@@ -2,11 +2,12 @@
 // date to take a second commute from, or to be paid twice.
 import calls { Edit, Seen }
 import time { Date }
-import server/backend { Now, ServerZone, User }
+import server/backend { Now, ServerZone, Tx, User }
 import ../share/trip { Trip }
 import ./access
 import ./schools { no_such_school }
 import ./state { Day, State }
+import ./claims
 
 // The date in the district's time zone, which the setting TZ gives.
 export query today(_user: User, now: Now, zone: ServerZone) -> Date { zone.to_local(now).date }
@@ -49,12 +50,13 @@ export mutation save(
 }
 
 // allow(mass-assignment): the trip is only compared.
-export mutation delete(user: User, edit db: State, seen: Seen<DatedTrip>) {
+export mutation delete(user: User, edit db: State, edit tx: Tx, seen: Seen<DatedTrip>) {
   date = seen.value.date
   if not db.days.has((user.id, date)) { return }
   access.check_unlocked(db, user, date.year_month())
   seen.check_unchanged(DatedTrip { date, trip: access.own_trip(db, user, date) })
   db.days.remove((user.id, date))
+  claims.take_back_if_emptied(edit db, user, tx.now, date.year_month())
 }
 
 fn distinct_routes(trips: [Trip], limit: Int) -> List<Trip> {

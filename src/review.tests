@@ -5,7 +5,7 @@ import server/scenarios { becomes_true, kill, start }
 import ./account { joined, signed_in }
 import ./claims
 import ./district {
-  in_month, log_day, new_district, rows_of, seen_by, send_month, stats_of, with_distance,
+  in_month, log_day, new_district, on, rows_of, seen_by, send_month, stats_of, with_distance,
 }
 import ./homes
 import ./main { play }
@@ -13,6 +13,7 @@ import ./months
 import ./rates
 import ./schools
 import ../share/home_form { HomeForm }
+import ./days
 
 test "an accepted month never changes, whatever happens afterward" with scenarios {
   play(() => {
@@ -107,6 +108,20 @@ test "when two clerks and the traveler act at once, just one of them takes effec
       expect (accepting.status() < 300) == (month.status == :accepted)
       expect (returning.status() < 300) == (month.status == :returned)
     })
+  })
+}
+
+test "a returned month leaves the clerk's list when its last day is deleted" with scenarios {
+  play(() => {
+    district = new_district()
+    ann = district.claimant("ann")
+    district.clerk.send(Server.review.send_back(seen_by(district.clerk), "You were on leave."))
+    for date in ["2027-02-01", "2027-02-10", "2027-02-28"] {
+      expect district.clerk.send(Server.review.inbox()).returned.size == 1
+      ann.send(Server.days.delete(Seen.of(ann.send(Server.days.to_edit(on(date))).saved)))
+    }
+
+    expect district.clerk.send(Server.review.inbox()).returned.is_empty()
   })
 }
 

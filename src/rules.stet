@@ -83,7 +83,7 @@ fn is_in_turn(earlier: Claim?, later: Claim, is_own: Bool, is_clerk: Bool) -> Bo
   has_same_figures = earlier?.statement == later.statement
   match later.status {
     :sent => is_own and not was_waiting
-    :taken_back => is_own and was_waiting and has_same_figures
+    :taken_back => is_own and has_same_figures
     :returned | :accepted => is_clerk and not is_own and was_waiting and has_same_figures
   }
 }

@@ -103,7 +103,7 @@ test "only another clerk decides on a claim, as it was sent" {
 }
 
 test "an accepted month never changes" {
-  changed = claim_for(9.9, each(Status.all))
+  changed = claim_for(each(5.8, 9.9), each(Status.sent, Status.taken_back, Status.returned))
   expect not is_allowed(
     each("ann", "cy"),
     :accepted,
