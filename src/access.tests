@@ -1,15 +1,22 @@
+import calls { Edit, Seen }
 import server/access_test { Customer }
-import server/scenarios { anonymous }
+import server/scenarios { Call, TestClient, anonymous }
 import server/two_worlds
 import ./account { joined, signed_in }
 import ./main { play }
 import ./people { invited }
+import ../share/miles { Distance, Miles }
+import ./district { District, in_month, log_day, new_district, seen_by, send_month }
+import ./claims
+import ./homes
+import ./review
+import ./schools
 
 // This fails if a user can see or change what's another's, or use what's only for staff. It finds
 // each export by itself. What the app means to share is listed here.
 test "each route keeps users apart" with scenarios {
   set_time_limit(5m)
-  access_test.run(play, set_up_users, [
+  access_test.run(play_in_district, set_up_users, [
     :shared("/_calls/account/join"),
     :shared("/_calls/reset/*"),
     :shared("/_calls/schools/current"),
@@ -31,11 +38,66 @@ test "only staff can tell what a member's email address is" with scenarios {
   })
 }
 
+// Ann has sent a claim, and then moves house in one world.
+test "nobody else can tell when a traveler's distances from home change" with scenarios {
+  set_time_limit(5m)
+  two_worlds.run(play, worlds => {
+    district = new_district()
+    (ann, bo) = (district.claimant("ann"), district.claimant("bo"))
+    log_day(ann, "2027-03-01", [district.cedar])
+    moving = move_away(ann, 7.7)
+    _ = worlds.secretly(
+      owner: ann,
+      outsiders: [copy district.clerk, signed_in("admin"), bo, anonymous()],
+      () => moving.send(),
+    )
+  })
+}
+
+// Ann lives 7.7 miles farther from every school in one world, and sends the same days in both.
+test "a claim doesn't tell the clerk how far away its traveler lives" with scenarios {
+  set_time_limit(5m)
+  two_worlds.run(play, worlds => {
+    district = new_district()
+    (ann, bo) = (district.traveler("ann"), district.claimant("bo"))
+    district.log_february(ann)
+    (near, far) = (move_away(ann, 0.0), move_away(ann, 7.7))
+    _ = worlds.secretly_either(
+      owner: ann,
+      outsiders: [copy district.clerk, signed_in("admin"), bo],
+      () => near.send(),
+      () => far.send(),
+    )
+    send_month(ann, "2027-02")
+    _ = district.clerk.send(
+      Server.review.one(seen_by(district.clerk).value.traveler_id, in_month("2027-02"))
+    )
+    _ = district.clerk.get("/payroll/2027-02")
+  })
+}
+
+// The call that adds `extra` to each of their distances from home.
+fn move_away(traveler: TestClient, extra: Miles) -> Call {
+  saved = traveler.send(Server.homes.mine())
+  var moved = copy saved
+  for edit line in moved.distances {
+    if line.miles is some(miles) { line.miles = Distance.of(miles + extra) }
+  }
+
+  traveler.new_call(Server.homes.save(Edit.of(saved, moved)))
+}
+
 // List what a lower role may use after `except`, so that a route that's added later is refused too.
 const only_for_admins = """
   /_calls/people/* except /_calls/people/list /_calls/people/invite /_calls/people/withdraw
   /_calls/people/set_disabled
   """
+
+const only_for_clerks: List<Text> = [
+  "/_calls/people/*", "/_calls/payroll/*", "/payroll/*", "/_calls/review/*", "/_calls/rates/*",
+  "/_calls/schools/add", "/_calls/schools/one", "/_calls/schools/needed",
+  "/_calls/schools/update", "/_calls/schools/set_distances",
+]
 
 // This is called for each of two users, on one server. If the test can't make an export work, it
 // prints a line to add here, and a release waits for that.
@@ -44,15 +106,42 @@ fn set_up_users(name: Str) -> Customer {
   expect signed_out.post("/_calls/sign_out", "").status() == 204
   ((clerk, _), (leaver, leaver_id)) =
     (invited("clerk-{name}", :clerk), invited("left-{name}", :clerk))
+  claim_three_months(user, name, find_district(admin))
   Customer {
     people: [user],
-    staff: [copy admin, copy clerk],  // They may see every user's data.
-    staff_only: [
-      "/_calls/people/*", "/_calls/payroll/*", "/payroll/*", "/_calls/review/*", "/_calls/rates/*",
-      "/_calls/schools/add", "/_calls/schools/one", "/_calls/schools/needed",
-      "/_calls/schools/update", "/_calls/schools/set_distances",
-    ],
+    staff: [copy admin, copy clerk],  // They may see every user's claims.
+    staff_only: only_for_clerks,
     refused: [(signed_out, "/_calls/account/my_name"), (clerk, only_for_admins)],
     leavers: [(leaver, admin.new_call(Server.people.set_disabled(leaver_id, true)))],
   }
+}
+
+fn play_in_district(scene: fn()) {
+  play(() => {
+    _ = new_district()
+    scene()
+  })
+}
+
+// The test adds schools of its own, but a later id sorts after an earlier one.
+fn find_district(admin: TestClient) -> District {
+  ids = admin.send(Server.schools.current()).schools.map(school => school.id).sorted()
+  [alder, birch, cedar, dogwood, ..] = ids else panic("`play_in_district` adds four schools")
+  District { clerk: admin, alder, birch, cedar, dogwood }
+}
+
+// Leaves December accepted, January sent and February taken back.
+fn claim_three_months(traveler: TestClient, name: Str, district: District) {
+  district.move_in(traveler)
+  for month in ["2026-12", "2027-01", "2027-02"] {
+    log_day(traveler, "{month}-12", [district.birch, district.cedar], note: "{name}'s visit")
+    send_month(traveler, month)
+  }
+
+  traveler.send(Server.claims.take_back(in_month("2027-02")))
+  december = district.clerk.send(Server.review.inbox()).waiting
+    .first_where(it => it.month == in_month("2026-12"))
+  traveler_id = december?.traveler_id else panic("it has just been sent")
+  submission = district.clerk.send(Server.review.one(traveler_id, in_month("2026-12"))).submission
+  district.clerk.send(Server.review.accept(Seen.of(submission)))
 }
