@@ -11,6 +11,8 @@
 .account { justify-content: space-between }
 .account a { display: flex; align-items: center; gap: 0.5rem; color: inherit; text-decoration: none }
 .nav-heading { margin: 1.25rem 0.6rem 0.25rem; color: var(--muted-foreground) }
+.alert { max-width: none }
+@media (max-width: 48rem) { .people li > div { flex-basis: 80% } }
 .narrow-form { max-width: 28rem }
 .back-link { display: inline-flex; align-items: center; gap: 0.35rem; width: fit-content; color: var(--muted-foreground); text-decoration: none }
 .with-aside { display: grid; max-width: none; gap: 1.5rem; align-items: start }
@@ -35,12 +37,15 @@
 .privacy-note h2 { display: flex; align-items: center; gap: 0.5rem; color: var(--primary-text) }
 
 /* A month */
-.month-heading { --gap: 0.25rem }
-.month-heading h1 { margin-inline-end: 0.5rem }
+.month-heading { --gap: 0.25rem; flex: 1 1 auto }
+.month-heading h1 { margin-inline: 0.25rem 0.5rem }
+.month-heading .button { flex: none }
+.no-month { opacity: 0.3; pointer-events: none }
 .notice { display: flex; flex-wrap: wrap; align-items: center; justify-content: space-between; gap: 0.75rem 1.5rem }
 .notice > div { flex: 1 1 18rem }
 .gaps { margin: 0.25rem 0 0; padding-inline-start: 1.2rem; list-style: disc }
 .stats .payable dd:first-of-type { width: fit-content; background: linear-gradient(var(--bus), var(--bus)) bottom / 100% 0.2rem no-repeat }
+.stats { margin-block: 1.5rem }
 .stats .wordy dd { font-size: 1.15rem; line-height: 2 }
 .history small { overflow-wrap: anywhere }
 .my-claims { max-width: 44rem }
@@ -66,12 +71,15 @@ a.date:hover { border-color: var(--primary-text) }
 }
 @media (max-width: 48rem) {
   .calendar { gap: 0.2rem }
+  .date .schools { display: none }
   .weekday { padding: 0; text-align: center }
   .date { grid-template: auto 1fr / 1fr; justify-items: center; min-height: 3.3rem; padding: 0.25rem 0 }
   .date .miles { place-self: start center; padding-inline: 0.25rem; font-size: 0.75rem }
 }
 
 /* A day */
+.day-editor > .form-error { grid-column: -2 / -1 }
+.delete-day { flex: none }
 .tiles { display: grid; grid-template-columns: repeat(auto-fill, minmax(min(11rem, 45%), 1fr)); gap: 0.5rem }
 .tile { display: flex; justify-content: start; align-items: center; gap: 0.6rem; min-height: 3.6rem; padding: 0.5rem 0.7rem; border: 1px solid var(--border); border-radius: var(--radius); text-align: start; line-height: 1.25; white-space: normal }
 .tile:hover { border-color: var(--primary-text) }

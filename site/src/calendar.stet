@@ -48,6 +48,6 @@ view DateContents(date: Date, day: WorkedDay?) {
     } else {
       <span class="miles missing">"?"</span>
     }
-    <span class="schools wide-only">{worked.stops.filter(name => name != "Home").join(", ")}</span>
+    <span class="schools">{worked.stops.filter(name => name != "Home").join(", ")}</span>
   }
 }

@@ -130,7 +130,7 @@ view DeleteButton(saved: DatedTrip) {
   live decision = calls.deciding_on(saved)
 
   <button
-    class="ghost"
+    class="ghost delete-day"
     on.click={
       month = saved.date.year_month()
       if await dialog.confirm(

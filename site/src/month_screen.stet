@@ -60,8 +60,6 @@ view MonthScreen(month: YearMonth) at "/months/{month}" in Shell {
 
 view MonthHeading(month: YearMonth, today: Date, status: Status?) {
   <div class="row month-heading">
-    <h1>{month_text(month)}</h1>
-    <StatusBadge status={status}/>
     if month.plus_months(-1) is some(earlier) {
       <a class="button ghost icon" href="/months/{earlier}" aria-label="Previous month">
         <Icon name={icons.chevron_left}/>
@@ -71,7 +69,13 @@ view MonthHeading(month: YearMonth, today: Date, status: Status?) {
       <a class="button ghost icon" href="/months/{later}" aria-label="Next month">
         <Icon name={icons.chevron_right}/>
       </a>
+    } else {
+      <span class="button ghost icon no-month" aria-hidden="true">
+        <Icon name={icons.chevron_right}/>
+      </span>
     }
+    <h1>{month_text(month)}</h1>
+    <StatusBadge status={status}/>
   </div>
 }
 
