@@ -1,7 +1,8 @@
 import test_tabs { css }
-import server/scenarios { kill, start }
-import ./district { log_day, new_district, on, rows_of }
+import server/scenarios { becomes_true, kill, start }
+import ./district { log_day, new_district, on, rows_of, send_month }
 import ./main { play }
+import ./schools
 
 test "a day is saved, replaced and deleted, and outlasts a restart" with scenarios {
   play(() => {
@@ -121,5 +122,48 @@ test "a traveler is warned of a route that could give away a distance" with scen
     for name in ["Home", "Birch"] { tab.click(css(".tile[aria-label={name}]")) }
     expect tab.texts(css(".sum dd")) == ["28.6", "−12.0", "16.6"]
     expect tab.has_text(css("form"), warning)
+  })
+}
+
+test "a day that's changed on another device isn't overwritten unasked" with scenarios, test_tabs {
+  play(() => {
+    district = new_district()
+    ann = district.traveler("ann")
+    tab = ann.open_tab("/days/2027-02-15")
+    tab.click("Cedar")
+    log_day(ann, "2027-02-15", [district.birch])
+    tab.click("Save day")
+    expect becomes_true(5s, () => tab.is_visible("Keep mine"))
+    expect ann.send(Server.days.to_edit(on("2027-02-15"))).saved.trip.stops
+      == [:school(district.birch)]
+    tab.click("Keep mine")
+    tab.click("Save day")
+    expect tab.texts(css(".logged .miles")) == ["8.2"]
+  })
+}
+
+test "an editor that's left open says so when its month is sent" with scenarios, test_tabs {
+  play(() => {
+    district = new_district()
+    ann = district.traveler("ann")
+    district.log_february(ann)
+    tab = ann.open_tab("/days/2027-02-10")
+    send_month(ann, "2027-02")
+    expect becomes_true(5s, () => tab.has_text(css("main"), "February 2027 is with the clerk."))
+    expect not tab.is_visible("Save day") and not tab.is_visible("Delete day")
+  })
+}
+
+test "a visit to a school that has since closed can still be ticked" with scenarios, test_tabs {
+  play(() => {
+    district = new_district()
+    ann = district.traveler("ann")
+    open = schools.Details { name: "Cedar", is_closed: false }
+    closing = Edit.of(open, schools.Details { ..open, is_closed: true })
+    _ = district.clerk.send(Server.schools.update(district.cedar, closing))
+    tab = ann.open_tab("/days/2027-02-15")
+    expect not tab.is_visible("Cedar")
+    for label in ["Closed schools", "Cedar", "Save day"] { tab.click(label) }
+    expect tab.texts(css(".logged .miles")) == ["8.2"]
   })
 }
