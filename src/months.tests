@@ -24,6 +24,7 @@ test "a month shows each day's arithmetic, and adds up only its own days"
     expect stats_of(tab) == ["Payable miles 20.8", "Driven 49.8", "Less commute 29.0", "Days 3"]
     expect tab.texts(css(".logged .day-number")) == ["1", "10", "28"]
     expect tab.texts(css(".logged .miles")) == ["5.8", "0.0", "15.0"]
+    expect tab.texts(css(".logged .schools")) == ["Birch, Cedar", "Birch", "Alder, Cedar, Alder"]
   })
 }
 

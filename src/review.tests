@@ -1,7 +1,7 @@
 import calls { Edit }
 import tasks
 import test_tabs { css }
-import server/scenarios { becomes_true, kill, start }
+import server/scenarios { becomes_true, kill, move_clock, start }
 import ./account { joined, signed_in }
 import ./claims
 import ./district {
@@ -221,5 +221,39 @@ test "nothing that reaches the clerk's browser has a distance from home" with sc
     for secret in ["6.0", "2.5", "10.1", "12.0", "17.8", "27.0"] {
       expect not received.contains(":{secret}")
     }
+  })
+}
+
+test "the inbox lists waiting claims and then returned ones, each with its date"
+    with scenarios, test_tabs {
+  play(() => {
+    district = new_district()
+    _ = district.claimant("ann")
+    move_clock(48h)
+    district.clerk.send(Server.review.send_back(seen_by(district.clerk), "Check the 10th."))
+    move_clock(24h)
+    bo = district.traveler("bo")
+    log_day(bo, "2027-03-02", [district.cedar])
+    send_month(bo, "2027-03")
+    tab = district.clerk.open_tab("/claims")
+    expect rows_of(tab, 6) == [
+      "b bo | March 2027 | Mar 4, 2027 | 1 | 8.2 | No rate",
+      "a ann | February 2027 | Mar 3, 2027 | 3 | 20.8 | No rate",
+    ]
+    tab.click("bo, March 2027")
+    expect tab.has_text(css(".alert"), "This month isn't over.")
+  })
+}
+
+test "a clerk's own claim has no buttons, and says why" with scenarios, test_tabs {
+  play(() => {
+    district = new_district()
+    district.move_in(district.clerk)
+    district.log_february(district.clerk)
+    send_month(district.clerk, "2027-02")
+    tab = district.clerk.open_tab("/claims")
+    tab.click("cy, February 2027")
+    expect tab.is_visible("This is your own claim, so another clerk has to decide on it.")
+    expect not tab.is_visible("Accept claim") and not tab.is_visible("Return claim")
   })
 }
