@@ -6,11 +6,10 @@ import extra/text_order
 import server/backend { Staff, User }
 import server/private_rows { Private }
 import ../share/chart { Chart, Pair, School }
-import ./state { Claim, ClaimKey, State, Worksheet, claim_key }
 import ../share/mileage { Home }
-import ../share/trip { Trip }
-import ../share/statement { is_locked }
 import ../share/statement { Status }
+import ../share/trip { Trip }
+import ./state { Claim, ClaimKey, State, Worksheet, claim_key }
 
 // Everyone who is signed in may read the chart.
 pub fn read_chart(db: State, _user: User) -> Chart {

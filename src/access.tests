@@ -2,13 +2,13 @@ import calls { Edit, Seen }
 import server/access_test { Customer }
 import server/scenarios { Call, TestClient, anonymous }
 import server/two_worlds
+import ../share/miles { Distance, Miles }
 import ./account { joined, signed_in }
+import ./claims
+import ./district { District, in_month, log_day, new_district, seen_by, send_month }
+import ./homes
 import ./main { play }
 import ./people { invited }
-import ../share/miles { Distance, Miles }
-import ./district { District, in_month, log_day, new_district, seen_by, send_month }
-import ./claims
-import ./homes
 import ./review
 import ./schools
 

@@ -1,11 +1,11 @@
 import calls { Edit }
 import test_tabs { css }
 import server/scenarios { becomes_true }
-import ./district { in_month, log_day, new_district, on, rows_of, send_month, stats_of }
-import ./rates
 import ../share/trip { Trip }
-import ./main { play }
 import ./days
+import ./district { in_month, log_day, new_district, on, rows_of, send_month, stats_of }
+import ./main { play }
+import ./rates
 
 test "a sent month keeps its figures, and follows the distances again once it's taken back"
     with scenarios {

@@ -5,9 +5,9 @@ import time { Date }
 import server/backend { Now, ServerZone, Tx, User }
 import ../share/trip { Trip }
 import ./access
+import ./claims
 import ./schools { no_such_school }
 import ./state { Day, State }
-import ./claims
 
 // The date in the district's time zone, which the setting TZ gives.
 export query today(_user: User, now: Now, zone: ServerZone) -> Date { zone.to_local(now).date }

@@ -9,17 +9,17 @@ import test_tabs { BrowserTab, css }
 import time { Date, YearMonth }
 import server/scenarios { TestClient }
 import ../share/chart { DistanceTo }
-import ../share/miles { Distance }
-import ./people { invited }
-import ./schools
-import ./homes
 import ../share/home_form { HomeForm }
-import ../share/trip { Trip }
 import ../share/mileage { Stop }
-import ./days
+import ../share/miles { Distance }
+import ../share/trip { Trip }
 import ./claims
+import ./days
+import ./homes
 import ./months
+import ./people { invited }
 import ./review { Submission }
+import ./schools
 
 // The schools are their ids.
 pub data District { clerk: TestClient, alder: Text, birch: Text, cedar: Text, dogwood: Text }

@@ -1,8 +1,8 @@
 // A traveler's view of their own months.
 import time { YearMonth }
 import server/backend { User }
-import ../share/money { Rate, Usd }
 import ../share/miles { Payable }
+import ../share/money { Rate, Usd }
 import ../share/statement { Statement, Status, Step, claimed_days, is_locked }
 import ../share/trip { Gap, gaps_in }
 import ../share/worksheet { WorkedDay, worked_day }

@@ -2,8 +2,10 @@ import calls { Edit }
 import tasks
 import test_tabs { css }
 import server/scenarios { becomes_true, kill, move_clock, start }
+import ../share/home_form { HomeForm }
 import ./account { joined, signed_in }
 import ./claims
+import ./days
 import ./district {
   in_month, log_day, new_district, on, rows_of, seen_by, send_month, stats_of, with_distance,
 }
@@ -12,8 +14,6 @@ import ./main { play }
 import ./months
 import ./rates
 import ./schools
-import ../share/home_form { HomeForm }
-import ./days
 
 test "an accepted month never changes, whatever happens afterward" with scenarios {
   play(() => {

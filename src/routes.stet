@@ -3,17 +3,17 @@ import server/backend
 import server/http
 import ./account
 import ./account_mail
-import ./schools
-import ./people
-import ./reset
-import ./state { database }
-import ./homes
-import ./days
-import ./months
-import ./rates
 import ./claims
-import ./review
+import ./days
+import ./homes
+import ./months
 import ./payroll
+import ./people
+import ./rates
+import ./reset
+import ./review
+import ./schools
+import ./state { database }
 
 // To keep one user from filling the server, add `calls_per_tenant` (`stet doc OVERLOAD`).
 pub fn config() -> http.Config {
@@ -25,17 +25,17 @@ pub fn config() -> http.Config {
 // A file's add_routes serves its queries and mutations.
 pub fn add(edit router: backend.Router) {
   account.add_routes(edit router)
-  review.add_routes(edit router)
-  schools.add_routes(edit router)
   claims.add_routes(edit router)
   days.add_routes(edit router)
   homes.add_routes(edit router)
   months.add_routes(edit router)
-  payroll.add_routes(edit router)
   payroll.add_download(edit router)
+  payroll.add_routes(edit router)
   people.add_routes(edit router)
   rates.add_routes(edit router)
   reset.add_routes(edit router)
+  review.add_routes(edit router)
+  schools.add_routes(edit router)
   backend.add_sign_out(edit router, database)
   router.background(() => account_mail.send_codes(database))
   router.background(() => account_mail.send_links(database))

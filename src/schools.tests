@@ -2,8 +2,8 @@ import calls { Edit }
 import test_tabs { css }
 import server/scenarios
 import ./account { joined, signed_in }
-import ./main { play }
 import ./district { log_day, new_district, with_distance }
+import ./main { play }
 
 test "a clerk adds schools, which are listed by name" with scenarios, test_tabs {
   play(() => {

@@ -9,13 +9,13 @@ import server/private_rows { Private }
 import server/saved_state
 import server/store
 import ../share/chart { Pair, SchoolName }
-import ../share/miles { Distance }
-import ./roles { Role }
 import ../share/mileage { Home }
-import ../share/trip { Trip }
+import ../share/miles { Distance }
 import ../share/money { Rate }
 import ../share/statement { Statement, Status }
+import ../share/trip { Trip }
 import ../share/worksheet { WorkedDay }
+import ./roles { Role }
 
 // A form shows the message that follows each `where`.
 pub type UserName = Text

@@ -1,7 +1,7 @@
 // These tests break each rule in `State.rules` on purpose. The mutations never do, so nothing else
 // would notice if a rule were weakened or removed.
-import ./district { in_month, on }
 import ../share/statement { ClaimedDay }
+import ./district { in_month, on }
 
 // Ann and Bo are travelers, and Cy is a clerk. Ann and Cy have claims for February with `status`.
 fn is_allowed(user_id: Str, status: Status? = none, make_edit: fn(edit State)) -> Bool {

@@ -1,23 +1,23 @@
 // The page. Each screen is a view with an address, in one of the files that's imported here.
 import calls { CallError }
 import site
-import ./layout { Brand, Layout }
-import ./account_screen
-import ./people_screen
-import ./reset_screens
-import ./schools_screen
-import ./sign_in { SignInForm }
-import ./school_screen
-import ./home_screen
-import ./month_screen
-import ./day_screen
-import ./rates_screen
-import ./send_screen
-import ./inbox_screen
-import ./review_screen
-import ./start_screens
-import ./my_claims_screen
 import ./accepted_screen
+import ./account_screen
+import ./day_screen
+import ./home_screen
+import ./inbox_screen
+import ./layout { Brand, Layout }
+import ./month_screen
+import ./my_claims_screen
+import ./people_screen
+import ./rates_screen
+import ./reset_screens
+import ./review_screen
+import ./school_screen
+import ./schools_screen
+import ./send_screen
+import ./sign_in { SignInForm }
+import ./start_screens
 
 const config = site.Config {}
 

@@ -2,22 +2,22 @@
 import icons { Icon }
 import time { Date, YearMonth }
 import ../../share/chart { Chart }
+import ../../share/money { Rate }
+import ../../share/statement { Status, is_locked }
 import ../../share/trip { Gap }
 import ../../share/worksheet { WorkedDay, deducted }
 import ../../src/days
 import ../../src/months
 import ../../src/schools
 import ./calendar { Calendar }
+import ./claim_status { History, StatusBadge }
 import ./days_table { DaysTable }
 import ./gaps { GapList }
 import ./layout { Stat }
-import ./shell { Shell }
-import ./words { miles_text, month_text, pay_text }
-import ../../share/money { Rate }
-import ../../share/statement { Status, is_locked }
-import ./claim_status { History, StatusBadge }
 import ./month_standing { MonthStanding }
 import ./my_claims_screen { Reminders }
+import ./shell { Shell }
+import ./words { miles_text, month_text, pay_text }
 
 view MonthScreen(month: YearMonth) at "/months/{month}" in Shell {
   live shown = await Server.months.one(month)

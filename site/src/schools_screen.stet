@@ -3,9 +3,9 @@ import icons
 import ../../src/account
 import ../../src/schools
 import ./layout { Empty }
-import ./shell { Shell }
 import ./mileage_chart { MileageChart }
 import ./needed_distances { NeededDistances }
+import ./shell { Shell }
 
 view SchoolsScreen() at "/schools" in Shell {
   live chart = await Server.schools.current()

@@ -5,8 +5,8 @@ import router
 import widgets/dialog
 import widgets/toasts
 import ../../src/account
-import ./layout { Brand, Layout }
 import ../../src/review
+import ./layout { Brand, Layout }
 
 pub view Shell(children: view()) in Layout {
   live name = await Server.account.my_name()
