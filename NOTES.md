@@ -1,10 +1,11 @@
 # Notes
 
 ## Open questions
-1. **Is it acceptable that the clerk can infer something about home distances?** The brief has the clerk see stops and payable miles, and the clerk knows the distances between schools. From a day that goes from home to schools and back, arithmetic gives how much farther one school is from home than another, but not how far either is. A day that starts or ends at a school, or calls at home in between, can give away an actual distance. The app never shows one, and warns the traveler on such a day. Only showing the clerk less could close the gap.
+1. **Is it acceptable that the clerk can infer something about home distances?** The brief has the clerk see stops and payable miles, and the clerk knows the distances between schools. From a day that goes from home to schools and back, arithmetic gives how much farther one school is from home than another, but not how far either is. With a map, enough of those differences could still narrow down where someone lives. A day that starts or ends at a school, or calls at home in between, can give away an actual distance. The app never shows one, and warns the traveler on such a day. Only showing the clerk less could close the gap.
 2. **Does the whole commute come off a day that doesn't start or end at home?** The brief makes no exception, so it does. Days start and end at home unless the traveler says otherwise, and the app warns them if they do.
 3. **What about a day that's remembered after its month was accepted?** Accepted months are final, so it has to be settled outside the app.
 4. **What about moving house, or changing base, in the middle of a month?** A month is worked out from one set of distances: those in force when it's sent.
+5. **Should the clerk assign each person's base school?** Travelers choose their own, and every claim shows the clerk which it was.
 
 ## Rules that must always hold
 Who may do what:
@@ -31,3 +32,19 @@ Claims:
 - Only a clerk accepts or returns a claim, never their own, and they can't change its figures.
 - What's sent is what the traveler saw, and what's accepted is what the clerk saw.
 - An accepted month never changes, whatever happens later to a distance, a school or the rate.
+
+## Other rules
+- Distances are one way, from 0 to 999.9 miles, in tenths. One between schools is the same in both directions.
+- A date has one route, of up to 40 stops. It needs a school and two places, and can't have the same stop twice in a row.
+- A day can't be logged before it has come, in the district's time zone. There's no deadline for an old one.
+- A day can be saved while a distance is missing. The clerk is then asked for any between schools, without being told whose day needs it.
+- A month that hasn't been sent, or was returned or taken back, follows today's distances and rate. Sending it fixes its figures.
+- A month can be sent and accepted before it's over. The traveler and the clerk are both warned.
+- The clerk is warned if the rate, or a distance between its schools, has changed since a claim was sent, and may still accept it.
+- Returning a claim takes a reason. The clerk can read a returned claim as it was sent, but not one that has been taken back.
+- Deleting a returned month's last day takes the claim back.
+- A rate holds from its month until the next rate's. A month with no rate is claimed in miles alone.
+- An amount is rounded once for the month, and half a cent goes to the traveler.
+- Accepted claims are grouped for payroll by the month that was driven, and each shows when it was accepted.
+- No two schools share a name, and none is called "Home". A school can be closed but not deleted, and a closed one can still be ticked.
+- Nobody is mailed about a claim. Travelers see returned and unsent months when they open the app.
