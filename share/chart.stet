@@ -25,6 +25,10 @@ pub fn Chart.name_of(self, id: Str) -> Text { @school(id)?.name else "Unknown sc
 
 // Returns none if the clerk hasn't entered it.
 pub fn Chart.between(self, one: Str, other: Str) -> Distance? {
+  claim if one == other { result == 0 }
+  claim if one < other { result == @distances.get((one, other)) }
+  claim if other < one { result == @distances.get((other, one)) }
+
   if one == other { 0 } else { @distances.get(pair_of(one, other)) }
 }
 

@@ -21,6 +21,11 @@ pub fn legs_of(route: [Stop]) -> List<Leg> {
 
 // Returns none if that distance hasn't been entered.
 pub fn Leg.miles(self, chart: Chart, home: Home) -> Distance? {
+  claim if @from is :home and @to is :home { result == 0 }
+  claim if @from is :home and @to is :school(id) { result == home.distances.get(id) }
+  claim if @from is :school(id) and @to is :home { result == home.distances.get(id) }
+  claim if @from is :school(one) and @to is :school(other) { result == chart.between(one, other) }
+
   match (@from, @to) {
     (:home, :home) => 0
     (:home, :school(id)) | (:school(id), :home) => home.distances.get(id)
@@ -30,6 +35,8 @@ pub fn Leg.miles(self, chart: Chart, home: Home) -> Distance? {
 
 // The usual round trip to the base school.
 pub fn Home.commute(self) -> Miles? {
+  claim (result is not none) == (@base is some(base) and @distances.has(base))
+
   one_way: Miles = try @distances.get(try @base)
   one_way * 2
 }
@@ -60,6 +67,10 @@ spec fn tenths(leg: Leg, chart: Chart, home: Home) -> Int { leg.miles(chart, hom
 // The commute has two legs from home. On a route that has two as well, they cancel, and the payable
 // miles say nothing of how far away home is. On any other they may, to someone who has the chart.
 pub fn hides_home(route: [Stop]) -> Bool {
+  claim result
+    == (route.size >= 3
+      and every i, stop in route { (stop is :home) == (i == 0 or i == route.size - 1) })
+
   route.size >= 3
     and route[0] is :home
     and route[route.size - 1] is :home

@@ -12,6 +12,10 @@ pub data Statement { month: YearMonth, base: Text, days: List<ClaimedDay>, rate:
   where has_each_date_once(month, days)
 
 fn has_each_date_once(month: YearMonth, days: [ClaimedDay]) -> Bool {
+  claim result == every j, day in days {
+    day.date.year_month() == month and every i in 0..j { days[i].date < day.date }
+  }
+
   for i, day in days {
     if day.date.year_month() != month or (i > 0 and days[i - 1].date >= day.date) { return false }
   }
@@ -19,16 +23,40 @@ fn has_each_date_once(month: YearMonth, days: [ClaimedDay]) -> Bool {
   true
 }
 
-pub fn Statement.miles(self) -> Payable { @days.sum(day => day.payable) }
+pub fn Statement.miles(self) -> Payable {
+  claim result.units == @days.sum(day => day.payable.units)
 
-pub fn Statement.amount(self) -> Usd? { amount_for(@miles(), try @rate) }
+  // No day is left out, and a short day takes nothing from another.
+  claim every day in @days { day.payable <= result }
+
+  @days.sum(day => day.payable)
+}
+
+pub fn Statement.amount(self) -> Usd? {
+  claim (result is none) == (@rate is none)
+
+  // The whole month is rounded once, to the nearest cent.
+  claim if result is some(amount) and @rate is some(rate) {
+    -50 < amount.units * 100 - @days.sum(day => day.payable.units) * rate.units <= 50
+  }
+
+  amount_for(@miles(), try @rate)
+}
 
 // Returns none unless every day has been worked out.
 pub fn claimed_days(worked: [WorkedDay]) -> List<ClaimedDay>? {
   claim (result is none) == worked.any(day => day.figures is none)
+
+  // This builds the whole of each day, so a field that's added to ClaimedDay is covered too.
   claim if result is some(claimed) {
-    claimed.size == worked.size and every i in 0..worked.size {
-      claimed[i].date == worked[i].date and worked[i].figures?.payable == claimed[i].payable
+    claimed.size == worked.size and every i, day in worked {
+      day.figures is some(figures)
+        and claimed[i] == ClaimedDay {
+          date: day.date,
+          stops: day.stops,
+          note: day.note,
+          payable: figures.payable,
+        }
     }
   }
 

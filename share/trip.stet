@@ -15,6 +15,13 @@ pub data Trip { from_home: Bool = true, stops: Stops = [], to_home: Bool = true,
 pub Trip is Json
 
 pub fn Trip.route(self) -> List<Stop> {
+  claim result == match (@from_home, @to_home) {
+    (true, true) => [Stop.home] + @stops + [Stop.home]
+    (true, false) => [Stop.home] + @stops
+    (false, true) => @stops + [Stop.home]
+    (false, false) => @stops
+  }
+
   var route = List<Stop>()
   if @from_home { route.push(:home) }
   route.extend(@stops)
@@ -50,6 +57,8 @@ pub fn Trip.problem(self) -> Str? {
 }
 
 pub fn stop_name(stop: Stop, chart: Chart) -> Text {
+  claim result == if stop is :school(id) { chart.name_of(id) } else { "Home" }
+
   match stop {
     :home => "Home"
     :school(id) => chart.name_of(id)

@@ -15,6 +15,13 @@ pub data WorkedDay {
 }
 
 pub fn worked_day(date: Date, trip: Trip, chart: Chart, home: Home) -> WorkedDay {
+  claim result.date == date and result.note == trip.note
+  claim result.stops == trip.route().map(stop => stop_name(stop, chart))
+  claim result.figures == work_out(trip.route(), chart, home)
+
+  // Its traveler is warned of every day that isn't proved to hide where they live.
+  claim result.may_reveal_home == not hides_home(trip.route())
+
   route = trip.route()
   WorkedDay {
     date,
