@@ -9,15 +9,23 @@ import ../share/chart { Chart, Pair, School }
 import ../share/mileage { Home }
 import ../share/statement { Status }
 import ../share/trip { Trip }
+import ./owed
 import ./state { Claim, ClaimKey, State, Worksheet, claim_key }
 
 // Everyone who is signed in may read the chart.
 pub fn read_chart(db: State, _user: User) -> Chart {
+  claim owed.is_saved_chart(result, db)
+
   var schools = db.schools.all().to_list().map(((id, school)) => {
     School { id, name: school.name, is_closed: school.is_closed }
   })
 
   text_order.sort_by(edit schools, school => school.name)
+  prove every school in schools { db.schools.row(school.id)?.name == school.name }
+  prove every id: Text {
+    db.schools.row(id) is none or any school in schools { school.id == id }
+  }
+
   Chart { schools, distances: db.distances.all().to_map() }
 }
 
@@ -34,6 +42,8 @@ pub fn own<T>(user: User, stored: Private<T>) -> read T? {
 
 // It's blank until they've saved it.
 pub fn own_home(db: State, user: User) -> Home {
+  claim identical(result, owed.saved_home(db, user.id))
+
   stored = db.homes.get(user.id) else return Home {}
   own(user, stored) else panic("a home is saved under its owner's id")
 }
@@ -43,10 +53,38 @@ pub fn own_trip(db: State, user: User, date: Date) -> Trip {
   db.days.get((user.id, date)) else Trip {}
 }
 
-// They're in the order of their dates.
+// They're in the order of their dates. It looks up each date, since a proof can't tell which keys
+// lie between two others.
 pub fn own_trips_in(db: State, user: User, month: YearMonth) -> List<(Date, Trip)> {
-  days = db.days.all().from((user.id, month.first_day())).through((user.id, month.last_day()))
-  days.map(row => (row.key().1, row.value()))
+  claim every (date, trip) in result {
+    date.year_month() == month and db.days.row((user.id, date)) == trip
+  }
+
+  claim every date: Date {
+    if date.year_month() == month and db.days.row((user.id, date)) is not none {
+      any found in result { found.0 == date }
+    }
+  }
+
+  claim every i in 1..result.size { result[i - 1].0 < result[i].0 }
+
+  var trips = List<(Date, Trip)>()
+  for day in 1..month.last_day().day + 1 {
+    invariant every found in trips { found.0.year_month() == month and found.0.day < day }
+    invariant every i in 1..trips.size { trips[i - 1].0 < trips[i].0 }
+    invariant every date: Date {
+      if date.year_month() == month
+          and date.day < day
+          and db.days.row((user.id, date)) is not none {
+        any found in trips { found.0 == date }
+      }
+    }
+
+    date = month.first_day().with_day(day)
+    if db.days.get((user.id, date)) is some(trip) { trips.push((date, trip)) }
+  }
+
+  trips
 }
 
 // The months that have a day, with the newest first.

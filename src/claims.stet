@@ -8,10 +8,19 @@ import ../share/miles { Distance }
 import ../share/statement { Statement }
 import ./access
 import ./months
+import ./owed
 import ./state { Claim, Event, State, Worksheet, claim_key }
 
 // Saves the month's figures as they are now. No later change to a distance or a rate reaches them.
 export mutation send(user: User, edit db: State, edit tx: Tx, seen: Seen<Statement>) {
+  // What's saved is what the traveler saw, and what their saved days and distances come to.
+  claim if succeeds {
+    db.claims.row(claim_key(user.id, seen.value.month)) is some(saved)
+      and saved.status == :sent
+      and saved.statement == seen.value
+      and owed.is_owed(saved.statement, old db, user.id)
+  }
+
   month = seen.value.month
   access.check_unlocked(db, user, month)
   worked = months.worked_out(db, user, month)

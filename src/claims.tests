@@ -1,11 +1,14 @@
 import calls { Edit }
 import test_tabs { css }
 import server/scenarios { becomes_true }
+import ../share/mileage { Stop }
+import ../share/statement { ClaimedDay }
 import ../share/trip { Trip }
 import ./days
-import ./district { in_month, log_day, new_district, on, rows_of, send_month, stats_of }
+import ./district { in_month, log_day, new_district, on, rows_of, seen_by, send_month, stats_of }
 import ./main { play }
 import ./rates
+import ./review
 
 test "a sent month keeps its figures, and follows the distances again once it's taken back"
     with scenarios {
@@ -60,6 +63,44 @@ test "a month isn't sent with figures that its traveler hasn't seen" with scenar
     expect district.traveler("bo").send(Server.claims.send(Seen.of(seen))) fails e
       and e.message.contains("no days")
     expect ann.send(Server.months.one(february)).status is none
+  })
+}
+
+// Each day pays 8.2 miles, and the 31st pays 3.3, since it starts at a school.
+test "every day of a full month reaches the clerk and payroll, with nothing added" with scenarios {
+  play(() => {
+    district = new_district()
+    (clerk, ann) = (copy district.clerk, district.traveler("ann"))
+    clerk.send(Server.rates.add(in_month("2027-01"), 0.725))
+    for day in 1..=30 { log_day(ann, "2027-01-{day.zero_pad(2)}", [district.cedar]) }
+    stops: List<Stop> = [:school(district.birch), :school(district.cedar)]
+    last = Trip { from_home: false, stops, note: "Left my car at Birch" }
+    _ = ann.send(Server.days.save(on("2027-01-31"), Edit.of(Trip {}, last)))
+    for date in ["2026-12-31", "2027-02-01"] { log_day(ann, date, [district.cedar]) }
+    send_month(ann, "2027-01")
+
+    seen = seen_by(clerk)
+    days = seen.value.statement.days
+    expect days.map(day => day.date) == on("2027-01-01").through(on("2027-01-31"))
+    expect days[30] == ClaimedDay {
+      date: on("2027-01-31"),
+      stops: ["Birch", "Cedar", "Home"],
+      note: "Left my car at Birch",
+      payable: 3.3,
+    }
+
+    clerk.send(Server.review.accept(seen))
+    expect clerk.get("/payroll/2027-01").body.replace(`"`, "").contains(",2027-01,31,249.3,180.74,")
+  })
+}
+
+test "February 29 is claimed in a leap year" with scenarios {
+  play(() => {
+    district = new_district()
+    ann = district.traveler("ann")
+    for date in ["2024-02-29", "2024-03-01"] { log_day(ann, date, [district.cedar]) }
+    send_month(ann, "2024-02")
+    expect seen_by(district.clerk).value.statement.days.map(day => day.date) == [on("2024-02-29")]
   })
 }
 

@@ -8,6 +8,7 @@ import ../share/trip { Gap, gaps_in }
 import ../share/worksheet { WorkedDay, worked_day }
 import ./access
 import ./account
+import ./owed
 import ./rates { rate_in }
 import ./state { Claim, State }
 
@@ -55,9 +56,24 @@ export query list(user: User, db: State) -> List<MonthSummary> {
 
 // Works the month out from today's distances.
 pub fn worked_out(db: State, user: User, month: YearMonth) -> Month {
+  claim if result.statement is some(statement) {
+    statement.month == month and owed.is_owed(statement, db, user.id)
+  }
+
+  claim (result.statement is not none) == owed.is_complete(db, user.id, month)
+
   (chart, home) = (access.read_chart(db, user), access.own_home(db, user))
   trips = access.own_trips_in(db, user, month)
   days = trips.map(((date, trip)) => worked_day(date, trip, chart, home))
+  prove every i, found in trips {
+    days[i].date == found.0
+      and days[i].note == found.1.note
+      and days[i].stops == owed.names_of(found.1.route(), db)
+      and days[i].figures?.payable.units == owed.payable_tenths(found.1.route(), db, home)
+  } by {
+    owed.worked_day_is_owed(found.0, found.1, chart, home, db)
+  }
+
   rate = rate_in(db, month)
   var statement: Statement? = none
   if claimed_days(days) is some(claimed) and not claimed.is_empty() and home.base is some(base) {

@@ -1,16 +1,26 @@
 // The rate per mile. Each holds from its month until the next one's, so that December's claim gets
 // December's rate even if it's sent in January.
 import calls { Seen }
-import time { YearMonth }
+import time { Date, YearMonth }
 import server/backend { Staff }
 import ../share/money { Rate }
+import ./owed
 import ./state { State }
 
 pub data RateFrom { month: YearMonth, rate: Rate }
 
 // Returns none for a month before the first rate. Its claim is then for miles alone.
 pub fn rate_in(db: State, month: YearMonth) -> Rate? {
-  db.rates.all().through(month.first_day()).reversed().limit(1).values().first()
+  claim owed.is_rate_for(result, db, month)
+
+  started = db.rates.all().to_list().filter(((start, _)) => start <= month.first_day())
+  (latest, rate) = started.max_by(((start, _)) => start) else return none
+  prove latest <= month.first_day() and db.rates.row(latest) == rate
+  prove every later: Date {
+    if latest < later <= month.first_day() { db.rates.row(later) is none }
+  }
+
+  rate
 }
 
 // The latest come first.

@@ -1,0 +1,115 @@
+// What a claim should say, in terms of the saved rows. It's only for proofs, and is written from
+// the brief. Keep it apart from the code that works out a month, so that one slip can't change
+// both.
+import time { Date, YearMonth }
+import server/private_rows
+import ../share/chart { Chart, Pair }
+import ../share/mileage { Home, Leg, Stop, legs_of }
+import ../share/money { Rate }
+import ../share/statement { ClaimedDay, Statement }
+import ../share/trip { Trip }
+import ../share/worksheet { worked_day }
+import ./state { State }
+
+// It has each of the traveler's saved days in its month, and no other day.
+pub spec fn is_owed(statement: Statement, db: State, traveler_id: Text) -> Bool {
+  home = saved_home(db, traveler_id)
+  home.base is some(base)
+    and statement.base == place_name(:school(base), db)
+    and is_rate_for(statement.rate, db, statement.month)
+    and every day in statement.days {
+      db.days.row((traveler_id, day.date)) is some(trip) and is_owed_for(day, trip, db, home)
+    }
+    and every date: Date {
+      if date.year_month() == statement.month and db.days.row((traveler_id, date)) is not none {
+        any day in statement.days { day.date == date }
+      }
+    }
+}
+
+// The month has a day, and no distance that it needs is missing.
+pub spec fn is_complete(db: State, traveler_id: Text, month: YearMonth) -> Bool {
+  any date: Date {
+    date.year_month() == month and db.days.row((traveler_id, date)) is not none
+  }
+    and every date: Date {
+      if date.year_month() == month and db.days.row((traveler_id, date)) is some(trip) {
+        payable_tenths(trip.route(), db, saved_home(db, traveler_id)) is not none
+      }
+    }
+}
+
+// A day pays its route less one round trip to the base school, and never less than zero.
+pub spec fn is_owed_for(day: ClaimedDay, trip: Trip, db: State, home: Home) -> Bool {
+  day.note == trip.note
+    and day.stops == names_of(trip.route(), db)
+    and day.payable.units == payable_tenths(trip.route(), db, home)
+}
+
+// It's none if a distance is missing.
+pub spec fn payable_tenths(route: [Stop], db: State, home: Home) -> Int? {
+  opaque
+  base = home.base else return none
+  one_way = home.distances.get(base) else return none
+  legs = legs_of(route)
+  if legs.any(leg => tenths(leg, db, home) is none) { return none }
+  max(0, legs.sum(leg => tenths(leg, db, home) else 0) - 2 * one_way.units)
+}
+
+pub spec fn names_of(route: [Stop], db: State) -> List<Text> {
+  route.map(stop => place_name(stop, db))
+}
+
+// A rate holds from its month until the next rate's.
+pub spec fn is_rate_for(rate: Rate?, db: State, month: YearMonth) -> Bool {
+  first = month.first_day()
+  if rate is none {
+    every start: Date {
+      if start <= first { db.rates.row(start) is none }
+    }
+  } else {
+    any start: Date {
+      start <= first and db.rates.row(start) == rate and every later: Date {
+        if start < later <= first { db.rates.row(later) is none }
+      }
+    }
+  }
+}
+
+pub spec fn saved_home(db: State, traveler_id: Text) -> Home {
+  stored = db.homes.row(traveler_id) else return Home {}
+  stored.read(private_rows.read_as(traveler_id)) else Home {}
+}
+
+spec fn tenths(leg: Leg, db: State, home: Home) -> Int? {
+  match (leg.from, leg.to) {
+    (:home, :home) => 0
+    (:home, :school(id)) | (:school(id), :home) => home.distances.get(id)?.units
+    (:school(one), :school(other)) if one == other => 0
+    (:school(one), :school(other)) if one < other => db.distances.row((one, other))?.units
+    (:school(one), :school(other)) => db.distances.row((other, one))?.units
+  }
+}
+
+spec fn place_name(stop: Stop, db: State) -> Text {
+  if stop is :school(id) { db.schools.row(id)?.name else "Unknown school" } else { "Home" }
+}
+
+// ## The link to the code
+
+pub spec fn is_saved_chart(chart: Chart, db: State) -> Bool {
+  every pair: Pair { chart.distances.get(pair) == db.distances.row(pair) }
+    and every id: Text { chart.school(id)?.name == db.schools.row(id)?.name }
+}
+
+pub proof fn worked_day_is_owed(date: Date, trip: Trip, chart: Chart, home: Home, db: State) {
+  require is_saved_chart(chart, db)
+  claim if worked_day(date, trip, chart, home) returns day {
+    day.stops == names_of(trip.route(), db)
+      and day.figures?.payable.units == payable_tenths(trip.route(), db, home)
+  }
+
+  prove every leg in legs_of(trip.route()) {
+    leg.miles(chart, home)?.units == tenths(leg, db, home)
+  }
+}
