@@ -31,6 +31,7 @@ Claims:
 - My days can't change while the clerk has their month, or after it's accepted.
 - Only a clerk accepts or returns a claim, never their own, and they can't change its figures.
 - What's sent is what the traveler saw, and what's accepted is what the clerk saw.
+- A claim's history is never rewritten. Each change adds one step, which says what was done, by whom and when.
 - An accepted month never changes, whatever happens later to a distance, a school or the rate.
 
 ## Other rules

@@ -66,6 +66,16 @@ pub State is saved_state.Stored {
     )
     proved require kept_in_turn
 
+    is_recorded = claims.all_changes(before.claims, (_, earlier, later) => {
+      adds_one_step(earlier, later else return false, tx.user_id, tx.now)
+    })
+
+    kept_recorded = tx.keeps_rule(
+      "each change to a claim adds a true step to its history, which is never rewritten",
+      is_recorded,
+    )
+    proved require kept_recorded
+
     is_final = claims.all_old_rows(before.claims, saved => saved.status != :accepted)
     kept_final = tx.keeps_rule("an accepted month never changes", is_final)
     proved require kept_final
@@ -80,10 +90,21 @@ fn State.is_open(self, key: ClaimKey) -> Bool {
 // Whether a claim may go from `earlier` to `later`. Only sending it can change its figures.
 fn is_in_turn(earlier: Claim?, later: Claim, is_own: Bool, is_clerk: Bool) -> Bool {
   was_waiting = earlier?.status == :sent
-  has_same_figures = earlier?.statement == later.statement
+  has_same_figures = earlier?.statement == later.statement and earlier?.distances == later.distances
   match later.status {
     :sent => is_own and not was_waiting
-    :taken_back => is_own and has_same_figures
+    :taken_back => is_own and (was_waiting or earlier?.status == :returned) and has_same_figures
     :returned | :accepted => is_clerk and not is_own and was_waiting and has_same_figures
   }
+}
+
+// Whether `later` has the history of `earlier`, and then one step that says what `user_id` just
+// did.
+fn adds_one_step(earlier: Claim?, later: Claim, user_id: Str, now: Moment) -> Bool {
+  step = later.history.last() else return false
+  later.history[..later.history.size - 1] == (earlier?.history else [])
+    and step.status == later.status
+    and step.by == user_id
+    and step.at == now
+    and (step.status != :returned or not step.reason.is_blank())
 }

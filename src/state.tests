@@ -29,7 +29,16 @@ fn february_of(traveler_id: Str) -> ClaimKey { claim_key(traveler_id, in_month("
 fn claim_for(payable: miles.Payable, status: Status) -> Claim {
   day = ClaimedDay { date: on("2027-02-10"), stops: [], note: "", payable }
   statement = Statement { month: in_month("2027-02"), base: "Alder", days: [day], rate: none }
-  Claim { status, statement, distances: Map(), history: [] }
+  Claim { status, statement, distances: Map(), history: [step_by("ann", status)] }
+}
+
+fn step_by(user_id: Str, status: Status) -> Event {
+  Event {
+    status,
+    by: user_id,
+    at: Moment.epoch(),
+    reason: if status == :returned { "No" } else { "" },
+  }
 }
 
 test "only a clerk can set someone else's name" {
@@ -67,9 +76,21 @@ test "only I can change my days, and not in a sent or accepted month" {
   expect is_allowed(user_id, status, db => db.worksheets.put(february_of("ann"), worksheet)) == may
 }
 
+// The claim's history gets the right step, so that only the other rules can refuse this.
+fn move_claim(
+  edit db: State,
+  key: ClaimKey,
+  user_id: Str,
+  status: Status,
+  payable: miles.Payable = 5.8,
+) {
+  history = (db.claims.get(key)?.history else []) + [step_by(user_id, status)]
+  db.claims.put(key, Claim { ..claim_for(payable, status), history })
+}
+
 test "a month has one claim, which is never deleted" {
   march = claim_key("ann", in_month("2027-03"))
-  expect not is_allowed("ann", db => db.claims.put(march, claim_for(5.8, :sent)))
+  expect not is_allowed("ann", db => move_claim(edit db, march, "ann", :sent))
   expect not is_allowed(
     each("ann", "cy"),
     each(Status.all),
@@ -77,36 +98,71 @@ test "a month has one claim, which is never deleted" {
   )
 }
 
-test "only I send my claim or take it back" {
-  (user_id, key) = (each("ann", "bo", "cy"), february_of("ann"))
-  sending = is_allowed(
+test "only I send my claim, and not while the clerk has it or after it's accepted" {
+  (user_id, status) = (each("ann", "bo", "cy"), each(none, some(each(Status.all))))
+  expect is_allowed(
     user_id,
-    each(none, some(:returned)),
-    db => db.claims.put(key, claim_for(9.9, :sent)),
-  )
-  taking_back = is_allowed(user_id, :sent, db => db.claims.put(key, claim_for(5.8, :taken_back)))
-  expect sending == (user_id == "ann") and taking_back == (user_id == "ann")
-  expect not is_allowed(user_id, :sent, db => db.claims.put(key, claim_for(9.9, :sent)))
+    status,
+    db => move_claim(edit db, february_of("ann"), user_id, :sent, 9.9),
+  ) == (user_id == "ann" and status != :sent and status != :accepted)
+}
+
+test "only I take back my claim, as it was sent" {
+  (user_id, status) = (each("ann", "bo", "cy"), each(none, some(each(Status.all))))
+  payable: miles.Payable = each(5.8, 9.9)
+  key = february_of("ann")
+  expect is_allowed(user_id, status, db => move_claim(edit db, key, user_id, :taken_back, payable))
+    == (user_id == "ann" and status is some(:sent | :returned) and payable == 5.8)
 }
 
 test "only another clerk decides on a claim, as it was sent" {
   (user_id, traveler_id) = (each("ann", "bo", "cy"), each("ann", "cy"))
   (status, decision) = (each(Status.all), each(Status.returned, Status.accepted))
   payable: miles.Payable = each(5.8, 9.9)
-  decided = Claim {
-    ..claim_for(payable, decision),
-    history: [Event { status: decision, by: user_id, at: Moment.epoch() }],
-  }
-
-  expect is_allowed(user_id, status, db => db.claims.put(february_of(traveler_id), decided))
+  key = february_of(traveler_id)
+  expect is_allowed(user_id, status, db => move_claim(edit db, key, user_id, decision, payable))
     == (user_id == "cy" and traveler_id == "ann" and status == :sent and payable == 5.8)
 }
 
+// Cy returns Ann's claim, and `tamper` makes a further edit to it in the same change.
+fn may_return(tamper: fn(edit Claim)) -> Bool {
+  is_allowed("cy", :sent, db => {
+    move_claim(edit db, february_of("ann"), "cy", :returned)
+    _ = db.claims.update(february_of("ann"), saved => tamper(edit saved))
+  })
+}
+
+test "a decision can't change the distances that a claim was worked out from" {
+  expect not may_return(saved => saved.distances[("alder", "birch")] = 4.0)
+}
+
+test "a claim's history is never rewritten" {
+  expect may_return(_ => {})
+  expect not may_return(saved => saved.history[0].by = "bo")
+  expect not may_return(saved => _ = saved.history.remove(0))
+  expect not may_return(saved => saved.history.insert(1, step_by("ann", :taken_back)))
+
+  // Sending it again can't wipe out why it was returned.
+  afresh = Claim { ..claim_for(5.8, :sent), history: [step_by("ann", :sent)] }
+  expect is_allowed("ann", db => db.claims.put(february_of("ann"), afresh))
+  expect not is_allowed("ann", :returned, db => db.claims.put(february_of("ann"), afresh))
+}
+
+test "a claim's new step says what was done, by whom and when, and a return says why" {
+  expect not may_return(saved => _ = saved.history.pop())
+  expect not may_return(saved => saved.history[1].status = :accepted)
+  expect not may_return(saved => saved.history[1].by = "bo")
+  expect not may_return(saved => saved.history[1].at += 1s)
+  expect not may_return(saved => saved.history[1].reason = " ")
+}
+
 test "an accepted month never changes" {
-  changed = claim_for(each(5.8, 9.9), each(Status.sent, Status.taken_back, Status.returned))
+  (user_id, status) = (each("ann", "cy"), each(Status.all))
+  payable: miles.Payable = each(5.8, 9.9)
+  key = february_of("ann")
   expect not is_allowed(
-    each("ann", "cy"),
+    user_id,
     :accepted,
-    db => db.claims.put(february_of("ann"), changed),
+    db => move_claim(edit db, key, user_id, status, payable),
   )
 }
