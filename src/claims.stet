@@ -5,7 +5,7 @@ import server/backend { Tx, User }
 import server/private_rows { Private }
 import ../share/chart { Pair }
 import ../share/miles { Distance }
-import ../share/statement { Statement }
+import ../share/statement { Statement, claimed_days, is_locked }
 import ./access
 import ./months
 import ./owed
@@ -19,6 +19,14 @@ export mutation send(user: User, edit db: State, edit tx: Tx, seen: Seen<Stateme
       and saved.status == :sent
       and saved.statement == seen.value
       and owed.is_owed(saved.statement, old db, user.id)
+  }
+
+  // An open month can be sent just as it's shown.
+  claim if not is_locked((old db).claims.row(claim_key(user.id, seen.value.month))?.status) and months.worked_out(old db, user, seen.value.month).statement == seen.value { succeeds }
+
+  // The traveler's own copy of the arithmetic has the same days and payable miles.
+  claim if succeeds {
+    db.worksheets.row(claim_key(user.id, seen.value.month)) is some(stored) and access.own(user, stored) is some(worksheet) and claimed_days(worksheet.days) == seen.value.days
   }
 
   month = seen.value.month

@@ -10,7 +10,7 @@ import ./access
 import ./account
 import ./owed
 import ./rates { rate_in }
-import ./state { Claim, State }
+import ./state { Claim, State, claim_key }
 
 pub data Month {
   days: List<WorkedDay>,
@@ -22,6 +22,18 @@ pub data Month {
 }
 
 export query one(user: User, db: State, month: YearMonth) -> Month {
+  // A sent or accepted month is shown as it was saved, and any other as it comes to today.
+  claim succeeds
+    and if db.claims.row(claim_key(user.id, month)) is some(saved)
+        and saved.status is :sent | :accepted {
+          result.statement == saved.statement
+        } else {
+          (result.statement is not none) == owed.is_complete(db, user.id, month)
+            and if result.statement is some(statement) {
+              statement.month == month and owed.is_owed(statement, db, user.id)
+            }
+        }
+
   saved = access.own_claim(db, user, month) else return worked_out(db, user, month)
   shown = if is_locked(saved.status) {
     as_sent(db, user, saved)

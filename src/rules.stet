@@ -79,6 +79,16 @@ pub State is saved_state.Stored {
     is_final = claims.all_old_rows(before.claims, saved => saved.status != :accepted)
     kept_final = tx.keeps_rule("an accepted month never changes", is_final)
     proved require kept_final
+
+    // Whichever mutation sends a claim, it says what the saved days and distances come to. This is
+    // only proved, since checking it would mean opening a private row.
+    if not tx.skips_proof {
+      proved require every key: ClaimKey {
+        if claims.row(key) is some(saved) and saved.status == :sent and before.is_open(key) {
+          owed.is_owed(saved.statement, after, key.0)
+        }
+      }
+    }
   }
 }
 

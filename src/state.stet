@@ -15,6 +15,7 @@ import ../share/money { Rate }
 import ../share/statement { Statement, Status }
 import ../share/trip { Trip }
 import ../share/worksheet { WorkedDay }
+import ./owed
 import ./roles { Role }
 
 // A form shows the message that follows each `where`.
