@@ -147,6 +147,11 @@ pub fn is_driven(db: State, _clerk: Staff, pair: Pair) -> Bool {
 }
 
 pub fn claims_with(db: State, _clerk: Staff, status: Status) -> List<(ClaimKey, Claim)> {
+  claim every (key, saved) in result { db.claims.row(key) == saved and saved.status == status }
+  claim every key: ClaimKey {
+    if db.claims.row(key)?.status == status { any found in result { found.0 == key } }
+  }
+
   db.claims.all_with_key(it => it.status, status.name).to_list()
 }
 
@@ -156,6 +161,19 @@ pub fn accepted_months(db: State, _clerk: Staff) -> List<YearMonth> {
 }
 
 pub fn accepted_in(db: State, _clerk: Staff, month: YearMonth) -> List<(ClaimKey, Claim)> {
+  // Payroll gets each of the month's accepted claims once, and no other claim.
+  claim every (key, saved) in result {
+    db.claims.row(key) == saved and saved.status == :accepted and key.1 == month.first_day()
+  }
+
+  claim every key: ClaimKey {
+    if db.claims.row(key)?.status == :accepted and key.1 == month.first_day() {
+      any found in result { found.0 == key }
+    }
+  }
+
+  claim result.all_distinct(found => found.0)
+
   db.claims.all_with_key(it => it.accepted_month, month.first_day()).to_list()
 }
 

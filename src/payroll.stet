@@ -15,6 +15,11 @@ pub data Accepted { month: YearMonth?, months: List<YearMonth>, claims: List<Sum
 
 // Without a month, it gives the newest that has any.
 export query accepted(clerk: Staff, db: State, month: YearMonth?) -> Accepted {
+  claim if succeeds and month is some(asked) { result.month == asked }
+  claim if succeeds and result.month is some(chosen) {
+    result.claims == summaries_in(db, clerk, chosen)
+  }
+
   months = access.accepted_months(db, clerk)
   chosen = (if month is none { months.first() } else { month })
     else return Accepted { month: none, months, claims: [] }
@@ -23,6 +28,9 @@ export query accepted(clerk: Staff, db: State, month: YearMonth?) -> Accepted {
 }
 
 fn summaries_in(db: State, clerk: Staff, month: YearMonth) -> List<Summary> {
+  claim result
+    == access.accepted_in(db, clerk, month).map(((key, saved)) => summary_of(db, key.0, saved))
+
   access.accepted_in(db, clerk, month).map(((key, saved)) => summary_of(db, key.0, saved))
 }
 

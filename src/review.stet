@@ -27,6 +27,10 @@ pub data Summary {
 }
 
 pub fn summary_of(db: State, traveler_id: Str, saved: Claim) -> Summary {
+  claim result.traveler_id == traveler_id and result.month == saved.statement.month
+  claim result.status == saved.status and result.day_count == saved.statement.days.size
+  claim result.miles == saved.statement.miles() and result.amount == saved.statement.amount()
+
   Summary {
     traveler_id,
     traveler: account.name_of(db, traveler_id),
@@ -42,6 +46,10 @@ pub fn summary_of(db: State, traveler_id: Str, saved: Claim) -> Summary {
 pub data Inbox { waiting: List<Summary>, returned: List<Summary> }
 
 export query inbox(clerk: Staff, db: State) -> Inbox {
+  claim succeeds
+    and result.waiting.all(it => it.status == :sent)
+    and result.returned.all(it => it.status == :returned)
+
   Inbox {
     waiting: access.claims_with(db, clerk, :sent)
       .map(((key, saved)) => summary_of(db, key.0, saved)),
@@ -67,6 +75,15 @@ pub data Review {
 }
 
 export query one(clerk: Staff, db: State, traveler_id: Text, month: YearMonth) -> Review {
+  // The clerk gets the claim as it was sent, unless it has been taken back.
+  spec row = db.claims.row(claim_key(traveler_id, month))
+  claim succeeds == (row?.status is some(:sent | :returned | :accepted))
+  claim if succeeds {
+    result.submission.traveler_id == traveler_id
+      and result.submission.statement == row?.statement
+      and result.status == row?.status
+  }
+
   saved = access.claim_to_read(db, clerk, traveler_id, month)
   Review {
     submission: submission_of(traveler_id, saved),
@@ -80,6 +97,9 @@ export query one(clerk: Staff, db: State, traveler_id: Text, month: YearMonth) -
 }
 
 export mutation accept(clerk: Staff, edit db: State, edit tx: Tx, seen: Seen<Submission>) {
+  claim succeeds == may_decide(old db, old tx.user_id, seen.value)
+  claim if succeeds { is_decided(db, seen.value, :accepted) }
+
   decide(edit db, clerk, seen, Event { status: :accepted, by: tx.user_id, at: tx.now })
 }
 
@@ -90,6 +110,9 @@ export mutation send_back(
   seen: Seen<Submission>,
   reason: Reason,
 ) {
+  claim succeeds == may_decide(old db, old tx.user_id, seen.value)
+  claim if succeeds { is_decided(db, seen.value, :returned) }
+
   decide(edit db, clerk, seen, Event { status: :returned, by: tx.user_id, at: tx.now, reason })
 }
 
@@ -99,4 +122,18 @@ fn decide(edit db: State, clerk: Staff, seen: Seen<Submission>, event: Event) {
   seen.check_unchanged(submission_of(traveler_id, saved))
   saved.move_to(event)
   db.claims.put(claim_key(traveler_id, month), saved)
+}
+
+// The claim is someone else's, and is waiting just as the clerk saw it.
+spec fn may_decide(db: State, clerk_id: Text, seen: Submission) -> Bool {
+  saved = db.claims.row(claim_key(seen.traveler_id, seen.statement.month)) else return false
+  seen.traveler_id != clerk_id
+    and saved.status == :sent
+    and saved.statement == seen.statement
+    and saved.history.size == seen.revision
+}
+
+spec fn is_decided(db: State, seen: Submission, decision: Status) -> Bool {
+  saved = db.claims.row(claim_key(seen.traveler_id, seen.statement.month)) else return false
+  saved.status == decision and saved.statement == seen.statement
 }
