@@ -149,7 +149,9 @@ pub fn is_driven(db: State, _clerk: Staff, pair: Pair) -> Bool {
 pub fn claims_with(db: State, _clerk: Staff, status: Status) -> List<(ClaimKey, Claim)> {
   claim every (key, saved) in result { db.claims.row(key) == saved and saved.status == status }
   claim every key: ClaimKey {
-    if db.claims.row(key)?.status == status { any found in result { found.0 == key } }
+    if db.claims.row(key)?.status == status {
+      any found in result { found.0 == key }
+    }
   }
 
   db.claims.all_with_key(it => it.status, status.name).to_list()

@@ -2,12 +2,19 @@ import calls { Edit, Seen }
 import server/access_test { Customer }
 import server/scenarios { Call, TestClient, anonymous }
 import server/two_worlds
+import ../share/home_form { HomeForm }
+import ../share/mileage { Stop }
 import ../share/miles { Distance, Miles }
+import ../share/trip { Trip }
 import ./account { joined, signed_in }
 import ./claims
-import ./district { District, in_month, log_day, new_district, seen_by, send_month }
+import ./days
+import ./district {
+  District, in_month, log_day, new_district, on, seen_by, send_month, with_distance,
+}
 import ./homes
 import ./main { play }
+import ./months
 import ./people { invited }
 import ./review
 import ./schools
@@ -51,6 +58,7 @@ test "nobody else can tell when a traveler's distances from home change" with sc
       outsiders: [copy district.clerk, signed_in("admin"), bo, anonymous()],
       () => moving.send(),
     )
+    withdraw_an_invitation(district.clerk)
   })
 }
 
@@ -74,6 +82,76 @@ test "a claim doesn't tell the clerk how far away its traveler lives" with scena
     )
     _ = district.clerk.get("/payroll/2027-02")
   })
+}
+
+// These days' payable miles can give away a distance, so the worlds are ones in which they pay the
+// same: Ann's commute is 2.0 miles longer in one, and so is her way to Cedar. January is accepted,
+// and February is waiting.
+test "a day that may reveal home tells the clerk no more than its payable miles" with scenarios {
+  set_time_limit(5m)
+  two_worlds.run(play, worlds => {
+    district = new_district()
+    (clerk, ann) = (copy district.clerk, district.traveler("ann"))
+    (alder, birch, cedar) =
+      (Stop.school(district.alder), Stop.school(district.birch), Stop.school(district.cedar))
+    trips = [
+      Trip { from_home: false, stops: [birch, cedar] },
+      Trip { stops: [cedar, alder], to_home: false },
+      Trip { from_home: false, stops: [alder, birch], to_home: false },
+      Trip { stops: [alder, :home, birch], note: "Lunch at home" },
+    ]
+
+    for month in ["2027-01", "2027-02"] {
+      for i, trip in trips {
+        _ = ann.send(Server.days.save(on("{month}-1{i}"), Edit.of(Trip {}, trip)))
+      }
+    }
+
+    saved = ann.send(Server.homes.mine())
+    moved = with_distance(with_distance(saved.distances, district.alder, 7.0), district.cedar, 12.1)
+    near = ann.new_call(Server.homes.save(Edit.of(saved, saved)))
+    far = ann.new_call(Server.homes.save(Edit.of(saved, HomeForm { ..saved, distances: moved })))
+    _ = worlds.secretly_either(
+      owner: ann,
+      outsiders: [copy clerk, signed_in("admin")],
+      () => near.send(),
+      () => far.send(),
+    )
+    send_month(ann, "2027-01")
+    clerk.send(Server.review.accept(seen_by(clerk)))
+    send_month(ann, "2027-02")
+    expect seen_by(clerk).value.statement.days.map(day => day.payable) == [3.3, 5.6, 0.0, 5.0]
+    expect clerk.get("/payroll/2027-01").contains("13.9")
+  })
+}
+
+// In one world, Ann's claim has another day. She takes it back before the clerk looks.
+test "nobody else can tell what's in a month that's unsent or taken back" with scenarios {
+  set_time_limit(5m)
+  two_worlds.run(play, worlds => {
+    district = new_district()
+    (ann, bo) = (district.traveler("ann"), district.claimant("bo"))
+    district.log_february(ann)
+    trip = Trip { stops: [:school(district.cedar), :school(district.alder)], note: "Extra visit" }
+    _ = worlds.secretly(
+      owner: ann,
+      outsiders: [copy district.clerk, bo],
+      () => ann.post_call(Server.days.save(on("2027-02-11"), Edit.of(Trip {}, trip))),
+    )
+    send_month(ann, "2027-02")
+    ann.send(Server.claims.take_back(in_month("2027-02")))
+    _ = bo.send(Server.days.to_edit(on("2027-02-11")))
+    _ = bo.send(Server.months.one(in_month("2027-02")))
+    withdraw_an_invitation(district.clerk)
+  })
+}
+
+// two_worlds can't always make up arguments for this route by itself.
+fn withdraw_an_invitation(clerk: TestClient) {
+  clerk.send(Server.people.invite("Di", "di@example.com", :traveler))
+  for person in clerk.send(Server.people.list()) {
+    if person.is_invited { clerk.send(Server.people.withdraw(person.id)) }
+  }
 }
 
 // The call that adds `extra` to each of their distances from home.

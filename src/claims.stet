@@ -22,11 +22,16 @@ export mutation send(user: User, edit db: State, edit tx: Tx, seen: Seen<Stateme
   }
 
   // An open month can be sent just as it's shown.
-  claim if not is_locked((old db).claims.row(claim_key(user.id, seen.value.month))?.status) and months.worked_out(old db, user, seen.value.month).statement == seen.value { succeeds }
+  claim if not is_locked((old db).claims.row(claim_key(user.id, seen.value.month))?.status)
+      and months.worked_out(old db, user, seen.value.month).statement == seen.value {
+    succeeds
+  }
 
   // The traveler's own copy of the arithmetic has the same days and payable miles.
   claim if succeeds {
-    db.worksheets.row(claim_key(user.id, seen.value.month)) is some(stored) and access.own(user, stored) is some(worksheet) and claimed_days(worksheet.days) == seen.value.days
+    db.worksheets.row(claim_key(user.id, seen.value.month)) is some(stored)
+      and access.own(user, stored) is some(worksheet)
+      and claimed_days(worksheet.days) == seen.value.days
   }
 
   month = seen.value.month
@@ -71,6 +76,9 @@ pub fn take_back_if_emptied(edit db: State, user: User, now: Moment, month: Year
 }
 
 fn school_distances_in(db: State, user: User, month: YearMonth) -> Map<Pair, Distance> {
+  // These are saved beside the claim, so none may be from home.
+  claim every pair, miles in result { db.distances.row(pair) == miles }
+
   var used = Map<Pair, Distance>()
   for (_, trip) in access.own_trips_in(db, user, month) {
     for pair in trip.school_pairs() {

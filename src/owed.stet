@@ -13,16 +13,18 @@ import ./state { State }
 
 // It has each of the traveler's saved days in its month, and no other day.
 pub spec fn is_owed(statement: Statement, db: State, traveler_id: Text) -> Bool {
+  // The clerk sees all of a Statement, so a new field won't compile until it's listed here.
+  Statement { month, base, days, rate } = statement
   home = saved_home(db, traveler_id)
-  home.base is some(base)
-    and statement.base == place_name(:school(base), db)
-    and is_rate_for(statement.rate, db, statement.month)
-    and every day in statement.days {
+  home.base is some(base_id)
+    and base == place_name(:school(base_id), db)
+    and is_rate_for(rate, db, month)
+    and every day in days {
       db.days.row((traveler_id, day.date)) is some(trip) and is_owed_for(day, trip, db, home)
     }
     and every date: Date {
-      if date.year_month() == statement.month and db.days.row((traveler_id, date)) is not none {
-        any day in statement.days { day.date == date }
+      if date.year_month() == month and db.days.row((traveler_id, date)) is not none {
+        any day in days { day.date == date }
       }
     }
 }

@@ -116,5 +116,5 @@ fn adds_one_step(earlier: Claim?, later: Claim, user_id: Str, now: Moment) -> Bo
     and step.status == later.status
     and step.by == user_id
     and step.at == now
-    and (step.status != :returned or not step.reason.is_blank())
+    and if step.status == :returned { not step.reason.is_blank() } else { step.reason == "" }
 }

@@ -154,6 +154,11 @@ test "a claim's new step says what was done, by whom and when, and a return says
   expect not may_return(saved => saved.history[1].by = "bo")
   expect not may_return(saved => saved.history[1].at += 1s)
   expect not may_return(saved => saved.history[1].reason = " ")
+
+  // The clerk reads the history, so no other step has room for a figure from home.
+  step = Event { ..step_by("ann", :sent), reason: "Commute 12.0" }
+  telling = Claim { ..claim_for(5.8, :sent), history: [step] }
+  expect not is_allowed("ann", db => db.claims.put(february_of("ann"), telling))
 }
 
 test "an accepted month never changes" {

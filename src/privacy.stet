@@ -1,0 +1,107 @@
+// Proves that the queries below tell nobody else what's private to a traveler. Each proof
+// asks twice, with the secret changed in between, and compares the replies or the refusals. Nothing
+// calls this code. Add a case for each new query.
+import time { Date, YearMonth }
+import server/backend { Now, ServerZone, Staff, User }
+import server/private_rows { Private }
+import ../share/mileage { Home }
+import ./days
+import ./homes
+import ./months
+import ./payroll
+import ./rates
+import ./review
+import ./schools
+import ./state { Claim, Day, State, Worksheet }
+
+// One of a traveler's rows as it might have been, or none if they had never saved it.
+pub type Secret =
+  | home(Private<Home>?)
+  | worksheet(Date, Private<Worksheet>?)
+  | day(Date, Day?)
+  | month_claim(Date, Claim?)
+
+pub type ClerkQuery =
+  | inbox
+  | review(Text, YearMonth)
+  | accepted(YearMonth?)
+  | rates
+  | school(Text)
+  | needed_distances
+
+pub type TravelerQuery = chart | home | month(YearMonth) | day(Date)
+
+// A clerk is meant to see claims, and which missing distances someone has driven.
+pub fn clerk_cannot_tell(
+  db: State,
+  clerk: Staff,
+  query: ClerkQuery,
+  traveler_id: Text,
+  secret: Secret,
+) -> ProofOnly<Bool> fails nothing {
+  claim result
+
+  if secret is :month_claim(_, _) or (secret is :day(_, _) and query is :needed_distances) {
+    return proof_only(true)
+  }
+
+  other = with_secret(db, traveler_id, secret)
+  match query {
+    :inbox => agree(db, other, state => review.inbox(clerk, state))
+    :review(id, month) => agree(db, other, state => review.one(clerk, state, id, month))
+    :accepted(month) => agree(db, other, state => payroll.accepted(clerk, state, month))
+    :rates => agree(db, other, state => rates.list(clerk, state))
+    :school(id) => agree(db, other, state => schools.one(clerk, state, id))
+    :needed_distances => agree(db, other, state => schools.needed(clerk, state))
+  }
+}
+
+// `user` may have any role. A proof can't compare two walks of a table that has changed, or reads
+// of it in a loop, so another's days and `months.list` are left to the two worlds in access.tests.
+pub fn another_traveler_cannot_tell(
+  db: State,
+  user: User,
+  now: Now,
+  zone: ServerZone,
+  query: TravelerQuery,
+  traveler_id: Text,
+  secret: Secret,
+) -> ProofOnly<Bool> fails nothing {
+  claim result
+
+  if user.id == traveler_id or secret is :day(_, _) { return proof_only(true) }
+  other = with_secret(db, traveler_id, secret)
+  match query {
+    :chart => agree(db, other, state => schools.current(user, state))
+    :home => agree(db, other, state => homes.mine(user, state))
+    :month(month) => agree(db, other, state => months.one(user, state, month))
+    :day(date) => agree(db, other, state => days.to_edit(user, state, now, zone, date))
+  }
+}
+
+fn with_secret(db: State, traveler_id: Text, secret: Secret) -> State {
+  var other = copy db
+  match secret {
+    :home(some(home)) => other.homes.put(traveler_id, home)
+    :home(none) => other.homes.remove(traveler_id)
+    :worksheet(month, some(worksheet)) => other.worksheets.put((traveler_id, month), worksheet)
+    :worksheet(month, none) => other.worksheets.remove((traveler_id, month))
+    :day(date, some(day)) => other.days.put((traveler_id, date), day)
+    :day(date, none) => other.days.remove((traveler_id, date))
+    :month_claim(month, some(saved)) => other.claims.put((traveler_id, month), saved)
+    :month_claim(month, none) => other.claims.remove((traveler_id, month))
+  }
+
+  other
+}
+
+fn agree<T, E>(one: State, other: State, query: fn(State) -> T fails E) -> ProofOnly<Bool> {
+  (first, second) = (outcome(() => query(one)), outcome(() => query(other)))
+  proof_only(identical(first, second))
+}
+
+type Outcome<T, E> = replied(T) | refused(E)
+
+fn outcome<T, E>(query: fn() -> T fails E) -> Outcome<T, E> {
+  :replied(query() catch refusal { return :refused(refusal) })
+}
