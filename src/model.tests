@@ -1,148 +1,222 @@
-// Plays generated steps against the server and against a plain model, which counts in tenths of a
-// mile and shares no code with the app. After each step, they have to agree.
-import calls { Edit, Seen }
-import server/scenarios { TestClient, kill, start }
-import ../share/home_form { HomeForm }
-import ../share/miles { Distance, Miles }
+// A plain model of the district, for histories.tests to compare the server with. It counts in
+// tenths of a mile, tenths of a cent for a rate, and cents. It shares no logic with the app.
+import calls { CallErrorKind }
 import ../share/statement { Status }
-import ./claims
-import ./district { District, in_month, log_day, new_district, seen_by, send_month, with_distance }
-import ./homes
-import ./main { play }
-import ./months
-import ./people { invited }
-import ./review
 
-type School = alder | birch | cedar
-type DayOfMonth = Int where 1 <= it <= 3
+// Cy is a clerk who travels too.
+pub type Traveler = ann | cy
+pub type Decider = cy | admin
+pub type School = alder | birch | cedar | dogwood
+pub type Place = home | alder | birch | cedar | dogwood
 
-type Action =
-  | log(DayOfMonth, School, School)
-  | remeasure(School, School, u8)
-  | move_house(School, u8)
-  | send
-  | take_back
-  | accept
-  | send_back
+pub table Month | iso: Str {
+  december      | "2026-12"
+  january       | "2027-01"
+}
+
+pub table Day | month: Month | number: Str {
+  december_1  | :december    | "01"
+  december_31 | :december    | "31"
+  january_1   | :january     | "01"
+  january_15  | :january     | "15"
+  january_31  | :january     | "31"
+}
+
+pub fn Day.iso(self) -> Text { "{@month.iso}-{@number}" }
+
+pub type Tenths = Int where 0 <= it <= 9999
+pub type Mills = Int where 1 <= it <= 9999
+pub type Places = List<Place> where it.size <= 6
+
+pub data Route {
+  from_home: Bool = true,
+  stops: Places,
+  to_home: Bool = true,
+  has_note: Bool = false,
+}
+
+pub fn Route.note(self) -> Text {
+  if @has_note { "Sound field check" } else { "" }
+}
+
+fn Route.places(self) -> List<Place> {
+  var places: List<Place> = copy @stops
+  if @from_home { places.insert(0, :home) }
+  if @to_home { places.push(:home) }
+  places
+}
+
+pub type Action =
+  | send(Traveler, Month)
+  | accept(Decider, Traveler, Month)
+  | send_back(Decider, Traveler, Month)
+  | take_back(Traveler, Month)
+  | log(Traveler, Day, Route)
+  | delete(Traveler, Day)
+  | remeasure(School, School, Tenths?)
+  | move_house(Traveler, base: School, School, Tenths?)
+  | rename(School)
+  | set_rate(Month, Mills?)
   | restart
 
-type Actions = List<Action> where it.size <= 16
+// `payable` is none while a distance is missing.
+pub data Line { date: Text, stops: List<Text>, note: Text, payable: Int? }
+pub data Sheet { base: Text, lines: List<Line>, rate: Int? }
 
-// The distances start as they are in district.tests, and so does the one day.
-data Model {
-  from_home: List<Int> = [60, 25, 101],
-  between: List<List<Int>> = [[0, 40, 75], [40, 0, 52], [75, 52, 0]],
-  base: Int = 0,
-  days: List<(Int, Int)?> = [(1, 2), none, none],
-  status: Status? = none,
-  sent_tenths: Int = 0,
+pub fn Sheet.tenths(self) -> Int { @lines.sum(line => line.payable else panic("it's complete")) }
+
+pub fn Sheet.cents(self) -> Int? {
+  exact = @tenths() * (try @rate)
+  exact / 100 + if exact % 100 >= 50 { 1 } else { 0 }
 }
 
-fn Model.is_locked(self) -> Bool { @status == :sent or @status == :accepted }
+pub data Sent {
+  status: Status,
+  sheet: Sheet,
+  history: List<(Status, Text)>,
+  school_legs: List<(Place, Place, Int?)>,
+}
 
-fn Model.tenths(self) -> Int {
-  if @is_locked() { return @sent_tenths }
-  var total = 0
-  for day in @days {
-    (first, last) = day else continue
-    driven = @from_home[first] + @between[first][last] + @from_home[last]
-    total += max(0, driven - 2 * @from_home[@base])
+// The distances start as they are in district.tests. Each list goes by the number of a case.
+pub data Model {
+  names: List<Text> = ["Home", "Alder", "Birch", "Cedar", "Dogwood"],
+  between: List<List<Int?>> = [
+    [0, 40, 75, 110],
+    [40, 0, 52, 93],
+    [75, 52, 0, none],
+    [110, 93, none, 0],
+  ],
+  from_home: List<List<Int?>> = [[60, 25, 101, none], [60, 25, 101, none]],
+  bases: List<School> = [:alder, :alder],
+  rates: List<Int?> = [none, none],
+  days: Map<(Traveler, Day), Route> = Map(),
+  claims: Map<(Traveler, Month), Sent> = Map(),
+}
+
+fn Model.leg(self, who: Traveler, from: Place, to: Place) -> Int? {
+  if from == :home { return @from_home[Int(who)][Int(to) - 1] }
+  if to == :home { return @from_home[Int(who)][Int(from) - 1] }
+  @between[Int(from) - 1][Int(to) - 1]
+}
+
+fn Model.payable(self, who: Traveler, places: [Place]) -> Int? {
+  var tenths = -2 * (try @from_home[Int(who)][Int(@bases[Int(who)])])
+  for i in 1..places.size { tenths += try @leg(who, places[i - 1], places[i]) }
+  max(0, tenths)
+}
+
+pub fn Model.rate(self, month: Month) -> Int? {
+  if @rates[Int(month)] is some(own) { own } else { @rates[0] }
+}
+
+pub fn Model.status(self, who: Traveler, month: Month) -> Status? {
+  @claims.get((who, month))?.status
+}
+
+fn Model.is_locked(self, who: Traveler, month: Month) -> Bool {
+  @status(who, month) == :sent or @status(who, month) == :accepted
+}
+
+// The days that its traveler is shown.
+pub fn Model.lines(self, who: Traveler, month: Month) -> List<Line> {
+  if @is_locked(who, month) { return @claims[(who, month)].sheet.lines }
+  Day.all.filter(day => day.month == month).filter_map(day => {
+    route = try @days.get((who, day))
+    stops = route.places().map(place => copy @names[Int(place)])
+    Line { date: day.iso(), stops, note: route.note(), payable: @payable(who, route.places()) }
+  })
+}
+
+// What the clerk has, or would get. It's none if the month can't be sent.
+pub fn Model.sheet(self, who: Traveler, month: Month) -> Sheet? {
+  if @is_locked(who, month) { return @claims[(who, month)].sheet }
+  lines = @lines(who, month)
+  if lines.is_empty() or lines.any(line => line.payable is none) { return none }
+  Sheet { base: @names[Int(@bases[Int(who)]) + 1], lines, rate: @rate(month) }
+}
+
+// Each leg between two schools, with its distance today.
+pub fn Model.school_legs(self, who: Traveler, month: Month) -> List<(Place, Place, Int?)> {
+  var legs = List<(Place, Place, Int?)>()
+  for day in Day.all.filter(day => day.month == month) {
+    stops = @days.get((who, day))?.stops else continue
+    for i in 1..stops.size {
+      (from, to) = (stops[i - 1], stops[i])
+      if from != :home and to != :home { legs.push((from, to, @leg(who, from, to))) }
+    }
   }
 
-  total
+  legs
 }
 
-// Returns whether the server should allow it.
-fn Model.apply(edit self, step: Action) -> Bool {
+pub fn Model.is_out_of_date(self, who: Traveler, month: Month) -> Bool {
+  sent = @claims[(who, month)]
+  sent.sheet.rate != @rate(month)
+    or sent.school_legs.any(((from, to, tenths)) => @leg(who, from, to) != tenths)
+}
+
+// Returns how the server should refuse it, or none if it should be allowed.
+pub fn Model.apply(edit self, step: Action) -> CallErrorKind? {
   match step {
-    :log(day, first, last) => {
-      if @is_locked() { return false }
-      @days[day - 1] = (Int(first), Int(last))
+    :send(who, month) => {
+      if @is_locked(who, month) { return :forbidden }
+      sheet = @sheet(who, month) else return :invalid
+      history = (@claims.get((who, month))?.history else []) + [(Status.sent, Text(who.name))]
+      @claims[(who, month)] = Sent {
+        status: :sent,
+        sheet,
+        history,
+        school_legs: @school_legs(who, month),
+      }
+    }
+    :accept(clerk, who, month) | :send_back(clerk, who, month) => {
+      if @status(who, month) is none | some(:taken_back) { return :not_found }
+      if @status(who, month) != :sent or clerk.name == who.name { return :forbidden }
+      name = if clerk == :admin { "Admin" } else { "cy" }
+      @record(who, month, if step is :accept(_, _, _) { :accepted } else { :returned }, name)
+    }
+    :take_back(who, month) => match @status(who, month) {
+      none => return :not_found
+      some(:accepted) => return :forbidden
+      some(:sent) => @record(who, month, :taken_back, who.name)
+      some(:returned | :taken_back) => {}
+    }
+    :log(who, day, route) => {
+      if @is_locked(who, day.month) { return :forbidden }
+      places = route.places()
+      if places.size < 2 or any i in 1..places.size { places[i - 1] == places[i] } {
+        return :invalid
+      }
+
+      @days[(who, day)] = route
+    }
+    :delete(who, day) if @days.has((who, day)) => {
+      if @is_locked(who, day.month) { return :forbidden }
+      _ = @days.swap_remove((who, day))
+      if @status(who, day.month) == :returned and @lines(who, day.month).is_empty() {
+        @record(who, day.month, :taken_back, who.name)
+      }
     }
     :remeasure(one, other, tenths) if one != other => {
       @between[Int(one)][Int(other)] = tenths
       @between[Int(other)][Int(one)] = tenths
     }
-    :move_house(base, tenths) => {
-      @base = Int(base)
-      @from_home[Int(base)] = tenths
+    :move_house(who, base, school, tenths) => {
+      var distances = copy @from_home[Int(who)]
+      distances[Int(school)] = tenths
+      if distances[Int(base)] is none { return :invalid }
+      (@bases[Int(who)], @from_home[Int(who)]) = (base, distances)
     }
-    :send => {
-      if @is_locked() { return false }
-      @sent_tenths = @tenths()
-      @status = :sent
-    }
-    :take_back if @status == :sent => @status = :taken_back
-    :take_back => return @status == :taken_back or @status == :returned
-    :accept | :send_back if @status != :sent => return false
-    :accept => @status = :accepted
-    :send_back => @status = :returned
-    :remeasure(_, _, _) | :restart => {}
+    :rename(school) => @names[Int(school) + 1] += "+"
+    :set_rate(month, mills) => @rates[Int(month)] = mills
+    :delete(_, _) | :remeasure(_, _, _) | :restart => {}
   }
 
-  true
+  none
 }
 
-fn id_of(school: School, district: District) -> Text {
-  copy [district.alder, district.birch, district.cedar][Int(school)]
-}
-
-fn distance_of(tenths: u8) -> Distance? { Distance.of(Miles.units(tenths)) }
-
-fn perform(step: Action, district: District, ann: TestClient, ann_id: Str) {
-  february = in_month("2027-02")
-  match step {
-    :log(day, first, last) => {
-      schools: List<School> = if first == last { [first] } else { [first, last] }
-      log_day(ann, "2027-02-0{day}", schools.map(school => id_of(school, district)))
-    }
-    :remeasure(one, other, tenths) => {
-      district.set_distance(id_of(one, district), id_of(other, district), distance_of(tenths))
-    }
-    :move_house(base, tenths) => {
-      saved = ann.send(Server.homes.mine())
-      distances = with_distance(saved.distances, id_of(base, district), distance_of(tenths))
-      _ = ann.send(Server.homes.save(Edit.of(saved, HomeForm {
-        base: id_of(base, district),
-        distances,
-      })))
-    }
-    :send => send_month(ann, "2027-02")
-    :take_back => ann.send(Server.claims.take_back(february))
-    :accept | :send_back => {
-      seen = Seen.of(district.clerk.send(Server.review.one(ann_id, february)).submission)
-      district.clerk.send(
-        if step is :accept {
-          Server.review.accept(seen)
-        } else {
-          Server.review.send_back(seen, "No")
-        }
-      )
-    }
-    :restart => {
-      kill()
-      start([])
-    }
-  }
-}
-
-test "a month's miles and status always match the model's" (steps: Actions) with scenarios {
-  set_time_limit(5m)
-  play(() => {
-    (district, (ann, ann_id)) = (new_district(), invited("ann"))
-    district.move_in(ann)
-    log_day(ann, "2027-02-01", [district.birch, district.cedar])
-    var model = Model {}
-    for step in steps {
-      if model.apply(step) {
-        perform(step, district, ann, ann_id)
-      } else {
-        expect perform(step, district, ann, ann_id) fails e and e.kind is :forbidden | :not_found
-      }
-
-      shown = ann.send(Server.months.one(in_month("2027-02")))
-      expect shown.status == model.status and shown.statement?.miles().units == model.tenths()
-      expect shown.days.sum(day => day.figures?.payable.units else 0) == model.tenths()
-    }
-  })
+fn Model.record(edit self, who: Traveler, month: Month, status: Status, by: Str) {
+  edit sent = @claims[(who, month)]
+  sent.status = status
+  sent.history.push((status, by))
 }

@@ -1,0 +1,314 @@
+// Plays steps against the server and against the model in model.tests. After each one, they have to
+// agree on all that the travelers, the clerk and payroll get.
+import calls { Edit, Seen }
+import server/scenarios { TestClient, kill, start }
+import ../share/chart { pair_of }
+import ../share/home_form { HomeForm }
+import ../share/mileage { Stop }
+import ../share/miles { Distance, Miles }
+import ../share/money { Rate, UsdPerMile }
+import ../share/statement { Statement, Status }
+import ../share/trip { Trip }
+import ./account { signed_in }
+import ./claims
+import ./days
+import ./district { District, in_month, new_district, on, with_distance }
+import ./homes
+import ./main { play }
+import ./model { Action, Line, Model, Month, Place, Route, School, Sheet, Tenths, Traveler }
+import ./months
+import ./payroll
+import ./people { invited }
+import ./rates
+import ./review { Summary }
+import ./schools
+
+// The lists go by a Traveler's number.
+data Cast { district: District, admin: TestClient, travelers: List<TestClient>, ids: List<Text> }
+
+fn new_cast() -> Cast {
+  (district, admin) = (new_district(), signed_in("admin"))
+  travelers: List<TestClient> = [district.traveler("ann"), copy district.clerk]
+  district.move_in(district.clerk)
+  everyone = admin.send(Server.people.list())
+  ids = Traveler.all.map(
+    who => everyone.first_where(it => it.name == who.name)?.id else panic("they've joined")
+  )
+  Cast { district, admin, travelers, ids }
+}
+
+fn Cast.school_id(self, school: School) -> Text {
+  copy [@district.alder, @district.birch, @district.cedar, @district.dogwood][Int(school)]
+}
+
+fn Cast.stop(self, place: Place) -> Stop {
+  if School.from_name(place.name) is some(school) { :school(@school_id(school)) } else { :home }
+}
+
+fn distance_of(tenths: Tenths?) -> Distance? { Distance.of(Miles.units(try tenths)) }
+
+// ## Taking a step
+
+fn Cast.perform(self, step: Action) {
+  clerk = @district.clerk
+  match step {
+    :send(who, month) => {
+      // The page has no button for a month that isn't complete, but anyone can call the server.
+      statement = @travelers[Int(who)].send(Server.months.one(in_month(month.iso))).statement
+        else Statement { month: in_month(month.iso), base: "Alder", days: [], rate: none }
+      @travelers[Int(who)].send(Server.claims.send(Seen.of(statement)))
+    }
+    :accept(decider, who, month) | :send_back(decider, who, month) => {
+      client = if decider == :admin { @admin } else { clerk }
+      seen = Seen.of(client.send(Server.review.one(@ids[Int(who)], in_month(month.iso))).submission)
+      client.send(
+        if step is :accept(_, _, _) {
+          Server.review.accept(seen)
+        } else {
+          Server.review.send_back(seen, "No")
+        }
+      )
+    }
+    :take_back(who, month) =>
+      @travelers[Int(who)].send(Server.claims.take_back(in_month(month.iso)))
+    :log(who, day, route) => {
+      saved = @travelers[Int(who)].send(Server.days.to_edit(on(day.iso()))).saved
+      stops = route.stops.map(place => @stop(place))
+      trip = Trip { from_home: route.from_home, stops, to_home: route.to_home, note: route.note() }
+      _ = @travelers[Int(who)].send(Server.days.save(saved.date, Edit.of(saved.trip, trip)))
+    }
+    :delete(who, day) => {
+      saved = @travelers[Int(who)].send(Server.days.to_edit(on(day.iso()))).saved
+      @travelers[Int(who)].send(Server.days.delete(Seen.of(saved)))
+    }
+    :remeasure(one, other, tenths) =>
+      @district.set_distance(@school_id(one), @school_id(other), distance_of(tenths))
+    :move_house(who, base, school, tenths) => {
+      saved = @travelers[Int(who)].send(Server.homes.mine())
+      distances = with_distance(saved.distances, @school_id(school), distance_of(tenths))
+      moved = HomeForm { base: @school_id(base), distances }
+      _ = @travelers[Int(who)].send(Server.homes.save(Edit.of(saved, moved)))
+    }
+    :rename(school) => {
+      name = clerk.send(Server.schools.one(@school_id(school))).name
+      saved = schools.Details { name, is_closed: false }
+      renaming = Edit.of(saved, schools.Details { ..saved, name: "{name}+" })
+      _ = clerk.send(Server.schools.update(@school_id(school), renaming))
+    }
+    :set_rate(month, mills) => {
+      for saved in clerk.send(Server.rates.list()) {
+        if saved.month == in_month(month.iso) { clerk.send(Server.rates.remove(Seen.of(saved))) }
+      }
+
+      if mills is some(units) {
+        clerk.send(Server.rates.add(in_month(month.iso), Rate(UsdPerMile.units(units))))
+      }
+    }
+    :restart => {
+      kill()
+      start([])
+    }
+  }
+}
+
+// ## Comparing
+
+fn sheet_of(statement: Statement) -> Sheet {
+  lines = statement.days.map(day => Line {
+    date: "{day.date}",
+    stops: day.stops,
+    note: day.note,
+    payable: day.payable.units,
+  })
+
+  Sheet { base: statement.base, lines, rate: statement.rate?.units }
+}
+
+fn Cast.compare_traveler(self, model: Model, who: Traveler) {
+  client = @travelers[Int(who)]
+  for month in Month.all {
+    shown = client.send(Server.months.one(in_month(month.iso)))
+    expect shown.status == model.status(who, month)
+    expect shown.statement.map(sheet_of) == model.sheet(who, month)
+    expect shown.history.map(step => (step.status, step.by))
+      == (model.claims.get((who, month))?.history else [])
+    expect shown.days.map(day => Line {
+      date: "{day.date}",
+      stops: day.stops,
+      note: day.note,
+      payable: day.figures?.payable.units,
+    }) == model.lines(who, month)
+  }
+
+  listed = client.send(Server.months.list())
+    .map(it => ("{it.month}", it.status, it.day_count, it.miles?.units, it.amount?.units))
+  expect listed
+    == Month.all.reversed().filter(month => not model.lines(who, month).is_empty()).map(month => {
+      sheet = model.sheet(who, month)
+      (
+        Text(month.iso),
+        model.status(who, month),
+        model.lines(who, month).size,
+        sheet?.tenths(),
+        sheet?.cents(),
+      )
+    })
+}
+
+// A line of one of the clerk's lists.
+data Row { traveler: Text, month: Text, day_count: Int, tenths: Int, cents: Int? }
+
+fn rows_of(summaries: [Summary]) -> List<Row> {
+  summaries
+    .map(it => Row {
+      traveler: it.traveler,
+      month: "{it.month}",
+      day_count: it.day_count,
+      tenths: it.miles.units,
+      cents: it.amount?.units,
+    })
+    .sorted_by(row => "{row.traveler} {row.month}")
+}
+
+fn rows_with(model: Model, status: Status) -> List<Row> {
+  model.claims
+    .filter((_, sent) => sent.status == status)
+    .map(((who, month), sent) => {
+      Row {
+        traveler: who.name,
+        month: month.iso,
+        day_count: sent.sheet.lines.size,
+        tenths: sent.sheet.tenths(),
+        cents: sent.sheet.cents(),
+      }
+    })
+    .sorted_by(row => "{row.traveler} {row.month}")
+}
+
+fn Cast.compare_clerk(self, model: Model) {
+  clerk = @district.clerk
+  inbox = clerk.send(Server.review.inbox())
+  expect rows_of(inbox.waiting) == rows_with(model, :sent)
+  expect rows_of(inbox.returned) == rows_with(model, :returned)
+
+  var needed = Set<(Text, Text)>()
+  for who in Traveler.all {
+    for month in Month.all {
+      for (from, to, tenths) in model.school_legs(who, month) {
+        if tenths is none and (@stop(from), @stop(to)) is (:school(one), :school(other)) {
+          _ = needed.add(pair_of(one, other))
+        }
+      }
+
+      reading = Server.review.one(@ids[Int(who)], in_month(month.iso))
+      if model.claims.get((who, month)) is some(sent) and sent.status != :taken_back {
+        shown = clerk.send(reading)
+        expect shown.status == sent.status and sheet_of(shown.submission.statement) == sent.sheet
+        expect shown.history.map(step => (step.status, step.by)) == sent.history
+        expect shown.is_out_of_date == model.is_out_of_date(who, month)
+      } else {
+        expect clerk.send(reading) fails e and e.kind is :not_found
+      }
+    }
+  }
+
+  expect Set.of(clerk.send(Server.schools.needed())) == needed
+}
+
+fn Cast.compare_payroll(self, model: Model) {
+  accepted = rows_with(model, :accepted)
+  for month in Month.all {
+    rows = accepted.filter(row => row.month == month.iso)
+    shown = @admin.send(Server.payroll.accepted(in_month(month.iso)))
+    expect rows_of(shown.claims) == rows
+    expect shown.months.has(in_month(month.iso)) == not rows.is_empty()
+
+    // The last column is the time of acceptance.
+    lines = @admin.get("/payroll/{month.iso}").body
+      .replace(`"`, "")
+      .lines()
+      .map(line => Text(line.cut_last(',').0))
+    expect lines[1..] == rows.map(spreadsheet_line)
+  }
+}
+
+fn spreadsheet_line(row: Row) -> Text {
+  miles = "{row.tenths / 10}.{row.tenths % 10}"
+  amount = row.cents.map(cents => "{cents / 100}.{(cents % 100).zero_pad(2)}") else ""
+  "{row.traveler},{row.traveler}@example.com,{row.month},{row.day_count},{miles},{amount}"
+}
+
+// ## The histories
+
+// Each history begins with a day in every month and two claims waiting, so that a few steps can
+// reach any status.
+const opening: List<Action> = [
+  :set_rate(:december, 725),
+  :log(:ann, :december_31, Route { stops: [:birch, :cedar] }),
+  :log(:ann, :january_1, Route { stops: [:birch] }),
+  :log(:ann, :january_31, Route { from_home: false, stops: [:birch, :cedar], has_note: true }),
+  :log(:cy, :december_1, Route { stops: [:alder, :home, :cedar] }),
+  :log(:cy, :january_15, Route { stops: [:alder, :dogwood, :birch] }),
+  :send(:ann, :december),
+  :send(:cy, :january),
+]
+
+fn play_history(steps: [Action]) {
+  play(() => {
+    cast = new_cast()
+    var model = Model {}
+    for i, step in opening + steps {
+      if model.apply(step) is some(refusal) {
+        expect cast.perform(step) fails e and e.kind == refusal
+      } else {
+        cast.perform(step)
+      }
+
+      if i + 1 < opening.size { continue }
+      for who in Traveler.all { cast.compare_traveler(model, who) }
+      cast.compare_clerk(model)
+      cast.compare_payroll(model)
+    }
+  })
+}
+
+type Actions = List<Action> where it.size <= 24
+
+test "travelers, the clerk and payroll always get what the model says" (steps: Actions)
+    with scenarios {
+  set_time_limit(5m)
+  play_history(steps)
+}
+
+// A generated history seldom has this many steps that depend on each other.
+test "so they do as claims go through every status, while all around them changes" with scenarios {
+  play_history([
+    :send_back(:cy, :ann, :december),
+    :remeasure(:birch, :cedar, none),
+    :send(:ann, :december),
+    :remeasure(:cedar, :birch, 9999),
+    :delete(:ann, :december_31),
+    :log(:ann, :december_1, Route { stops: [:dogwood, :home, :cedar, :birch], to_home: false }),
+    :send(:ann, :december),
+    :move_house(:ann, :dogwood, :dogwood, 0),
+    :send(:ann, :december),
+    :take_back(:ann, :december),
+    :rename(:cedar),
+    :send(:ann, :december),
+    :accept(:cy, :ann, :december),
+    :set_rate(:january, 1),
+    :accept(:cy, :cy, :january),
+    :accept(:admin, :cy, :january),
+    :send(:ann, :january),
+    :set_rate(:december, none),
+    :send(:cy, :december),
+    :accept(:admin, :cy, :december),
+    :accept(:admin, :ann, :january),
+    :rename(:birch),
+    :remeasure(:alder, :dogwood, none),
+    :move_house(:cy, :birch, :cedar, none),
+    :restart,
+    :delete(:cy, :january_15),
+    :take_back(:ann, :december),
+  ])
+}
