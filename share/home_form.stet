@@ -15,6 +15,11 @@ pub fn form_of(home: Home, chart: Chart) -> HomeForm {
 }
 
 pub fn HomeForm.home(self) -> Home {
+  // It has a distance to just those schools whose line is filled in, so a blank is never a zero.
+  claim result.base == @base
+  claim every id, miles in result.distances { @distances.has(DistanceTo { school_id: id, miles }) }
+  claim every line in @distances { line.miles is none or result.distances.has(line.school_id) }
+
   var home = Home { base: @base }
   for line in @distances {
     if line.miles is some(miles) { home.distances[line.school_id] = miles }

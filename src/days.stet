@@ -35,6 +35,14 @@ export mutation save(
   date: Date,
   change: Edit<Trip>,
 ) -> Trip {
+  // What was ticked is saved under its date, once that has come, and no other day changes.
+  claim if succeeds {
+    change.over(access.own_trip(old db, user, date)) == result
+      and db.days.row((user.id, date)) == result
+      and db.days.differs_only_at(old db.days, (user.id, date))
+      and date <= zone.to_local(now).date
+  }
+
   if access.day_refusal(db, user, date, zone.to_local(now).date) is some(why) {
     fail calls.forbidden(why)
   }
@@ -51,6 +59,11 @@ export mutation save(
 
 // allow(mass-assignment): the trip is only compared.
 export mutation delete(user: User, edit db: State, edit tx: Tx, seen: Seen<DatedTrip>) {
+  spec key = (user.id, seen.value.date)
+  claim if succeeds {
+    db.days.row(key) is none and db.days.differs_only_at(old db.days, key)
+  }
+
   date = seen.value.date
   if not db.days.has((user.id, date)) { return }
   access.check_unlocked(db, user, date.year_month())

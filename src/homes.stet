@@ -15,6 +15,11 @@ export query mine(user: User, db: State) -> HomeForm {
 }
 
 export mutation save(user: User, edit db: State, change: Edit<HomeForm>) -> HomeForm {
+  claim if succeeds {
+    typed = change.over(mine(user, old db))
+    access.own_home(db, user) == typed.home()
+  }
+
   chart = access.read_chart(db, user)
   typed = change.over(form_of(access.own_home(db, user), chart))
   home = checked_home(typed, chart)
