@@ -1,14 +1,18 @@
 import calls { Edit }
+import tasks
 import test_tabs { css }
 import server/scenarios { becomes_true }
 import ../share/mileage { Stop }
 import ../share/statement { ClaimedDay }
 import ../share/trip { Trip }
 import ./days
-import ./district { in_month, log_day, new_district, on, rows_of, seen_by, send_month, stats_of }
+import ./district {
+  in_month, log_day, new_district, on, rows_of, seen_by, send_month, stats_of, with_distance,
+}
 import ./main { play }
 import ./rates
 import ./review
+import ./schools
 
 test "a sent month keeps its figures, and follows the distances again once it's taken back"
     with scenarios {
@@ -66,8 +70,37 @@ test "a month isn't sent with figures that its traveler hasn't seen" with scenar
   })
 }
 
+test "a month that's sent while it's being changed is sent as it was seen, or not at all"
+    with scenarios {
+  play(() => {
+    district = new_district()
+    (ann, february) = (district.traveler("ann"), in_month("2027-02"))
+    district.log_february(ann)
+    seen = ann.send(Server.months.one(february)).statement else panic("it's complete")
+    another_day = Edit.of(Trip {}, Trip { stops: [:school(district.cedar)] })
+    saved = district.clerk.send(Server.schools.current()).distances_from(district.birch)
+    longer = Edit.of(saved, with_distance(saved, district.cedar, 6.2))
+    simulate(only: [], () => {
+      (sending, adding, measuring) = tasks.all(
+        () => ann.post_call(Server.claims.send(Seen.of(seen))),
+        () => ann.post_call(Server.days.save(on("2027-02-11"), another_day)),
+        () => district.clerk.post_call(Server.schools.set_distances(district.birch, longer)),
+      )
+
+      month = ann.send(Server.months.one(february))
+      expect measuring.status() < 300
+      if sending.status() < 300 {
+        expect adding.status() == 403 and month.status == :sent and month.statement == seen
+      } else {
+        expect adding.status() < 300 and month.status is none and month.statement?.miles() == 30.0
+      }
+    })
+  })
+}
+
 // Each day pays 8.2 miles, and the 31st pays 3.3, since it starts at a school.
-test "every day of a full month reaches the clerk and payroll, with nothing added" with scenarios {
+test "every day of a full month reaches the clerk and payroll, with nothing added"
+    with scenarios, test_tabs {
   play(() => {
     district = new_district()
     (clerk, ann) = (copy district.clerk, district.traveler("ann"))
@@ -88,6 +121,21 @@ test "every day of a full month reaches the clerk and payroll, with nothing adde
       note: "Left my car at Birch",
       payable: 3.3,
     }
+
+    // The screens add up the days for themselves.
+    car = ann.open_tab("/months/2027-01")
+    expect stats_of(car) == [
+      "Payable miles 249.3 $180.74 at $0.725 a mile",
+      "Driven 621.3",
+      "Less commute 372.0",
+      "Days 31",
+    ]
+    office = clerk.open_tab("/claims/{seen.value.traveler_id}/2027-01")
+    expect stats_of(office)
+      == ["Payable miles 249.3 $180.74 at $0.725 a mile", "Days 31", "Base school Alder"]
+    rows = rows_of(office, 3)
+    expect rows.size == 31
+      and rows[30] == "Sun, Jan 31 | Birch → Cedar → Home Left my car at Birch | 3.3"
 
     clerk.send(Server.review.accept(seen))
     expect clerk.get("/payroll/2027-01").body.replace(`"`, "").contains(",2027-01,31,249.3,180.74,")
