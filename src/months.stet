@@ -22,17 +22,19 @@ pub data Month {
 }
 
 export query one(user: User, db: State, month: YearMonth) -> Month {
+  spec row = db.claims.row(claim_key(user.id, month))
+  spec is_fixed = row?.status is some(:sent | :accepted)
+
   // A sent or accepted month is shown as it was saved, and any other as it comes to today.
-  claim succeeds
-    and if db.claims.row(claim_key(user.id, month)) is some(saved)
-        and saved.status is :sent | :accepted {
-          result.statement == saved.statement
-        } else {
-          (result.statement is not none) == owed.is_complete(db, user.id, month)
-            and if result.statement is some(statement) {
-              statement.month == month and owed.is_owed(statement, db, user.id)
-            }
-        }
+  claim succeeds and result.status == row?.status
+  claim if succeeds and is_fixed { result.statement == row?.statement }
+  claim if succeeds and not is_fixed {
+    (result.statement is not none) == owed.is_complete(db, user.id, month)
+  }
+
+  claim if succeeds and not is_fixed and result.statement is some(statement) {
+    statement.month == month and owed.is_owed(statement, db, user.id)
+  }
 
   saved = access.own_claim(db, user, month) else return worked_out(db, user, month)
   shown = if is_locked(saved.status) {

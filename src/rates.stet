@@ -9,7 +9,8 @@ import ./state { State }
 
 pub data RateFrom { month: YearMonth, rate: Rate }
 
-// Returns none for a month before the first rate. Its claim is then for miles alone.
+// Returns none for a month before the first rate. Its claim is then for miles alone. This reads
+// all of the rates, of which there's about one a year, since a proof can't follow a range of keys.
 pub fn rate_in(db: State, month: YearMonth) -> Rate? {
   claim owed.is_rate_for(result, db, month)
 
