@@ -245,6 +245,30 @@ test "the inbox lists waiting claims and then returned ones, each with its date"
   })
 }
 
+test "a month isn't over on its last day, and both are warned of that" with scenarios, test_tabs {
+  play(() => {
+    district = new_district()
+    ann = district.traveler("ann")
+    log_day(ann, "2027-02-10", [district.cedar])
+
+    // It's 09:00 on March 1 in UTC, so it's still February 28 in Hawaii.
+    kill()
+    start(["TZ=HST10"])
+    car = ann.open_tab("/months/2027-02/send")
+    expect car.texts(css(".alert"))
+      == ["February 2027 isn't over. Once it's accepted, you can't add any more days to it."]
+    car.click("Send to the clerk")
+    office = district.clerk.open_tab("/claims")
+    office.click("ann, February 2027")
+    expect office.texts(css(".alert"))
+      == ["This month isn't over. Once it's accepted, no more days can be added."]
+
+    move_clock(1h)
+    office.reload()
+    expect office.count(css(".alert")) == 0
+  })
+}
+
 test "a clerk's own claim has no buttons, and says why" with scenarios, test_tabs {
   play(() => {
     district = new_district()
