@@ -74,5 +74,15 @@ pub type Status = sent | taken_back | returned | accepted
 // A month with no claim yet has no status.
 pub fn is_locked(status: Status?) -> Bool { status is some(:sent | :accepted) }
 
+// Accepting a month is final, so the traveler and the clerk are warned until this is true.
+pub fn is_over(month: YearMonth, today: Date) -> Bool {
+  // None of its days can still be driven, and today can be until midnight.
+  claim result == every date: Date {
+    if date.year_month() == month { date < today }
+  }
+
+  today >= month.last_day()
+}
+
 // A line of a claim's history. `by` is a name, and only a return has a reason.
 pub data Step { status: Status, by: Text, at: Moment, reason: Text }

@@ -5,6 +5,7 @@ import router
 import time { Date, YearMonth }
 import widgets/dialog
 import widgets/toasts
+import ../../share/statement { is_over }
 import ../../src/days
 import ../../src/review { Reason, Review, Submission }
 import ./claim_status { History, StatusBadge }
@@ -44,7 +45,7 @@ view Cautions(shown: Review, today: Date) {
       "The rate, or a distance between these schools, has changed since this was sent. Return it to have it worked out again."
     </p>
   }
-  if today < shown.submission.statement.month.last_day() {
+  if not is_over(shown.submission.statement.month, today) {
     <p class="alert warning">
       "This month isn't over. Once it's accepted, no more days can be added."
     </p>

@@ -4,7 +4,7 @@ import icons { Icon }
 import router
 import time { Date, YearMonth }
 import widgets/toasts
-import ../../share/statement { Statement, is_locked }
+import ../../share/statement { Statement, is_locked, is_over }
 import ../../share/worksheet { WorkedDay }
 import ../../src/claims
 import ../../src/days
@@ -63,7 +63,7 @@ view SendButton(statement: Statement) {
 view Warnings(month: YearMonth, days: [WorkedDay], today: Date) {
   live revealing = days.filter(day => day.may_reveal_home).map(day => day_text(day.date))
 
-  if today < month.last_day() {
+  if not is_over(month, today) {
     <p class="alert warning">
       "{month_text(month)} isn't over. Once it's accepted, you can't add any more days to it."
     </p>
