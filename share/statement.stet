@@ -81,7 +81,7 @@ pub fn is_over(month: YearMonth, today: Date) -> Bool {
     if date.year_month() == month { date < today }
   }
 
-  today >= month.last_day()
+  today > month.last_day()
 }
 
 // A line of a claim's history. `by` is a name, and only a return has a reason.
