@@ -208,6 +208,32 @@ test "a claim that changes while the clerk is asked isn't accepted" with scenari
   })
 }
 
+test "a claim that goes out of date while the clerk is asked is accepted only once they've been told"
+    with scenarios, test_tabs {
+  play(() => {
+    district = new_district()
+    (ann, february) = (district.claimant("ann"), in_month("2027-02"))
+    tab = district.clerk.open_tab("/claims")
+    tab.click("ann, February 2027")
+    tab.click("Accept claim")
+    tab.hide()
+    if each(true, false) {
+      district.set_distance(district.birch, district.cedar, 0.2)
+    } else {
+      district.clerk.send(Server.rates.add(february, 0.725))
+    }
+
+    tab.show()
+    tab.click("Accept")
+    expect ann.send(Server.months.one(february)).status == :sent
+    expect tab.has_text(css("main"), "has changed since this was sent")
+    tab.click("Accept claim")
+    tab.click("Accept")
+    accepted = ann.send(Server.months.one(february))
+    expect accepted.status == :accepted and accepted.statement?.miles() == 20.8
+  })
+}
+
 test "nothing that reaches the clerk's browser has a distance from home" with scenarios, test_tabs {
   play(() => {
     district = new_district()
