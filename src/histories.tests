@@ -20,7 +20,7 @@ import ./months
 import ./payroll
 import ./people { invited }
 import ./rates
-import ./review { Summary }
+import ./review { Review, Summary }
 import ./schools
 
 // The lists go by a Traveler's number.
@@ -215,6 +215,19 @@ fn Cast.compare_clerk(self, model: Model) {
   expect Set.of(clerk.send(Server.schools.needed())) == needed
 }
 
+// Each waiting claim, as its screen has it.
+fn Cast.waiting(self) -> List<Review> {
+  @admin.send(Server.review.inbox()).waiting
+    .map(it => @admin.send(Server.review.one(it.traveler_id, it.month)))
+}
+
+// If anything on a claim's screen has changed, a decision from the earlier screen is refused.
+fn Cast.compare_screens(self, earlier: [Review], later: [Review]) {
+  for screen in earlier.filter(it => not later.has(it)) {
+    expect @admin.send(Server.review.accept(Seen.of(screen.submission))) fails _
+  }
+}
+
 fn Cast.compare_payroll(self, model: Model) {
   accepted = rows_with(model, :accepted)
   for month in Month.all {
@@ -256,7 +269,7 @@ const opening: List<Action> = [
 fn play_history(steps: [Action]) {
   play(() => {
     cast = new_cast()
-    var model = Model {}
+    var model = Model {}, screens = List<Review>()
     for i, step in opening + steps {
       if model.apply(step) is some(refusal) {
         expect cast.perform(step) fails e and e.kind == refusal
@@ -268,6 +281,8 @@ fn play_history(steps: [Action]) {
       for who in Traveler.all { cast.compare_traveler(model, who) }
       cast.compare_clerk(model)
       cast.compare_payroll(model)
+      earlier = replace(edit screens, cast.waiting())
+      cast.compare_screens(earlier, screens)
     }
   })
 }
