@@ -41,7 +41,7 @@ Claims:
 - A day can be saved while a distance is missing. The clerk is then asked for any between schools, without being told whose day needs it.
 - A month that hasn't been sent, or was returned or taken back, follows today's distances and rate. Sending it fixes its figures.
 - A month can be sent and accepted before it's over. The traveler and the clerk are both warned.
-- The clerk is warned if the rate, or a distance between its schools, has changed since a claim was sent, and may still accept it.
+- The clerk is warned if the rate, or a distance between its schools, has changed since a waiting claim was sent, and may still accept it. If that warning comes while they have the claim open, their next decision is stopped once.
 - Returning a claim takes a reason. The clerk can read a returned claim as it was sent, but not one that has been taken back.
 - Deleting a returned month's last day takes the claim back.
 - A rate holds from its month until the next rate's. A month with no rate is claimed in miles alone.

@@ -205,7 +205,7 @@ fn Cast.compare_clerk(self, model: Model) {
         shown = clerk.send(reading)
         expect shown.status == sent.status and sheet_of(shown.submission.statement) == sent.sheet
         expect shown.history.map(step => (step.status, step.by)) == sent.history
-        expect shown.is_out_of_date == model.is_out_of_date(who, month)
+        expect shown.submission.is_out_of_date == model.is_out_of_date(who, month)
       } else {
         expect clerk.send(reading) fails e and e.kind is :not_found
       }

@@ -151,6 +151,7 @@ pub fn Model.school_legs(self, who: Traveler, month: Month) -> List<(Place, Plac
 
 pub fn Model.is_out_of_date(self, who: Traveler, month: Month) -> Bool {
   sent = @claims[(who, month)]
+  if sent.status != :sent { return false }
   sent.sheet.rate != @rate(month)
     or sent.school_legs.any(((from, to, tenths)) => @leg(who, from, to) != tenths)
 }

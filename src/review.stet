@@ -59,10 +59,22 @@ export query inbox(clerk: Staff, db: State) -> Inbox {
 }
 
 // What a decision rests on. `revision` tells a claim that was sent again from the one before.
-pub data Submission { traveler_id: Text, statement: Statement, revision: Int }
+pub data Submission { traveler_id: Text, statement: Statement, revision: Int, is_out_of_date: Bool }
 
-fn submission_of(traveler_id: Str, saved: Claim) -> Submission {
-  Submission { traveler_id, statement: saved.statement, revision: saved.history.size }
+fn submission_of(db: State, traveler_id: Str, saved: Claim) -> Submission {
+  Submission {
+    traveler_id,
+    statement: saved.statement,
+    revision: saved.history.size,
+    is_out_of_date: is_out_of_date(db, saved),
+  }
+}
+
+// Whether it's waiting, and the rate or one of its distances between schools has changed.
+fn is_out_of_date(db: State, saved: Claim) -> Bool {
+  if saved.status != :sent { return false }
+  saved.statement.rate != rate_in(db, saved.statement.month)
+    or saved.distances.any((pair, miles) => db.distances.get(pair) != miles)
 }
 
 pub data Review {
@@ -70,8 +82,7 @@ pub data Review {
   traveler: Text,
   status: Status,
   history: List<Step>,
-  refusal: Text?,        // Why this clerk can't decide on it.
-  is_out_of_date: Bool,  // Whether the rate, or one of its distances between schools, has changed.
+  refusal: Text?,  // Why this clerk can't decide on it.
 }
 
 export query one(clerk: Staff, db: State, traveler_id: Text, month: YearMonth) -> Review {
@@ -86,13 +97,11 @@ export query one(clerk: Staff, db: State, traveler_id: Text, month: YearMonth) -
 
   saved = access.claim_to_read(db, clerk, traveler_id, month)
   Review {
-    submission: submission_of(traveler_id, saved),
+    submission: submission_of(db, traveler_id, saved),
     traveler: account.name_of(db, traveler_id),
     status: saved.status,
     history: steps_of(db, saved),
     refusal: access.decision_refusal(saved.status, is_own: traveler_id == clerk.id),
-    is_out_of_date: saved.statement.rate != rate_in(db, month)
-      or saved.distances.any((pair, miles) => db.distances.get(pair) != miles),
   }
 }
 
@@ -119,7 +128,7 @@ export mutation send_back(
 fn decide(edit db: State, clerk: Staff, seen: Seen<Submission>, event: Event) {
   (traveler_id, month) = (seen.value.traveler_id, seen.value.statement.month)
   var saved = access.claim_to_decide(db, clerk, event.by, traveler_id, month)
-  seen.check_unchanged(submission_of(traveler_id, saved))
+  seen.check_unchanged(submission_of(db, traveler_id, saved))
   saved.move_to(event)
   db.claims.put(claim_key(traveler_id, month), saved)
 }
@@ -131,6 +140,7 @@ spec fn may_decide(db: State, clerk_id: Text, seen: Submission) -> Bool {
     and saved.status == :sent
     and saved.statement == seen.statement
     and saved.history.size == seen.revision
+    and is_out_of_date(db, saved) == seen.is_out_of_date
 }
 
 spec fn is_decided(db: State, seen: Submission, decision: Status) -> Bool {

@@ -40,7 +40,7 @@ view ReviewScreen(traveler_id: Text, month: YearMonth) at "/claims/{traveler_id}
 
 view Cautions(shown: Review, today: Date) {
   if shown.refusal is some(reason) { <p class="alert">{reason}</p> }
-  if shown.is_out_of_date {
+  if shown.submission.is_out_of_date {
     <p class="alert warning">
       "The rate, or a distance between these schools, has changed since this was sent. Return it to have it worked out again."
     </p>
