@@ -2,8 +2,9 @@ import calls { Edit }
 import test_tabs { css }
 import server/scenarios
 import ./account { joined, signed_in }
-import ./district { log_day, new_district, with_distance }
+import ./district { log_day, new_district, seen_by, with_distance }
 import ./main { play }
+import ./review
 
 test "a clerk adds schools, which are listed by name" with scenarios, test_tabs {
   play(() => {
@@ -102,5 +103,22 @@ test "the clerk is asked for a missing distance once someone drives it" with sce
     tab.type("Miles to Dogwood", "3")
     tab.click("Save distances")
     expect tab.address() == "/schools" and tab.count(css(".gaps li")) == 0
+  })
+}
+
+test "the clerk isn't asked for a distance that only a sent or accepted month drove"
+    with scenarios {
+  play(() => {
+    district = new_district()
+    (clerk, _) = (copy district.clerk, district.claimant("ann"))
+    district.set_distance(district.birch, district.cedar, none)
+    expect clerk.send(Server.schools.needed()).is_empty()
+    if each(true, false) {
+      clerk.send(Server.review.accept(seen_by(clerk)))
+      expect clerk.send(Server.schools.needed()).is_empty()
+    } else {
+      clerk.send(Server.review.send_back(seen_by(clerk), "That road is closed."))
+      expect clerk.send(Server.schools.needed()) == [pair_of(district.birch, district.cedar)]
+    }
   })
 }
