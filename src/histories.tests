@@ -2,7 +2,7 @@
 // agree on all that the travelers, the clerk and payroll get.
 import calls { Edit, Seen }
 import server/scenarios { TestClient, kill, start }
-import ../share/chart { pair_of }
+import ../share/chart { Pair, pair_of }
 import ../share/home_form { HomeForm }
 import ../share/mileage { Stop }
 import ../share/miles { Distance, Miles }
@@ -191,15 +191,8 @@ fn Cast.compare_clerk(self, model: Model) {
   expect rows_of(inbox.waiting) == rows_with(model, :sent)
   expect rows_of(inbox.returned) == rows_with(model, :returned)
 
-  var needed = Set<(Text, Text)>()
   for who in Traveler.all {
     for month in Month.all {
-      for (from, to, tenths) in model.school_legs(who, month) {
-        if tenths is none and (@stop(from), @stop(to)) is (:school(one), :school(other)) {
-          _ = needed.add(pair_of(one, other))
-        }
-      }
-
       reading = Server.review.one(@ids[Int(who)], in_month(month.iso))
       if model.claims.get((who, month)) is some(sent) and sent.status != :taken_back {
         shown = clerk.send(reading)
@@ -211,8 +204,29 @@ fn Cast.compare_clerk(self, model: Model) {
       }
     }
   }
+}
 
-  expect Set.of(clerk.send(Server.schools.needed())) == needed
+// The clerk is asked for just the distances that hold up a month, as its traveler is told.
+fn Cast.compare_gaps(self, model: Model) {
+  var needed = Set<Pair>()
+  for who in Traveler.all {
+    for month in Month.all {
+      var missing = Set<Pair>()
+      for (from, to, tenths) in model.school_legs(who, month) {
+        if model.is_locked(who, month) { continue }
+        if tenths is none and (@stop(from), @stop(to)) is (:school(one), :school(other)) {
+          _ = missing.add(pair_of(one, other))
+        }
+      }
+
+      gaps = @travelers[Int(who)].send(Server.months.one(in_month(month.iso))).gaps
+      told = gaps.filter_map(gap => if gap is :between(pair) { copy pair } else { none })
+      expect Set.of(told) == missing
+      for pair in told { _ = needed.add(pair) }
+    }
+  }
+
+  expect Set.of(@district.clerk.send(Server.schools.needed())) == needed
 }
 
 // Each waiting claim, as its screen has it.
@@ -280,6 +294,7 @@ fn play_history(steps: [Action]) {
       if i + 1 < opening.size { continue }
       for who in Traveler.all { cast.compare_traveler(model, who) }
       cast.compare_clerk(model)
+      cast.compare_gaps(model)
       cast.compare_payroll(model)
       earlier = replace(edit screens, cast.waiting())
       cast.compare_screens(earlier, screens)

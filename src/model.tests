@@ -113,7 +113,7 @@ pub fn Model.status(self, who: Traveler, month: Month) -> Status? {
   @claims.get((who, month))?.status
 }
 
-fn Model.is_locked(self, who: Traveler, month: Month) -> Bool {
+pub fn Model.is_locked(self, who: Traveler, month: Month) -> Bool {
   @status(who, month) == :sent or @status(who, month) == :accepted
 }
 
