@@ -38,7 +38,7 @@ Claims:
 - Distances are one way, from 0 to 999.9 miles, in tenths. One between schools is the same in both directions.
 - A date has one route, of up to 40 stops. It needs a school and two places, and can't have the same stop twice in a row.
 - A day can't be logged before it has come, in the district's time zone. There's no deadline for an old one.
-- A day can be saved while a distance is missing. The clerk is then asked for any between schools, without being told whose day needs it.
+- A day can be saved while a distance is missing. The clerk is then asked for any between schools, without being told whose day needs it. A sent or accepted month needs none.
 - A month that hasn't been sent, or was returned or taken back, follows today's distances and rate. Sending it fixes its figures.
 - A month can be sent and accepted before it's over. The traveler and the clerk are both warned.
 - The clerk is warned if the rate, or a distance between its schools, has changed since a waiting claim was sent, and may still accept it. If that warning comes while they have the claim open, their next decision is stopped once.

@@ -7,7 +7,7 @@ import server/backend { Staff, User }
 import server/private_rows { Private }
 import ../share/chart { Chart, Pair, School }
 import ../share/mileage { Home }
-import ../share/statement { Status }
+import ../share/statement { Status, is_locked }
 import ../share/trip { Trip }
 import ./owed
 import ./state { Claim, ClaimKey, State, Worksheet, claim_key }
@@ -142,8 +142,10 @@ pub fn day_refusal(db: State, user: User, date: Date, today: Date) -> Text? {
 // ## What a clerk may see and do
 
 // This is all that a clerk learns of days that haven't been sent. It doesn't say whose, or when.
-pub fn is_driven(db: State, _clerk: Staff, pair: Pair) -> Bool {
-  db.days.count_by(it => it.school_pair, pair) > 0
+pub fn is_in_open_month(db: State, _clerk: Staff, pair: Pair) -> Bool {
+  db.days.all_with_key(it => it.school_pair, pair).keys().any(((traveler_id, date)) => {
+    not is_locked(db.claims.get(claim_key(traveler_id, date.year_month()))?.status)
+  })
 }
 
 pub fn claims_with(db: State, _clerk: Staff, status: Status) -> List<(ClaimKey, Claim)> {
