@@ -142,6 +142,19 @@ test "a day that's changed on another device isn't overwritten unasked" with sce
   })
 }
 
+test "stops that were ticked are still there after a reload" with scenarios, test_tabs {
+  play(() => {
+    tab = new_district().traveler("ann").open_tab("/days/2027-02-15")
+    for name in ["Birch", "Cedar"] { tab.click(css(".tile[aria-label={name}]")) }
+    tab.type("Note for the clerk (optional)", "New microphone")
+    tab.reload()
+    expect tab.texts(css(".visit-name")) == ["Birch", "Cedar"]
+    tab.click("Save day")
+    expect rows_of(tab, 5)
+      == ["Mon, Feb 15 | Home → Birch → Cedar → Home New microphone | 17.8 | 12.0 | 5.8"]
+  })
+}
+
 test "an editor that's left open says so when its month is sent" with scenarios, test_tabs {
   play(() => {
     district = new_district()
