@@ -1,0 +1,56 @@
+// No form that edits a saved value drops what's been entered in it without a word. Add a row to
+// Form for each new one.
+import test_tabs { BrowserTab, css }
+import server/scenarios
+import ./district { new_district }
+import ./main { play }
+
+table Form | field: Str                      | typed: Str {
+  day      | "Note for the clerk (optional)" | "New microphone"
+  home     | "Miles to Dogwood"              | "8.8"
+  chart    | "Miles to Dogwood"              | "8.8"
+  school   | "Name"                          | "Elm"
+}
+
+type Departure = reload | link_and_back
+
+fn Form.fill_in(self, tab: BrowserTab) {
+  if self == :day {
+    for name in ["Birch", "Cedar", "Birch", "Alder"] { tab.click(css(".tile[aria-label={name}]")) }
+    for label in ["Remove stop 1, Birch", "End at home"] { tab.click(label) }
+  }
+
+  tab.type(@field, @typed)
+}
+
+fn Form.entries(self, tab: BrowserTab) -> List<Text> {
+  tab.texts(css(".visit-name, .sum dd")) + [tab.value(@field)]
+}
+
+// A test's tab says no when it's asked whether to leave.
+test "what's entered comes back, or the person is asked before they leave"
+    with scenarios, test_tabs {
+  (form, departure) = (each(Form.all), each(Departure.all))
+  play(() => {
+    district = new_district()
+    district.move_in(district.clerk)
+    address = match form {
+      :day => "/days/2027-02-15"
+      :home => "/home"
+      :chart | :school => "/schools/{district.cedar}"
+    }
+
+    tab = district.clerk.open_tab(address)
+    form.fill_in(tab)
+    entered = form.entries(tab)
+    match departure {
+      :reload => tab.reload()
+      :link_and_back => {
+        tab.click("My claims")
+        if tab.address() != address { tab.back() }
+      }
+    }
+
+    expect form.entries(tab) == entered
+  })
+}
