@@ -38,6 +38,7 @@ Claims:
 - Distances are one way, from 0 to 999.9 miles, in tenths. One between schools is the same in both directions.
 - A date has one route, of up to 40 stops. It needs a school and two places, and can't have the same stop twice in a row.
 - A day can't be logged before it has come, in the district's time zone. There's no deadline for an old one.
+- A day that's ticked but not saved stays on that device until it's saved or discarded, or its traveler signs out. Unsaved distances from home are never kept there, so the page asks before they're left.
 - A day can be saved while a distance is missing. The clerk is then asked for any between schools, without being told whose day needs it. A sent or accepted month needs none.
 - A month that hasn't been sent, or was returned or taken back, follows today's distances and rate. Sending it fixes its figures.
 - A month can be sent and accepted before it's over. The traveler and the clerk are both warned.

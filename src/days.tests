@@ -1,5 +1,6 @@
 import test_tabs { css }
 import server/scenarios { becomes_true, kill, start }
+import ./account { sign_in_by_form }
 import ./district { log_day, new_district, on, rows_of, send_month }
 import ./main { play }
 import ./schools
@@ -152,6 +153,17 @@ test "stops that were ticked are still there after a reload" with scenarios, tes
     tab.click("Save day")
     expect rows_of(tab, 5)
       == ["Mon, Feb 15 | Home → Birch → Cedar → Home New microphone | 17.8 | 12.0 | 5.8"]
+  })
+}
+
+test "an unsaved day isn't left on the device after a sign-out" with scenarios, test_tabs {
+  play(() => {
+    tab = new_district().traveler("ann").open_tab("/days/2027-02-15")
+    tab.click("Cedar")
+    tab.click("Sign out")
+    sign_in_by_form(tab, "ann", "a-password")
+    tab.visit("/days/2027-02-15")
+    expect tab.is_visible("The schools that you tick appear here.")
   })
 }
 

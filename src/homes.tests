@@ -47,6 +47,19 @@ test "a distance from home reaches no log, and isn't kept on the device" with sc
   })
 }
 
+test "a traveler is asked before leaving distances unsaved, and not once they're saved"
+    with scenarios, test_tabs {
+  play(() => {
+    tab = new_district().traveler("ann").open_tab("/home")
+    tab.type("Miles to Dogwood", "8.8")
+    tab.click("My claims")
+    expect tab.address() == "/home"
+    for label in ["Save distances", "My claims"] { tab.click(label) }
+    expect tab.address() == "/my-claims"
+    expect tab.browser_messages() == ["Leave without saving your distances?"]
+  })
+}
+
 test "a distance to a school that doesn't exist is refused" with scenarios {
   play(() => {
     ann = new_district().traveler("ann")

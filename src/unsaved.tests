@@ -27,7 +27,7 @@ fn Form.entries(self, tab: BrowserTab) -> List<Text> {
   tab.texts(css(".visit-name, .sum dd")) + [tab.value(@field)]
 }
 
-// A test's tab says no when it's asked whether to leave.
+// A test's tab says no when it's asked at a link, but always agrees to a reload.
 test "what's entered comes back, or the person is asked before they leave"
     with scenarios, test_tabs {
   (form, departure) = (each(Form.all), each(Departure.all))
@@ -44,7 +44,10 @@ test "what's entered comes back, or the person is asked before they leave"
     form.fill_in(tab)
     entered = form.entries(tab)
     match departure {
-      :reload => tab.reload()
+      :reload => {
+        tab.reload()
+        if tab.browser_messages() == ["Leave site?"] { return }
+      }
       :link_and_back => {
         tab.click("My claims")
         if tab.address() != address { tab.back() }

@@ -19,7 +19,8 @@ import ./send_screen
 import ./sign_in { SignInForm }
 import ./start_screens
 
-const config = site.Config {}
+// The computer may be a school's, so an unsaved day doesn't stay on it after a sign-out.
+const config = site.Config { erase_unsent_at_sign_out: true }
 
 // This takes a screen's place if there's no such address, or if a query that the screen awaits is
 // refused.

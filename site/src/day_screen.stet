@@ -1,5 +1,6 @@
 // Where a traveler ticks one day's stops.
 import calls
+import drafts
 import editing { Draft }
 import icons { Icon }
 import locale
@@ -107,6 +108,7 @@ view DayEditor(saved: DatedTrip, recent: [Trip], chart: Chart, home: Home) {
       </div>
       if not @trip.stops.is_empty() { <DaySum trip={@trip} chart={chart} home={home}/> }
       <Field label="Note for the clerk (optional)" value={edit @draft.note} autocomplete="off"/>
+      <drafts.Autosave name="day"/>
       <button class="primary">"Save day"</button>
     </div>
   </form>

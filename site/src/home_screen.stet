@@ -1,6 +1,8 @@
 // Where a traveler keeps their base school and their distances from home.
 import editing { Draft }
+import form_state
 import icons { Icon }
+import router
 import widgets/toasts
 import ../../share/chart { Chart }
 import ../../share/home_form { HomeForm }
@@ -39,8 +41,15 @@ view HomeEditor(home: HomeForm, chart: Chart) {
   var draft = Draft.of(home)
   live base_line = @draft.distances.first_where(line => line.school_id.text() == @draft.base.text())
 
+  task ask_first {
+    run while form_state.is_dirty("home-form")
+
+    await router.ask_before_leaving("Leave without saving your distances?")
+  }
+
   // The computer may be a school's, so what's typed here isn't kept on it.
   <form
+    id="home-form"
     class="card"
     data-never-store=""
     edits={edit @draft}
