@@ -32,6 +32,16 @@ test "a school's name can't be mistaken for another stop's" with scenarios, test
   })
 }
 
+test "nor can one that differs only in what a screen doesn't show" with scenarios {
+  play(() => {
+    admin = signed_in("admin")
+    _ = admin.send(Server.schools.add("Oak Hill"))
+    expect admin.send(Server.schools.add("Oak  Hill")) fails e and e.message.contains("already")
+    expect admin.send(Server.schools.add("Home\u{200b}")) fails e
+      and e.message.contains("traveler's home")
+  })
+}
+
 test "a traveler can read the schools, but can't add one" with scenarios, test_tabs {
   play(() => {
     _ = signed_in("admin").send(Server.schools.add("Alder"))
