@@ -42,6 +42,40 @@ test "nor can one that differs only in what a screen doesn't show" with scenario
   })
 }
 
+table Gap        | text: Str {
+  space          | " "
+  tab            | "\t"
+  new_line       | "\n"
+  no_break_space | "\u{a0}"
+}
+
+table Invisible    | text: Str {
+  nothing          | ""
+  zero_width_space | "\u{200b}"
+  soft_hyphen      | "\u{ad}"
+  word_joiner      | "\u{2060}"
+  byte_order_mark  | "\u{feff}"
+}
+
+type Padding = List<(Gap, Invisible)> where it.size <= 4
+
+fn text_of(padding: Padding) -> Text {
+  padding.map(((gap, invisible)) => "{gap.text}{invisible.text}").join("")
+}
+
+test "a name is saved and compared as it looks" (
+  around: Padding,
+  between: Padding,
+  inside: Invisible,
+) {
+  (edge, gap) = (text_of(around), text_of(between))
+  typed = SchoolName("{edge}O{inside.text}ak {gap}Hill{edge}")
+  var db = State {}
+  expect free_name(db, "new", typed) == "Oak Hill"
+  db.schools.insert("old", SavedSchool { name: "Oak Hill" })
+  expect free_name(db, "new", typed) fails e and e.message.contains("already")
+}
+
 test "a traveler can read the schools, but can't add one" with scenarios, test_tabs {
   play(() => {
     _ = signed_in("admin").send(Server.schools.add("Alder"))
