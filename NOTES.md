@@ -48,5 +48,5 @@ Claims:
 - A rate holds from its month until the next rate's. A month with no rate is claimed in miles alone.
 - An amount is rounded once for the month, and half a cent goes to the traveler.
 - Accepted claims are grouped for payroll by the month that was driven, and each shows when it was accepted.
-- No two schools share a name, and none is called "Home". A school can be closed but not deleted, and a closed one can still be ticked.
+- No two schools share a name, and none is called "Home". A name is saved without extra spaces or invisible characters. A school can be closed but not deleted, and a closed one can still be ticked.
 - Nobody is mailed about a claim. Travelers see returned and unsent months when they open the app.

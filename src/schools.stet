@@ -59,9 +59,9 @@ export mutation set_distances(
 
 pub fn no_such_school() -> calls.CallError { calls.not_found("There's no such school.") }
 
-// Returns `typed` without its outer spaces, if no other stop on a route could be mistaken for it.
+// Returns `typed` as a screen would show it, if no other stop on a route could be mistaken for it.
 fn free_name(db: State, school_id: Str, typed: SchoolName) -> SchoolName {
-  name = SchoolName.of(unicode.trim(typed)) else fail calls.invalid("Enter a name.", field: "name")
+  name = SchoolName.of(as_shown(typed)) else fail calls.invalid("Enter a name.", field: "name")
   name_key = unicode.name_key(name)
   if name_key == unicode.name_key("Home") {
     fail calls.invalid(
@@ -75,4 +75,14 @@ fn free_name(db: State, school_id: Str, typed: SchoolName) -> SchoolName {
   }
 
   name
+}
+
+// A browser draws a run of spaces as one, and some characters as nothing.
+fn as_shown(typed: Str) -> Text {
+  var visible = ""
+  for character in typed.chars {
+    if not unicode.is_default_ignorable(character) { visible.push_char(character) }
+  }
+
+  unicode.words(visible).join(" ")
 }
