@@ -1,4 +1,4 @@
-import test_tabs
+import test_tabs { css }
 import server/scenarios { checkpoint }
 import ./account { joined, signed_in }
 import ./district { new_district, with_distance }
@@ -32,6 +32,17 @@ test "everyone else, even an admin, gets only their own list" with scenarios {
       home = other.send(Server.homes.mine())
       expect home.base is none and home.distances.all(line => line.miles is none)
     }
+  })
+}
+
+test "a traveler is told that ordinary days can place their home on a map"
+    with scenarios, test_tabs {
+  play(() => {
+    tab = new_district().traveler("ann").open_tab("/home")
+    expect tab.has_text(
+      css(".privacy-note"),
+      "With a map, a few ordinary days can be enough to find about where you live.",
+    )
   })
 }
 
