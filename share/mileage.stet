@@ -65,7 +65,8 @@ pub fn work_out(route: [Stop], chart: Chart, home: Home) -> Figures? {
 spec fn tenths(leg: Leg, chart: Chart, home: Home) -> Int { leg.miles(chart, home)?.units else 0 }
 
 // The commute has two legs from home. On a route that has two as well, they cancel, and the payable
-// miles say nothing of how far away home is. On any other they may, to someone who has the chart.
+// miles and the chart give only differences between distances from home. On any other they may give
+// a distance itself. Someone who also has a map can place a home from a few differences (NOTES.md).
 pub fn hides_home(route: [Stop]) -> Bool {
   claim result
     == (route.size >= 3

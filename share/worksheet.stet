@@ -19,7 +19,7 @@ pub fn worked_day(date: Date, trip: Trip, chart: Chart, home: Home) -> WorkedDay
   claim result.stops == trip.route().map(stop => stop_name(stop, chart))
   claim result.figures == work_out(trip.route(), chart, home)
 
-  // Its traveler is warned of every day that isn't proved to hide where they live.
+  // Its traveler is warned of every day that isn't proved to hide their distances from the chart.
   claim result.may_reveal_home == not hides_home(trip.route())
 
   route = trip.route()

@@ -94,7 +94,7 @@ view PrivacyNote() {
       "When you send a month, the clerk sees your base school, and each day's stops, note and payable miles."
     </p>
     <p class="muted">
-      "From those, someone could work out which schools are nearer your home, and by how much, which hints at where you live. You're warned if a day could give away an actual distance."
+      "From those, someone could work out which schools are nearer your home, and by how much. With a map, a few ordinary days can be enough to find about where you live. You're warned if a day could give away a distance even without a map."
     </p>
   </aside>
 }
