@@ -9,7 +9,7 @@ import ../share/money { Rate }
 import ../share/statement { ClaimedDay, Statement }
 import ../share/trip { Trip }
 import ../share/worksheet { worked_day }
-import ./state { State }
+import ./state { Claim, State }
 
 // It has each of the traveler's saved days in its month, and no other day.
 pub spec fn is_owed(statement: Statement, db: State, traveler_id: Text) -> Bool {
@@ -27,6 +27,14 @@ pub spec fn is_owed(statement: Statement, db: State, traveler_id: Text) -> Bool 
         any day in days { day.date == date }
       }
     }
+}
+
+// Beside its statement, it has only distances between schools, and what the rules allow in a
+// history.
+pub spec fn adds_nothing_from_home(saved: Claim, db: State) -> Bool {
+  // A clerk's query may show any of a Claim, so a new field won't compile until it's listed here.
+  Claim { status: _, statement: _, distances, history: _ } = saved
+  every pair, miles in distances { db.distances.row(pair) == miles }
 }
 
 // The month has a day, and no distance that it needs is missing.

@@ -85,7 +85,7 @@ pub State is saved_state.Stored {
     if not tx.skips_proof {
       proved require every key: ClaimKey {
         if claims.row(key) is some(saved) and saved.status == :sent and before.is_open(key) {
-          owed.is_owed(saved.statement, after, key.0)
+          owed.is_owed(saved.statement, after, key.0) and owed.adds_nothing_from_home(saved, after)
         }
       }
     }
