@@ -66,7 +66,8 @@ spec fn tenths(leg: Leg, chart: Chart, home: Home) -> Int { leg.miles(chart, hom
 
 // The commute has two legs from home. On a route that has two as well, they cancel, and the payable
 // miles and the chart give only differences between distances from home. On any other they may give
-// a distance itself. Someone who also has a map can place a home from a few differences (README.md).
+// a distance itself. Someone who also has a map can place a home from a few differences
+// (README.md).
 pub fn hides_home(route: [Stop]) -> Bool {
   claim result
     == (route.size >= 3

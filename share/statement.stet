@@ -1,14 +1,15 @@
 // A month as the clerk sees it: stops and payable miles. Nothing here has room for a distance from
 // home, the miles driven or the commute.
 import time { Date, YearMonth }
+import server/store
 import ./miles { Payable }
 import ./money { Rate, Usd, amount_for }
 import ./worksheet { WorkedDay }
 
 // Schools go by their names here, so renaming one later doesn't change a claim.
-pub data ClaimedDay { key date: Date, stops: List<Text>, note: Text, payable: Payable }
+pub data ClaimedDay { key date: Date, base: Text, stops: List<Text>, note: Text, payable: Payable }
 
-pub data Statement { month: YearMonth, base: Text, days: List<ClaimedDay>, rate: Rate? }
+pub data Statement { month: YearMonth, days: List<ClaimedDay>, rate: Rate? }
   where has_each_date_once(month, days)
 
 fn has_each_date_once(month: YearMonth, days: [ClaimedDay]) -> Bool {
@@ -21,6 +22,15 @@ fn has_each_date_once(month: YearMonth, days: [ClaimedDay]) -> Bool {
   }
 
   true
+}
+
+// Returns none if its days have different bases.
+pub fn Statement.shared_base(self) -> Text? {
+  claim if result is some(base) { @days.all(day => day.base == base) }
+  claim (result is none) == (@days.is_empty() or any day in @days { day.base != @days[0].base })
+
+  base = try @days.first()?.base
+  if @days.all(day => day.base == base) { base } else { none }
 }
 
 pub fn Statement.miles(self) -> Payable {
@@ -45,14 +55,16 @@ pub fn Statement.amount(self) -> Usd? {
 
 // Returns none unless every day has been worked out.
 pub fn claimed_days(worked: [WorkedDay]) -> List<ClaimedDay>? {
-  claim (result is none) == worked.any(day => day.figures is none)
+  claim (result is none) == worked.any(day => day.figures is none or day.base is none)
 
   // This builds the whole of each day, so a field that's added to ClaimedDay is covered too.
   claim if result is some(claimed) {
     claimed.size == worked.size and every i, day in worked {
       day.figures is some(figures)
+        and day.base is some(base)
         and claimed[i] == ClaimedDay {
           date: day.date,
+          base,
           stops: day.stops,
           note: day.note,
           payable: figures.payable,
@@ -62,8 +74,8 @@ pub fn claimed_days(worked: [WorkedDay]) -> List<ClaimedDay>? {
 
   var claimed = List<ClaimedDay>()
   for day in worked {
-    payable = (try day.figures).payable
-    claimed.push(ClaimedDay { date: day.date, stops: day.stops, note: day.note, payable })
+    (base, payable) = (try day.base, (try day.figures).payable)
+    claimed.push(ClaimedDay { date: day.date, base, stops: day.stops, note: day.note, payable })
   }
 
   claimed
@@ -86,3 +98,38 @@ pub fn is_over(month: YearMonth, today: Date) -> Bool {
 
 // A line of a claim's history. `by` is a name, and only a return has a reason.
 pub data Step { status: Status, by: Text, at: Moment, reason: Text }
+
+// ## Claims that were saved with one base for the whole month
+
+pub Statement is store.Row {
+  version = 2
+
+  fn upgrade(take old: StatementV1) -> Statement {
+    days = old.days.map(day => {
+      ClaimedDay {
+        date: day.date,
+        base: old.base,
+        stops: day.stops,
+        note: day.note,
+        payable: day.payable,
+      }
+    })
+
+    Statement { month: old.month, days, rate: old.rate }
+  }
+}
+
+data ClaimedDayV1 { key date: Date, stops: List<Text>, note: Text, payable: Payable }
+
+data StatementV1 { month: YearMonth, base: Text, days: List<ClaimedDayV1>, rate: Rate? }
+  where had_each_date_once(month, days)
+
+pub StatementV1 is store.Row
+
+fn had_each_date_once(month: YearMonth, days: [ClaimedDayV1]) -> Bool {
+  for i, day in days {
+    if day.date.year_month() != month or (i > 0 and days[i - 1].date >= day.date) { return false }
+  }
+
+  true
+}

@@ -6,8 +6,10 @@ import ./miles { Miles }
 import ./trip { Trip, stop_name }
 
 // `stops` has the names of the whole route. `figures` is none while a distance is missing.
+// `base` is the base school's name, which the earliest worksheets were saved without.
 pub data WorkedDay {
   key date: Date,
+  base: Text? = none,
   stops: List<Text>,
   note: Text,
   figures: Figures?,
@@ -16,6 +18,7 @@ pub data WorkedDay {
 
 pub fn worked_day(date: Date, trip: Trip, chart: Chart, home: Home) -> WorkedDay {
   claim result.date == date and result.note == trip.note
+  claim result.base == home.base.map(id => chart.name_of(id))
   claim result.stops == trip.route().map(stop => stop_name(stop, chart))
   claim result.figures == work_out(trip.route(), chart, home)
 
@@ -25,6 +28,7 @@ pub fn worked_day(date: Date, trip: Trip, chart: Chart, home: Home) -> WorkedDay
   route = trip.route()
   WorkedDay {
     date,
+    base: home.base.map(id => chart.name_of(id)),
     stops: route.map(stop => stop_name(stop, chart)),
     note: trip.note,
     figures: work_out(route, chart, home),

@@ -117,6 +117,7 @@ test "every day of a full month reaches the clerk and payroll, with nothing adde
     expect days.map(day => day.date) == on("2027-01-01").through(on("2027-01-31"))
     expect days[30] == ClaimedDay {
       date: on("2027-01-31"),
+      base: "Alder",
       stops: ["Birch", "Cedar", "Home"],
       note: "Left my car at Birch",
       payable: 3.3,

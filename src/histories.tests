@@ -55,7 +55,7 @@ fn Cast.perform(self, step: Action) {
     :send(who, month) => {
       // The page has no button for a month that isn't complete, but anyone can call the server.
       statement = @travelers[Int(who)].send(Server.months.one(in_month(month.iso))).statement
-        else Statement { month: in_month(month.iso), base: "Alder", days: [], rate: none }
+        else Statement { month: in_month(month.iso), days: [], rate: none }
       @travelers[Int(who)].send(Server.claims.send(Seen.of(statement)))
     }
     :accept(decider, who, month) | :send_back(decider, who, month) => {
@@ -116,12 +116,13 @@ fn Cast.perform(self, step: Action) {
 fn sheet_of(statement: Statement) -> Sheet {
   lines = statement.days.map(day => Line {
     date: "{day.date}",
+    base: day.base,
     stops: day.stops,
     note: day.note,
     payable: day.payable.units,
   })
 
-  Sheet { base: statement.base, lines, rate: statement.rate?.units }
+  Sheet { lines, rate: statement.rate?.units }
 }
 
 fn Cast.compare_traveler(self, model: Model, who: Traveler) {
@@ -134,6 +135,7 @@ fn Cast.compare_traveler(self, model: Model, who: Traveler) {
       == (model.claims.get((who, month))?.history else [])
     expect shown.days.map(day => Line {
       date: "{day.date}",
+      base: day.base,
       stops: day.stops,
       note: day.note,
       payable: day.figures?.payable.units,

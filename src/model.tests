@@ -60,8 +60,8 @@ pub type Action =
   | restart
 
 // `payable` is none while a distance is missing.
-pub data Line { date: Text, stops: List<Text>, note: Text, payable: Int? }
-pub data Sheet { base: Text, lines: List<Line>, rate: Int? }
+pub data Line { date: Text, base: Text?, stops: List<Text>, note: Text, payable: Int? }
+pub data Sheet { lines: List<Line>, rate: Int? }
 
 pub fn Sheet.tenths(self) -> Int { @lines.sum(line => line.payable else panic("it's complete")) }
 
@@ -123,7 +123,14 @@ pub fn Model.lines(self, who: Traveler, month: Month) -> List<Line> {
   Day.all.filter(day => day.month == month).filter_map(day => {
     route = try @days.get((who, day))
     stops = route.places().map(place => copy @names[Int(place)])
-    Line { date: day.iso(), stops, note: route.note(), payable: @payable(who, route.places()) }
+    base = @names[Int(@bases[Int(who)]) + 1]
+    Line {
+      date: day.iso(),
+      base,
+      stops,
+      note: route.note(),
+      payable: @payable(who, route.places()),
+    }
   })
 }
 
@@ -132,7 +139,7 @@ pub fn Model.sheet(self, who: Traveler, month: Month) -> Sheet? {
   if @is_locked(who, month) { return @claims[(who, month)].sheet }
   lines = @lines(who, month)
   if lines.is_empty() or lines.any(line => line.payable is none) { return none }
-  Sheet { base: @names[Int(@bases[Int(who)]) + 1], lines, rate: @rate(month) }
+  Sheet { lines, rate: @rate(month) }
 }
 
 // Each leg between two schools, with its distance today.

@@ -90,8 +90,8 @@ pub fn worked_out(db: State, user: User, month: YearMonth) -> Month {
 
   rate = rate_in(db, month)
   var statement: Statement? = none
-  if claimed_days(days) is some(claimed) and not claimed.is_empty() and home.base is some(base) {
-    statement = Statement { month, base: chart.name_of(base), days: claimed, rate }
+  if claimed_days(days) is some(claimed) and not claimed.is_empty() {
+    statement = Statement { month, days: claimed, rate }
   }
 
   Month {

@@ -14,11 +14,9 @@ import ./state { Claim, State }
 // It has each of the traveler's saved days in its month, and no other day.
 pub spec fn is_owed(statement: Statement, db: State, traveler_id: Text) -> Bool {
   // The clerk sees all of a Statement, so a new field won't compile until it's listed here.
-  Statement { month, base, days, rate } = statement
+  Statement { month, days, rate } = statement
   home = saved_home(db, traveler_id)
-  home.base is some(base_id)
-    and base == place_name(:school(base_id), db)
-    and is_rate_for(rate, db, month)
+  is_rate_for(rate, db, month)
     and every day in days {
       db.days.row((traveler_id, day.date)) is some(trip) and is_owed_for(day, trip, db, home)
     }
@@ -51,7 +49,9 @@ pub spec fn is_complete(db: State, traveler_id: Text, month: YearMonth) -> Bool 
 
 // A day pays its route less one round trip to the base school, and never less than zero.
 pub spec fn is_owed_for(day: ClaimedDay, trip: Trip, db: State, home: Home) -> Bool {
-  day.note == trip.note
+  home.base is some(base)
+    and day.base == place_name(:school(base), db)
+    and day.note == trip.note
     and day.stops == names_of(trip.route(), db)
     and day.payable.units == payable_tenths(trip.route(), db, home)
 }

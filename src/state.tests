@@ -27,8 +27,8 @@ fn sample_state(status: Status?) -> State {
 fn february_of(traveler_id: Str) -> ClaimKey { claim_key(traveler_id, in_month("2027-02")) }
 
 fn claim_for(payable: miles.Payable, status: Status) -> Claim {
-  day = ClaimedDay { date: on("2027-02-10"), stops: [], note: "", payable }
-  statement = Statement { month: in_month("2027-02"), base: "Alder", days: [day], rate: none }
+  day = ClaimedDay { date: on("2027-02-10"), base: "Alder", stops: [], note: "", payable }
+  statement = Statement { month: in_month("2027-02"), days: [day], rate: none }
   Claim { status, statement, distances: Map(), history: [step_by("ann", status)] }
 }
 

@@ -8,22 +8,31 @@ import ./days_table { Route }
 import ./layout { Stat }
 import ./words { day_text, miles_text, pay_text, route_text }
 
-data ClaimedRow { date: Date, route: Text, note: Text, payable: Miles }
+data ClaimedRow { date: Date, base: Text, route: Text, note: Text, payable: Miles }
 ClaimedRow is fields.Fields
 
 pub view StatementView(statement: Statement) {
   live rows = statement.days.map(day => {
     ClaimedRow {
       date: day.date,
+      base: day.base,
       route: route_text(day.stops),
       note: day.note,
       payable: day.payable,
     }
   })
 
+  live shared_base = statement.shared_base()
   live columns = [
     data_table.column("date", "Date", width: 120),
     data_table.column("route", "Stops", sortable: false),
+    data_table.column(
+      "base",
+      "Base school",
+      sortable: false,
+      hidden: @shared_base is not none,
+      width: 200,
+    ),
     data_table.column("payable", "Payable miles", width: 140, numeric: true),
   ]
 
@@ -38,13 +47,14 @@ pub view StatementView(statement: Statement) {
       detail={pay_text(statement.miles(), statement.rate)}
     />
     <Stat label="Days" value="{statement.days.size}"/>
-    <Stat label="Base school" class="wordy" value={statement.base}/>
+    if @shared_base is some(base) { <Stat label="Base school" class="wordy" value={base}/> }
   </dl>
   <data_table.Table table={@table} label="Days" class="days">
     view cell(row, field) {
       match field {
         "date" => "{day_text(row.date)}"
         "route" => <Route route={row.route} note={row.note}/>
+        "base" => "{row.base}"
         else => <strong>{miles_text(row.payable)}</strong>
       }
     }
