@@ -2,7 +2,7 @@
 // agree on all that the travelers, the clerk and payroll get.
 import calls { Edit, Seen }
 import server/scenarios { TestClient, kill, start }
-import ../share/chart { Pair, pair_of }
+import ../share/chart { DistanceTo, Pair, pair_of }
 import ../share/home_form { HomeForm }
 import ../share/mileage { Stop }
 import ../share/miles { Distance, Miles }
@@ -15,7 +15,9 @@ import ./days
 import ./district { District, in_month, new_district, on, with_distance }
 import ./homes
 import ./main { play }
-import ./model { Action, Line, Model, Month, Place, Route, School, Sheet, Tenths, Traveler }
+import ./model {
+  Action, FromHome, Line, Model, Month, Place, Route, School, Sheet, Tenths, Traveler,
+}
 import ./months
 import ./payroll
 import ./people { invited }
@@ -46,6 +48,14 @@ fn Cast.stop(self, place: Place) -> Stop {
 }
 
 fn distance_of(tenths: Tenths?) -> Distance? { Distance.of(Miles.units(try tenths)) }
+
+fn Cast.form_of(self, list: FromHome) -> HomeForm {
+  distances = School.all.map(school => {
+    DistanceTo { school_id: @school_id(school), miles: distance_of(list.miles[Int(school)]) }
+  })
+
+  HomeForm { base: @school_id(list.base), distances }
+}
 
 // ## Taking a step
 
@@ -83,7 +93,11 @@ fn Cast.perform(self, step: Action) {
     }
     :remeasure(one, other, tenths) =>
       @district.set_distance(@school_id(one), @school_id(other), distance_of(tenths))
-    :move_house(who, base, school, tenths) => {
+    :add_list(who, _start, list) => {
+      saved = @travelers[Int(who)].send(Server.homes.mine())
+      _ = @travelers[Int(who)].send(Server.homes.save(Edit.of(saved, @form_of(list))))
+    }
+    :correct(who, base, school, tenths) => {
       saved = @travelers[Int(who)].send(Server.homes.mine())
       distances = with_distance(saved.distances, @school_id(school), distance_of(tenths))
       moved = HomeForm { base: @school_id(base), distances }
@@ -322,7 +336,7 @@ test "so they do as claims go through every status, while all around them change
     :delete(:ann, :december_31),
     :log(:ann, :december_1, Route { stops: [:dogwood, :home, :cedar, :birch], to_home: false }),
     :send(:ann, :december),
-    :move_house(:ann, :dogwood, :dogwood, 0),
+    :correct(:ann, :dogwood, :dogwood, 0),
     :send(:ann, :december),
     :take_back(:ann, :december),
     :rename(:cedar),
@@ -338,7 +352,7 @@ test "so they do as claims go through every status, while all around them change
     :accept(:admin, :ann, :january),
     :rename(:birch),
     :remeasure(:alder, :dogwood, none),
-    :move_house(:cy, :birch, :cedar, none),
+    :correct(:cy, :birch, :cedar, none),
     :restart,
     :delete(:cy, :january_15),
     :take_back(:ann, :december),

@@ -24,6 +24,16 @@ pub table Day | month: Month | number: Str {
 
 pub fn Day.iso(self) -> Text { "{@month.iso}-{@number}" }
 
+// The dates that a list may start on: before every day, on one, next to one, and far ahead.
+pub table Start | iso: Str {
+  november_30 | "2026-11-30"
+  december_31 | "2026-12-31"
+  january_1   | "2027-01-01"
+  january_15  | "2027-01-15"
+  january_16  | "2027-01-16"
+  far_ahead   | "2099-01-01"
+}
+
 pub type Tenths = Int where 0 <= it <= 9999
 pub type Mills = Int where 1 <= it <= 9999
 pub type Places = List<Place> where it.size <= 6
@@ -46,6 +56,13 @@ fn Route.places(self) -> List<Place> {
   places
 }
 
+// `miles` goes by a School's number.
+pub data FromHome { base: School, miles: [Tenths?; 4] }
+
+fn FromHome.to_base(self) -> Int? { @miles[Int(@base)] }
+
+const first_list = FromHome { base: :alder, miles: [60, 25, 101, none] }
+
 pub type Action =
   | send(Traveler, Month)
   | accept(Decider, Traveler, Month)
@@ -54,7 +71,8 @@ pub type Action =
   | log(Traveler, Day, Route)
   | delete(Traveler, Day)
   | remeasure(School, School, Tenths?)
-  | move_house(Traveler, base: School, School, Tenths?)
+  | add_list(Traveler, Start, FromHome)
+  | correct(Traveler, base: School, School, Tenths?)
   | rename(School)
   | set_rate(Month, Mills?)
   | restart
@@ -86,22 +104,28 @@ pub data Model {
     [75, 52, 0, none],
     [110, 93, none, 0],
   ],
-  from_home: List<List<Int?>> = [[60, 25, 101, none], [60, 25, 101, none]],
-  bases: List<School> = [:alder, :alder],
+  lists: Map<(Traveler, Start?), FromHome> = Map.of(Traveler.all, who => ((who, none), first_list)),
   rates: List<Int?> = [none, none],
   days: Map<(Traveler, Day), Route> = Map(),
   claims: Map<(Traveler, Month), Sent> = Map(),
 }
 
-fn Model.leg(self, who: Traveler, from: Place, to: Place) -> Int? {
-  if from == :home { return @from_home[Int(who)][Int(to) - 1] }
-  if to == :home { return @from_home[Int(who)][Int(from) - 1] }
-  @between[Int(from) - 1][Int(to) - 1]
+// The start of the list that's in force on that day. The first list has none.
+pub fn Model.start_on(self, who: Traveler, day: Day) -> Start? {
+  Start.all.last_where(start => @lists.has((who, start)) and start.iso <= day.iso())
 }
 
-fn Model.payable(self, who: Traveler, places: [Place]) -> Int? {
-  var tenths = -2 * (try @from_home[Int(who)][Int(@bases[Int(who)])])
-  for i in 1..places.size { tenths += try @leg(who, places[i - 1], places[i]) }
+fn Model.school_leg(self, from: Place, to: Place) -> Int? { @between[Int(from) - 1][Int(to) - 1] }
+
+fn Model.leg(self, list: FromHome, from: Place, to: Place) -> Int? {
+  if from == :home { return list.miles[Int(to) - 1] }
+  if to == :home { return list.miles[Int(from) - 1] }
+  @school_leg(from, to)
+}
+
+fn Model.payable(self, list: FromHome, places: [Place]) -> Int? {
+  var tenths = -2 * (try list.to_base())
+  for i in 1..places.size { tenths += try @leg(list, places[i - 1], places[i]) }
   max(0, tenths)
 }
 
@@ -123,13 +147,14 @@ pub fn Model.lines(self, who: Traveler, month: Month) -> List<Line> {
   Day.all.filter(day => day.month == month).filter_map(day => {
     route = try @days.get((who, day))
     stops = route.places().map(place => copy @names[Int(place)])
-    base = @names[Int(@bases[Int(who)]) + 1]
+    list = @lists[(who, @start_on(who, day))]
+    base = @names[Int(list.base) + 1]
     Line {
       date: day.iso(),
       base,
       stops,
       note: route.note(),
-      payable: @payable(who, route.places()),
+      payable: @payable(list, route.places()),
     }
   })
 }
@@ -149,7 +174,7 @@ pub fn Model.school_legs(self, who: Traveler, month: Month) -> List<(Place, Plac
     stops = @days.get((who, day))?.stops else continue
     for i in 1..stops.size {
       (from, to) = (stops[i - 1], stops[i])
-      if from != :home and to != :home { legs.push((from, to, @leg(who, from, to))) }
+      if from != :home and to != :home { legs.push((from, to, @school_leg(from, to))) }
     }
   }
 
@@ -160,7 +185,7 @@ pub fn Model.is_out_of_date(self, who: Traveler, month: Month) -> Bool {
   sent = @claims[(who, month)]
   if sent.status != :sent { return false }
   sent.sheet.rate != @rate(month)
-    or sent.school_legs.any(((from, to, tenths)) => @leg(who, from, to) != tenths)
+    or sent.school_legs.any(((from, to, tenths)) => @school_leg(from, to) != tenths)
 }
 
 // Returns how the server should refuse it, or none if it should be allowed.
@@ -209,11 +234,15 @@ pub fn Model.apply(edit self, step: Action) -> CallErrorKind? {
       @between[Int(one)][Int(other)] = tenths
       @between[Int(other)][Int(one)] = tenths
     }
-    :move_house(who, base, school, tenths) => {
-      var distances = copy @from_home[Int(who)]
-      distances[Int(school)] = tenths
-      if distances[Int(base)] is none { return :invalid }
-      (@bases[Int(who)], @from_home[Int(who)]) = (base, distances)
+    :add_list(who, start, list) => {
+      if @lists.has((who, start)) or list.to_base() is none { return :invalid }
+      @lists[(who, start)] = list
+    }
+    :correct(who, base, school, tenths) => {
+      var list = FromHome { ..@lists[(who, none)], base }
+      list.miles[Int(school)] = tenths
+      if list.to_base() is none { return :invalid }
+      @lists[(who, none)] = list
     }
     :rename(school) => @names[Int(school) + 1] += "+"
     :set_rate(month, mills) => @rates[Int(month)] = mills
