@@ -1,13 +1,15 @@
 // What a day's route pays. The server works out claims with this, and the page uses it to show a
 // traveler the figures while they tick their stops.
+import server/store
 import ./chart { Chart }
 import ./miles { Distance, Miles, Payable }
 
 pub type Stop = home | school(Text)
 pub data Leg { from: Stop, to: Stop }
 
-// A traveler's base school, and their distances from home, by school id.
+// One of a traveler's lists: a base school, and the distances from home, by school id.
 pub data Home { base: Text? = none, distances: Map<Text, Distance> = Map() }
+pub Home is store.Row
 
 // All but `payable` would tell a reader how far away the traveler lives.
 pub data Figures { driven: Miles, commute: Miles, payable: Payable }

@@ -69,10 +69,10 @@ pub fn stop_name(stop: Stop, chart: Chart) -> Text {
 pub type Gap = no_base | from_home(Text) | between(Pair)
 
 // Lists each gap once.
-pub fn gaps_in(routes: [List<Stop>], chart: Chart, home: Home) -> List<Gap> {
+pub fn gaps_in(route: [Stop], chart: Chart, home: Home) -> List<Gap> {
   var gaps = List<Gap>()
   if home.commute() is none { gaps.push(:no_base) }
-  for leg in routes.flat_map(route => legs_of(route)) {
+  for leg in legs_of(route) {
     if leg.miles(chart, home) is not none { continue }
     gap: Gap = match (leg.from, leg.to) {
       (:school(one), :school(other)) => :between(pair_of(one, other))

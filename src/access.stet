@@ -6,9 +6,9 @@ import extra/text_order
 import server/backend { Staff, User }
 import server/private_rows { Private }
 import ../share/chart { Chart, Pair, School }
-import ../share/mileage { Home }
 import ../share/statement { Status, is_locked }
 import ../share/trip { Trip }
+import ./home_lists { HomeLists }
 import ./owed
 import ./state { Claim, ClaimKey, State, Worksheet, claim_key }
 
@@ -40,12 +40,12 @@ pub fn own<T>(user: User, stored: Private<T>) -> read T? {
   stored.read(private_rows.read_as(user.id))
 }
 
-// It's blank until they've saved it.
-pub fn own_home(db: State, user: User) -> Home {
-  claim identical(result, owed.saved_home(db, user.id))
+// The first list is blank until they've saved it.
+pub fn own_lists(db: State, user: User) -> HomeLists {
+  claim identical(result, owed.saved_lists(db, user.id))
 
-  stored = db.homes.get(user.id) else return Home {}
-  own(user, stored) else panic("a home is saved under its owner's id")
+  stored = db.homes.get(user.id) else return HomeLists {}
+  own(user, stored) else panic("lists are saved under their owner's id")
 }
 
 // It has no stops if nothing is saved for that date.

@@ -59,14 +59,15 @@ pub fn District.move_in(self, traveler: TestClient) {
   _ = traveler.send(Server.homes.save(Edit.of(saved, HomeForm { base: @alder, distances })))
 }
 
-// From `_start`, Alder is still their base, but it's 3.0 miles from home. Birch is 6.5.
-pub fn District.move_house(self, traveler: TestClient, _start: Str, cedar: Distance? = 9.0) {
-  saved = traveler.send(Server.homes.mine())
-  var distances = copy saved.distances
-  distances = with_distance(distances, @alder, 3.0)
-  distances = with_distance(distances, @birch, 6.5)
-  distances = with_distance(distances, @cedar, cedar)
-  _ = traveler.send(Server.homes.save(Edit.of(saved, HomeForm { base: @alder, distances })))
+// From `start`, Alder is still their base, but it's 3.0 miles from home. Birch is 6.5.
+pub fn District.move_house(self, traveler: TestClient, start: Str, cedar: Distance? = 9.0) {
+  distances: List<DistanceTo> = [
+    DistanceTo { school_id: @alder, miles: 3.0 },
+    DistanceTo { school_id: @birch, miles: 6.5 },
+    DistanceTo { school_id: @cedar, miles: cedar },
+  ]
+
+  traveler.send(Server.homes.add(on(start), HomeForm { base: @alder, distances }))
 }
 
 pub fn District.traveler(self, name: Str) -> TestClient {

@@ -93,10 +93,8 @@ fn Cast.perform(self, step: Action) {
     }
     :remeasure(one, other, tenths) =>
       @district.set_distance(@school_id(one), @school_id(other), distance_of(tenths))
-    :add_list(who, _start, list) => {
-      saved = @travelers[Int(who)].send(Server.homes.mine())
-      _ = @travelers[Int(who)].send(Server.homes.save(Edit.of(saved, @form_of(list))))
-    }
+    :add_list(who, start, list) =>
+      @travelers[Int(who)].send(Server.homes.add(on(start.iso), @form_of(list)))
     :correct(who, base, school, tenths) => {
       saved = @travelers[Int(who)].send(Server.homes.mine())
       distances = with_distance(saved.distances, @school_id(school), distance_of(tenths))

@@ -26,12 +26,12 @@ pub fn Day.iso(self) -> Text { "{@month.iso}-{@number}" }
 
 // The dates that a list may start on: before every day, on one, next to one, and far ahead.
 pub table Start | iso: Str {
-  november_30 | "2026-11-30"
-  december_31 | "2026-12-31"
-  january_1   | "2027-01-01"
-  january_15  | "2027-01-15"
-  january_16  | "2027-01-16"
-  far_ahead   | "2099-01-01"
+  november_30   | "2026-11-30"
+  december_31   | "2026-12-31"
+  january_1     | "2027-01-01"
+  january_15    | "2027-01-15"
+  january_16    | "2027-01-16"
+  far_ahead     | "2099-01-01"
 }
 
 pub type Tenths = Int where 0 <= it <= 9999

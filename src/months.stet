@@ -1,13 +1,15 @@
 // A traveler's view of their own months.
-import time { YearMonth }
+import time { Date, YearMonth }
 import server/backend { User }
+import ../share/chart { Chart }
 import ../share/miles { Payable }
 import ../share/money { Rate, Usd }
 import ../share/statement { Statement, Status, Step, claimed_days, is_locked }
-import ../share/trip { Gap, gaps_in }
+import ../share/trip { Gap, Trip, gaps_in }
 import ../share/worksheet { WorkedDay, worked_day }
 import ./access
 import ./account
+import ./home_lists { HomeLists }
 import ./owed
 import ./rates { rate_in }
 import ./state { Claim, State, claim_key }
@@ -68,7 +70,7 @@ export query list(user: User, db: State) -> List<MonthSummary> {
   })
 }
 
-// Works the month out from today's distances.
+// Works the month out from the lists and the chart as they are today.
 pub fn worked_out(db: State, user: User, month: YearMonth) -> Month {
   claim if result.statement is some(statement) {
     statement.month == month and owed.is_owed(statement, db, user.id)
@@ -76,16 +78,17 @@ pub fn worked_out(db: State, user: User, month: YearMonth) -> Month {
 
   claim (result.statement is not none) == owed.is_complete(db, user.id, month)
 
-  (chart, home) = (access.read_chart(db, user), access.own_home(db, user))
+  (chart, lists) = (access.read_chart(db, user), access.own_lists(db, user))
   trips = access.own_trips_in(db, user, month)
-  days = trips.map(((date, trip)) => worked_day(date, trip, chart, home))
+  days = trips.map(((date, trip)) => worked_day(date, trip, chart, lists.on(date)))
   prove every i, found in trips {
     days[i].date == found.0
       and days[i].note == found.1.note
       and days[i].stops == owed.names_of(found.1.route(), db)
-      and days[i].figures?.payable.units == owed.payable_tenths(found.1.route(), db, home)
+      and days[i].figures?.payable.units
+        == owed.payable_tenths(found.1.route(), db, lists.on(found.0))
   } by {
-    owed.worked_day_is_owed(found.0, found.1, chart, home, db)
+    owed.worked_day_is_owed(found.0, found.1, chart, lists.on(found.0), db)
   }
 
   rate = rate_in(db, month)
@@ -94,12 +97,20 @@ pub fn worked_out(db: State, user: User, month: YearMonth) -> Month {
     statement = Statement { month, days: claimed, rate }
   }
 
-  Month {
-    days,
-    gaps: gaps_in(trips.map(((_, trip)) => trip.route()), chart, home),
-    rate,
-    statement,
+  Month { days, gaps: gaps_of(month, trips, chart, lists), rate, statement }
+}
+
+// Lists each gap once. A month with no days yet still needs a base.
+fn gaps_of(month: YearMonth, trips: [(Date, Trip)], chart: Chart, lists: HomeLists) -> List<Gap> {
+  if trips.is_empty() { return gaps_in([], chart, lists.on(month.first_day())) }
+  var gaps = List<Gap>()
+  for (date, trip) in trips {
+    for gap in gaps_in(trip.route(), chart, lists.on(date)) {
+      if not gaps.has(gap) { gaps.push(gap) }
+    }
   }
+
+  gaps
 }
 
 fn as_sent(db: State, user: User, saved: Claim) -> Month {

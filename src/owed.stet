@@ -9,16 +9,19 @@ import ../share/money { Rate }
 import ../share/statement { ClaimedDay, Statement }
 import ../share/trip { Trip }
 import ../share/worksheet { worked_day }
+import ./home_lists { HomeLists }
 import ./state { Claim, State }
 
-// It has each of the traveler's saved days in its month, and no other day.
+// It has each of the traveler's saved days in its month, and no other day. Each is worked out from
+// the list that's in force on its date.
 pub spec fn is_owed(statement: Statement, db: State, traveler_id: Text) -> Bool {
   // The clerk sees all of a Statement, so a new field won't compile until it's listed here.
   Statement { month, days, rate } = statement
-  home = saved_home(db, traveler_id)
+  lists = saved_lists(db, traveler_id)
   is_rate_for(rate, db, month)
     and every day in days {
-      db.days.row((traveler_id, day.date)) is some(trip) and is_owed_for(day, trip, db, home)
+      db.days.row((traveler_id, day.date)) is some(trip)
+        and is_owed_for(day, trip, db, lists.on(day.date))
     }
     and every date: Date {
       if date.year_month() == month and db.days.row((traveler_id, date)) is not none {
@@ -42,7 +45,7 @@ pub spec fn is_complete(db: State, traveler_id: Text, month: YearMonth) -> Bool 
   }
     and every date: Date {
       if date.year_month() == month and db.days.row((traveler_id, date)) is some(trip) {
-        payable_tenths(trip.route(), db, saved_home(db, traveler_id)) is not none
+        payable_tenths(trip.route(), db, saved_lists(db, traveler_id).on(date)) is not none
       }
     }
 }
@@ -86,9 +89,9 @@ pub spec fn is_rate_for(rate: Rate?, db: State, month: YearMonth) -> Bool {
   }
 }
 
-pub spec fn saved_home(db: State, traveler_id: Text) -> Home {
-  stored = db.homes.row(traveler_id) else return Home {}
-  stored.read(private_rows.read_as(traveler_id)) else Home {}
+pub spec fn saved_lists(db: State, traveler_id: Text) -> HomeLists {
+  stored = db.homes.row(traveler_id) else return HomeLists {}
+  stored.read(private_rows.read_as(traveler_id)) else HomeLists {}
 }
 
 spec fn tenths(leg: Leg, db: State, home: Home) -> Int? {

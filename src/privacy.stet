@@ -4,8 +4,8 @@
 import time { Date, YearMonth }
 import server/backend { Now, ServerZone, Staff, User }
 import server/private_rows { Private }
-import ../share/mileage { Home }
 import ./days
+import ./home_lists { HomeLists }
 import ./homes
 import ./months
 import ./payroll
@@ -16,7 +16,7 @@ import ./state { Claim, Day, State, Worksheet }
 
 // One of a traveler's rows as it might have been, or none if they had never saved it.
 pub type Secret =
-  | home(Private<Home>?)
+  | lists(Private<HomeLists>?)
   | worksheet(Date, Private<Worksheet>?)
   | day(Date, Day?)
   | month_claim(Date, Claim?)
@@ -29,7 +29,7 @@ pub type ClerkQuery =
   | school(Text)
   | needed_distances
 
-pub type TravelerQuery = chart | home | month(YearMonth) | day(Date)
+pub type TravelerQuery = chart | home | home_on(Date) | month(YearMonth) | day(Date)
 
 // A clerk is meant to see claims, and which missing distances someone has driven.
 pub fn clerk_cannot_tell(
@@ -74,6 +74,7 @@ pub fn another_traveler_cannot_tell(
   match query {
     :chart => agree(db, other, state => schools.current(user, state))
     :home => agree(db, other, state => homes.mine(user, state))
+    :home_on(date) => agree(db, other, state => homes.in_force(user, state, date))
     :month(month) => agree(db, other, state => months.one(user, state, month))
     :day(date) => agree(db, other, state => days.to_edit(user, state, now, zone, date))
   }
@@ -82,8 +83,8 @@ pub fn another_traveler_cannot_tell(
 fn with_secret(db: State, traveler_id: Text, secret: Secret) -> State {
   var other = copy db
   match secret {
-    :home(some(home)) => other.homes.put(traveler_id, home)
-    :home(none) => other.homes.remove(traveler_id)
+    :lists(some(lists)) => other.homes.put(traveler_id, lists)
+    :lists(none) => other.homes.remove(traveler_id)
     :worksheet(month, some(worksheet)) => other.worksheets.put((traveler_id, month), worksheet)
     :worksheet(month, none) => other.worksheets.remove((traveler_id, month))
     :day(date, some(day)) => other.days.put((traveler_id, date), day)

@@ -9,12 +9,12 @@ import server/private_rows { Private }
 import server/saved_state
 import server/store
 import ../share/chart { Pair, SchoolName }
-import ../share/mileage { Home }
 import ../share/miles { Distance }
 import ../share/money { Rate }
 import ../share/statement { Statement, Status }
 import ../share/trip { Trip }
 import ../share/worksheet { WorkedDay }
+import ./home_lists { HomeLists }
 import ./owed
 import ./roles { Role }
 
@@ -83,7 +83,7 @@ pub type State {
   pub schools: store.Table<Text, SavedSchool, store.InMemory, SchoolIndexes> = store.Table(),
   pub distances: store.Table<Pair, Distance> = store.Table(),
   pub rates: store.Table<Date, Rate> = store.Table(),  // by the first day of its first month
-  pub homes: store.Table<Text, Private<Home>> = store.Table(),  // by traveler
+  pub homes: store.Table<Text, Private<HomeLists>> = store.Table(),  // by traveler
   // by traveler and date
   pub days: store.Table<(Text, Date), Day, store.InMemory, DayIndexes> = store.Table(),
   pub claims: store.Table<ClaimKey, Claim, store.InMemory, ClaimIndexes> = store.Table(),

@@ -1,5 +1,6 @@
 // These tests break each rule in `State.rules` on purpose. The mutations never do, so nothing else
 // would notice if a rule were weakened or removed.
+import ../share/mileage { Home }
 import ../share/statement { ClaimedDay }
 import ./district { in_month, on }
 
@@ -16,7 +17,7 @@ fn is_allowed(user_id: Str, status: Status? = none, make_edit: fn(edit State)) -
 fn sample_state(status: Status?) -> State {
   var db = State {}
   db.schools.insert("alder", SavedSchool { name: "Alder" })
-  db.homes.insert("ann", Private("ann", Home { base: "alder" }))
+  db.homes.insert("ann", Private("ann", HomeLists { first: Home { base: "alder" } }))
   if status is some(known) {
     for id in ["ann", "cy"] { db.claims.insert(february_of(id), claim_for(5.8, known)) }
   }
@@ -58,11 +59,11 @@ test "only a clerk keeps the chart and the rates, and no school is deleted" {
 }
 
 test "only I can change my distances from home" {
-  expect is_allowed("ann", db => db.homes.put("ann", Private("ann", Home {})))
+  expect is_allowed("ann", db => db.homes.put("ann", Private("ann", HomeLists {})))
   other = each("bo", "cy")
-  expect not is_allowed(other, db => db.homes.put("ann", Private(each("ann", other), Home {})))
+  expect not is_allowed(other, db => db.homes.put("ann", Private(each("ann", other), HomeLists {})))
   expect not is_allowed(other, db => db.homes.remove("ann"))
-  expect not is_allowed("ann", db => db.homes.put("ann", Private(other, Home {})))
+  expect not is_allowed("ann", db => db.homes.put("ann", Private(other, HomeLists {})))
 }
 
 const visit: Day = Trip { stops: [:school("alder")] }

@@ -24,7 +24,7 @@ import ./words { day_text, month_text, route_text }
 view DayScreen(date: Date) at "/days/{date}" in Shell {
   live day = await Server.days.to_edit(date)
   live chart = await Server.schools.current()
-  live home = await Server.homes.mine()
+  live home = await Server.homes.in_force(date)
 
   <title>{day_text(date)}</title>
   <BackLink href="/months/{date.year_month()}">{month_text(date.year_month())}</BackLink>

@@ -14,7 +14,7 @@ pub view DaySum(trip: Trip, chart: Chart, home: Home) {
     <div class="alert warning">
       <div>
         "You can save this day now. Its miles will follow once these are entered:"
-        <GapList gaps={gaps_in([copy @route], chart, home)} chart={chart}/>
+        <GapList gaps={gaps_in(@route, chart, home)} chart={chart}/>
       </div>
     </div>
   }

@@ -1,0 +1,33 @@
+// All of a traveler's lists of distances from home. They're saved as one private row, since a
+// table's keys aren't private, and would show how many there are and when each starts.
+import time { Date }
+import server/store
+import ../share/mileage { Home }
+
+// `dated` goes by each list's starting date, so no two share one. The first list has no date, and
+// wherever a list is named by its start, that's none.
+pub data HomeLists { first: Home = Home {}, dated: Map<Date, Home> = Map() }
+
+pub HomeLists is store.Row {
+  version = 2
+
+  // A traveler used to have just one list.
+  fn upgrade(take old: Home) -> HomeLists { HomeLists { first: old } }
+}
+
+// The start of the list that's in force on `date`.
+pub fn HomeLists.start_on(self, date: Date) -> Date? {
+  claim if result is some(start) { @dated.has(start) and start <= date }
+
+  // No other list has started since.
+  claim every other, _ in @dated { other > date or (result is some(start) and other <= start) }
+
+  @dated.keys().filter(start => start <= date).max()
+}
+
+// The list that's in force on `date`.
+pub fn HomeLists.on(self, date: Date) -> Home {
+  claim identical(result, if @start_on(date) is some(start) { @dated[start] } else { @first })
+
+  if @start_on(date) is some(start) { @dated[start] } else { @first }
+}
