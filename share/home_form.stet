@@ -1,10 +1,16 @@
 // A Home as its owner's page has it. The saved type has no format, so no query can send one as it
 // is.
+import time { Date }
 import ./chart { Chart, DistanceTo }
 import ./mileage { Home }
 
 // There's a line for each school.
 pub data HomeForm { base: Text?, distances: List<DistanceTo> }
+
+// The dates that a list covers. The first list has no `start`, and the last has no `next_start`.
+pub data Period { start: Date?, next_start: Date? }
+
+pub data HomeList { period: Period, home: HomeForm }
 
 pub fn form_of(home: Home, chart: Chart) -> HomeForm {
   distances = chart.schools.map(school => {

@@ -107,10 +107,14 @@ test "a day that may reveal home tells the clerk no more than its payable miles"
       }
     }
 
-    saved = ann.send(Server.homes.mine())
+    saved = ann.send(Server.homes.mine())[0].home
     moved = with_distance(with_distance(saved.distances, district.alder, 7.0), district.cedar, 12.1)
-    near = ann.new_call(Server.homes.save(Edit.of(saved, saved)))
-    far = ann.new_call(Server.homes.save(Edit.of(saved, HomeForm { ..saved, distances: moved })))
+    near = ann.new_call(Server.homes.save(none, Edit.of(saved, saved)))
+    far = ann.new_call(Server.homes.save(none, Edit.of(saved, HomeForm {
+      ..saved,
+      distances: moved,
+    })))
+
     _ = worlds.secretly_either(
       owner: ann,
       outsiders: [copy clerk, signed_in("admin")],
@@ -156,13 +160,13 @@ fn withdraw_an_invitation(clerk: TestClient) {
 
 // The call that adds `extra` to each of their distances from home.
 fn move_away(traveler: TestClient, extra: Miles) -> Call {
-  saved = traveler.send(Server.homes.mine())
+  saved = traveler.send(Server.homes.mine())[0].home
   var moved = copy saved
   for edit line in moved.distances {
     if line.miles is some(miles) { line.miles = Distance.of(miles + extra) }
   }
 
-  traveler.new_call(Server.homes.save(Edit.of(saved, moved)))
+  traveler.new_call(Server.homes.save(none, Edit.of(saved, moved)))
 }
 
 // List what a lower role may use after `except`, so that a route that's added later is refused too.

@@ -51,12 +51,12 @@ pub fn District.set_distance(self, from: Str, to: Str, miles: Distance?) {
 // Their base is Alder, 6.0 miles from home, so their commute is 12.0. Birch is 2.5 miles from home
 // and Cedar is 10.1. They haven't entered Dogwood.
 pub fn District.move_in(self, traveler: TestClient) {
-  saved = traveler.send(Server.homes.mine())
+  saved = traveler.send(Server.homes.mine())[0].home
   var distances = copy saved.distances
   distances = with_distance(distances, @alder, 6.0)
   distances = with_distance(distances, @birch, 2.5)
   distances = with_distance(distances, @cedar, 10.1)
-  _ = traveler.send(Server.homes.save(Edit.of(saved, HomeForm { base: @alder, distances })))
+  _ = traveler.send(Server.homes.save(none, Edit.of(saved, HomeForm { base: @alder, distances })))
 }
 
 // From `start`, Alder is still their base, but it's 3.0 miles from home. Birch is 6.5.

@@ -3,7 +3,7 @@
 import calls { Edit, Seen }
 import server/scenarios { TestClient, kill, start }
 import ../share/chart { DistanceTo, Pair, pair_of }
-import ../share/home_form { HomeForm }
+import ../share/home_form { HomeForm, HomeList, Period }
 import ../share/mileage { Stop }
 import ../share/miles { Distance, Miles }
 import ../share/money { Rate, UsdPerMile }
@@ -16,7 +16,7 @@ import ./district { District, in_month, new_district, on, with_distance }
 import ./homes
 import ./main { play }
 import ./model {
-  Action, FromHome, Line, Model, Month, Place, Route, School, Sheet, Tenths, Traveler,
+  Action, Day, FromHome, Line, Model, Month, Place, Route, School, Sheet, Start, Tenths, Traveler,
 }
 import ./months
 import ./payroll
@@ -57,6 +57,13 @@ fn Cast.form_of(self, list: FromHome) -> HomeForm {
   HomeForm { base: @school_id(list.base), distances }
 }
 
+// If they have no such list, this makes one up, as a screen that's out of date might have it.
+fn Cast.list(self, who: Traveler, start: Start?) -> HomeList {
+  (date, lists) = (start.map(it => on(it.iso)), @travelers[Int(who)].send(Server.homes.mine()))
+  lists.first_where(it => it.period.start == date)
+    else HomeList { ..lists[0], period: Period { start: date, next_start: none } }
+}
+
 // ## Taking a step
 
 fn Cast.perform(self, step: Action) {
@@ -95,11 +102,15 @@ fn Cast.perform(self, step: Action) {
       @district.set_distance(@school_id(one), @school_id(other), distance_of(tenths))
     :add_list(who, start, list) =>
       @travelers[Int(who)].send(Server.homes.add(on(start.iso), @form_of(list)))
-    :correct(who, base, school, tenths) => {
-      saved = @travelers[Int(who)].send(Server.homes.mine())
-      distances = with_distance(saved.distances, @school_id(school), distance_of(tenths))
-      moved = HomeForm { base: @school_id(base), distances }
-      _ = @travelers[Int(who)].send(Server.homes.save(Edit.of(saved, moved)))
+    :redate(who, start, to) =>
+      @travelers[Int(who)].send(Server.homes.redate(Seen.of(@list(who, start)), on(to.iso)))
+    :remove_list(who, start) =>
+      @travelers[Int(who)].send(Server.homes.remove(Seen.of(@list(who, start))))
+    :correct(who, start, base, school, tenths) => {
+      HomeList { period, home } = @list(who, start)
+      distances = with_distance(home.distances, @school_id(school), distance_of(tenths))
+      change = Edit.of(home, HomeForm { base: @school_id(base), distances })
+      _ = @travelers[Int(who)].send(Server.homes.save(period.start, change))
     }
     :rename(school) => {
       name = clerk.send(Server.schools.one(@school_id(school))).name
@@ -167,6 +178,24 @@ fn Cast.compare_traveler(self, model: Model, who: Traveler) {
         sheet?.cents(),
       )
     })
+}
+
+// Their lists are as they entered them, and each day's editor gets the one that's in force.
+fn Cast.compare_lists(self, model: Model, who: Traveler) {
+  client = @travelers[Int(who)]
+  starts =
+    [none] + Start.all.filter(start => model.lists.has((who, start))).map(start => some(start))
+  dates = starts.map(start => start.map(it => on(it.iso))) + [none]
+  lists = List.filled_by(starts.size, i => HomeList {
+    period: Period { start: dates[i], next_start: dates[i + 1] },
+    home: @form_of(model.lists[(who, starts[i])]),
+  })
+
+  expect client.send(Server.homes.mine()).map(it => (it.period, it.home.home()))
+    == lists.map(it => (it.period, it.home.home()))
+  for day in Day.all {
+    expect client.send(Server.homes.in_force(on(day.iso()))) == @list(who, model.start_on(who, day))
+  }
 }
 
 // A line of one of the clerk's lists.
@@ -281,8 +310,8 @@ fn spreadsheet_line(row: Row) -> Text {
 
 // ## The histories
 
-// Each history begins with a day in every month and two claims waiting, so that a few steps can
-// reach any status.
+// Each history begins with a day in every month, two claims waiting and a dated list each, so that
+// a few steps can reach any status.
 const opening: List<Action> = [
   :set_rate(:december, 725),
   :log(:ann, :december_31, Route { stops: [:birch, :cedar] }),
@@ -290,6 +319,8 @@ const opening: List<Action> = [
   :log(:ann, :january_31, Route { from_home: false, stops: [:birch, :cedar], has_note: true }),
   :log(:cy, :december_1, Route { stops: [:alder, :home, :cedar] }),
   :log(:cy, :january_15, Route { stops: [:alder, :dogwood, :birch] }),
+  :add_list(:ann, :january_15, FromHome { base: :birch, miles: [30, 65, 90, none] }),
+  :add_list(:cy, :january_16, FromHome { base: :alder, miles: [30, none, 90, 12] }),
   :send(:ann, :december),
   :send(:cy, :january),
 ]
@@ -306,7 +337,11 @@ fn play_history(steps: [Action]) {
       }
 
       if i + 1 < opening.size { continue }
-      for who in Traveler.all { cast.compare_traveler(model, who) }
+      for who in Traveler.all {
+        cast.compare_traveler(model, who)
+        cast.compare_lists(model, who)
+      }
+
       cast.compare_clerk(model)
       cast.compare_gaps(model)
       cast.compare_payroll(model)
@@ -334,7 +369,7 @@ test "so they do as claims go through every status, while all around them change
     :delete(:ann, :december_31),
     :log(:ann, :december_1, Route { stops: [:dogwood, :home, :cedar, :birch], to_home: false }),
     :send(:ann, :december),
-    :correct(:ann, :dogwood, :dogwood, 0),
+    :correct(:ann, none, :dogwood, :dogwood, 0),
     :send(:ann, :december),
     :take_back(:ann, :december),
     :rename(:cedar),
@@ -350,9 +385,36 @@ test "so they do as claims go through every status, while all around them change
     :accept(:admin, :ann, :january),
     :rename(:birch),
     :remeasure(:alder, :dogwood, none),
-    :correct(:cy, :birch, :cedar, none),
+    :correct(:cy, none, :birch, :cedar, none),
     :restart,
     :delete(:cy, :january_15),
     :take_back(:ann, :december),
+  ])
+}
+
+test "and as lists are added, corrected, redated and removed under months of every status"
+    with scenarios {
+  play_history([
+    :add_list(:cy, :far_ahead, FromHome { base: :dogwood, miles: [none, none, none, 0] }),
+    :add_list(:ann, :november_30, FromHome { base: :cedar, miles: [10, none, 20, none] }),
+    :add_list(:ann, :january_15, FromHome { base: :cedar, miles: [10, 15, 20, none] }),
+    :send(:ann, :january),
+    :send_back(:cy, :ann, :december),
+    :redate(:ann, :november_30, :january_15),
+    :redate(:ann, :november_30, :january_1),
+    :correct(:ann, :november_30, :cedar, :birch, 77),
+    :correct(:ann, :january_1, :cedar, :birch, 77),
+    :send(:ann, :january),
+    :accept(:cy, :ann, :january),
+    :redate(:ann, :january_15, :december_31),
+    :redate(:ann, :december_31, :december_31),
+    :restart,
+    :remove_list(:ann, :january_1),
+    :remove_list(:ann, :january_1),
+    :redate(:cy, :january_16, :january_15),
+    :take_back(:cy, :january),
+    :redate(:cy, none, :november_30),
+    :remove_list(:cy, none),
+    :remove_list(:cy, :january_15),
   ])
 }

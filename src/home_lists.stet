@@ -2,6 +2,7 @@
 // table's keys aren't private, and would show how many there are and when each starts.
 import time { Date }
 import server/store
+import ../share/home_form { Period }
 import ../share/mileage { Home }
 
 // `dated` goes by each list's starting date, so no two share one. The first list has no date, and
@@ -13,6 +14,10 @@ pub HomeLists is store.Row {
 
   // A traveler used to have just one list.
   fn upgrade(take old: Home) -> HomeLists { HomeLists { first: old } }
+}
+
+pub fn HomeLists.get(self, start: Date?) -> Home? {
+  if start is some(date) { @dated.get(date) } else { @first }
 }
 
 // The start of the list that's in force on `date`.
@@ -30,4 +35,20 @@ pub fn HomeLists.on(self, date: Date) -> Home {
   claim identical(result, if @start_on(date) is some(start) { @dated[start] } else { @first })
 
   if @start_on(date) is some(start) { @dated[start] } else { @first }
+}
+
+pub fn HomeLists.period_from(self, start: Date?) -> Period {
+  // The dates that a traveler is told a list covers are just those that are worked out from it.
+  claim result.start == start
+  claim if @get(start) is not none {
+    every date: Date { is_in(result, date) == (@start_on(date) == start) }
+  }
+
+  later = @dated.keys().filter(other => if start is some(own) { own < other } else { true })
+  Period { start, next_start: later.min() }
+}
+
+spec fn is_in(period: Period, date: Date) -> Bool {
+  (if period.start is some(start) { start <= date })
+    and (if period.next_start is some(next) { date < next })
 }

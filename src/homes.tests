@@ -29,7 +29,7 @@ test "everyone else, even an admin, gets only their own list" with scenarios {
     district = new_district()
     _ = district.traveler("ann")
     for other in [joined("bo"), copy district.clerk, signed_in("admin")] {
-      home = other.send(Server.homes.mine())
+      home = other.send(Server.homes.mine())[0].home
       expect home.base is none and home.distances.all(line => line.miles is none)
     }
   })
@@ -74,9 +74,9 @@ test "a traveler is asked before leaving distances unsaved, and not once they're
 test "a distance to a school that doesn't exist is refused" with scenarios {
   play(() => {
     ann = new_district().traveler("ann")
-    saved = ann.send(Server.homes.mine())
+    saved = ann.send(Server.homes.mine())[0].home
     var typed = copy saved
     typed.distances.push(chart.DistanceTo { school_id: "nowhere", miles: 1.0 })
-    expect ann.send(Server.homes.save(Edit.of(saved, typed))) fails e and e.kind is :not_found
+    expect ann.send(Server.homes.save(none, Edit.of(saved, typed))) fails e and e.kind is :not_found
   })
 }

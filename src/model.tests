@@ -72,7 +72,9 @@ pub type Action =
   | delete(Traveler, Day)
   | remeasure(School, School, Tenths?)
   | add_list(Traveler, Start, FromHome)
-  | correct(Traveler, base: School, School, Tenths?)
+  | redate(Traveler, Start?, to: Start)
+  | remove_list(Traveler, Start?)
+  | correct(Traveler, Start?, base: School, School, Tenths?)
   | rename(School)
   | set_rate(Month, Mills?)
   | restart
@@ -238,11 +240,23 @@ pub fn Model.apply(edit self, step: Action) -> CallErrorKind? {
       if @lists.has((who, start)) or list.to_base() is none { return :invalid }
       @lists[(who, start)] = list
     }
-    :correct(who, base, school, tenths) => {
-      var list = FromHome { ..@lists[(who, none)], base }
+    :redate(who, start, to) => {
+      if start is none { return :forbidden }
+      if not @lists.has((who, start)) { return :not_found }
+      if start != to and @lists.has((who, to)) { return :invalid }
+      list = @lists.swap_remove((who, start)) else panic("it's there")
+      @lists[(who, to)] = list
+    }
+    :remove_list(who, start) => {
+      if start is none { return :forbidden }
+      if @lists.swap_remove((who, start)) is none { return :not_found }
+    }
+    :correct(who, start, base, school, tenths) => {
+      var list = @lists.get((who, start)) else return :not_found
+      list.base = base
       list.miles[Int(school)] = tenths
       if list.to_base() is none { return :invalid }
-      @lists[(who, none)] = list
+      @lists[(who, start)] = list
     }
     :rename(school) => @names[Int(school) + 1] += "+"
     :set_rate(month, mills) => @rates[Int(month)] = mills

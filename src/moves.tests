@@ -1,10 +1,15 @@
 // What days pay when a traveler has several lists of distances from home.
+import calls { Edit, Seen }
+import tasks
 import test_tabs { css }
 import server/scenarios { TestClient }
+import ../share/mileage { Figures }
 import ../share/miles { Payable }
 import ./district {
-  District, in_month, log_day, new_district, rows_of, seen_by, send_month, stats_of,
+  District, in_month, log_day, new_district, on, rows_of, seen_by, send_month, stats_of,
 }
+import ./claims
+import ./homes
 import ./main { play }
 import ./months
 import ./review
@@ -63,5 +68,56 @@ test "a day's editor works from the list in force on its date" with scenarios, t
     expect tab.texts(css(".leg, .sum dd")) == ["10.1 mi", "10.1 mi", "20.2", "−12.0", "8.2"]
     tab.visit("/days/2027-02-15")
     expect tab.texts(css(".leg, .sum dd")) == ["9.0 mi", "9.0 mi", "18.0", "−6.0", "12.0"]
+  })
+}
+
+test "an accepted month keeps its figures and its arithmetic when its list is removed"
+    with scenarios {
+  play(() => {
+    district = new_district()
+    ann = ann_in_february(district)
+    district.move_house(ann, "2027-02-15")
+    send_month(ann, "2027-02")
+    district.clerk.send(Server.review.accept(seen_by(district.clerk)))
+    ann.send(Server.homes.remove(Seen.of(ann.send(Server.homes.mine())[1])))
+    expect miles_in(ann, "2027-02") == 26.0
+    expect ann.send(Server.months.one(in_month("2027-02"))).days[2].figures
+      == Figures { driven: 18.0, commute: 6.0, payable: 12.0 }
+  })
+}
+
+test "a list isn't removed or redated from a screen that has it covering other dates"
+    with scenarios {
+  play(() => {
+    district = new_district()
+    ann = district.traveler("ann")
+    district.move_house(ann, "2027-02-15")
+    stale = Seen.of(ann.send(Server.homes.mine())[1])
+    district.move_house(ann, "2027-02-22")
+    for call in [Server.homes.remove(stale), Server.homes.redate(stale, on("2027-02-01"))] {
+      expect ann.send(call) fails e and e.message.contains("changed")
+    }
+  })
+}
+
+test "when two lists are put on one date as the month is sent, just one gets it, and what's sent was seen"
+    with scenarios {
+  play(() => {
+    district = new_district()
+    (ann, february, date) = (ann_in_february(district), in_month("2027-02"), on("2027-02-14"))
+    district.move_house(ann, "2027-02-15")
+    moved = copy ann.send(Server.homes.mine())[1]
+    seen = ann.send(Server.months.one(february)).statement else panic("it's complete")
+    simulate(only: [], () => {
+      (redating, adding, sending) = tasks.all(
+        () => ann.post_call(Server.homes.redate(Seen.of(moved), date)),
+        () => ann.post_call(Server.homes.add(date, moved.home)),
+        () => ann.post_call(Server.claims.send(Seen.of(seen))),
+      )
+
+      expect (redating.status() < 300) != (adding.status() < 300)
+      expect ann.send(Server.homes.mine()).size == if adding.status() < 300 { 3 } else { 2 }
+      expect miles_in(ann, "2027-02") == if sending.status() < 300 { 26.0 } else { 29.8 }
+    })
   })
 }

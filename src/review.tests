@@ -32,13 +32,13 @@ test "an accepted month never changes, whatever happens afterward" with scenario
       schools.Details { name: "Elm", is_closed: true },
     )
     _ = clerk.send(Server.schools.update(district.cedar, renaming))
-    home = ann.send(Server.homes.mine())
+    home = ann.send(Server.homes.mine())[0].home
     moved = HomeForm {
       base: district.birch,
       distances: with_distance(home.distances, district.birch, 30.0),
     }
 
-    _ = ann.send(Server.homes.save(Edit.of(home, moved)))
+    _ = ann.send(Server.homes.save(none, Edit.of(home, moved)))
     kill()
     start([])
 

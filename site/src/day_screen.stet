@@ -24,7 +24,7 @@ import ./words { day_text, month_text, route_text }
 view DayScreen(date: Date) at "/days/{date}" in Shell {
   live day = await Server.days.to_edit(date)
   live chart = await Server.schools.current()
-  live home = await Server.homes.in_force(date)
+  live list = await Server.homes.in_force(date)
 
   <title>{day_text(date)}</title>
   <BackLink href="/months/{date.year_month()}">{month_text(date.year_month())}</BackLink>
@@ -41,7 +41,7 @@ view DayScreen(date: Date) at "/days/{date}" in Shell {
       <p>"Come back once the clerk has added them."</p>
     </Empty>
   } else {
-    <DayEditor saved={@day.saved} recent={@day.recent} chart={@chart} home={@home.home()}/>
+    <DayEditor saved={@day.saved} recent={@day.recent} chart={@chart} home={@list.home.home()}/>
   }
 }
 

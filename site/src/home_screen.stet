@@ -13,7 +13,7 @@ import ./layout { Empty }
 import ./shell { Shell }
 
 view HomeScreen() at "/home" in Shell {
-  live home = await Server.homes.mine()
+  live lists = await Server.homes.mine()
   live chart = await Server.schools.current()
 
   <title>"Distances from home"</title>
@@ -31,7 +31,7 @@ view HomeScreen() at "/home" in Shell {
     </Empty>
   } else {
     <div class="with-aside">
-      <HomeEditor home={@home} chart={@chart}/>
+      <HomeEditor home={@lists[0].home} chart={@chart}/>
       <PrivacyNote/>
     </div>
   }
@@ -55,7 +55,7 @@ view HomeEditor(home: HomeForm, chart: Chart) {
     edits={edit @draft}
     key={1}
     on.submit={
-      await Server.homes.save(form)
+      await Server.homes.save(none, form)
       toasts.show("Distances saved", kind: :success)
     }
   >
