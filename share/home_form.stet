@@ -10,6 +10,8 @@ pub data HomeForm { base: Text?, distances: List<DistanceTo> }
 // The dates that a list covers. The first list has no `start`, and the last has no `next_start`.
 pub data Period { start: Date?, next_start: Date? }
 
+pub fn Period.is_every_day(self) -> Bool { @start is none and @next_start is none }
+
 pub data HomeList { period: Period, home: HomeForm }
 
 pub fn form_of(home: Home, chart: Chart) -> HomeForm {

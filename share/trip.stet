@@ -1,6 +1,7 @@
 // What a traveler ticks for one day.
 import json { Json }
 import ./chart { Chart, Pair, pair_of }
+import ./home_form { Period }
 import ./mileage { Home, Stop, legs_of }
 
 pub const max_stops = 40
@@ -65,18 +66,19 @@ pub fn stop_name(stop: Stop, chart: Chart) -> Text {
   }
 }
 
-// Something that has to be entered before a day can be worked out.
-pub type Gap = no_base | from_home(Text) | between(Pair)
+// Something that has to be entered before a day can be worked out. The period says which list lacks
+// it.
+pub type Gap = no_base(Period) | from_home(Period, Text) | between(Pair)
 
 // Lists each gap once.
-pub fn gaps_in(route: [Stop], chart: Chart, home: Home) -> List<Gap> {
+pub fn gaps_in(route: [Stop], chart: Chart, home: Home, period: Period) -> List<Gap> {
   var gaps = List<Gap>()
-  if home.commute() is none { gaps.push(:no_base) }
+  if home.commute() is none { gaps.push(:no_base(period)) }
   for leg in legs_of(route) {
     if leg.miles(chart, home) is not none { continue }
     gap: Gap = match (leg.from, leg.to) {
       (:school(one), :school(other)) => :between(pair_of(one, other))
-      (:home, :school(id)) | (:school(id), :home) => :from_home(id)
+      (:home, :school(id)) | (:school(id), :home) => :from_home(period, id)
       (:home, :home) => continue
     }
 

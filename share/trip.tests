@@ -29,5 +29,7 @@ test "a gap is listed exactly when a day can't be worked out" (
   for place in from_home { home.distances[place.name] = 3.0 }
   var chart = Chart { schools: [], distances: Map() }
   for (one, other) in between { chart.distances[pair_of(one.name, other.name)] = 2.0 }
-  expect gaps_in(route, chart, home).is_empty() == (work_out(route, chart, home) is not none)
+  period = Period { start: none, next_start: none }
+  expect gaps_in(route, chart, home, period).is_empty()
+    == (work_out(route, chart, home) is not none)
 }

@@ -266,6 +266,17 @@ fn Cast.compare_gaps(self, model: Model) {
       told = gaps.filter_map(gap => if gap is :between(pair) { copy pair } else { none })
       expect Set.of(told) == missing
       for pair in told { _ = needed.add(pair) }
+
+      // Its traveler is told which list lacks each distance from home.
+      from_home = gaps.filter_map(gap => if gap is :from_home(period, id) {
+        (period.start, Stop.school(id))
+      } else {
+        none
+      })
+
+      lacking = model.lacking(who, month)
+        .map(((start, place)) => (start.map(it => on(it.iso)), @stop(place)))
+      expect Set.of(from_home) == Set.of(lacking)
     }
   }
 

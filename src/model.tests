@@ -183,6 +183,23 @@ pub fn Model.school_legs(self, who: Traveler, month: Month) -> List<(Place, Plac
   legs
 }
 
+// Each distance from home that an open month needs, with the start of the list that lacks it.
+pub fn Model.lacking(self, who: Traveler, month: Month) -> List<(Start?, Place)> {
+  var lacking = List<(Start?, Place)>()
+  for day in Day.all.filter(day => day.month == month and not @is_locked(who, month)) {
+    places = @days.get((who, day))?.places() else continue
+    start = @start_on(who, day)
+    for i in 1..places.size {
+      (from, to) = (places[i - 1], places[i])
+      if (from == :home or to == :home) and @leg(@lists[(who, start)], from, to) is none {
+        lacking.push((start, if from == :home { to } else { from }))
+      }
+    }
+  }
+
+  lacking
+}
+
 pub fn Model.is_out_of_date(self, who: Traveler, month: Month) -> Bool {
   sent = @claims[(who, month)]
   if sent.status != :sent { return false }

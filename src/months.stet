@@ -2,6 +2,7 @@
 import time { Date, YearMonth }
 import server/backend { User }
 import ../share/chart { Chart }
+import ../share/mileage { Stop }
 import ../share/miles { Payable }
 import ../share/money { Rate, Usd }
 import ../share/statement { Statement, Status, Step, claimed_days, is_locked }
@@ -102,15 +103,19 @@ pub fn worked_out(db: State, user: User, month: YearMonth) -> Month {
 
 // Lists each gap once. A month with no days yet still needs a base.
 fn gaps_of(month: YearMonth, trips: [(Date, Trip)], chart: Chart, lists: HomeLists) -> List<Gap> {
-  if trips.is_empty() { return gaps_in([], chart, lists.on(month.first_day())) }
+  if trips.is_empty() { return gaps_on(month.first_day(), [], chart, lists) }
   var gaps = List<Gap>()
   for (date, trip) in trips {
-    for gap in gaps_in(trip.route(), chart, lists.on(date)) {
+    for gap in gaps_on(date, trip.route(), chart, lists) {
       if not gaps.has(gap) { gaps.push(gap) }
     }
   }
 
   gaps
+}
+
+fn gaps_on(date: Date, route: [Stop], chart: Chart, lists: HomeLists) -> List<Gap> {
+  gaps_in(route, chart, lists.on(date), lists.period_from(lists.start_on(date)))
 }
 
 fn as_sent(db: State, user: User, saved: Claim) -> Month {

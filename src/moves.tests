@@ -13,6 +13,7 @@ import ./homes
 import ./main { play }
 import ./months
 import ./review
+import ./schools
 
 // With her first list alone, these days pay 5.8, 8.2 and 8.2 miles.
 fn ann_in_february(district: District) -> TestClient {
@@ -119,5 +120,27 @@ test "when two lists are put on one date as the month is sent, just one gets it,
       expect ann.send(Server.homes.mine()).size == if adding.status() < 300 { 3 } else { 2 }
       expect miles_in(ann, "2027-02") == if sending.status() < 300 { 26.0 } else { 29.8 }
     })
+  })
+}
+
+test "a distance that one list lacks isn't borrowed from another, and its traveler is told which"
+    with scenarios, test_tabs {
+  play(() => {
+    district = new_district()
+    ann = ann_in_february(district)
+    district.move_house(ann, "2027-02-15", cedar: none)
+    lacks_cedar = "Your distance from home to Cedar, which your list from Feb 15, 2027 lacks."
+    tab = ann.open_tab("/months/2027-02")
+    expect tab.texts(css(".logged .miles")) == ["5.8", "8.2", "?"]
+    expect tab.texts(css(".gaps li")) == [lacks_cedar]
+    expect miles_in(ann, "2027-02") is none and not tab.is_visible("Review and send")
+    expect district.clerk.send(Server.schools.needed()).is_empty()
+
+    tab.click("Change Mon, Feb 15")
+    expect tab.texts(css(".gaps li")) == [lacks_cedar] and tab.count(css(".sum")) == 0
+    tab.visit("/days/2027-02-13")
+    tab.click("Dogwood")
+    expect tab.texts(css(".gaps li"))
+      == ["Your distance from home to Dogwood, which your first list lacks."]
   })
 }

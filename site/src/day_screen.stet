@@ -9,6 +9,7 @@ import time { Date }
 import widgets/dialog
 import widgets/toasts
 import ../../share/chart { Chart }
+import ../../share/home_form { Period }
 import ../../share/mileage { Home, Stop }
 import ../../share/trip { Stops, Trip, stop_name }
 import ../../src/days { DatedTrip }
@@ -41,11 +42,17 @@ view DayScreen(date: Date) at "/days/{date}" in Shell {
       <p>"Come back once the clerk has added them."</p>
     </Empty>
   } else {
-    <DayEditor saved={@day.saved} recent={@day.recent} chart={@chart} home={@list.home.home()}/>
+    <DayEditor
+      saved={@day.saved}
+      recent={@day.recent}
+      chart={@chart}
+      home={@list.home.home()}
+      period={@list.period}
+    />
   }
 }
 
-view DayEditor(saved: DatedTrip, recent: [Trip], chart: Chart, home: Home) {
+view DayEditor(saved: DatedTrip, recent: [Trip], chart: Chart, home: Home, period: Period) {
   var draft = Draft.of(saved.trip)
 
   // This leaves out the note, so that one that's too long doesn't hide the figures.
@@ -106,7 +113,9 @@ view DayEditor(saved: DatedTrip, recent: [Trip], chart: Chart, home: Home) {
           }
         </div>
       </div>
-      if not @trip.stops.is_empty() { <DaySum trip={@trip} chart={chart} home={home}/> }
+      if not @trip.stops.is_empty() {
+        <DaySum trip={@trip} chart={chart} home={home} period={period}/>
+      }
       <Field label="Note for the clerk (optional)" value={edit @draft.note} autocomplete="off"/>
       <drafts.Autosave name="day"/>
       <button class="primary">"Save day"</button>

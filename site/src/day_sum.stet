@@ -1,11 +1,12 @@
 // What a day pays, worked out while its stops are ticked.
 import ../../share/chart { Chart }
+import ../../share/home_form { Period }
 import ../../share/mileage { Figures, Home, hides_home, work_out }
 import ../../share/trip { Trip, gaps_in }
 import ./gaps { GapList }
 import ./words { miles_text }
 
-pub view DaySum(trip: Trip, chart: Chart, home: Home) {
+pub view DaySum(trip: Trip, chart: Chart, home: Home, period: Period) {
   live route = trip.route()
 
   if work_out(@route, chart, home) is some(figures) {
@@ -14,7 +15,7 @@ pub view DaySum(trip: Trip, chart: Chart, home: Home) {
     <div class="alert warning">
       <div>
         "You can save this day now. Its miles will follow once these are entered:"
-        <GapList gaps={gaps_in(@route, chart, home)} chart={chart}/>
+        <GapList gaps={gaps_in(@route, chart, home, period)} chart={chart}/>
       </div>
     </div>
   }

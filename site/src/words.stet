@@ -1,6 +1,7 @@
 // How figures and dates are written, so that every screen agrees.
 import locale
 import time { Date, YearMonth }
+import ../../share/home_form { Period }
 import ../../share/miles { Miles, Payable }
 import ../../share/money { Rate, Usd, amount_for }
 
@@ -26,3 +27,8 @@ pub fn day_text(date: Date) -> Text {
 }
 
 pub fn route_text(stops: [Text]) -> Text { stops.join(" → ") }
+
+// This follows "your", as in "list from Feb 15, 2027".
+pub fn list_name(period: Period) -> Text {
+  if period.start is some(start) { "list from {locale.date(start)}" } else { "first list" }
+}
