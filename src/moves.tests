@@ -144,3 +144,59 @@ test "a distance that one list lacks isn't borrowed from another, and its travel
       == ["Your distance from home to Dogwood, which your first list lacks."]
   })
 }
+
+test "a dated list is redated and removed, but the first can't be" with scenarios, test_tabs {
+  play(() => {
+    district = new_district()
+    ann = ann_in_february(district)
+    for start in ["2027-02-15", "2027-02-16"] { district.move_house(ann, start) }
+    tab = ann.open_tab("/home")
+    expect tab.texts(css(".covers")) == [
+      "Covers every day before Feb 15, 2027.",
+      "Covers Feb 15, 2027.",
+      "Covers every day from Feb 16, 2027.",
+    ]
+    tab.click("Change date of your list from Feb 15, 2027")
+    tab.type("Starting on", "2027-02-16")
+    tab.click("Save date")
+    expect tab.is_visible("Another of your lists starts on that date.")
+    tab.type("Starting on", "2027-02-14")
+    tab.click("Save date")
+    expect tab.texts(css(".covers"))[..2]
+      == ["Covers every day before Feb 14, 2027.", "Covers Feb 14, 2027 through Feb 15, 2027."]
+    expect miles_in(ann, "2027-02") == 29.8
+
+    for label in ["Remove your list from Feb 14, 2027", "Remove"] { tab.click(label) }
+    expect tab.texts(css(".home-list h2")) == ["Your first list", "Your list from Feb 16, 2027"]
+    expect miles_in(ann, "2027-02") == 22.2
+
+    first = Seen.of(ann.send(Server.homes.mine())[0])
+    expect not tab.is_visible("Remove your first list")
+    for call in [Server.homes.remove(first), Server.homes.redate(first, on("2027-01-01"))] {
+      expect ann.send(call) fails e
+        and e.message == "Your first list can't be given a date, or removed."
+    }
+  })
+}
+
+test "a correction says which dates it applies to, and changes only those"
+    with scenarios, test_tabs {
+  play(() => {
+    district = new_district()
+    ann = ann_in_february(district)
+    district.move_house(ann, "2027-02-15")
+    tab = ann.open_tab("/home")
+    for (list, dates, was, miles) in [
+      ("list from Feb 15, 2027", "every day from Feb 15, 2027", "9.0", "30.0"),
+      ("first list", "every day before Feb 15, 2027", "10.1", "32.7"),
+    ] {
+      expect not tab.is_visible("Save distances")
+      tab.click("Correct your {list}")
+      expect tab.has_text(css("form"), "corrections, which apply to {dates}. If you've moved")
+      expect tab.value("Miles to Cedar") == was
+      tab.type("Miles to Cedar", "11")
+      tab.click("Save distances")
+      expect miles_in(ann, "2027-02")?.text() == miles
+    }
+  })
+}

@@ -1,16 +1,22 @@
-// Where a traveler keeps their base school and their distances from home.
+// Where a traveler keeps their lists of distances from home. The computer may be a school's, so no
+// distance or date is kept on it, either in a form or in an address.
+import calls
 import editing { Draft }
 import form_state
-import icons { Icon }
+import icons
+import page
 import router
+import time { Date }
+import widgets/dialog
 import widgets/toasts
 import ../../share/chart { Chart }
-import ../../share/home_form { HomeForm }
+import ../../share/home_form { HomeList }
 import ../../src/homes
 import ../../src/schools
-import ./distance_fields { DistanceFields }
-import ./layout { Empty }
+import ./home_fields { HomeFields, PrivacyNote }
+import ./layout { Empty, Field }
 import ./shell { Shell }
+import ./words { list_name, period_text }
 
 view HomeScreen() at "/home" in Shell {
   live lists = await Server.homes.mine()
@@ -31,70 +37,125 @@ view HomeScreen() at "/home" in Shell {
     </Empty>
   } else {
     <div class="with-aside">
-      <HomeEditor home={@lists[0].home} chart={@chart}/>
+      <div class="stack">
+        for list in @lists key list_name(list.period) { <ListCard list={list} chart={@chart}/> }
+      </div>
       <PrivacyNote/>
     </div>
   }
 }
 
-view HomeEditor(home: HomeForm, chart: Chart) {
-  var draft = Draft.of(home)
-  live base_line = @draft.distances.first_where(line => line.school_id.text() == @draft.base.text())
+// Someone with several lists has to pick the one to correct.
+view ListCard(list: HomeList, chart: Chart) {
+  var is_correcting = list.period.is_every_day()
+  live name = list_name(list.period)
+  live is_open = @is_correcting or list.period.is_every_day()
+
+  <div class="card stack home-list">
+    <div class="notice">
+      <div>
+        <h2>"Your {@name}"</h2>
+        <p class="covers">"Covers {period_text(list.period)}."</p>
+        if not @is_open and list.home.base is some(base) {
+          <p class="muted">"Your base is {chart.name_of(base)}."</p>
+        }
+      </div>
+      if not @is_open {
+        <span class="row">
+          <button aria-label="Correct your {@name}" on.click={@is_correcting = true}>
+            "Correct"
+          </button>
+          if list.period.start is some(start) { <DateButtons list={list} start={start}/> }
+        </span>
+      }
+    </div>
+    if @is_open {
+      <HomeEditor list={list} chart={chart} on.close={@is_correcting = false}/>
+    }
+  </div>
+}
+
+view HomeEditor(list: HomeList, chart: Chart, on.close) {
+  var draft = Draft.of(list.home)
+  var id: HtmlName = "home-form-{page.uuid()}"
 
   task ask_first {
-    run while form_state.is_dirty("home-form")
+    run while form_state.is_dirty(@id)
 
     await router.ask_before_leaving("Leave without saving your distances?")
   }
 
-  // The computer may be a school's, so what's typed here isn't kept on it.
   <form
-    id="home-form"
-    class="card"
+    id={@id}
     data-never-store=""
     edits={edit @draft}
     key={1}
     on.submit={
-      await Server.homes.save(none, form)
+      await Server.homes.save(list.period.start, form)
       toasts.show("Distances saved", kind: :success)
+      await on.close()
     }
   >
-    <div class="base-school">
-      <div>
-        <label>
-          "Base school"
-          <select value={edit @draft.base}>
-            <option value="">"Choose one"</option>
-            for school in chart.schools if not school.is_closed or home.base == school.id {
-              <option value={school.id}>{school.name}</option>
-            }
-          </select>
-        </label>
-      </div>
-      if @base_line?.miles.value() is some(one_way) {
-        <p class="commute">
-          "Your commute is " <strong>"{one_way * 2} miles"</strong> " there and back."
-        </p>
+    if list.home.base is not none {
+      <p class="alert">
+        "This form is for corrections, which apply to {period_text(list.period)}. If you've moved or have a new base, add a list instead."
+      </p>
+    }
+    <HomeFields chart={chart} base={list.home.base} draft={edit @draft}/>
+    <footer>
+      if not list.period.is_every_day() {
+        <button type="button" on.click={on.close()}>"Cancel"</button>
       }
-    </div>
-    <hgroup>
-      <h2>"Miles from home, one way"</h2>
-      <p>"You only need your base, and the schools where you start or end a day."</p>
-    </hgroup>
-    <DistanceFields chart={chart} lines={edit @draft.distances}/>
-    <footer><button class="primary">"Save distances"</button></footer>
+      <button class="primary">"Save distances"</button>
+    </footer>
   </form>
 }
 
-view PrivacyNote() {
-  <aside class="privacy-note stack">
-    <h2><Icon name={icons.lock}/>"Only you can open this list"</h2>
-    <p>"Clerks and admins can't, and the app never asks for your address."</p>
-    <p>
-      "When you send a month, the clerk sees your base school, and each day's stops, note and payable miles."
-    </p>
-    <p class="muted">
-      "From those, someone could work out which schools are nearer your home, and by how much. With a map, a few ordinary days can be enough to find about where you live. You're warned if a day could give away a distance even without a map."
-    </p>
-  </aside>
+view DateButtons(list: HomeList, start: Date) {
+  live decision = calls.deciding_on(list)
+  live name = list_name(list.period)
+  var is_redating = false
+
+  fn remove() {
+    if await dialog.confirm(
+      "Remove your {@name}?",
+      detail: "The list before it will then cover {period_text(list.period)} too. Sent and accepted months keep their figures.",
+      accept: "Remove",
+      is_destructive: true,
+    ) {
+      await Server.homes.remove(@decision.seen)
+      toasts.show("List removed", kind: :success)
+    }
+  }
+
+  <button class="ghost" aria-label="Change date of your {@name}" on.click={@is_redating = true}>
+    "Change date"
+  </button>
+  <button class="ghost" aria-label="Remove your {@name}" on.click={await remove()}>"Remove"</button>
+  if @is_redating {
+    <dialog.Dialog aria-label="Change when this list starts" on.close={@is_redating = false}>
+      <form
+        data-never-store=""
+        on.submit={
+          await Server.homes.redate(@decision.seen, form)
+          toasts.show("Date changed", kind: :success)
+          @is_redating = false
+        }
+      >
+        <h2>"Change when this list starts"</h2>
+        <Field
+          label="Starting on"
+          name="start"
+          type="date"
+          value="{start}"
+          required
+          autocomplete="off"
+        />
+        <footer>
+          <button type="button" on.click={@is_redating = false}>"Cancel"</button>
+          <button class="primary">"Save date"</button>
+        </footer>
+      </form>
+    </dialog.Dialog>
+  }
 }

@@ -32,3 +32,19 @@ pub fn route_text(stops: [Text]) -> Text { stops.join(" → ") }
 pub fn list_name(period: Period) -> Text {
   if period.start is some(start) { "list from {locale.date(start)}" } else { "first list" }
 }
+
+pub fn period_text(period: Period) -> Text {
+  match (period.start, period.next_start) {
+    (none, none) => "every day, past and future"
+    (none, some(next)) => "every day before {locale.date(next)}"
+    (some(start), none) => "every day from {locale.date(start)}"
+    (some(start), some(next)) => {
+      last = next.plus_days(-1) else panic("this list starts earlier")
+      if last == start {
+        locale.date(start)
+      } else {
+        "{locale.date(start)} through {locale.date(last)}"
+      }
+    }
+  }
+}
