@@ -14,6 +14,8 @@ pub fn Period.is_every_day(self) -> Bool { @start is none and @next_start is non
 
 pub data HomeList { period: Period, home: HomeForm }
 
+pub const date_taken = "Another of your lists starts on that date."
+
 pub fn form_of(home: Home, chart: Chart) -> HomeForm {
   distances = chart.schools.map(school => {
     DistanceTo { school_id: school.id, miles: home.distances.get(school.id) }
@@ -34,4 +36,18 @@ pub fn HomeForm.home(self) -> Home {
   }
 
   home
+}
+
+// Why a traveler adds a list.
+pub type Change = moved | new_base
+
+// What the form for a new list starts with, if this is the list in force on its date.
+pub fn HomeForm.after(self, change: Change) -> HomeForm {
+  match change {
+    :moved => HomeForm {
+      base: @base,
+      distances: @distances.map(line => DistanceTo { ..line, miles: none }),
+    }
+    :new_base => HomeForm { base: none, distances: @distances }
+  }
 }

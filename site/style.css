@@ -32,6 +32,7 @@
 .school-name { font-weight: 550 }
 .base-school { display: flex; flex-wrap: wrap; align-items: end; gap: 0.5rem 1.5rem; padding-bottom: 1.25rem; border-bottom: 1px solid var(--border) }
 .base-school > div { flex: 0 1 17rem }
+.home-list { --gap: 0.5rem }
 .home-list form { max-width: none }
 .covers { font-weight: 550 }
 .commute { padding-bottom: 0.45rem }

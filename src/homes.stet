@@ -5,7 +5,7 @@ import time { Date }
 import server/backend { User }
 import server/private_rows { Private }
 import ../share/chart { Chart }
-import ../share/home_form { HomeForm, HomeList, form_of }
+import ../share/home_form { HomeForm, HomeList, date_taken, form_of }
 import ../share/mileage { Home }
 import ./access
 import ./home_lists { HomeLists }
@@ -117,9 +117,7 @@ fn take_out(edit lists: HomeLists, seen: Seen<HomeList>, chart: Chart) -> Home {
 }
 
 fn check_free(lists: HomeLists, start: Date) {
-  if lists.dated.has(start) {
-    fail calls.invalid("Another of your lists starts on that date.", field: "start")
-  }
+  if lists.dated.has(start) { fail calls.invalid(date_taken, field: "start") }
 }
 
 fn checked_home(typed: HomeForm, chart: Chart) -> Home {

@@ -1,7 +1,7 @@
 // What days pay when a traveler has several lists of distances from home.
 import calls { Edit, Seen }
 import tasks
-import test_tabs { css }
+import test_tabs { BrowserTab, css }
 import server/scenarios { TestClient }
 import ../share/mileage { Figures }
 import ../share/miles { Payable }
@@ -198,5 +198,68 @@ test "a correction says which dates it applies to, and changes only those"
       tab.click("Save distances")
       expect miles_in(ann, "2027-02")?.text() == miles
     }
+  })
+}
+
+pub fn begin_list(tab: BrowserTab, change: Str, start: Str) {
+  for label in ["Add a list for a move or a new base", change] { tab.click(label) }
+  tab.type("Starting on", start)
+  tab.click("Continue")
+}
+
+fn miles_shown(tab: BrowserTab) -> List<Text> {
+  ["Alder", "Birch", "Cedar"].map(name => tab.value("Miles to {name}"))
+}
+
+test "a traveler adds a move and then a new base, and their claim shows each day's base"
+    with scenarios, test_tabs {
+  play(() => {
+    district = new_district()
+    ann = ann_in_february(district)
+    log_day(ann, "2027-02-22", [district.cedar])
+    tab = ann.open_tab("/home")
+    begin_list(tab, "I moved house", "2027-02-15")
+    expect miles_shown(tab) == ["", "", ""] and tab.value("Base school") == district.alder
+    for (name, miles) in [("Alder", "3"), ("Birch", "6.5"), ("Cedar", "9")] {
+      tab.type("Miles to {name}", miles)
+    }
+
+    tab.click("Add list")
+
+    begin_list(tab, "I have a new base school", "2027-02-15")
+    expect tab.is_visible("Another of your lists starts on that date.")
+    tab.type("Starting on", "2027-02-22")
+    tab.click("Continue")
+    expect miles_shown(tab) == ["3.0", "6.5", "9.0"]
+    tab.click("Add list")
+    expect tab.is_visible("Choose your base school.")
+    tab.type("Base school", "Birch")
+    tab.click("Add list")
+    expect tab.texts(css(".home-list .muted"))
+      == ["Your base is Alder.", "Your base is Alder.", "Your base is Birch."]
+
+    send_month(ann, "2027-02")
+    office = district.clerk.open_tab("/claims")
+    office.click("ann, February 2027")
+    expect stats_of(office) == ["Payable miles 31.0", "Days 4"]
+    expect rows_of(office, 4) == [
+      "Fri, Feb 12 | Home → Birch → Cedar → Home | Alder | 5.8",
+      "Sun, Feb 14 | Home → Cedar → Home | Alder | 8.2",
+      "Mon, Feb 15 | Home → Cedar → Home | Alder | 12.0",
+      "Mon, Feb 22 | Home → Cedar → Home | Birch | 5.0",
+    ]
+  })
+}
+
+test "a new base starts from the list in force on its date, and not from today's"
+    with scenarios, test_tabs {
+  play(() => {
+    district = new_district()
+    ann = district.traveler("ann")
+    district.move_house(ann, "2027-02-15")
+    tab = ann.open_tab("/home")
+    begin_list(tab, "I have a new base school", "2027-02-01")
+    expect miles_shown(tab) == ["6.0", "2.5", "10.1"]
+    expect tab.is_visible("It will cover Feb 1, 2027 through Feb 14, 2027.")
   })
 }

@@ -4,10 +4,12 @@ import test_tabs { BrowserTab, css }
 import server/scenarios
 import ./district { new_district }
 import ./main { play }
+import ./moves { begin_list }
 
 table Form | field: Str                      | typed: Str {
   day      | "Note for the clerk (optional)" | "New microphone"
   home     | "Miles to Dogwood"              | "8.8"
+  new_list | "Miles to Dogwood"              | "8.8"
   chart    | "Miles to Dogwood"              | "8.8"
   school   | "Name"                          | "Elm"
 }
@@ -20,6 +22,7 @@ fn Form.fill_in(self, tab: BrowserTab) {
     for label in ["Remove stop 1, Birch", "End at home"] { tab.click(label) }
   }
 
+  if self == :new_list { begin_list(tab, "I moved house", "2027-02-15") }
   tab.type(@field, @typed)
 }
 
@@ -36,13 +39,13 @@ test "what's entered comes back, or the person is asked before they leave"
     district.move_in(district.clerk)
     address = match form {
       :day => "/days/2027-02-15"
-      :home => "/home"
+      :home | :new_list => "/home"
       :chart | :school => "/schools/{district.cedar}"
     }
 
     tab = district.clerk.open_tab(address)
     form.fill_in(tab)
-    entered = form.entries(tab)
+    (entered, left_at) = (form.entries(tab), tab.address())
     match departure {
       :reload => {
         tab.reload()
@@ -50,7 +53,7 @@ test "what's entered comes back, or the person is asked before they leave"
       }
       :link_and_back => {
         tab.click("My claims")
-        if tab.address() != address { tab.back() }
+        if tab.address() != left_at { tab.back() }
       }
     }
 

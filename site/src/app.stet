@@ -9,6 +9,7 @@ import ./inbox_screen
 import ./layout { Brand, Layout }
 import ./month_screen
 import ./my_claims_screen
+import ./new_list_screen
 import ./people_screen
 import ./rates_screen
 import ./reset_screens

@@ -3,7 +3,7 @@
 import calls
 import editing { Draft }
 import form_state
-import icons
+import icons { Icon }
 import page
 import router
 import time { Date }
@@ -30,6 +30,11 @@ view HomeScreen() at "/home" in Shell {
         "Changes reach the months that you haven't sent. Sent and accepted ones keep their figures."
       </p>
     </hgroup>
+    if @lists.any(list => list.home.base is not none) {
+      <a class="button" href="/home/new">
+        <Icon name={icons.plus}/>"Add a list for a move or a new base"
+      </a>
+    }
   </header>
   if @chart.schools.is_empty() {
     <Empty icon={icons.school} title="No schools yet">
@@ -49,28 +54,20 @@ view HomeScreen() at "/home" in Shell {
 view ListCard(list: HomeList, chart: Chart) {
   var is_correcting = list.period.is_every_day()
   live name = list_name(list.period)
-  live is_open = @is_correcting or list.period.is_every_day()
 
   <div class="card stack home-list">
-    <div class="notice">
-      <div>
-        <h2>"Your {@name}"</h2>
-        <p class="covers">"Covers {period_text(list.period)}."</p>
-        if not @is_open and list.home.base is some(base) {
-          <p class="muted">"Your base is {chart.name_of(base)}."</p>
-        }
-      </div>
-      if not @is_open {
-        <span class="row">
-          <button aria-label="Correct your {@name}" on.click={@is_correcting = true}>
-            "Correct"
-          </button>
-          if list.period.start is some(start) { <DateButtons list={list} start={start}/> }
-        </span>
-      }
+    <div>
+      <h2>"Your {@name}"</h2>
+      <p class="covers">"Covers {period_text(list.period)}."</p>
     </div>
-    if @is_open {
+    if @is_correcting or list.period.is_every_day() {
       <HomeEditor list={list} chart={chart} on.close={@is_correcting = false}/>
+    } else {
+      if list.home.base is some(base) { <p class="muted">"Your base is {chart.name_of(base)}."</p> }
+      <div class="row">
+        <button aria-label="Correct your {@name}" on.click={@is_correcting = true}>"Correct"</button>
+        if list.period.start is some(start) { <DateButtons list={list} start={start}/> }
+      </div>
     }
   </div>
 }

@@ -54,7 +54,7 @@ pub view StatementView(statement: Statement) {
       match field {
         "date" => "{day_text(row.date)}"
         "route" => <Route route={row.route} note={row.note}/>
-        "base" => "{row.base}"
+        "base" => <div class="route-cell">{row.base}</div>
         else => <strong>{miles_text(row.payable)}</strong>
       }
     }
