@@ -2,7 +2,7 @@ import calls { Edit, Seen }
 import server/access_test { Customer }
 import server/scenarios { Call, TestClient, anonymous }
 import server/two_worlds
-import ../share/home_form { HomeForm }
+import ../share/home_form { HomeForm, HomeList, Period }
 import ../share/mileage { Stop }
 import ../share/miles { Distance, Miles }
 import ../share/trip { Trip }
@@ -84,6 +84,57 @@ test "a claim doesn't tell the clerk how far away its traveler lives" with scena
   })
 }
 
+// Ann has sent a claim, and then adds a list in one world. Each outsider tries to reach it by its
+// date, with just what her own screen would send.
+test "nobody else can tell that a traveler has another list, or change it" with scenarios {
+  set_time_limit(5m)
+  two_worlds.run(play, worlds => {
+    district = new_district()
+    (ann, bo, start) = (district.claimant("ann"), district.claimant("bo"), on("2027-02-10"))
+    home = farther(ann, 7.7)
+    outsiders: List<TestClient> = [copy district.clerk, signed_in("admin"), bo]
+    _ = worlds.secretly(
+      owner: ann,
+      outsiders: outsiders,
+      () => ann.post_call(Server.homes.add(start, home)),
+    )
+
+    seen = Seen.of(HomeList { period: Period { start, next_start: none }, home })
+    for other in outsiders {
+      expect other.send(Server.homes.in_force(start)).period.is_every_day()
+      expect other.send(Server.homes.save(start, Edit.of(home, home))) fails e
+        and e.kind is :not_found
+      for call in [Server.homes.redate(seen, on("2027-02-11")), Server.homes.remove(seen)] {
+        expect other.send(call) fails e and e.kind is :not_found
+      }
+
+      other.send(Server.homes.add(start, home))
+    }
+
+    withdraw_an_invitation(district.clerk)
+  })
+}
+
+// In one world, Ann moves 7.7 miles farther from every school in the middle of the month.
+test "a claim doesn't tell the clerk that its traveler moved" with scenarios {
+  set_time_limit(5m)
+  two_worlds.run(play, worlds => {
+    district = new_district()
+    ann = district.traveler("ann")
+    district.log_february(ann)
+    moving = ann.new_call(Server.homes.add(on("2027-02-10"), farther(ann, 7.7)))
+    _ = worlds.secretly(
+      owner: ann,
+      outsiders: [copy district.clerk, signed_in("admin")],
+      () => moving.send(),
+    )
+    send_month(ann, "2027-02")
+    district.clerk.send(Server.review.accept(seen_by(district.clerk)))
+    expect district.clerk.get("/payroll/2027-02").contains("20.8")
+    withdraw_an_invitation(district.clerk)
+  })
+}
+
 // These days' payable miles can give away a distance, so the worlds are ones in which they pay the
 // same: Ann's commute is 2.0 miles longer in one, and so is her way to Cedar. January is accepted,
 // and February is waiting.
@@ -158,15 +209,20 @@ fn withdraw_an_invitation(clerk: TestClient) {
   }
 }
 
-// The call that adds `extra` to each of their distances from home.
-fn move_away(traveler: TestClient, extra: Miles) -> Call {
-  saved = traveler.send(Server.homes.mine())[0].home
-  var moved = copy saved
+// Their first list, with `extra` added to each distance.
+fn farther(traveler: TestClient, extra: Miles) -> HomeForm {
+  var moved = copy traveler.send(Server.homes.mine())[0].home
   for edit line in moved.distances {
     if line.miles is some(miles) { line.miles = Distance.of(miles + extra) }
   }
 
-  traveler.new_call(Server.homes.save(none, Edit.of(saved, moved)))
+  moved
+}
+
+// The call that saves that as their first list.
+fn move_away(traveler: TestClient, extra: Miles) -> Call {
+  saved = traveler.send(Server.homes.mine())[0].home
+  traveler.new_call(Server.homes.save(none, Edit.of(saved, farther(traveler, extra))))
 }
 
 // List what a lower role may use after `except`, so that a route that's added later is refused too.
@@ -212,9 +268,16 @@ fn find_district(admin: TestClient) -> District {
   District { clerk: admin, alder, birch, cedar, dogwood }
 }
 
-// Leaves December accepted, January sent and February taken back.
+// Leaves a dated list, December accepted, January sent and February taken back.
 fn claim_three_months(traveler: TestClient, name: Str, district: District) {
   district.move_in(traveler)
+  for start in ["2027-01-01", "2027-02-01"] { district.move_house(traveler, start) }
+  traveler.send(
+    Server.homes.redate(Seen.of(traveler.send(Server.homes.mine())[2]), on("2027-02-02"))
+  )
+  traveler.send(Server.homes.remove(Seen.of(traveler.send(Server.homes.mine())[2])))
+  moved = traveler.send(Server.homes.mine())[1].home
+  _ = traveler.send(Server.homes.save(on("2027-01-01"), Edit.of(moved, farther(traveler, 1.0))))
   for month in ["2026-12", "2027-01", "2027-02"] {
     log_day(traveler, "{month}-12", [district.birch, district.cedar], note: "{name}'s visit")
     send_month(traveler, month)

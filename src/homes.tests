@@ -3,6 +3,7 @@ import server/scenarios { checkpoint }
 import ./account { joined, signed_in }
 import ./district { new_district, with_distance }
 import ./main { play }
+import ./moves { begin_list }
 
 test "a traveler enters their base and distances, and sees their commute"
     with scenarios, test_tabs {
@@ -27,9 +28,10 @@ test "a traveler enters their base and distances, and sees their commute"
 test "everyone else, even an admin, gets only their own list" with scenarios {
   play(() => {
     district = new_district()
-    _ = district.traveler("ann")
+    district.move_house(district.traveler("ann"), "2027-02-15")
     for other in [joined("bo"), copy district.clerk, signed_in("admin")] {
-      home = other.send(Server.homes.mine())[0].home
+      [HomeList { period, home }] = other.send(Server.homes.mine()) else panic("they have one list")
+      expect period.is_every_day()
       expect home.base is none and home.distances.all(line => line.miles is none)
     }
   })
@@ -55,6 +57,58 @@ test "a distance from home reaches no log, and isn't kept on the device" with sc
     tab.type("Miles to Dogwood", "873.6")
     tab.click("Save distances")
     expect tab.is_visible("Distances saved") and since.places_reached("873.6").is_empty()
+  })
+}
+
+test "nor does a dated list's distance or date reach a log or an address"
+    with scenarios, test_tabs {
+  play(() => {
+    (tab, since) = (new_district().traveler("ann").open_tab("/home"), checkpoint())
+    begin_list(tab, "I moved house", "2019-07-23")
+    tab.type("Miles to Alder", "873.6")
+    expect tab.address() == "/home/new"
+    for label in ["Add list", "Change date of your list from Jul 23, 2019"] { tab.click(label) }
+    tab.type("Starting on", "2019-07-24")
+    for label in ["Save date", "Correct your list from Jul 24, 2019"] { tab.click(label) }
+    tab.type("Miles to Birch", "873.6")
+    expect tab.address() == "/home"
+    for label in ["Save distances", "Remove your list from Jul 24, 2019", "Remove"] {
+      tab.click(label)
+    }
+
+    expect tab.is_visible("Covers every day, past and future.")
+    expect since.places_reached("873.6").is_empty() and since.places_reached("2019-07").is_empty()
+  })
+}
+
+type ListForm = new_date | new_distances | redating | correcting
+
+// After a reload, typing that was kept is either put back in its field or quoted.
+test "nothing that's typed about a dated list is kept on the device" with scenarios, test_tabs {
+  form = each(ListForm.all)
+  play(() => {
+    district = new_district()
+    ann = district.traveler("ann")
+    district.move_house(ann, "2027-02-15")
+    tab = ann.open_tab("/home")
+    match form {
+      :new_date => tab.click("Add a list for a move or a new base")
+      :new_distances => begin_list(tab, "I moved house", "2027-02-22")
+      :redating => tab.click("Change date of your list from Feb 15, 2027")
+      :correcting => tab.click("Correct your list from Feb 15, 2027")
+    }
+
+    (field, typed) = if form is :new_date | :redating {
+      ("Starting on", "2019-07-23")
+    } else {
+      ("Miles to Alder", "873.6")
+    }
+
+    tab.type(field, typed)
+    tab.reload()
+    expect not tab.screen().contains(typed) and not tab.screen().contains("You had typed")
+    if form == :redating { tab.click("Change date of your list from Feb 15, 2027") }
+    if form is :new_date | :redating { expect tab.value(field) != typed }
   })
 }
 

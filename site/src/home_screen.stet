@@ -65,7 +65,9 @@ view ListCard(list: HomeList, chart: Chart) {
     } else {
       if list.home.base is some(base) { <p class="muted">"Your base is {chart.name_of(base)}."</p> }
       <div class="row">
-        <button aria-label="Correct your {@name}" on.click={@is_correcting = true}>"Correct"</button>
+        <button aria-label="Correct your {@name}" on.click={@is_correcting = true}>
+          "Correct"
+        </button>
         if list.period.start is some(start) { <DateButtons list={list} start={start}/> }
       </div>
     }
