@@ -20,6 +20,14 @@ pub fn HomeLists.get(self, start: Date?) -> Home? {
   if start is some(date) { @dated.get(date) } else { @first }
 }
 
+pub fn HomeLists.put(edit self, start: Date?, take home: Home) {
+  claim every other: Date? {
+    identical(@get(other), if other == start { some(old home) } else { (old self).get(other) })
+  }
+
+  if start is some(date) { @dated[date] = home } else { @first = home }
+}
+
 // The start of the list that's in force on `date`.
 pub fn HomeLists.start_on(self, date: Date) -> Date? {
   claim if result is some(start) { @dated.has(start) and start <= date }
@@ -51,4 +59,33 @@ pub fn HomeLists.period_from(self, start: Date?) -> Period {
 spec fn is_in(period: Period, date: Date) -> Bool {
   (if period.start is some(start) { start <= date })
     and (if period.next_start is some(next) { date < next })
+}
+
+// From `earlier` to `later`, only days that the list from `was` covered, or that the list from
+// `start` covers, are worked out from anything different.
+pub spec fn changes_only(earlier: HomeLists, later: HomeLists, was: Date?, start: Date?) -> Bool {
+  every date: Date {
+    earlier.start_on(date) == was
+      or later.start_on(date) == start
+      or later.on(date) == earlier.on(date)
+  }
+}
+
+// That's so if one list was added, corrected, removed, or moved from `was` to a free `start`.
+pub proof fn one_list_changed(earlier: HomeLists, later: HomeLists, was: Date?, start: Date?) {
+  require was == start or (later.get(was) is none and earlier.get(start) is none)
+  require every other: Date? {
+    other == was or other == start or identical(later.get(other), earlier.get(other))
+  }
+
+  claim changes_only(earlier, later, was, start)
+
+  prove every date: Date {
+    earlier.start_on(date) == was
+      or later.start_on(date) == start
+      or later.start_on(date) == earlier.start_on(date)
+  } by {
+    prove earlier.get(earlier.start_on(date)) is not none
+      and later.get(later.start_on(date)) is not none
+  }
 }

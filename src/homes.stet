@@ -8,7 +8,7 @@ import ../share/chart { Chart }
 import ../share/home_form { HomeForm, HomeList, date_taken, form_of }
 import ../share/mileage { Home }
 import ./access
-import ./home_lists { HomeLists }
+import ./home_lists { HomeLists, changes_only, one_list_changed }
 import ./owed
 import ./schools { no_such_school }
 import ./state { State }
@@ -38,8 +38,9 @@ export mutation save(user: User, edit db: State, start: Date?, change: Edit<Home
   chart = access.read_chart(db, user)
   var lists = access.own_lists(db, user)
   home = checked_home(change.over(list_from(start, lists, chart).home), chart)
-  if start is some(date) { lists.dated[date] = home } else { lists.first = home }
-  db.homes.put(user.id, Private(user.id, lists))
+  lists.put(start, home)
+  proof one_list_changed(access.own_lists(db, user), lists, start, start)
+  store_lists(edit db, user, lists)
   form_of(home, chart)
 }
 
@@ -54,8 +55,9 @@ export mutation add(user: User, edit db: State, start: Date, typed: HomeForm) {
 
   var lists = access.own_lists(db, user)
   check_free(lists, start)
-  lists.dated[start] = checked_home(typed, access.read_chart(db, user))
-  db.homes.put(user.id, Private(user.id, lists))
+  lists.put(start, checked_home(typed, access.read_chart(db, user)))
+  proof one_list_changed(access.own_lists(db, user), lists, start, start)
+  store_lists(edit db, user, lists)
 }
 
 export mutation redate(user: User, edit db: State, seen: Seen<HomeList>, start: Date) {
@@ -71,8 +73,9 @@ export mutation redate(user: User, edit db: State, seen: Seen<HomeList>, start: 
   var lists = access.own_lists(db, user)
   home = take_out(edit lists, seen, access.read_chart(db, user))
   check_free(lists, start)
-  lists.dated[start] = home
-  db.homes.put(user.id, Private(user.id, lists))
+  lists.put(start, home)
+  proof one_list_changed(access.own_lists(db, user), lists, was, start)
+  store_lists(edit db, user, lists)
 }
 
 export mutation remove(user: User, edit db: State, seen: Seen<HomeList>) {
@@ -82,7 +85,8 @@ export mutation remove(user: User, edit db: State, seen: Seen<HomeList>) {
 
   var lists = access.own_lists(db, user)
   _ = take_out(edit lists, seen, access.read_chart(db, user))
-  db.homes.put(user.id, Private(user.id, lists))
+  proof one_list_changed(access.own_lists(db, user), lists, was, was)
+  store_lists(edit db, user, lists)
 }
 
 // A change to the list that started on `was`, and now starts on `start`, reaches only days that it
@@ -97,11 +101,15 @@ spec fn keeps_other_days(
   (earlier, later) = (owed.saved_lists(before, traveler_id), owed.saved_lists(after, traveler_id))
   identical(after, State { ..before, homes: after.homes })
     and after.homes.differs_only_at(before.homes, traveler_id)
-    and every date: Date {
-      earlier.start_on(date) == was
-        or later.start_on(date) == start
-        or later.on(date) == earlier.on(date)
-    }
+    and changes_only(earlier, later, was, start)
+}
+
+fn store_lists(edit db: State, user: User, lists: HomeLists) {
+  claim identical(owed.saved_lists(db, user.id), lists)
+  claim identical(db, State { ..old db, homes: db.homes })
+    and db.homes.differs_only_at(old db.homes, user.id)
+
+  db.homes.put(user.id, Private(user.id, lists))
 }
 
 fn list_from(start: Date?, lists: HomeLists, chart: Chart) -> HomeList {
@@ -110,6 +118,15 @@ fn list_from(start: Date?, lists: HomeLists, chart: Chart) -> HomeList {
 }
 
 fn take_out(edit lists: HomeLists, seen: Seen<HomeList>, chart: Chart) -> Home {
+  spec was = seen.value.period.start
+  claim if succeeds {
+    identical((old lists).get(was), some(result)) and lists.get(was) is none
+  }
+
+  claim every other: Date? {
+    other == was or identical(lists.get(other), (old lists).get(other))
+  }
+
   start = seen.value.period.start
     else fail calls.forbidden("Your first list can't be given a date, or removed.")
   seen.check_unchanged(list_from(start, lists, chart))
@@ -121,6 +138,8 @@ fn check_free(lists: HomeLists, start: Date) {
 }
 
 fn checked_home(typed: HomeForm, chart: Chart) -> Home {
+  claim if succeeds { identical(result, typed.home()) }
+
   if typed.distances.any(line => chart.school(line.school_id) is none) { fail no_such_school() }
   home = typed.home()
   if home.base is none {
