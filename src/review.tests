@@ -307,3 +307,34 @@ test "a clerk's own claim has no buttons, and says why" with scenarios, test_tab
     expect not tab.is_visible("Accept claim") and not tab.is_visible("Return claim")
   })
 }
+
+// ## A claim with no amount
+
+const no_amount = "This claim has no amount, since its month had no rate when it was sent. If it's accepted, it will stay in miles alone. Setting a rate and returning the claim gives it an amount."
+
+test "the clerk is warned of a claim with no amount, until it's sent again with a rate"
+    with scenarios, test_tabs {
+  play(() => {
+    district = new_district()
+    ann = district.traveler("ann")
+    log_day(ann, "2027-02-12", [district.birch, district.cedar])
+    for date in ["2027-02-14", "2027-02-15"] { log_day(ann, date, [district.cedar]) }
+    send_month(ann, "2027-02")
+    tab = district.clerk.open_tab("/claims")
+    tab.click("ann, February 2027")
+    expect tab.texts(css(".alert")) == [no_amount]
+    tab.click("Accept claim")
+    expect tab.is_visible("Accept 22.2 miles for ann?") and tab.has_text(css("dialog"), no_amount)
+    tab.click("Cancel")
+
+    district.clerk.send(Server.rates.add(in_month("2027-01"), 0.725))
+    district.clerk.send(Server.review.send_back(seen_by(district.clerk), "There's a rate now."))
+    tab.reload()
+    expect tab.count(css(".alert")) == 0
+    send_month(ann, "2027-02")
+    tab.reload()
+    expect stats_of(tab)[0] == "Payable miles 22.2 $16.10 at $0.725 a mile"
+    tab.click("Accept claim")
+    expect tab.count(css(".alert")) == 0 and not tab.has_text(css("dialog"), "miles alone")
+  })
+}
