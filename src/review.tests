@@ -338,3 +338,33 @@ test "the clerk is warned of a claim with no amount, until it's sent again with 
     expect tab.count(css(".alert")) == 0 and not tab.has_text(css("dialog"), "miles alone")
   })
 }
+
+// What counts is what payroll gets, whatever the rates were when it was sent or have become since.
+test "the clerk is warned in both places exactly when accepting leaves payroll's amount blank"
+    with scenarios, test_tabs {
+  rate_from: Str? = each(none, some(each("2027-01", "2027-02", "2027-03")))
+  rates_change = each(false, true)
+  play(() => {
+    district = new_district()
+    clerk = copy district.clerk
+    if rate_from is some(month) { clerk.send(Server.rates.add(in_month(month), 0.725)) }
+    _ = district.claimant("ann")
+    if rates_change {
+      for saved in clerk.send(Server.rates.list()) {
+        clerk.send(Server.rates.remove(Seen.of(saved)))
+      }
+
+      if rate_from is none { clerk.send(Server.rates.add(in_month("2027-02"), 0.725)) }
+    }
+
+    tab = clerk.open_tab("/claims")
+    tab.click("ann, February 2027")
+    on_screen = tab.has_text(css("main"), no_amount)
+    tab.click("Accept claim")
+    in_question = tab.has_text(css("dialog"), no_amount)
+    tab.click("Accept")
+    line = clerk.get("/payroll/2027-02").body.replace(`"`, "").lines()[1]
+    is_blank = line.contains(",20.8,,")
+    expect on_screen == is_blank and in_question == is_blank
+  })
+}
