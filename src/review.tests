@@ -177,7 +177,7 @@ test "the clerk is told if a claim's own distances or rate have changed" with sc
     tab.click("ann, February 2027")
     district.set_distance(district.alder, district.dogwood, 50.0)
     tab.reload()
-    expect tab.count(css(".alert")) == 0
+    expect tab.texts(css(".alert")) == [no_amount]
     if each(true, false) {
       district.set_distance(district.birch, district.cedar, 6.2)
     } else {
@@ -185,7 +185,8 @@ test "the clerk is told if a claim's own distances or rate have changed" with sc
     }
 
     tab.reload()
-    expect tab.has_text(css(".alert"), "has changed since this was sent")
+    expect tab.texts(css(".alert")) is [_, warning]
+      and warning.contains("has changed since this was sent")
     expect stats_of(tab)[0] == "Payable miles 20.8"
   })
 }
@@ -267,7 +268,7 @@ test "the inbox lists waiting claims and then returned ones, each with its date"
       "a ann | February 2027 | Mar 3, 2027 | 3 | 20.8 | No rate",
     ]
     tab.click("bo, March 2027")
-    expect tab.has_text(css(".alert"), "This month isn't over.")
+    expect tab.texts(css(".alert")) is [_, warning] and warning.contains("This month isn't over.")
   })
 }
 
@@ -287,11 +288,11 @@ test "a month isn't over on its last day, and both are warned of that" with scen
     office = district.clerk.open_tab("/claims")
     office.click("ann, February 2027")
     expect office.texts(css(".alert"))
-      == ["This month isn't over. Once it's accepted, no more days can be added."]
+      == [no_amount, "This month isn't over. Once it's accepted, no more days can be added."]
 
     move_clock(1h)
     office.reload()
-    expect office.count(css(".alert")) == 0
+    expect office.texts(css(".alert")) == [no_amount]
   })
 }
 

@@ -38,8 +38,11 @@ view ReviewScreen(traveler_id: Text, month: YearMonth) at "/claims/{traveler_id}
   <History steps={@shown.history}/>
 }
 
+const no_amount = "This claim has no amount, since its month had no rate when it was sent. If it's accepted, it will stay in miles alone. Setting a rate and returning the claim gives it an amount."
+
 view Cautions(shown: Review, today: Date) {
   if shown.refusal is some(reason) { <p class="alert">{reason}</p> }
+  if shown.submission.statement.amount() is none { <p class="alert warning">{no_amount}</p> }
   if shown.submission.is_out_of_date {
     <p class="alert warning">
       "The rate, or a distance between these schools, has changed since this was sent. Return it to have it worked out again."
@@ -58,11 +61,9 @@ view Decision(submission: Submission, traveler: Str) {
 
   fn accept() {
     question = "Accept {miles_text(submission.statement.miles())} miles for {traveler}?"
-    if await dialog.confirm(
-      question,
-      detail: "An accepted month can't be changed or reopened.",
-      accept: "Accept",
-    ) {
+    finality = "An accepted month can't be changed or reopened."
+    detail = if submission.statement.amount() is none { "{no_amount} {finality}" } else { finality }
+    if await dialog.confirm(question, detail: detail, accept: "Accept") {
       await Server.review.accept(@decision.seen)
       finish("Claim accepted")
     }
