@@ -13,6 +13,9 @@
 .nav-heading { margin: 1.25rem 0.6rem 0.25rem; color: var(--muted-foreground) }
 .alert { max-width: none }
 @media (max-width: 48rem) { .people li > div { flex-basis: 80% } }
+.people li { flex-wrap: wrap; align-items: center; column-gap: 0.5rem }
+.rename { margin-inline-start: 0.25rem; vertical-align: middle; color: var(--muted-foreground) }
+.name-form { flex: 1 0 100%; max-width: none; gap: 0.5rem }
 .narrow-form { max-width: 28rem }
 .back-link { display: inline-flex; align-items: center; gap: 0.35rem; width: fit-content; color: var(--muted-foreground); text-decoration: none }
 .with-aside { display: grid; max-width: none; gap: 1.5rem; align-items: start }

@@ -10,6 +10,7 @@ import ../share/statement { Status, is_locked }
 import ../share/trip { Trip }
 import ./home_lists { HomeLists }
 import ./owed
+import ./roles { Role }
 import ./state { Claim, ClaimKey, State, Worksheet, claim_key }
 
 // Everyone who is signed in may read the chart.
@@ -140,6 +141,11 @@ pub fn day_refusal(db: State, user: User, date: Date, today: Date) -> Text? {
 }
 
 // ## What a clerk may see and do
+
+// `rank` is that of the person whose name it is.
+pub fn may_rename(clerk: Staff, id: Str, rank: Int) -> Bool {
+  id == clerk.id or rank < Role.clerk.rank() or clerk.role >= Role.admin.rank()
+}
 
 // This is all that a clerk learns of days that haven't been sent. It doesn't say whose, or when.
 pub fn is_in_open_month(db: State, _clerk: Staff, pair: Pair) -> Bool {

@@ -1,12 +1,14 @@
 // What staff and admins do to other people's accounts. Each can change those of a lower rank, and
-// admins can also demote or disable each other. Nobody can change their own, so an admin is always
-// left.
+// admins can also demote or disable each other. Nobody can demote or disable themselves, so an
+// admin is always left.
 //
 // Nothing here sets a password or an address, since whoever can do that can sign in as anyone, and
 // read what's private to them. People choose their own passwords, by a link that's mailed to them.
+import calls { Edit }
 import server/backend { After, Staff, Tx }
 import server/members
 import server/password_reset
+import ./access
 import ./account
 import ./account { UserName }
 import ./account_mail
@@ -34,6 +36,7 @@ pub data Person {
   is_invited: Bool,
   is_disabled: Bool,
   may_change: Bool,
+  may_rename: Bool,
 }
 
 export query list(staff: Staff) -> List<Person> {
@@ -46,6 +49,7 @@ export query list(staff: Staff) -> List<Person> {
     is_disabled: member.disabled,
     may_change: member.role < staff.role
       or (member.role == staff.role and staff.role >= Role.admin.rank() and member.id != staff.id),
+    may_rename: access.may_rename(staff, member.id, member.role),
   })
 }
 
@@ -72,6 +76,38 @@ Invitation is backend.Change {
 export mutation withdraw(staff: Staff, edit db: State, edit tx: Tx, id: Text) {
   members.withdraw_invitation(edit tx, id, members.as_staff(staff), database)
   db.names.remove(id)
+}
+
+// Claims and their histories have only a person's id, so the new name shows on old ones too.
+export mutation rename(
+  staff: Staff,
+  edit db: State,
+  edit tx: Tx,
+  id: Text,
+  change: Edit<UserName>,
+) -> UserName {
+  // Only an admin changes the name of another clerk or admin.
+  claim if succeeds and id != staff.id and staff.role < Role.admin.rank() {
+    (old tx).members.get(id) is some(member) and member.role <= Role.traveler.rank()
+  }
+
+  // That one name is saved as it was entered, and nothing else changes.
+  claim if succeeds {
+    (old db).names.row(id) is some(was)
+      and db.names.row(id) == change.over(was)
+      and db.names.differs_only_at(old db.names, id)
+      and identical(db, State { ..old db, names: db.names })
+  }
+
+  (some(member), some(saved)) =
+    (tx.members.get(id), db.names.get(id)) else fail calls.not_found("There's no such person.")
+  if not access.may_rename(staff, id, member.role) {
+    fail calls.forbidden("Only an admin can change the name of another clerk or an admin.")
+  }
+
+  name = change.over(saved)
+  db.names.put(id, name)
+  name
 }
 
 export mutation set_role(staff: Staff, edit _db: State, edit tx: Tx, id: Text, role: Role) {

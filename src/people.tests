@@ -1,8 +1,11 @@
-import test_tabs { open_tab }
+import calls { Edit }
+import test_tabs { css, open_tab }
 import server/scenarios { TestClient, anonymous, checkpoint }
 import ./account { mailed_code, signed_in }
+import ./district { in_month, new_district, seen_by }
 import ./main { play }
 import ./people
+import ./review
 import ./reset
 import ./roles { Role }
 
@@ -55,5 +58,100 @@ test "an admin can disable another, even the first, but not themselves" with sce
     ann.send(Server.people.set_disabled(id_of(ann, "admin"), true))
     expect first.send(Server.people.list()) fails e and e.kind is :signed_out
     expect ann.send(Server.people.set_disabled(ann_id, true)) fails e and e.kind is :forbidden
+  })
+}
+
+test "a corrected name shows on an accepted claim, its history and the spreadsheet"
+    with scenarios, test_tabs {
+  play(() => {
+    district = new_district()
+    (clerk, ann) = (copy district.clerk, district.claimant("ann"))
+    clerk.send(Server.review.accept(seen_by(clerk)))
+    reading = Server.review.one(id_of(clerk, "ann"), in_month("2027-02"))
+    (was, sheet) = (clerk.send(reading), clerk.get("/payroll/2027-02").body)
+
+    tab = clerk.open_tab("/people")
+    expect not tab.is_visible("Correct name of admin@example.com")
+    tab.click("Correct name of ann@example.com")
+    expect tab.value("Corrected name") == "ann"
+    for refused in [" ", "n".repeat(101)] {
+      tab.type("Corrected name", refused)
+      tab.click("Save name")
+      expect tab.is_visible("Enter a name of up to 100 characters.")
+    }
+
+    tab.type("Corrected name", "Anne Ruiz")
+    tab.click("Save name")
+    expect tab.has_text(css(".people"), "Anne Ruiz") and not tab.is_visible("Save name")
+
+    var expected = review.Review { ..was, traveler: "Anne Ruiz" }
+    expected.history[0].by = "Anne Ruiz"
+    expect clerk.send(reading) == expected
+    expect clerk.get("/payroll/2027-02").body.replace(`"`, "")
+      == sheet.replace(`"`, "").replace("\nann,", "\nAnne Ruiz,")
+    expect ann.open_tab("/months/2027-02").texts(css(".history div span"))
+      == ["Sent by Anne Ruiz", "Accepted by cy"]
+  })
+}
+
+test "a clerk corrects their own name or a traveler's, an admin anyone's, and a traveler nobody's"
+    with scenarios {
+  play(() => {
+    for (name, role) in [
+      ("ann", Role.traveler),
+      ("bo", :traveler),
+      ("cy", :clerk),
+      ("di", :clerk),
+      ("ed", :admin),
+    ] {
+      _ = invited(name, role)
+    }
+
+    admin = signed_in("admin")
+    everyone: List<Text> = ["admin", "ann", "bo", "cy", "di", "ed"]
+    for (caller, allowed) in [
+      ("ann", List<Text>()),
+      ("cy", ["ann", "bo", "cy"]),
+      ("admin", everyone),
+    ] {
+      client = signed_in(caller)
+      for name in everyone {
+        id = id_of(admin, name)
+        was = UserName(name_of(admin, id))
+        renaming = Server.people.rename(id, Edit.of(was, UserName("{was}+")))
+        if allowed.has(name) {
+          expect client.send(renaming) == "{was}+" and name_of(admin, id) == "{was}+"
+        } else {
+          expect client.send(renaming) fails e and e.kind is :forbidden
+          expect name_of(admin, id) == was
+        }
+      }
+    }
+  })
+}
+
+fn name_of(staff: TestClient, id: Str) -> Text {
+  staff.send(Server.people.list()).first_where(it => it.id == id)?.name else panic("not listed")
+}
+
+test "a screen that's out of date doesn't undo another's correction" with scenarios {
+  play(() => {
+    ((_, id), (clerk, _)) = (invited("ann"), invited("cy", :clerk))
+    _ = signed_in("admin")
+      .send(Server.people.rename(id, Edit.of(UserName("ann"), UserName("Anne"))))
+    expect clerk.send(Server.people.rename(id, Edit.of(UserName("ann"), UserName("Ann")))) fails e
+      and e.message.contains("changed")
+  })
+}
+
+test "a clerk can't change an admin's name by inviting them again" with scenarios {
+  play(() => {
+    (admin, (clerk, _)) = (signed_in("admin"), invited("cy", :clerk))
+    admin.send(Server.people.invite("ed", "ed@example.com", :admin))
+    for name in ["admin", "ed"] {
+      expect clerk.send(Server.people.invite("Mallory", "{name}@example.com", :traveler)) fails _
+    }
+
+    expect admin.send(Server.people.list()).map(it => it.name).sorted() == ["Admin", "cy", "ed"]
   })
 }

@@ -12,8 +12,9 @@ pub State is saved_state.Stored {
     State { names, schools, distances, rates, homes, days, claims, worksheets } = after
     is_clerk = tx.role >= Role.clerk.rank()
 
-    only_own_name = names.all_changes(before.names, (id, _, _) => id == tx.user_id)
-    tx.guard_rule("only a clerk can set someone else's name", only_own_name or is_clerk)
+    only_joins =
+      names.all_changes(before.names, (id, earlier, _) => id == tx.user_id and earlier is none)
+    tx.guard_rule("only a clerk can change a name, or set someone else's", only_joins or is_clerk)
 
     by_clerk = schools.all_changes(
       before.schools,

@@ -16,6 +16,7 @@ fn is_allowed(user_id: Str, status: Status? = none, make_edit: fn(edit State)) -
 
 fn sample_state(status: Status?) -> State {
   var db = State {}
+  db.names.insert("bo", "Bo")
   db.schools.insert("alder", SavedSchool { name: "Alder" })
   db.homes.insert("ann", Private("ann", HomeLists { first: Home { base: "alder" } }))
   if status is some(known) {
@@ -42,7 +43,9 @@ fn step_by(user_id: Str, status: Status) -> Event {
   }
 }
 
-test "only a clerk can set someone else's name" {
+test "only a clerk can change a name, or set someone else's" {
+  expect is_allowed("cy", db => db.names.put("bo", "Beau"))
+  expect not is_allowed(each("ann", "bo"), db => db.names.put("bo", "Beau"))
   expect is_allowed(each("ann", "cy"), db => db.names.put("ann", "Ann"))
   expect not is_allowed("bo", db => db.names.put("ann", "Ann"))
 }

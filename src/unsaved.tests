@@ -11,6 +11,7 @@ table Form | field: Str                      | typed: Str {
   home     | "Miles to Dogwood"              | "8.8"
   new_list | "Miles to Dogwood"              | "8.8"
   chart    | "Miles to Dogwood"              | "8.8"
+  person   | "Corrected name"                | "Cyd"
   school   | "Name"                          | "Elm"
 }
 
@@ -23,6 +24,7 @@ fn Form.fill_in(self, tab: BrowserTab) {
   }
 
   if self == :new_list { begin_list(tab, "I moved house", "2027-02-15") }
+  if self == :person { tab.click("Correct name of cy@example.com") }
   tab.type(@field, @typed)
 }
 
@@ -40,6 +42,7 @@ test "what's entered comes back, or the person is asked before they leave"
     address = match form {
       :day => "/days/2027-02-15"
       :home | :new_list => "/home"
+      :person => "/people"
       :chart | :school => "/schools/{district.cedar}"
     }
 

@@ -1,7 +1,11 @@
 // The clerk's list of accounts. For anyone else the query is refused, and they get the error page.
 import avatar { Avatar }
+import editing { Draft }
+import form_state
+import icons { Icon }
+import router
 import widgets/toasts
-import ../../src/account
+import ../../src/account { UserName }
 import ../../src/people { Person }
 import ../../src/roles { Role }
 import ./layout { Field }
@@ -54,10 +58,15 @@ view InviteForm(is_admin: Bool) {
 }
 
 view PersonRow(person: Person, is_admin: Bool) {
+  var is_renaming = false
+
   <li tabindex="-1">
     <Avatar name={person.name} aria-hidden="true"/>
     <div>
       {person.name}
+      if person.may_rename {
+        <button class="ghost icon small rename" title="Correct name" aria-label="Correct name of {person.email}" on.click={@is_renaming = true}><Icon name={icons.pencil}/></button>
+      }
       <small>
         "{person.email} · {person.role.name}"
         if person.is_invited { ", invited" }
@@ -92,5 +101,39 @@ view PersonRow(person: Person, is_admin: Bool) {
         </button>
       }
     }
+    if @is_renaming {
+      <NameForm person={person} on.close={@is_renaming = false}/>
+    }
   </li>
+}
+
+view NameForm(person: Person, on.close) {
+  var draft = Draft.of(UserName(person.name))
+
+  task ask_first {
+    run while form_state.is_dirty("name-{person.id}")
+
+    await router.ask_before_leaving("Leave without saving the name?")
+  }
+
+  <form
+    id="name-{person.id}"
+    class="name-form"
+    edits={edit @draft}
+    key={person.id}
+    on.submit={
+      await Server.people.rename(person.id, form)
+      toasts.show("Name corrected", kind: :success)
+      await on.close()
+    }
+  >
+    <Field label="Corrected name" value={edit @draft} required autofocus autocomplete="off"/>
+    <small class="muted">
+      "It will show everywhere, including on old claims and payroll's spreadsheets."
+    </small>
+    <div class="row">
+      <button type="button" on.click={on.close()}>"Cancel"</button>
+      <button class="primary">"Save name"</button>
+    </div>
+  </form>
 }
