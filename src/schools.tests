@@ -1,5 +1,5 @@
 import calls { Edit }
-import test_tabs { css }
+import test_tabs { BrowserTab, css }
 import server/scenarios
 import ./account { joined, signed_in }
 import ./district { log_day, new_district, seen_by, with_distance }
@@ -164,5 +164,19 @@ test "the clerk isn't asked for a distance that only a sent or accepted month dr
       clerk.send(Server.review.send_back(seen_by(clerk), "That road is closed."))
       expect clerk.send(Server.schools.needed()) == [pair_of(district.birch, district.cedar)]
     }
+  })
+}
+
+// Whether each school's column is as wide as the first's, and no wider than its figures need.
+fn has_even_columns(tab: BrowserTab) -> Bool {
+  widths = tab.bounding_boxes(css("thead th:not(:first-child)")).map(cell => cell.width)
+  widths.all(width => (width - widths[0]).abs() < 3.0 and width < 100.0)
+}
+
+test "the chart's columns stay together on a wide screen" with scenarios, test_tabs {
+  play(() => {
+    tab = new_district().clerk.open_tab("/schools")
+    tab.resize(1600, 900)
+    expect has_even_columns(tab)
   })
 }
