@@ -180,3 +180,20 @@ test "the chart's columns stay together on a wide screen" with scenarios, test_t
     expect has_even_columns(tab)
   })
 }
+
+test "so they do for any number of schools, and a chart that's too wide scrolls by itself"
+    with scenarios, test_tabs {
+  count = each(1, 2, 8, 30)
+  play(() => {
+    admin = signed_in("admin")
+    for i in 0..count { _ = admin.send(Server.schools.add("School {i}")) }
+    tab = admin.open_tab("/schools")
+    for width in [2400, 1000, 390] {
+      tab.resize(width, 900)
+      chart = tab.bounding_box(css(".mileage-chart"))
+      expect has_even_columns(tab) and chart.x + chart.width <= F64(width)
+      expect tab.overflows_horizontally(css(".mileage-chart"))
+        == (F64(164 + 88 * count) > chart.width + 2.0)
+    }
+  })
+}
