@@ -28,6 +28,8 @@
 .distance-fields label { display: flex; justify-content: space-between; align-items: center; gap: 0.75rem }
 .distance-fields input { min-width: 0; text-align: end; font-variant-numeric: tabular-nums }
 .mileage-chart { max-height: 72vh }
+/* The table then has just its least width, and leaves none spare for the last column. */
+.mileage-chart table { width: 0 }
 .mileage-chart th { white-space: normal; font-size: 0.75rem; line-height: 1.25; vertical-align: bottom; padding-block: 0.4rem }
 .mileage-chart td:first-child { white-space: normal; line-height: 1.25 }
 .mileage-chart td:has(.same-school) { background: var(--muted); color: var(--muted-foreground) }
