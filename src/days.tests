@@ -1,4 +1,4 @@
-import test_tabs { css }
+import test_tabs { BrowserTab, css }
 import server/scenarios { becomes_true, kill, start }
 import ./account { sign_in_by_form }
 import ./district { log_day, new_district, on, rows_of, send_month }
@@ -190,5 +190,22 @@ test "a visit to a school that has since closed can still be ticked" with scenar
     expect not tab.is_visible("Cedar")
     for label in ["Closed schools", "Cedar", "Save day"] { tab.click(label) }
     expect tab.texts(css(".logged .miles")) == ["8.2"]
+  })
+}
+
+// Whether all of it is in a window of that height, and clear of the links.
+fn is_in_view(tab: BrowserTab, target: Str, height: Int) -> Bool {
+  box = tab.bounding_box(target)
+  box.y >= 0.0
+    and box.y + box.height <= F64(height)
+    and not box.overlaps(tab.bounding_box(css("nav")))
+}
+
+test "on a phone, a day can be saved without scrolling" with scenarios, test_tabs {
+  play(() => {
+    tab = new_district().traveler("ann").open_tab("/days/2027-02-15")
+    tab.resize(390, 700)
+    tab.click("Cedar")
+    expect is_in_view(tab, "Save day", 700)
   })
 }
