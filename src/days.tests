@@ -209,3 +209,28 @@ test "on a phone, a day can be saved without scrolling" with scenarios, test_tab
     expect is_in_view(tab, "Save day", 700)
   })
 }
+
+test "so it can either way up, with any number of schools, and the button hides nothing"
+    with scenarios, test_tabs {
+  (width, height) = each((320, 568), (390, 844), (844, 390))
+  extra_schools = each(0, 30)
+  play(() => {
+    district = new_district()
+    for i in 0..extra_schools { _ = district.clerk.send(Server.schools.add("School {i}")) }
+    tab = district.traveler("ann").open_tab("/days/2027-02-15")
+    tab.resize(width, height)
+    expect is_in_view(tab, "Save day", height)
+
+    // A refusal is seen too, wherever the page was.
+    tab.click("Save day")
+    expect is_in_view(tab, css(".form-error"), height)
+    expect not tab.bounding_box(css(".form-error")).overlaps(tab.bounding_box("Save day"))
+
+    for name in ["Birch", "Cedar", "Alder"] { tab.click(css(".tile[aria-label={name}]")) }
+    expect is_in_view(tab, "Save day", height)
+    tab.scroll_by(css(".sum"), 0.0, 9000.0)
+    expect is_in_view(tab, "Save day", height)
+    note = tab.bounding_box("Note for the clerk (optional)")
+    expect note.y + note.height <= tab.bounding_box("Save day").y
+  })
+}
