@@ -104,6 +104,16 @@ a.date:hover { border-color: var(--primary-text) }
 .no-stops { padding: 1rem; border: 1px dashed var(--border); border-radius: var(--radius); color: var(--muted-foreground); text-align: center }
 .route { --gap: 0.9rem }
 .route > .primary { width: 100% }
+/* Where the route is below the tiles, Save day stays at the foot of the window, above any links. */
+@media (width < 64rem) {
+  :root:has(.day-editor) { scroll-padding-bottom: calc(var(--above-links, 0rem) + 4.5rem) }
+  .day-editor { padding-bottom: 3rem }
+  .route > .primary { position: fixed; z-index: 2; inset-inline-end: 1rem; bottom: calc(var(--above-links, 0rem) + 0.6rem); width: 12rem; min-height: 2.75rem; box-shadow: 0 0.15rem 0.75rem rgb(0 0 0 / 0.3) }
+}
+@media (max-width: 48rem) {
+  :root { --above-links: calc(3.5rem + env(safe-area-inset-bottom)) }
+  .route > .primary { width: calc(100% - 2rem) }
+}
 .visit-name { flex: 1; min-width: 0; margin-inline: 0.35rem; line-height: 1.25; overflow-wrap: anywhere }
 .leg { color: var(--muted-foreground); font-size: 0.875rem; font-variant-numeric: tabular-nums; white-space: nowrap }
 .sum { display: grid; gap: 0.35rem; padding-top: 1rem; border-top: 1px solid var(--border) }

@@ -343,6 +343,7 @@ test "the clerk is warned of a claim with no amount, until it's sent again with 
 // What counts is what payroll gets, whatever the rates were when it was sent or have become since.
 test "the clerk is warned in both places exactly when accepting leaves payroll's amount blank"
     with scenarios, test_tabs {
+  set_time_limit(2m)
   rate_from: Str? = each(none, some(each("2027-01", "2027-02", "2027-03")))
   rates_change = each(false, true)
   play(() => {

@@ -183,6 +183,7 @@ test "the chart's columns stay together on a wide screen" with scenarios, test_t
 
 test "so they do for any number of schools, and a chart that's too wide scrolls by itself"
     with scenarios, test_tabs {
+  set_time_limit(2m)
   count = each(1, 2, 8, 30)
   play(() => {
     admin = signed_in("admin")

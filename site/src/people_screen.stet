@@ -65,7 +65,14 @@ view PersonRow(person: Person, is_admin: Bool) {
     <div>
       {person.name}
       if person.may_rename {
-        <button class="ghost icon small rename" title="Correct name" aria-label="Correct name of {person.email}" on.click={@is_renaming = true}><Icon name={icons.pencil}/></button>
+        <button
+          class="ghost icon small rename"
+          title="Correct name"
+          aria-label="Correct name of {person.email}"
+          on.click={@is_renaming = true}
+        >
+          <Icon name={icons.pencil}/>
+        </button>
       }
       <small>
         "{person.email} · {person.role.name}"
