@@ -56,5 +56,5 @@ Claims:
 - An amount is rounded once for the month, and half a cent goes to the traveler.
 - Accepted claims are grouped for payroll by the month that was driven, and each shows when it was accepted.
 - No two schools share a name, and none is called "Home". A name is saved without extra spaces or invisible characters. A school can be closed but not deleted, and a closed one can still be ticked.
-- A person's name has 1 to 100 characters, and isn't blank. A corrected one shows everywhere, including old claims, histories and spreadsheets.
+- A person's name has up to 100 characters, and isn't blank. A corrected one shows everywhere, including old claims, histories and spreadsheets.
 - Nobody is mailed about a claim. Travelers see returned and unsent months when they open the app.
