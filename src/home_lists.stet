@@ -84,8 +84,5 @@ pub proof fn one_list_changed(earlier: HomeLists, later: HomeLists, was: Date?, 
     earlier.start_on(date) == was
       or later.start_on(date) == start
       or later.start_on(date) == earlier.start_on(date)
-  } by {
-    prove earlier.get(earlier.start_on(date)) is not none
-      and later.get(later.start_on(date)) is not none
   }
 }
