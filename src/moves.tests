@@ -263,3 +263,16 @@ test "a new base starts from the list in force on its date, and not from today's
     expect tab.is_visible("It will cover Feb 1, 2027 through Feb 14, 2027.")
   })
 }
+
+test "lists on the earliest and latest dates are shown, and can be removed"
+    with scenarios, test_tabs {
+  play(() => {
+    district = new_district()
+    ann = district.traveler("ann")
+    for start in ["0000-01-01", "0001-01-01", "9999-12-31"] { district.move_house(ann, start) }
+    tab = ann.open_tab("/home")
+    expect tab.count(css(".home-list")) == 4
+    for label in ["Remove your list from Dec 31, 9999", "Remove"] { tab.click(label) }
+    expect tab.count(css(".home-list")) == 3
+  })
+}
