@@ -36,5 +36,10 @@ pub fn worked_day(date: Date, trip: Trip, chart: Chart, home: Home) -> WorkedDay
   }
 }
 
+// No school is called "Home".
+pub fn WorkedDay.starts_and_ends_at_home(self) -> Bool {
+  @stops.first() == "Home" and @stops.last() == "Home"
+}
+
 // What the commute took off. That's less than the commute on a day that was shorter.
 pub fn deducted(day: Figures) -> Miles { day.driven - day.payable }

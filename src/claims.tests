@@ -192,8 +192,35 @@ test "the preview warns of a month that isn't over, and of a revealing day"
     _ = ann.send(Server.days.save(on("2027-03-01"), Edit.of(Trip {}, trip)))
     expect ann.open_tab("/months/2027-03/send").texts(css(".alert")) == [
       "March 2027 isn't over. Once it's accepted, you can't add any more days to it.",
+      commute_warning("Mon, Mar 1"),
       "The clerk might be able to work out a distance from your home from the payable miles for Mon, Mar 1.",
     ]
+  })
+}
+
+fn commute_warning(days: Str) -> Text {
+  "Your whole commute still comes off {days}. If you drove from or to home, even by way of your base, go back and switch that on."
+}
+
+test "the preview names each day that doesn't start and end at home" with scenarios, test_tabs {
+  play(() => {
+    district = new_district()
+    ann = district.traveler("ann")
+    (alder, cedar) = (Stop.school(district.alder), Stop.school(district.cedar))
+    trips = [
+      Trip { stops: [alder, cedar] },
+      Trip { from_home: false, stops: [alder, cedar] },
+      Trip { stops: [alder, :home, cedar] },
+      Trip { stops: [alder, cedar], to_home: false },
+      Trip { from_home: false, stops: [alder, :home, cedar], to_home: false },
+    ]
+
+    for i, trip in trips {
+      _ = ann.send(Server.days.save(on("2027-02-0{i + 1}"), Edit.of(Trip {}, trip)))
+    }
+
+    expect ann.open_tab("/months/2027-02/send").texts(css(".alert"))[0]
+      == commute_warning("Tue, Feb 2; Thu, Feb 4; Fri, Feb 5")
   })
 }
 

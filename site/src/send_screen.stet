@@ -62,10 +62,16 @@ view SendButton(statement: Statement) {
 
 view Warnings(month: YearMonth, days: [WorkedDay], today: Date) {
   live revealing = days.filter(day => day.may_reveal_home).map(day => day_text(day.date))
+  live not_from_home = days.filter(day => not day.starts_and_ends_at_home()).map(day => day_text(day.date))
 
   if not is_over(month, today) {
     <p class="alert warning">
       "{month_text(month)} isn't over. Once it's accepted, you can't add any more days to it."
+    </p>
+  }
+  if not @not_from_home.is_empty() {
+    <p class="alert warning">
+      "Your whole commute still comes off {@not_from_home.join("; ")}. If you drove from or to home, even by way of your base, go back and switch that on."
     </p>
   }
   if not @revealing.is_empty() {
