@@ -59,6 +59,11 @@
 .my-claims { max-width: 44rem }
 .my-claims .figures { flex: 0 0 8rem; text-align: end; font-variant-numeric: tabular-nums }
 .route-cell { display: grid; padding-block: 0.35rem; white-space: normal; overflow-wrap: anywhere }
+/* On a phone, a day is its date and payable miles, with the route and arithmetic close below. */
+@media (max-width: 48rem) {
+  .day-route::before { display: none }
+  .day-route .route-cell { padding-block: 0 }
+}
 
 .calendar { display: grid; margin-top: 2rem; grid-template-columns: repeat(7, minmax(0, 1fr)); gap: 0.3rem }
 .weekday { padding-inline: 0.5rem; font-size: 0.8rem; color: var(--muted-foreground) }

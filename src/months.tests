@@ -28,6 +28,24 @@ test "a month shows each day's arithmetic, and adds up only its own days"
   })
 }
 
+test "on a phone, a day's date and miles share a line, with its route and arithmetic below"
+    with scenarios, test_tabs {
+  width = each(320, 390, 768)
+  play(() => {
+    district = new_district()
+    ann = district.traveler("ann")
+    log_day(ann, "2027-02-12", [district.birch, district.cedar])
+    tab = ann.open_tab("/months/2027-02")
+    tab.resize(width, 800)
+    expect tab.texts(css("tbody td"))
+      == ["Fri, Feb 12", "Home → Birch → Cedar → Home 17.8 driven, less 12.0 commute", "5.8"]
+    (date, miles) = (tab.bounding_box(css(".row-link")), tab.bounding_box(css("tbody strong")))
+    expect (date.y - miles.y).abs() < 4.0 and date.x < miles.x
+    expect tab.bounding_box(css(".route-cell")).y >= date.y + date.height
+    expect tab.bounding_box(css("tbody tr")).height < 96.0
+  })
+}
+
 test "the calendar starts on the right weekday, and offers no day to come"
     with scenarios, test_tabs {
   play(() => {

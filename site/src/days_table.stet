@@ -31,10 +31,17 @@ fn row_for(day: WorkedDay) -> DayRow {
 pub view DaysTable(days: [WorkedDay], is_editable: Bool) {
   live columns = [
     data_table.column("date", "Date", width: 120),
-    data_table.column("route", "Route", sortable: false),
-    data_table.column("driven", "Driven", width: 96, numeric: true),
-    data_table.column("commute", "Less commute", sortable: false, width: 124, numeric: true),
-    data_table.column("payable", "Payable", width: 100, numeric: true),
+    data_table.column("route", "Route", sortable: false, cell_class: "day-route"),
+    data_table.column("driven", "Driven", width: 96, numeric: true, cell_class: "wide-only"),
+    data_table.column(
+      "commute",
+      "Less commute",
+      sortable: false,
+      width: 124,
+      numeric: true,
+      cell_class: "wide-only",
+    ),
+    data_table.column("payable", "Payable", width: 100, numeric: true, cell_class: "card-top"),
   ]
 
   live table = data_table.table(
@@ -52,7 +59,14 @@ pub view DaysTable(days: [WorkedDay], is_editable: Bool) {
           {day_text(row.date)}
         </a>
         "date" => "{day_text(row.date)}"
-        "route" => <Route route={row.route} note={row.note}/>
+        "route" => {
+          <Route route={row.route} note={row.note}/>
+          if (row.driven, row.commute) is (some(driven), some(commute)) {
+            <small class="muted narrow-only">
+              "{miles_text(driven)} driven, less {miles_text(commute)} commute"
+            </small>
+          }
+        }
         "driven" => "{or_dash(row.driven)}"
         "commute" => <span class="muted">{or_dash(row.commute)}</span>
         else => <strong>{or_dash(row.payable)}</strong>

@@ -62,7 +62,8 @@ view SendButton(statement: Statement) {
 
 view Warnings(month: YearMonth, days: [WorkedDay], today: Date) {
   live revealing = days.filter(day => day.may_reveal_home).map(day => day_text(day.date))
-  live not_from_home = days.filter(day => not day.starts_and_ends_at_home()).map(day => day_text(day.date))
+  live not_from_home =
+    days.filter(day => not day.starts_and_ends_at_home()).map(day => day_text(day.date))
 
   if not is_over(month, today) {
     <p class="alert warning">
