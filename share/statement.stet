@@ -1,4 +1,4 @@
-// A month as the clerk sees it: stops and payable miles. Nothing here has room for a distance from
+// A claim as the clerk sees it: stops and payable miles. Nothing here has room for a distance from
 // home, the miles driven or the commute.
 import time { Date, YearMonth }
 import server/store
@@ -9,7 +9,8 @@ import ./worksheet { WorkedDay }
 // Schools go by their names here, so renaming one later doesn't change a claim.
 pub data ClaimedDay { key date: Date, base: Text, stops: List<Text>, note: Text, payable: Payable }
 
-pub data Statement { month: YearMonth, days: List<ClaimedDay>, rate: Rate? }
+// A traveler's claims for a month are numbered from 1.
+pub data Statement { month: YearMonth, number: Int = 1, days: List<ClaimedDay>, rate: Rate? }
   where has_each_date_once(month, days)
 
 fn has_each_date_once(month: YearMonth, days: [ClaimedDay]) -> Bool {
@@ -115,7 +116,7 @@ pub Statement is store.Row {
       }
     })
 
-    Statement { month: old.month, days, rate: old.rate }
+    Statement { month: old.month, number: 1, days, rate: old.rate }
   }
 }
 

@@ -90,12 +90,12 @@ pub fn own_trips_in(db: State, user: User, month: YearMonth) -> List<(Date, Trip
 
 // The months that have a day, with the newest first.
 pub fn own_months(db: State, user: User) -> List<YearMonth> {
-  months_of(db.days.all().under(user.id).keys())
+  months_of(db.days.all().under(user.id).keys().map(key => key.1))
 }
 
-fn months_of(keys: [(Text, Date)]) -> List<YearMonth> {
+fn months_of(dates: [Date]) -> List<YearMonth> {
   var months = List<YearMonth>()
-  for date in reverse keys.map(key => key.1).sorted() {
+  for date in reverse dates.sorted() {
     if months.last() != date.year_month() { months.push(date.year_month()) }
   }
 
@@ -107,20 +107,21 @@ pub fn latest_own_trips(db: State, user: User, limit: Int) -> List<Trip> {
   db.days.all().under(user.id).reversed().limit(limit).map(row => row.value())
 }
 
-pub fn own_claim(db: State, user: User, month: YearMonth) -> Claim? {
-  db.claims.get(claim_key(user.id, month))
+pub fn own_claim(db: State, user: User, month: YearMonth, number: Int) -> Claim? {
+  db.claims.get(claim_key(user.id, month, number))
 }
 
-// This is for a month that has been sent.
-pub fn own_worksheet(db: State, user: User, month: YearMonth) -> Worksheet {
-  stored = db.worksheets.get(claim_key(user.id, month)) else panic("sending saves a worksheet")
+// This is for a claim that has been sent.
+pub fn own_worksheet(db: State, user: User, month: YearMonth, number: Int) -> Worksheet {
+  stored =
+    db.worksheets.get(claim_key(user.id, month, number)) else panic("sending saves a worksheet")
   own(user, stored) else panic("a worksheet is saved under its owner's id")
 }
 
 // Returns why a traveler may not change their month, or none if they may.
 fn month_refusal(db: State, user: User, month: YearMonth) -> Text? {
   name = "{time.month_names[month.month - 1]} {month.year}"
-  match own_claim(db, user, month)?.status {
+  match own_claim(db, user, month, 1)?.status {
     some(:sent) => "{name} is with the clerk. Take it back if you need to change it."
     some(:accepted) => "{name} has been accepted, so it can't change."
     else => none
@@ -150,7 +151,7 @@ pub fn may_rename(clerk: Staff, id: Str, rank: Int) -> Bool {
 // This is all that a clerk learns of days that haven't been sent. It doesn't say whose, or when.
 pub fn is_in_open_month(db: State, _clerk: Staff, pair: Pair) -> Bool {
   db.days.all_with_key(it => it.school_pair, pair).keys().any(((traveler_id, date)) => {
-    not is_locked(db.claims.get(claim_key(traveler_id, date.year_month()))?.status)
+    not is_locked(db.claims.get(claim_key(traveler_id, date.year_month(), 1))?.status)
   })
 }
 
@@ -167,7 +168,7 @@ pub fn claims_with(db: State, _clerk: Staff, status: Status) -> List<(ClaimKey, 
 
 // The newest come first.
 pub fn accepted_months(db: State, _clerk: Staff) -> List<YearMonth> {
-  months_of(db.claims.all_by(it => it.accepted_month).keys())
+  months_of(db.claims.all_by(it => it.accepted_month).keys().map(key => key.1))
 }
 
 pub fn accepted_in(db: State, _clerk: Staff, month: YearMonth) -> List<(ClaimKey, Claim)> {
@@ -187,9 +188,8 @@ pub fn accepted_in(db: State, _clerk: Staff, month: YearMonth) -> List<(ClaimKey
   db.claims.all_with_key(it => it.accepted_month, month.first_day()).to_list()
 }
 
-pub fn claim_to_read(db: State, _clerk: Staff, traveler_id: Str, month: YearMonth) -> Claim {
-  saved =
-    db.claims.get(claim_key(traveler_id, month)) else fail calls.not_found("There's no such claim.")
+pub fn claim_to_read(db: State, _clerk: Staff, key: ClaimKey) -> Claim {
+  saved = db.claims.get(key) else fail calls.not_found("There's no such claim.")
   if saved.status == :taken_back { fail calls.not_found(taken_back) }
   saved
 }
@@ -206,15 +206,9 @@ pub table decision_refusal(status: Status, is_own: Bool) -> Str? {
 }
 
 // `decider_id` is the change's `tx.user_id`, which is what the rules' proofs go by.
-pub fn claim_to_decide(
-  db: State,
-  clerk: Staff,
-  decider_id: Str,
-  traveler_id: Str,
-  month: YearMonth,
-) -> Claim {
-  saved = claim_to_read(db, clerk, traveler_id, month)
-  if decision_refusal(saved.status, is_own: traveler_id == decider_id) is some(reason) {
+pub fn claim_to_decide(db: State, clerk: Staff, decider_id: Str, key: ClaimKey) -> Claim {
+  saved = claim_to_read(db, clerk, key)
+  if decision_refusal(saved.status, is_own: key.0 == decider_id) is some(reason) {
     fail calls.forbidden(reason)
   }
 

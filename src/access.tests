@@ -78,7 +78,7 @@ test "a claim doesn't tell the clerk how far away its traveler lives" with scena
     )
     send_month(ann, "2027-02")
     _ = district.clerk.send(
-      Server.review.one(seen_by(district.clerk).value.traveler_id, in_month("2027-02"))
+      Server.review.one(seen_by(district.clerk).value.traveler_id, in_month("2027-02"), 1)
     )
     _ = district.clerk.get("/payroll/2027-02")
   })
@@ -194,7 +194,7 @@ test "nobody else can tell what's in a month that's unsent or taken back" with s
       () => ann.post_call(Server.days.save(on("2027-02-11"), Edit.of(Trip {}, trip))),
     )
     send_month(ann, "2027-02")
-    ann.send(Server.claims.take_back(in_month("2027-02")))
+    ann.send(Server.claims.take_back(in_month("2027-02"), 1))
     _ = bo.send(Server.days.to_edit(on("2027-02-11")))
     _ = bo.send(Server.months.one(in_month("2027-02")))
     withdraw_an_invitation(district.clerk)
@@ -283,10 +283,11 @@ fn claim_three_months(traveler: TestClient, name: Str, district: District) {
     send_month(traveler, month)
   }
 
-  traveler.send(Server.claims.take_back(in_month("2027-02")))
+  traveler.send(Server.claims.take_back(in_month("2027-02"), 1))
   december = district.clerk.send(Server.review.inbox()).waiting
     .first_where(it => it.month == in_month("2026-12"))
   traveler_id = december?.traveler_id else panic("it has just been sent")
-  submission = district.clerk.send(Server.review.one(traveler_id, in_month("2026-12"))).submission
+  submission =
+    district.clerk.send(Server.review.one(traveler_id, in_month("2026-12"), 1)).submission
   district.clerk.send(Server.review.accept(Seen.of(submission)))
 }

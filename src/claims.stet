@@ -13,23 +13,25 @@ import ./state { Claim, Event, State, Worksheet, claim_key }
 
 // Saves the month's figures as they are now. No later change to a distance or a rate reaches them.
 export mutation send(user: User, edit db: State, edit tx: Tx, seen: Seen<Statement>) {
+  spec key = claim_key(user.id, seen.value.month, seen.value.number)
+
   // What's saved is what the traveler saw, and what their saved days and distances come to.
   claim if succeeds {
-    db.claims.row(claim_key(user.id, seen.value.month)) is some(saved)
+    db.claims.row(key) is some(saved)
       and saved.status == :sent
       and saved.statement == seen.value
       and owed.is_owed(saved.statement, old db, user.id)
   }
 
   // An open month can be sent just as it's shown.
-  claim if not is_locked((old db).claims.row(claim_key(user.id, seen.value.month))?.status)
+  claim if not is_locked((old db).claims.row(key)?.status)
       and months.worked_out(old db, user, seen.value.month).statement == seen.value {
     succeeds
   }
 
   // The traveler's own copy of the arithmetic has the same days and payable miles.
   claim if succeeds {
-    db.worksheets.row(claim_key(user.id, seen.value.month)) is some(stored)
+    db.worksheets.row(key) is some(stored)
       and access.own(user, stored) is some(worksheet)
       and claimed_days(worksheet.days) == seen.value.days
   }
@@ -46,32 +48,33 @@ export mutation send(user: User, edit db: State, edit tx: Tx, seen: Seen<Stateme
   )
 
   seen.check_unchanged(statement)
-  var history = access.own_claim(db, user, month)?.history else []
+  var history = access.own_claim(db, user, month, statement.number)?.history else []
   history.push(Event { status: :sent, by: user.id, at: tx.now })
   distances = school_distances_in(db, user, month)
-  db.claims.put(claim_key(user.id, month), Claim { status: :sent, statement, distances, history })
-  db.worksheets.put(claim_key(user.id, month), Private(user.id, Worksheet { days: worked.days }))
+  sent_key = claim_key(user.id, month, statement.number)
+  db.claims.put(sent_key, Claim { status: :sent, statement, distances, history })
+  db.worksheets.put(sent_key, Private(user.id, Worksheet { days: worked.days }))
 }
 
-export mutation take_back(user: User, edit db: State, edit tx: Tx, month: YearMonth) {
-  var sent =
-    access.own_claim(db, user, month) else fail calls.not_found("That month hasn't been sent.")
+export mutation take_back(user: User, edit db: State, edit tx: Tx, month: YearMonth, number: Int) {
+  var sent = access.own_claim(db, user, month, number)
+    else fail calls.not_found("That month hasn't been sent.")
   match sent.status {
     :accepted => fail calls.forbidden("The clerk has already accepted this month.")
     :taken_back | :returned => return
     :sent => sent.move_to(Event { status: :taken_back, by: user.id, at: tx.now })
   }
 
-  db.claims.put(claim_key(user.id, month), sent)
+  db.claims.put(claim_key(user.id, month, number), sent)
 }
 
 // A returned month that has lost its last day can't be sent again, so the clerk stops waiting for
 // it.
 pub fn take_back_if_emptied(edit db: State, user: User, now: Moment, month: YearMonth) {
-  var saved = access.own_claim(db, user, month) else return
+  var saved = access.own_claim(db, user, month, 1) else return
   if saved.status == :returned and access.own_trips_in(db, user, month).is_empty() {
     saved.move_to(Event { status: :taken_back, by: user.id, at: now })
-    db.claims.put(claim_key(user.id, month), saved)
+    db.claims.put(claim_key(user.id, month, 1), saved)
   }
 }
 

@@ -26,7 +26,7 @@ test "a sent month keeps its figures, and follows the distances again once it's 
 
     district.set_distance(district.birch, district.cedar, 6.2)
     expect ann.send(Server.months.one(february)) == sent
-    ann.send(Server.claims.take_back(february))
+    ann.send(Server.claims.take_back(february, 1))
     expect ann.send(Server.months.one(february)).statement?.miles() == 21.8
   })
 }

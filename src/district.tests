@@ -119,7 +119,7 @@ pub fn District.claimant(self, name: Str) -> TestClient {
 // The first claim that's waiting, as the clerk's screen would have it.
 pub fn seen_by(clerk: TestClient) -> Seen<Submission> {
   first = copy clerk.send(Server.review.inbox()).waiting[0]
-  Seen.of(clerk.send(Server.review.one(first.traveler_id, first.month)).submission)
+  Seen.of(clerk.send(Server.review.one(first.traveler_id, first.month, first.number)).submission)
 }
 
 // ## Reading a screen

@@ -77,7 +77,8 @@ fn Cast.perform(self, step: Action) {
     }
     :accept(decider, who, month) | :send_back(decider, who, month) => {
       client = if decider == :admin { @admin } else { clerk }
-      seen = Seen.of(client.send(Server.review.one(@ids[Int(who)], in_month(month.iso))).submission)
+      seen =
+        Seen.of(client.send(Server.review.one(@ids[Int(who)], in_month(month.iso), 1)).submission)
       client.send(
         if step is :accept(_, _, _) {
           Server.review.accept(seen)
@@ -87,7 +88,7 @@ fn Cast.perform(self, step: Action) {
       )
     }
     :take_back(who, month) =>
-      @travelers[Int(who)].send(Server.claims.take_back(in_month(month.iso)))
+      @travelers[Int(who)].send(Server.claims.take_back(in_month(month.iso), 1))
     :log(who, day, route) => {
       saved = @travelers[Int(who)].send(Server.days.to_edit(on(day.iso()))).saved
       stops = route.stops.map(place => @stop(place))
@@ -236,7 +237,7 @@ fn Cast.compare_clerk(self, model: Model) {
 
   for who in Traveler.all {
     for month in Month.all {
-      reading = Server.review.one(@ids[Int(who)], in_month(month.iso))
+      reading = Server.review.one(@ids[Int(who)], in_month(month.iso), 1)
       if model.claims.get((who, month)) is some(sent) and sent.status != :taken_back {
         shown = clerk.send(reading)
         expect shown.status == sent.status and sheet_of(shown.submission.statement) == sent.sheet
@@ -286,7 +287,7 @@ fn Cast.compare_gaps(self, model: Model) {
 // Each waiting claim, as its screen has it.
 fn Cast.waiting(self) -> List<Review> {
   @admin.send(Server.review.inbox()).waiting
-    .map(it => @admin.send(Server.review.one(it.traveler_id, it.month)))
+    .map(it => @admin.send(Server.review.one(it.traveler_id, it.month, it.number)))
 }
 
 // If anything on a claim's screen has changed, a decision from the earlier screen is refused.

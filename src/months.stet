@@ -25,7 +25,7 @@ pub data Month {
 }
 
 export query one(user: User, db: State, month: YearMonth) -> Month {
-  spec row = db.claims.row(claim_key(user.id, month))
+  spec row = db.claims.row(claim_key(user.id, month, 1))
   spec is_fixed = row?.status is some(:sent | :accepted)
 
   // A sent or accepted month is shown as it was saved, and any other as it comes to today.
@@ -39,7 +39,7 @@ export query one(user: User, db: State, month: YearMonth) -> Month {
     statement.month == month and owed.is_owed(statement, db, user.id)
   }
 
-  saved = access.own_claim(db, user, month) else return worked_out(db, user, month)
+  saved = access.own_claim(db, user, month, 1) else return worked_out(db, user, month)
   shown = if is_locked(saved.status) {
     as_sent(db, user, saved)
   } else {
@@ -95,7 +95,7 @@ pub fn worked_out(db: State, user: User, month: YearMonth) -> Month {
   rate = rate_in(db, month)
   var statement: Statement? = none
   if claimed_days(days) is some(claimed) and not claimed.is_empty() {
-    statement = Statement { month, days: claimed, rate }
+    statement = Statement { month, number: 1, days: claimed, rate }
   }
 
   Month { days, gaps: gaps_of(month, trips, chart, lists), rate, statement }
@@ -120,7 +120,7 @@ fn gaps_on(date: Date, route: [Stop], chart: Chart, lists: HomeLists) -> List<Ga
 
 fn as_sent(db: State, user: User, saved: Claim) -> Month {
   statement = saved.statement
-  days = access.own_worksheet(db, user, statement.month).days
+  days = access.own_worksheet(db, user, statement.month, statement.number).days
   Month { days, gaps: [], rate: statement.rate, statement }
 }
 

@@ -16,7 +16,7 @@ import ./state { Claim, State }
 // the list that's in force on its date.
 pub spec fn is_owed(statement: Statement, db: State, traveler_id: Text) -> Bool {
   // The clerk sees all of a Statement, so a new field won't compile until it's listed here.
-  Statement { month, days, rate } = statement
+  Statement { month, number: _, days, rate } = statement
   lists = saved_lists(db, traveler_id)
   is_rate_for(rate, db, month)
     and every day in days {

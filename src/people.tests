@@ -67,7 +67,7 @@ test "a corrected name shows on an accepted claim, its history and the spreadshe
     district = new_district()
     (clerk, ann) = (copy district.clerk, district.claimant("ann"))
     clerk.send(Server.review.accept(seen_by(clerk)))
-    reading = Server.review.one(id_of(clerk, "ann"), in_month("2027-02"))
+    reading = Server.review.one(id_of(clerk, "ann"), in_month("2027-02"), 1)
     (was, sheet) = (clerk.send(reading), clerk.get("/payroll/2027-02").body)
 
     tab = clerk.open_tab("/people")

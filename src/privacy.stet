@@ -17,13 +17,13 @@ import ./state { Claim, Day, State, Worksheet }
 // One of a traveler's rows as it might have been, or none if they had never saved it.
 pub type Secret =
   | lists(Private<HomeLists>?)
-  | worksheet(Date, Private<Worksheet>?)
+  | worksheet(Date, Int, Private<Worksheet>?)
   | day(Date, Day?)
-  | month_claim(Date, Claim?)
+  | month_claim(Date, Int, Claim?)
 
 pub type ClerkQuery =
   | inbox
-  | review(Text, YearMonth)
+  | review(Text, YearMonth, Int)
   | accepted(YearMonth?)
   | rates
   | school(Text)
@@ -41,14 +41,15 @@ pub fn clerk_cannot_tell(
 ) -> ProofOnly<Bool> fails nothing {
   claim result
 
-  if secret is :month_claim(_, _) or (secret is :day(_, _) and query is :needed_distances) {
+  if secret is :month_claim(_, _, _) or (secret is :day(_, _) and query is :needed_distances) {
     return proof_only(true)
   }
 
   other = with_secret(db, traveler_id, secret)
   match query {
     :inbox => agree(db, other, state => review.inbox(clerk, state))
-    :review(id, month) => agree(db, other, state => review.one(clerk, state, id, month))
+    :review(id, month, number) =>
+      agree(db, other, state => review.one(clerk, state, id, month, number))
     :accepted(month) => agree(db, other, state => payroll.accepted(clerk, state, month))
     :rates => agree(db, other, state => rates.list(clerk, state))
     :school(id) => agree(db, other, state => schools.one(clerk, state, id))
@@ -85,12 +86,14 @@ fn with_secret(db: State, traveler_id: Text, secret: Secret) -> State {
   match secret {
     :lists(some(lists)) => other.homes.put(traveler_id, lists)
     :lists(none) => other.homes.remove(traveler_id)
-    :worksheet(month, some(worksheet)) => other.worksheets.put((traveler_id, month), worksheet)
-    :worksheet(month, none) => other.worksheets.remove((traveler_id, month))
+    :worksheet(month, number, some(worksheet)) =>
+      other.worksheets.put((traveler_id, month, number), worksheet)
+    :worksheet(month, number, none) => other.worksheets.remove((traveler_id, month, number))
     :day(date, some(day)) => other.days.put((traveler_id, date), day)
     :day(date, none) => other.days.remove((traveler_id, date))
-    :month_claim(month, some(saved)) => other.claims.put((traveler_id, month), saved)
-    :month_claim(month, none) => other.claims.remove((traveler_id, month))
+    :month_claim(month, number, some(saved)) =>
+      other.claims.put((traveler_id, month, number), saved)
+    :month_claim(month, number, none) => other.claims.remove((traveler_id, month, number))
   }
 
   other

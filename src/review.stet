@@ -9,7 +9,7 @@ import ./access
 import ./account
 import ./months { steps_of }
 import ./rates { rate_in }
-import ./state { Claim, Event, State, claim_key }
+import ./state { Claim, ClaimKey, Event, State, claim_key }
 
 pub type Reason = Text
   where not it.is_blank() and it.char_count() <= 500, "Say what to change, in up to 500 characters."
@@ -19,6 +19,7 @@ pub data Summary {
   traveler_id: Text,
   traveler: Text,
   month: YearMonth,
+  number: Int,
   status: Status,
   day_count: Int,
   miles: Payable,
@@ -28,6 +29,7 @@ pub data Summary {
 
 pub fn summary_of(db: State, traveler_id: Str, saved: Claim) -> Summary {
   claim result.traveler_id == traveler_id and result.month == saved.statement.month
+  claim result.number == saved.statement.number
   claim result.status == saved.status and result.day_count == saved.statement.days.size
   claim result.miles == saved.statement.miles() and result.amount == saved.statement.amount()
 
@@ -35,6 +37,7 @@ pub fn summary_of(db: State, traveler_id: Str, saved: Claim) -> Summary {
     traveler_id,
     traveler: account.name_of(db, traveler_id),
     month: saved.statement.month,
+    number: saved.statement.number,
     status: saved.status,
     day_count: saved.statement.days.size,
     miles: saved.statement.miles(),
@@ -61,6 +64,10 @@ export query inbox(clerk: Staff, db: State) -> Inbox {
 // What a decision rests on. `revision` tells a claim that was sent again from the one before.
 pub data Submission { traveler_id: Text, statement: Statement, revision: Int, is_out_of_date: Bool }
 
+fn key_of(seen: Submission) -> ClaimKey {
+  claim_key(seen.traveler_id, seen.statement.month, seen.statement.number)
+}
+
 fn submission_of(db: State, traveler_id: Str, saved: Claim) -> Submission {
   Submission {
     traveler_id,
@@ -85,9 +92,15 @@ pub data Review {
   refusal: Text?,  // Why this clerk can't decide on it.
 }
 
-export query one(clerk: Staff, db: State, traveler_id: Text, month: YearMonth) -> Review {
+export query one(
+  clerk: Staff,
+  db: State,
+  traveler_id: Text,
+  month: YearMonth,
+  number: Int,
+) -> Review {
   // The clerk gets the claim as it was sent, unless it has been taken back.
-  spec row = db.claims.row(claim_key(traveler_id, month))
+  spec row = db.claims.row(claim_key(traveler_id, month, number))
   claim succeeds == (row?.status is some(:sent | :returned | :accepted))
   claim if succeeds {
     result.submission.traveler_id == traveler_id
@@ -95,7 +108,7 @@ export query one(clerk: Staff, db: State, traveler_id: Text, month: YearMonth) -
       and result.status == row?.status
   }
 
-  saved = access.claim_to_read(db, clerk, traveler_id, month)
+  saved = access.claim_to_read(db, clerk, claim_key(traveler_id, month, number))
   Review {
     submission: submission_of(db, traveler_id, saved),
     traveler: account.name_of(db, traveler_id),
@@ -126,16 +139,17 @@ export mutation send_back(
 }
 
 fn decide(edit db: State, clerk: Staff, seen: Seen<Submission>, event: Event) {
-  (traveler_id, month) = (seen.value.traveler_id, seen.value.statement.month)
-  var saved = access.claim_to_decide(db, clerk, event.by, traveler_id, month)
-  seen.check_unchanged(submission_of(db, traveler_id, saved))
+  key = key_of(seen.value)
+  var saved = access.claim_to_decide(db, clerk, event.by, key)
+  seen.check_unchanged(submission_of(db, key.0, saved))
   saved.move_to(event)
-  db.claims.put(claim_key(traveler_id, month), saved)
+  db.claims.put(key, saved)
 }
 
 // The claim is someone else's, and is waiting just as the clerk saw it.
 spec fn may_decide(db: State, clerk_id: Text, seen: Submission) -> Bool {
-  saved = db.claims.row(claim_key(seen.traveler_id, seen.statement.month)) else return false
+  saved = db.claims.row(claim_key(seen.traveler_id, seen.statement.month, seen.statement.number))
+    else return false
   seen.traveler_id != clerk_id
     and saved.status == :sent
     and saved.statement == seen.statement
@@ -144,6 +158,7 @@ spec fn may_decide(db: State, clerk_id: Text, seen: Submission) -> Bool {
 }
 
 spec fn is_decided(db: State, seen: Submission, decision: Status) -> Bool {
-  saved = db.claims.row(claim_key(seen.traveler_id, seen.statement.month)) else return false
+  saved = db.claims.row(claim_key(seen.traveler_id, seen.statement.month, seen.statement.number))
+    else return false
   saved.status == decision and saved.statement == seen.statement
 }

@@ -21,7 +21,7 @@ test "an accepted month never changes, whatever happens afterward" with scenario
     (clerk, ann, february) = (copy district.clerk, district.claimant("ann"), in_month("2027-02"))
     seen = seen_by(clerk)
     clerk.send(Server.review.accept(seen))
-    reading = Server.review.one(seen.value.traveler_id, february)
+    reading = Server.review.one(seen.value.traveler_id, february, 1)
     (anns_view, clerks_view) = (ann.send(Server.months.one(february)), clerk.send(reading))
 
     district.set_distance(district.alder, district.cedar, 20.0)
@@ -45,7 +45,7 @@ test "an accepted month never changes, whatever happens afterward" with scenario
     why = "February 2027 has been accepted, so it can't change."
     expect log_day(ann, "2027-02-02", [district.birch]) fails e and e.message == why
     expect send_month(ann, "2027-02") fails e and e.message == why
-    expect ann.send(Server.claims.take_back(february)) fails e
+    expect ann.send(Server.claims.take_back(february, 1)) fails e
       and e.message.contains("already accepted")
     expect clerk.send(Server.review.send_back(seen, "Wait")) fails e
       and e.message.contains("already been accepted")
@@ -60,7 +60,7 @@ test "a clerk can't accept figures that they haven't seen" with scenarios {
     district = new_district()
     ann = district.claimant("ann")
     stale = seen_by(district.clerk)
-    ann.send(Server.claims.take_back(in_month("2027-02")))
+    ann.send(Server.claims.take_back(in_month("2027-02"), 1))
     expect district.clerk.send(Server.review.accept(stale)) fails e
       and e.message.contains("taken this claim back")
     expect district.clerk.send(Server.review.inbox()) == Inbox { waiting: [], returned: [] }
@@ -85,7 +85,7 @@ test "only another clerk can decide on a claim" with scenarios {
       expect bo.send(deciding) fails e and e.kind is :forbidden
     }
 
-    expect bo.send(Server.review.one(seen.value.traveler_id, in_month("2027-02"))) fails e
+    expect bo.send(Server.review.one(seen.value.traveler_id, in_month("2027-02"), 1)) fails e
       and e.kind is :forbidden
     signed_in("admin").send(Server.review.accept(seen))
   })
@@ -100,7 +100,7 @@ test "when two clerks and the traveler act at once, just one of them takes effec
       (accepting, returning, _) = tasks.all(
         () => district.clerk.post_call(Server.review.accept(seen)),
         () => admin.post_call(Server.review.send_back(seen, "Check the 10th")),
-        () => ann.post_call(Server.claims.take_back(february)),
+        () => ann.post_call(Server.claims.take_back(february, 1)),
       )
 
       month = ann.send(Server.months.one(february))
@@ -199,7 +199,7 @@ test "a claim that changes while the clerk is asked isn't accepted" with scenari
     tab.click("ann, February 2027")
     tab.click("Accept claim")
     tab.hide()
-    ann.send(Server.claims.take_back(in_month("2027-02")))
+    ann.send(Server.claims.take_back(in_month("2027-02"), 1))
     log_day(ann, "2027-02-11", [district.cedar])
     send_month(ann, "2027-02")
     tab.show()

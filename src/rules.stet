@@ -36,7 +36,7 @@ pub State is saved_state.Stored {
     proved require kept_own_home
 
     only_open_days = days.all_changes(before.days, (key, _, _) => {
-      key.0 == tx.user_id and before.is_open(claim_key(key.0, key.1.year_month()))
+      key.0 == tx.user_id and before.is_open(claim_key(key.0, key.1.year_month(), 1))
     })
       and worksheets.all_changes(before.worksheets, (key, _, worksheet) => {
         key.0 == tx.user_id and worksheet?.owner == tx.user_id and before.is_open(key)
@@ -50,11 +50,14 @@ pub State is saved_state.Stored {
 
     // A claim's own type keeps its days in its month, and each date to one day.
     in_own_month = claims.all_changes(before.claims, (key, earlier, later) => {
-      month = later?.statement.month else return false
-      key.1 == month.first_day() or earlier?.statement.month == month
+      statement = later?.statement else return false
+      key == claim_key(key.0, statement.month, statement.number) or earlier?.statement == statement
     })
 
-    kept_own_month = tx.keeps_rule("a month has one claim, which is never deleted", in_own_month)
+    kept_own_month = tx.keeps_rule(
+      "a claim is saved under its month and number, and is never deleted",
+      in_own_month,
+    )
     proved require kept_own_month
 
     in_turn = claims.all_changes(before.claims, (key, earlier, later) => {

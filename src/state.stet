@@ -42,17 +42,20 @@ pub DayIndexes is store.Indexes<(Text, Date), Day> {
   }
 }
 
-// The traveler's id, and the month's first day.
-pub type ClaimKey = (Text, Date)
+// The traveler's id, the month's first day, and the claim's number.
+pub type ClaimKey = (Text, Date, Int)
 
-pub fn claim_key(traveler_id: Str, month: YearMonth) -> ClaimKey {
-  (traveler_id, month.first_day())
+pub fn claim_key(traveler_id: Str, month: YearMonth, number: Int) -> ClaimKey {
+  (traveler_id, month.first_day(), number)
 }
+
+// A month used to have just one claim.
+fn as_first_claim(old: (Text, Date)) -> ClaimKey? { (old.0, old.1, 1) }
 
 // `by` is a user's id.
 pub data Event { status: Status, by: Text, at: Moment, reason: Text = "" }
 
-// A month as it was last sent. `distances` has those between schools that it was worked out from.
+// A claim as it was last sent. `distances` has those between schools that it was worked out from.
 pub data Claim {
   status: Status,
   statement: Statement,
@@ -90,7 +93,10 @@ pub type State {
   pub worksheets: store.Table<ClaimKey, Private<Worksheet>> = store.Table(),
 }
 
-pub State is store.Tables
+pub State is store.Tables {
+  claims as store.key_version(2, by: as_first_claim)
+  worksheets as store.key_version(2, by: as_first_claim)
+}
 
 pub const database = saved_state.Database<State>.new()
 

@@ -26,7 +26,7 @@ fn sample_state(status: Status?) -> State {
   db
 }
 
-fn february_of(traveler_id: Str) -> ClaimKey { claim_key(traveler_id, in_month("2027-02")) }
+fn february_of(traveler_id: Str) -> ClaimKey { claim_key(traveler_id, in_month("2027-02"), 1) }
 
 fn claim_for(payable: miles.Payable, status: Status) -> Claim {
   day = ClaimedDay { date: on("2027-02-10"), base: "Alder", stops: [], note: "", payable }
@@ -92,9 +92,10 @@ fn move_claim(
   db.claims.put(key, Claim { ..claim_for(payable, status), history })
 }
 
-test "a month has one claim, which is never deleted" {
-  march = claim_key("ann", in_month("2027-03"))
-  expect not is_allowed("ann", db => move_claim(edit db, march, "ann", :sent))
+test "a claim is saved under its month and number, and is never deleted" {
+  elsewhere =
+    each(claim_key("ann", in_month("2027-03"), 1), claim_key("ann", in_month("2027-02"), 2))
+  expect not is_allowed("ann", db => move_claim(edit db, elsewhere, "ann", :sent))
   expect not is_allowed(
     each("ann", "cy"),
     each(Status.all),

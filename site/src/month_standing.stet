@@ -10,7 +10,7 @@ pub view MonthStanding(month: YearMonth, shown: Month) {
     :sent => {
       <div class="alert notice">
         <div>"The clerk has this month, so its days and figures are fixed."</div>
-        <button on.click={await Server.claims.take_back(month)}>"Take it back"</button>
+        <button on.click={await Server.claims.take_back(month, 1)}>"Take it back"</button>
       </div>
     }
     :returned => {

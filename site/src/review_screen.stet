@@ -14,8 +14,12 @@ import ./shell { Shell }
 import ./statement_view { StatementView }
 import ./words { miles_text, month_text }
 
-view ReviewScreen(traveler_id: Text, month: YearMonth) at "/claims/{traveler_id}/{month}" in Shell {
-  live shown = await Server.review.one(traveler_id, month)
+view ReviewScreen(
+  traveler_id: Text,
+  month: YearMonth,
+  number: Int = 1,
+) at "/claims/{traveler_id}/{month}" in Shell {
+  live shown = await Server.review.one(traveler_id, month, number)
   live today = await Server.days.today()
 
   <title>"{@shown.traveler}, {month_text(month)}"</title>
@@ -26,7 +30,7 @@ view ReviewScreen(traveler_id: Text, month: YearMonth) at "/claims/{traveler_id}
       <p>"{month_text(month)} " <StatusBadge status={@shown.status}/></p>
     </hgroup>
     if @shown.refusal is none {
-      <Decision submission={@shown.submission} traveler={@shown.traveler}/>
+      <Decision key={number} submission={@shown.submission} traveler={@shown.traveler}/>
     } else if @shown.status == :accepted {
       <button class="no-print" on.click={Window.print()}>
         <Icon name={icons.printer}/>"Print"
