@@ -5,7 +5,7 @@ pub type Usd = Decimal(2)
 pub type UsdPerMile = Decimal(3)  // The federal rate often ends in half a cent.
 pub type Rate = UsdPerMile where 0 < it < 10, "Enter dollars per mile, such as 0.725."
 
-// This is for a month's total, so that a claim is rounded only once.
+// This is for a claim's total, so that it's rounded only once.
 pub fn amount_for(miles: Payable, rate: Rate) -> Usd {
   // It's the nearest cent, and half a cent goes to the traveler.
   claim -50 < result.units * 100 - miles.units * rate.units <= 50

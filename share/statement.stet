@@ -25,6 +25,8 @@ fn has_each_date_once(month: YearMonth, days: [ClaimedDay]) -> Bool {
   true
 }
 
+pub fn Statement.has_date(self, date: Date) -> Bool { @days.any(day => day.date == date) }
+
 // Returns none if its days have different bases.
 pub fn Statement.shared_base(self) -> Text? {
   claim if result is some(base) { @days.all(day => day.base == base) }
@@ -46,7 +48,7 @@ pub fn Statement.miles(self) -> Payable {
 pub fn Statement.amount(self) -> Usd? {
   claim (result is none) == (@rate is none)
 
-  // The whole month is rounded once, to the nearest cent.
+  // The whole claim is rounded once, to the nearest cent.
   claim if result is some(amount) and @rate is some(rate) {
     -50 < amount.units * 100 - @days.sum(day => day.payable.units) * rate.units <= 50
   }
@@ -84,10 +86,10 @@ pub fn claimed_days(worked: [WorkedDay]) -> List<ClaimedDay>? {
 
 pub type Status = sent | taken_back | returned | accepted
 
-// A month with no claim yet has no status.
+// A claim that has never been sent has no status.
 pub fn is_locked(status: Status?) -> Bool { status is some(:sent | :accepted) }
 
-// Accepting a month is final, so the traveler and the clerk are warned until this is true.
+// Until this is true, the traveler and the clerk are warned that more days would be late.
 pub fn is_over(month: YearMonth, today: Date) -> Bool {
   // None of its days can still be driven, and today can be until midnight.
   claim result == every date: Date {

@@ -6,7 +6,7 @@ import extra/text_order
 import server/backend { Staff, User }
 import server/private_rows { Private }
 import ../share/chart { Chart, Pair, School }
-import ../share/statement { Status, is_locked }
+import ../share/statement { Status }
 import ../share/trip { Trip }
 import ./home_lists { HomeLists }
 import ./owed
@@ -56,7 +56,7 @@ pub fn own_trip(db: State, user: User, date: Date) -> Trip {
 
 // They're in the order of their dates. It looks up each date, since a proof can't tell which keys
 // lie between two others.
-pub fn own_trips_in(db: State, user: User, month: YearMonth) -> List<(Date, Trip)> {
+fn own_trips_in(db: State, user: User, month: YearMonth) -> List<(Date, Trip)> {
   claim every (date, trip) in result {
     date.year_month() == month and db.days.row((user.id, date)) == trip
   }
@@ -118,27 +118,67 @@ pub fn own_worksheet(db: State, user: User, month: YearMonth, number: Int) -> Wo
   own(user, stored) else panic("a worksheet is saved under its owner's id")
 }
 
-// Returns why a traveler may not change their month, or none if they may.
-fn month_refusal(db: State, user: User, month: YearMonth) -> Text? {
-  name = "{time.month_names[month.month - 1]} {month.year}"
-  match own_claim(db, user, month, 1)?.status {
-    some(:sent) => "{name} is with the clerk. Take it back if you need to change it."
-    some(:accepted) => "{name} has been accepted, so it can't change."
-    else => none
-  }
+// The number of the claim that a new day would go into. All of those before it are accepted.
+pub fn own_current_number(db: State, user: User, month: YearMonth) -> Int {
+  current_number(db, user.id, month)
 }
 
-pub fn check_unlocked(db: State, user: User, month: YearMonth) {
-  if month_refusal(db, user, month) is some(reason) { fail calls.forbidden(reason) }
+// The days of that claim, which are all of the month's that no earlier one has.
+pub fn own_current_trips(db: State, user: User, month: YearMonth) -> List<(Date, Trip)> {
+  accepted = dates_before(db, user.id, month, current_number(db, user.id, month))
+  own_trips_in(db, user, month).filter(((date, _)) => not accepted.has(date))
+}
+
+fn current_number(db: State, traveler_id: Str, month: YearMonth) -> Int {
+  var number = 1
+  while db.claims.get(claim_key(traveler_id, month, number))?.status == :accepted { number += 1 }
+  number
+}
+
+// The dates in a month's claims before `number`.
+fn dates_before(db: State, traveler_id: Str, month: YearMonth, number: Int) -> List<Date> {
+  var dates = List<Date>()
+  for earlier in 1..number {
+    saved = db.claims.get(claim_key(traveler_id, month, earlier)) else panic("numbers have no gaps")
+    dates.extend(saved.statement.days.map(day => day.date))
+  }
+
+  dates
+}
+
+fn is_waiting(db: State, traveler_id: Str, month: YearMonth) -> Bool {
+  number = current_number(db, traveler_id, month)
+  db.claims.get(claim_key(traveler_id, month, number))?.status == :sent
+}
+
+fn is_accepted(db: State, traveler_id: Str, date: Date) -> Bool {
+  month = date.year_month()
+  dates_before(db, traveler_id, month, current_number(db, traveler_id, month)).has(date)
+}
+
+fn with_clerk(month: YearMonth) -> Text {
+  name = "{time.month_names[month.month - 1]} {month.year}"
+  "{name} is with the clerk. Take it back if you need to change it."
+}
+
+pub fn check_not_waiting(db: State, user: User, month: YearMonth) {
+  if is_waiting(db, user.id, month) { fail calls.forbidden(with_clerk(month)) }
+}
+
+// Returns why a traveler may not change or delete their day for `date`, or none if they may.
+pub fn lock_on(db: State, user: User, date: Date) -> Text? {
+  if is_accepted(db, user.id, date) {
+    "That day is in an accepted claim, so it can't change."
+  } else if is_waiting(db, user.id, date.year_month()) {
+    with_clerk(date.year_month())
+  } else {
+    none
+  }
 }
 
 // Returns why a traveler may not save their day for `date`, or none if they may.
 pub fn day_refusal(db: State, user: User, date: Date, today: Date) -> Text? {
-  if date > today {
-    "That day hasn't come yet."
-  } else {
-    month_refusal(db, user, date.year_month())
-  }
+  if date > today { "That day hasn't come yet." } else { lock_on(db, user, date) }
 }
 
 // ## What a clerk may see and do
@@ -149,9 +189,9 @@ pub fn may_rename(clerk: Staff, id: Str, rank: Int) -> Bool {
 }
 
 // This is all that a clerk learns of days that haven't been sent. It doesn't say whose, or when.
-pub fn is_in_open_month(db: State, _clerk: Staff, pair: Pair) -> Bool {
+pub fn is_in_open_day(db: State, _clerk: Staff, pair: Pair) -> Bool {
   db.days.all_with_key(it => it.school_pair, pair).keys().any(((traveler_id, date)) => {
-    not is_locked(db.claims.get(claim_key(traveler_id, date.year_month(), 1))?.status)
+    not is_accepted(db, traveler_id, date) and not is_waiting(db, traveler_id, date.year_month())
   })
 }
 

@@ -1,4 +1,4 @@
-// Sending a month to the clerk, and taking it back.
+// Sending a claim to the clerk, and taking it back.
 import calls { Seen }
 import time { YearMonth }
 import server/backend { Tx, User }
@@ -11,7 +11,7 @@ import ./months
 import ./owed
 import ./state { Claim, Event, State, Worksheet, claim_key }
 
-// Saves the month's figures as they are now. No later change to a distance or a rate reaches them.
+// Saves the claim's figures as they are now. No later change to a distance or a rate reaches them.
 export mutation send(user: User, edit db: State, edit tx: Tx, seen: Seen<Statement>) {
   spec key = claim_key(user.id, seen.value.month, seen.value.number)
 
@@ -23,7 +23,7 @@ export mutation send(user: User, edit db: State, edit tx: Tx, seen: Seen<Stateme
       and owed.is_owed(saved.statement, old db, user.id)
   }
 
-  // An open month can be sent just as it's shown.
+  // An open claim can be sent just as it's shown.
   claim if not is_locked((old db).claims.row(key)?.status)
       and months.worked_out(old db, user, seen.value.month).statement == seen.value {
     succeeds
@@ -37,13 +37,15 @@ export mutation send(user: User, edit db: State, edit tx: Tx, seen: Seen<Stateme
   }
 
   month = seen.value.month
-  access.check_unlocked(db, user, month)
+  access.check_not_waiting(db, user, month)
   worked = months.worked_out(db, user, month)
   statement = worked.statement else fail calls.invalid(
-    if worked.days.is_empty() {
+    if not worked.days.is_empty() {
+      "A distance is missing, so this month can't be sent yet."
+    } else if worked.number == 1 {
       "There are no days in this month to send."
     } else {
-      "A distance is missing, so this month can't be sent yet."
+      "All of this month's days have already been accepted."
     }
   )
 
@@ -58,9 +60,9 @@ export mutation send(user: User, edit db: State, edit tx: Tx, seen: Seen<Stateme
 
 export mutation take_back(user: User, edit db: State, edit tx: Tx, month: YearMonth, number: Int) {
   var sent = access.own_claim(db, user, month, number)
-    else fail calls.not_found("That month hasn't been sent.")
+    else fail calls.not_found("That claim hasn't been sent.")
   match sent.status {
-    :accepted => fail calls.forbidden("The clerk has already accepted this month.")
+    :accepted => fail calls.forbidden("The clerk has already accepted this claim.")
     :taken_back | :returned => return
     :sent => sent.move_to(Event { status: :taken_back, by: user.id, at: tx.now })
   }
@@ -68,13 +70,14 @@ export mutation take_back(user: User, edit db: State, edit tx: Tx, month: YearMo
   db.claims.put(claim_key(user.id, month, number), sent)
 }
 
-// A returned month that has lost its last day can't be sent again, so the clerk stops waiting for
+// A returned claim that has lost its last day can't be sent again, so the clerk stops waiting for
 // it.
 pub fn take_back_if_emptied(edit db: State, user: User, now: Moment, month: YearMonth) {
-  var saved = access.own_claim(db, user, month, 1) else return
-  if saved.status == :returned and access.own_trips_in(db, user, month).is_empty() {
+  number = access.own_current_number(db, user, month)
+  var saved = access.own_claim(db, user, month, number) else return
+  if saved.status == :returned and access.own_current_trips(db, user, month).is_empty() {
     saved.move_to(Event { status: :taken_back, by: user.id, at: now })
-    db.claims.put(claim_key(user.id, month, 1), saved)
+    db.claims.put(claim_key(user.id, month, number), saved)
   }
 }
 
@@ -83,9 +86,9 @@ fn school_distances_in(db: State, user: User, month: YearMonth) -> Map<Pair, Dis
   claim every pair, miles in result { db.distances.row(pair) == miles }
 
   var used = Map<Pair, Distance>()
-  for (_, trip) in access.own_trips_in(db, user, month) {
+  for (_, trip) in access.own_current_trips(db, user, month) {
     for pair in trip.school_pairs() {
-      used[pair] = db.distances.get(pair) else panic("the month has just been worked out")
+      used[pair] = db.distances.get(pair) else panic("the claim has just been worked out")
     }
   }
 

@@ -7,7 +7,8 @@ import ../share/statement { ClaimedDay }
 import ../share/trip { Trip }
 import ./days
 import ./district {
-  in_month, log_day, new_district, on, rows_of, seen_by, send_month, stats_of, with_distance,
+  latest_claim, in_month, log_day, new_district, on, rows_of, seen_by, send_month, stats_of,
+  with_distance,
 }
 import ./main { play }
 import ./rates
@@ -21,13 +22,13 @@ test "a sent month keeps its figures, and follows the distances again once it's 
     (ann, february) = (district.traveler("ann"), in_month("2027-02"))
     district.log_february(ann)
     send_month(ann, "2027-02")
-    sent = ann.send(Server.months.one(february))
+    sent = latest_claim(ann, february)
     expect sent.status == :sent and sent.statement?.miles() == 20.8
 
     district.set_distance(district.birch, district.cedar, 6.2)
-    expect ann.send(Server.months.one(february)) == sent
+    expect latest_claim(ann, february) == sent
     ann.send(Server.claims.take_back(february, 1))
-    expect ann.send(Server.months.one(february)).statement?.miles() == 21.8
+    expect latest_claim(ann, february).statement?.miles() == 21.8
   })
 }
 
@@ -55,7 +56,7 @@ test "a month isn't sent with figures that its traveler hasn't seen" with scenar
     district = new_district()
     (ann, february) = (district.traveler("ann"), in_month("2027-02"))
     district.log_february(ann)
-    seen = ann.send(Server.months.one(february)).statement else panic("it's complete")
+    seen = latest_claim(ann, february).statement else panic("it's complete")
     var padded = copy seen
     padded.days[0].payable = 500.0
     expect ann.send(Server.claims.send(Seen.of(padded))) fails e and e.message.contains("changed")
@@ -66,7 +67,7 @@ test "a month isn't sent with figures that its traveler hasn't seen" with scenar
     expect ann.send(Server.claims.send(Seen.of(seen))) fails e and e.message.contains("is missing")
     expect district.traveler("bo").send(Server.claims.send(Seen.of(seen))) fails e
       and e.message.contains("no days")
-    expect ann.send(Server.months.one(february)).status is none
+    expect latest_claim(ann, february).status is none
   })
 }
 
@@ -76,7 +77,7 @@ test "a month that's sent while it's being changed is sent as it was seen, or no
     district = new_district()
     (ann, february) = (district.traveler("ann"), in_month("2027-02"))
     district.log_february(ann)
-    seen = ann.send(Server.months.one(february)).statement else panic("it's complete")
+    seen = latest_claim(ann, february).statement else panic("it's complete")
     another_day = Edit.of(Trip {}, Trip { stops: [:school(district.cedar)] })
     saved = district.clerk.send(Server.schools.current()).distances_from(district.birch)
     longer = Edit.of(saved, with_distance(saved, district.cedar, 6.2))
@@ -87,7 +88,7 @@ test "a month that's sent while it's being changed is sent as it was seen, or no
         () => district.clerk.post_call(Server.schools.set_distances(district.birch, longer)),
       )
 
-      month = ann.send(Server.months.one(february))
+      month = latest_claim(ann, february)
       expect measuring.status() < 300
       if sending.status() < 300 {
         expect adding.status() == 403 and month.status == :sent and month.statement == seen

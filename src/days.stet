@@ -66,7 +66,7 @@ export mutation delete(user: User, edit db: State, edit tx: Tx, seen: Seen<Dated
 
   date = seen.value.date
   if not db.days.has((user.id, date)) { return }
-  access.check_unlocked(db, user, date.year_month())
+  if access.lock_on(db, user, date) is some(why) { fail calls.forbidden(why) }
   seen.check_unchanged(DatedTrip { date, trip: access.own_trip(db, user, date) })
   db.days.remove((user.id, date))
   claims.take_back_if_emptied(edit db, user, tx.now, date.year_month())

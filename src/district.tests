@@ -16,8 +16,9 @@ import ../share/trip { Trip }
 import ./claims
 import ./days
 import ./homes
-import ./months
+import ./months { OwnClaim }
 import ./people { invited }
+import ./rates
 import ./review { Submission }
 import ./schools
 
@@ -102,9 +103,18 @@ pub fn District.log_february(self, traveler: TestClient) {
   log_day(traveler, "2027-02-10", [@birch])
 }
 
+// An accepted claim is the latest until a late day is logged.
+pub fn latest_claim(traveler: TestClient, month: YearMonth) -> OwnClaim {
+  shown = traveler.send(Server.months.one(month))
+  if shown.current.days.is_empty() and shown.accepted.last() is some(last) {
+    last
+  } else {
+    shown.current
+  }
+}
+
 pub fn send_month(traveler: TestClient, month: Str) {
-  statement =
-    traveler.send(Server.months.one(in_month(month))).statement else panic("it's not ready")
+  statement = latest_claim(traveler, in_month(month)).statement else panic("it's not ready")
   traveler.send(Server.claims.send(Seen.of(statement)))
 }
 
@@ -114,6 +124,32 @@ pub fn District.claimant(self, name: Str) -> TestClient {
   @log_february(traveler)
   send_month(traveler, "2027-02")
   traveler
+}
+
+// Her February is accepted, for 22.2 miles and $16.10. The rate is 0.725 from January.
+pub fn District.accepted_ann(self) -> TestClient {
+  @clerk.send(Server.rates.add(in_month("2027-01"), 0.725))
+  ann = @traveler("ann")
+  log_day(ann, "2027-02-10", [@birch])
+  log_day(ann, "2027-02-12", [@birch, @cedar])
+  for date in ["2027-02-14", "2027-02-15"] { log_day(ann, date, [@cedar]) }
+  @send_and_accept(ann, "2027-02")
+  ann
+}
+
+// It pays 5.8 miles.
+pub fn District.log_late_day(self, traveler: TestClient) {
+  log_day(traveler, "2027-02-03", [@birch, @cedar])
+}
+
+// No other claim may be waiting.
+pub fn District.send_and_accept(self, traveler: TestClient, month: Str) {
+  send_month(traveler, month)
+  @clerk.send(Server.review.accept(seen_by(@clerk)))
+}
+
+pub fn delete_day(traveler: TestClient, date: Str) {
+  traveler.send(Server.days.delete(Seen.of(traveler.send(Server.days.to_edit(on(date))).saved)))
 }
 
 // The first claim that's waiting, as the clerk's screen would have it.

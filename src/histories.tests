@@ -18,7 +18,7 @@ import ./main { play }
 import ./model {
   Action, Day, FromHome, Line, Model, Month, Place, Route, School, Sheet, Start, Tenths, Traveler,
 }
-import ./months
+import ./months { OwnClaim }
 import ./payroll
 import ./people { invited }
 import ./rates
@@ -66,19 +66,23 @@ fn Cast.list(self, who: Traveler, start: Start?) -> HomeList {
 
 // ## Taking a step
 
-fn Cast.perform(self, step: Action) {
+fn Cast.perform(self, step: Action, model: Model) {
   clerk = @district.clerk
   match step {
     :send(who, month) => {
       // The page has no button for a month that isn't complete, but anyone can call the server.
-      statement = @travelers[Int(who)].send(Server.months.one(in_month(month.iso))).statement
-        else Statement { month: in_month(month.iso), days: [], rate: none }
+      statement = @travelers[Int(who)].send(
+        Server.months.one(in_month(month.iso))
+      ).current.statement else Statement { month: in_month(month.iso), days: [], rate: none }
       @travelers[Int(who)].send(Server.claims.send(Seen.of(statement)))
     }
     :accept(decider, who, month) | :send_back(decider, who, month) => {
       client = if decider == :admin { @admin } else { clerk }
-      seen =
-        Seen.of(client.send(Server.review.one(@ids[Int(who)], in_month(month.iso), 1)).submission)
+      seen = Seen.of(
+        client.send(
+          Server.review.one(@ids[Int(who)], in_month(month.iso), model.last_sent(who, month))
+        ).submission
+      )
       client.send(
         if step is :accept(_, _, _) {
           Server.review.accept(seen)
@@ -87,8 +91,9 @@ fn Cast.perform(self, step: Action) {
         }
       )
     }
-    :take_back(who, month) =>
-      @travelers[Int(who)].send(Server.claims.take_back(in_month(month.iso), 1))
+    :take_back(who, month) => @travelers[Int(who)].send(
+      Server.claims.take_back(in_month(month.iso), model.last_sent(who, month))
+    )
     :log(who, day, route) => {
       saved = @travelers[Int(who)].send(Server.days.to_edit(on(day.iso()))).saved
       stops = route.stops.map(place => @stop(place))
@@ -149,36 +154,42 @@ fn sheet_of(statement: Statement) -> Sheet {
   Sheet { lines, rate: statement.rate?.units }
 }
 
+fn lines_of(shown: OwnClaim) -> List<Line> {
+  shown.days.map(day => Line {
+    date: "{day.date}",
+    base: day.base,
+    stops: day.stops,
+    note: day.note,
+    payable: day.figures?.payable.units,
+  })
+}
+
 fn Cast.compare_traveler(self, model: Model, who: Traveler) {
   client = @travelers[Int(who)]
+  var listed = List<(Text, Int, Status?, Int, Int?, Int?)>()
   for month in Month.all {
     shown = client.send(Server.months.one(in_month(month.iso)))
-    expect shown.status == model.status(who, month)
-    expect shown.statement.map(sheet_of) == model.sheet(who, month)
-    expect shown.history.map(step => (step.status, step.by))
-      == (model.claims.get((who, month))?.history else [])
-    expect shown.days.map(day => Line {
-      date: "{day.date}",
-      base: day.base,
-      stops: day.stops,
-      note: day.note,
-      payable: day.figures?.payable.units,
-    }) == model.lines(who, month)
+    expect shown.accepted.size + 1 == model.number(who, month)
+    for i, own in shown.accepted + [shown.current] {
+      sent = model.claims.get((who, month, i + 1))
+      (sheet, lines) = if sent is some(done) and done.status == :accepted {
+        (some(done.sheet), done.sheet.lines)
+      } else {
+        (model.sheet(who, month), model.lines(who, month))
+      }
+
+      expect own.number == i + 1 and own.status == sent?.status
+      expect own.statement.map(sheet_of) == sheet and lines_of(own) == lines
+      expect own.history.map(step => (step.status, step.by)) == (sent?.history else [])
+      if not lines.is_empty() {
+        listed.push((month.iso, i + 1, sent?.status, lines.size, sheet?.tenths(), sheet?.cents()))
+      }
+    }
   }
 
-  listed = client.send(Server.months.list())
-    .map(it => ("{it.month}", it.status, it.day_count, it.miles?.units, it.amount?.units))
-  expect listed
-    == Month.all.reversed().filter(month => not model.lines(who, month).is_empty()).map(month => {
-      sheet = model.sheet(who, month)
-      (
-        Text(month.iso),
-        model.status(who, month),
-        model.lines(who, month).size,
-        sheet?.tenths(),
-        sheet?.cents(),
-      )
-    })
+  expect listed.reversed() == client.send(Server.months.list()).map(
+    it => ("{it.month}", it.number, it.status, it.day_count, it.miles?.units, it.amount?.units)
+  )
 }
 
 // Their lists are as they entered them, and each day's editor gets the one that's in force.
@@ -200,33 +211,35 @@ fn Cast.compare_lists(self, model: Model, who: Traveler) {
 }
 
 // A line of one of the clerk's lists.
-data Row { traveler: Text, month: Text, day_count: Int, tenths: Int, cents: Int? }
+data Row { traveler: Text, month: Text, number: Int, day_count: Int, tenths: Int, cents: Int? }
 
 fn rows_of(summaries: [Summary]) -> List<Row> {
   summaries
     .map(it => Row {
       traveler: it.traveler,
       month: "{it.month}",
+      number: it.number,
       day_count: it.day_count,
       tenths: it.miles.units,
       cents: it.amount?.units,
     })
-    .sorted_by(row => "{row.traveler} {row.month}")
+    .sorted_by(row => "{row.traveler} {row.month} {row.number}")
 }
 
 fn rows_with(model: Model, status: Status) -> List<Row> {
   model.claims
     .filter((_, sent) => sent.status == status)
-    .map(((who, month), sent) => {
+    .map(((who, month, number), sent) => {
       Row {
         traveler: who.name,
         month: month.iso,
+        number,
         day_count: sent.sheet.lines.size,
         tenths: sent.sheet.tenths(),
         cents: sent.sheet.cents(),
       }
     })
-    .sorted_by(row => "{row.traveler} {row.month}")
+    .sorted_by(row => "{row.traveler} {row.month} {row.number}")
 }
 
 fn Cast.compare_clerk(self, model: Model) {
@@ -237,16 +250,20 @@ fn Cast.compare_clerk(self, model: Model) {
 
   for who in Traveler.all {
     for month in Month.all {
-      reading = Server.review.one(@ids[Int(who)], in_month(month.iso), 1)
-      if model.claims.get((who, month)) is some(sent) and sent.status != :taken_back {
-        shown = clerk.send(reading)
-        expect shown.status == sent.status and sheet_of(shown.submission.statement) == sent.sheet
-        expect shown.history.map(step => (step.status, step.by)) == sent.history
-        expect shown.submission.is_out_of_date == model.is_out_of_date(who, month)
-      } else {
-        expect clerk.send(reading) fails e and e.kind is :not_found
-      }
+      for number in 1..=model.number(who, month) { @compare_review(model, who, month, number) }
     }
+  }
+}
+
+fn Cast.compare_review(self, model: Model, who: Traveler, month: Month, number: Int) {
+  reading = Server.review.one(@ids[Int(who)], in_month(month.iso), number)
+  if model.claims.get((who, month, number)) is some(sent) and sent.status != :taken_back {
+    shown = @district.clerk.send(reading)
+    expect shown.status == sent.status and sheet_of(shown.submission.statement) == sent.sheet
+    expect shown.history.map(step => (step.status, step.by)) == sent.history
+    expect shown.submission.is_out_of_date == model.is_out_of_date(month, sent)
+  } else {
+    expect @district.clerk.send(reading) fails e and e.kind is :not_found
   }
 }
 
@@ -257,13 +274,13 @@ fn Cast.compare_gaps(self, model: Model) {
     for month in Month.all {
       var missing = Set<Pair>()
       for (from, to, tenths) in model.school_legs(who, month) {
-        if model.is_locked(who, month) { continue }
+        if model.is_waiting(who, month) { continue }
         if tenths is none and (@stop(from), @stop(to)) is (:school(one), :school(other)) {
           _ = missing.add(pair_of(one, other))
         }
       }
 
-      gaps = @travelers[Int(who)].send(Server.months.one(in_month(month.iso))).gaps
+      gaps = @travelers[Int(who)].send(Server.months.one(in_month(month.iso))).current.gaps
       told = gaps.filter_map(gap => if gap is :between(pair) { copy pair } else { none })
       expect Set.of(told) == missing
       for pair in told { _ = needed.add(pair) }
@@ -323,7 +340,7 @@ fn spreadsheet_line(row: Row) -> Text {
 // ## The histories
 
 // Each history begins with a day in every month, two claims waiting and a dated list each, so that
-// a few steps can reach any status.
+// a few steps can reach any status. Cy's December is accepted, and has a late day.
 const opening: List<Action> = [
   :set_rate(:december, 725),
   :log(:ann, :december_31, Route { stops: [:birch, :cedar] }),
@@ -335,6 +352,9 @@ const opening: List<Action> = [
   :add_list(:cy, :january_16, FromHome { base: :alder, miles: [30, none, 90, 12] }),
   :send(:ann, :december),
   :send(:cy, :january),
+  :send(:cy, :december),
+  :accept(:admin, :cy, :december),
+  :log(:cy, :december_31, Route { stops: [:alder, :home, :cedar] }),
 ]
 
 fn play_history(steps: [Action]) {
@@ -343,9 +363,9 @@ fn play_history(steps: [Action]) {
     var model = Model {}, screens = List<Review>()
     for i, step in opening + steps {
       if model.apply(step) is some(refusal) {
-        expect cast.perform(step) fails e and e.kind == refusal
+        expect cast.perform(step, model) fails e and e.kind == refusal
       } else {
-        cast.perform(step)
+        cast.perform(step, model)
       }
 
       if i + 1 < opening.size { continue }
@@ -428,5 +448,35 @@ test "and as lists are added, corrected, redated and removed under months of eve
     :redate(:cy, none, :november_30),
     :remove_list(:cy, none),
     :remove_list(:cy, :january_15),
+  ])
+}
+
+test "and as late claims follow one another" with scenarios {
+  play_history([
+    :accept(:admin, :cy, :january),
+    :send(:cy, :january),
+    :log(:cy, :january_15, Route { stops: [:birch] }),
+    :log(:cy, :january_31, Route { stops: [:dogwood, :birch, :cedar] }),
+    :remeasure(:alder, :dogwood, none),
+    :remeasure(:birch, :dogwood, none),
+    :send(:cy, :january),
+    :remeasure(:birch, :dogwood, 10),
+    :set_rate(:january, 700),
+    :send(:cy, :january),
+    :log(:cy, :january_1, Route { stops: [:cedar] }),
+    :send_back(:admin, :cy, :january),
+    :delete(:cy, :january_15),
+    :delete(:cy, :january_31),
+    :log(:cy, :january_1, Route { stops: [:cedar] }),
+    :send(:cy, :january),
+    :accept(:cy, :cy, :january),
+    :accept(:admin, :cy, :january),
+    :restart,
+    :log(:cy, :january_31, Route { stops: [:dogwood, :birch, :cedar] }),
+    :send(:cy, :january),
+    :take_back(:cy, :january),
+    :send(:cy, :january),
+    :accept(:admin, :cy, :january),
+    :send(:cy, :january),
   ])
 }

@@ -109,7 +109,7 @@ pub data Model {
   lists: Map<(Traveler, Start?), FromHome> = Map.of(Traveler.all, who => ((who, none), first_list)),
   rates: List<Int?> = [none, none],
   days: Map<(Traveler, Day), Route> = Map(),
-  claims: Map<(Traveler, Month), Sent> = Map(),
+  claims: Map<(Traveler, Month, Int), Sent> = Map(),  // by number too
 }
 
 // The start of the list that's in force on that day. The first list has none.
@@ -135,18 +135,42 @@ pub fn Model.rate(self, month: Month) -> Int? {
   if @rates[Int(month)] is some(own) { own } else { @rates[0] }
 }
 
-pub fn Model.status(self, who: Traveler, month: Month) -> Status? {
-  @claims.get((who, month))?.status
+// The number of the claim that a new day would go into. The functions below are about that claim.
+pub fn Model.number(self, who: Traveler, month: Month) -> Int {
+  1 + @claims.count((key, sent) => key.0 == who and key.1 == month and sent.status == :accepted)
 }
 
-pub fn Model.is_locked(self, who: Traveler, month: Month) -> Bool {
-  @status(who, month) == :sent or @status(who, month) == :accepted
+// The number of the last claim that was sent, which is the one that a step acts on.
+pub fn Model.last_sent(self, who: Traveler, month: Month) -> Int {
+  max(1, @claims.count((key, _) => key.0 == who and key.1 == month))
+}
+
+pub fn Model.current(self, who: Traveler, month: Month) -> Sent? {
+  @claims.get((who, month, @number(who, month)))
+}
+
+pub fn Model.is_waiting(self, who: Traveler, month: Month) -> Bool {
+  @current(who, month)?.status == :sent
+}
+
+fn Model.is_accepted(self, who: Traveler, day: Day) -> Bool {
+  @claims.any((key, sent) => {
+    key.0 == who and sent.status == :accepted and sent.sheet.lines.any(line => line.date == day.iso())
+  })
+}
+
+fn Model.is_locked(self, who: Traveler, day: Day) -> Bool {
+  @is_accepted(who, day) or @is_waiting(who, day.month)
+}
+
+fn Model.unaccepted(self, who: Traveler, month: Month) -> List<Day> {
+  Day.all.filter(day => day.month == month and not @is_accepted(who, day))
 }
 
 // The days that its traveler is shown.
 pub fn Model.lines(self, who: Traveler, month: Month) -> List<Line> {
-  if @is_locked(who, month) { return @claims[(who, month)].sheet.lines }
-  Day.all.filter(day => day.month == month).filter_map(day => {
+  if @current(who, month) is some(sent) and sent.status == :sent { return sent.sheet.lines }
+  @unaccepted(who, month).filter_map(day => {
     route = try @days.get((who, day))
     stops = route.places().map(place => copy @names[Int(place)])
     list = @lists[(who, @start_on(who, day))]
@@ -163,7 +187,7 @@ pub fn Model.lines(self, who: Traveler, month: Month) -> List<Line> {
 
 // What the clerk has, or would get. It's none if the month can't be sent.
 pub fn Model.sheet(self, who: Traveler, month: Month) -> Sheet? {
-  if @is_locked(who, month) { return @claims[(who, month)].sheet }
+  if @is_waiting(who, month) { return @current(who, month)?.sheet }
   lines = @lines(who, month)
   if lines.is_empty() or lines.any(line => line.payable is none) { return none }
   Sheet { lines, rate: @rate(month) }
@@ -172,7 +196,7 @@ pub fn Model.sheet(self, who: Traveler, month: Month) -> Sheet? {
 // Each leg between two schools, with its distance today.
 pub fn Model.school_legs(self, who: Traveler, month: Month) -> List<(Place, Place, Int?)> {
   var legs = List<(Place, Place, Int?)>()
-  for day in Day.all.filter(day => day.month == month) {
+  for day in @unaccepted(who, month) {
     stops = @days.get((who, day))?.stops else continue
     for i in 1..stops.size {
       (from, to) = (stops[i - 1], stops[i])
@@ -186,7 +210,7 @@ pub fn Model.school_legs(self, who: Traveler, month: Month) -> List<(Place, Plac
 // Each distance from home that an open month needs, with the start of the list that lacks it.
 pub fn Model.lacking(self, who: Traveler, month: Month) -> List<(Start?, Place)> {
   var lacking = List<(Start?, Place)>()
-  for day in Day.all.filter(day => day.month == month and not @is_locked(who, month)) {
+  for day in Day.all.filter(day => day.month == month and not @is_locked(who, day)) {
     places = @days.get((who, day))?.places() else continue
     start = @start_on(who, day)
     for i in 1..places.size {
@@ -200,8 +224,7 @@ pub fn Model.lacking(self, who: Traveler, month: Month) -> List<(Start?, Place)>
   lacking
 }
 
-pub fn Model.is_out_of_date(self, who: Traveler, month: Month) -> Bool {
-  sent = @claims[(who, month)]
+pub fn Model.is_out_of_date(self, month: Month, sent: Sent) -> Bool {
   if sent.status != :sent { return false }
   sent.sheet.rate != @rate(month)
     or sent.school_legs.any(((from, to, tenths)) => @school_leg(from, to) != tenths)
@@ -211,10 +234,11 @@ pub fn Model.is_out_of_date(self, who: Traveler, month: Month) -> Bool {
 pub fn Model.apply(edit self, step: Action) -> CallErrorKind? {
   match step {
     :send(who, month) => {
-      if @is_locked(who, month) { return :forbidden }
+      if @is_waiting(who, month) { return :forbidden }
       sheet = @sheet(who, month) else return :invalid
-      history = (@claims.get((who, month))?.history else []) + [(Status.sent, Text(who.name))]
-      @claims[(who, month)] = Sent {
+      history = (@current(who, month)?.history else []) + [(Status.sent, Text(who.name))]
+      number = @number(who, month)
+      @claims[(who, month, number)] = Sent {
         status: :sent,
         sheet,
         history,
@@ -234,7 +258,7 @@ pub fn Model.apply(edit self, step: Action) -> CallErrorKind? {
       some(:returned | :taken_back) => {}
     }
     :log(who, day, route) => {
-      if @is_locked(who, day.month) { return :forbidden }
+      if @is_locked(who, day) { return :forbidden }
       places = route.places()
       if places.size < 2 or any i in 1..places.size { places[i - 1] == places[i] } {
         return :invalid
@@ -243,7 +267,7 @@ pub fn Model.apply(edit self, step: Action) -> CallErrorKind? {
       @days[(who, day)] = route
     }
     :delete(who, day) if @days.has((who, day)) => {
-      if @is_locked(who, day.month) { return :forbidden }
+      if @is_locked(who, day) { return :forbidden }
       _ = @days.swap_remove((who, day))
       if @status(who, day.month) == :returned and @lines(who, day.month).is_empty() {
         @record(who, day.month, :taken_back, who.name)
@@ -283,8 +307,13 @@ pub fn Model.apply(edit self, step: Action) -> CallErrorKind? {
   none
 }
 
+fn Model.status(self, who: Traveler, month: Month) -> Status? {
+  @claims.get((who, month, @last_sent(who, month)))?.status
+}
+
 fn Model.record(edit self, who: Traveler, month: Month, status: Status, by: Str) {
-  edit sent = @claims[(who, month)]
+  number = @last_sent(who, month)
+  edit sent = @claims[(who, month, number)]
   sent.status = status
   sent.history.push((status, by))
 }

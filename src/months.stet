@@ -15,7 +15,8 @@ import ./owed
 import ./rates { rate_in }
 import ./state { Claim, State, claim_key }
 
-pub data Month {
+pub data OwnClaim {
+  number: Int,
   days: List<WorkedDay>,
   gaps: List<Gap>,  // What has to be entered before every day can be worked out.
   rate: Rate?,
@@ -24,63 +25,94 @@ pub data Month {
   history: List<Step> = [],
 }
 
+// `current` is the claim after those that are accepted. It has no days until one is logged.
+pub data Month { accepted: List<OwnClaim>, current: OwnClaim }
+
 export query one(user: User, db: State, month: YearMonth) -> Month {
-  spec row = db.claims.row(claim_key(user.id, month, 1))
+  spec row = db.claims.row(claim_key(user.id, month, result.accepted.size + 1))
   spec is_fixed = row?.status is some(:sent | :accepted)
 
-  // A sent or accepted month is shown as it was saved, and any other as it comes to today.
-  claim succeeds and result.status == row?.status
-  claim if succeeds and is_fixed { result.statement == row?.statement }
-  claim if succeeds and not is_fixed {
-    (result.statement is not none) == owed.is_complete(db, user.id, month)
+  // A sent or accepted claim is shown as it was saved, and any other as it comes to today.
+  claim succeeds and owed.is_current(db, user.id, month, result.accepted.size + 1)
+  claim if succeeds {
+    every i, shown in result.accepted {
+      shown.status == :accepted
+        and shown.statement == db.claims.row(claim_key(user.id, month, i + 1))?.statement
+    }
   }
 
-  claim if succeeds and not is_fixed and result.statement is some(statement) {
+  claim if succeeds { result.current.status == row?.status }
+  claim if succeeds and is_fixed { result.current.statement == row?.statement }
+  claim if succeeds and not is_fixed {
+    (result.current.statement is not none)
+      == owed.is_complete(db, user.id, month, result.accepted.size + 1)
+  }
+
+  claim if succeeds and not is_fixed and result.current.statement is some(statement) {
     statement.month == month and owed.is_owed(statement, db, user.id)
   }
 
-  saved = access.own_claim(db, user, month, 1) else return worked_out(db, user, month)
-  shown = if is_locked(saved.status) {
-    as_sent(db, user, saved)
-  } else {
-    worked_out(db, user, month)
-  }
+  number = access.own_current_number(db, user, month)
+  accepted = List.filled_by(number - 1, i => {
+    as_sent(db, user, access.own_claim(db, user, month, i + 1) else panic("it's accepted"))
+  })
 
-  Month { ..shown, status: saved.status, history: steps_of(db, saved) }
+  Month { accepted, current: current_claim(db, user, month, number) }
+}
+
+fn current_claim(db: State, user: User, month: YearMonth, number: Int) -> OwnClaim {
+  saved = access.own_claim(db, user, month, number) else return worked_out(db, user, month)
+  if is_locked(saved.status) { return as_sent(db, user, saved) }
+  OwnClaim { ..worked_out(db, user, month), status: saved.status, history: steps_of(db, saved) }
 }
 
 // `miles` is none while a distance is missing.
-pub data MonthSummary {
+pub data ClaimSummary {
   month: YearMonth,
+  number: Int,
   status: Status?,
   day_count: Int,
   miles: Payable?,
   amount: Usd?,
 }
 
-export query list(user: User, db: State) -> List<MonthSummary> {
-  access.own_months(db, user).map(month => {
-    shown = one(user, db, month)
-    MonthSummary {
-      month,
-      status: shown.status,
-      day_count: shown.days.size,
-      miles: shown.statement?.miles(),
-      amount: shown.statement?.amount(),
-    }
+// Each claim that has a day, with the newest first.
+export query list(user: User, db: State) -> List<ClaimSummary> {
+  access.own_months(db, user).flat_map(month => {
+    Month { accepted, current } = one(user, db, month)
+    (accepted + [current]).reversed().filter(it => not it.days.is_empty()).map(shown => {
+      ClaimSummary {
+        month,
+        number: shown.number,
+        status: shown.status,
+        day_count: shown.days.size,
+        miles: shown.statement?.miles(),
+        amount: shown.statement?.amount(),
+      }
+    })
   })
 }
 
-// Works the month out from the lists and the chart as they are today.
-pub fn worked_out(db: State, user: User, month: YearMonth) -> Month {
+// Works the month's current claim out from the lists and the chart as they are today.
+pub fn worked_out(db: State, user: User, month: YearMonth) -> OwnClaim {
+  claim owed.is_current(db, user.id, month, result.number)
   claim if result.statement is some(statement) {
-    statement.month == month and owed.is_owed(statement, db, user.id)
+    statement.month == month
+      and statement.number == result.number
+      and owed.is_owed(statement, db, user.id)
   }
 
-  claim (result.statement is not none) == owed.is_complete(db, user.id, month)
+  claim (result.statement is not none) == owed.is_complete(db, user.id, month, result.number)
+
+  (number, rate) = (access.own_current_number(db, user, month), rate_in(db, month))
+  trips = access.own_current_trips(db, user, month)
+
+  // Most accepted months have no late day, and so need no distance.
+  if number > 1 and trips.is_empty() {
+    return OwnClaim { number, days: [], gaps: [], rate, statement: none }
+  }
 
   (chart, lists) = (access.read_chart(db, user), access.own_lists(db, user))
-  trips = access.own_trips_in(db, user, month)
   days = trips.map(((date, trip)) => worked_day(date, trip, chart, lists.on(date)))
   prove every i, found in trips {
     days[i].date == found.0
@@ -92,13 +124,12 @@ pub fn worked_out(db: State, user: User, month: YearMonth) -> Month {
     owed.worked_day_is_owed(found.0, found.1, chart, lists.on(found.0), db)
   }
 
-  rate = rate_in(db, month)
   var statement: Statement? = none
   if claimed_days(days) is some(claimed) and not claimed.is_empty() {
-    statement = Statement { month, number: 1, days: claimed, rate }
+    statement = Statement { month, number, days: claimed, rate }
   }
 
-  Month { days, gaps: gaps_of(month, trips, chart, lists), rate, statement }
+  OwnClaim { number, days, gaps: gaps_of(month, trips, chart, lists), rate, statement }
 }
 
 // Lists each gap once. A month with no days yet still needs a base.
@@ -118,10 +149,17 @@ fn gaps_on(date: Date, route: [Stop], chart: Chart, lists: HomeLists) -> List<Ga
   gaps_in(route, chart, lists.on(date), lists.period_from(lists.start_on(date)))
 }
 
-fn as_sent(db: State, user: User, saved: Claim) -> Month {
+fn as_sent(db: State, user: User, saved: Claim) -> OwnClaim {
   statement = saved.statement
-  days = access.own_worksheet(db, user, statement.month, statement.number).days
-  Month { days, gaps: [], rate: statement.rate, statement }
+  OwnClaim {
+    number: statement.number,
+    days: access.own_worksheet(db, user, statement.month, statement.number).days,
+    gaps: [],
+    rate: statement.rate,
+    statement,
+    status: saved.status,
+    history: steps_of(db, saved),
+  }
 }
 
 pub fn steps_of(db: State, saved: Claim) -> List<Step> {

@@ -6,12 +6,12 @@ import server/scenarios { TestClient }
 import ../share/mileage { Figures }
 import ../share/miles { Payable }
 import ./district {
-  District, in_month, log_day, new_district, on, rows_of, seen_by, send_month, stats_of,
+  latest_claim, District, in_month, log_day, new_district, on, rows_of, seen_by, send_month,
+  stats_of,
 }
 import ./claims
 import ./homes
 import ./main { play }
-import ./months
 import ./review
 import ./schools
 
@@ -24,7 +24,7 @@ fn ann_in_february(district: District) -> TestClient {
 }
 
 fn miles_in(traveler: TestClient, month: Str) -> Payable? {
-  traveler.send(Server.months.one(in_month(month))).statement?.miles()
+  latest_claim(traveler, in_month(month)).statement?.miles()
 }
 
 test "a returned month pays the same after a later move" with scenarios {
@@ -82,7 +82,7 @@ test "an accepted month keeps its figures and its arithmetic when its list is re
     district.clerk.send(Server.review.accept(seen_by(district.clerk)))
     ann.send(Server.homes.remove(Seen.of(ann.send(Server.homes.mine())[1])))
     expect miles_in(ann, "2027-02") == 26.0
-    expect ann.send(Server.months.one(in_month("2027-02"))).days[2].figures
+    expect latest_claim(ann, in_month("2027-02")).days[2].figures
       == Figures { driven: 18.0, commute: 6.0, payable: 12.0 }
   })
 }
@@ -108,7 +108,7 @@ test "when two lists are put on one date as the month is sent, just one gets it,
     (ann, february, date) = (ann_in_february(district), in_month("2027-02"), on("2027-02-14"))
     district.move_house(ann, "2027-02-15")
     moved = copy ann.send(Server.homes.mine())[1]
-    seen = ann.send(Server.months.one(february)).statement else panic("it's complete")
+    seen = latest_claim(ann, february).statement else panic("it's complete")
     simulate(only: [], () => {
       (redating, adding, sending) = tasks.all(
         () => ann.post_call(Server.homes.redate(Seen.of(moved), date)),

@@ -12,22 +12,58 @@ import ../share/worksheet { worked_day }
 import ./home_lists { HomeLists }
 import ./state { Claim, State }
 
-// It has each of the traveler's saved days in its month, and no other day. Each is worked out from
-// the list that's in force on its date.
+// It follows its month's accepted claims. It has each of the traveler's saved days in that month
+// that none of those has, and no other day. Each is worked out from the list in force on its date.
 pub spec fn is_owed(statement: Statement, db: State, traveler_id: Text) -> Bool {
   // The clerk sees all of a Statement, so a new field won't compile until it's listed here.
-  Statement { month, number: _, days, rate } = statement
+  Statement { month, number, days, rate } = statement
   lists = saved_lists(db, traveler_id)
-  is_rate_for(rate, db, month)
+  is_current(db, traveler_id, month, number)
+    and is_rate_for(rate, db, month)
     and every day in days {
-      db.days.row((traveler_id, day.date)) is some(trip)
+      not is_claimed_before(db, traveler_id, month, number, day.date)
+        and db.days.row((traveler_id, day.date)) is some(trip)
         and is_owed_for(day, trip, db, lists.on(day.date))
     }
     and every date: Date {
-      if date.year_month() == month and db.days.row((traveler_id, date)) is not none {
+      if is_unclaimed(db, traveler_id, month, number, date) {
         any day in days { day.date == date }
       }
     }
+}
+
+// It's the first of the month's numbers that no accepted claim has.
+pub spec fn is_current(db: State, traveler_id: Text, month: YearMonth, number: Int) -> Bool {
+  number >= 1
+    and db.claims.row((traveler_id, month.first_day(), number))?.status != :accepted
+    and every earlier in 1..number {
+      db.claims.row((traveler_id, month.first_day(), earlier))?.status == :accepted
+    }
+}
+
+pub spec fn is_claimed_before(
+  db: State,
+  traveler_id: Text,
+  month: YearMonth,
+  number: Int,
+  date: Date,
+) -> Bool {
+  any earlier in 1..number {
+    db.claims.row((traveler_id, month.first_day(), earlier))?.statement.has_date(date) == true
+  }
+}
+
+// A day is saved for that date of the month, and no claim before `number` has it.
+pub spec fn is_unclaimed(
+  db: State,
+  traveler_id: Text,
+  month: YearMonth,
+  number: Int,
+  date: Date,
+) -> Bool {
+  date.year_month() == month
+    and db.days.row((traveler_id, date)) is not none
+    and not is_claimed_before(db, traveler_id, month, number, date)
 }
 
 // Beside its statement, it has only distances between schools, and what the rules allow in a
@@ -38,16 +74,14 @@ pub spec fn adds_nothing_from_home(saved: Claim, db: State) -> Bool {
   every pair, miles in distances { db.distances.row(pair) == miles }
 }
 
-// The month has a day, and no distance that it needs is missing.
-pub spec fn is_complete(db: State, traveler_id: Text, month: YearMonth) -> Bool {
-  any date: Date {
-    date.year_month() == month and db.days.row((traveler_id, date)) is not none
-  }
-    and every date: Date {
-      if date.year_month() == month and db.days.row((traveler_id, date)) is some(trip) {
-        payable_tenths(trip.route(), db, saved_lists(db, traveler_id).on(date)) is not none
-      }
+// That claim has a day, and no distance that it needs is missing.
+pub spec fn is_complete(db: State, traveler_id: Text, month: YearMonth, number: Int) -> Bool {
+  any date: Date { is_unclaimed(db, traveler_id, month, number, date) } and every date: Date {
+    if is_unclaimed(db, traveler_id, month, number, date)
+        and db.days.row((traveler_id, date)) is some(trip) {
+      payable_tenths(trip.route(), db, saved_lists(db, traveler_id).on(date)) is not none
     }
+  }
 }
 
 // A day pays its route less one round trip to the base school, and never less than zero.

@@ -1,9 +1,8 @@
 import test_tabs { css }
 import server/scenarios
 import ./account { joined, signed_in }
-import ./district { in_month, new_district }
+import ./district { latest_claim, in_month, new_district }
 import ./main { play }
-import ./months
 
 test "a clerk adds and removes rates, and sees which is current" with scenarios, test_tabs {
   play(() => {
@@ -37,7 +36,7 @@ test "a month gets the latest rate that had started by then" with scenarios, tes
 
     ann = district.traveler("ann")
     rates = ["2026-12", "2027-01", "2027-02", "2027-03"].map(month => {
-      ann.send(Server.months.one(in_month(month))).rate
+      latest_claim(ann, in_month(month)).rate
     })
 
     expect rates == [none, 0.725, 0.725, 0.8]

@@ -7,22 +7,22 @@ import ./account { joined, signed_in }
 import ./claims
 import ./days
 import ./district {
-  in_month, log_day, new_district, on, rows_of, seen_by, send_month, stats_of, with_distance,
+  latest_claim, in_month, log_day, new_district, on, rows_of, seen_by, send_month, stats_of,
+  with_distance,
 }
 import ./homes
 import ./main { play }
-import ./months
 import ./rates
 import ./schools
 
-test "an accepted month never changes, whatever happens afterward" with scenarios {
+test "an accepted claim never changes, whatever happens afterward" with scenarios {
   play(() => {
     district = new_district()
     (clerk, ann, february) = (copy district.clerk, district.claimant("ann"), in_month("2027-02"))
     seen = seen_by(clerk)
     clerk.send(Server.review.accept(seen))
     reading = Server.review.one(seen.value.traveler_id, february, 1)
-    (anns_view, clerks_view) = (ann.send(Server.months.one(february)), clerk.send(reading))
+    (anns_view, clerks_view) = (latest_claim(ann, february), clerk.send(reading))
 
     district.set_distance(district.alder, district.cedar, 20.0)
     district.set_distance(district.birch, district.cedar, none)
@@ -42,15 +42,15 @@ test "an accepted month never changes, whatever happens afterward" with scenario
     kill()
     start([])
 
-    why = "February 2027 has been accepted, so it can't change."
-    expect log_day(ann, "2027-02-02", [district.birch]) fails e and e.message == why
-    expect send_month(ann, "2027-02") fails e and e.message == why
+    expect log_day(ann, "2027-02-01", [district.birch]) fails e
+      and e.message == "That day is in an accepted claim, so it can't change."
+    expect send_month(ann, "2027-02") fails e
+      and e.message == "All of this month's days have already been accepted."
     expect ann.send(Server.claims.take_back(february, 1)) fails e
       and e.message.contains("already accepted")
     expect clerk.send(Server.review.send_back(seen, "Wait")) fails e
       and e.message.contains("already been accepted")
-    expect ann.send(Server.months.one(february)) == anns_view
-      and anns_view.statement?.miles() == 20.8
+    expect latest_claim(ann, february) == anns_view and anns_view.statement?.miles() == 20.8
     expect clerk.send(reading).submission == clerks_view.submission
   })
 }
@@ -103,7 +103,7 @@ test "when two clerks and the traveler act at once, just one of them takes effec
         () => ann.post_call(Server.claims.take_back(february, 1)),
       )
 
-      month = ann.send(Server.months.one(february))
+      month = latest_claim(ann, february)
       expect month.history.size == 2
       expect (accepting.status() < 300) == (month.status == :accepted)
       expect (returning.status() < 300) == (month.status == :returned)
@@ -205,7 +205,7 @@ test "a claim that changes while the clerk is asked isn't accepted" with scenari
     tab.show()
     tab.click("Accept")
     expect tab.has_text(css("body"), "has changed since")
-    expect ann.send(Server.months.one(in_month("2027-02"))).status == :sent
+    expect latest_claim(ann, in_month("2027-02")).status == :sent
   })
 }
 
@@ -226,11 +226,11 @@ test "a claim that goes out of date while the clerk is asked is accepted only on
 
     tab.show()
     tab.click("Accept")
-    expect ann.send(Server.months.one(february)).status == :sent
+    expect latest_claim(ann, february).status == :sent
     expect tab.has_text(css("main"), "has changed since this was sent")
     tab.click("Accept claim")
     tab.click("Accept")
-    accepted = ann.send(Server.months.one(february))
+    accepted = latest_claim(ann, february)
     expect accepted.status == :accepted and accepted.statement?.miles() == 20.8
   })
 }

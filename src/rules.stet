@@ -36,14 +36,14 @@ pub State is saved_state.Stored {
     proved require kept_own_home
 
     only_open_days = days.all_changes(before.days, (key, _, _) => {
-      key.0 == tx.user_id and before.is_open(claim_key(key.0, key.1.year_month(), 1))
+      key.0 == tx.user_id and before.is_open_date(key.0, key.1)
     })
       and worksheets.all_changes(before.worksheets, (key, _, worksheet) => {
         key.0 == tx.user_id and worksheet?.owner == tx.user_id and before.is_open(key)
       })
 
     kept_open_days = tx.keeps_rule(
-      "only I can change my days, and not in a sent or accepted month",
+      "only I can change my days, and not in a sent month or an accepted claim",
       only_open_days,
     )
     proved require kept_open_days
@@ -81,7 +81,7 @@ pub State is saved_state.Stored {
     proved require kept_recorded
 
     is_final = claims.all_old_rows(before.claims, saved => saved.status != :accepted)
-    kept_final = tx.keeps_rule("an accepted month never changes", is_final)
+    kept_final = tx.keeps_rule("an accepted claim never changes", is_final)
     proved require kept_final
 
     // Whichever mutation sends a claim, it says what the saved days and distances come to. This is
@@ -99,6 +99,17 @@ pub State is saved_state.Stored {
 // The mutations test this in their own way, in access.stet, so that one slip can't change both.
 fn State.is_open(self, key: ClaimKey) -> Bool {
   @claims.get(key)?.status is none | some(:taken_back | :returned)
+}
+
+// Whether no accepted claim has that date, and none for its month is waiting.
+fn State.is_open_date(self, traveler_id: Str, date: Date) -> Bool {
+  var number = 1
+  loop {
+    saved = @claims.get(claim_key(traveler_id, date.year_month(), number)) else return true
+    if saved.status != :accepted { return saved.status != :sent }
+    if saved.statement.has_date(date) { return false }
+    number += 1
+  }
 }
 
 // Whether a claim may go from `earlier` to `later`. Only sending it can change its figures.

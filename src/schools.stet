@@ -12,11 +12,11 @@ export query one(clerk: Staff, db: State, id: Text) -> School {
   access.read_chart(db, User.of_staff(clerk)).school(id) else fail no_such_school()
 }
 
-// The distances that haven't been entered, and that hold up a month which has yet to be sent.
+// The distances that haven't been entered, and that hold up a claim which has yet to be sent.
 export query needed(clerk: Staff, db: State) -> List<Pair> {
   ids = db.schools.all().keys()
   pairs = ids.flat_map(id => ids.filter(other => id < other).map(other => pair_of(id, other)))
-  pairs.filter(pair => not db.distances.has(pair) and access.is_in_open_month(db, clerk, pair))
+  pairs.filter(pair => not db.distances.has(pair) and access.is_in_open_day(db, clerk, pair))
 }
 
 export mutation add(_clerk: Staff, edit db: State, edit tx: Tx, name: SchoolName) -> Text {

@@ -71,13 +71,18 @@ test "only I can change my distances from home" {
 
 const visit: Day = Trip { stops: [:school("alder")] }
 
-test "only I can change my days, and not in a sent or accepted month" {
+test "only I can change my days, and not in a sent month or an accepted claim" {
   (user_id, status) = (each("ann", "bo", "cy"), each(none, some(each(Status.all))))
   may = user_id == "ann" and status != :sent and status != :accepted
   key = (Text("ann"), on("2027-02-10"))
   expect is_allowed(user_id, status, db => db.days.put(key, visit)) == may
   worksheet = Private("ann", Worksheet { days: [] })
   expect is_allowed(user_id, status, db => db.worksheets.put(february_of("ann"), worksheet)) == may
+
+  // The claim doesn't have this date.
+  late = (Text("ann"), on("2027-02-03"))
+  expect is_allowed(user_id, status, db => db.days.put(late, visit))
+    == (user_id == "ann" and status != :sent)
 }
 
 // The claim's history gets the right step, so that only the other rules can refuse this.
@@ -166,7 +171,7 @@ test "a claim's new step says what was done, by whom and when, and a return says
   expect not is_allowed("ann", db => db.claims.put(february_of("ann"), telling))
 }
 
-test "an accepted month never changes" {
+test "an accepted claim never changes" {
   (user_id, status) = (each("ann", "cy"), each(Status.all))
   payable: miles.Payable = each(5.8, 9.9)
   key = february_of("ann")

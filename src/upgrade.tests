@@ -4,9 +4,8 @@
 import server/scenarios { kill, move_clock, start }
 import ../share/mileage { Figures }
 import ./account { signed_in }
-import ./district { in_month, on, seen_by }
+import ./district { latest_claim, in_month, on, seen_by }
 import ./main { play_on }
-import ./months
 import ./payroll
 import ./review
 
@@ -34,7 +33,7 @@ test "an old claim is number 1, with the same figures, arithmetic and history" w
     }
 
     (clerk, ann) = (signed_in("cy"), signed_in("ann"))
-    shown = ann.send(Server.months.one(in_month("2027-02")))
+    shown = latest_claim(ann, in_month("2027-02"))
     expect shown.statement?.number == 1 and shown.statement?.amount() == 16.10
     expect shown.days.map(day => day.figures) == [
       Figures { driven: 5.0, commute: 12.0, payable: 0.0 },

@@ -20,10 +20,16 @@ import ./shell { Shell }
 import ./words { miles_text, month_text, pay_text }
 
 view MonthScreen(month: YearMonth) at "/months/{month}" in Shell {
-  live shown = await Server.months.one(month)
+  live own = await Server.months.one(month)
   live today = await Server.days.today()
   live chart = await Server.schools.current()
   live summaries = await Server.months.list()
+  live shown = if @own.current.days.is_empty() {
+    @own.accepted.last() else @own.current
+  } else {
+    @own.current
+  }
+
   live is_editable = not is_locked(@shown.status)
   live is_current = month == @today.year_month()
 

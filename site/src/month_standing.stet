@@ -1,16 +1,18 @@
 // Tells a traveler where their month stands, and offers the next step.
 import time { YearMonth }
 import ../../src/claims
-import ../../src/months { Month }
+import ../../src/months { OwnClaim }
 
-pub view MonthStanding(month: YearMonth, shown: Month) {
+pub view MonthStanding(month: YearMonth, shown: OwnClaim) {
   latest = shown.history.last() else return
 
   match latest.status {
     :sent => {
       <div class="alert notice">
         <div>"The clerk has this month, so its days and figures are fixed."</div>
-        <button on.click={await Server.claims.take_back(month, 1)}>"Take it back"</button>
+        <button on.click={await Server.claims.take_back(month, shown.number)}>
+          "Take it back"
+        </button>
       </div>
     }
     :returned => {

@@ -2,7 +2,7 @@
 import icons
 import time { YearMonth }
 import ../../share/statement { is_locked }
-import ../../src/months { MonthSummary }
+import ../../src/months { ClaimSummary }
 import ./claim_status { StatusBadge }
 import ./layout { Empty }
 import ./shell { Shell }
@@ -20,11 +20,11 @@ view MyClaimsScreen() at "/my-claims" in Shell {
     </Empty>
   }
   <ul class="list my-claims">
-    for summary in @summaries key summary.month { <MonthRow summary={summary}/> }
+    for summary in @summaries key (summary.month, summary.number) { <MonthRow summary={summary}/> }
   </ul>
 }
 
-view MonthRow(summary: MonthSummary) {
+view MonthRow(summary: ClaimSummary) {
   <li>
     <div>
       <a href="/months/{summary.month}">{month_text(summary.month)}</a>
@@ -43,8 +43,8 @@ view MonthRow(summary: MonthSummary) {
 }
 
 // Points to the months before `month` that are still the traveler's to send.
-pub view Reminders(month: YearMonth, summaries: [MonthSummary]) {
-  for earlier in summaries key earlier.month {
+pub view Reminders(month: YearMonth, summaries: [ClaimSummary]) {
+  for earlier in summaries key (earlier.month, earlier.number) {
     if earlier.month.first_day() >= month.first_day() or is_locked(earlier.status) { continue }
     is_returned = earlier.status == :returned
     <p class="alert reminder" class.danger={is_returned}>

@@ -15,8 +15,9 @@ import ./statement_view { StatementView }
 import ./words { day_text, month_text }
 
 view SendScreen(month: YearMonth) at "/months/{month}/send" in Shell {
-  live shown = await Server.months.one(month)
+  live own = await Server.months.one(month)
   live today = await Server.days.today()
+  live shown = @own.current
 
   <title>"Send {month_text(month)}"</title>
   <BackLink href="/months/{month}">{month_text(month)}</BackLink>
