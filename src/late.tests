@@ -1,9 +1,16 @@
 // Days that are logged after their month's claim was accepted.
-import calls { Seen }
+import calls { Edit, Seen }
+import tasks
 import server/scenarios
 import ../share/mileage { Figures }
+import ../share/statement { Statement }
+import ../share/trip { Trip }
+import ./account { signed_in }
 import ./claims
-import ./district { delete_day, in_month, latest_claim, log_day, new_district, seen_by, send_month }
+import ./days
+import ./district {
+  delete_day, in_month, latest_claim, log_day, new_district, on, seen_by, send_month,
+}
 import ./main { play }
 import ./months
 import ./rates
@@ -75,5 +82,53 @@ test "a late claim uses the lists, chart and rate as they are when it's sent" wi
     expect late.statement?.miles() == 15.7 and late.statement?.amount() == 10.99
     expect first.statement?.amount() == 16.10
     expect first.days[1].figures == Figures { driven: 17.8, commute: 12.0, payable: 5.8 }
+  })
+}
+
+test "when a late claim is accepted, taken back, changed and sent at once, no date is in two claims"
+    with scenarios {
+  play(() => {
+    district = new_district()
+    (ann, admin, february) = (district.accepted_ann(), signed_in("admin"), in_month("2027-02"))
+    district.log_late_day(ann)
+    send_month(ann, "2027-02")
+    seen = seen_by(admin)
+    (again, as_third) = (copy seen.value.statement, Statement { ..seen.value.statement, number: 3 })
+    another_day = Edit.of(Trip {}, Trip { stops: [:school(district.cedar)] })
+    simulate(only: [], () => {
+      (accepting, _, adding, (_, third)) = tasks.all(
+        () => admin.post_call(Server.review.accept(seen)),
+        () => ann.post_call(Server.claims.take_back(february, 2)),
+        () => ann.post_call(Server.days.save(on("2027-02-20"), another_day)),
+        () => tasks.all(
+          () => ann.post_call(Server.claims.send(Seen.of(again))),
+          () => ann.post_call(Server.claims.send(Seen.of(as_third))),
+        ),
+      )
+
+      shown = ann.send(Server.months.one(february))
+      expect third.status() >= 400 and (accepting.status() < 300) == (shown.accepted.size == 2)
+      dates = (shown.accepted + [shown.current]).flat_map(it => it.days.map(day => day.date.day))
+      expect dates == [10, 12, 14, 15, 3] + if adding.status() < 300 { [20] } else { [] }
+    })
+  })
+}
+
+test "a month can have a claim for each of its dates, and then no more" with scenarios {
+  set_time_limit(2m)
+  play(() => {
+    district = new_district()
+    ann = district.traveler("ann")
+    for day in reverse 1..=31 {
+      log_day(ann, "2027-01-{day.zero_pad(2)}", [district.cedar])
+      district.send_and_accept(ann, "2027-01")
+    }
+
+    expect ann.send(Server.months.list()).map(it => (it.number, it.day_count))
+      == List.filled_by(31, i => (31 - i, 1))
+    for day in 1..=31 {
+      expect log_day(ann, "2027-01-{day.zero_pad(2)}", [district.birch]) fails e
+        and e.kind is :forbidden
+    }
   })
 }

@@ -80,6 +80,18 @@ pub State is saved_state.Stored {
     )
     proved require kept_recorded
 
+    // Only sending changes a claim's days, and those before it are accepted, so they never change.
+    in_order = claims.all_changes(before.claims, (key, _, later) => {
+      later is some(saved)
+        and (saved.status != :sent or after.follows_accepted(key, saved.statement))
+    })
+
+    kept_in_order = tx.keeps_rule(
+      "a claim is sent after its month's earlier ones are accepted, and has none of their dates",
+      in_order,
+    )
+    proved require kept_in_order
+
     is_final = claims.all_old_rows(before.claims, saved => saved.status != :accepted)
     kept_final = tx.keeps_rule("an accepted claim never changes", is_final)
     proved require kept_final
@@ -110,6 +122,17 @@ fn State.is_open_date(self, traveler_id: Str, date: Date) -> Bool {
     if saved.statement.has_date(date) { return false }
     number += 1
   }
+}
+
+// Whether each number before the key's has an accepted claim, with no date that `statement` has.
+fn State.follows_accepted(self, key: ClaimKey, statement: Statement) -> Bool {
+  for number in 1..key.2 {
+    earlier = @claims.get((key.0, key.1, number)) else return false
+    if earlier.status != :accepted { return false }
+    if statement.days.any(day => earlier.statement.has_date(day.date)) { return false }
+  }
+
+  key.2 >= 1
 }
 
 // Whether a claim may go from `earlier` to `later`. Only sending it can change its figures.

@@ -108,6 +108,19 @@ test "a claim is saved under its month and number, and is never deleted" {
   )
 }
 
+test "a claim is sent after its month's earlier ones are accepted, and has none of their dates" {
+  (status, number) = (each(none, some(each(Status.all))), each(-1, 0, 2, 3))
+  date = on(each("2027-02-03", "2027-02-10"))
+  first = claim_for(5.8, :sent)
+  days = [ClaimedDay { ..first.statement.days[0], date }]
+  late = Claim { ..first, statement: Statement { ..first.statement, number, days } }
+  expect is_allowed(
+    "ann",
+    status,
+    db => db.claims.put(claim_key("ann", in_month("2027-02"), number), late),
+  ) == (status == :accepted and number == 2 and date == on("2027-02-03"))
+}
+
 test "only I send my claim, and not while the clerk has it or after it's accepted" {
   (user_id, status) = (each("ann", "bo", "cy"), each(none, some(each(Status.all))))
   expect is_allowed(
