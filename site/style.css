@@ -55,6 +55,7 @@
 .stats .payable dd:first-of-type { width: fit-content; background: linear-gradient(var(--bus), var(--bus)) bottom / 100% 0.2rem no-repeat }
 .stats { margin-block: 1.5rem }
 .stats .wordy dd { font-size: 1.15rem; line-height: 2 }
+.month-claim h2 .badge { margin-inline-start: 0.25rem; vertical-align: middle }
 .history small { overflow-wrap: anywhere }
 .my-claims { max-width: 44rem }
 .my-claims .figures { flex: 0 0 8rem; text-align: end; font-variant-numeric: tabular-nums }
@@ -76,6 +77,7 @@ a.date:hover { border-color: var(--primary-text) }
 .date .miles { place-self: start end; padding-inline: 0.4rem; border-radius: 0.3rem; background: var(--bus); color: var(--on-bus); font-size: 0.85rem; font-weight: 650 }
 .date .miles.zero { background: var(--accent); color: var(--foreground); font-weight: 500 }
 .date .miles.missing { background: var(--destructive-fill); color: var(--destructive-foreground) }
+.date .late { grid-column: 1 / -1; font-size: 0.7rem; font-weight: 650; line-height: 1; color: var(--primary-text) }
 .date .schools { grid-column: 1 / -1; align-self: start; display: -webkit-box; -webkit-box-orient: vertical; -webkit-line-clamp: 2; overflow: hidden; font-size: 0.75rem; line-height: 1.3; color: var(--muted-foreground) }
 .date .add { grid-column: 1 / -1; place-self: start center; color: var(--primary-text); opacity: 0 }
 .date:is(:hover, :focus-visible, [aria-current]) .add { opacity: 1 }

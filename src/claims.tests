@@ -192,7 +192,7 @@ test "the preview warns of a month that isn't over, and of a revealing day"
     trip = Trip { from_home: false, stops: [:school(district.alder), :school(district.cedar)] }
     _ = ann.send(Server.days.save(on("2027-03-01"), Edit.of(Trip {}, trip)))
     expect ann.open_tab("/months/2027-03/send").texts(css(".alert")) == [
-      "March 2027 isn't over. Once it's accepted, you can't add any more days to it.",
+      "March 2027 isn't over. Once this is accepted, any more days will need a late claim.",
       commute_warning("Mon, Mar 1"),
       "The clerk might be able to work out a distance from your home from the payable miles for Mon, Mar 1.",
     ]

@@ -1,7 +1,8 @@
 // Days that are logged after their month's claim was accepted.
 import calls { Edit, Seen }
 import tasks
-import server/scenarios
+import test_tabs { css }
+import server/scenarios { becomes_true }
 import ../share/mileage { Figures }
 import ../share/statement { Statement }
 import ../share/trip { Trip }
@@ -9,7 +10,8 @@ import ./account { signed_in }
 import ./claims
 import ./days
 import ./district {
-  delete_day, in_month, latest_claim, log_day, new_district, on, seen_by, send_month,
+  delete_day, in_month, latest_claim, log_day, new_district, on, rows_of, seen_by, send_month,
+  stats_of,
 }
 import ./main { play }
 import ./months
@@ -130,5 +132,100 @@ test "a month can have a claim for each of its dates, and then no more" with sce
       expect log_day(ann, "2027-01-{day.zero_pad(2)}", [district.birch]) fails e
         and e.kind is :forbidden
     }
+  })
+}
+
+// ## Through the page
+
+test "a traveler logs a late day, is reminded of it, and sees which days are in which claim"
+    with scenarios, test_tabs {
+  play(() => {
+    district = new_district()
+    (clerk, ann) = (copy district.clerk, district.accepted_ann())
+    tab = ann.open_tab("/months/2027-02")
+    expect tab.count(css("a.date")) == 24 and tab.count(css("a.logged")) == 0
+    expect not tab.is_visible("Review and send")
+    for label in ["Add Wed, Feb 3", "Birch", "Cedar", "Save day"] { tab.click(label) }
+    expect tab.texts(css(".month-heading .badge")) == ["Late claim 2", "Not sent"]
+    expect tab.texts(css("a.logged .late")) == ["Late 2"]
+    expect tab.texts(css(".row-link")) == ["Wed, Feb 3"]
+
+    tab.visit("/months/2027-03")
+    expect tab.texts(css(".reminder")) == ["February 2027, late claim 2, hasn't been sent yet."]
+    expect clerk.send(Server.review.inbox()).waiting.is_empty()
+    for label in ["February 2027, late claim 2", "Review and send"] { tab.click(label) }
+    expect tab.is_visible("Send February 2027, late claim 2")
+    expect rows_of(tab, 3) == ["Wed, Feb 3 | Home → Birch → Cedar → Home | 5.8"]
+    tab.click("Send to the clerk")
+    expect tab.count(css("a[href^='/days/']")) == 0
+    for label in ["Take it back", "Review and send", "Send to the clerk"] { tab.click(label) }
+
+    clerk.send(Server.review.accept(seen_by(clerk)))
+    tab.reload()
+    expect stats_of(tab)
+      == ["Payable miles 28.0 $20.31 in 2 claims", "Driven 81.0", "Less commute 53.0", "Days 5"]
+    expect tab.texts(css(".month-claim:first-of-type .history div"))
+      == ["Sent by ann", "Accepted by cy"]
+
+    log_day(ann, "2027-02-20", [district.cedar])
+    tab.reload()
+    expect tab.texts(
+      css(".month-claim h2, .month-claim hgroup p:first-of-type, .month-claim td:first-child")
+    )
+      == [
+        "Claim 1 Accepted",
+        "4 days · 22.2 miles · $16.10 at $0.725 a mile",
+        "Wed, Feb 10",
+        "Fri, Feb 12",
+        "Sun, Feb 14",
+        "Mon, Feb 15",
+        "Late claim 2 Accepted",
+        "1 day · 5.8 miles · $4.21 at $0.725 a mile",
+        "Wed, Feb 3",
+        "Late claim 3 Not sent",
+        "1 day · 8.2 miles · $5.95 at $0.725 a mile",
+        "Sat, Feb 20",
+      ]
+  })
+}
+
+test "a month adds up its claims' amounts, whatever rate each has" with scenarios, test_tabs {
+  play(() => {
+    district = new_district()
+    (clerk, ann) = (copy district.clerk, district.accepted_ann())
+    district.log_late_day(ann)
+    district.set_distance(district.birch, district.cedar, 6.2)
+    district.move_house(ann, "2027-02-01")
+    clerk.send(Server.rates.add(in_month("2027-02"), 0.70))
+    district.send_and_accept(ann, "2027-02")
+    tab = ann.open_tab("/months/2027-02")
+    expect stats_of(tab)[0] == "Payable miles 37.9 $27.09 in 2 claims"
+
+    for saved in clerk.send(Server.rates.list()) { clerk.send(Server.rates.remove(Seen.of(saved))) }
+    log_day(ann, "2027-02-20", [district.cedar])
+    tab.reload()
+    expect stats_of(tab)[0] == "Payable miles 49.9 $27.09 in 3 claims. Leaves out 1 with no rate"
+  })
+}
+
+test "a returned late claim that loses its days keeps its history, and needs no reminder"
+    with scenarios, test_tabs {
+  play(() => {
+    district = new_district()
+    ann = district.accepted_ann()
+    district.log_late_day(ann)
+    send_month(ann, "2027-02")
+    district.clerk.send(Server.review.send_back(seen_by(district.clerk), "You were on leave."))
+    tab = ann.open_tab("/")
+    expect tab.texts(css(".reminder")) == ["February 2027, late claim 2, was returned to you."]
+    tab.click("February 2027, late claim 2")
+    expect tab.is_visible("cy returned late claim 2: “You were on leave.”")
+    for label in ["Change Wed, Feb 3", "Delete day", "Delete"] { tab.click(label) }
+    expect tab.texts(css(".month-heading .badge")) == ["Accepted"]
+    expect stats_of(tab)[0] == "Payable miles 22.2 $16.10 at $0.725 a mile"
+    expect tab.texts(css(".month-claim:last-of-type .history div span"))
+      == ["Sent by ann", "Returned by cy", "Taken back by ann"]
+    tab.visit("/months/2027-03")
+    expect tab.count(css(".reminder")) == 0
   })
 }

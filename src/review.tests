@@ -283,7 +283,7 @@ test "a month isn't over on its last day, and both are warned of that" with scen
     start(["TZ=HST10"])
     car = ann.open_tab("/months/2027-02/send")
     expect car.texts(css(".alert"))
-      == ["February 2027 isn't over. Once it's accepted, you can't add any more days to it."]
+      == ["February 2027 isn't over. Once this is accepted, any more days will need a late claim."]
     car.click("Send to the clerk")
     office = district.clerk.open_tab("/claims")
     office.click("ann, February 2027")

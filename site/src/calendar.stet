@@ -2,9 +2,11 @@
 import icons { Icon }
 import time { Date, YearMonth }
 import ../../share/worksheet { WorkedDay }
+import ../../src/months { OwnClaim }
 import ./words { day_text, miles_text }
 
-pub view Calendar(month: YearMonth, days: [WorkedDay], today: Date, is_editable: Bool) {
+// The month is open unless one of its claims is with the clerk.
+pub view Calendar(month: YearMonth, claims: [OwnClaim], today: Date, is_open: Bool) {
   live dates = month.first_day().through(month.last_day())
 
   <div class="calendar" role="group" aria-label="Calendar">
@@ -15,8 +17,10 @@ pub view Calendar(month: YearMonth, days: [WorkedDay], today: Date, is_editable:
     // Monday is weekday 1 and Sunday is 7.
     for _blank in 0..month.first_day().weekday() % 7 { <div class="blank"></div> }
     for date in @dates key date {
-      day = copy days.first_where(it => it.date == date)
-      if is_editable and date <= today {
+      within = copy claims.first_where(it => it.days.any(day => day.date == date))
+      day = copy within?.days.first_where(it => it.date == date)
+      number = within?.number else 1
+      if is_open and date <= today and within?.status != :accepted {
         <a
           class="date"
           class.logged={day is not none}
@@ -24,12 +28,12 @@ pub view Calendar(month: YearMonth, days: [WorkedDay], today: Date, is_editable:
           aria-label={label_for(date, day)}
           aria-current={if date == today { "date" }}
         >
-          <DateContents date={date} day={day}/>
+          <DateContents date={date} day={day} number={number}/>
           if day is none { <Icon name={icons.plus} class="add"/> }
         </a>
       } else {
         <div class="date" class.logged={day is not none} class.future={date > today}>
-          <DateContents date={date} day={day}/>
+          <DateContents date={date} day={day} number={number}/>
         </div>
       }
     }
@@ -40,7 +44,7 @@ fn label_for(date: Date, day: WorkedDay?) -> Text {
   if day is none { "Add {day_text(date)}" } else { "Change {day_text(date)}" }
 }
 
-view DateContents(date: Date, day: WorkedDay?) {
+view DateContents(date: Date, day: WorkedDay?, number: Int) {
   <span class="day-number">"{date.day}"</span>
   if day is some(worked) {
     if worked.figures is some(figures) {
@@ -48,6 +52,7 @@ view DateContents(date: Date, day: WorkedDay?) {
     } else {
       <span class="miles missing">"?"</span>
     }
+    if number > 1 { <span class="late">"Late {number}"</span> }
     <span class="schools">{worked.stops.filter(name => name != "Home").join(", ")}</span>
   }
 }

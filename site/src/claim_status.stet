@@ -1,6 +1,7 @@
 // Where a claim stands, and how it got there.
 import locale
 import ../../share/statement { Status, Step }
+import ./words { number_text }
 
 pub table status_text(status: Status?) -> Str {
   none or some(:taken_back) => "Not sent"
@@ -20,6 +21,11 @@ pub view StatusBadge(status: Status?) {
   </span>
 }
 
+// A month's first claim has no mark.
+pub view LateBadge(number: Int) {
+  if number > 1 { <span class="badge warning">{number_text(number)}</span> }
+}
+
 table step_text(status: Status) -> Str {
   :sent       => "Sent"
   :taken_back => "Taken back"
@@ -30,16 +36,20 @@ table step_text(status: Status) -> Str {
 pub view History(steps: [Step]) {
   <section>
     <h2>"History"</h2>
-    <ol class="list history">
-      for i, step in steps key i {
-        <li>
-          <div>
-            <span>"{step_text(step.status)} by {step.by}"</span>
-            if not step.reason.is_empty() { <small>"“{step.reason}”"</small> }
-          </div>
-          <span class="muted">{locale.date_time(step.at)}</span>
-        </li>
-      }
-    </ol>
+    <Steps steps={steps}/>
   </section>
+}
+
+pub view Steps(steps: [Step]) {
+  <ol class="list history">
+    for i, step in steps key i {
+      <li>
+        <div>
+          <span>"{step_text(step.status)} by {step.by}"</span>
+          if not step.reason.is_empty() { <small>"“{step.reason}”"</small> }
+        </div>
+        <span class="muted">{locale.date_time(step.at)}</span>
+      </li>
+    }
+  </ol>
 }

@@ -28,7 +28,7 @@ fn row_for(day: WorkedDay) -> DayRow {
   }
 }
 
-pub view DaysTable(days: [WorkedDay], is_editable: Bool) {
+pub view DaysTable(days: [WorkedDay], is_editable: Bool, label: Str = "Days") {
   live columns = [
     data_table.column("date", "Date", width: 120),
     data_table.column("route", "Route", sortable: false, cell_class: "day-route"),
@@ -52,7 +52,7 @@ pub view DaysTable(days: [WorkedDay], is_editable: Bool) {
     is_paged: false,
   )
 
-  <data_table.Table table={@table} label="Days" class="days">
+  <data_table.Table table={@table} label={label} class="days">
     view cell(row, field) {
       match field {
         "date" if is_editable => <a class="row-link" href="/days/{row.date}">

@@ -2,48 +2,45 @@
 import icons { Icon }
 import time { Date, YearMonth }
 import ../../share/chart { Chart }
-import ../../share/money { Rate }
-import ../../share/statement { Status, is_locked }
+import ../../share/money { amount_for }
+import ../../share/statement { is_locked }
+import ../../share/totals { totals_of }
 import ../../share/trip { Gap }
-import ../../share/worksheet { WorkedDay, deducted }
+import ../../share/worksheet { deducted }
 import ../../src/days
-import ../../src/months
+import ../../src/months { OwnClaim }
 import ../../src/schools
 import ./calendar { Calendar }
-import ./claim_status { History, StatusBadge }
-import ./days_table { DaysTable }
+import ./claim_status { LateBadge, StatusBadge }
 import ./gaps { GapList }
 import ./layout { Stat }
+import ./month_claims { MonthClaims, claims_in, known_miles }
 import ./month_standing { MonthStanding }
 import ./my_claims_screen { Reminders }
 import ./shell { Shell }
-import ./words { miles_text, month_text, pay_text }
+import ./words { left_out_text, miles_text, month_text, pay_text, usd_text }
 
 view MonthScreen(month: YearMonth) at "/months/{month}" in Shell {
   live own = await Server.months.one(month)
   live today = await Server.days.today()
   live chart = await Server.schools.current()
   live summaries = await Server.months.list()
-  live shown = if @own.current.days.is_empty() {
-    @own.accepted.last() else @own.current
-  } else {
-    @own.current
-  }
-
-  live is_editable = not is_locked(@shown.status)
+  live claims = claims_in(@own)
+  live latest = @claims.last_where(it => not it.days.is_empty()) else @own.current
+  live is_open = not is_locked(@own.current.status)
   live is_current = month == @today.year_month()
 
   <title>{month_text(month)}</title>
   <header>
-    <MonthHeading month={month} today={@today} status={@shown.status}/>
-    if @is_editable {
+    <MonthHeading month={month} today={@today} latest={@latest}/>
+    if @is_open {
       <div class="row">
-        if @shown.statement is not none {
+        if @own.current.statement is not none {
           <a class="button" class.primary={not @is_current} href="/months/{month}/send">
             <Icon name={icons.send}/>"Review and send"
           </a>
         }
-        if @is_current {
+        if @is_current and not @own.accepted.any(it => it.days.any(day => day.date == @today)) {
           <a class="button primary" href="/days/{@today}">
             <Icon name={icons.map_pin}/>"Today's stops"
           </a>
@@ -52,19 +49,14 @@ view MonthScreen(month: YearMonth) at "/months/{month}" in Shell {
     }
   </header>
   if @is_current { <Reminders month={month} summaries={@summaries}/> }
-  <MonthStanding month={month} shown={@shown}/>
-  if not @shown.gaps.is_empty() { <MissingDistances gaps={@shown.gaps} chart={@chart}/> }
-  <Totals days={@shown.days} rate={@shown.rate}/>
-  <Calendar month={month} days={@shown.days} today={@today} is_editable={@is_editable}/>
-  if @shown.days.is_empty() {
-    <p class="muted">"No days yet. Pick a date, and tick the schools that you visited."</p>
-  } else {
-    <DaysTable days={@shown.days} is_editable={@is_editable}/>
-  }
-  if not @shown.history.is_empty() { <History steps={@shown.history}/> }
+  <MonthStanding month={month} shown={@latest}/>
+  if not @own.current.gaps.is_empty() { <MissingDistances gaps={@own.current.gaps} chart={@chart}/> }
+  <Totals claims={@claims}/>
+  <Calendar month={month} claims={@claims} today={@today} is_open={@is_open}/>
+  <MonthClaims claims={@claims}/>
 }
 
-view MonthHeading(month: YearMonth, today: Date, status: Status?) {
+view MonthHeading(month: YearMonth, today: Date, latest: OwnClaim) {
   <div class="row month-heading">
     if month.plus_months(-1) is some(earlier) {
       <a class="button ghost icon" href="/months/{earlier}" aria-label="Previous month">
@@ -81,7 +73,7 @@ view MonthHeading(month: YearMonth, today: Date, status: Status?) {
       </span>
     }
     <h1>{month_text(month)}</h1>
-    <StatusBadge status={status}/>
+    <span class="row"><LateBadge number={latest.number}/><StatusBadge status={latest.status}/></span>
   </div>
 }
 
@@ -97,23 +89,37 @@ view MissingDistances(gaps: [Gap], chart: Chart) {
   </div>
 }
 
-view Totals(days: [WorkedDay], rate: Rate?) {
-  live known = days.filter_map(day => day.figures)
+// Each claim is rounded on its own, and may have its own rate.
+fn month_pay_text(claims: [OwnClaim]) -> Text {
+  with_days = claims.filter(it => not it.days.is_empty())
+  if with_days.size <= 1 { return pay_text(known_miles(claims[0]), claims[0].rate) }
+  totals = totals_of(with_days.map(it => {
+    (known_miles(it), it.rate.map(rate => amount_for(known_miles(it), rate)))
+  }))
+
+  if totals.without_rate == totals.claim_count { return "" }
+  pay = "{usd_text(totals.amount)} in {totals.claim_count} claims"
+  if totals.without_rate == 0 { pay } else { "{pay}. {left_out_text(totals)}" }
+}
+
+view Totals(claims: [OwnClaim]) {
+  live days = claims.flat_map(it => it.days)
+  live known = @days.filter_map(day => day.figures)
   live payable = @known.sum(day => day.payable)
-  live left_out = days.size - @known.size
+  live left_out = @days.size - @known.size
 
   <dl class="stats">
     <Stat
       label="Payable miles"
       class="payable"
       value={miles_text(@payable)}
-      detail={pay_text(@payable, rate)}
+      detail={month_pay_text(claims)}
     />
     <Stat label="Driven" value={miles_text(@known.sum(day => day.driven))}/>
     <Stat label="Less commute" value={miles_text(@known.sum(day => deducted(day)))}/>
     <Stat
       label="Days"
-      value="{days.size}"
+      value="{@days.size}"
       detail={if @left_out > 0 { "{@left_out} not counted yet" } else { "" }}
     />
   </dl>

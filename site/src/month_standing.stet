@@ -5,11 +5,12 @@ import ../../src/months { OwnClaim }
 
 pub view MonthStanding(month: YearMonth, shown: OwnClaim) {
   latest = shown.history.last() else return
+  this = if shown.number == 1 { "this month" } else { "late claim {shown.number}" }
 
   match latest.status {
     :sent => {
       <div class="alert notice">
-        <div>"The clerk has this month, so its days and figures are fixed."</div>
+        <div>"The clerk has {this}, so its days and figures are fixed."</div>
         <button on.click={await Server.claims.take_back(month, shown.number)}>
           "Take it back"
         </button>
@@ -17,11 +18,11 @@ pub view MonthStanding(month: YearMonth, shown: OwnClaim) {
     }
     :returned => {
       <div class="alert danger notice">
-        <div><strong>"{latest.by} returned this month: "</strong> "“{latest.reason}”"</div>
+        <div><strong>"{latest.by} returned {this}: "</strong> "“{latest.reason}”"</div>
       </div>
     }
     :accepted => {
-      <p class="alert success">"{latest.by} accepted this month. Its figures will never change."</p>
+      <p class="alert success">"{latest.by} accepted {this}, and those figures will never change. If you missed a day, pick its date to start a late claim."</p>
     }
     :taken_back => {}
   }

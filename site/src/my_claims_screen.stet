@@ -1,4 +1,4 @@
-// All of a traveler's months, and where each stands.
+// All of a traveler's claims, and where each stands.
 import icons
 import time { YearMonth }
 import ../../share/statement { is_locked }
@@ -6,7 +6,7 @@ import ../../src/months { ClaimSummary }
 import ./claim_status { StatusBadge }
 import ./layout { Empty }
 import ./shell { Shell }
-import ./words { miles_text, month_text, usd_text }
+import ./words { claim_text, miles_text, usd_text }
 
 view MyClaimsScreen() at "/my-claims" in Shell {
   live summaries = await Server.months.list()
@@ -20,14 +20,14 @@ view MyClaimsScreen() at "/my-claims" in Shell {
     </Empty>
   }
   <ul class="list my-claims">
-    for summary in @summaries key (summary.month, summary.number) { <MonthRow summary={summary}/> }
+    for summary in @summaries key (summary.month, summary.number) { <ClaimRow summary={summary}/> }
   </ul>
 }
 
-view MonthRow(summary: ClaimSummary) {
+view ClaimRow(summary: ClaimSummary) {
   <li>
     <div>
-      <a href="/months/{summary.month}">{month_text(summary.month)}</a>
+      <a href="/months/{summary.month}">{claim_text(summary.month, summary.number)}</a>
       <small>{summary.day_count.with_noun("day", "days")}</small>
     </div>
     <StatusBadge status={summary.status}/>
@@ -42,14 +42,15 @@ view MonthRow(summary: ClaimSummary) {
   </li>
 }
 
-// Points to the months before `month` that are still the traveler's to send.
+// Points to the claims for months before `month` that are still the traveler's to send.
 pub view Reminders(month: YearMonth, summaries: [ClaimSummary]) {
   for earlier in summaries key (earlier.month, earlier.number) {
     if earlier.month.first_day() >= month.first_day() or is_locked(earlier.status) { continue }
     is_returned = earlier.status == :returned
     <p class="alert reminder" class.danger={is_returned}>
       <span>
-        <a href="/months/{earlier.month}">{month_text(earlier.month)}</a>
+        <a href="/months/{earlier.month}">{claim_text(earlier.month, earlier.number)}</a>
+        if earlier.number > 1 { "," }
         if is_returned { " was returned to you." } else { " hasn't been sent yet." }
       </span>
     </p>

@@ -12,18 +12,20 @@ import ../../src/months
 import ./layout { BackLink }
 import ./shell { Shell }
 import ./statement_view { StatementView }
-import ./words { day_text, month_text }
+import ./words { claim_text, day_text, month_text }
 
 view SendScreen(month: YearMonth) at "/months/{month}/send" in Shell {
   live own = await Server.months.one(month)
   live today = await Server.days.today()
   live shown = @own.current
+  live is_all_accepted = @shown.number > 1 and @shown.days.is_empty()
+  live name = if @is_all_accepted { month_text(month) } else { claim_text(month, @shown.number) }
 
-  <title>"Send {month_text(month)}"</title>
+  <title>"Send {@name}"</title>
   <BackLink href="/months/{month}">{month_text(month)}</BackLink>
   <header>
     <hgroup>
-      <h1>"Send {month_text(month)}"</h1>
+      <h1>"Send {@name}"</h1>
       <p>
         "This is all that the clerk will see. Your distances from home and your commute aren't sent."
       </p>
@@ -32,7 +34,7 @@ view SendScreen(month: YearMonth) at "/months/{month}/send" in Shell {
       <SendButton statement={statement}/>
     }
   </header>
-  if is_locked(@shown.status) {
+  if is_locked(@shown.status) or @is_all_accepted {
     <p class="alert">"This month has been sent."</p>
   } else if @shown.statement is some(statement) {
     <Warnings month={month} days={@shown.days} today={@today}/>
@@ -52,7 +54,7 @@ view SendButton(statement: Statement) {
     on.click={
       month = statement.month
       await Server.claims.send(@decision.seen)
-      toasts.show("Sent {month_text(month)}", kind: :success)
+      toasts.show("Sent {claim_text(month, statement.number)}", kind: :success)
       router.push("/months/{month}")
     }
   >
@@ -68,7 +70,7 @@ view Warnings(month: YearMonth, days: [WorkedDay], today: Date) {
 
   if not is_over(month, today) {
     <p class="alert warning">
-      "{month_text(month)} isn't over. Once it's accepted, you can't add any more days to it."
+      "{month_text(month)} isn't over. Once this is accepted, any more days will need a late claim."
     </p>
   }
   if not @not_from_home.is_empty() {

@@ -4,6 +4,7 @@ import time { Date, YearMonth }
 import ../../share/home_form { Period }
 import ../../share/miles { Miles, Payable }
 import ../../share/money { Rate, Usd, amount_for }
+import ../../share/totals { Totals }
 
 pub fn miles_text(miles: Miles) -> Text { locale.number(miles, decimals: 1) }
 
@@ -19,7 +20,22 @@ pub fn pay_text(miles: Payable, rate: Rate?) -> Text {
   "{usd_text(amount_for(miles, known))} at {rate_text(known)}"
 }
 
+// It's blank if every claim has an amount.
+pub fn left_out_text(totals: Totals) -> Text {
+  if totals.without_rate > 0 { "Leaves out {totals.without_rate} with no rate" } else { "" }
+}
+
 pub fn month_text(month: YearMonth) -> Text { locale.date(month.first_day(), :month_and_year) }
+
+// As in "February 2027", or "February 2027, late claim 2".
+pub fn claim_text(month: YearMonth, number: Int) -> Text {
+  if number == 1 { month_text(month) } else { "{month_text(month)}, late claim {number}" }
+}
+
+// This tells a claim from the others of its month.
+pub fn number_text(number: Int) -> Text {
+  if number == 1 { "Claim 1" } else { "Late claim {number}" }
+}
 
 // As in "Wed, Feb 10".
 pub fn day_text(date: Date) -> Text {

@@ -1,0 +1,58 @@
+// The claims in a traveler's month, with the days that are in each.
+import ../../share/miles { Payable }
+import ../../share/statement { is_locked }
+import ../../src/months { Month, OwnClaim }
+import ./claim_status { History, StatusBadge, Steps }
+import ./days_table { DaysTable }
+import ./words { miles_text, number_text, pay_text }
+
+// A late claim isn't shown until it has a day or a history.
+pub fn claims_in(month: Month) -> List<OwnClaim> {
+  current = month.current
+  is_begun = current.number == 1 or not current.days.is_empty() or not current.history.is_empty()
+  if is_begun { month.accepted + [current] } else { month.accepted }
+}
+
+// This leaves out any day that lacks a distance.
+pub fn known_miles(shown: OwnClaim) -> Payable {
+  shown.days.filter_map(day => day.figures).sum(day => day.payable)
+}
+
+pub view MonthClaims(claims: [OwnClaim]) {
+  if claims is [only] {
+    if only.days.is_empty() {
+      <p class="muted">"No days yet. Pick a date, and tick the schools that you visited."</p>
+    } else {
+      <DaysTable days={only.days} is_editable={not is_locked(only.status)}/>
+    }
+    if not only.history.is_empty() { <History steps={only.history}/> }
+  } else {
+    for shown in claims key shown.number { <ClaimSection shown={shown}/> }
+  }
+}
+
+view ClaimSection(shown: OwnClaim) {
+  live name = number_text(shown.number)
+
+  <section class="month-claim">
+    <hgroup>
+      <h2>"{@name} " <StatusBadge status={shown.status}/></h2>
+      <p>{figures_text(shown)}</p>
+    </hgroup>
+    if not shown.days.is_empty() {
+      <DaysTable days={shown.days} is_editable={not is_locked(shown.status)} label={@name}/>
+    }
+    if not shown.history.is_empty() {
+      <h3>"History"</h3>
+      <Steps steps={shown.history}/>
+    }
+  </section>
+}
+
+fn figures_text(shown: OwnClaim) -> Text {
+  if shown.days.is_empty() { return "No days" }
+  days = shown.days.size.with_noun("day", "days")
+  miles = shown.statement?.miles() else return "{days} · Needs a distance"
+  pay = if shown.rate is none { "No rate" } else { pay_text(miles, shown.rate) }
+  "{days} · {miles_text(miles)} miles · {pay}"
+}
