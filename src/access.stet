@@ -234,6 +234,11 @@ pub fn claim_to_read(db: State, _clerk: Staff, key: ClaimKey) -> Claim {
   saved
 }
 
+// The dates in the claims that came before one that a clerk is reading, in order.
+pub fn accepted_before(db: State, _clerk: Staff, traveler_id: Str, month: YearMonth, number: Int) -> List<Date> {
+  dates_before(db, traveler_id, month, number).sorted()
+}
+
 const taken_back = "The traveler has taken this claim back."
 
 // Returns why a clerk may not accept or return a claim, or none if they may.

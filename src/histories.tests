@@ -261,6 +261,9 @@ fn Cast.compare_review(self, model: Model, who: Traveler, month: Month, number: 
     shown = @district.clerk.send(reading)
     expect shown.status == sent.status and sheet_of(shown.submission.statement) == sent.sheet
     expect shown.history.map(step => (step.status, step.by)) == sent.history
+    earlier = model.claims.filter((key, _) => key.0 == who and key.1 == month and key.2 < number)
+    expect shown.accepted_dates.map(date => "{date}")
+      == earlier.values().flat_map(it => it.sheet.lines.map(line => line.date)).sorted()
     expect shown.submission.is_out_of_date == model.is_out_of_date(month, sent)
   } else {
     expect @district.clerk.send(reading) fails e and e.kind is :not_found

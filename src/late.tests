@@ -189,6 +189,38 @@ test "a traveler logs a late day, is reminded of it, and sees which days are in 
   })
 }
 
+test "the clerk sees that a claim is late, and which of its month's dates are already accepted"
+    with scenarios, test_tabs {
+  play(() => {
+    district = new_district()
+    ann = district.accepted_ann()
+    first = latest_claim(ann, in_month("2027-02"))
+    district.log_late_day(ann)
+    tab = district.clerk.open_tab("/claims")
+    expect tab.is_visible("Nothing is waiting")
+    send_month(ann, "2027-02")
+    tab.reload()
+    expect rows_of(tab, 7)
+      == ["a ann | February 2027 | Late claim 2 | Mar 1, 2027 | 1 | 5.8 | $4.21"]
+    tab.click("ann, February 2027, late claim 2")
+    expect tab.texts(css("hgroup .badge")) == ["Late claim 2", "With the clerk"]
+    expect stats_of(tab)
+      == ["Payable miles 5.8 $4.21 at $0.725 a mile", "Days 1", "Base school Alder"]
+    expect tab.texts(css(".accepted-dates"))
+      == ["Already accepted for this month: Wed, Feb 10; Fri, Feb 12; Sun, Feb 14; Mon, Feb 15"]
+    expect tab.texts(css(".history div")) == ["Sent by ann"]
+    tab.click("Accept claim")
+    expect tab.is_visible("Accept 5.8 miles for ann, in late claim 2?")
+    tab.click("Accept")
+    expect ann.send(Server.months.one(in_month("2027-02"))).accepted[0] == first
+
+    tab.click("Accepted")
+    expect stats_of(tab) == ["Payable miles 28.0", "Amount $20.31", "Claims 2"]
+    tab.click("ann, February 2027")
+    expect stats_of(tab)[1] == "Days 4" and tab.count(css(".accepted-dates")) == 0
+  })
+}
+
 test "a month adds up its claims' amounts, whatever rate each has" with scenarios, test_tabs {
   play(() => {
     district = new_district()

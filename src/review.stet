@@ -1,6 +1,6 @@
 // The clerk's side of a claim: reading it, and accepting or returning it.
 import calls { Seen }
-import time { YearMonth }
+import time { Date, YearMonth }
 import server/backend { Staff, Tx }
 import ../share/miles { Payable }
 import ../share/money { Usd }
@@ -89,7 +89,8 @@ pub data Review {
   traveler: Text,
   status: Status,
   history: List<Step>,
-  refusal: Text?,  // Why this clerk can't decide on it.
+  accepted_dates: List<Date>,  // Those of its month's earlier claims.
+  refusal: Text?,              // Why this clerk can't decide on it.
 }
 
 export query one(
@@ -114,6 +115,7 @@ export query one(
     traveler: account.name_of(db, traveler_id),
     status: saved.status,
     history: steps_of(db, saved),
+    accepted_dates: access.accepted_before(db, clerk, traveler_id, month, number),
     refusal: access.decision_refusal(saved.status, is_own: traveler_id == clerk.id),
   }
 }

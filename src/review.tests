@@ -135,7 +135,7 @@ test "a claim is returned with a reason, mended, sent again and accepted"
     ann = district.claimant("ann")
     (office, car) = (district.clerk.open_tab("/"), ann.open_tab("/months/2027-02"))
     expect office.texts(css(".waiting")) == ["1"]
-    expect rows_of(office, 6) == ["a ann | February 2027 | Mar 1, 2027 | 3 | 20.8 | $15.08"]
+    expect rows_of(office, 7) == ["a ann | February 2027 | 1 | Mar 1, 2027 | 3 | 20.8 | $15.08"]
     office.click("ann, February 2027")
     office.click("Return claim")
     office.type("What should they change?", " ")
@@ -263,9 +263,9 @@ test "the inbox lists waiting claims and then returned ones, each with its date"
     log_day(bo, "2027-03-02", [district.cedar])
     send_month(bo, "2027-03")
     tab = district.clerk.open_tab("/claims")
-    expect rows_of(tab, 6) == [
-      "b bo | March 2027 | Mar 4, 2027 | 1 | 8.2 | No rate",
-      "a ann | February 2027 | Mar 3, 2027 | 3 | 20.8 | No rate",
+    expect rows_of(tab, 7) == [
+      "b bo | March 2027 | 1 | Mar 4, 2027 | 1 | 8.2 | No rate",
+      "a ann | February 2027 | 1 | Mar 3, 2027 | 3 | 20.8 | No rate",
     ]
     tab.click("bo, March 2027")
     expect tab.texts(css(".alert")) is [_, warning] and warning.contains("This month isn't over.")
@@ -287,8 +287,10 @@ test "a month isn't over on its last day, and both are warned of that" with scen
     car.click("Send to the clerk")
     office = district.clerk.open_tab("/claims")
     office.click("ann, February 2027")
-    expect office.texts(css(".alert"))
-      == [no_amount, "This month isn't over. Once it's accepted, no more days can be added."]
+    expect office.texts(css(".alert")) == [
+      no_amount,
+      "This month isn't over. Once this is accepted, any more days will need a late claim.",
+    ]
 
     move_clock(1h)
     office.reload()

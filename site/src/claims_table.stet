@@ -7,12 +7,14 @@ import extra/data_table
 import ../../share/miles { Miles }
 import ../../share/money { Usd }
 import ../../src/review { Summary }
-import ./words { miles_text, month_text, usd_text }
+import ./claim_status { LateBadge }
+import ./words { claim_text, miles_text, month_text, usd_text }
 
 data ClaimRow {
   traveler_id: Text,
   traveler: Text,
   month: Date,
+  number: Int,
   since: Moment,
   days: Int,
   miles: Miles,
@@ -26,6 +28,7 @@ fn row_for(summary: Summary) -> ClaimRow {
     traveler_id: summary.traveler_id,
     traveler: summary.traveler,
     month: summary.month.first_day(),
+    number: summary.number,
     since: summary.since,
     days: summary.day_count,
     miles: summary.miles,
@@ -43,6 +46,7 @@ pub view ClaimsTable(
   live columns = [
     data_table.column("traveler", "Traveler"),
     data_table.column("month", "Month", width: 160),
+    data_table.column("number", "Claim", width: 120),
     data_table.column("since", since_label, width: 140),
     data_table.column("days", "Days", width: 80, numeric: true),
     data_table.column("miles", "Payable miles", width: 140, numeric: true),
@@ -51,7 +55,7 @@ pub view ClaimsTable(
 
   live table = data_table.table(
     summaries.map(row_for),
-    row => "{row.traveler_id} {row.month}",
+    row => "{row.traveler_id} {row.month} {row.number}",
     @columns,
     default_sort: default_sort,
     is_paged: false,
@@ -62,6 +66,8 @@ pub view ClaimsTable(
       match field {
         "traveler" => <TravelerLink row={row}/>
         "month" => "{month_text(row.month.year_month())}"
+        "number" if row.number > 1 => <LateBadge number={row.number}/>
+        "number" => "{row.number}"
         "since" => "{locale.moment_date(row.since)}"
         "days" => "{row.days}"
         "miles" => <strong>{miles_text(row.miles)}</strong>
@@ -78,8 +84,8 @@ view TravelerLink(row: ClaimRow) {
     <Avatar name={row.traveler} aria-hidden="true"/>
     <a
       class="row-link"
-      href="/claims/{row.traveler_id}/{@month}"
-      aria-label="{row.traveler}, {month_text(@month)}"
+      href="/claims/{row.traveler_id}/{@month}?number={row.number}"
+      aria-label="{row.traveler}, {claim_text(@month, row.number)}"
     >
       {row.traveler}
     </a>

@@ -26,7 +26,7 @@ view InboxScreen() at "/claims" in Shell {
     </Empty>
   } else if @inbox.waiting.is_empty() {
     <Empty icon={icons.inbox} title="Nothing is waiting">
-      <p>"A month appears here when its traveler sends it."</p>
+      <p>"A claim appears here when its traveler sends it."</p>
     </Empty>
   } else {
     <ClaimsTable summaries={@inbox.waiting} label="Waiting" since_label="Sent"/>

@@ -8,11 +8,11 @@ import widgets/toasts
 import ../../share/statement { is_over }
 import ../../src/days
 import ../../src/review { Reason, Review, Submission }
-import ./claim_status { History, StatusBadge }
+import ./claim_status { History, LateBadge, StatusBadge }
 import ./layout { BackLink }
 import ./shell { Shell }
 import ./statement_view { StatementView }
-import ./words { miles_text, month_text }
+import ./words { claim_text, day_text, miles_text, month_text }
 
 view ReviewScreen(
   traveler_id: Text,
@@ -22,12 +22,12 @@ view ReviewScreen(
   live shown = await Server.review.one(traveler_id, month, number)
   live today = await Server.days.today()
 
-  <title>"{@shown.traveler}, {month_text(month)}"</title>
+  <title>"{@shown.traveler}, {claim_text(month, number)}"</title>
   <BackLink href="/claims">"Claims to review"</BackLink>
   <header>
     <hgroup>
       <h1>{@shown.traveler}</h1>
-      <p>"{month_text(month)} " <StatusBadge status={@shown.status}/></p>
+      <p>"{month_text(month)} " <LateBadge number={number}/> " " <StatusBadge status={@shown.status}/></p>
     </hgroup>
     if @shown.refusal is none {
       <Decision key={number} submission={@shown.submission} traveler={@shown.traveler}/>
@@ -38,6 +38,12 @@ view ReviewScreen(
     }
   </header>
   if @shown.status == :sent { <Cautions shown={@shown} today={@today}/> }
+  if not @shown.accepted_dates.is_empty() {
+    <p class="accepted-dates">
+      <strong>"Already accepted for this month: "</strong>
+      {@shown.accepted_dates.map(day_text).join("; ")}
+    </p>
+  }
   <StatementView statement={@shown.submission.statement}/>
   <History steps={@shown.history}/>
 }
@@ -54,7 +60,7 @@ view Cautions(shown: Review, today: Date) {
   }
   if not is_over(shown.submission.statement.month, today) {
     <p class="alert warning">
-      "This month isn't over. Once it's accepted, no more days can be added."
+      "This month isn't over. Once this is accepted, any more days will need a late claim."
     </p>
   }
 }
@@ -64,8 +70,10 @@ view Decision(submission: Submission, traveler: Str) {
   var is_returning = false
 
   fn accept() {
-    question = "Accept {miles_text(submission.statement.miles())} miles for {traveler}?"
-    finality = "An accepted month can't be changed or reopened."
+    number = submission.statement.number
+    late = if number > 1 { ", in late claim {number}" } else { "" }
+    question = "Accept {miles_text(submission.statement.miles())} miles for {traveler}{late}?"
+    finality = "An accepted claim can't be changed or reopened."
     detail = if submission.statement.amount() is none { "{no_amount} {finality}" } else { finality }
     if await dialog.confirm(question, detail: detail, accept: "Accept") {
       await Server.review.accept(@decision.seen)
