@@ -228,6 +228,43 @@ pub fn accepted_in(db: State, _clerk: Staff, month: YearMonth) -> List<(ClaimKey
   db.claims.all_with_key(it => it.accepted_month, month.first_day()).to_list()
 }
 
+// The accepted claims that are in no pay run.
+pub fn ready_for_payroll(db: State, _clerk: Staff) -> List<(ClaimKey, Claim)> {
+  claim every (key, saved) in result {
+    db.claims.row(key) == saved and saved.status == :accepted and db.run_claims.row(key) is none
+  }
+
+  claim every key: ClaimKey {
+    if db.claims.row(key)?.status == :accepted and db.run_claims.row(key) is none {
+      any found in result { found.0 == key }
+    }
+  }
+
+  claim result.all_distinct(found => found.0)
+
+  accepted = db.claims.all_with_key(it => it.status, Status.accepted.name).keys()
+  with_claims(db, accepted.filter(key => not db.run_claims.has(key)))
+}
+
+pub fn claims_in_run(db: State, _clerk: Staff, number: Int) -> List<(ClaimKey, Claim)> {
+  // Payroll gets each of the run's claims once, and no other claim.
+  claim every (key, saved) in result {
+    db.claims.row(key) == saved and db.run_claims.row(key) == number
+  }
+
+  claim every key: ClaimKey {
+    if db.run_claims.row(key) == number { any found in result { found.0 == key } }
+  }
+
+  claim result.all_distinct(found => found.0)
+
+  with_claims(db, db.run_claims.all_with_key(it => it.run, number).keys())
+}
+
+fn with_claims(db: State, keys: [ClaimKey]) -> List<(ClaimKey, Claim)> {
+  keys.map(key => (copy key, db.claims.get(key) else panic("a claim is never deleted")))
+}
+
 pub fn claim_to_read(db: State, _clerk: Staff, key: ClaimKey) -> Claim {
   saved = db.claims.get(key) else fail calls.not_found("There's no such claim.")
   if saved.status == :taken_back { fail calls.not_found(taken_back) }

@@ -10,11 +10,12 @@ import ./account { joined, signed_in }
 import ./claims
 import ./days
 import ./district {
-  District, in_month, log_day, new_district, on, seen_by, send_month, with_distance,
+  District, all_ready, in_month, log_day, new_district, on, seen_by, send_month, with_distance,
 }
 import ./homes
 import ./main { play }
 import ./months
+import ./pay_runs
 import ./people { invited }
 import ./review
 import ./schools
@@ -232,7 +233,7 @@ const only_for_admins = """
   """
 
 const only_for_clerks: List<Text> = [
-  "/_calls/people/*", "/_calls/payroll/*", "/payroll/*", "/_calls/review/*", "/_calls/rates/*",
+  "/_calls/people/*", "/_calls/pay_runs/*", "/_calls/payroll/*", "/payroll/*", "/_calls/review/*", "/_calls/rates/*",
   "/_calls/schools/add", "/_calls/schools/one", "/_calls/schools/needed",
   "/_calls/schools/update", "/_calls/schools/set_distances",
 ]
@@ -268,7 +269,7 @@ fn find_district(admin: TestClient) -> District {
   District { clerk: admin, alder, birch, cedar, dogwood }
 }
 
-// Leaves a dated list, December accepted, January sent and February taken back.
+// Leaves a dated list, December in a pay run, January sent and February taken back.
 fn claim_three_months(traveler: TestClient, name: Str, district: District) {
   district.move_in(traveler)
   for start in ["2027-01-01", "2027-02-01"] { district.move_house(traveler, start) }
@@ -290,4 +291,5 @@ fn claim_three_months(traveler: TestClient, name: Str, district: District) {
   submission =
     district.clerk.send(Server.review.one(traveler_id, in_month("2026-12"), 1)).submission
   district.clerk.send(Server.review.accept(Seen.of(submission)))
+  _ = district.clerk.send(Server.pay_runs.make(all_ready(district.clerk)))
 }

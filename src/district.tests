@@ -17,6 +17,7 @@ import ./claims
 import ./days
 import ./homes
 import ./months { OwnClaim }
+import ./pay_runs { ClaimId }
 import ./people { invited }
 import ./rates
 import ./review { Submission }
@@ -137,6 +138,14 @@ pub fn District.accepted_ann(self) -> TestClient {
   ann
 }
 
+// His one day is accepted, for 8.2 miles.
+pub fn District.accepted_bo(self, date: Str = "2027-01-20") -> TestClient {
+  bo = @traveler("bo")
+  log_day(bo, date, [@cedar])
+  @send_and_accept(bo, "{on(date).year_month()}")
+  bo
+}
+
 // It pays 5.8 miles.
 pub fn District.log_late_day(self, traveler: TestClient) {
   log_day(traveler, "2027-02-03", [@birch, @cedar])
@@ -156,6 +165,12 @@ pub fn delete_day(traveler: TestClient, date: Str) {
 pub fn seen_by(clerk: TestClient) -> Seen<Submission> {
   first = copy clerk.send(Server.review.inbox()).waiting[0]
   Seen.of(clerk.send(Server.review.one(first.traveler_id, first.month, first.number)).submission)
+}
+
+// Every claim that's ready for payroll, as the clerk's screen would have them ticked.
+pub fn all_ready(clerk: TestClient) -> List<ClaimId> {
+  clerk.send(Server.pay_runs.ready())
+    .map(it => ClaimId { traveler_id: it.traveler_id, month: it.month, number: it.number })
 }
 
 // ## Reading a screen

@@ -29,9 +29,9 @@ export query accepted(clerk: Staff, db: State, month: YearMonth?) -> Accepted {
 
 fn summaries_in(db: State, clerk: Staff, month: YearMonth) -> List<Summary> {
   claim result
-    == access.accepted_in(db, clerk, month).map(((key, saved)) => summary_of(db, key.0, saved))
+    == access.accepted_in(db, clerk, month).map(((key, saved)) => summary_of(db, key, saved))
 
-  access.accepted_in(db, clerk, month).map(((key, saved)) => summary_of(db, key.0, saved))
+  access.accepted_in(db, clerk, month).map(((key, saved)) => summary_of(db, key, saved))
 }
 
 pub fn add_download(edit router: Router) { router.read("GET /payroll/:month", download) }

@@ -14,7 +14,7 @@ import ./state { Claim, ClaimKey, Event, State, claim_key }
 pub type Reason = Text
   where not it.is_blank() and it.char_count() <= 500, "Say what to change, in up to 500 characters."
 
-// `since` is when it got its status.
+// `since` is when it got its status, and `run` is the number of the pay run that it's in.
 pub data Summary {
   traveler_id: Text,
   traveler: Text,
@@ -25,17 +25,18 @@ pub data Summary {
   miles: Payable,
   amount: Usd?,
   since: Moment,
+  run: Int?,
 }
 
-pub fn summary_of(db: State, traveler_id: Str, saved: Claim) -> Summary {
-  claim result.traveler_id == traveler_id and result.month == saved.statement.month
-  claim result.number == saved.statement.number
+pub fn summary_of(db: State, key: ClaimKey, saved: Claim) -> Summary {
+  claim result.traveler_id == key.0 and result.month == saved.statement.month
+  claim result.number == saved.statement.number and result.run == db.run_claims.row(key)
   claim result.status == saved.status and result.day_count == saved.statement.days.size
   claim result.miles == saved.statement.miles() and result.amount == saved.statement.amount()
 
   Summary {
-    traveler_id,
-    traveler: account.name_of(db, traveler_id),
+    traveler_id: key.0,
+    traveler: account.name_of(db, key.0),
     month: saved.statement.month,
     number: saved.statement.number,
     status: saved.status,
@@ -43,6 +44,7 @@ pub fn summary_of(db: State, traveler_id: Str, saved: Claim) -> Summary {
     miles: saved.statement.miles(),
     amount: saved.statement.amount(),
     since: saved.history.last()?.at else panic("sending starts a claim's history"),
+    run: db.run_claims.get(key),
   }
 }
 
@@ -55,9 +57,9 @@ export query inbox(clerk: Staff, db: State) -> Inbox {
 
   Inbox {
     waiting: access.claims_with(db, clerk, :sent)
-      .map(((key, saved)) => summary_of(db, key.0, saved)),
+      .map(((key, saved)) => summary_of(db, key, saved)),
     returned: access.claims_with(db, clerk, :returned)
-      .map(((key, saved)) => summary_of(db, key.0, saved)),
+      .map(((key, saved)) => summary_of(db, key, saved)),
   }
 }
 

@@ -7,6 +7,7 @@ import ./claims
 import ./days
 import ./homes
 import ./months
+import ./pay_runs
 import ./payroll
 import ./people
 import ./rates
@@ -29,6 +30,7 @@ pub fn add(edit router: backend.Router) {
   days.add_routes(edit router)
   homes.add_routes(edit router)
   months.add_routes(edit router)
+  pay_runs.add_routes(edit router)
   payroll.add_download(edit router)
   payroll.add_routes(edit router)
   people.add_routes(edit router)

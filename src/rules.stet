@@ -9,7 +9,19 @@ pub State is saved_state.Stored {
 
   fn rules(before: State, after: State, edit tx: saved_state.Tx) {
     // A new table won't compile until it's listed here.
-    State { names, schools, distances, rates, homes, days, claims, worksheets } = after
+    State {
+      names,
+      schools,
+      distances,
+      rates,
+      homes,
+      days,
+      claims,
+      worksheets,
+      pay_runs,
+      run_claims,
+    } = after
+
     is_clerk = tx.role >= Role.clerk.rank()
 
     only_joins =
@@ -95,6 +107,33 @@ pub State is saved_state.Stored {
     is_final = claims.all_old_rows(before.claims, saved => saved.status != :accepted)
     kept_final = tx.keeps_rule("an accepted claim never changes", is_final)
     proved require kept_final
+
+    is_next_run = pay_runs.all_changes(before.pay_runs, (number, earlier, later) => {
+      is_clerk
+        and earlier is none
+        and number == before.pay_runs.size() + 1
+        and later == PayRun { by: tx.user_id, at: tx.now }
+    })
+
+    kept_next_run = tx.keeps_rule(
+      "only a clerk makes a pay run, which gets the next number, and never changes",
+      is_next_run,
+    )
+    proved require kept_next_run
+
+    is_paid_once = run_claims.all_changes(before.run_claims, (key, earlier, later) => {
+      number = later else return false
+      earlier is none
+        and before.claims.get(key)?.status == :accepted
+        and pay_runs.has(number)
+        and not before.pay_runs.has(number)
+    })
+
+    kept_paid_once = tx.keeps_rule(
+      "a claim goes into a run once it's accepted, as that run is made, and never leaves it",
+      is_paid_once,
+    )
+    proved require kept_paid_once
 
     // Whichever mutation sends a claim, it says what the saved days and distances come to. This is
     // only proved, since checking it would mean opening a private row.

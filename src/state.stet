@@ -80,6 +80,15 @@ pub ClaimIndexes is store.Indexes<ClaimKey, Claim> {
 // The arithmetic behind a claim, which only its traveler may see.
 pub data Worksheet { days: List<WorkedDay> }
 
+// `by` is a user's id.
+pub data PayRun { by: Text, at: Moment }
+
+pub data RunClaimIndexes { run: store.Index<Int> }
+
+pub RunClaimIndexes is store.Indexes<ClaimKey, Int> {
+  fn add_keys(edit self, _key: ClaimKey, run: Int) { @run.add(run) }
+}
+
 pub type State {
   // By user id. Show these to others, and not email addresses.
   pub names: store.Table<Text, UserName> = store.Table(),
@@ -91,6 +100,9 @@ pub type State {
   pub days: store.Table<(Text, Date), Day, store.InMemory, DayIndexes> = store.Table(),
   pub claims: store.Table<ClaimKey, Claim, store.InMemory, ClaimIndexes> = store.Table(),
   pub worksheets: store.Table<ClaimKey, Private<Worksheet>> = store.Table(),
+  pub pay_runs: store.Table<Int, PayRun> = store.Table(),  // by number, from 1
+  // The number of the run that a claim is in. It goes by the claim, so none can be in two.
+  pub run_claims: store.Table<ClaimKey, Int, store.InMemory, RunClaimIndexes> = store.Table(),
 }
 
 pub State is store.Tables {

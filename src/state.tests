@@ -6,8 +6,11 @@ import ./district { in_month, on }
 
 // Ann and Bo are travelers, and Cy is a clerk. Ann and Cy have claims for February with `status`.
 fn is_allowed(user_id: Str, status: Status? = none, make_edit: fn(edit State)) -> Bool {
+  is_allowed_from(sample_state(status), user_id, make_edit)
+}
+
+fn is_allowed_from(before: State, user_id: Str, make_edit: fn(edit State)) -> Bool {
   role: Role = if user_id == "cy" { :clerk } else { :traveler }
-  before = sample_state(status)
   var after = copy before, tx = saved_state.fake_tx(user_id, Moment.epoch(), role.rank())
   make_edit(edit after)
   saved_state.run_rules(before, after, edit tx)
@@ -193,4 +196,45 @@ test "an accepted claim never changes" {
     :accepted,
     db => move_claim(edit db, key, user_id, status, payable),
   )
+}
+
+// The user makes run `number`, with Ann's February in it.
+fn make_run(edit db: State, user_id: Str, number: Int) {
+  db.pay_runs.put(number, PayRun { by: user_id, at: Moment.epoch() })
+  db.run_claims.put(february_of("ann"), number)
+}
+
+test "only a clerk makes a pay run, with the next number, and only of accepted claims" {
+  (user_id, status, number) = (each("ann", "cy"), each(none, some(each(Status.all))), each(0, 1, 2))
+  expect is_allowed(user_id, status, db => make_run(edit db, user_id, number))
+    == (user_id == "cy" and status == :accepted and number == 1)
+}
+
+test "a pay run says who made it and when, and a claim isn't put in one that doesn't exist" {
+  made = each(PayRun { by: "bo", at: Moment.epoch() }, PayRun { by: "cy", at: Moment.epoch() + 1s })
+  expect not is_allowed("cy", :accepted, db => {
+    make_run(edit db, "cy", 1)
+    db.pay_runs.put(1, made)
+  })
+
+  expect not is_allowed("cy", :accepted, db => db.run_claims.put(february_of("ann"), 1))
+}
+
+// Whether Cy may make this edit, once Ann's February is in run 1.
+fn is_allowed_after_run(make_edit: fn(edit State)) -> Bool {
+  var before = sample_state(:accepted)
+  make_run(edit before, "di", 1)
+  is_allowed_from(before, "cy", make_edit)
+}
+
+test "a pay run never changes, and its claims go into no other" {
+  expect is_allowed_after_run(db => {
+    db.pay_runs.put(2, PayRun { by: "cy", at: Moment.epoch() })
+    db.run_claims.put(february_of("cy"), 2)
+  })
+
+  expect not is_allowed_after_run(db => make_run(edit db, "cy", each(1, 2)))
+  expect not is_allowed_after_run(db => db.run_claims.put(february_of("cy"), 1))
+  expect not is_allowed_after_run(db => db.run_claims.remove(february_of("ann")))
+  expect not is_allowed_after_run(db => db.pay_runs.remove(1))
 }
