@@ -173,6 +173,14 @@ pub fn all_ready(clerk: TestClient) -> List<ClaimId> {
     .map(it => ClaimId { traveler_id: it.traveler_id, month: it.month, number: it.number })
 }
 
+// A spreadsheet's rows, without its heading or the column that says when each was accepted.
+pub fn spreadsheet(clerk: TestClient, address: Str) -> List<Text> {
+  clerk.get(address).body.replace(`"`, "").lines()[1..].map(line => {
+    cells = line.split(',').list()
+    (cells[..6] + cells[7..]).join(",")
+  })
+}
+
 // ## Reading a screen
 
 pub fn rows_of(tab: BrowserTab, column_count: Int) -> List<Text> {

@@ -12,7 +12,7 @@ import ../share/trip { Trip }
 import ./account { signed_in }
 import ./claims
 import ./days
-import ./district { District, in_month, new_district, on, with_distance }
+import ./district { District, in_month, new_district, on, spreadsheet, with_distance }
 import ./homes
 import ./main { play }
 import ./model {
@@ -325,19 +325,14 @@ fn Cast.compare_payroll(self, model: Model) {
     expect rows_of(shown.claims) == rows
     expect shown.months.has(in_month(month.iso)) == not rows.is_empty()
 
-    // The last column is the time of acceptance.
-    lines = @admin.get("/payroll/{month.iso}").body
-      .replace(`"`, "")
-      .lines()
-      .map(line => Text(line.cut_last(',').0))
-    expect lines[1..] == rows.map(spreadsheet_line)
+    expect spreadsheet(@admin, "/payroll/{month.iso}") == rows.map(spreadsheet_line)
   }
 }
 
 fn spreadsheet_line(row: Row) -> Text {
   miles = "{row.tenths / 10}.{row.tenths % 10}"
   amount = row.cents.map(cents => "{cents / 100}.{(cents % 100).zero_pad(2)}") else ""
-  "{row.traveler},{row.traveler}@example.com,{row.month},{row.day_count},{miles},{amount}"
+  "{row.traveler},{row.traveler}@example.com,{row.month},{row.day_count},{miles},{amount},{row.number},"
 }
 
 // ## The histories

@@ -69,18 +69,22 @@ pub data Run { summary: RunSummary, claims: List<Summary> }
 export query one(clerk: Staff, db: State, number: Int) -> Run {
   claim succeeds == (db.pay_runs.row(number) is not none)
   claim if succeeds {
-    result.claims
-        == access.claims_in_run(db, clerk, number).map(((key, saved)) => summary_of(db, key, saved))
+    result.claims == summaries_in(db, clerk, number)
       and result.summary.totals == totals_of(result.claims.map(it => (it.miles, it.amount)))
   }
 
   made = db.pay_runs.get(number) else fail calls.not_found("There's no such pay run.")
-  claims = access.claims_in_run(db, clerk, number).map(((key, saved)) => summary_of(db, key, saved))
+  claims = summaries_in(db, clerk, number)
   totals = totals_of(claims.map(it => (it.miles, it.amount)))
-  Run {
-    summary: RunSummary { number, by: account.name_of(db, made.by), at: made.at, totals },
-    claims,
-  }
+  summary = RunSummary { number, by: account.name_of(db, made.by), at: made.at, totals }
+  Run { summary, claims }
+}
+
+pub fn summaries_in(db: State, clerk: Staff, number: Int) -> List<Summary> {
+  claim result
+    == access.claims_in_run(db, clerk, number).map(((key, saved)) => summary_of(db, key, saved))
+
+  access.claims_in_run(db, clerk, number).map(((key, saved)) => summary_of(db, key, saved))
 }
 
 // The newest come first.

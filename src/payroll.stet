@@ -1,12 +1,15 @@
-// The accepted claims for a month, on the clerk's screen and as a spreadsheet for payroll.
+// The accepted claims for a month on the clerk's screen, and the spreadsheets of a month and of a
+// pay run.
 import csv
 import error
 import time { YearMonth }
+import extra/text_order
 import server/backend { Request, Router, Staff }
 import server/http
 import server/sheets
 import server/verbs { Verbs }
 import ./access
+import ./pay_runs
 import ./review { Summary, summary_of }
 import ./state { database, State }
 
@@ -34,26 +37,52 @@ fn summaries_in(db: State, clerk: Staff, month: YearMonth) -> List<Summary> {
   access.accepted_in(db, clerk, month).map(((key, saved)) => summary_of(db, key, saved))
 }
 
-pub fn add_download(edit router: Router) { router.read("GET /payroll/:month", download) }
+pub fn add_downloads(edit router: Router) {
+  router.read("GET /payroll/:month", download_month)
+  router.read("GET /payroll/runs/:number", download_run)
+}
 
-fn download(clerk: Staff, month: Str, request: Request) -> http.Response {
+fn download_month(clerk: Staff, month: Str, request: Request) -> http.Response {
   chosen = YearMonth.parse(month) else fail error.not_found()
   var claims = database.read(request, db => summaries_in(db, clerk, chosen))
   claims.sort_by(summary => summary.traveler[..])
+  sheets.download("mileage-{chosen}.csv", sheet_of(claims))
+}
 
+fn download_run(clerk: Staff, number: Int, request: Request) -> http.Response {
+  var claims = database.read(request, db => {
+    if not db.pay_runs.has(number) { fail error.not_found() }
+    pay_runs.summaries_in(db, clerk, number)
+  })
+
+  claims.sort_by(it => {
+    (text_order.sort_key(it.traveler), email_of(it), it.month.first_day(), it.number)
+  })
+
+  sheets.download("mileage-pay-run-{number}.csv", sheet_of(claims))
+}
+
+fn email_of(summary: Summary) -> Text { database.members().get(summary.traveler_id)?.name else "" }
+
+fn sheet_of(claims: [Summary]) -> csv.Writer {
   var sheet = csv.Writer.for_people(',', [:words, :words])
-  sheet.write_row(["Traveler", "Email", "Month", "Days", "Payable miles", "Amount", "Accepted at"])
+  sheet.write_row([
+    "Traveler", "Email", "Month", "Days", "Payable miles", "Amount", "Accepted at", "Claim",
+    "Pay run",
+  ])
   for summary in claims {
     sheet.write_row([
       summary.traveler,
-      database.members().get(summary.traveler_id)?.name else "",
+      email_of(summary),
       "{summary.month}",
       "{summary.day_count}",
       "{summary.miles}",
       summary.amount?.text() else "",
       "{summary.since}",
+      "{summary.number}",
+      summary.run.map(run => "{run}") else "",
     ])
   }
 
-  sheets.download("mileage-{chosen}.csv", sheet)
+  sheet
 }

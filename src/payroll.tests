@@ -1,9 +1,13 @@
+import calls { Edit }
 import test_tabs
 import server/scenarios { anonymous, becomes_true }
 import ./district {
-  District, in_month, log_day, new_district, rows_of, seen_by, send_month, stats_of,
+  District, all_ready, in_month, log_day, new_district, rows_of, seen_by, send_month, spreadsheet,
+  stats_of,
 }
 import ./main { play }
+import ./pay_runs
+import ./people { invited }
 import ./rates
 
 // Ann's February and Bo's January and February are accepted. Di's February is still waiting.
@@ -43,13 +47,76 @@ test "a month's totals count its accepted claims, and no others" with scenarios,
 test "the spreadsheet has a line for each accepted claim, and is only for clerks" with scenarios {
   play(() => {
     district = busy_district()
-    lines = district.clerk.get("/payroll/2027-02").body
-      .lines()
-      .map(line => Text(line.replace(`"`, "").cut_last(',').0))
-    expect lines[1..]
-      == ["ann,ann@example.com,2027-02,3,20.8,15.08", "bo,bo@example.com,2027-02,1,8.2,5.95"]
+    expect spreadsheet(district.clerk, "/payroll/2027-02")
+      == ["ann,ann@example.com,2027-02,3,20.8,15.08,1,", "bo,bo@example.com,2027-02,1,8.2,5.95,1,"]
     expect district.traveler("ed").get("/payroll/2027-02").status() == 403
     expect anonymous().get("/payroll/2027-02").status() == 401
     expect district.clerk.get("/payroll/soon").status() == 404
+  })
+}
+
+test "a late claim goes into the next run, and the first downloads just as before" with scenarios {
+  play(() => {
+    district = new_district()
+    (clerk, ann, _) = (copy district.clerk, district.accepted_ann(), district.accepted_bo())
+    district.log_late_day(ann)
+    send_month(ann, "2027-02")
+    expect clerk.send(Server.pay_runs.make(all_ready(clerk))) == 1
+    first = clerk.get("/payroll/runs/1").body
+    expect first.lines()[0]
+      .ends_with("Traveler,Email,Month,Days,Payable miles,Amount,Accepted at,Claim,Pay run")
+    expect spreadsheet(clerk, "/payroll/runs/1") == [
+      "ann,ann@example.com,2027-02,4,22.2,16.10,1,1", "bo,bo@example.com,2027-01,1,8.2,5.95,1,1",
+    ]
+
+    clerk.send(Server.review.accept(seen_by(clerk)))
+    expect clerk.send(Server.pay_runs.make(all_ready(clerk))) == 2
+    late = "ann,ann@example.com,2027-02,1,5.8,4.21,2,2"
+    expect spreadsheet(clerk, "/payroll/runs/2") == [late]
+    expect clerk.get("/payroll/runs/1").body == first
+    expect spreadsheet(clerk, "/payroll/2027-02")
+      == ["ann,ann@example.com,2027-02,4,22.2,16.10,1,1", late]
+    expect clerk.send(Server.pay_runs.list()).map(run => "{run.totals.miles} {run.totals.amount}")
+      == ["5.8 4.21", "30.4 22.05"]
+
+    expect clerk.send(Server.pay_runs.make(all_ready(clerk))) fails e and e.kind is :invalid
+    expect clerk.get("/payroll/runs/3").status() == 404
+    expect ann.get("/payroll/runs/1").status() == 403
+      and anonymous().get("/payroll/runs/1").status() == 401
+  })
+}
+
+test "a run's rows go by name, then email, month and claim number" with scenarios {
+  play(() => {
+    district = new_district()
+    clerk = copy district.clerk
+    for (login, name) in [
+      ("a", "Zoe"), ("d", "Sam Lee"), ("c", "Sam Lee"), ("e", "Émile"), ("f", "de Vries"),
+    ] {
+      (traveler, id) = invited(login)
+      _ = clerk.send(Server.people.rename(id, Edit.of(login, name)))
+      district.move_in(traveler)
+      dates: List<Text> = if login == "c" {
+        ["2027-02-02", "2027-02-01", "2026-12-31"]
+      } else {
+        ["2026-11-02"]
+      }
+
+      for date in dates {
+        log_day(traveler, date, [district.cedar])
+        district.send_and_accept(traveler, date.first_bytes(7))
+      }
+    }
+
+    _ = clerk.send(Server.pay_runs.make(all_ready(clerk).reversed()))
+    expect spreadsheet(clerk, "/payroll/runs/1") == [
+      "de Vries,f@example.com,2026-11,1,8.2,,1,1",
+      "Émile,e@example.com,2026-11,1,8.2,,1,1",
+      "Sam Lee,c@example.com,2026-12,1,8.2,,1,1",
+      "Sam Lee,c@example.com,2027-02,1,8.2,,1,1",
+      "Sam Lee,c@example.com,2027-02,1,8.2,,2,1",
+      "Sam Lee,d@example.com,2026-11,1,8.2,,1,1",
+      "Zoe,a@example.com,2026-11,1,8.2,,1,1",
+    ]
   })
 }

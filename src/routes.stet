@@ -31,7 +31,7 @@ pub fn add(edit router: backend.Router) {
   homes.add_routes(edit router)
   months.add_routes(edit router)
   pay_runs.add_routes(edit router)
-  payroll.add_download(edit router)
+  payroll.add_downloads(edit router)
   payroll.add_routes(edit router)
   people.add_routes(edit router)
   rates.add_routes(edit router)
