@@ -132,6 +132,8 @@ a.date:hover { border-color: var(--primary-text) }
 
 /* Reviewing */
 .person { display: inline-flex; align-items: center; gap: 0.6rem; padding-block: 0.35rem }
+.pay-runs small { white-space: normal }
+.pay-runs .figures { flex: none; text-align: end; font-variant-numeric: tabular-nums }
 nav a { position: relative }
 .waiting { margin-inline-start: auto; padding-inline: 0.45rem; border-radius: 1rem; background: var(--bus); color: var(--on-bus); font-size: 0.75rem; font-weight: 650 }
 @media (max-width: 48rem) { .waiting { position: absolute; top: 0.15rem; inset-inline-start: 55% } }

@@ -253,7 +253,9 @@ pub fn claims_in_run(db: State, _clerk: Staff, number: Int) -> List<(ClaimKey, C
   }
 
   claim every key: ClaimKey {
-    if db.run_claims.row(key) == number { any found in result { found.0 == key } }
+    if db.run_claims.row(key) == number {
+      any found in result { found.0 == key }
+    }
   }
 
   claim result.all_distinct(found => found.0)
@@ -272,7 +274,13 @@ pub fn claim_to_read(db: State, _clerk: Staff, key: ClaimKey) -> Claim {
 }
 
 // The dates in the claims that came before one that a clerk is reading, in order.
-pub fn accepted_before(db: State, _clerk: Staff, traveler_id: Str, month: YearMonth, number: Int) -> List<Date> {
+pub fn accepted_before(
+  db: State,
+  _clerk: Staff,
+  traveler_id: Str,
+  month: YearMonth,
+  number: Int,
+) -> List<Date> {
   dates_before(db, traveler_id, month, number).sorted()
 }
 

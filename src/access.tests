@@ -233,7 +233,8 @@ const only_for_admins = """
   """
 
 const only_for_clerks: List<Text> = [
-  "/_calls/people/*", "/_calls/pay_runs/*", "/_calls/payroll/*", "/payroll/*", "/_calls/review/*", "/_calls/rates/*",
+  "/_calls/people/*", "/_calls/pay_runs/*", "/_calls/payroll/*", "/payroll/*", "/_calls/review/*",
+  "/_calls/rates/*",
   "/_calls/schools/add", "/_calls/schools/one", "/_calls/schools/needed",
   "/_calls/schools/update", "/_calls/schools/set_distances",
 ]

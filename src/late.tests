@@ -201,7 +201,7 @@ test "the clerk sees that a claim is late, and which of its month's dates are al
     send_month(ann, "2027-02")
     tab.reload()
     expect rows_of(tab, 7)
-      == ["a ann | February 2027 | Late claim 2 | Mar 1, 2027 | 1 | 5.8 | $4.21"]
+      == ["a ann | February 2027 | Mar 1, 2027 | Late claim 2 | 1 | 5.8 | $4.21"]
     tab.click("ann, February 2027, late claim 2")
     expect tab.texts(css("hgroup .badge")) == ["Late claim 2", "With the clerk"]
     expect stats_of(tab)

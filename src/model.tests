@@ -155,7 +155,9 @@ pub fn Model.is_waiting(self, who: Traveler, month: Month) -> Bool {
 
 fn Model.is_accepted(self, who: Traveler, day: Day) -> Bool {
   @claims.any((key, sent) => {
-    key.0 == who and sent.status == :accepted and sent.sheet.lines.any(line => line.date == day.iso())
+    key.0 == who
+      and sent.status == :accepted
+      and sent.sheet.lines.any(line => line.date == day.iso())
   })
 }
 

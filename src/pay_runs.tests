@@ -1,8 +1,14 @@
+import calls { Edit }
 import tasks
-import server/scenarios { TestClient }
+import test_tabs { css }
+import server/scenarios { TestClient, becomes_true, wait }
 import ./account { signed_in }
-import ./district { all_ready, in_month, new_district, seen_by, send_month }
+import ./district {
+  all_ready, in_month, log_day, new_district, rows_of, seen_by, send_month, spreadsheet, stats_of,
+}
 import ./main { play }
+import ./people
+import ./rates
 import ./review
 
 // Each run's number and amount, with the newest first.
@@ -73,5 +79,128 @@ test "when three runs are made at once, each claim goes into just one" with scen
         expect amounts(admin) is ["2: 5.95", "1: 16.10"] | ["2: 16.10", "1: 5.95"]
       }
     })
+  })
+}
+
+// ## Through the page
+
+test "of two clerks with both claims ticked, one makes a run of Ann's, and the other's is refused"
+    with scenarios, test_tabs {
+  play(() => {
+    district = new_district()
+    (_, _, admin) = (district.accepted_ann(), district.accepted_bo(), signed_in("admin"))
+    (first, second) = (district.clerk.open_tab("/pay-runs"), admin.open_tab("/pay-runs"))
+    expect stats_of(first) == ["Payable miles 30.4", "Amount $22.05", "Claims 2"]
+    second.click("Make pay run")
+    expect second.is_visible("Make a pay run of 2 claims?")
+      and second.has_text(css("dialog"), "It comes to 30.4 miles and $22.05.")
+
+    first.click("Select bo, January 2027")
+    expect stats_of(first) == ["Payable miles 22.2", "Amount $16.10", "Claims 1"]
+    for label in ["Make pay run", "Make run"] { first.click(label) }
+    expect first.address() == "/pay-runs/1"
+    expect rows_of(first, 7) == ["a ann | February 2027 | Mar 1, 2027 | 1 | 4 | 22.2 | $16.10"]
+    expect first.attribute("Download for payroll", "href") == "/payroll/runs/1"
+
+    wait(5s)
+    second.click("Make run")
+    expect second.has_text(css("body"), "has just gone into pay run 1, so this run wasn't made.")
+    expect amounts(admin) == ["1: 16.10"]
+    expect stats_of(second) == ["Payable miles 8.2", "Amount $5.95", "Claims 1"]
+    for label in ["Make pay run", "Make run"] { second.click(label) }
+    second.visit("/pay-runs")
+    expect second.is_visible("Nothing is ready") and not second.is_visible("Make pay run")
+    expect second.texts(css(".pay-runs li")) == [
+      "Pay run 2 Made by Admin, Mar 1, 2027, 9:00 AM $5.95 1 claim, 8.2 miles",
+      "Pay run 1 Made by cy, Mar 1, 2027, 9:00 AM $16.10 1 claim, 22.2 miles",
+    ]
+    expect second.attribute("Download pay run 1", "href") == "/payroll/runs/1"
+  })
+}
+
+test "a claim that's accepted while the question is open waits for the next run"
+    with scenarios, test_tabs {
+  play(() => {
+    district = new_district()
+    ann = district.accepted_ann()
+    tab = signed_in("admin").open_tab("/pay-runs")
+    tab.click("Make pay run")
+    bo = district.accepted_bo()
+    expect becomes_true(5s, () => tab.count(css("tbody td strong")) == 2)
+    tab.click("Make run")
+    expect amounts(district.clerk) == ["1: 16.10"]
+    tab.visit("/pay-runs")
+    expect tab.is_checked("Select bo, January 2027") and stats_of(tab)[2] == "Claims 1"
+
+    bos = all_ready(district.clerk)
+    for traveler in [ann, bo] {
+      expect traveler.send(Server.pay_runs.ready()) fails e and e.kind is :forbidden
+      expect traveler.send(Server.pay_runs.list()) fails e and e.kind is :forbidden
+      expect traveler.send(Server.pay_runs.one(1)) fails e and e.kind is :forbidden
+      expect traveler.send(Server.pay_runs.make(bos)) fails e and e.kind is :forbidden
+      expect traveler.get("/payroll/runs/1").status() == 403
+    }
+  })
+}
+
+test "an unticked claim stays so as others come and go, and a run needs one that's ticked"
+    with scenarios, test_tabs {
+  play(() => {
+    district = new_district()
+    ann = district.accepted_ann()
+    tab = district.clerk.open_tab("/pay-runs")
+    tab.click("Select ann, February 2027")
+    expect tab.is_disabled("Make pay run")
+    expect stats_of(tab) == ["Payable miles 0.0", "Amount $0.00", "Claims 0"]
+    _ = district.accepted_bo()
+    district.log_late_day(ann)
+    district.send_and_accept(ann, "2027-02")
+    expect becomes_true(5s, () => stats_of(tab)[1] == "Amount $10.16")
+    _ = signed_in("admin").send(Server.pay_runs.make([all_ready(district.clerk)[2]]))
+    expect becomes_true(5s, () => stats_of(tab)[1] == "Amount $4.21")
+
+    for label in ["Make pay run", "Cancel", "Make pay run"] { tab.click(label) }
+    tab.set_network(:lost_reply(1), only: "pay_runs/make")
+    tab.click("Make run")
+    expect becomes_true(30s, () => tab.address() == "/pay-runs/2")
+    expect amounts(district.clerk) == ["2: 4.21", "1: 5.95"]
+    tab.visit("/accepted")
+    expect rows_of(tab, 8) == [
+      "a ann | February 2027 | Mar 1, 2027 | 1 | 4 | 22.2 | $16.10 | ",
+      "a ann | February 2027 | Mar 1, 2027 | Late claim 2 | 1 | 5.8 | $4.21 | 2",
+    ]
+    expect tab.has_text(css(".alert"), "Send payroll a pay run, and not a month.")
+  })
+}
+
+test "a run says how many claims its amount leaves out, and shows a corrected name"
+    with scenarios, test_tabs {
+  play(() => {
+    district = new_district()
+    (clerk, _, _) =
+      (copy district.clerk, district.accepted_ann(), district.accepted_bo(date: "2026-12-15"))
+    anns_id = copy all_ready(clerk)[0].traveler_id
+    totals: List<Text> = [
+      "Payable miles 30.4",
+      "Amount $16.10 Leaves out 1 with no rate",
+      "Claims 2",
+    ]
+    tab = clerk.open_tab("/pay-runs")
+    expect stats_of(tab) == totals
+    tab.click("Make pay run")
+    expect tab.has_text(css("dialog"), "30.4 miles and $16.10, leaving out 1 with no rate.")
+    tab.click("Make run")
+
+    _ = clerk.send(Server.people.rename(anns_id, Edit.of("ann", "Anne Ruiz")))
+    clerk.send(Server.rates.add(in_month("2026-12"), 0.70))
+    tab.visit("/pay-runs")
+    expect tab.has_text(css(".pay-runs li"), "Leaves out 1 with no rate")
+    tab.click("Pay run 1")
+    expect stats_of(tab) == totals
+    expect tab.texts(css(".row-link")) == ["Anne Ruiz", "bo"]
+    expect spreadsheet(clerk, "/payroll/runs/1") == [
+      "Anne Ruiz,ann@example.com,2027-02,4,22.2,16.10,1,1",
+      "bo,bo@example.com,2026-12,1,8.2,,1,1",
+    ]
   })
 }

@@ -32,12 +32,12 @@ fn busy_district() -> District {
 test "a month's totals count its accepted claims, and no others" with scenarios, test_tabs {
   play(() => {
     tab = busy_district().clerk.open_tab("/accepted")
-    expect rows_of(tab, 7) == [
-      "a ann | February 2027 | 1 | Mar 1, 2027 | 3 | 20.8 | $15.08",
-      "b bo | February 2027 | 1 | Mar 1, 2027 | 1 | 8.2 | $5.95",
+    expect rows_of(tab, 8) == [
+      "a ann | February 2027 | Mar 1, 2027 | 1 | 3 | 20.8 | $15.08 | ",
+      "b bo | February 2027 | Mar 1, 2027 | 1 | 1 | 8.2 | $5.95 | ",
     ]
     expect stats_of(tab) == ["Payable miles 29.0", "Amount $21.03", "Claims 2"]
-    expect tab.attribute("Download for payroll", "href") == "/payroll/2027-02"
+    expect tab.attribute("Download this month", "href") == "/payroll/2027-02"
     tab.type("Month driven", "January 2027")
     expect stats_of(tab)
       == ["Payable miles 8.2", "Amount $0.00 Leaves out 1 with no rate", "Claims 1"]

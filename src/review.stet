@@ -56,8 +56,7 @@ export query inbox(clerk: Staff, db: State) -> Inbox {
     and result.returned.all(it => it.status == :returned)
 
   Inbox {
-    waiting: access.claims_with(db, clerk, :sent)
-      .map(((key, saved)) => summary_of(db, key, saved)),
+    waiting: access.claims_with(db, clerk, :sent).map(((key, saved)) => summary_of(db, key, saved)),
     returned: access.claims_with(db, clerk, :returned)
       .map(((key, saved)) => summary_of(db, key, saved)),
   }

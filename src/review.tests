@@ -135,7 +135,7 @@ test "a claim is returned with a reason, mended, sent again and accepted"
     ann = district.claimant("ann")
     (office, car) = (district.clerk.open_tab("/"), ann.open_tab("/months/2027-02"))
     expect office.texts(css(".waiting")) == ["1"]
-    expect rows_of(office, 7) == ["a ann | February 2027 | 1 | Mar 1, 2027 | 3 | 20.8 | $15.08"]
+    expect rows_of(office, 7) == ["a ann | February 2027 | Mar 1, 2027 | 1 | 3 | 20.8 | $15.08"]
     office.click("ann, February 2027")
     office.click("Return claim")
     office.type("What should they change?", " ")
@@ -264,8 +264,8 @@ test "the inbox lists waiting claims and then returned ones, each with its date"
     send_month(bo, "2027-03")
     tab = district.clerk.open_tab("/claims")
     expect rows_of(tab, 7) == [
-      "b bo | March 2027 | 1 | Mar 4, 2027 | 1 | 8.2 | No rate",
-      "a ann | February 2027 | 1 | Mar 3, 2027 | 3 | 20.8 | No rate",
+      "b bo | March 2027 | Mar 4, 2027 | 1 | 1 | 8.2 | No rate",
+      "a ann | February 2027 | Mar 3, 2027 | 1 | 3 | 20.8 | No rate",
     ]
     tab.click("bo, March 2027")
     expect tab.texts(css(".alert")) is [_, warning] and warning.contains("This month isn't over.")

@@ -1,13 +1,13 @@
-// A month's accepted claims, with their total for payroll.
+// A month's accepted claims, with their total and the pay run that each is in.
 import icons { Icon }
 import router
 import time { YearMonth }
+import ../../share/totals { totals_of }
 import ../../src/payroll
-import ../../src/review { Summary }
-import ./claims_table { ClaimsTable }
-import ./layout { Empty, Stat }
+import ./claims_table { ClaimTotals, ClaimsTable }
+import ./layout { Empty }
 import ./shell { Shell }
-import ./words { miles_text, month_text, usd_text }
+import ./words { month_text }
 
 view AcceptedScreen(month: YearMonth? = none) at "/accepted" in Shell {
   live shown = await Server.payroll.accepted(month)
@@ -29,8 +29,8 @@ view AcceptedScreen(month: YearMonth? = none) at "/accepted" in Shell {
             <option value="{other}">{month_text(other)}</option>
           }
         </select>
-        <a class="button primary" href="/payroll/{chosen}" download="">
-          <Icon name={icons.download}/>"Download for payroll"
+        <a class="button" href="/payroll/{chosen}" download="">
+          <Icon name={icons.download}/>"Download this month"
         </a>
       </div>
     }
@@ -40,30 +40,20 @@ view AcceptedScreen(month: YearMonth? = none) at "/accepted" in Shell {
       <p>"Those that you accept are kept here, by the month that was driven."</p>
     </Empty>
   } else {
-    <Totals claims={@shown.claims}/>
+    <p class="alert">
+      <span>
+        "Send payroll a "
+        <a href="/pay-runs">"pay run"</a>
+        ", and not a month. This list is for reference, and includes claims that have already gone."
+      </span>
+    </p>
+    <ClaimTotals totals={totals_of(@shown.claims.map(it => (it.miles, it.amount)))}/>
     <ClaimsTable
       summaries={@shown.claims}
       label="Accepted"
       since_label="Accepted"
       default_sort="traveler"
+      shows_runs={true}
     />
   }
-}
-
-view Totals(claims: [Summary]) {
-  live without_rate = claims.count(summary => summary.amount is none)
-
-  <dl class="stats">
-    <Stat
-      label="Payable miles"
-      class="payable"
-      value={miles_text(claims.sum(summary => summary.miles))}
-    />
-    <Stat
-      label="Amount"
-      value={usd_text(claims.filter_map(summary => summary.amount).sum())}
-      detail={if @without_rate > 0 { "Leaves out {@without_rate} with no rate" } else { "" }}
-    />
-    <Stat label="Claims" value="{claims.size}"/>
-  </dl>
 }

@@ -4,26 +4,29 @@ import fields
 import locale
 import time { Date }
 import extra/data_table
-import ../../share/miles { Miles }
+import ../../share/miles { Payable }
 import ../../share/money { Usd }
+import ../../share/totals { Totals }
 import ../../src/review { Summary }
 import ./claim_status { LateBadge }
-import ./words { claim_text, miles_text, month_text, usd_text }
+import ./layout { Stat }
+import ./words { claim_text, left_out_text, miles_text, month_text, usd_text }
 
-data ClaimRow {
+pub data ClaimRow {
   traveler_id: Text,
   traveler: Text,
   month: Date,
   number: Int,
   since: Moment,
   days: Int,
-  miles: Miles,
+  miles: Payable,
   amount: Usd?,
+  run: Int?,
 }
 
-ClaimRow is fields.Fields
+pub ClaimRow is fields.Fields
 
-fn row_for(summary: Summary) -> ClaimRow {
+pub fn row_for(summary: Summary) -> ClaimRow {
   ClaimRow {
     traveler_id: summary.traveler_id,
     traveler: summary.traveler,
@@ -33,48 +36,72 @@ fn row_for(summary: Summary) -> ClaimRow {
     days: summary.day_count,
     miles: summary.miles,
     amount: summary.amount,
+    run: summary.run,
   }
 }
 
+pub fn row_id(row: ClaimRow) -> Text { "{row.traveler_id} {row.month} {row.number}" }
+
 // `since_label` says what happened to these claims last, as "Sent" does.
+pub fn claim_columns(since_label: Str, shows_runs: Bool = false) -> List<data_table.Column> {
+  [
+    data_table.column("traveler", "Traveler"),
+    data_table.column("month", "Month", width: 150),
+    data_table.column("since", since_label, width: 124),
+    data_table.column("number", "Claim", width: 120, numeric: true),
+    data_table.column("days", "Days", width: 72, numeric: true),
+    data_table.column("miles", "Payable miles", width: 130, numeric: true),
+    data_table.column("amount", "Amount", width: 100, numeric: true),
+    data_table.column("run", "Pay run", hidden: not shows_runs, width: 96, numeric: true),
+  ]
+}
+
 pub view ClaimsTable(
   summaries: [Summary],
   label: Str,
   since_label: Str,
   default_sort: Str = "since",
+  shows_runs: Bool = false,
 ) {
-  live columns = [
-    data_table.column("traveler", "Traveler"),
-    data_table.column("month", "Month", width: 160),
-    data_table.column("number", "Claim", width: 120),
-    data_table.column("since", since_label, width: 140),
-    data_table.column("days", "Days", width: 80, numeric: true),
-    data_table.column("miles", "Payable miles", width: 140, numeric: true),
-    data_table.column("amount", "Amount", width: 120, numeric: true),
-  ]
-
   live table = data_table.table(
     summaries.map(row_for),
-    row => "{row.traveler_id} {row.month} {row.number}",
-    @columns,
+    row_id,
+    claim_columns(since_label, shows_runs: shows_runs),
     default_sort: default_sort,
     is_paged: false,
   )
 
-  <data_table.Table table={@table} label={label}>
-    view cell(row, field) {
-      match field {
-        "traveler" => <TravelerLink row={row}/>
-        "month" => "{month_text(row.month.year_month())}"
-        "number" if row.number > 1 => <LateBadge number={row.number}/>
-        "number" => "{row.number}"
-        "since" => "{locale.moment_date(row.since)}"
-        "days" => "{row.days}"
-        "miles" => <strong>{miles_text(row.miles)}</strong>
-        else => "{row.amount.map(usd_text) else "No rate"}"
-      }
+  <ClaimRows table={@table} label={label}/>
+}
+
+pub view ClaimRows(table: data_table.table<ClaimRow>, label: Str) {
+  <data_table.Table table={table} label={label}>
+    view row(index, listed) {
+      // A traveler may have several claims, so their name alone won't do for a checkbox.
+      named = data_table.Row { ..listed, label: name_of(listed.record) }
+      <data_table.TableRow table={table} index={index} row={named}>
+        view cell(record, field) { <Cell row={record} field={field}/> }
+      </data_table.TableRow>
     }
   </data_table.Table>
+}
+
+fn name_of(row: ClaimRow) -> Text {
+  "{row.traveler}, {claim_text(row.month.year_month(), row.number)}"
+}
+
+view Cell(row: ClaimRow, field: Str) {
+  match field {
+    "traveler" => <TravelerLink row={row}/>
+    "month" => "{month_text(row.month.year_month())}"
+    "since" => "{locale.moment_date(row.since)}"
+    "number" if row.number > 1 => <LateBadge number={row.number}/>
+    "number" => "{row.number}"
+    "days" => "{row.days}"
+    "miles" => <strong>{miles_text(row.miles)}</strong>
+    "run" => "{row.run.map(run => "{run}") else ""}"
+    else => "{row.amount.map(usd_text) else "No rate"}"
+  }
 }
 
 view TravelerLink(row: ClaimRow) {
@@ -85,9 +112,17 @@ view TravelerLink(row: ClaimRow) {
     <a
       class="row-link"
       href="/claims/{row.traveler_id}/{@month}?number={row.number}"
-      aria-label="{row.traveler}, {claim_text(@month, row.number)}"
+      aria-label={name_of(row)}
     >
       {row.traveler}
     </a>
   </span>
+}
+
+pub view ClaimTotals(totals: Totals) {
+  <dl class="stats">
+    <Stat label="Payable miles" class="payable" value={miles_text(totals.miles)}/>
+    <Stat label="Amount" value={usd_text(totals.amount)} detail={left_out_text(totals)}/>
+    <Stat label="Claims" value="{totals.claim_count}"/>
+  </dl>
 }

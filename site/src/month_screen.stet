@@ -50,7 +50,9 @@ view MonthScreen(month: YearMonth) at "/months/{month}" in Shell {
   </header>
   if @is_current { <Reminders month={month} summaries={@summaries}/> }
   <MonthStanding month={month} shown={@latest}/>
-  if not @own.current.gaps.is_empty() { <MissingDistances gaps={@own.current.gaps} chart={@chart}/> }
+  if not @own.current.gaps.is_empty() {
+    <MissingDistances gaps={@own.current.gaps} chart={@chart}/>
+  }
   <Totals claims={@claims}/>
   <Calendar month={month} claims={@claims} today={@today} is_open={@is_open}/>
   <MonthClaims claims={@claims}/>
@@ -73,7 +75,9 @@ view MonthHeading(month: YearMonth, today: Date, latest: OwnClaim) {
       </span>
     }
     <h1>{month_text(month)}</h1>
-    <span class="row"><LateBadge number={latest.number}/><StatusBadge status={latest.status}/></span>
+    <span class="row">
+      <LateBadge number={latest.number}/><StatusBadge status={latest.status}/>
+    </span>
   </div>
 }
 

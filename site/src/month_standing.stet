@@ -22,7 +22,9 @@ pub view MonthStanding(month: YearMonth, shown: OwnClaim) {
       </div>
     }
     :accepted => {
-      <p class="alert success">"{latest.by} accepted {this}, and those figures will never change. If you missed a day, pick its date to start a late claim."</p>
+      <p class="alert success">
+        "{latest.by} accepted {this}, and those figures will never change. If you missed a day, pick its date to start a late claim."
+      </p>
     }
     :taken_back => {}
   }

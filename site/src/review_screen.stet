@@ -27,7 +27,11 @@ view ReviewScreen(
   <header>
     <hgroup>
       <h1>{@shown.traveler}</h1>
-      <p>"{month_text(month)} " <LateBadge number={number}/> " " <StatusBadge status={@shown.status}/></p>
+      <p>
+        "{month_text(month)} "
+        <LateBadge number={number}/> " "
+        <StatusBadge status={@shown.status}/>
+      </p>
     </hgroup>
     if @shown.refusal is none {
       <Decision key={number} submission={@shown.submission} traveler={@shown.traveler}/>

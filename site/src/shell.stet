@@ -51,7 +51,10 @@ view TravelerLinks() {
 // A phone has room for five links, so the rest are behind "More".
 view ClerkLinks() {
   <InboxLink/>
-  <NavLink to="/accepted" sections={["accepted"]} icon={icons.badge_check}>"Accepted"</NavLink>
+  <NavLink to="/pay-runs" sections={["pay-runs"]} icon={icons.banknote}>"Pay runs"</NavLink>
+  <NavLink to="/accepted" sections={["accepted"]} icon={icons.badge_check} class="wide-only">
+    "Accepted"
+  </NavLink>
   <NavLink to="/schools" sections={["schools"]} icon={icons.school}>"Schools"</NavLink>
   <NavLink to="/rates" sections={["rates"]} icon={icons.circle_dollar_sign} class="wide-only">
     "Rate"
@@ -73,6 +76,7 @@ view ClerkLinks() {
 view MoreScreen() at "/more" in Shell {
   <h1>"More"</h1>
   <ul class="list">
+    <li><a href="/accepted">"Accepted claims"</a></li>
     <li><a href="/rates">"Rate per mile"</a></li>
     <li><a href="/people">"People"</a></li>
     <li><a href="/my-claims">"My claims"</a></li>
