@@ -59,6 +59,7 @@
 .history small { overflow-wrap: anywhere }
 .my-claims { max-width: 44rem }
 .my-claims .figures { flex: 0 0 8rem; text-align: end; font-variant-numeric: tabular-nums }
+@media (max-width: 48rem) { .my-claims .figures { flex-basis: 5.5rem } }
 .route-cell { display: grid; padding-block: 0.35rem; white-space: normal; overflow-wrap: anywhere }
 /* On a phone, a day is its date and payable miles, with the route and arithmetic close below. */
 @media (max-width: 48rem) {
@@ -132,7 +133,7 @@ a.date:hover { border-color: var(--primary-text) }
 
 /* Reviewing */
 .person { display: inline-flex; align-items: center; gap: 0.6rem; padding-block: 0.35rem }
-.pay-runs small { white-space: normal }
+.pay-runs small, .my-claims :is(a, small) { white-space: normal }
 .pay-runs .figures { flex: none; text-align: end; font-variant-numeric: tabular-nums }
 nav a { position: relative }
 .waiting { margin-inline-start: auto; padding-inline: 0.45rem; border-radius: 1rem; background: var(--bus); color: var(--on-bus); font-size: 0.75rem; font-weight: 650 }

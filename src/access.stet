@@ -3,7 +3,7 @@
 import calls
 import time { Date, YearMonth }
 import extra/text_order
-import server/backend { Staff, User }
+import server/backend { ServerZone, Staff, User }
 import server/private_rows { Private }
 import ../share/chart { Chart, Pair, School }
 import ../share/statement { Status }
@@ -109,6 +109,15 @@ pub fn latest_own_trips(db: State, user: User, limit: Int) -> List<Trip> {
 
 pub fn own_claim(db: State, user: User, month: YearMonth, number: Int) -> Claim? {
   db.claims.get(claim_key(user.id, month, number))
+}
+
+// When that claim went into a pay run, which is all that its traveler learns of the run.
+pub fn own_payroll_date(db: State, user: User, zone: ServerZone, month: YearMonth, number: Int) -> Date? {
+  claim (result is none) == (db.run_claims.row(claim_key(user.id, month, number)) is none)
+
+  run_number = try db.run_claims.get(claim_key(user.id, month, number))
+  run = db.pay_runs.get(run_number) else panic("a pay run is never removed")
+  zone.to_local(run.at).date
 }
 
 // This is for a claim that has been sent.

@@ -1,6 +1,6 @@
 // A traveler's view of their own months.
 import time { Date, YearMonth }
-import server/backend { User }
+import server/backend { ServerZone, User }
 import ../share/chart { Chart }
 import ../share/mileage { Stop }
 import ../share/miles { Payable }
@@ -23,12 +23,13 @@ pub data OwnClaim {
   statement: Statement?,  // What the clerk gets. It's none while there's a gap, or no day.
   status: Status? = none,
   history: List<Step> = [],
+  payroll_date: Date? = none,  // When it went to payroll.
 }
 
 // `current` is the claim after those that are accepted. It has no days until one is logged.
 pub data Month { accepted: List<OwnClaim>, current: OwnClaim }
 
-export query one(user: User, db: State, month: YearMonth) -> Month {
+export query one(user: User, db: State, zone: ServerZone, month: YearMonth) -> Month {
   spec row = db.claims.row(claim_key(user.id, month, result.accepted.size + 1))
   spec is_fixed = row?.status is some(:sent | :accepted)
 
@@ -38,6 +39,8 @@ export query one(user: User, db: State, month: YearMonth) -> Month {
     every i, shown in result.accepted {
       shown.status == :accepted
         and shown.statement == db.claims.row(claim_key(user.id, month, i + 1))?.statement
+        and (shown.payroll_date is none)
+          == (db.run_claims.row(claim_key(user.id, month, i + 1)) is none)
     }
   }
 
@@ -54,7 +57,9 @@ export query one(user: User, db: State, month: YearMonth) -> Month {
 
   number = access.own_current_number(db, user, month)
   accepted = List.filled_by(number - 1, i => {
-    as_sent(db, user, access.own_claim(db, user, month, i + 1) else panic("it's accepted"))
+    saved = access.own_claim(db, user, month, i + 1) else panic("it's accepted")
+    payroll_date = access.own_payroll_date(db, user, zone, month, i + 1)
+    OwnClaim { ..as_sent(db, user, saved), payroll_date }
   })
 
   Month { accepted, current: current_claim(db, user, month, number) }
@@ -74,12 +79,13 @@ pub data ClaimSummary {
   day_count: Int,
   miles: Payable?,
   amount: Usd?,
+  payroll_date: Date?,
 }
 
 // Each claim that has a day, with the newest first.
-export query list(user: User, db: State) -> List<ClaimSummary> {
+export query list(user: User, db: State, zone: ServerZone) -> List<ClaimSummary> {
   access.own_months(db, user).flat_map(month => {
-    Month { accepted, current } = one(user, db, month)
+    Month { accepted, current } = one(user, db, zone, month)
     (accepted + [current]).reversed().filter(it => not it.days.is_empty()).map(shown => {
       ClaimSummary {
         month,
@@ -88,6 +94,7 @@ export query list(user: User, db: State) -> List<ClaimSummary> {
         day_count: shown.days.size,
         miles: shown.statement?.miles(),
         amount: shown.statement?.amount(),
+        payroll_date: shown.payroll_date,
       }
     })
   })

@@ -100,7 +100,7 @@ test "a traveler's list has each of their months, and reminds them of two"
     tab.click("My claims")
     expect tab.texts(css(".my-claims li")) == [
       "March 2027 1 day Not sent 8.2 miles $5.95",
-      "February 2027 3 days Accepted 20.8 miles $15.08",
+      "February 2027 3 days Hasn't gone to payroll yet Accepted 20.8 miles $15.08",
       "January 2027 1 day Returned 8.2 miles $5.95",
       "December 2026 1 day With the clerk 8.2 miles",
       "November 2026 1 day Not sent Needs a distance",

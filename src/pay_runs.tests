@@ -1,7 +1,7 @@
 import calls { Edit }
 import tasks
 import test_tabs { css }
-import server/scenarios { TestClient, becomes_true, wait }
+import server/scenarios { TestClient, becomes_true, kill, move_clock, start, wait }
 import ./account { signed_in }
 import ./district {
   all_ready, in_month, log_day, new_district, rows_of, seen_by, send_month, spreadsheet, stats_of,
@@ -132,6 +132,14 @@ test "a claim that's accepted while the question is open waits for the next run"
     tab.visit("/pay-runs")
     expect tab.is_checked("Select bo, January 2027") and stats_of(tab)[2] == "Claims 1"
 
+    for address in ["/months/2027-02", "/my-claims"] {
+      expect ann.open_tab(address).texts(css(".payroll")) == ["Went to payroll on Mar 1, 2027"]
+    }
+
+    for address in ["/months/2027-01", "/my-claims"] {
+      expect bo.open_tab(address).texts(css(".payroll")) == ["Hasn't gone to payroll yet"]
+    }
+
     bos = all_ready(district.clerk)
     for traveler in [ann, bo] {
       expect traveler.send(Server.pay_runs.ready()) fails e and e.kind is :forbidden
@@ -201,6 +209,32 @@ test "a run says how many claims its amount leaves out, and shows a corrected na
     expect spreadsheet(clerk, "/payroll/runs/1") == [
       "Anne Ruiz,ann@example.com,2027-02,4,22.2,16.10,1,1",
       "bo,bo@example.com,2026-12,1,8.2,,1,1",
+    ]
+  })
+}
+
+test "each of a month's claims has its own payroll date, in the district's time zone"
+    with scenarios, test_tabs {
+  play(() => {
+    district = new_district()
+    (clerk, ann) = (copy district.clerk, district.accepted_ann())
+
+    // It will be 09:00 on March 4 in UTC, and so March 3 in Hawaii.
+    kill()
+    start(["TZ=HST10"])
+    move_clock(72h)
+    district.log_late_day(ann)
+    district.send_and_accept(ann, "2027-02")
+    _ = clerk.send(Server.pay_runs.make([all_ready(clerk)[1]]))
+    log_day(ann, "2027-02-20", [district.cedar])
+    tab = ann.open_tab("/months/2027-02")
+    expect tab.texts(css(".payroll"))
+      == ["Hasn't gone to payroll yet", "Went to payroll on Mar 3, 2027"]
+    tab.click("My claims")
+    expect tab.texts(css(".my-claims li")) == [
+      "February 2027, late claim 3 1 day Not sent 8.2 miles $5.95",
+      "February 2027, late claim 2 1 day Went to payroll on Mar 3, 2027 Accepted 5.8 miles $4.21",
+      "February 2027 4 days Hasn't gone to payroll yet Accepted 22.2 miles $16.10",
     ]
   })
 }

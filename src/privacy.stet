@@ -76,7 +76,7 @@ pub fn another_traveler_cannot_tell(
     :chart => agree(db, other, state => schools.current(user, state))
     :home => agree(db, other, state => homes.mine(user, state))
     :home_on(date) => agree(db, other, state => homes.in_force(user, state, date))
-    :month(month) => agree(db, other, state => months.one(user, state, month))
+    :month(month) => agree(db, other, state => months.one(user, state, zone, month))
     :day(date) => agree(db, other, state => days.to_edit(user, state, now, zone, date))
   }
 }

@@ -4,10 +4,11 @@
 import server/scenarios { kill, move_clock, start }
 import ../share/mileage { Figures }
 import ./account { signed_in }
-import ./district { latest_claim, in_month, on, seen_by }
+import ./district { latest_claim, all_ready, in_month, log_day, seen_by, send_month, spreadsheet }
 import ./main { play_on }
-import ./payroll
+import ./pay_runs
 import ./review
+import ./schools
 
 const snapshot: [u8] = embed "old_data/state.0"
 const journal: [u8] = embed "old_data/state.1"
@@ -44,9 +45,20 @@ test "an old claim is number 1, with the same figures, arithmetic and history" w
     expect shown.history.map(step => "{step.status.name} by {step.by}")
       == ["sent by ann", "accepted by cy"]
 
+    expect shown.status == :accepted and shown.payroll_date is none
+    expect clerk.send(Server.pay_runs.ready()).map(it => "{it.traveler} {it.number} {it.miles}")
+      == ["ann 1 22.2"]
+
     clerk.send(Server.review.accept(seen_by(clerk)))
-    expect clerk.send(Server.payroll.accepted(in_month("2027-01"))).claims is [bos]
-      and bos.number == 1
-      and bos.amount == 5.95
+    ids = clerk.send(Server.schools.current()).schools.map(school => school.id)
+    log_day(ann, "2027-02-03", ids[1..3])
+    send_month(ann, "2027-02")
+    clerk.send(Server.review.accept(seen_by(clerk)))
+    _ = clerk.send(Server.pay_runs.make(all_ready(clerk)))
+    expect spreadsheet(clerk, "/payroll/runs/1") == [
+      "ann,ann@example.com,2027-02,4,22.2,16.10,1,1",
+      "ann,ann@example.com,2027-02,1,5.8,4.21,2,1",
+      "bo,bo@example.com,2027-01,1,8.2,5.95,1,1",
+    ]
   })
 }

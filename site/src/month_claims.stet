@@ -4,7 +4,7 @@ import ../../share/statement { is_locked }
 import ../../src/months { Month, OwnClaim }
 import ./claim_status { History, StatusBadge, Steps }
 import ./days_table { DaysTable }
-import ./words { miles_text, number_text, pay_text }
+import ./words { miles_text, number_text, pay_text, payroll_text }
 
 // A late claim isn't shown until it has a day or a history.
 pub fn claims_in(month: Month) -> List<OwnClaim> {
@@ -38,6 +38,7 @@ view ClaimSection(shown: OwnClaim) {
     <hgroup>
       <h2>"{@name} " <StatusBadge status={shown.status}/></h2>
       <p>{figures_text(shown)}</p>
+      if shown.status == :accepted { <p class="payroll">{payroll_text(shown.payroll_date)}</p> }
     </hgroup>
     if not shown.days.is_empty() {
       <DaysTable days={shown.days} is_editable={not is_locked(shown.status)} label={@name}/>

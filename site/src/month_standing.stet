@@ -2,6 +2,7 @@
 import time { YearMonth }
 import ../../src/claims
 import ../../src/months { OwnClaim }
+import ./words { payroll_text }
 
 pub view MonthStanding(month: YearMonth, shown: OwnClaim) {
   latest = shown.history.last() else return
@@ -22,9 +23,12 @@ pub view MonthStanding(month: YearMonth, shown: OwnClaim) {
       </div>
     }
     :accepted => {
-      <p class="alert success">
-        "{latest.by} accepted {this}, and those figures will never change. If you missed a day, pick its date to start a late claim."
-      </p>
+      <div class="alert success notice">
+        <div>
+          "{latest.by} accepted {this}, and those figures will never change. If you missed a day, pick its date to start a late claim."
+        </div>
+        <strong class="payroll">{payroll_text(shown.payroll_date)}</strong>
+      </div>
     }
     :taken_back => {}
   }

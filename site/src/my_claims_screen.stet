@@ -6,7 +6,7 @@ import ../../src/months { ClaimSummary }
 import ./claim_status { StatusBadge }
 import ./layout { Empty }
 import ./shell { Shell }
-import ./words { claim_text, miles_text, usd_text }
+import ./words { claim_text, miles_text, payroll_text, usd_text }
 
 view MyClaimsScreen() at "/my-claims" in Shell {
   live summaries = await Server.months.list()
@@ -29,6 +29,7 @@ view ClaimRow(summary: ClaimSummary) {
     <div>
       <a href="/months/{summary.month}">{claim_text(summary.month, summary.number)}</a>
       <small>{summary.day_count.with_noun("day", "days")}</small>
+      if summary.status == :accepted { <small class="payroll">{payroll_text(summary.payroll_date)}</small> }
     </div>
     <StatusBadge status={summary.status}/>
     <div class="figures">

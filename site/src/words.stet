@@ -37,6 +37,11 @@ pub fn number_text(number: Int) -> Text {
   if number == 1 { "Claim 1" } else { "Late claim {number}" }
 }
 
+// This is for an accepted claim.
+pub fn payroll_text(date: Date?) -> Text {
+  if date is some(known) { "Went to payroll on {locale.date(known)}" } else { "Hasn't gone to payroll yet" }
+}
+
 // As in "Wed, Feb 10".
 pub fn day_text(date: Date) -> Text {
   "{locale.date(date, :short_weekday)}, {locale.date(date, :month_and_day)}"
