@@ -12,13 +12,14 @@ import ../share/trip { Trip }
 import ./account { signed_in }
 import ./claims
 import ./days
-import ./district { District, in_month, new_district, on, spreadsheet, with_distance }
+import ./district { District, all_ready, in_month, new_district, on, spreadsheet, with_distance }
 import ./homes
 import ./main { play }
 import ./model {
   Action, Day, FromHome, Line, Model, Month, Place, Route, School, Sheet, Start, Tenths, Traveler,
 }
 import ./months { OwnClaim }
+import ./pay_runs { ClaimId }
 import ./payroll
 import ./people { invited }
 import ./rates
@@ -94,6 +95,17 @@ fn Cast.perform(self, step: Action, model: Model) {
     :take_back(who, month) => @travelers[Int(who)].send(
       Server.claims.take_back(in_month(month.iso), model.last_sent(who, month))
     )
+    :make_run(decider, ticked) => {
+      ids = ticked.map(((who, month, number)) => {
+        ClaimId { traveler_id: @ids[Int(who)], month: in_month(month.iso), number }
+      })
+
+      _ = (if decider == :admin { @admin } else { clerk }).send(Server.pay_runs.make(ids))
+    }
+    :run_all(decider) => {
+      client = if decider == :admin { @admin } else { clerk }
+      _ = client.send(Server.pay_runs.make(all_ready(client)))
+    }
     :log(who, day, route) => {
       saved = @travelers[Int(who)].send(Server.days.to_edit(on(day.iso()))).saved
       stops = route.stops.map(place => @stop(place))
@@ -181,6 +193,7 @@ fn Cast.compare_traveler(self, model: Model, who: Traveler) {
       expect own.number == i + 1 and own.status == sent?.status
       expect own.statement.map(sheet_of) == sheet and lines_of(own) == lines
       expect own.history.map(step => (step.status, step.by)) == (sent?.history else [])
+      expect own.payroll_date == model.run_of((who, month, i + 1)).map(_ => on("2027-03-01"))
       if not lines.is_empty() {
         listed.push((month.iso, i + 1, sent?.status, lines.size, sheet?.tenths(), sheet?.cents()))
       }
@@ -211,7 +224,15 @@ fn Cast.compare_lists(self, model: Model, who: Traveler) {
 }
 
 // A line of one of the clerk's lists.
-data Row { traveler: Text, month: Text, number: Int, day_count: Int, tenths: Int, cents: Int? }
+data Row {
+  traveler: Text,
+  month: Text,
+  number: Int,
+  day_count: Int,
+  tenths: Int,
+  cents: Int?,
+  run: Int?,
+}
 
 fn rows_of(summaries: [Summary]) -> List<Row> {
   summaries
@@ -222,6 +243,7 @@ fn rows_of(summaries: [Summary]) -> List<Row> {
       day_count: it.day_count,
       tenths: it.miles.units,
       cents: it.amount?.units,
+      run: it.run,
     })
     .sorted_by(row => "{row.traveler} {row.month} {row.number}")
 }
@@ -237,6 +259,7 @@ fn rows_with(model: Model, status: Status) -> List<Row> {
         day_count: sent.sheet.lines.size,
         tenths: sent.sheet.tenths(),
         cents: sent.sheet.cents(),
+        run: model.run_of((who, month, number)),
       }
     })
     .sorted_by(row => "{row.traveler} {row.month} {row.number}")
@@ -329,10 +352,27 @@ fn Cast.compare_payroll(self, model: Model) {
   }
 }
 
+fn Cast.compare_runs(self, model: Model) {
+  accepted = rows_with(model, :accepted)
+  expect rows_of(@admin.send(Server.pay_runs.ready())) == accepted.filter(row => row.run is none)
+  runs = @admin.send(Server.pay_runs.list()).reversed()
+  expect runs.size == model.runs.size
+  for i, run in runs {
+    rows = accepted.filter(row => row.run == i + 1)
+    expect run.number == i + 1 and rows_of(@admin.send(Server.pay_runs.one(i + 1)).claims) == rows
+    expect spreadsheet(@admin, "/payroll/runs/{i + 1}") == rows.map(spreadsheet_line)
+    expect run.totals.claim_count == rows.size
+      and run.totals.miles.units == rows.sum(row => row.tenths)
+      and run.totals.amount.units == rows.filter_map(row => row.cents).sum()
+      and run.totals.without_rate == rows.count(row => row.cents is none)
+  }
+}
+
 fn spreadsheet_line(row: Row) -> Text {
   miles = "{row.tenths / 10}.{row.tenths % 10}"
   amount = row.cents.map(cents => "{cents / 100}.{(cents % 100).zero_pad(2)}") else ""
-  "{row.traveler},{row.traveler}@example.com,{row.month},{row.day_count},{miles},{amount},{row.number},"
+  run = row.run.map(number => "{number}") else ""
+  "{row.traveler},{row.traveler}@example.com,{row.month},{row.day_count},{miles},{amount},{row.number},{run}"
 }
 
 // ## The histories
@@ -375,6 +415,7 @@ fn play_history(steps: [Action]) {
       cast.compare_clerk(model)
       cast.compare_gaps(model)
       cast.compare_payroll(model)
+      cast.compare_runs(model)
       earlier = replace(edit screens, cast.waiting())
       cast.compare_screens(earlier, screens)
     }
@@ -476,5 +517,28 @@ test "and as late claims follow one another" with scenarios {
     :send(:cy, :january),
     :accept(:admin, :cy, :january),
     :send(:cy, :january),
+  ])
+}
+
+test "and as claims go into pay runs" with scenarios {
+  play_history([
+    :make_run(:cy, []),
+    :make_run(:cy, [(:cy, :december, 1), (:ann, :december, 1)]),
+    :accept(:cy, :ann, :december),
+    :make_run(:cy, [(:cy, :december, 1)]),
+    :set_rate(:december, none),
+    :send(:cy, :december),
+    :make_run(:admin, [(:cy, :december, 2)]),
+    :accept(:admin, :cy, :december),
+    :make_run(:admin, [(:cy, :december, 2), (:cy, :december, 1)]),
+    :restart,
+    :send_back(:admin, :cy, :january),
+    :make_run(:admin, [(:cy, :january, 1)]),
+    :run_all(:admin),
+    :run_all(:cy),
+    :log(:ann, :december_1, Route { stops: [:cedar] }),
+    :send(:ann, :december),
+    :accept(:cy, :ann, :december),
+    :run_all(:cy),
   ])
 }

@@ -63,11 +63,16 @@ fn FromHome.to_base(self) -> Int? { @miles[Int(@base)] }
 
 const first_list = FromHome { base: :alder, miles: [60, 25, 101, none] }
 
+pub type Number = Int where 1 <= it <= 2
+pub type Ticked = List<(Traveler, Month, Number)> where it.size <= 3
+
 pub type Action =
   | send(Traveler, Month)
   | accept(Decider, Traveler, Month)
   | send_back(Decider, Traveler, Month)
   | take_back(Traveler, Month)
+  | make_run(Decider, Ticked)
+  | run_all(Decider)
   | log(Traveler, Day, Route)
   | delete(Traveler, Day)
   | remeasure(School, School, Tenths?)
@@ -110,6 +115,7 @@ pub data Model {
   rates: List<Int?> = [none, none],
   days: Map<(Traveler, Day), Route> = Map(),
   claims: Map<(Traveler, Month, Int), Sent> = Map(),  // by number too
+  runs: List<List<(Traveler, Month, Int)>> = [],
 }
 
 // The start of the list that's in force on that day. The first list has none.
@@ -232,6 +238,14 @@ pub fn Model.is_out_of_date(self, month: Month, sent: Sent) -> Bool {
     or sent.school_legs.any(((from, to, tenths)) => @school_leg(from, to) != tenths)
 }
 
+pub fn Model.run_of(self, key: (Traveler, Month, Int)) -> Int? {
+  1 + (try @runs.find_where(run => run.has(key)))
+}
+
+pub fn Model.ready(self) -> List<(Traveler, Month, Int)> {
+  @claims.keys().filter(key => @claims[key].status == :accepted and @run_of(key) is none)
+}
+
 // Returns how the server should refuse it, or none if it should be allowed.
 pub fn Model.apply(edit self, step: Action) -> CallErrorKind? {
   match step {
@@ -259,6 +273,8 @@ pub fn Model.apply(edit self, step: Action) -> CallErrorKind? {
       some(:sent) => @record(who, month, :taken_back, who.name)
       some(:returned | :taken_back) => {}
     }
+    :make_run(_, ticked) => return @make_run(ticked.map(it => (it.0, it.1, Int(it.2))))
+    :run_all(_) => return @make_run(@ready())
     :log(who, day, route) => {
       if @is_locked(who, day) { return :forbidden }
       places = route.places()
@@ -306,6 +322,13 @@ pub fn Model.apply(edit self, step: Action) -> CallErrorKind? {
     :delete(_, _) | :remeasure(_, _, _) | :restart => {}
   }
 
+  none
+}
+
+fn Model.make_run(edit self, take ticked: List<(Traveler, Month, Int)>) -> CallErrorKind? {
+  if ticked.is_empty() { return :invalid }
+  if not ticked.all(key => @ready().has(key)) { return :forbidden }
+  @runs.push(ticked)
   none
 }
 
