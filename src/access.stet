@@ -112,7 +112,13 @@ pub fn own_claim(db: State, user: User, month: YearMonth, number: Int) -> Claim?
 }
 
 // When that claim went into a pay run, which is all that its traveler learns of the run.
-pub fn own_payroll_date(db: State, user: User, zone: ServerZone, month: YearMonth, number: Int) -> Date? {
+pub fn own_payroll_date(
+  db: State,
+  user: User,
+  zone: ServerZone,
+  month: YearMonth,
+  number: Int,
+) -> Date? {
   claim (result is none) == (db.run_claims.row(claim_key(user.id, month, number)) is none)
 
   run_number = try db.run_claims.get(claim_key(user.id, month, number))

@@ -59,6 +59,7 @@ test "nobody else can tell when a traveler's distances from home change" with sc
       outsiders: [copy district.clerk, signed_in("admin"), bo, anonymous()],
       () => moving.send(),
     )
+    read_claims(district.clerk)
     withdraw_an_invitation(district.clerk)
   })
 }
@@ -112,6 +113,7 @@ test "nobody else can tell that a traveler has another list, or change it" with 
       other.send(Server.homes.add(start, home))
     }
 
+    read_claims(district.clerk)
     withdraw_an_invitation(district.clerk)
   })
 }
@@ -132,6 +134,7 @@ test "a claim doesn't tell the clerk that its traveler moved" with scenarios {
     send_month(ann, "2027-02")
     district.clerk.send(Server.review.accept(seen_by(district.clerk)))
     expect district.clerk.get("/payroll/2027-02").contains("20.8")
+    read_claims(district.clerk)
     withdraw_an_invitation(district.clerk)
   })
 }
@@ -178,6 +181,7 @@ test "a day that may reveal home tells the clerk no more than its payable miles"
     send_month(ann, "2027-02")
     expect seen_by(clerk).value.statement.days.map(day => day.payable) == [3.3, 5.6, 0.0, 5.0]
     expect clerk.get("/payroll/2027-01").contains("13.9")
+    read_claims(clerk)
   })
 }
 
@@ -198,8 +202,73 @@ test "nobody else can tell what's in a month that's unsent or taken back" with s
     ann.send(Server.claims.take_back(in_month("2027-02"), 1))
     _ = bo.send(Server.days.to_edit(on("2027-02-11")))
     _ = bo.send(Server.months.one(in_month("2027-02")))
+    read_claims(district.clerk)
     withdraw_an_invitation(district.clerk)
   })
+}
+
+// Ann's February is accepted, and she then lives 7.7 miles farther from every school in one world.
+test "nor does a late claim, or its pay run, tell how far away its traveler lives" with scenarios {
+  set_time_limit(5m)
+  two_worlds.run(play, worlds => {
+    district = new_district()
+    (clerk, ann) = (copy district.clerk, district.accepted_ann())
+    district.log_late_day(ann)
+    moving = move_away(ann, 7.7)
+    _ = worlds.secretly(owner: ann, outsiders: [copy clerk], () => moving.send())
+    district.send_and_accept(ann, "2027-02")
+    expect clerk.send(Server.pay_runs.make(all_ready(clerk))) == 1
+    expect clerk.get("/payroll/runs/1").contains("4.21")
+    read_claims(clerk)
+    withdraw_an_invitation(clerk)
+  })
+}
+
+// Ann's February is accepted. In one world she then logs a late day, which she doesn't send.
+test "nobody else can tell that a traveler has a late claim until it's sent" with scenarios {
+  set_time_limit(5m)
+  two_worlds.run(play, worlds => {
+    district = new_district()
+    (clerk, ann, bo) = (copy district.clerk, district.accepted_ann(), district.claimant("bo"))
+    trip = Trip { stops: [:school(district.cedar), :school(district.alder)], note: "Extra visit" }
+    _ = worlds.secretly(
+      owner: ann,
+      outsiders: [copy clerk, bo],
+      () => ann.post_call(Server.days.save(on("2027-02-11"), Edit.of(Trip {}, trip))),
+    )
+    read_claims(clerk)
+    _ = bo.send(Server.months.one(in_month("2027-02")))
+    withdraw_an_invitation(clerk)
+  })
+}
+
+// The run has Ann's claim in both worlds, but Bo's in only one, and a different clerk makes it.
+test "a traveler can tell nothing of a pay run but when their own claim went" with scenarios {
+  set_time_limit(5m)
+  two_worlds.run(play, worlds => {
+    district = new_district()
+    (ann, _, admin) = (district.accepted_ann(), district.accepted_bo(), signed_in("admin"))
+    both = all_ready(admin)
+    _ = worlds.secretly_either(
+      owner: admin,
+      outsiders: [copy ann],
+      () => admin.post_call(Server.pay_runs.make(both)),
+      () => district.clerk.post_call(Server.pay_runs.make(both[..1])),
+    )
+    expect ann.send(Server.months.one(in_month("2027-02"))).accepted[0].payroll_date
+      == on("2027-03-01")
+  })
+}
+
+// There are too many ways to fill in this route's arguments for two_worlds to try them all.
+fn read_claims(clerk: TestClient) {
+  for person in clerk.send(Server.people.list()) {
+    for month in ["2027-01", "2027-02", "2027-03"] {
+      for number in 1..=2 {
+        _ = clerk.post_call(Server.review.one(person.id, in_month(month), number))
+      }
+    }
+  }
 }
 
 // two_worlds can't always make up arguments for this route by itself.
@@ -270,7 +339,8 @@ fn find_district(admin: TestClient) -> District {
   District { clerk: admin, alder, birch, cedar, dogwood }
 }
 
-// Leaves a dated list, December in a pay run, January sent and February taken back.
+// Leaves a dated list, December in a pay run with a late claim accepted, January sent and February
+// taken back.
 fn claim_three_months(traveler: TestClient, name: Str, district: District) {
   district.move_in(traveler)
   for start in ["2027-01-01", "2027-02-01"] { district.move_house(traveler, start) }
@@ -292,5 +362,10 @@ fn claim_three_months(traveler: TestClient, name: Str, district: District) {
   submission =
     district.clerk.send(Server.review.one(traveler_id, in_month("2026-12"), 1)).submission
   district.clerk.send(Server.review.accept(Seen.of(submission)))
-  _ = district.clerk.send(Server.pay_runs.make(all_ready(district.clerk)))
+  own = all_ready(district.clerk).filter(id => id.traveler_id == traveler_id)
+  _ = district.clerk.send(Server.pay_runs.make(own))
+  log_day(traveler, "2026-12-13", [district.cedar], note: "{name}'s late visit")
+  send_month(traveler, "2026-12")
+  late = district.clerk.send(Server.review.one(traveler_id, in_month("2026-12"), 2)).submission
+  district.clerk.send(Server.review.accept(Seen.of(late)))
 }

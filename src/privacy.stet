@@ -8,6 +8,7 @@ import ./days
 import ./home_lists { HomeLists }
 import ./homes
 import ./months
+import ./pay_runs
 import ./payroll
 import ./rates
 import ./review
@@ -20,18 +21,22 @@ pub type Secret =
   | worksheet(Date, Int, Private<Worksheet>?)
   | day(Date, Day?)
   | month_claim(Date, Int, Claim?)
+  | claims_run(Date, Int, Int?)
 
 pub type ClerkQuery =
   | inbox
   | review(Text, YearMonth, Int)
   | accepted(YearMonth?)
+  | ready
+  | pay_runs
+  | pay_run(Int)
   | rates
   | school(Text)
   | needed_distances
 
 pub type TravelerQuery = chart | home | home_on(Date) | month(YearMonth) | day(Date)
 
-// A clerk is meant to see claims, and which missing distances someone has driven.
+// A clerk is meant to see claims, their pay runs, and which missing distances someone has driven.
 pub fn clerk_cannot_tell(
   db: State,
   clerk: Staff,
@@ -41,7 +46,7 @@ pub fn clerk_cannot_tell(
 ) -> ProofOnly<Bool> fails nothing {
   claim result
 
-  if secret is :month_claim(_, _, _) or (secret is :day(_, _) and query is :needed_distances) {
+  if secret is :month_claim(_, _, _) | :claims_run(_, _, _) or (secret is :day(_, _) and query is :needed_distances) {
     return proof_only(true)
   }
 
@@ -51,6 +56,9 @@ pub fn clerk_cannot_tell(
     :review(id, month, number) =>
       agree(db, other, state => review.one(clerk, state, id, month, number))
     :accepted(month) => agree(db, other, state => payroll.accepted(clerk, state, month))
+    :ready => agree(db, other, state => pay_runs.ready(clerk, state))
+    :pay_runs => agree(db, other, state => pay_runs.list(clerk, state))
+    :pay_run(number) => agree(db, other, state => pay_runs.one(clerk, state, number))
     :rates => agree(db, other, state => rates.list(clerk, state))
     :school(id) => agree(db, other, state => schools.one(clerk, state, id))
     :needed_distances => agree(db, other, state => schools.needed(clerk, state))
@@ -94,6 +102,8 @@ fn with_secret(db: State, traveler_id: Text, secret: Secret) -> State {
     :month_claim(month, number, some(saved)) =>
       other.claims.put((traveler_id, month, number), saved)
     :month_claim(month, number, none) => other.claims.remove((traveler_id, month, number))
+    :claims_run(month, number, some(run)) => other.run_claims.put((traveler_id, month, number), run)
+    :claims_run(month, number, none) => other.run_claims.remove((traveler_id, month, number))
   }
 
   other
