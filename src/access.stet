@@ -140,11 +140,24 @@ pub fn own_current_number(db: State, user: User, month: YearMonth) -> Int {
 
 // The days of that claim, which are all of the month's that no earlier one has.
 pub fn own_current_trips(db: State, user: User, month: YearMonth) -> List<(Date, Trip)> {
+  spec number = current_number(db, user.id, month)
+  claim every (date, trip) in result {
+    owed.is_unclaimed(db, user.id, month, number, date) and db.days.row((user.id, date)) == trip
+  }
+
+  claim every date: Date {
+    if owed.is_unclaimed(db, user.id, month, number, date) {
+      any found in result { found.0 == date }
+    }
+  }
+
   accepted = dates_before(db, user.id, month, current_number(db, user.id, month))
   own_trips_in(db, user, month).filter(((date, _)) => not accepted.has(date))
 }
 
 fn current_number(db: State, traveler_id: Str, month: YearMonth) -> Int {
+  claim owed.is_current(db, traveler_id, month, result)
+
   var number = 1
   while db.claims.get(claim_key(traveler_id, month, number))?.status == :accepted { number += 1 }
   number
@@ -152,13 +165,16 @@ fn current_number(db: State, traveler_id: Str, month: YearMonth) -> Int {
 
 // The dates in a month's claims before `number`.
 fn dates_before(db: State, traveler_id: Str, month: YearMonth, number: Int) -> List<Date> {
-  var dates = List<Date>()
-  for earlier in 1..number {
-    saved = db.claims.get(claim_key(traveler_id, month, earlier)) else panic("numbers have no gaps")
-    dates.extend(saved.statement.days.map(day => day.date))
+  claim every date: Date {
+    result.has(date) == owed.is_claimed_before(db, traveler_id, month, number, date)
   }
 
-  dates
+  earlier = List.filled_by(number - 1, i => {
+    db.claims.get(claim_key(traveler_id, month, i + 1))?.statement
+      else panic("numbers have no gaps")
+  })
+
+  earlier.flat_map(statement => statement.days.map(day => day.date))
 }
 
 fn is_waiting(db: State, traveler_id: Str, month: YearMonth) -> Bool {
@@ -182,6 +198,13 @@ pub fn check_not_waiting(db: State, user: User, month: YearMonth) {
 
 // Returns why a traveler may not change or delete their day for `date`, or none if they may.
 pub fn lock_on(db: State, user: User, date: Date) -> Text? {
+  // A date is free exactly when no accepted claim has it, and none for its month is waiting.
+  spec month = date.year_month()
+  spec number = current_number(db, user.id, month)
+  claim (result is none)
+    == (db.claims.row(claim_key(user.id, month, number))?.status != :sent
+      and not owed.is_claimed_before(db, user.id, month, number, date))
+
   if is_accepted(db, user.id, date) {
     "That day is in an accepted claim, so it can't change."
   } else if is_waiting(db, user.id, date.year_month()) {

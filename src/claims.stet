@@ -1,6 +1,6 @@
 // Sending a claim to the clerk, and taking it back.
 import calls { Seen }
-import time { YearMonth }
+import time { Date, YearMonth }
 import server/backend { Tx, User }
 import server/private_rows { Private }
 import ../share/chart { Pair }
@@ -56,6 +56,12 @@ export mutation send(user: User, edit db: State, edit tx: Tx, seen: Seen<Stateme
   sent_key = claim_key(user.id, month, statement.number)
   db.claims.put(sent_key, Claim { status: :sent, statement, distances, history })
   db.worksheets.put(sent_key, Private(user.id, Worksheet { days: worked.days }))
+  prove every date: Date {
+    owed.is_claimed_before(db, user.id, month, statement.number, date)
+      == owed.is_claimed_before(old db, user.id, month, statement.number, date)
+  }
+
+  prove owed.is_owed(statement, db, user.id)
 }
 
 export mutation take_back(user: User, edit db: State, edit tx: Tx, month: YearMonth, number: Int) {

@@ -69,7 +69,8 @@ pub data Run { summary: RunSummary, claims: List<Summary> }
 export query one(clerk: Staff, db: State, number: Int) -> Run {
   claim succeeds == (db.pay_runs.row(number) is not none)
   claim if succeeds {
-    result.claims == summaries_in(db, clerk, number)
+    result.claims
+        == access.claims_in_run(db, clerk, number).map(((key, saved)) => summary_of(db, key, saved))
       and result.summary.totals == totals_of(result.claims.map(it => (it.miles, it.amount)))
   }
 
@@ -81,9 +82,6 @@ export query one(clerk: Staff, db: State, number: Int) -> Run {
 }
 
 pub fn summaries_in(db: State, clerk: Staff, number: Int) -> List<Summary> {
-  claim result
-    == access.claims_in_run(db, clerk, number).map(((key, saved)) => summary_of(db, key, saved))
-
   access.claims_in_run(db, clerk, number).map(((key, saved)) => summary_of(db, key, saved))
 }
 

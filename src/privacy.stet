@@ -4,6 +4,7 @@
 import time { Date, YearMonth }
 import server/backend { Now, ServerZone, Staff, User }
 import server/private_rows { Private }
+import ./access
 import ./days
 import ./home_lists { HomeLists }
 import ./homes
@@ -46,7 +47,8 @@ pub fn clerk_cannot_tell(
 ) -> ProofOnly<Bool> fails nothing {
   claim result
 
-  if secret is :month_claim(_, _, _) | :claims_run(_, _, _) or (secret is :day(_, _) and query is :needed_distances) {
+  if secret is :month_claim(_, _, _) | :claims_run(_, _, _)
+      or (secret is :day(_, _) and query is :needed_distances) {
     return proof_only(true)
   }
 
@@ -84,7 +86,16 @@ pub fn another_traveler_cannot_tell(
     :chart => agree(db, other, state => schools.current(user, state))
     :home => agree(db, other, state => homes.mine(user, state))
     :home_on(date) => agree(db, other, state => homes.in_force(user, state, date))
-    :month(month) => agree(db, other, state => months.one(user, state, zone, month))
+    :month(month) => {
+      // A month's parts are easier to compare in turn.
+      same_accepted = agree(db, other, state => months.one(user, state, zone, month).accepted)
+      prove same_accepted
+      same_unsent = agree(db, other, state => months.worked_out(state, user, month))
+      prove same_unsent
+      same_current = agree(db, other, state => months.one(user, state, zone, month).current)
+      prove same_current
+      agree(db, other, state => months.one(user, state, zone, month))
+    }
     :day(date) => agree(db, other, state => days.to_edit(user, state, now, zone, date))
   }
 }

@@ -8,6 +8,7 @@ import ../share/statement { Statement, Status, Step }
 import ./access
 import ./account
 import ./months { steps_of }
+import ./owed
 import ./rates { rate_in }
 import ./state { Claim, ClaimKey, Event, State, claim_key }
 
@@ -108,6 +109,13 @@ export query one(
     result.submission.traveler_id == traveler_id
       and result.submission.statement == row?.statement
       and result.status == row?.status
+  }
+
+  claim if succeeds {
+    every date: Date {
+      result.accepted_dates.has(date)
+        == owed.is_claimed_before(db, traveler_id, month, number, date)
+    }
   }
 
   saved = access.claim_to_read(db, clerk, claim_key(traveler_id, month, number))

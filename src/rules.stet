@@ -143,6 +143,8 @@ pub State is saved_state.Stored {
           owed.is_owed(saved.statement, after, key.0) and owed.adds_nothing_from_home(saved, after)
         }
       }
+
+      proved require if before.has_claims_in_order() { after.has_claims_in_order() }
     }
   }
 }
@@ -154,8 +156,27 @@ fn State.is_open(self, key: ClaimKey) -> Bool {
 
 // Whether no accepted claim has that date, and none for its month is waiting.
 fn State.is_open_date(self, traveler_id: Str, date: Date) -> Bool {
+  spec month = date.year_month()
+  claim every current: Int {
+    if owed.is_current(self, traveler_id, month, current) {
+      result
+        == (@claims.row(claim_key(traveler_id, month, current))?.status != :sent
+          and not owed.is_claimed_before(self, traveler_id, month, current, date))
+    }
+  }
+
   var number = 1
   loop {
+    invariant number >= 1 and every earlier in 1..number {
+      @claims.row(claim_key(traveler_id, month, earlier)) is some(saved)
+        and saved.status == :accepted
+        and not saved.statement.has_date(date)
+    }
+
+    invariant every current: Int {
+      if owed.is_current(self, traveler_id, month, current) { number <= current }
+    }
+
     saved = @claims.get(claim_key(traveler_id, date.year_month(), number)) else return true
     if saved.status != :accepted { return saved.status != :sent }
     if saved.statement.has_date(date) { return false }
@@ -194,4 +215,29 @@ fn adds_one_step(earlier: Claim?, later: Claim, user_id: Str, now: Moment) -> Bo
     and step.by == user_id
     and step.at == now
     and if step.status == :returned { not step.reason.is_blank() } else { step.reason == "" }
+}
+
+// ## What the rules come to, for all of the saved claims
+
+// A new server starts like this, and every change keeps it so.
+spec fn State.has_claims_in_order(self) -> Bool {
+  every key: ClaimKey {
+    if @claims.row(key) is some(saved) {
+      key.1 == saved.statement.month.first_day() and key.2 >= 1 and every number in 1..key.2 {
+        @claims.row((key.0, key.1, number)) is some(earlier)
+          and earlier.status == :accepted
+          and every day in saved.statement.days { not earlier.statement.has_date(day.date) }
+      }
+    }
+  }
+}
+
+pub proof fn new_claims_are_in_order() { claim State {}.has_claims_in_order() }
+
+// Whatever their months, numbers and statuses, no two of a traveler's claims share a date.
+pub proof fn no_date_is_in_two_claims(db: State, one: ClaimKey, other: ClaimKey, date: Date) {
+  require db.has_claims_in_order() and one != other and one.0 == other.0
+  claim if db.claims.row(one) is some(first) and db.claims.row(other) is some(second) {
+    not (first.statement.has_date(date) and second.statement.has_date(date))
+  }
 }

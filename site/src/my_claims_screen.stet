@@ -29,7 +29,9 @@ view ClaimRow(summary: ClaimSummary) {
     <div>
       <a href="/months/{summary.month}">{claim_text(summary.month, summary.number)}</a>
       <small>{summary.day_count.with_noun("day", "days")}</small>
-      if summary.status == :accepted { <small class="payroll">{payroll_text(summary.payroll_date)}</small> }
+      if summary.status == :accepted {
+        <small class="payroll">{payroll_text(summary.payroll_date)}</small>
+      }
     </div>
     <StatusBadge status={summary.status}/>
     <div class="figures">

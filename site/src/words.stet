@@ -39,7 +39,11 @@ pub fn number_text(number: Int) -> Text {
 
 // This is for an accepted claim.
 pub fn payroll_text(date: Date?) -> Text {
-  if date is some(known) { "Went to payroll on {locale.date(known)}" } else { "Hasn't gone to payroll yet" }
+  if date is some(known) {
+    "Went to payroll on {locale.date(known)}"
+  } else {
+    "Hasn't gone to payroll yet"
+  }
 }
 
 // As in "Wed, Feb 10".
