@@ -327,7 +327,9 @@ fn set_up_users(name: Str) -> Customer {
 
 fn play_in_district(scene: fn()) {
   play(() => {
-    _ = new_district()
+    district = new_district()
+    _ = district.accepted_bo()
+    _ = district.clerk.send(Server.pay_runs.make(all_ready(district.clerk)))
     scene()
   })
 }
@@ -339,8 +341,7 @@ fn find_district(admin: TestClient) -> District {
   District { clerk: admin, alder, birch, cedar, dogwood }
 }
 
-// Leaves a dated list, December in a pay run with a late claim accepted, January sent and February
-// taken back.
+// Leaves a dated list, December accepted, January sent and February taken back.
 fn claim_three_months(traveler: TestClient, name: Str, district: District) {
   district.move_in(traveler)
   for start in ["2027-01-01", "2027-02-01"] { district.move_house(traveler, start) }
@@ -362,10 +363,4 @@ fn claim_three_months(traveler: TestClient, name: Str, district: District) {
   submission =
     district.clerk.send(Server.review.one(traveler_id, in_month("2026-12"), 1)).submission
   district.clerk.send(Server.review.accept(Seen.of(submission)))
-  own = all_ready(district.clerk).filter(id => id.traveler_id == traveler_id)
-  _ = district.clerk.send(Server.pay_runs.make(own))
-  log_day(traveler, "2026-12-13", [district.cedar], note: "{name}'s late visit")
-  send_month(traveler, "2026-12")
-  late = district.clerk.send(Server.review.one(traveler_id, in_month("2026-12"), 2)).submission
-  district.clerk.send(Server.review.accept(Seen.of(late)))
 }
