@@ -238,3 +238,22 @@ test "each of a month's claims has its own payroll date, in the district's time 
     ]
   })
 }
+
+test "a long list is all ticked, though only its first rows are drawn" with scenarios, test_tabs {
+  set_time_limit(2m)
+  play(() => {
+    district = new_district()
+    ann = district.traveler("ann")
+    for i in 0..96 {
+      month = "{2010 + i / 12}-{(i % 12 + 1).zero_pad(2)}"
+      log_day(ann, "{month}-01", [district.cedar])
+      district.send_and_accept(ann, month)
+    }
+
+    tab = district.clerk.open_tab("/pay-runs")
+    expect stats_of(tab)[2] == "Claims 96"
+    for label in ["Select ann, February 2010", "Make pay run", "Make run"] { tab.click(label) }
+    expect stats_of(tab)[2] == "Claims 95"
+    expect all_ready(district.clerk).map(id => "{id.month}") == ["2010-02"]
+  })
+}

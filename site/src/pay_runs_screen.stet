@@ -55,12 +55,14 @@ view NextRun(ready: [Summary]) {
   task tick_new_claims {
     restart on @rows
 
-    unticked = @listed.filter(id => not @table.selected.has(id))
-    @table.select_all()
-    @listed = Set.of(@rows.map(row_id))
-    for id in unticked {
-      if @listed.has(id) { @table.toggle_row(id, false) }
+    new_ids = @rows.map(row_id).filter(id => not @listed.has(id))
+    if @listed.is_empty() {
+      @table.select_all()
+    } else {
+      for id in new_ids { @table.toggle_row(id, false) }
     }
+
+    for id in new_ids { _ = @listed.add(id) }
   }
 
   // The list may change while the question is open, so this keeps to the claims that it asked
