@@ -27,7 +27,7 @@ view HomeScreen() at "/home" in Shell {
     <hgroup>
       <h1>"Distances from home"</h1>
       <p>
-        "Changes reach the months that you haven't sent. Sent and accepted ones keep their figures."
+        "Changes reach the claims that you haven't sent. Sent and accepted ones keep their figures."
       </p>
     </hgroup>
     if @lists.any(list => list.home.base is not none) {
@@ -118,7 +118,7 @@ view DateButtons(list: HomeList, start: Date) {
   fn remove() {
     if await dialog.confirm(
       "Remove your {@name}?",
-      detail: "The list before it will then cover {period_text(list.period)} too. Sent and accepted months keep their figures.",
+      detail: "The list before it will then cover {period_text(list.period)} too. Sent and accepted claims keep their figures.",
       accept: "Remove",
       is_destructive: true,
     ) {

@@ -18,7 +18,7 @@ view SchoolScreen(id: Text) at "/schools/{id}" in Shell {
     <hgroup>
       <h1>{@school.name}</h1>
       <p>
-        "Changes reach the months that haven't been sent. Sent and accepted ones keep their figures."
+        "Changes reach the claims that haven't been sent. Sent and accepted ones keep their figures."
       </p>
     </hgroup>
   </header>
