@@ -1,7 +1,7 @@
 # Notes
 
 ## Open questions
-- Claims that were accepted before there were pay runs are in no run, as the ticket says, so they start ticked even if payroll has already paid them. Should they be marked as paid some other way? For now, a clerk has to put those in a run of their own and not send it, and their travelers then see that run's date.
+- The ticket for repeating a day starts each free date ticked, and lets any date with a day be replaced. It doesn't mention dates that are locked, by an accepted claim or by a month that's with the clerk. Is it right that the locks win? For now, such a date is listed with the reason and can't be ticked, and the others can still be saved.
 
 ## Rules that must always hold
 Who may do what:
@@ -35,6 +35,11 @@ Claims:
 - A claim's history is never rewritten. Each change adds one step, which says what was done, by whom and when.
 - An accepted claim never changes, whatever is claimed later for its month, and whatever happens to a distance, a school or the rate.
 
+Repeating a day:
+- Repeating changes only dates that I saw ticked, and never replaces a day that I wasn't shown.
+- A repeated day pays just what it would if I had ticked its stops by hand.
+- Nothing is saved if no date is ticked, or if the repeated day or a ticked date has changed since I saw it, even in its note.
+
 Pay runs:
 - A run has only accepted claims, is made only by a clerk or an admin, and is never changed or removed.
 - A run has exactly the claims that the clerk saw ticked. If there are none, or one has meanwhile gone into another run, it's refused whole, and uses no number.
@@ -53,6 +58,11 @@ Pay runs:
 - A day can't be logged before it has come, in the district's time zone. There's no deadline for an old one.
 - A day that's ticked but not saved stays on that device until it's saved or discarded, or its traveler signs out. Distances from home and their lists' dates are never kept there, so the page asks before they're left.
 - A day can be saved while a distance is missing. The clerk is then asked for any between schools, without being told whose day needs it. A day in a sent or accepted claim needs none.
+- A saved day can be repeated on every seventh date after it, up to and including a last date, across months. That starts as the end of the day's month, or today if that's earlier, and is refused if it's after today or over 13 weeks after the day.
+- Each listed date starts ticked, unless it has a day or is locked. One that has a day shows its route and note, and ticking it replaces both. A locked one can't be ticked, and if a ticked one has become locked, nothing is saved.
+- Each ticked date gets the saved stops, start and end, with no note, and is then an ordinary day. Afterward the page says which dates were saved, and which listed dates were left as they were.
+- A ticked date that changes while the list is open is unticked, and the next save is stopped once. A change to an unticked date stops nothing, and never ticks it.
+- "Repeat weekly" is offered on a day that can be changed. A list that's already open can still be saved once the repeated day is locked, since repeating doesn't change that day.
 - Once a month's claims are all accepted, days on its other dates make a late claim, with the next number. It keeps that number if it's returned or taken back, and is marked as late wherever it's shown.
 - A late claim is sent, taken back, returned and accepted like any other, with its own history. The clerk's screen for it lists the dates in that month's earlier claims.
 - A claim that hasn't been sent, or was returned or taken back, follows the lists, the chart and the rates as they are today. Sending it fixes its figures.
@@ -64,6 +74,7 @@ Pay runs:
 - The clerk is warned of a waiting claim that was sent with no rate, on its screen and in the question before accepting, and may still accept it.
 - An amount is rounded once for each claim, and half a cent goes to the traveler. A month's amount is the sum of its claims'.
 - Every accepted claim that's in no pay run is ready for the next, including the clerk's own. Each starts ticked, even one that's accepted while the list is open, but a run has only those that were ticked when its question was asked.
+- A claim that was accepted before there were pay runs is ready like any other, and can be marked as paid only by putting it in a run.
 - Runs are numbered from 1, and record who made them and when. The date that a traveler sees is that day in the district's time zone.
 - A claim with no amount can go into a run. Its amount stays blank, and totals say how many they leave out.
 - A run's spreadsheet has a row for each claim, in the order of the traveler's name (ignoring case and accents), email, month and claim number.
