@@ -11,6 +11,7 @@ import ./pay_runs
 import ./payroll
 import ./people
 import ./rates
+import ./repeats
 import ./reset
 import ./review
 import ./schools
@@ -35,6 +36,7 @@ pub fn add(edit router: backend.Router) {
   payroll.add_routes(edit router)
   people.add_routes(edit router)
   rates.add_routes(edit router)
+  repeats.add_routes(edit router)
   reset.add_routes(edit router)
   review.add_routes(edit router)
   schools.add_routes(edit router)
