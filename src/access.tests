@@ -17,6 +17,7 @@ import ./main { play }
 import ./months
 import ./pay_runs
 import ./people { invited }
+import ./repeats { ticking }
 import ./review
 import ./schools
 
@@ -260,6 +261,34 @@ test "a traveler can tell nothing of a pay run but when their own claim went" wi
   })
 }
 
+// In one world, Ann repeats a day. Each outsider then repeats one of theirs, on the same dates.
+test "nobody else can tell that a traveler has repeated a day, or replace what that saved"
+    with scenarios {
+  set_time_limit(5m)
+  two_worlds.run(play, worlds => {
+    district = new_district()
+    (clerk, ann, bo) = (copy district.clerk, district.traveler("ann"), district.traveler("bo"))
+    log_day(ann, "2027-02-03", [district.birch, district.cedar])
+    (anns, last) = (ticking(ann, "2027-02-03", ["2027-02-10"]), on("2027-02-28"))
+    _ = worlds.secretly(
+      owner: ann,
+      outsiders: [copy clerk, copy bo],
+      () => ann.post_call(Server.repeats.save(anns, last)),
+    )
+
+    was = ann.send(Server.repeats.offer(on("2027-02-03")))
+    for other in [clerk, bo] {
+      expect other.send(Server.repeats.save(anns, last)) fails _
+      log_day(other, "2027-02-03", [district.cedar])
+      _ = other.send(Server.repeats.save(ticking(other, "2027-02-03", ["2027-02-10"]), last))
+    }
+
+    expect ann.send(Server.repeats.offer(on("2027-02-03"))) == was
+    read_claims(clerk)
+    withdraw_an_invitation(clerk)
+  })
+}
+
 // There are too many ways to fill in this route's arguments for two_worlds to try them all.
 fn read_claims(clerk: TestClient) {
   for person in clerk.send(Server.people.list()) {
@@ -341,7 +370,8 @@ fn find_district(admin: TestClient) -> District {
   District { clerk: admin, alder, birch, cedar, dogwood }
 }
 
-// Leaves a dated list, December accepted, January sent and February taken back.
+// Leaves a dated list, December accepted, January sent, and February taken back with a day
+// repeated.
 fn claim_three_months(traveler: TestClient, name: Str, district: District) {
   district.move_in(traveler)
   for start in ["2027-01-01", "2027-02-01"] { district.move_house(traveler, start) }
@@ -357,6 +387,8 @@ fn claim_three_months(traveler: TestClient, name: Str, district: District) {
   }
 
   traveler.send(Server.claims.take_back(in_month("2027-02"), 1))
+  weekly = ticking(traveler, "2027-02-12", ["2027-02-19"])
+  _ = traveler.send(Server.repeats.save(weekly, on("2027-02-28")))
   december = district.clerk.send(Server.review.inbox()).waiting
     .first_where(it => it.month == in_month("2026-12"))
   traveler_id = december?.traveler_id else panic("it has just been sent")

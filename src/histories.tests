@@ -23,6 +23,7 @@ import ./pay_runs { ClaimId }
 import ./payroll
 import ./people { invited }
 import ./rates
+import ./repeats { ticking }
 import ./review { Review, Summary }
 import ./schools
 
@@ -111,6 +112,11 @@ fn Cast.perform(self, step: Action, model: Model) {
       stops = route.stops.map(place => @stop(place))
       trip = Trip { from_home: route.from_home, stops, to_home: route.to_home, note: route.note() }
       _ = @travelers[Int(who)].send(Server.days.save(saved.date, Edit.of(saved.trip, trip)))
+    }
+    :repeat(who, day, last, unticked) => {
+      ticked = day.ticked(last, unticked).map(it => it.iso())
+      seen = ticking(@travelers[Int(who)], day.iso(), ticked)
+      _ = @travelers[Int(who)].send(Server.repeats.save(seen, on(last.iso())))
     }
     :delete(who, day) => {
       saved = @travelers[Int(who)].send(Server.days.to_edit(on(day.iso()))).saved
@@ -516,6 +522,32 @@ test "and as late claims follow one another" with scenarios {
     :take_back(:cy, :january),
     :send(:cy, :january),
     :accept(:admin, :cy, :january),
+    :send(:cy, :january),
+  ])
+}
+
+test "and as days are repeated across months, lists and claims of every status" with scenarios {
+  play_history([
+    :repeat(:ann, :december_31, :january_31, none),
+    :repeat(:ann, :december_18, :january_31, none),
+    :log(:cy, :december_18, Route {
+      stops: [:cedar, :home, :birch],
+      to_home: false,
+      has_note: true,
+    }),
+    :repeat(:cy, :december_18, :january_15, none),
+    :accept(:admin, :cy, :january),
+    :repeat(:cy, :december_18, :january_15, none),
+    :repeat(:cy, :december_18, :january_15, :january_15),
+    :repeat(:cy, :december_18, :december_31, none),
+    :send_back(:cy, :ann, :december),
+    :log(:ann, :december_18, Route { from_home: false, stops: [:alder, :cedar, :dogwood] }),
+    :repeat(:ann, :december_18, :january_31, none),
+    :log(:ann, :january_1, Route { stops: [:birch, :cedar], has_note: true }),
+    :repeat(:ann, :january_1, :january_15, none),
+    :delete(:ann, :january_1),
+    :restart,
+    :send(:ann, :january),
     :send(:cy, :january),
   ])
 }

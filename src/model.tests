@@ -16,13 +16,25 @@ pub table Month | iso: Str {
 
 pub table Day | month: Month | number: Str {
   december_1  | :december    | "01"
+  december_18 | :december    | "18"
   december_31 | :december    | "31"
   january_1   | :january     | "01"
+  january_7   | :january     | "07"
   january_15  | :january     | "15"
   january_31  | :january     | "31"
 }
 
 pub fn Day.iso(self) -> Text { "{@month.iso}-{@number}" }
+
+// December 1 is 1, and January 1 is 32.
+fn Day.count(self) -> Int { 31 * Int(@month) + (@number.to_int() else panic("it's a number")) }
+
+// Of the dates that are listed for repeating this day, those that are Days, less any unticked one.
+pub fn Day.ticked(self, last: Day, unticked: Day?) -> List<Day> {
+  Day.all.filter(day => {
+    @count() < day.count() <= last.count() and (day.count() - @count()) % 7 == 0 and day != unticked
+  })
+}
 
 // The dates that a list may start on: before every day, on one, next to one, and far ahead.
 pub table Start | iso: Str {
@@ -74,6 +86,7 @@ pub type Action =
   | make_run(Decider, Ticked)
   | run_all(Decider)
   | log(Traveler, Day, Route)
+  | repeat(Traveler, Day, last: Day, unticked: Day?)
   | delete(Traveler, Day)
   | remeasure(School, School, Tenths?)
   | add_list(Traveler, Start, FromHome)
@@ -283,6 +296,15 @@ pub fn Model.apply(edit self, step: Action) -> CallErrorKind? {
       }
 
       @days[(who, day)] = route
+    }
+    :repeat(who, day, last, unticked) => {
+      ticked = day.ticked(last, unticked)
+      if ticked.is_empty() { return :invalid }
+      route = Route { ..@days.get((who, day)) else return :not_found, has_note: false }
+      if ticked.any(other => @is_locked(who, other)) { return :forbidden }
+
+      // It's just as if each had been ticked by hand.
+      for other in ticked { _ = @apply(:log(who, other, route)) }
     }
     :delete(who, day) if @days.has((who, day)) => {
       if @is_locked(who, day) { return :forbidden }

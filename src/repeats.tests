@@ -20,7 +20,7 @@ pub fn with_round(date: Str = "2027-02-03", note: Str = "") -> (District, TestCl
 }
 
 // What their screen would send now, with these dates ticked.
-pub fn ticking(traveler: TestClient, date: Str, ticked: [Str]) -> Seen<Repeat> {
+pub fn ticking(traveler: TestClient, date: Str, ticked: [Text]) -> Seen<Repeat> {
   saved = ticked.map(it => copy traveler.send(Server.days.to_edit(on(it))).saved)
   Seen.of(Repeat { day: traveler.send(Server.repeats.offer(on(date))).day, ticked: saved })
 }
