@@ -131,6 +131,13 @@ a.date:hover { border-color: var(--primary-text) }
 .sum .total > * { color: inherit; font-weight: 650 }
 .sum .total dd { font-size: 1.4rem }
 
+/* Repeating a day */
+.repeat { max-width: 36rem; overflow-wrap: anywhere }
+.repeat input[type=date] { max-width: 12rem }
+.weeks label { flex: 1 }
+.weeks small { display: block }
+.weeks .replaced { color: var(--destructive) }
+
 /* Reviewing */
 .person { display: inline-flex; align-items: center; gap: 0.6rem; padding-block: 0.35rem }
 .pay-runs small, .my-claims :is(a, small) { white-space: normal }

@@ -27,7 +27,9 @@ pub table Day | month: Month | number: Str {
 pub fn Day.iso(self) -> Text { "{@month.iso}-{@number}" }
 
 // December 1 is 1, and January 1 is 32.
-fn Day.count(self) -> Int { 31 * Int(@month) + (@number.to_int() else panic("it's a number")) }
+fn Day.count(self) -> Int {
+  31 * Int(@month) + (@number.to_int() else panic("it's a number"))
+}
 
 // Of the dates that are listed for repeating this day, those that are Days, less any unticked one.
 pub fn Day.ticked(self, last: Day, unticked: Day?) -> List<Day> {

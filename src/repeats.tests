@@ -1,8 +1,10 @@
 import calls { Edit }
 import tasks
-import server/scenarios { TestClient, kill, start }
+import test_tabs { BrowserTab, css }
+import server/scenarios { TestClient, becomes_true, kill, start, wait }
 import ./district {
   District, delete_day, in_month, latest_claim, log_day, new_district, on, seen_by, send_month,
+  stats_of,
 }
 import ./main { play }
 import ./months
@@ -155,5 +157,268 @@ test "of a repeat, a new day and sending the month, all at once, none undoes ano
 
       expect days_in(ann, "2027-02") == expected
     })
+  })
+}
+
+// ## Through the page
+
+const save_button = "Save ticked dates"
+
+fn open_repeat(traveler: TestClient, date: Str = "2027-02-03") -> BrowserTab {
+  tab = traveler.open_tab("/days/{date}")
+  tab.click("Repeat weekly")
+  tab
+}
+
+fn checkbox(row: Int) -> Text { css(".weeks li:nth-child({row + 1}) input") }
+
+// As in "[x] Wed, Feb 10".
+fn listed(tab: BrowserTab) -> List<Text> {
+  rows = tab.texts(css(".weeks li"))
+  List.filled_by(
+    rows.size,
+    i => "[{if tab.is_checked(checkbox(i)) { "x" } else { " " }}] {rows[i]}",
+  )
+}
+
+fn report(tab: BrowserTab) -> List<Text> { tab.texts(css(".repeat[role=status] p")) }
+
+// As in "23.2 $16.82", from the month's screen.
+fn pay_in(traveler: TestClient, month: Str) -> Text {
+  tab = traveler.open_tab("/months/{month}")
+  pay = stats_of(tab)[0].replace("Payable miles ", "").replace(" at $0.725 a mile", "")
+  tab.close()
+  pay
+}
+
+test "a day is repeated to the end of its month, as ordinary days" with scenarios, test_tabs {
+  play(() => {
+    (district, ann) = with_round(note: "Sound field check")
+    expect not ann.open_tab("/days/2027-02-04").is_visible("Repeat weekly")
+    tab = open_repeat(ann)
+    expect tab.is_visible("Home → Birch → Cedar → Home") and tab.value("Last date") == "2027-02-28"
+    expect listed(tab) == ["[x] Wed, Feb 10", "[x] Wed, Feb 17", "[x] Wed, Feb 24"]
+    tab.click(save_button)
+    expect report(tab) == ["Saved: Wed, Feb 10; Wed, Feb 17; Wed, Feb 24"]
+    expect days_in(ann, "2027-02") == ["3: 5.8 Sound field check", "10: 5.8", "17: 5.8", "24: 5.8"]
+    expect pay_in(ann, "2027-02") == "23.2 $16.82"
+    expect district.clerk.send(Server.review.inbox()).waiting.is_empty()
+
+    for label in ["February 2027", "Change Wed, Feb 3", "Delete day", "Delete"] { tab.click(label) }
+    expect days_in(ann, "2027-02") == ["10: 5.8", "17: 5.8", "24: 5.8"]
+    expect pay_in(ann, "2027-02") == "17.4 $12.62"
+  })
+}
+
+test "a date that has a day is replaced only if it's ticked" with scenarios, test_tabs {
+  play(() => {
+    (district, ann) = with_round()
+    log_day(ann, "2027-02-17", [district.cedar], note: "Spare parts")
+    tab = open_repeat(ann)
+    expect listed(tab) == [
+      "[x] Wed, Feb 10",
+      "[ ] Wed, Feb 17 Already has Home → Cedar → Home “Spare parts”",
+      "[x] Wed, Feb 24",
+    ]
+    for label in ["Wed, Feb 24", save_button] { tab.click(label) }
+    expect report(tab) == ["Saved: Wed, Feb 10", "Left as they were: Wed, Feb 17; Wed, Feb 24"]
+    expect pay_in(ann, "2027-02") == "19.8 $14.36"
+
+    for label in ["Wed, Feb 3", "Repeat weekly", "Wed, Feb 24"] { tab.click(label) }
+    expect tab.is_disabled(save_button)
+    tab.click(checkbox(1))
+    expect listed(tab) == [
+      "[ ] Wed, Feb 10 Already has Home → Birch → Cedar → Home",
+      "[x] Wed, Feb 17 Replaces Home → Cedar → Home “Spare parts”",
+      "[ ] Wed, Feb 24",
+    ]
+    tab.click(save_button)
+    expect days_in(ann, "2027-02") == ["3: 5.8", "10: 5.8", "17: 5.8"]
+    expect pay_in(ann, "2027-02") == "17.4 $12.62"
+  })
+}
+
+test "each repeated day pays by the list in force on its own date" with scenarios, test_tabs {
+  play(() => {
+    (district, ann) = with_round(date: "2027-01-20")
+    district.move_house(ann, "2027-02-01")
+    tab = open_repeat(ann, date: "2027-01-20")
+    tab.type("Last date", "2027-02-10")
+    tab.click(save_button)
+    expect tab.texts(css(".repeat a")) == ["January 2027", "February 2027"]
+    expect days_in(ann, "2027-01") == ["20: 5.8", "27: 5.8"]
+    expect days_in(ann, "2027-02") == ["3: 14.7", "10: 14.7"]
+    expect (pay_in(ann, "2027-01"), pay_in(ann, "2027-02")) == ("11.6 $8.41", "29.4 $21.32")
+  })
+}
+
+test "a day that doesn't start from home is repeated so, as far as today"
+    with scenarios, test_tabs {
+  play(() => {
+    district = new_district()
+    ann = district.traveler("ann")
+    tab = ann.open_tab("/days/2027-02-15")
+    for name in ["Alder", "Cedar"] { tab.click(css(".tile[aria-label={name}]")) }
+    for label in ["Start from home", "Save day", "Change Mon, Feb 15", "Repeat weekly"] {
+      tab.click(label)
+    }
+
+    expect tab.is_visible("Alder → Cedar → Home")
+    for (last, message) in [
+      ("2027-03-02", "The last date can't be after today."),
+      ("2027-02-21", "No date to repeat on."),
+      ("2027-02-01", "No date to repeat on."),
+      ("", "Enter a last date."),
+    ] {
+      tab.type("Last date", last)
+      expect tab.has_text(css(".repeat .alert"), message)
+      expect listed(tab).is_empty() and tab.is_disabled(save_button)
+    }
+
+    tab.type("Last date", "2027-03-01")
+    tab.click(save_button)
+    expect report(tab) == ["Saved: Mon, Feb 22; Mon, Mar 1"]
+    expect days_in(ann, "2027-02") + days_in(ann, "2027-03") == ["15: 5.6", "22: 5.6", "1: 5.6"]
+    tab.visit("/months/2027-02/send")
+    expect tab.has_text(css("main"), "Your whole commute still comes off Mon, Feb 15; Mon, Feb 22.")
+    tab.visit("/days/2027-03-01/repeat")
+    expect tab.value("Last date") == "2027-03-01"
+  })
+}
+
+test "a day is repeated for up to 13 weeks, and only as far as is listed"
+    with scenarios, test_tabs {
+  play(() => {
+    (_, ann) = with_round(date: "2026-11-04")
+    tab = open_repeat(ann, date: "2026-11-04")
+    tab.click("Wed, Nov 11")
+    tab.type("Last date", "2027-02-03")
+    expect listed(tab).size == 13 and listed(tab)[12] == "[x] Wed, Feb 3"
+    tab.type("Last date", "2027-02-04")
+    expect tab.is_visible("The last date can't be over 13 weeks after the day.")
+    expect listed(tab).is_empty() and tab.is_disabled(save_button)
+
+    tab.type("Last date", "2026-11-24")
+    tab.press_in("Last date", "enter")
+    tab.set_network(:lost_reply(1), only: "repeats/save")
+    tab.click(save_button)
+    expect becomes_true(
+      30s,
+      () => report(tab) == ["Saved: Wed, Nov 18", "Left as they were: Wed, Nov 11"],
+    )
+    expect ann.send(Server.months.list()).map(it => it.day_count) == [2]
+  })
+}
+
+type Timing = before_the_press | while_saving
+
+test "a list that's out of date saves nothing, and then shows the new day unticked"
+    with scenarios, test_tabs {
+  timing = each(Timing.all)
+  play(() => {
+    (district, ann) = with_round()
+    tab = open_repeat(ann)
+    if timing == :while_saving {
+      tab.set_network(:late_request(5s), only: "repeats/save")
+      tab.click(save_button)
+    }
+
+    log_day(ann, "2027-02-17", [district.cedar])
+    wait(10s)
+    if timing == :before_the_press { tab.click(save_button) }
+    expect tab.has_text(css("#notices"), "changed")
+    expect days_in(ann, "2027-02") == ["3: 5.8", "17: 8.2"]
+    expect pay_in(ann, "2027-02") == "14.0 $10.15"
+
+    expect listed(tab)[1] == "[ ] Wed, Feb 17 Already has Home → Cedar → Home"
+    tab.set_network(:ok)
+    tab.click(save_button)
+    expect days_in(ann, "2027-02") == ["3: 5.8", "10: 5.8", "17: 8.2", "24: 5.8"]
+  })
+}
+
+test "a new route for the repeated day stops the next save, and deleting it ends the list"
+    with scenarios, test_tabs {
+  play(() => {
+    (district, ann) = with_round()
+    tab = open_repeat(ann)
+    log_day(ann, "2027-02-03", [district.cedar])
+    expect becomes_true(5s, () => tab.is_visible("Home → Cedar → Home"))
+    tab.click(save_button)
+    expect tab.has_text(css("#notices"), "changed") and days_in(ann, "2027-02") == ["3: 8.2"]
+    delete_day(ann, "2027-02-03")
+    expect becomes_true(5s, () => tab.has_text(css("main"), "there's nothing to repeat."))
+  })
+}
+
+test "a change to an unticked date stops nothing, and never ticks it" with scenarios, test_tabs {
+  play(() => {
+    (district, ann) = with_round()
+    log_day(ann, "2027-02-17", [district.cedar])
+    tab = open_repeat(ann)
+    tab.click("Wed, Feb 24")
+    delete_day(ann, "2027-02-17")
+    log_day(ann, "2027-02-24", [district.cedar])
+    wait(5s)
+    tab.click(save_button)
+    expect days_in(ann, "2027-02") == ["3: 5.8", "10: 5.8", "24: 8.2"]
+  })
+}
+
+type Departure = reload | link_and_back
+
+test "a tick from before leaving the screen doesn't pass to a newer day" with scenarios, test_tabs {
+  departure = each(Departure.all)
+  play(() => {
+    (district, ann) = with_round()
+    log_day(ann, "2027-02-17", [district.cedar])
+    tab = open_repeat(ann)
+    tab.click(checkbox(1))
+    tab.click("Wed, Feb 24")
+    if departure == :link_and_back { tab.click("My claims") }
+    log_day(ann, "2027-02-17", [district.birch])
+    if departure == :reload { tab.reload() } else { tab.back() }
+    expect listed(tab)[1] == "[ ] Wed, Feb 17 Already has Home → Birch → Home"
+  })
+}
+
+test "a locked date is listed with the reason, and the others are still saved"
+    with scenarios, test_tabs {
+  play(() => {
+    (district, ann) = with_round(date: "2026-12-30")
+    log_day(ann, "2027-01-06", [district.cedar])
+    district.send_and_accept(ann, "2027-01")
+    log_day(ann, "2027-02-01", [district.cedar])
+    tab = open_repeat(ann, date: "2026-12-30")
+    tab.type("Last date", "2027-02-03")
+    for month in ["2026-12", "2027-02"] { send_month(ann, month) }
+    wait(5s)
+    expect listed(tab)[0]
+      == "[ ] Wed, Jan 6 Already has Home → Cedar → Home That day is in an accepted claim, so it can't change."
+    expect listed(tab)[4].starts_with("[ ] Wed, Feb 3 February 2027 is with the clerk.")
+    expect tab.is_disabled(checkbox(0)) and tab.is_disabled(checkbox(4))
+
+    // February 3 was ticked until it was locked.
+    tab.click(save_button)
+    expect tab.has_text(css("#notices"), "changed") and days_in(ann, "2027-01").is_empty()
+    tab.click(save_button)
+    expect report(tab) == [
+      "Saved: Wed, Jan 13; Wed, Jan 20; Wed, Jan 27",
+      "Left as they were: Wed, Jan 6; Wed, Feb 3",
+    ]
+  })
+}
+
+test "a day is repeated while a distance is missing, and its miles follow"
+    with scenarios, test_tabs {
+  play(() => {
+    (district, ann) = with_round()
+    district.set_distance(district.birch, district.cedar, none)
+    tab = open_repeat(ann)
+    for label in [save_button, "February 2027"] { tab.click(label) }
+    expect days_in(ann, "2027-02") == ["3: ?", "10: ?", "17: ?", "24: ?"]
+    expect not tab.is_visible("Review and send")
+    district.set_distance(district.birch, district.cedar, 6.2)
+    expect pay_in(ann, "2027-02") == "27.2 $19.72"
   })
 }

@@ -13,6 +13,7 @@ import ./new_list_screen
 import ./pay_runs_screen
 import ./people_screen
 import ./rates_screen
+import ./repeat_screen
 import ./reset_screens
 import ./review_screen
 import ./school_screen

@@ -11,7 +11,7 @@ import widgets/toasts
 import ../../share/chart { Chart }
 import ../../share/home_form { Period }
 import ../../share/mileage { Home, Stop }
-import ../../share/trip { Stops, Trip, stop_name }
+import ../../share/trip { Stops, Trip }
 import ../../src/days { DatedTrip }
 import ../../src/homes
 import ../../src/schools
@@ -20,7 +20,7 @@ import ./layout { BackLink, Empty, Field }
 import ./route_list { RouteList, leg_text }
 import ./shell { Shell }
 import ./stop_picker { StopPicker }
-import ./words { day_text, month_text, route_text }
+import ./words { day_text, month_text, trip_text }
 
 view DayScreen(date: Date) at "/days/{date}" in Shell {
   live day = await Server.days.to_edit(date)
@@ -32,7 +32,10 @@ view DayScreen(date: Date) at "/days/{date}" in Shell {
   <header>
     <h1>{locale.date(date, :full)}</h1>
     if @day.refusal is none and not @day.saved.trip.stops.is_empty() {
-      <DeleteButton saved={@day.saved}/>
+      <div class="row">
+        <a class="button" href="/days/{date}/repeat"><Icon name={icons.repeat}/>"Repeat weekly"</a>
+        <DeleteButton saved={@day.saved}/>
+      </div>
     }
   </header>
   if @day.refusal is some(reason) {
@@ -130,7 +133,7 @@ view RecentRoutes(trips: [Trip], chart: Chart, on.pick: Trip) {
       for i, earlier in trips key i {
         <button type="button" class="plain" on.click={on.pick(earlier)}>
           <Icon name={icons.repeat}/>
-          {route_text(earlier.route().map(stop => stop_name(stop, chart)))}
+          {trip_text(earlier, chart)}
         </button>
       }
     </div>

@@ -1,10 +1,12 @@
 // How figures and dates are written, so that every screen agrees.
 import locale
 import time { Date, YearMonth }
+import ../../share/chart { Chart }
 import ../../share/home_form { Period }
 import ../../share/miles { Miles, Payable }
 import ../../share/money { Rate, Usd, amount_for }
 import ../../share/totals { Totals }
+import ../../share/trip { Trip, stop_name }
 
 pub fn miles_text(miles: Miles) -> Text { locale.number(miles, decimals: 1) }
 
@@ -52,6 +54,10 @@ pub fn day_text(date: Date) -> Text {
 }
 
 pub fn route_text(stops: [Text]) -> Text { stops.join(" → ") }
+
+pub fn trip_text(trip: Trip, chart: Chart) -> Text {
+  route_text(trip.route().map(stop => stop_name(stop, chart)))
+}
 
 // This follows "your", as in "list from Feb 15, 2027".
 pub fn list_name(period: Period) -> Text {
