@@ -140,6 +140,14 @@ a.date:hover { border-color: var(--primary-text) }
 
 /* Reviewing */
 .person { display: inline-flex; align-items: center; gap: 0.6rem; padding-block: 0.35rem }
+/* On a phone, a claim that's ready is its name and amount, with the rest close below. */
+@media (max-width: 48rem) {
+  .next-run table { width: 100%; min-width: 0 }
+  .next-run tbody tr { padding: 0.5rem 0.75rem }
+  .next-run .person { min-width: 0; padding-block: 0 }
+  .claim-details::before { display: none }
+  .claim-details small { display: block }
+}
 .pay-runs small, .my-claims :is(a, small) { white-space: normal }
 .pay-runs .figures { flex: none; text-align: end; font-variant-numeric: tabular-nums }
 nav a { position: relative }

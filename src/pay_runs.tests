@@ -257,3 +257,31 @@ test "a long list is all ticked, though only its first rows are drawn" with scen
     expect all_ready(district.clerk).map(id => "{id.month}") == ["2010-02"]
   })
 }
+
+test "on a phone, a ready claim's name and amount share a line, with the rest below and a margin"
+    with scenarios, test_tabs {
+  width = each(320, 390, 768)
+  play(() => {
+    district = new_district()
+    ann = district.accepted_ann()
+    _ = district.clerk.send(Server.pay_runs.make(all_ready(district.clerk)))
+    district.log_late_day(ann)
+    district.send_and_accept(ann, "2027-02")
+    tab = district.clerk.open_tab("/pay-runs")
+    tab.resize(width, 1000)
+    details = "February 2027 Late claim 2 1 day · 5.8 miles · Accepted Mar 1, 2027"
+    expect tab.texts(css("tbody td")) == ["", "a ann", details, "$4.21"]
+
+    (row, name) = (tab.bounding_box(css("tbody tr")), tab.bounding_box(css(".row-link")))
+    amount = tab.bounding_box(css("tbody td", text: "$4.21"))
+    expect (name.y - amount.y).abs() < 4.0 and name.x < amount.x
+    expect tab.bounding_box(css(".claim-details")).y >= name.y + name.height
+    expect row.height < 110.0 and row.x + row.width <= F64(width)
+    for cell in tab.bounding_boxes(css("tbody td")) {
+      expect cell.x >= row.x + 8.0 and cell.x + cell.width <= row.x + row.width - 8.0
+    }
+
+    tab.click("Select ann, February 2027, late claim 2")
+    expect tab.is_disabled("Make pay run")
+  })
+}

@@ -56,6 +56,17 @@ pub fn claim_columns(since_label: Str, shows_runs: Bool = false) -> List<data_ta
   ]
 }
 
+// These are for accepted claims. On a phone they put the amount beside the name, and leave the
+// rest to `Details`, which ClaimRows draws if it `is_compact`.
+pub fn compact_columns() -> List<data_table.Column> {
+  claim_columns("Accepted").map(column => match column.field {
+    "traveler" => copy column
+    "amount" => data_table.Column { ..column, cell_class: "card-top" }
+    "month" => data_table.Column { ..column, cell_class: "claim-details" }
+    else => data_table.Column { ..column, cell_class: "wide-only" }
+  })
+}
+
 pub view ClaimsTable(
   summaries: [Summary],
   label: Str,
@@ -74,13 +85,16 @@ pub view ClaimsTable(
   <ClaimRows table={@table} label={label}/>
 }
 
-pub view ClaimRows(table: data_table.table<ClaimRow>, label: Str) {
+pub view ClaimRows(table: data_table.table<ClaimRow>, label: Str, is_compact: Bool = false) {
   <data_table.Table table={table} label={label}>
     view row(index, listed) {
       // A traveler may have several claims, so their name alone won't do for a checkbox.
       named = data_table.Row { ..listed, label: name_of(listed.record) }
       <data_table.TableRow table={table} index={index} row={named}>
-        view cell(record, field) { <Cell row={record} field={field}/> }
+        view cell(record, field) {
+          <Cell row={record} field={field}/>
+          if is_compact and field == "month" { <Details row={record}/> }
+        }
       </data_table.TableRow>
     }
   </data_table.Table>
@@ -102,6 +116,15 @@ view Cell(row: ClaimRow, field: Str) {
     "run" => "{row.run.map(run => "{run}") else ""}"
     else => "{row.amount.map(usd_text) else "No rate"}"
   }
+}
+
+view Details(row: ClaimRow) {
+  <span class="narrow-only">
+    " " <LateBadge number={row.number}/>
+    <small class="muted">
+      "{row.days.with_noun("day", "days")} · {miles_text(row.miles)} miles · Accepted {locale.moment_date(row.since)}"
+    </small>
+  </span>
 }
 
 view TravelerLink(row: ClaimRow) {

@@ -9,7 +9,7 @@ import ../../share/totals { Totals, totals_of }
 import ../../src/pay_runs { ClaimId, RunSummary }
 import ../../src/review { Summary }
 import ./claims_table {
-  ClaimRow, ClaimRows, ClaimTotals, ClaimsTable, claim_columns, row_for, row_id,
+  ClaimRow, ClaimRows, ClaimTotals, ClaimsTable, compact_columns, row_for, row_id,
 }
 import ./layout { BackLink, Empty }
 import ./shell { Shell }
@@ -42,7 +42,7 @@ view NextRun(ready: [Summary]) {
   live table = data_table.table(
     @rows,
     row_id,
-    claim_columns("Accepted"),
+    compact_columns(),
     default_sort: "traveler",
     is_paged: false,
     selectable: true,
@@ -95,7 +95,7 @@ view NextRun(ready: [Summary]) {
       </Empty>
     } else {
       <ClaimTotals totals={totals_of(@ticked.map(row => (row.miles, row.amount)))}/>
-      <ClaimRows table={@table} label="Ready for payroll"/>
+      <ClaimRows table={@table} label="Ready for payroll" is_compact={true}/>
     }
   </section>
 }

@@ -110,7 +110,9 @@ view WeekRow(week: Week, chart: Chart, is_ticked: Bool, on.tick: Bool) {
           <small class.replaced={is_ticked}>
             "{if is_ticked { "Replaces" } else { "Already has" }} {trip_text(@trip, chart)}"
           </small>
-          if not @trip.note.is_blank() { <small class.replaced={is_ticked}>"“{@trip.note}”"</small> }
+          if not @trip.note.is_blank() {
+            <small class.replaced={is_ticked}>"“{@trip.note}”"</small>
+          }
         }
         if week.lock is some(reason) { <small>{reason}</small> }
       </span>
