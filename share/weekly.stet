@@ -23,6 +23,11 @@ pub fn weeks_after(day: Date) -> List<Date> {
 
   var dates = List<Date>()
   for week in 1..=max_weeks {
+    invariant every date: Date {
+      dates.has(date)
+        == (is_weeks_after(date, day) and date.day_number() < day.day_number() + 7 * week)
+    }
+
     if day.plus_days(7 * week) is some(date) { dates.push(date) }
   }
 

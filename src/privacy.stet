@@ -12,9 +12,10 @@ import ./months
 import ./pay_runs
 import ./payroll
 import ./rates
+import ./repeats
 import ./review
 import ./schools
-import ./state { Claim, Day, State, Worksheet }
+import ./state { Claim, ClaimKey, Day, State, Worksheet }
 
 // One of a traveler's rows as it might have been, or none if they had never saved it.
 pub type Secret =
@@ -98,6 +99,40 @@ pub fn another_traveler_cannot_tell(
     }
     :day(date) => agree(db, other, state => days.to_edit(user, state, now, zone, date))
   }
+}
+
+// The same, for the dates that `user` is offered when they repeat a day.
+pub fn repeating_cannot_tell(
+  db: State,
+  user: User,
+  date: Date,
+  traveler_id: Text,
+  secret: Secret,
+) -> ProofOnly<Bool> fails nothing {
+  claim result
+
+  if user.id == traveler_id or secret is :day(_, _) { return proof_only(true) }
+  other = with_secret(db, traveler_id, secret)
+  prove every later: Date {
+    if repeats.week_on(db, user, later) returns one
+        and repeats.week_on(other, user, later) returns two {
+      identical(one, two)
+    }
+  } by {
+    week_is_own(db, other, user, later)
+  }
+
+  agree(db, other, state => repeats.offer(user, state, date))
+}
+
+// Of the claims, only the user's own bear on a date that they're offered.
+proof fn week_is_own(db: State, other: State, user: User, date: Date) {
+  require identical(db.days, other.days)
+  require every key: ClaimKey {
+    if key.0 == user.id { identical(db.claims.row(key), other.claims.row(key)) }
+  }
+
+  claim identical(repeats.week_on(db, user, date), repeats.week_on(other, user, date))
 }
 
 fn with_secret(db: State, traveler_id: Text, secret: Secret) -> State {
