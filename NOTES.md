@@ -1,7 +1,7 @@
 # Notes
 
 ## Open questions
-- The ticket for repeating a day starts each free date ticked, and lets any date with a day be replaced. It doesn't mention dates that are locked, by an accepted claim or by a month that's with the clerk. Is it right that the locks win? For now, such a date is listed with the reason and can't be ticked, and the others can still be saved.
+None.
 
 ## Rules that must always hold
 Who may do what:
@@ -59,7 +59,7 @@ Pay runs:
 - A day that's ticked but not saved stays on that device until it's saved or discarded, or its traveler signs out. Distances from home and their lists' dates are never kept there, so the page asks before they're left.
 - A day can be saved while a distance is missing. The clerk is then asked for any between schools, without being told whose day needs it. A day in a sent or accepted claim needs none.
 - A saved day can be repeated on every seventh date after it, up to and including a last date, across months. That starts as the end of the day's month, or today if that's earlier, and is refused if it's after today or over 13 weeks after the day.
-- Each listed date starts ticked, unless it has a day or is locked. One that has a day shows its route and note, and ticking it replaces both. A locked one can't be ticked, and if a ticked one has become locked, nothing is saved.
+- Each listed date starts ticked, unless it has a day or is locked. One that has a day shows its route and note, and ticking it replaces both. The locks win over a repeat: a locked date is listed with the reason and can't be ticked, and if a ticked one has become locked, nothing is saved.
 - Each ticked date gets the saved stops, start and end, with no note, and is then an ordinary day. Afterward the page says which dates were saved, and which listed dates were left as they were.
 - A ticked date that changes while the list is open is unticked, and the next save is stopped once. A change to an unticked date stops nothing, and never ticks it. Leaving or reloading the list starts it afresh.
 - "Repeat weekly" is offered on a day that can be changed. A list that's already open can still be saved once the repeated day is locked, since repeating doesn't change that day.
