@@ -1,7 +1,10 @@
 // A traveler is told of a month's days that are unsaved on their device, before they send it.
+import random
 import test_tabs { BrowserTab, css }
-import server/scenarios { TestClient }
-import ./district { District, in_month, log_day, new_district, rows_of }
+import server/scenarios { TestClient, becomes_true }
+import ./account { signed_in }
+import ./district { District, in_month, log_day, new_district, rows_of, seen_by, latest_claim }
+import ./claims
 import ./main { play }
 import ./rates
 import ./review
@@ -83,4 +86,147 @@ test "sending asks about an unsaved stop first, and then sends only what's saved
     tab.click("Take it back")
     expect named(tab) == ["Wed, Feb 3"]
   })
+}
+
+// ## Any history of editing and sending
+
+// They're in order. The last is in another month.
+table Day | date: Str    | text: Str {
+  first   | "2027-02-01" | "Mon, Feb 1"
+  third   | "2027-02-03" | "Wed, Feb 3"
+  last    | "2027-02-28" | "Sun, Feb 28"
+  march   | "2027-03-01" | "Mon, Mar 1"
+}
+
+type Place = this_tab | another_tab | tab_that_closes | another_device
+type Step = change(Day, Place) | save(Day) | discard(Day) | reload | send | take_back | accept
+
+fn draw_step(edit rng: random.Rng) -> Step {
+  day = Day.all[rng.below(Day.all.size)]
+  match rng.below(10) {
+    0..=3 => :change(day, Place.all[rng.below(Place.all.size)])
+    4 => :save(day)
+    5 => :discard(day)
+    6 => :reload
+    7 => :send
+    8 => :take_back
+    else => :accept
+  }
+}
+
+// `unsaved` is what's on this device. `sent` and `accepted` are the days in February's claims.
+data Model {
+  unsaved: List<Day> = [],
+  saved: List<Day> = [:third],
+  sent: List<Day> = [],
+  accepted: List<Day> = [],
+}
+
+fn Model.is_locked(self, day: Day) -> Bool {
+  day != :march and (not @sent.is_empty() or @accepted.has(day))
+}
+
+fn Model.to_name(self) -> List<Text> {
+  Day.all
+    .filter(day => day != :march and @unsaved.has(day) and not @is_locked(day))
+    .map(day => Text(day.text))
+}
+
+fn type_note(tab: BrowserTab, day: Day, note: Str) {
+  tab.visit("/days/{day.date}")
+  tab.type("Note for the clerk (optional)", note)
+}
+
+fn play_steps(steps: [Step]) {
+  (district, ann) = with_short_day()
+  (tab, preview) = (ann.open_tab("/months/2027-02"), ann.open_tab("/months/2027-02/send"))
+  var model = Model {}
+  for i, step in steps {
+    match step {
+      :change(day, _) | :save(day) | :discard(day) if model.is_locked(day) => continue
+      :change(day, place) => {
+        editor = match place {
+          :this_tab => tab
+          :another_tab | :tab_that_closes => ann.open_tab("/my-claims")
+          :another_device => signed_in("ann").open_tab("/my-claims", browser: "phone {i}")
+        }
+
+        type_note(editor, day, "Unsaved {i}")
+        if place == :tab_that_closes { editor.close() }
+        if place != :another_device { model.unsaved.push(day) }
+      }
+      :save(day) => {
+        // This is saved from elsewhere, so what was typed here is still unsaved.
+        log_day(ann, day.date, [district.cedar])
+        model.saved.push(day)
+        preview.reload()  // Otherwise the new figures stop its next press.
+      }
+      :discard(day) => {
+        tab.visit("/days/{day.date}")
+        while tab.is_visible("Discard") { tab.click("Discard") }
+        model.unsaved.retain(it => it != day)
+      }
+      :reload => preview.reload()
+      :send => {
+        days = model.saved.filter(day => day != :march and not model.is_locked(day))
+        if days.is_empty() { continue }
+        preview.click(send_button)
+        asked = Day.all
+          .map(day => Text(day.text))
+          .filter(text => preview.texts(css("dialog")).any(it => it.contains(text)))
+        expect asked == model.to_name()
+        if not asked.is_empty() { preview.click("Send anyway") }
+        expect district.clerk.send(Server.review.inbox()).waiting.size == 1
+        preview.visit("/months/2027-02/send")
+        model.sent = days
+      }
+      :take_back | :accept if model.sent.is_empty() => continue
+      :take_back => {
+        number = latest_claim(ann, in_month("2027-02")).number
+        ann.send(Server.claims.take_back(in_month("2027-02"), number))
+        model.sent = []
+      }
+      :accept => {
+        district.clerk.send(Server.review.accept(seen_by(district.clerk)))
+        model.accepted.extend(model.sent)
+        model.sent = []
+      }
+    }
+
+    if tab.address() != "/months/2027-02" { tab.visit("/months/2027-02") }
+    expect becomes_true(5s, () => [tab, preview].all(it => named(it) == model.to_name()))
+  }
+}
+
+// These run in Chromium, which is too slow for a generated test's 200 runs.
+test "just this device's unsaved days that aren't locked are named, and asked about"
+    with scenarios, test_tabs {
+  set_time_limit(5m)
+  var rng = random.new(each(0..6))
+  steps = List.filled_by(8, _ => draw_step(edit rng))
+  play(() => play_steps(steps + [Step.send]))
+}
+
+// A drawn history seldom gets as far as a late claim.
+test "so they are for a late claim, wherever they were typed" with scenarios, test_tabs {
+  set_time_limit(5m)
+  play(() => play_steps([
+    :change(:last, :tab_that_closes),
+    :change(:third, :another_tab),
+    :change(:third, :this_tab),
+    :change(:first, :another_device),
+    :change(:march, :this_tab),
+    :send,
+    :take_back,
+    :send,
+    :accept,
+    :save(:first),
+    :change(:first, :another_tab),
+    :reload,
+    :send,
+    :take_back,
+    :discard(:first),
+    :discard(:last),
+    :send,
+  ]))
 }
