@@ -31,6 +31,7 @@ Claims:
 - My claims for a month are numbered from 1, and only the last can be unaccepted.
 - No day of a month can be added or changed while the clerk has a claim for it. A date in an accepted claim stays locked, even if it paid nothing.
 - Only a clerk accepts or returns a claim, never their own, and they can't change its figures.
+- I never send a month without being told of its days that are unsaved on this device.
 - What's sent is what the traveler saw, and what's accepted is what the clerk saw.
 - A claim's history is never rewritten. Each change adds one step, which says what was done, by whom and when.
 - An accepted claim never changes, whatever is claimed later for its month, and whatever happens to a distance, a school or the rate.
@@ -57,6 +58,7 @@ Pay runs:
 - A date has one route, of up to 40 stops. It needs a school and two places, and can't have the same stop twice in a row.
 - A day can't be logged before it has come, in the district's time zone. There's no deadline for an old one.
 - A day that's ticked but not saved stays on that device until it's saved or discarded, or its traveler signs out. Distances from home and their lists' dates are never kept there, so the page asks before they're left.
+- A month and its preview name and link to each of its dates with unsaved changes on this device, from any tab, whether or not a day is saved for it. A locked date isn't named. Sending asks first, naming them, and asks again if another has been changed meanwhile. Only what's saved goes, and the changes stay on the device.
 - A day can be saved while a distance is missing. The clerk is then asked for any between schools, without being told whose day needs it. A day in a sent or accepted claim needs none.
 - A saved day can be repeated on every seventh date after it, up to and including a last date, across months. That starts as the end of the day's month, or today if that's earlier, and is refused if it's after today or over 13 weeks after the day.
 - Each listed date starts ticked, unless it has a day or is locked. One that has a day shows its route and note, and ticking it replaces both. The locks win over a repeat: a locked date is listed with the reason and can't be ticked, and if a ticked one has become locked, nothing is saved.

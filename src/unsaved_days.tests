@@ -1,7 +1,7 @@
 // A traveler is told of a month's days that are unsaved on their device, before they send it.
 import random
 import test_tabs { BrowserTab, css }
-import server/scenarios { TestClient, becomes_true }
+import server/scenarios { TestClient, becomes_true, wait }
 import ./account { signed_in }
 import ./district { District, in_month, log_day, new_district, rows_of, seen_by, latest_claim }
 import ./claims
@@ -85,6 +85,44 @@ test "sending asks about an unsaved stop first, and then sends only what's saved
     expect tab.address() == "/months/2027-02" and named(tab).is_empty()
     tab.click("Take it back")
     expect named(tab) == ["Wed, Feb 3"]
+  })
+}
+
+test "a day that's changed in another tab while the question is open is asked about too"
+    with scenarios, test_tabs {
+  play(() => {
+    (district, ann) = with_short_day()
+    (tab, other) = (ann.open_tab("/months/2027-02/send"), ann.open_tab("/"))
+    tick(other, "2027-02-03", "Cedar")
+    tab.click(send_button)
+    tick(other, "2027-02-10", "Cedar")
+    tab.click("Send anyway")
+    expect district.clerk.send(Server.review.inbox()).waiting.is_empty()
+    expect tab.has_text(css("dialog"), "unsaved changes for Wed, Feb 3; Wed, Feb 10.")
+    tab.click("Send anyway")
+    expect district.clerk.send(Server.review.inbox()).waiting.size == 1
+  })
+}
+
+type Mishap = storage_is_full | save_fails | save_is_refused
+
+test "a day is named even if the device couldn't store it, or she tried to save it"
+    with scenarios, test_tabs {
+  set_time_limit(2m)
+  mishap = each(Mishap.all)
+  play(() => {
+    tab = with_short_day().1.open_tab("/days/2027-02-03")
+    tab.set_storage_full(mishap == :storage_is_full)
+    tab.click(if mishap == :save_is_refused { "Remove stop 1, Birch" } else { "Cedar" })
+    if mishap == :save_fails { tab.set_network(:offline) }
+    if mishap != :storage_is_full { tab.click("Save day") }
+    if mishap == :save_fails {
+      wait(1m)
+      tab.set_network(:ok)
+    }
+
+    for label in ["February 2027", "Review and send", send_button] { tab.click(label) }
+    expect named(tab) == ["Wed, Feb 3"] and tab.has_text(css("dialog"), "Wed, Feb 3")
   })
 }
 

@@ -18,6 +18,7 @@ import ./month_claims { MonthClaims, claims_in, known_miles }
 import ./month_standing { MonthStanding }
 import ./my_claims_screen { Reminders }
 import ./shell { Shell }
+import ./unsaved_days { UnsavedDays }
 import ./words { left_out_text, miles_text, month_text, pay_text, usd_text }
 
 view MonthScreen(month: YearMonth) at "/months/{month}" in Shell {
@@ -50,6 +51,7 @@ view MonthScreen(month: YearMonth) at "/months/{month}" in Shell {
   </header>
   if @is_current { <Reminders month={month} summaries={@summaries}/> }
   <MonthStanding month={month} shown={@latest}/>
+  <UnsavedDays month={month} own={@own}/>
   if not @own.current.gaps.is_empty() {
     <MissingDistances gaps={@own.current.gaps} chart={@chart}/>
   }

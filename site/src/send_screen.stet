@@ -8,10 +8,11 @@ import ../../share/statement { Statement, is_locked, is_over }
 import ../../share/worksheet { WorkedDay }
 import ../../src/claims
 import ../../src/days
-import ../../src/months
+import ../../src/months { Month }
 import ./layout { BackLink }
 import ./shell { Shell }
 import ./statement_view { StatementView }
+import ./unsaved_days { UnsavedDays, agrees_to_leave_out_unsaved }
 import ./words { claim_text, day_text, month_text }
 
 view SendScreen(month: YearMonth) at "/months/{month}/send" in Shell {
@@ -31,9 +32,10 @@ view SendScreen(month: YearMonth) at "/months/{month}/send" in Shell {
       </p>
     </hgroup>
     if not is_locked(@shown.status) and @shown.statement is some(statement) {
-      <SendButton statement={statement}/>
+      <SendButton statement={statement} own={@own}/>
     }
   </header>
+  <UnsavedDays month={month} own={@own}/>
   if is_locked(@shown.status) or @is_all_accepted {
     <p class="alert">"This month has been sent."</p>
   } else if @shown.statement is some(statement) {
@@ -46,13 +48,14 @@ view SendScreen(month: YearMonth) at "/months/{month}/send" in Shell {
   }
 }
 
-view SendButton(statement: Statement) {
+view SendButton(statement: Statement, own: Month) {
   live decision = calls.deciding_on(statement)
 
   <button
     class="primary"
     on.click={
       month = statement.month
+      if not await agrees_to_leave_out_unsaved(month, own) { return }
       await Server.claims.send(@decision.seen)
       toasts.show("Sent {claim_text(month, statement.number)}", kind: :success)
       router.push("/months/{month}")

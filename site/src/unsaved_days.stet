@@ -1,0 +1,54 @@
+// The days that were changed on this device and not saved, which a claim would go without.
+import drafts
+import time { Date, YearMonth }
+import widgets/dialog
+import ../../share/statement { is_locked }
+import ../../src/months { Month }
+import ./words { day_text }
+
+// They're in order, and may be from any tab. A date that's locked can't be saved, so it's left out.
+fn unsaved_dates(month: YearMonth, own: Month) -> List<Date> {
+  if is_locked(own.current.status) { return [] }
+  paths = drafts.on_other_screens().map(draft => copy draft.path)
+  month.first_day().through(month.last_day()).filter(date => {
+    paths.any(path => path.starts_with("/days/{date}"))
+      and not own.accepted.any(it => it.days.any(day => day.date == date))
+  })
+}
+
+pub view UnsavedDays(month: YearMonth, own: Month) {
+  live dates = unsaved_dates(month, own)
+
+  if not @dates.is_empty() {
+    <p class="alert warning unsaved-days">
+      <span>
+        "This device has unsaved changes for "
+        for i, date in @dates key date {
+          if i > 0 { "; " }
+          <a href="/days/{date}">{day_text(date)}</a>
+        }
+        ". Only what's saved is counted and sent."
+      </span>
+    </p>
+  }
+}
+
+// It's true at once if nothing is unsaved. Another tab may change a further day while the question
+// is open, and it's then asked again.
+pub fn agrees_to_leave_out_unsaved(month: YearMonth, own: Month) -> Bool {
+  var named = List<Date>()
+  loop {
+    dates = unsaved_dates(month, own)
+    if dates.all(date => named.has(date)) { return true }
+    detail = "This device has unsaved changes for {dates.map(day_text).join("; ")}. Only what's saved goes to the clerk, and a day can't be changed once it's accepted."
+    if not await dialog.confirm(
+      "Send without your unsaved changes?",
+      detail: detail,
+      accept: "Send anyway",
+    ) {
+      return false
+    }
+
+    named = dates
+  }
+}
