@@ -46,6 +46,9 @@ Pay runs:
 - A run has exactly the claims that the clerk saw ticked. If there are none, or one has meanwhile gone into another run, it's refused whole, and uses no number.
 - Making or downloading a run changes no claim's figures or history.
 
+Ticks:
+- Nothing that's unticked ticks itself again, until its list starts afresh.
+
 ## Other rules
 - Distances are one way, from 0 to 999.9 miles, in tenths. One between schools is the same in both directions.
 - A traveler's first list has no date, and can't be removed. Each further list has a starting date, past or future, that no other of theirs has. A list is in force until the next one starts.
@@ -76,6 +79,7 @@ Pay runs:
 - The clerk is warned of a waiting claim that was sent with no rate, on its screen and in the question before accepting, and may still accept it.
 - An amount is rounded once for each claim, and half a cent goes to the traveler. A month's amount is the sum of its claims'.
 - Every accepted claim that's in no pay run is ready for the next, including the clerk's own. Each starts ticked, even one that's accepted while the list is open, but a run has only those that were ticked when its question was asked.
+- A claim that's unticked stays so in that tab, through other screens and reloads, until the clerk ticks it, makes a run in that tab or signs out. A run that's cancelled or refused changes no tick. Every other tab, and so every other clerk, has its own ticks.
 - A claim that was accepted before there were pay runs is ready like any other, and can be marked as paid only by putting it in a run.
 - Runs are numbered from 1, and record who made them and when. The date that a traveler sees is that day in the district's time zone.
 - A claim with no amount can go into a run. Its amount stays blank, and totals say how many they leave out.

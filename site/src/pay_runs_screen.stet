@@ -1,7 +1,9 @@
 // Where a clerk makes the next pay run, and finds the earlier ones.
 import icons { Icon }
+import json { Json }
 import locale
 import router
+import storage
 import extra/data_table
 import widgets/dialog
 import widgets/toasts
@@ -37,6 +39,12 @@ view PayRunsScreen() at "/pay-runs" in Shell {
   }
 }
 
+data Unticked { row_ids: Set<Text> = Set() }
+Unticked is Json
+
+// Each tab has its own, which a sign-out erases.
+live unticked = storage.slot("unticked-claims", Unticked {}, area: :session)
+
 view NextRun(ready: [Summary]) {
   live rows = ready.map(row_for)
   live table = data_table.table(
@@ -52,17 +60,26 @@ view NextRun(ready: [Summary]) {
   var listed = Set<Text>()
 
   // Each claim starts ticked, and one that the clerk has unticked stays so.
-  task tick_new_claims {
-    restart on @rows
+  task keep_ticks {
+    restart on @rows, @table.selected
 
-    new_ids = @rows.map(row_id).filter(id => not @listed.has(id))
-    if @listed.is_empty() {
-      @table.select_all()
-    } else {
-      for id in new_ids { @table.toggle_row(id, false) }
+    (ids, was_unticked) = (@rows.map(row_id), @unticked.value.row_ids)
+    var to_tick = List<Size>()
+    for i, id in ids {
+      if @listed.add(id) and not was_unticked.has(id) { to_tick.push(i) }
     }
 
-    for id in new_ids { _ = @listed.add(id) }
+    // Toggling thousands of rows one by one would take minutes, so they're ticked as a page.
+    if not to_tick.is_empty() {
+      @table.set_shown(to_tick)
+      @table.select_page(true)
+      @table.set_shown(none)
+    }
+
+    // Back may first show an older list, so a claim that isn't listed is still remembered.
+    selected = @table.selected
+    now_unticked = Set.of((was_unticked.keys() + ids).filter(id => not selected.has(id)))
+    if now_unticked != was_unticked { @unticked.set(Unticked { row_ids: now_unticked }) }
   }
 
   // The list may change while the question is open, so this keeps to the claims that it asked
@@ -75,6 +92,9 @@ view NextRun(ready: [Summary]) {
         ClaimId { traveler_id: row.traveler_id, month: row.month.year_month(), number: row.number }
       }))
 
+      // The list starts afresh.
+      @table.select_all()
+      @unticked.set(Unticked {})
       toasts.show("Made pay run {number}", kind: :success)
       router.push("/pay-runs/{number}")
     }
