@@ -184,7 +184,7 @@ fn listed(tab: BrowserTab) -> List<Text> {
 fn report(tab: BrowserTab) -> List<Text> { tab.texts(css(".repeat[role=status] p")) }
 
 // As in "23.2 $16.82", from the month's screen.
-fn pay_in(traveler: TestClient, month: Str) -> Text {
+pub fn pay_in(traveler: TestClient, month: Str) -> Text {
   tab = traveler.open_tab("/months/{month}")
   pay = stats_of(tab)[0].replace("Payable miles ", "").replace(" at $0.725 a mile", "")
   tab.close()
