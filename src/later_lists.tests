@@ -1,7 +1,7 @@
 // A list that's put ahead of later ones doesn't change them, so its traveler is asked first.
 import test_tabs { BrowserTab, css }
 import server/scenarios { TestClient }
-import ./district { in_month, log_day, new_district }
+import ./district { in_month, log_day, new_district, on }
 import ./homes
 import ./main { play }
 import ./moves { begin_list }
@@ -92,4 +92,81 @@ test "redating a list asks only if it's then ahead of another" with scenarios, t
     tab.click("Save date")
     expect starts(bo) == ["2027-02-01", "2027-02-12"]
   })
+}
+
+// ## Any list, put anywhere among the others
+
+// They're in order.
+table Start | date: Str    | name: Str {
+  long_ago  | "2019-12-31" | "Dec 31, 2019"
+  january   | "2027-01-31" | "Jan 31, 2027"
+  february  | "2027-02-01" | "Feb 1, 2027"
+  to_come   | "2027-10-05" | "Oct 5, 2027"
+}
+
+// `meanwhile` is a list that another device adds once the form is open.
+data Placing {
+  existing: Set<Start>,
+  redated: Start?,
+  start: Start,
+  meanwhile: Start?,
+  agrees: Bool,
+}
+
+fn play_placing(placing: Placing) {
+  Placing { existing, redated, start, meanwhile, agrees } = placing
+  district = new_district()
+  bo = district.traveler("bo")
+  others =
+    Start.all.filter(it => (existing.has(it) or meanwhile == it) and it != start and redated != it)
+  for other in others.filter(it => meanwhile != it) { district.move_house(bo, other.date) }
+  if redated is some(was) { district.move_house(bo, was.date) }
+  tab = bo.open_tab("/home")
+  if redated is some(was) {
+    tab.click("Change date of your list from {was.name}")
+    tab.type("Starting on", start.date)
+  } else {
+    begin_list(tab, "I moved house", start.date)
+    tab.type("Miles to Alder", "1.5")
+  }
+
+  shown = bo.send(Server.homes.mine())
+  for other in others.filter(it => meanwhile == it) { district.move_house(bo, other.date) }
+  before = bo.send(Server.homes.mine())
+  save = if redated is none { "Add list" } else { "Save date" }
+  tab.click(save)
+
+  later = others.filter(it => on(it.date) > on(start.date))
+  named = Start.all.filter(it => tab.texts(question).any(text => text.contains(it.name)))
+  expect named == later
+  if not later.is_empty() {
+    expect bo.send(Server.homes.mine()) == before
+    if not agrees {
+      cancel_question(tab)
+      expect bo.send(Server.homes.mine()) == before
+      return
+    }
+
+    tab.click("Save anyway")
+  }
+
+  // A redating is stopped once if the dates that its list covers have changed.
+  if redated is some(was)
+      and shown.any(it => it.period.start == on(was.date) and not before.has(it)) {
+    expect tab.screen().contains("changed") and bo.send(Server.homes.mine()) == before
+    return
+  }
+
+  expect starts(bo)
+    == Start.all.filter(it => it == start or others.has(it)).map(it => Text(it.date))
+  for list in bo.send(Server.homes.mine()).filter(it => it.period.start != on(start.date)) {
+    expect before.any(it => it.period.start == list.period.start and it.home == list.home)
+  }
+}
+
+test "the question names just the later lists, comes before any saving, and changes none of them" (
+  placing: Placing,
+) with scenarios, test_tabs {
+  set_time_limit(5m)
+  play(() => play_placing(placing))
 }
