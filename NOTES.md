@@ -55,6 +55,7 @@ Ticks:
 - Any list can be corrected, and a dated one can be redated or removed. The page says which dates each covers.
 - Travelers choose their own base school. A list is only saved with a base, and the distance to it.
 - A new list starts from the one in force on its date. After a move it keeps the base, and its distances are blank. For a new base it keeps the distances, and the base has to be chosen.
+- Adding or redating a list so that another starts after it asks first, even if it was already ahead of that one. The question names each later list by its date, and says that it keeps its own base and distances. No later list is changed. Cancelling saves nothing, and keeps what was typed.
 - A traveler who has several lists is told which one lacks a distance.
 - A claim shows its base once if its days share one, and otherwise shows each day's.
 - Days start and end at home unless the traveler says otherwise. The whole commute still comes off one that doesn't, and they're warned of that as they tick it, and again before sending, with the days named.

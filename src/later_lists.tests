@@ -1,6 +1,6 @@
 // A list that's put ahead of later ones doesn't change them, so its traveler is asked first.
-import test_tabs { BrowserTab, css }
-import server/scenarios { TestClient }
+import test_tabs { BrowserTab, TabStorageArea, css }
+import server/scenarios { TestClient, checkpoint }
 import ./district { in_month, log_day, new_district, on }
 import ./homes
 import ./main { play }
@@ -91,6 +91,30 @@ test "redating a list asks only if it's then ahead of another" with scenarios, t
     tab.type("Starting on", "2027-02-12")
     tab.click("Save date")
     expect starts(bo) == ["2027-02-01", "2027-02-12"]
+  })
+}
+
+test "a list that's added during the question is asked about too, and the device keeps none of it"
+    with scenarios, test_tabs {
+  play(() => {
+    district = new_district()
+    bo = district.traveler("bo")
+    district.move_house(bo, "2019-08-01")
+    (tab, since) = (bo.open_tab("/home"), checkpoint())
+    begin_list(tab, "I moved house", "2019-07-23")
+    tab.type("Miles to Alder", "873.6")
+    tab.click("Add list")
+    district.move_house(bo, "2019-09-01")
+    tab.click("Save anyway")
+    expect tab.has_text(question, "Each of your lists from Aug 1, 2019; Sep 1, 2019 keeps its own")
+    expect starts(bo).size == 2
+    for area in TabStorageArea.all {
+      kept = tab.stored_keys(area).map(key => "{key} {tab.stored(area, key) else ""}").join(" ")
+      expect not ["873.6", "2019-", ", 2019"].any(secret => kept.contains(secret))
+    }
+
+    tab.click("Save anyway")
+    expect starts(bo).size == 3 and since.places_reached("2019-0").is_empty()
   })
 }
 

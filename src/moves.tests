@@ -161,7 +161,7 @@ test "a dated list is redated and removed, but the first can't be" with scenario
     tab.click("Save date")
     expect tab.is_visible("Another of your lists starts on that date.")
     tab.type("Starting on", "2027-02-14")
-    tab.click("Save date")
+    for label in ["Save date", "Save anyway"] { tab.click(label) }
     expect tab.texts(css(".covers"))[..2]
       == ["Covers every day before Feb 14, 2027.", "Covers Feb 14, 2027 through Feb 15, 2027."]
     expect miles_in(ann, "2027-02") == 29.8

@@ -14,6 +14,7 @@ import ../../share/home_form { HomeList }
 import ../../src/homes
 import ../../src/schools
 import ./home_fields { HomeFields, PrivacyNote }
+import ./later_lists { agrees_to_keep_later_lists }
 import ./layout { Empty, Field }
 import ./shell { Shell }
 import ./words { list_name, period_text }
@@ -136,6 +137,8 @@ view DateButtons(list: HomeList, start: Date) {
       <form
         data-never-store=""
         on.submit={
+          // allow(unchecked-edit): asking saves nothing, and the save itself has a Seen.
+          if not await agrees_to_keep_later_lists(start, form) { return }
           await Server.homes.redate(@decision.seen, form)
           toasts.show("Date changed", kind: :success)
           @is_redating = false

@@ -11,6 +11,7 @@ import ../../share/home_form { Change, HomeForm, Period, date_taken }
 import ../../src/homes
 import ../../src/schools
 import ./home_fields { HomeFields, PrivacyNote }
+import ./later_lists { agrees_to_keep_later_lists }
 import ./layout { BackLink, Field }
 import ./shell { Shell }
 import ./words { list_name, period_text }
@@ -75,6 +76,7 @@ view NewListForm(list: NewList, chart: Chart) {
     edits={edit @draft}
     key={list.start}
     on.submit={
+      if not await agrees_to_keep_later_lists(none, list.start) { return }
       await Server.homes.add(list.start, form)
       toasts.show("List added", kind: :success)
       router.push("/home")
