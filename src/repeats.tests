@@ -365,6 +365,51 @@ test "a change to an unticked date stops nothing, and never ticks it" with scena
   })
 }
 
+test "a date that a new day has unticked stays so when that day is deleted"
+    with scenarios, test_tabs {
+  play(() => {
+    (district, ann) = with_round()
+    tab = open_repeat(ann)
+    log_day(ann, "2027-02-17", [district.cedar])
+    expect becomes_true(5s, () => listed(tab)[1].starts_with("[ ] Wed, Feb 17 Already has"))
+    delete_day(ann, "2027-02-17")
+    wait(5s)
+    expect listed(tab) == ["[x] Wed, Feb 10", "[ ] Wed, Feb 17", "[x] Wed, Feb 24"]
+    tab.click(save_button)
+    expect tab.has_text(css("#notices"), "changed")
+    tab.click(save_button)
+    expect days_in(ann, "2027-02") == ["3: 5.8", "10: 5.8", "24: 5.8"]
+    expect pay_in(ann, "2027-02") == "17.4 $12.62"
+  })
+}
+
+test "so does one whose day is changed back, or whose month is taken back"
+    with scenarios, test_tabs {
+  play(() => {
+    (district, ann) = with_round()
+    log_day(ann, "2027-02-17", [district.cedar], note: "Spare parts")
+    tab = open_repeat(ann)
+    tab.click(checkbox(1))
+    for school in [district.birch, district.cedar] {
+      log_day(ann, "2027-02-17", [school], note: "Spare parts")
+      wait(5s)
+    }
+
+    kept = "[ ] Wed, Feb 17 Already has Home → Cedar → Home “Spare parts”"
+    expect listed(tab) == ["[x] Wed, Feb 10", kept, "[x] Wed, Feb 24"]
+    send_month(ann, "2027-02")
+    expect becomes_true(5s, () => tab.is_disabled(checkbox(0)))
+    ann.send(Server.claims.take_back(in_month("2027-02"), 1))
+    wait(5s)
+    expect listed(tab) == ["[ ] Wed, Feb 10", kept, "[ ] Wed, Feb 24"]
+    for label in ["Wed, Feb 10", "Wed, Feb 24", save_button] { tab.click(label) }
+    expect tab.has_text(css("#notices"), "changed")
+    tab.click(save_button)
+    expect days_in(ann, "2027-02") == ["3: 5.8", "10: 5.8", "17: 8.2 Spare parts", "24: 5.8"]
+    expect pay_in(ann, "2027-02") == "25.6 $18.56"
+  })
+}
+
 type Departure = reload | link_and_back
 
 test "a tick from before leaving the screen doesn't pass to a newer day" with scenarios, test_tabs {
