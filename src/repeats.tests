@@ -467,3 +467,80 @@ test "a day is repeated while a distance is missing, and its miles follow"
     expect pay_in(ann, "2027-02") == "27.2 $19.72"
   })
 }
+
+// ## Any history under an open list
+
+// The list is of January 20, which is `source`. The others are its rows, in order.
+table Wednesday | date: Str {
+  source        | "2027-01-20"
+  january       | "2027-01-27"
+  third         | "2027-02-03"
+  tenth         | "2027-02-10"
+}
+
+// Only `toggle` is done in the list.
+type Step = toggle(Wednesday) | log(Wednesday) | delete(Wednesday) | send | take_back
+type Steps = List<Step> where it.size <= 10
+
+fn play_under_list(steps: [Step]) {
+  (district, ann) = with_round(date: "2027-01-20")
+  log_day(ann, "2027-02-01", [district.cedar])
+  tab = open_repeat(ann, date: "2027-01-20")
+  tab.type("Last date", "2027-02-10")
+  rows = Wednesday.all[1..]
+  var ticked = copy rows, logged: List<Wednesday> = [:source], is_sent = false
+  for step in steps {
+    match step {
+      :toggle(:third | :tenth) | :log(:third | :tenth) | :delete(:third | :tenth) | :send
+        if is_sent => continue
+      :toggle(day) if day == :source or not logged.has(:source) => continue
+      :toggle(day) => {
+        tab.click(checkbox(Int(day) - 1))
+        if ticked.has(day) { ticked.retain(it => it != day) } else { ticked.push(day) }
+      }
+      :log(day) if logged.has(day) => continue
+      :log(day) => {
+        log_day(ann, day.date, [district.cedar])
+        logged.push(day)
+        ticked.retain(it => it != day)
+      }
+      :delete(day) if not logged.has(day) => continue
+      :delete(day) => {
+        delete_day(ann, day.date)
+        logged.retain(it => it != day)
+        ticked.retain(it => it != day)
+      }
+      :send => {
+        send_month(ann, "2027-02")
+        is_sent = true
+        ticked.retain(it => it == :january)
+      }
+      :take_back if not is_sent => continue
+      :take_back => {
+        ann.send(Server.claims.take_back(in_month("2027-02"), 1))
+        is_sent = false
+      }
+    }
+
+    wait(3s)
+    expected = if logged.has(:source) { rows.map(day => ticked.has(day)) } else { [] }
+    expect listed(tab).map(row => row.starts_with("[x]")) == expected
+  }
+}
+
+test "a date is ticked only from the start, or from her tick, until she or a change unticks it" (
+  steps: Steps,
+) with scenarios, test_tabs {
+  set_time_limit(5m)
+  play(() => play_under_list(steps))
+}
+
+test "so it is if the repeated day is deleted and logged again" with scenarios, test_tabs {
+  play(() => play_under_list([
+    :toggle(:third),
+    :delete(:source),
+    :log(:tenth),
+    :delete(:tenth),
+    :log(:source),
+  ]))
+}
