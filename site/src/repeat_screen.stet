@@ -22,8 +22,6 @@ view RepeatScreen(date: Date) at "/days/{date}/repeat" in Shell {
   <header><h1>"Repeat {day_text(date)} weekly"</h1></header>
   if @outcome is some(outcome) {
     <Report outcome={outcome}/>
-  } else if @offer.day.trip.stops.is_empty() {
-    <p class="alert">"No day is saved for this date, so there's nothing to repeat."</p>
   } else {
     <DatePicker offer={@offer} today={@today} chart={@chart} on.save={@outcome = value}/>
   }
@@ -36,6 +34,13 @@ view DatePicker(offer: Offer, today: Date, chart: Chart, on.save: Outcome) {
   var ticks = offer.weeks
     .filter(week => week.lock is none and week.saved.trip.stops.is_empty())
     .map(week => week.saved)
+
+  // Nor does it come back if the change is undone.
+  task drop_stale_ticks {
+    restart on offer.weeks
+
+    @ticks.retain(saved => offer.weeks.has(Week { saved, lock: none }))
+  }
 
   live problem = if @last is some(last) {
     last_date_problem(offer.day.date, last, today)
@@ -50,6 +55,12 @@ view DatePicker(offer: Offer, today: Date, chart: Chart, on.save: Outcome) {
   live ticked =
     @listed.filter(week => week.lock is none).map(week => week.saved).filter(it => @ticks.has(it))
   live decision = calls.deciding_on(Repeat { day: offer.day, ticked: @ticked })
+
+  // The ticks are kept meanwhile, in case the day is logged again.
+  if offer.day.trip.stops.is_empty() {
+    <p class="alert">"No day is saved for this date, so there's nothing to repeat."</p>
+    return
+  }
 
   // This isn't a form, since Enter in the date would then save dates that had only just appeared.
   <div class="card stack repeat">
