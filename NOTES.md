@@ -67,7 +67,7 @@ Ticks:
 - A saved day can be repeated on every seventh date after it, up to and including a last date, across months. That starts as the end of the day's month, or today if that's earlier, and is refused if it's after today or over 13 weeks after the day.
 - Each listed date starts ticked, unless it has a day or is locked. One that has a day shows its route and note, and ticking it replaces both. The locks win over a repeat: a locked date is listed with the reason and can't be ticked, and if a ticked one has become locked, nothing is saved.
 - Each ticked date gets the saved stops, start and end, with no note, and is then an ordinary day. Afterward the page says which dates were saved, and which listed dates were left as they were.
-- A ticked date that changes while the list is open is unticked, and the next save is stopped once. Once a date is unticked, by the traveler or by a change, only they can tick it, even if the change is undone or the repeated day is deleted and logged again. A change to an unticked date stops nothing. Leaving or reloading the list starts it afresh.
+- A ticked date that changes while the list is open is unticked, and the next save is stopped once, unless the traveler has since ticked a date and the repeated day hasn't changed. Once a date is unticked, by the traveler or by a change, only they can tick it, even if the change is undone or the repeated day is deleted and logged again. A change to an unticked date stops nothing. Leaving or reloading the list starts it afresh.
 - "Repeat weekly" is offered on a day that can be changed. A list that's already open can still be saved once the repeated day is locked, since repeating doesn't change that day.
 - Once a month's claims are all accepted, days on its other dates make a late claim, with the next number. It keeps that number if it's returned or taken back, and is marked as late wherever it's shown.
 - A late claim is sent, taken back, returned and accepted like any other, with its own history. The clerk's screen for it lists the dates in that month's earlier claims.

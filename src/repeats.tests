@@ -403,10 +403,26 @@ test "so does one whose day is changed back, or whose month is taken back"
     wait(5s)
     expect listed(tab) == ["[ ] Wed, Feb 10", kept, "[ ] Wed, Feb 24"]
     for label in ["Wed, Feb 10", "Wed, Feb 24", save_button] { tab.click(label) }
-    expect tab.has_text(css("#notices"), "changed")
-    tab.click(save_button)
     expect days_in(ann, "2027-02") == ["3: 5.8", "10: 5.8", "17: 8.2 Spare parts", "24: 5.8"]
     expect pay_in(ann, "2027-02") == "25.6 $18.56"
+  })
+}
+
+test "ticking a date doesn't let a new route, or a later change, go unnoticed"
+    with scenarios, test_tabs {
+  (changed_date, is_tick_first) = each(("2027-02-03", false), ("2027-02-17", true))
+  play(() => {
+    (district, ann) = with_round()
+    tab = open_repeat(ann)
+    tab.click("Wed, Feb 10")
+    if is_tick_first { tab.click("Wed, Feb 10") }
+    log_day(ann, changed_date, [district.cedar])
+    expect becomes_true(5s, () => tab.has_text(css(".repeat"), "Home → Cedar → Home"))
+    wait(1s)
+    if not is_tick_first { tab.click("Wed, Feb 10") }
+    was = days_in(ann, "2027-02")
+    tab.click(save_button)
+    expect tab.has_text(css("#notices"), "changed") and days_in(ann, "2027-02") == was
   })
 }
 

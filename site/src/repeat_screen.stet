@@ -54,7 +54,11 @@ view DatePicker(offer: Offer, today: Date, chart: Chart, on.save: Outcome) {
 
   live ticked =
     @listed.filter(week => week.lock is none).map(week => week.saved).filter(it => @ticks.has(it))
-  live decision = calls.deciding_on(Repeat { day: offer.day, ticked: @ticked })
+
+  // Someone who ticks a date has seen the others as they are now, so their save needn't be stopped
+  // for those. It still is if the repeated day has changed.
+  var first_shown = offer.day
+  var fresh_looks = 0
 
   // The ticks are kept meanwhile, in case the day is logged again.
   if offer.day.trip.stops.is_empty() {
@@ -86,22 +90,34 @@ view DatePicker(offer: Offer, today: Date, chart: Chart, on.save: Outcome) {
             on.tick={
               @ticks.retain(it => it.date != week.saved.date)
               if value { @ticks.push(week.saved) }
+              if value and offer.day == @first_shown { @fresh_looks += 1 }
             }
           />
         }
       </ul>
     }
-    <button
-      class="primary"
-      disabled={@ticked.is_empty()}
-      on.click={
-        outcome = await Server.repeats.save(@decision.seen, @last else return)
-        await on.save(outcome)
-      }
-    >
-      "Save ticked dates"
-    </button>
+    <SaveButton
+      key={@fresh_looks}
+      shown={Repeat { day: offer.day, ticked: @ticked }}
+      last={@last}
+      on.save={await on.save(value)}
+    />
   </div>
+}
+
+view SaveButton(shown: Repeat, last: Date?, on.save: Outcome) {
+  live decision = calls.deciding_on(shown)
+
+  <button
+    class="primary"
+    disabled={shown.ticked.is_empty()}
+    on.click={
+      outcome = await Server.repeats.save(@decision.seen, last else return)
+      await on.save(outcome)
+    }
+  >
+    "Save ticked dates"
+  </button>
 }
 
 view WeekRow(week: Week, chart: Chart, is_ticked: Bool, on.tick: Bool) {
