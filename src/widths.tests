@@ -1,13 +1,16 @@
 // Names and figures can be read at any width, without scrolling sideways.
-import calls { Edit }
+import calls { Edit, Seen }
 import test_tabs { BrowserTab, css }
 import server/scenarios { TestClient }
 import ../share/home_form { HomeForm }
-import ./district { District, all_ready, log_day, new_district, on, send_month }
+import ./account { signed_in }
+import ./district { District, all_ready, in_month, log_day, new_district, on, send_month }
 import ./homes
 import ./main { play }
 import ./pay_runs
 import ./people
+import ./rates
+import ./review
 
 fn rename(clerk: TestClient, was: Str, name: Str) {
   everyone = clerk.send(Server.people.list())
@@ -72,5 +75,95 @@ test "each list has the whole name, the miles and the amount in the window"
     own.resize(width, 900)
     expect_rows_show(own, width, ["8.2", "15.2"])
     expect_sign_out_in_place(own)
+  })
+}
+
+// ## Every list, at any width
+
+// These include each side of where the sidebar comes, and of where cards become a table.
+const widths = [390, 480, 640, 768, 769, 820, 900, 1023, 1024, 1079, 1080, 1100, 1200, 1400, 2560]
+
+// No name of 30 characters is wider, or has fewer places to break.
+const widest_name = "W".repeat(30)
+
+// The clerk's name is the longest that's allowed. Bo's September has the longest day that can be
+// ticked, for 38,992.6 miles and $28,269.64, and then a late claim of the same that was returned.
+fn crowded_district() -> (District, TestClient, TestClient) {
+  district = new_district()
+  district.clerk.send(Server.rates.add(in_month("2026-09"), 0.725))
+  (ann, bo) = (ann_with_three_claims(district), district.traveler("bo"))
+  admin = signed_in("admin")
+  district.set_distance(district.alder, district.birch, 999.9)
+  stops =
+    List.filled_by(40, i => if i % 2 == 0 { copy district.alder } else { copy district.birch })
+  for date in ["2026-09-26", "2026-09-27"] {
+    log_day(bo, date, stops, note: "N".repeat(300))
+    send_month(bo, "2026-09")
+    waiting = admin.send(Server.review.inbox()).waiting.first_where(it => it.traveler == "bo")
+      else panic("it was just sent")
+    seen = Seen.of(
+      admin.send(Server.review.one(waiting.traveler_id, waiting.month, waiting.number)).submission
+    )
+
+    if waiting.number == 1 {
+      district.clerk.send(Server.review.accept(seen))
+    } else {
+      district.clerk.send(Server.review.send_back(seen, "Check this."))
+    }
+  }
+
+  for was in ["ann", "bo"] { rename(district.clerk, was, widest_name) }
+  rename(district.clerk, "cy", "W".repeat(100))
+  (district, ann, bo)
+}
+
+fn expect_at_any_width(tab: BrowserTab, texts: [Str]) {
+  for width in widths {
+    tab.resize(width, 2400)
+    expect_sign_out_in_place(tab)
+    if tab.count(css("table")) > 0 { expect_rows_show(tab, width, texts) }
+    expect not tab.overflows_horizontally(css("html, .list .figures"))
+    for text in texts { expect tab.has_text(css("tbody, .list"), text) }
+  }
+}
+
+test "no list of claims loses a name or a figure, whatever the width" with scenarios, test_tabs {
+  set_time_limit(5m)
+  play(() => {
+    (district, _, bo) = crowded_district()
+    figures: List<Str> = [widest_name, "38,992.6", "$28,269.64"]
+    tab = district.clerk.open_tab("/claims")
+    expect_at_any_width(tab, figures + ["23.4", "$16.97"])
+    for address in ["/accepted?month=2026-09", "/pay-runs"] {
+      tab.visit(address)
+      expect_at_any_width(tab, figures)
+    }
+
+    for label in ["Make pay run", "Make run"] { tab.click(label) }
+    expect_at_any_width(tab, figures)
+    tab.visit("/pay-runs")
+    expect_at_any_width(tab, ["38,998.4", "$28,273.85"])
+    expect_at_any_width(bo.open_tab("/my-claims"), figures[1..])
+  })
+}
+
+test "nor does any list of days" with scenarios, test_tabs {
+  set_time_limit(5m)
+  play(() => {
+    (district, ann, bo) = crowded_district()
+    tab = district.clerk.open_tab("/claims")
+    tab.click("{widest_name}, January 2027")
+    expect_at_any_width(tab, ["8.2", "15.2"])
+    for address in ["/months/2026-09", "/months/2026-09/send"] {
+      expect_at_any_width(bo.open_tab(address), ["38,992.6"])
+    }
+
+    // Her days are a Sunday and a Saturday, which the calendar gives less room.
+    own = ann.open_tab("/months/2027-01")
+    expect_at_any_width(own, ["8.2", "15.2"])
+    for width in widths {
+      own.resize(width, 2400)
+      expect not own.overflows_horizontally(css(".calendar .date"))
+    }
   })
 }
