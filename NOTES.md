@@ -88,4 +88,5 @@ Ticks:
 - Accepted claims are also listed by the month that was driven, for reference, with each one's number, its run and when it was accepted.
 - No two schools share a name, and none is called "Home". A name is saved without extra spaces or invisible characters. A school can be closed but not deleted, and a closed one can still be ticked.
 - A person's name has up to 100 characters, and isn't blank. A corrected one shows everywhere, including old claims, histories, pay runs and spreadsheets.
+- At every width from 390 px up, each list of claims or days shows its payable miles and any amount without scrolling sideways, and a name of up to 30 characters is whole in it. Rows become cards where a table wouldn't fit. "Sign out" stays in its place with any name, and the name beside it is cut short after two lines.
 - Nobody is mailed about a claim. Travelers see earlier months' returned and unsent claims when they open the app.

@@ -8,10 +8,16 @@
 .brand { display: flex; align-items: center; gap: 0.6rem; font-weight: 650; text-decoration: none; color: inherit }
 .brand-mark { display: grid; place-items: center; width: 2rem; height: 2rem; border-radius: 0.5rem; background: var(--bus); color: var(--on-bus) }
 .brand-mark svg { color: inherit }
-.account { justify-content: space-between }
-.account a { display: flex; align-items: center; gap: 0.5rem; color: inherit; text-decoration: none }
+.account { min-width: 0; max-width: 100%; justify-content: space-between }
+.account a { display: flex; min-width: 0; align-items: center; gap: 0.5rem; color: inherit; text-decoration: none }
+@media (width > 48rem) {
+  .account-name { display: -webkit-box; -webkit-box-orient: vertical; -webkit-line-clamp: 2; overflow: hidden; overflow-wrap: anywhere; white-space: normal; line-height: 1.1 }
+}
+.account :is(button, .avatar) { flex: none }
 .nav-heading { margin: 1.25rem 0.6rem 0.25rem; color: var(--muted-foreground) }
 .alert { max-width: none }
+/* These may have a name or a reason with no spaces in it. */
+hgroup, .notice, .history li > div, .pay-runs small { overflow-wrap: anywhere }
 @media (max-width: 48rem) { .people li > div { flex-basis: 80% } }
 .people li { flex-wrap: wrap; align-items: center; column-gap: 0.5rem }
 .rename { margin-inline-start: 0.25rem; vertical-align: middle; color: var(--muted-foreground) }
@@ -20,6 +26,15 @@
 .back-link { display: inline-flex; align-items: center; gap: 0.35rem; width: fit-content; color: var(--muted-foreground); text-decoration: none }
 .with-aside { display: grid; max-width: none; gap: 1.5rem; align-items: start }
 @media (min-width: 64rem) { .with-aside { grid-template-columns: minmax(0, 1fr) 24rem } }
+
+/* Lists of claims and of days. Their rows become cards when the list is up to 48rem wide, whatever the window is. Until then, words wrap so that no column is cut off. */
+@media screen {
+  .in-pane table { width: 100%; min-width: 0; table-layout: auto }
+  .in-pane :is(th, th button, td) { white-space: normal }
+  .in-pane th button { text-align: inherit }
+  .in-pane .person { min-width: 10rem; overflow-wrap: anywhere }
+}
+@container (width > 48rem) { .card-only { display: none } }
 
 /* Distances */
 .distance-fields { display: grid; grid-template-columns: repeat(auto-fill, minmax(18rem, 1fr)); gap: 0.5rem 2.5rem }
@@ -56,41 +71,40 @@
 .stats { margin-block: 1.5rem }
 .stats .wordy dd { font-size: 1.15rem; line-height: 2 }
 .month-claim h2 .badge { margin-inline-start: 0.25rem; vertical-align: middle }
-.history small { overflow-wrap: anywhere }
 .my-claims { max-width: 44rem }
 .my-claims .figures { flex: 0 0 8rem; text-align: end; font-variant-numeric: tabular-nums }
 @media (max-width: 48rem) { .my-claims .figures { flex-basis: 5.5rem } }
 .route-cell { display: grid; padding-block: 0.35rem; white-space: normal; overflow-wrap: anywhere }
-/* On a phone, a day is its date and payable miles, with the route and arithmetic close below. */
-@media (max-width: 48rem) {
+/* As a card, a day is its date and payable miles, with the route and arithmetic close below. */
+@container (max-width: 48rem) {
   .day-route::before { display: none }
   .day-route .route-cell { padding-block: 0 }
 }
 
 .calendar { display: grid; margin-top: 2rem; grid-template-columns: repeat(7, minmax(0, 1fr)); gap: 0.3rem }
 .weekday { padding-inline: 0.5rem; font-size: 0.8rem; color: var(--muted-foreground) }
-.date { display: grid; grid-template: auto 1fr / auto 1fr; gap: 0.2rem; min-height: 4.9rem; padding: 0.4rem 0.5rem; border: 1px solid var(--border); border-radius: 0.5rem; color: inherit; text-decoration: none; font-variant-numeric: tabular-nums }
+.date { display: flex; flex-wrap: wrap; align-content: start; align-items: start; justify-content: space-between; gap: 0.2rem; min-height: 4.9rem; padding: 0.4rem 0.5rem; border: 1px solid var(--border); border-radius: 0.5rem; color: inherit; text-decoration: none; font-variant-numeric: tabular-nums }
 .date.future { border-style: dashed; color: var(--muted-foreground) }
 .date.logged { border-color: transparent; background: var(--selected) }
 a.date:hover { border-color: var(--primary-text) }
 .date[aria-current] { outline: 2px solid var(--primary-text); outline-offset: -2px }
 .day-number { font-size: 0.85rem }
-.date .miles { place-self: start end; padding-inline: 0.4rem; border-radius: 0.3rem; background: var(--bus); color: var(--on-bus); font-size: 0.85rem; font-weight: 650 }
+.date .miles { padding-inline: 0.4rem; border-radius: 0.3rem; background: var(--bus); color: var(--on-bus); font-size: 0.85rem; font-weight: 650 }
 .date .miles.zero { background: var(--accent); color: var(--foreground); font-weight: 500 }
 .date .miles.missing { background: var(--destructive-fill); color: var(--destructive-foreground) }
-.date .late { grid-column: 1 / -1; font-size: 0.7rem; font-weight: 650; line-height: 1; color: var(--primary-text) }
-.date .schools { grid-column: 1 / -1; align-self: start; display: -webkit-box; -webkit-box-orient: vertical; -webkit-line-clamp: 2; overflow: hidden; font-size: 0.75rem; line-height: 1.3; color: var(--muted-foreground) }
-.date .add { grid-column: 1 / -1; place-self: start center; color: var(--primary-text); opacity: 0 }
+.date .late { flex-basis: 100%; font-size: 0.7rem; font-weight: 650; line-height: 1; color: var(--primary-text) }
+.date .schools { flex-basis: 100%; display: -webkit-box; -webkit-box-orient: vertical; -webkit-line-clamp: 2; overflow: hidden; font-size: 0.75rem; line-height: 1.3; color: var(--muted-foreground) }
+.date .add { flex-basis: 100%; color: var(--primary-text); opacity: 0 }
 .date:is(:hover, :focus-visible, [aria-current]) .add { opacity: 1 }
-@media (min-width: 48rem) {
+@media (min-width: 64rem) {
   .calendar { grid-template-columns: minmax(0, 0.6fr) repeat(5, minmax(0, 1fr)) minmax(0, 0.6fr) }
 }
 @media (max-width: 48rem) {
   .calendar { gap: 0.2rem }
   .date .schools { display: none }
   .weekday { padding: 0; text-align: center }
-  .date { grid-template: auto 1fr / 1fr; justify-items: center; min-height: 3.3rem; padding: 0.25rem 0 }
-  .date .miles { place-self: start center; padding-inline: 0.25rem; font-size: 0.75rem }
+  .date { display: grid; grid-template: auto 1fr / 1fr; justify-items: center; min-height: 3.3rem; padding: 0.25rem 0 }
+  .date .miles { padding-inline: 0.25rem; font-size: 0.75rem }
 }
 
 /* A day */
@@ -140,11 +154,10 @@ a.date:hover { border-color: var(--primary-text) }
 
 /* Reviewing */
 .person { display: inline-flex; align-items: center; gap: 0.6rem; padding-block: 0.35rem }
-/* On a phone, a claim that's ready is its name and amount, with the rest close below. */
-@media (max-width: 48rem) {
-  .next-run table { width: 100%; min-width: 0 }
+/* As a card, a claim that's ready is its name and amount, with the rest close below. */
+@container (max-width: 48rem) {
   .next-run tbody tr { padding: 0.5rem 0.75rem }
-  .next-run .person { min-width: 0; padding-block: 0 }
+  .next-run .person { padding-block: 0 }
   .claim-details::before { display: none }
   .claim-details small { display: block }
 }
@@ -153,7 +166,7 @@ a.date:hover { border-color: var(--primary-text) }
 nav a { position: relative }
 .waiting { margin-inline-start: auto; padding-inline: 0.45rem; border-radius: 1rem; background: var(--bus); color: var(--on-bus); font-size: 0.75rem; font-weight: 650 }
 @media (max-width: 48rem) { .waiting { position: absolute; top: 0.15rem; inset-inline-start: 55% } }
-@media print { .no-print, .back-link, .account { display: none } }
+@media print { .no-print, .card-only, .back-link, .account { display: none } }
 
 /* Signing in */
 .doorway { max-width: 28rem; padding-top: 12vh }

@@ -56,7 +56,7 @@ pub fn claim_columns(since_label: Str, shows_runs: Bool = false) -> List<data_ta
   ]
 }
 
-// These are for accepted claims. On a phone they put the amount beside the name, and leave the
+// These are for accepted claims. On a card they put the amount beside the name, and leave the
 // rest to `Details`, which ClaimRows draws if it `is_compact`.
 pub fn compact_columns() -> List<data_table.Column> {
   claim_columns("Accepted").map(column => match column.field {
@@ -86,7 +86,7 @@ pub view ClaimsTable(
 }
 
 pub view ClaimRows(table: data_table.table<ClaimRow>, label: Str, is_compact: Bool = false) {
-  <data_table.Table table={table} label={label}>
+  <data_table.Table table={table} label={label} class="in-pane">
     view row(index, listed) {
       // A traveler may have several claims, so their name alone won't do for a checkbox.
       named = data_table.Row { ..listed, label: name_of(listed.record) }
@@ -119,7 +119,7 @@ view Cell(row: ClaimRow, field: Str) {
 }
 
 view Details(row: ClaimRow) {
-  <span class="narrow-only">
+  <span class="card-only">
     " " <LateBadge number={row.number}/>
     <small class="muted">
       "{row.days.with_noun("day", "days")} · {miles_text(row.miles)} miles · Accepted {locale.moment_date(row.since)}"

@@ -52,7 +52,7 @@ pub view DaysTable(days: [WorkedDay], is_editable: Bool, label: Str = "Days") {
     is_paged: false,
   )
 
-  <data_table.Table table={@table} label={label} class="days">
+  <data_table.Table table={@table} label={label} class="days in-pane">
     view cell(row, field) {
       match field {
         "date" if is_editable => <a class="row-link" href="/days/{row.date}">
@@ -62,7 +62,7 @@ pub view DaysTable(days: [WorkedDay], is_editable: Bool, label: Str = "Days") {
         "route" => {
           <Route route={row.route} note={row.note}/>
           if (row.driven, row.commute) is (some(driven), some(commute)) {
-            <small class="muted narrow-only">
+            <small class="muted card-only">
               "{miles_text(driven)} driven, less {miles_text(commute)} commute"
             </small>
           }

@@ -25,7 +25,7 @@ pub view Shell(children: view()) in Layout {
       <div class="row account">
         <a href="/account" aria-label="Your account">
           <Avatar name={@name}/>
-          <span class="wide-only">{@name}</span>
+          <span class="wide-only account-name">{@name}</span>
         </a>
         <button class="ghost small" on.click={Server.sign_out("/")}>"Sign out"</button>
       </div>

@@ -49,7 +49,7 @@ pub view StatementView(statement: Statement) {
     <Stat label="Days" value="{statement.days.size}"/>
     if @shared_base is some(base) { <Stat label="Base school" class="wordy" value={base}/> }
   </dl>
-  <data_table.Table table={@table} label="Days" class="days">
+  <data_table.Table table={@table} label="Days" class="days in-pane">
     view cell(row, field) {
       match field {
         "date" => "{day_text(row.date)}"
