@@ -6,20 +6,20 @@ import ../share/home_form { HomeForm, HomeList, Period }
 import ../share/mileage { Stop }
 import ../share/miles { Distance, Miles }
 import ../share/trip { Trip }
-import ./account { joined, signed_in }
 import ./claims
 import ./days
 import ./district {
-  District, all_ready, in_month, log_day, new_district, on, seen_by, send_month, with_distance,
+  District, all_ready, in_month, invited, log_day, new_district, on, person, seen_by, send_month,
+  signed_in, ticking, with_distance,
 }
 import ./homes
 import ./main { play }
 import ./months
 import ./pay_runs
-import ./people { invited }
-import ./repeats { ticking }
 import ./review
 import ./schools
+import ./people
+import ./repeats
 
 // This fails if a user can see or change what's another's, or use what's only for staff. It finds
 // each export by itself. What the app means to share is listed here.
@@ -37,7 +37,7 @@ test "each route keeps users apart" with scenarios {
 test "only staff can tell what a member's email address is" with scenarios {
   set_time_limit(5m)
   two_worlds.run(play, worlds => {
-    (admin, (bo, _)) = (signed_in("admin"), invited("bo"))
+    (admin, bo) = (signed_in("admin"), invited("bo"))
     _ = worlds.secretly_either(
       owner: admin,
       outsiders: [bo, anonymous()],
@@ -84,6 +84,7 @@ test "a claim doesn't tell the clerk how far away its traveler lives" with scena
       Server.review.one(seen_by(district.clerk).value.traveler_id, in_month("2027-02"), 1)
     )
     _ = district.clerk.get("/payroll/2027-02")
+    withdraw_an_invitation(district.clerk)
   })
 }
 
@@ -291,10 +292,10 @@ test "nobody else can tell that a traveler has repeated a day, or replace what t
 
 // There are too many ways to fill in this route's arguments for two_worlds to try them all.
 fn read_claims(clerk: TestClient) {
-  for person in clerk.send(Server.people.list()) {
+  for listed in clerk.send(Server.people.list()) {
     for month in ["2027-01", "2027-02", "2027-03"] {
       for number in 1..=2 {
-        _ = clerk.post_call(Server.review.one(person.id, in_month(month), number))
+        _ = clerk.post_call(Server.review.one(listed.id, in_month(month), number))
       }
     }
   }
@@ -303,9 +304,7 @@ fn read_claims(clerk: TestClient) {
 // two_worlds can't always make up arguments for this route by itself.
 fn withdraw_an_invitation(clerk: TestClient) {
   clerk.send(Server.people.invite("Di", "di@example.com", :traveler))
-  for person in clerk.send(Server.people.list()) {
-    if person.is_invited { clerk.send(Server.people.withdraw(person.id)) }
-  }
+  clerk.send(Server.people.withdraw(person(clerk, "di").id))
 }
 
 // Their first list, with `extra` added to each distance.
@@ -340,10 +339,10 @@ const only_for_clerks: List<Text> = [
 // This is called for each of two users, on one server. If the test can't make an export work, it
 // prints a line to add here, and a release waits for that.
 fn set_up_users(name: Str) -> Customer {
-  (user, signed_out, admin) = (joined(name), joined("old-{name}"), signed_in("admin"))
+  (user, signed_out, admin) = (invited(name), invited("old-{name}"), signed_in("admin"))
   expect signed_out.post("/_calls/sign_out", "").status() == 204
-  ((clerk, _), (leaver, leaver_id)) =
-    (invited("clerk-{name}", :clerk), invited("left-{name}", :clerk))
+  (clerk, leaver) = (invited("clerk-{name}", :clerk), invited("left-{name}", :clerk))
+  leaver_id = person(admin, "left-{name}").id
   claim_three_months(user, name, find_district(admin))
   Customer {
     people: [user],

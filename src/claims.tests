@@ -7,7 +7,7 @@ import ../share/statement { ClaimedDay }
 import ../share/trip { Trip }
 import ./days
 import ./district {
-  latest_claim, in_month, log_day, new_district, on, rows_of, seen_by, send_month, stats_of,
+  in_month, latest_claim, log_day, new_district, on, rows_of, seen_by, send_month, stats_of,
   with_distance,
 }
 import ./main { play }

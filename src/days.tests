@@ -1,7 +1,6 @@
 import test_tabs { BrowserTab, css }
 import server/scenarios { becomes_true, kill, start }
-import ./account { sign_in_by_form }
-import ./district { log_day, new_district, on, rows_of, send_month }
+import ./district { log_day, new_district, on, rows_of, send_month, sign_in_by_form, tick_stops }
 import ./main { play }
 import ./schools
 
@@ -70,9 +69,7 @@ test "the figures follow the ticks, and the server saves the same" with scenario
     expect tab.is_visible("Tick at least one school.")
 
     // The second tick of Dogwood undoes the first, but the second of Birch is another visit.
-    for name in ["Birch", "Dogwood", "Dogwood", "Cedar", "Birch"] {
-      tab.click(css(".tile[aria-label={name}]"))
-    }
+    tick_stops(tab, ["Birch", "Dogwood", "Dogwood", "Cedar", "Birch"])
 
     expect tab.texts(css(".tile[aria-pressed=true] .tick")) == ["1, 3", "2"]
     expect tab.texts(css(".leg")) == ["2.5 mi", "5.2 mi", "5.2 mi", "2.5 mi"]
@@ -114,13 +111,13 @@ test "a traveler is warned of a route that could give away a distance" with scen
   play(() => {
     warning = "might be able to work out a distance"
     tab = new_district().traveler("ann").open_tab("/days/2027-02-15")
-    for name in ["Alder", "Cedar"] { tab.click(css(".tile[aria-label={name}]")) }
+    tick_stops(tab, ["Alder", "Cedar"])
     expect not tab.has_text(css("form"), warning)
     tab.click("Start from home")
     expect tab.texts(css(".sum dd")) == ["17.6", "−12.0", "5.6"]
     expect tab.has_text(css("form"), warning) and tab.has_text(css("form"), "still comes off")
     tab.click("Start from home")
-    for name in ["Home", "Birch"] { tab.click(css(".tile[aria-label={name}]")) }
+    tick_stops(tab, ["Home", "Birch"])
     expect tab.texts(css(".sum dd")) == ["28.6", "−12.0", "16.6"]
     expect tab.has_text(css("form"), warning)
   })
@@ -146,7 +143,7 @@ test "a day that's changed on another device isn't overwritten unasked" with sce
 test "stops that were ticked are still there after a reload" with scenarios, test_tabs {
   play(() => {
     tab = new_district().traveler("ann").open_tab("/days/2027-02-15")
-    for name in ["Birch", "Cedar"] { tab.click(css(".tile[aria-label={name}]")) }
+    tick_stops(tab, ["Birch", "Cedar"])
     tab.type("Note for the clerk (optional)", "New microphone")
     tab.reload()
     expect tab.texts(css(".visit-name")) == ["Birch", "Cedar"]
@@ -227,7 +224,7 @@ test "so it can either way up, with any number of schools, and the button hides 
     expect is_in_view(tab, css(".form-error"), height)
     expect not tab.bounding_box(css(".form-error")).overlaps(tab.bounding_box("Save day"))
 
-    for name in ["Birch", "Cedar", "Alder"] { tab.click(css(".tile[aria-label={name}]")) }
+    tick_stops(tab, ["Birch", "Cedar", "Alder"])
     expect is_in_view(tab, "Save day", height)
     tab.scroll_by(css(".sum"), 0.0, 9000.0)
     expect is_in_view(tab, "Save day", height)

@@ -1,4 +1,6 @@
-// A small district for the scenes, whose distances are easy to add up by hand.
+// The helpers that the scenes share. One that a second file needs moves here.
+//
+// They're for a small district, whose distances are easy to add up by hand.
 //
 //            Alder  Birch  Cedar
 //   Birch      4.0
@@ -7,27 +9,73 @@
 import calls { Edit, Seen }
 import test_tabs { BrowserTab, css }
 import time { Date, YearMonth }
-import server/scenarios { TestClient }
+import server/scenarios {
+  Checkpoint, TestClient, anonymous, as_user, becomes_true, checkpoint, last_as_reply,
+}
 import ../share/chart { DistanceTo }
 import ../share/home_form { HomeForm }
 import ../share/mileage { Stop }
 import ../share/miles { Distance }
 import ../share/trip { Trip }
+import ./account
 import ./claims
 import ./days
 import ./homes
 import ./months { OwnClaim }
 import ./pay_runs { ClaimId }
-import ./people { invited }
+import ./people { Person }
 import ./rates
+import ./repeats { Repeat }
+import ./reset
 import ./review { Submission }
+import ./roles { Role }
 import ./schools
+
+// ## People
+// Each goes by the name that they were invited under, which is also the start of their address.
+
+// Returns them signed in. `Server.FILE.NAME(…)` makes the call that the page would. A client's
+// `send` sends it and returns the result, or fails as it would on the page. `post_call` returns the
+// whole reply.
+pub fn invited(name: Str, role: Role = :traveler) -> TestClient {
+  (admin, since) = (signed_in("admin"), checkpoint())
+  admin.send(Server.people.invite(name, "{name}@example.com", role))
+  anonymous().send(Server.reset.set_password(mailed_code(name, since), "a-password"))
+  signed_in(name)
+}
+
+// The settings in `play` add an admin, who is `signed_in("admin")`.
+pub fn signed_in(name: Str) -> TestClient {
+  signing_in = Server.account.sign_in("{name}@example.com", "a-password")
+  as_user(name).with_login(anonymous().post_call(signing_in))
+}
+
+// Returns the code in the newest mail to them, which starts with a link that ends in it.
+pub fn mailed_code(name: Str, since: Checkpoint) -> Text {
+  to_them: Text = "MAIL {name.lower_ascii()}@example.com"
+  expect becomes_true(20s, () => not since.outgoing_calls(to_them).is_empty())
+  line = copy last_as_reply(since.outgoing_calls(to_them)).body.lines()[0]
+  Text(line.cut('#').1 else panic("it has a link"))
+}
+
+// As the clerk's list of people has them.
+pub fn person(clerk: TestClient, name: Str) -> Person {
+  clerk.send(Server.people.list()).first_where(it => it.email == "{name}@example.com")
+    else panic("they haven't been invited")
+}
+
+pub fn rename(clerk: TestClient, name: Str, corrected: Str) {
+  was = person(clerk, name)
+  _ = clerk.send(Server.people.rename(was.id, Edit.of(was.name, corrected)))
+}
+
+// ## The district
 
 // The schools are their ids.
 pub data District { clerk: TestClient, alder: Text, birch: Text, cedar: Text, dogwood: Text }
 
 pub fn new_district() -> District {
-  clerk = invited("cy", :clerk).0
+  clerk = invited("cy", :clerk)
   district = District {
     alder: clerk.send(Server.schools.add("Alder")),
     birch: clerk.send(Server.schools.add("Birch")),
@@ -73,7 +121,7 @@ pub fn District.move_house(self, traveler: TestClient, start: Str, cedar: Distan
 }
 
 pub fn District.traveler(self, name: Str) -> TestClient {
-  traveler = invited(name).0
+  traveler = invited(name)
   @move_in(traveler)
   traveler
 }
@@ -161,6 +209,12 @@ pub fn delete_day(traveler: TestClient, date: Str) {
   traveler.send(Server.days.delete(Seen.of(traveler.send(Server.days.to_edit(on(date))).saved)))
 }
 
+// What their screen would send now, with these dates ticked.
+pub fn ticking(traveler: TestClient, date: Str, ticked: [Text]) -> Seen<Repeat> {
+  saved = ticked.map(it => copy traveler.send(Server.days.to_edit(on(it))).saved)
+  Seen.of(Repeat { day: traveler.send(Server.repeats.offer(on(date))).day, ticked: saved })
+}
+
 // The first claim that's waiting, as the clerk's screen would have it.
 pub fn seen_by(clerk: TestClient) -> Seen<Submission> {
   first = copy clerk.send(Server.review.inbox()).waiting[0]
@@ -181,6 +235,25 @@ pub fn spreadsheet(clerk: TestClient, address: Str) -> List<Text> {
   })
 }
 
+// ## Using a screen
+
+pub fn sign_in_by_form(tab: BrowserTab, name: Str, password: Str) {
+  tab.type("Email", "{name}@example.com")
+  tab.type("Password", password)
+  tab.click("Sign in")
+}
+
+pub fn begin_list(tab: BrowserTab, change: Str, start: Str) {
+  for label in ["Add a list for a move or a new base", change] { tab.click(label) }
+  tab.type("Starting on", start)
+  tab.click("Continue")
+}
+
+// Presses each one's tile in a day's editor.
+pub fn tick_stops(tab: BrowserTab, names: [Str]) {
+  for name in names { tab.click(css(".tile[aria-label={name}]")) }
+}
+
 // ## Reading a screen
 
 pub fn rows_of(tab: BrowserTab, column_count: Int) -> List<Text> {
@@ -188,3 +261,11 @@ pub fn rows_of(tab: BrowserTab, column_count: Int) -> List<Text> {
 }
 
 pub fn stats_of(tab: BrowserTab) -> List<Text> { tab.texts(css(".stats > div")) }
+
+// As in "23.2 $16.82", from the month's screen.
+pub fn pay_in(traveler: TestClient, month: Str) -> Text {
+  tab = traveler.open_tab("/months/{month}")
+  pay = stats_of(tab)[0].replace("Payable miles ", "").replace(" at $0.725 a mile", "")
+  tab.close()
+  pay
+}

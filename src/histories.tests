@@ -9,10 +9,12 @@ import ../share/miles { Distance, Miles }
 import ../share/money { Rate, UsdPerMile }
 import ../share/statement { Statement, Status }
 import ../share/trip { Trip }
-import ./account { signed_in }
 import ./claims
 import ./days
-import ./district { District, all_ready, in_month, new_district, on, spreadsheet, with_distance }
+import ./district {
+  District, all_ready, in_month, new_district, on, person, signed_in, spreadsheet, ticking,
+  with_distance,
+}
 import ./homes
 import ./main { play }
 import ./model {
@@ -21,11 +23,10 @@ import ./model {
 import ./months { OwnClaim }
 import ./pay_runs { ClaimId }
 import ./payroll
-import ./people { invited }
 import ./rates
-import ./repeats { ticking }
 import ./review { Review, Summary }
 import ./schools
+import ./repeats
 
 // The lists go by a Traveler's number.
 data Cast { district: District, admin: TestClient, travelers: List<TestClient>, ids: List<Text> }
@@ -34,10 +35,7 @@ fn new_cast() -> Cast {
   (district, admin) = (new_district(), signed_in("admin"))
   travelers: List<TestClient> = [district.traveler("ann"), copy district.clerk]
   district.move_in(district.clerk)
-  everyone = admin.send(Server.people.list())
-  ids = Traveler.all.map(
-    who => everyone.first_where(it => it.name == who.name)?.id else panic("they've joined")
-  )
+  ids = Traveler.all.map(who => copy person(admin, who.name).id)
   Cast { district, admin, travelers, ids }
 }
 

@@ -1,15 +1,13 @@
 import test_tabs { css }
 import server/scenarios { checkpoint }
-import ./account { joined, signed_in }
-import ./district { new_district, with_distance }
+import ./district { begin_list, invited, new_district, signed_in }
 import ./main { play }
-import ./moves { begin_list }
 
 test "a traveler enters their base and distances, and sees their commute"
     with scenarios, test_tabs {
   play(() => {
     _ = new_district()
-    tab = joined("ann").open_tab("/home")
+    tab = invited("ann").open_tab("/home")
     tab.click("Save distances")
     expect tab.is_visible("Choose your base school.")
     tab.type("Base school", "Birch")
@@ -29,7 +27,7 @@ test "everyone else, even an admin, gets only their own list" with scenarios {
   play(() => {
     district = new_district()
     district.move_house(district.traveler("ann"), "2027-02-15")
-    for other in [joined("bo"), copy district.clerk, signed_in("admin")] {
+    for other in [invited("bo"), copy district.clerk, signed_in("admin")] {
       [HomeList { period, home }] = other.send(Server.homes.mine()) else panic("they have one list")
       expect period.is_every_day()
       expect home.base is none and home.distances.all(line => line.miles is none)

@@ -6,12 +6,11 @@ import server/scenarios { becomes_true }
 import ../share/mileage { Figures }
 import ../share/statement { Statement }
 import ../share/trip { Trip }
-import ./account { signed_in }
 import ./claims
 import ./days
 import ./district {
   delete_day, in_month, latest_claim, log_day, new_district, on, rows_of, seen_by, send_month,
-  stats_of,
+  signed_in, stats_of,
 }
 import ./main { play }
 import ./months

@@ -1,12 +1,10 @@
 // A list that's put ahead of later ones doesn't change them, so its traveler is asked first.
 import test_tabs { BrowserTab, TabStorageArea, css }
 import server/scenarios { TestClient, checkpoint }
-import ./district { in_month, log_day, new_district, on }
+import ./district { begin_list, in_month, log_day, new_district, on, pay_in }
 import ./homes
 import ./main { play }
-import ./moves { begin_list }
 import ./rates
-import ./repeats { pay_in }
 
 // Bo has Home, Cedar, Home on February 3, and adds Birch as his base from February 1.
 fn with_new_base() -> (TestClient, BrowserTab) {

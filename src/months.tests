@@ -1,7 +1,8 @@
 import test_tabs { css }
 import server/scenarios { wait }
-import ./account { joined }
-import ./district { log_day, new_district, in_month, rows_of, seen_by, send_month, stats_of }
+import ./district {
+  in_month, invited, log_day, new_district, rows_of, seen_by, send_month, stats_of,
+}
 import ./main { play }
 import ./rates
 import ./review
@@ -49,7 +50,7 @@ test "on a phone, a day's date and miles share a line, with its route and arithm
 test "the calendar starts on the right weekday, and offers no day to come"
     with scenarios, test_tabs {
   play(() => {
-    tab = joined("ann").open_tab("/")
+    tab = invited("ann").open_tab("/")
     expect tab.address() == "/months/2027-03" and not tab.is_visible("Next month")
     expect tab.count(css(".calendar .blank")) == 1 and tab.count(css(".calendar .date")) == 31
     expect tab.count(css("a.date")) == 1
@@ -105,6 +106,6 @@ test "a traveler's list has each of their months, and reminds them of two"
       "December 2026 1 day With the clerk 8.2 miles",
       "November 2026 1 day Not sent Needs a distance",
     ]
-    expect joined("bo").open_tab("/my-claims").is_visible("No claims yet")
+    expect invited("bo").open_tab("/my-claims").is_visible("No claims yet")
   })
 }

@@ -6,8 +6,8 @@ import server/scenarios { TestClient }
 import ../share/mileage { Figures }
 import ../share/miles { Payable }
 import ./district {
-  latest_claim, District, in_month, log_day, new_district, on, rows_of, seen_by, send_month,
-  stats_of,
+  District, begin_list, in_month, latest_claim, log_day, new_district, on, rows_of, seen_by,
+  send_month, stats_of,
 }
 import ./claims
 import ./homes
@@ -199,12 +199,6 @@ test "a correction says which dates it applies to, and changes only those"
       expect miles_in(ann, "2027-02")?.text() == miles
     }
   })
-}
-
-pub fn begin_list(tab: BrowserTab, change: Str, start: Str) {
-  for label in ["Add a list for a move or a new base", change] { tab.click(label) }
-  tab.type("Starting on", start)
-  tab.click("Continue")
 }
 
 fn miles_shown(tab: BrowserTab) -> List<Text> {

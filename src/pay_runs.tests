@@ -2,12 +2,11 @@ import calls { Edit }
 import tasks
 import test_tabs { css }
 import server/scenarios { TestClient, becomes_true, kill, move_clock, start, wait }
-import ./account { signed_in }
 import ./district {
-  all_ready, in_month, log_day, new_district, rows_of, seen_by, send_month, spreadsheet, stats_of,
+  all_ready, in_month, log_day, new_district, rename, rows_of, seen_by, send_month, signed_in,
+  spreadsheet, stats_of,
 }
 import ./main { play }
-import ./people
 import ./rates
 import ./review
 
@@ -187,7 +186,6 @@ test "a run says how many claims its amount leaves out, and shows a corrected na
     district = new_district()
     (clerk, _, _) =
       (copy district.clerk, district.accepted_ann(), district.accepted_bo(date: "2026-12-15"))
-    anns_id = copy all_ready(clerk)[0].traveler_id
     totals: List<Text> = [
       "Payable miles 30.4",
       "Amount $16.10 Leaves out 1 with no rate",
@@ -199,7 +197,7 @@ test "a run says how many claims its amount leaves out, and shows a corrected na
     expect tab.has_text(css("dialog"), "30.4 miles and $16.10, leaving out 1 with no rate.")
     tab.click("Make run")
 
-    _ = clerk.send(Server.people.rename(anns_id, Edit.of("ann", "Anne Ruiz")))
+    rename(clerk, "ann", "Anne Ruiz")
     clerk.send(Server.rates.add(in_month("2026-12"), 0.70))
     tab.visit("/pay-runs")
     expect tab.has_text(css(".pay-runs li"), "Leaves out 1 with no rate")

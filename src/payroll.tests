@@ -2,12 +2,11 @@ import calls { Edit }
 import test_tabs
 import server/scenarios { anonymous, becomes_true }
 import ./district {
-  District, all_ready, in_month, log_day, new_district, rows_of, seen_by, send_month, spreadsheet,
-  stats_of,
+  District, all_ready, in_month, log_day, new_district, rename, rows_of, seen_by, send_month,
+  spreadsheet, stats_of,
 }
 import ./main { play }
 import ./pay_runs
-import ./people { invited }
 import ./rates
 
 // Ann's February and Bo's January and February are accepted. Di's February is still waiting.
@@ -93,9 +92,8 @@ test "a run's rows go by name, then email, month and claim number" with scenario
     for (login, name) in [
       ("a", "Zoe"), ("d", "Sam Lee"), ("c", "Sam Lee"), ("e", "Émile"), ("f", "de Vries"),
     ] {
-      (traveler, id) = invited(login)
-      _ = clerk.send(Server.people.rename(id, Edit.of(login, name)))
-      district.move_in(traveler)
+      traveler = district.traveler(login)
+      rename(clerk, login, name)
       dates: List<Text> = if login == "c" {
         ["2027-02-02", "2027-02-01", "2026-12-31"]
       } else {

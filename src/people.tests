@@ -1,26 +1,14 @@
 import calls { Edit }
 import test_tabs { css, open_tab }
 import server/scenarios { TestClient, anonymous, checkpoint }
-import ./account { mailed_code, signed_in }
-import ./district { in_month, new_district, seen_by }
+import ./district {
+  in_month, invited, mailed_code, new_district, person, rename, seen_by, signed_in,
+}
 import ./main { play }
 import ./people
 import ./review
 import ./reset
 import ./roles { Role }
-
-// Returns someone whom the admin has invited, and their account's id.
-pub fn invited(name: Str, role: Role = :traveler) -> (TestClient, Text) {
-  (admin, since) = (signed_in("admin"), checkpoint())
-  admin.send(Server.people.invite(name, "{name}@example.com", role))
-  anonymous().send(Server.reset.set_password(mailed_code(name, since), "a-password"))
-  (signed_in(name), id_of(admin, name))
-}
-
-fn id_of(staff: TestClient, name: Str) -> Text {
-  everyone = staff.send(Server.people.list())
-  copy (everyone.first_where(it => it.email == "{name}@example.com") else panic("not listed")).id
-}
 
 test "an admin invites someone as a clerk, demotes them, and disables them"
     with scenarios, test_tabs {
@@ -43,21 +31,22 @@ test "an admin invites someone as a clerk, demotes them, and disables them"
 
 test "a clerk can't give a role, or change their equals or an admin" with scenarios {
   play(() => {
-    ((ann, _), _) = (invited("ann", :clerk), invited("bo", :clerk))
+    (ann, _) = (invited("ann", :clerk), invited("bo", :clerk))
     inviting = Server.people.invite("cy", "cy@example.com", :clerk)
     expect ann.send(inviting) fails e and e.kind is :forbidden
-    for person in ann.send(Server.people.list()) {
-      expect ann.send(Server.people.set_disabled(person.id, true)) fails e and e.kind is :forbidden
+    for listed in ann.send(Server.people.list()) {
+      expect ann.send(Server.people.set_disabled(listed.id, true)) fails e and e.kind is :forbidden
     }
   })
 }
 
 test "an admin can disable another, even the first, but not themselves" with scenarios {
   play(() => {
-    ((ann, ann_id), first) = (invited("ann", :admin), signed_in("admin"))
-    ann.send(Server.people.set_disabled(id_of(ann, "admin"), true))
+    (ann, first) = (invited("ann", :admin), signed_in("admin"))
+    ann.send(Server.people.set_disabled(person(ann, "admin").id, true))
     expect first.send(Server.people.list()) fails e and e.kind is :signed_out
-    expect ann.send(Server.people.set_disabled(ann_id, true)) fails e and e.kind is :forbidden
+    expect ann.send(Server.people.set_disabled(person(ann, "ann").id, true)) fails e
+      and e.kind is :forbidden
   })
 }
 
@@ -67,7 +56,7 @@ test "a corrected name shows on an accepted claim, its history and the spreadshe
     district = new_district()
     (clerk, ann) = (copy district.clerk, district.claimant("ann"))
     clerk.send(Server.review.accept(seen_by(clerk)))
-    reading = Server.review.one(id_of(clerk, "ann"), in_month("2027-02"), 1)
+    reading = Server.review.one(person(clerk, "ann").id, in_month("2027-02"), 1)
     (was, sheet) = (clerk.send(reading), clerk.get("/payroll/2027-02").body)
 
     tab = clerk.open_tab("/people")
@@ -116,29 +105,25 @@ test "a clerk corrects their own name or a traveler's, an admin anyone's, and a 
     ] {
       client = signed_in(caller)
       for name in everyone {
-        id = id_of(admin, name)
-        was = UserName(name_of(admin, id))
+        id = person(admin, name).id
+        was = UserName(person(admin, name).name)
         renaming = Server.people.rename(id, Edit.of(was, UserName("{was}+")))
         if allowed.has(name) {
-          expect client.send(renaming) == "{was}+" and name_of(admin, id) == "{was}+"
+          expect client.send(renaming) == "{was}+" and person(admin, name).name == "{was}+"
         } else {
           expect client.send(renaming) fails e and e.kind is :forbidden
-          expect name_of(admin, id) == was
+          expect person(admin, name).name == was
         }
       }
     }
   })
 }
 
-fn name_of(staff: TestClient, id: Str) -> Text {
-  staff.send(Server.people.list()).first_where(it => it.id == id)?.name else panic("not listed")
-}
-
 test "a screen that's out of date doesn't undo another's correction" with scenarios {
   play(() => {
-    ((_, id), (clerk, _)) = (invited("ann"), invited("cy", :clerk))
-    _ = signed_in("admin")
-      .send(Server.people.rename(id, Edit.of(UserName("ann"), UserName("Anne"))))
+    (_, clerk) = (invited("ann"), invited("cy", :clerk))
+    id = person(clerk, "ann").id
+    rename(signed_in("admin"), "ann", "Anne")
     expect clerk.send(Server.people.rename(id, Edit.of(UserName("ann"), UserName("Ann")))) fails e
       and e.message.contains("changed")
   })
@@ -146,7 +131,7 @@ test "a screen that's out of date doesn't undo another's correction" with scenar
 
 test "a clerk can't change an admin's name by inviting them again" with scenarios {
   play(() => {
-    (admin, (clerk, _)) = (signed_in("admin"), invited("cy", :clerk))
+    (admin, clerk) = (signed_in("admin"), invited("cy", :clerk))
     admin.send(Server.people.invite("ed", "ed@example.com", :admin))
     for name in ["admin", "ed"] {
       expect clerk.send(Server.people.invite("Mallory", "{name}@example.com", :traveler)) fails _

@@ -1,7 +1,6 @@
 import test_tabs { css }
 import server/scenarios
-import ./account { joined, signed_in }
-import ./district { latest_claim, in_month, new_district }
+import ./district { in_month, invited, latest_claim, new_district, signed_in }
 import ./main { play }
 
 test "a clerk adds and removes rates, and sees which is current" with scenarios, test_tabs {
@@ -49,7 +48,7 @@ test "a traveler can't change a rate" with scenarios {
   play(() => {
     january = RateFrom { month: in_month("2027-01"), rate: 0.725 }
     signed_in("admin").send(Server.rates.add(january.month, january.rate))
-    ann = joined("ann")
+    ann = invited("ann")
     expect ann.send(Server.rates.add(in_month("2027-02"), 9.0)) fails e and e.kind is :forbidden
     expect ann.send(Server.rates.remove(Seen.of(january))) fails e and e.kind is :forbidden
   })

@@ -2,11 +2,11 @@
 import random
 import test_tabs { BrowserTab, css }
 import server/scenarios { becomes_true, wait }
-import ./account { sign_in_by_form, signed_in }
-import ./district { District, all_ready, log_day, new_district, stats_of }
+import ./district {
+  District, all_ready, invited, log_day, new_district, sign_in_by_form, signed_in, stats_of,
+}
 import ./main { play }
 import ./pay_runs
-import ./people { invited }
 
 // Each ready claim's name, as in "[x] ann".
 fn listed(tab: BrowserTab) -> List<Text> {
@@ -91,7 +91,7 @@ fn play_steps(steps: [Step]) {
   var ready = List.filled_by(3, i => accept_claim(district, i))
   var unticked = List<Text>(), earlier_visits = 0
   admin = signed_in("admin")
-  (tab, other) = (invited("di", :clerk).0.open_tab("/pay-runs"), admin.open_tab("/pay-runs"))
+  (tab, other) = (invited("di", :clerk).open_tab("/pay-runs"), admin.open_tab("/pay-runs"))
   for i, step in steps {
     match if ready.is_empty() { Step.accept_another } else { step } {
       :toggle(n) => {

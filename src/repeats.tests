@@ -3,8 +3,8 @@ import tasks
 import test_tabs { BrowserTab, css }
 import server/scenarios { TestClient, becomes_true, kill, start, wait }
 import ./district {
-  District, delete_day, in_month, latest_claim, log_day, new_district, on, seen_by, send_month,
-  stats_of,
+  District, delete_day, in_month, latest_claim, log_day, new_district, on, pay_in, seen_by,
+  send_month, tick_stops, ticking,
 }
 import ./main { play }
 import ./months
@@ -13,7 +13,7 @@ import ./review
 import ./claims
 
 // The rate is 0.725 from January, and Ann has the round on `date`, which pays 5.8 miles.
-pub fn with_round(date: Str = "2027-02-03", note: Str = "") -> (District, TestClient) {
+fn with_round(date: Str = "2027-02-03", note: Str = "") -> (District, TestClient) {
   district = new_district()
   district.clerk.send(Server.rates.add(in_month("2027-01"), 0.725))
   ann = district.traveler("ann")
@@ -21,14 +21,8 @@ pub fn with_round(date: Str = "2027-02-03", note: Str = "") -> (District, TestCl
   (district, ann)
 }
 
-// What their screen would send now, with these dates ticked.
-pub fn ticking(traveler: TestClient, date: Str, ticked: [Text]) -> Seen<Repeat> {
-  saved = ticked.map(it => copy traveler.send(Server.days.to_edit(on(it))).saved)
-  Seen.of(Repeat { day: traveler.send(Server.repeats.offer(on(date))).day, ticked: saved })
-}
-
 // Each day that isn't accepted, as in "3: 5.8", with any note.
-pub fn days_in(traveler: TestClient, month: Str) -> List<Text> {
+fn days_in(traveler: TestClient, month: Str) -> List<Text> {
   traveler.send(Server.months.one(in_month(month))).current.days.map(day => {
     "{day.date.day}: {day.figures.map(it => "{it.payable}") else "?"} {day.note}".trim()
   })
@@ -183,14 +177,6 @@ fn listed(tab: BrowserTab) -> List<Text> {
 
 fn report(tab: BrowserTab) -> List<Text> { tab.texts(css(".repeat[role=status] p")) }
 
-// As in "23.2 $16.82", from the month's screen.
-pub fn pay_in(traveler: TestClient, month: Str) -> Text {
-  tab = traveler.open_tab("/months/{month}")
-  pay = stats_of(tab)[0].replace("Payable miles ", "").replace(" at $0.725 a mile", "")
-  tab.close()
-  pay
-}
-
 test "a day is repeated to the end of its month, as ordinary days" with scenarios, test_tabs {
   play(() => {
     (district, ann) = with_round(note: "Sound field check")
@@ -258,7 +244,7 @@ test "a day that doesn't start from home is repeated so, as far as today"
     district = new_district()
     ann = district.traveler("ann")
     tab = ann.open_tab("/days/2027-02-15")
-    for name in ["Alder", "Cedar"] { tab.click(css(".tile[aria-label={name}]")) }
+    tick_stops(tab, ["Alder", "Cedar"])
     for label in ["Start from home", "Save day", "Change Mon, Feb 15", "Repeat weekly"] {
       tab.click(label)
     }

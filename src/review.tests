@@ -3,12 +3,11 @@ import tasks
 import test_tabs { css }
 import server/scenarios { becomes_true, kill, move_clock, start }
 import ../share/home_form { HomeForm }
-import ./account { joined, signed_in }
 import ./claims
 import ./days
 import ./district {
-  latest_claim, in_month, log_day, new_district, on, rows_of, seen_by, send_month, stats_of,
-  with_distance,
+  in_month, invited, latest_claim, log_day, new_district, on, rows_of, seen_by, send_month,
+  signed_in, stats_of, with_distance,
 }
 import ./homes
 import ./main { play }
@@ -79,7 +78,7 @@ test "only another clerk can decide on a claim" with scenarios {
     district.move_in(district.clerk)
     district.log_february(district.clerk)
     send_month(district.clerk, "2027-02")
-    (seen, bo) = (seen_by(district.clerk), joined("bo"))
+    (seen, bo) = (seen_by(district.clerk), invited("bo"))
     for deciding in [Server.review.accept(seen), Server.review.send_back(seen, "No")] {
       expect district.clerk.send(deciding) fails e and e.message.contains("your own claim")
       expect bo.send(deciding) fails e and e.kind is :forbidden

@@ -1,8 +1,7 @@
 import calls { Edit }
 import test_tabs { BrowserTab, css }
 import server/scenarios
-import ./account { joined, signed_in }
-import ./district { log_day, new_district, seen_by, with_distance }
+import ./district { invited, log_day, new_district, seen_by, signed_in, with_distance }
 import ./main { play }
 import ./review
 
@@ -79,7 +78,7 @@ test "a name is saved and compared as it looks" (
 test "a traveler can read the schools, but can't add one" with scenarios, test_tabs {
   play(() => {
     _ = signed_in("admin").send(Server.schools.add("Alder"))
-    ann = joined("ann")
+    ann = invited("ann")
     tab = ann.open_tab("/schools")
     expect tab.is_visible("Alder") and not tab.is_visible("Add school")
     expect ann.send(Server.schools.add("Birch")) fails e and e.kind is :forbidden

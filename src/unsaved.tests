@@ -2,9 +2,8 @@
 // Form for each new one.
 import test_tabs { BrowserTab, css }
 import server/scenarios
-import ./district { new_district }
+import ./district { begin_list, new_district, tick_stops }
 import ./main { play }
-import ./moves { begin_list }
 
 table Form | field: Str                      | typed: Str {
   day      | "Note for the clerk (optional)" | "New microphone"
@@ -19,7 +18,7 @@ type Departure = reload | link_and_back
 
 fn Form.fill_in(self, tab: BrowserTab) {
   if self == :day {
-    for name in ["Birch", "Cedar", "Birch", "Alder"] { tab.click(css(".tile[aria-label={name}]")) }
+    tick_stops(tab, ["Birch", "Cedar", "Birch", "Alder"])
     for label in ["Remove stop 1, Birch", "End at home"] { tab.click(label) }
   }
 

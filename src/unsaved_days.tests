@@ -2,8 +2,9 @@
 import random
 import test_tabs { BrowserTab, css }
 import server/scenarios { TestClient, becomes_true, wait }
-import ./account { signed_in }
-import ./district { District, in_month, log_day, new_district, rows_of, seen_by, latest_claim }
+import ./district {
+  District, in_month, latest_claim, log_day, new_district, rows_of, seen_by, signed_in, tick_stops,
+}
 import ./claims
 import ./main { play }
 import ./rates
@@ -22,7 +23,7 @@ fn with_short_day() -> (District, TestClient) {
 
 fn tick(tab: BrowserTab, date: Str, school: Str) {
   tab.visit("/days/{date}")
-  tab.click(css(".tile[aria-label={school}]"))
+  tick_stops(tab, [school])
 }
 
 fn named(tab: BrowserTab) -> List<Text> { tab.texts(css(".unsaved-days a")) }

@@ -3,8 +3,9 @@
 // and Bo's January had been sent.
 import server/scenarios { kill, move_clock, start }
 import ../share/mileage { Figures }
-import ./account { signed_in }
-import ./district { latest_claim, all_ready, in_month, log_day, seen_by, send_month, spreadsheet }
+import ./district {
+  all_ready, in_month, latest_claim, log_day, seen_by, send_month, signed_in, spreadsheet,
+}
 import ./main { play_on }
 import ./pay_runs
 import ./review

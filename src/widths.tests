@@ -3,20 +3,14 @@ import calls { Edit, Seen }
 import test_tabs { BrowserTab, css }
 import server/scenarios { TestClient }
 import ../share/home_form { HomeForm }
-import ./account { signed_in }
-import ./district { District, all_ready, in_month, log_day, new_district, on, send_month }
+import ./district {
+  District, all_ready, in_month, log_day, new_district, on, rename, send_month, signed_in,
+}
 import ./homes
 import ./main { play }
 import ./pay_runs
-import ./people
 import ./rates
 import ./review
-
-fn rename(clerk: TestClient, was: Str, name: Str) {
-  everyone = clerk.send(Server.people.list())
-  person = everyone.first_where(it => it.email == "{was}@example.com") else panic("not listed")
-  _ = clerk.send(Server.people.rename(person.id, Edit.of(was, name)))
-}
 
 // February is in a run, its late claim is ready, and January is waiting, with two bases.
 fn ann_with_three_claims(district: District) -> TestClient {
