@@ -9,15 +9,14 @@ import ../share/trip { Trip }
 import ./claims
 import ./days
 import ./district {
-  District, all_ready, in_month, invited, log_day, new_district, on, person, seen_by, send_month,
-  signed_in, ticking, with_distance,
+  District, all_ready, as_reviewed, find_district, first_waiting, in_month, invited, log_day,
+  new_district, on, person, send_month, signed_in, ticking, with_distance,
 }
 import ./homes
 import ./main { play }
 import ./months
 import ./pay_runs
 import ./review
-import ./schools
 import ./people
 import ./repeats
 
@@ -81,7 +80,7 @@ test "a claim doesn't tell the clerk how far away its traveler lives" with scena
     )
     send_month(ann, "2027-02")
     _ = district.clerk.send(
-      Server.review.one(seen_by(district.clerk).value.traveler_id, in_month("2027-02"), 1)
+      Server.review.one(first_waiting(district.clerk).value.traveler_id, in_month("2027-02"), 1)
     )
     _ = district.clerk.get("/payroll/2027-02")
     withdraw_an_invitation(district.clerk)
@@ -133,8 +132,7 @@ test "a claim doesn't tell the clerk that its traveler moved" with scenarios {
       outsiders: [copy district.clerk, signed_in("admin")],
       () => moving.send(),
     )
-    send_month(ann, "2027-02")
-    district.clerk.send(Server.review.accept(seen_by(district.clerk)))
+    district.send_and_accept(ann, "2027-02")
     expect district.clerk.get("/payroll/2027-02").contains("20.8")
     read_claims(district.clerk)
     withdraw_an_invitation(district.clerk)
@@ -178,10 +176,9 @@ test "a day that may reveal home tells the clerk no more than its payable miles"
       () => near.send(),
       () => far.send(),
     )
-    send_month(ann, "2027-01")
-    clerk.send(Server.review.accept(seen_by(clerk)))
+    district.send_and_accept(ann, "2027-01")
     send_month(ann, "2027-02")
-    expect seen_by(clerk).value.statement.days.map(day => day.payable) == [3.3, 5.6, 0.0, 5.0]
+    expect first_waiting(clerk).value.statement.days.map(day => day.payable) == [3.3, 5.6, 0.0, 5.0]
     expect clerk.get("/payroll/2027-01").contains("13.9")
     read_claims(clerk)
   })
@@ -362,13 +359,6 @@ fn play_in_district(scene: fn()) {
   })
 }
 
-// The test adds schools of its own, but a later id sorts after an earlier one.
-fn find_district(admin: TestClient) -> District {
-  ids = admin.send(Server.schools.current()).schools.map(school => school.id).sorted()
-  [alder, birch, cedar, dogwood, ..] = ids else panic("`play_in_district` adds four schools")
-  District { clerk: admin, alder, birch, cedar, dogwood }
-}
-
 // Leaves a dated list, December accepted, January sent, and February taken back with a day
 // repeated.
 fn claim_three_months(traveler: TestClient, name: Str, district: District) {
@@ -389,9 +379,7 @@ fn claim_three_months(traveler: TestClient, name: Str, district: District) {
   weekly = ticking(traveler, "2027-02-12", ["2027-02-19"])
   _ = traveler.send(Server.repeats.save(weekly, on("2027-02-28")))
   december = district.clerk.send(Server.review.inbox()).waiting
-    .first_where(it => it.month == in_month("2026-12"))
-  traveler_id = december?.traveler_id else panic("it has just been sent")
-  submission =
-    district.clerk.send(Server.review.one(traveler_id, in_month("2026-12"), 1)).submission
-  district.clerk.send(Server.review.accept(Seen.of(submission)))
+      .first_where(it => it.month == in_month("2026-12"))
+    else panic("it has just been sent")
+  district.clerk.send(Server.review.accept(as_reviewed(district.clerk, december)))
 }

@@ -7,11 +7,10 @@ import ../share/statement { ClaimedDay }
 import ../share/trip { Trip }
 import ./days
 import ./district {
-  in_month, latest_claim, log_day, new_district, on, rows_of, seen_by, send_month, stats_of,
-  with_distance,
+  delete_day, first_waiting, in_month, latest_claim, log_day, new_district, on, rows_of, send_month,
+  stats_of, with_distance,
 }
 import ./main { play }
-import ./rates
 import ./review
 import ./schools
 
@@ -44,8 +43,7 @@ test "a sent month's days can't be added to, changed or deleted, and it isn't se
       expect log_day(ann, date, [district.cedar]) fails e and e.message == why
     }
 
-    saved = ann.send(Server.days.to_edit(on("2027-02-10"))).saved
-    expect ann.send(Server.days.delete(Seen.of(saved))) fails e and e.message == why
+    expect delete_day(ann, "2027-02-10") fails e and e.message == why
     expect send_month(ann, "2027-02") fails e and e.message == why
     for date in ["2027-01-31", "2027-03-01"] { log_day(ann, date, [district.cedar]) }
   })
@@ -105,7 +103,7 @@ test "every day of a full month reaches the clerk and payroll, with nothing adde
   play(() => {
     district = new_district()
     (clerk, ann) = (copy district.clerk, district.traveler("ann"))
-    clerk.send(Server.rates.add(in_month("2027-01"), 0.725))
+    district.set_rate()
     for day in 1..=30 { log_day(ann, "2027-01-{day.zero_pad(2)}", [district.cedar]) }
     stops: List<Stop> = [:school(district.birch), :school(district.cedar)]
     last = Trip { from_home: false, stops, note: "Left my car at Birch" }
@@ -113,7 +111,7 @@ test "every day of a full month reaches the clerk and payroll, with nothing adde
     for date in ["2026-12-31", "2027-02-01"] { log_day(ann, date, [district.cedar]) }
     send_month(ann, "2027-01")
 
-    seen = seen_by(clerk)
+    seen = first_waiting(clerk)
     days = seen.value.statement.days
     expect days.map(day => day.date) == on("2027-01-01").through(on("2027-01-31"))
     expect days[30] == ClaimedDay {
@@ -150,7 +148,8 @@ test "February 29 is claimed in a leap year" with scenarios {
     ann = district.traveler("ann")
     for date in ["2024-02-29", "2024-03-01"] { log_day(ann, date, [district.cedar]) }
     send_month(ann, "2024-02")
-    expect seen_by(district.clerk).value.statement.days.map(day => day.date) == [on("2024-02-29")]
+    expect first_waiting(district.clerk).value.statement.days.map(day => day.date)
+      == [on("2024-02-29")]
   })
 }
 
@@ -160,7 +159,7 @@ test "a traveler previews what the clerk will see, sends it and takes it back"
     with scenarios, test_tabs {
   play(() => {
     district = new_district()
-    district.clerk.send(Server.rates.add(in_month("2027-01"), 0.725))
+    district.set_rate()
     ann = district.traveler("ann")
     tab = ann.open_tab("/months/2027-02")
     expect not tab.is_visible("Review and send")

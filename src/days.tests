@@ -1,6 +1,8 @@
 import test_tabs { BrowserTab, css }
 import server/scenarios { becomes_true, kill, start }
-import ./district { log_day, new_district, on, rows_of, send_month, sign_in_by_form, tick_stops }
+import ./district {
+  delete_day, log_day, new_district, on, rows_of, send_month, sign_in_by_form, tick_stops,
+}
 import ./main { play }
 import ./schools
 
@@ -14,7 +16,7 @@ test "a day is saved, replaced and deleted, and outlasts a restart" with scenari
     start([])
     saved = ann.send(Server.days.to_edit(date)).saved
     expect saved.trip.route() == [:home, :school(district.cedar), :home]
-    ann.send(Server.days.delete(Seen.of(saved)))
+    delete_day(ann, "2027-02-10")
     expect ann.send(Server.days.to_edit(date)).saved.trip == Trip {}
   })
 }

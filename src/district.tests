@@ -27,7 +27,7 @@ import ./people { Person }
 import ./rates
 import ./repeats { Repeat }
 import ./reset
-import ./review { Submission }
+import ./review { Reason, Submission, Summary }
 import ./roles { Role }
 import ./schools
 
@@ -92,10 +92,22 @@ pub fn new_district() -> District {
   district
 }
 
+// The district that's already on the server. A later school's id sorts after an earlier one's.
+pub fn find_district(clerk: TestClient) -> District {
+  ids = clerk.send(Server.schools.current()).schools.map(school => school.id).sorted()
+  [alder, birch, cedar, dogwood, ..] = ids else panic("`new_district` adds four schools")
+  District { clerk, alder, birch, cedar, dogwood }
+}
+
 pub fn District.set_distance(self, from: Str, to: Str, miles: Distance?) {
   saved = @clerk.send(Server.schools.current()).distances_from(from)
   typed = with_distance(saved, to, miles)
   _ = @clerk.send(Server.schools.set_distances(from, Edit.of(saved, typed)))
+}
+
+// It's 0.725 a mile. A new district has no rate.
+pub fn District.set_rate(self, from: Str = "2027-01") {
+  @clerk.send(Server.rates.add(in_month(from), 0.725))
 }
 
 // Their base is Alder, 6.0 miles from home, so their commute is 12.0. Birch is 2.5 miles from home
@@ -134,6 +146,8 @@ pub fn with_distance(lines: [DistanceTo], to: Str, miles: Distance?) -> List<Dis
   })
 }
 
+// ## Days
+
 pub fn on(date: Str) -> Date { Date.parse(date) else panic("that isn't a date") }
 
 pub fn in_month(month: Str) -> YearMonth { YearMonth.parse(month) else panic("that isn't a month") }
@@ -145,12 +159,29 @@ pub fn log_day(traveler: TestClient, date: Str, schools: [Text], note: Str = "")
   _ = traveler.send(Server.days.save(on(date), Edit.of(saved, trip)))
 }
 
+pub fn delete_day(traveler: TestClient, date: Str) {
+  traveler.send(Server.days.delete(Seen.of(traveler.send(Server.days.to_edit(on(date))).saved)))
+}
+
 // Saves three days, which pay 5.8, 0.0 and 15.0 miles.
 pub fn District.log_february(self, traveler: TestClient) {
   log_day(traveler, "2027-02-28", [@alder, @cedar, @alder])
   log_day(traveler, "2027-02-01", [@birch, @cedar], note: "Sound field check")
   log_day(traveler, "2027-02-10", [@birch])
 }
+
+// It pays 5.8 miles.
+pub fn District.log_late_day(self, traveler: TestClient) {
+  log_day(traveler, "2027-02-03", [@birch, @cedar])
+}
+
+// What their screen would send now, with these dates ticked.
+pub fn ticking(traveler: TestClient, date: Str, ticked: [Text]) -> Seen<Repeat> {
+  saved = ticked.map(it => copy traveler.send(Server.days.to_edit(on(it))).saved)
+  Seen.of(Repeat { day: traveler.send(Server.repeats.offer(on(date))).day, ticked: saved })
+}
+
+// ## Claims
 
 // An accepted claim is the latest until a late day is logged.
 pub fn latest_claim(traveler: TestClient, month: YearMonth) -> OwnClaim {
@@ -167,58 +198,29 @@ pub fn send_month(traveler: TestClient, month: Str) {
   traveler.send(Server.claims.send(Seen.of(statement)))
 }
 
-// A traveler who has sent those three days of February, for 20.8 miles.
-pub fn District.claimant(self, name: Str) -> TestClient {
-  traveler = @traveler(name)
-  @log_february(traveler)
-  send_month(traveler, "2027-02")
-  traveler
+// As that claim's screen would have it.
+pub fn as_reviewed(clerk: TestClient, listed: Summary) -> Seen<Submission> {
+  reading = Server.review.one(listed.traveler_id, listed.month, listed.number)
+  Seen.of(clerk.send(reading).submission)
 }
 
-// Her February is accepted, for 22.2 miles and $16.10. The rate is 0.725 from January.
-pub fn District.accepted_ann(self) -> TestClient {
-  @clerk.send(Server.rates.add(in_month("2027-01"), 0.725))
-  ann = @traveler("ann")
-  log_day(ann, "2027-02-10", [@birch])
-  log_day(ann, "2027-02-12", [@birch, @cedar])
-  for date in ["2027-02-14", "2027-02-15"] { log_day(ann, date, [@cedar]) }
-  @send_and_accept(ann, "2027-02")
-  ann
+// The inbox goes by who was invited first, and then by month.
+pub fn first_waiting(clerk: TestClient) -> Seen<Submission> {
+  as_reviewed(clerk, clerk.send(Server.review.inbox()).waiting[0])
 }
 
-// His one day is accepted, for 8.2 miles.
-pub fn District.accepted_bo(self, date: Str = "2027-01-20") -> TestClient {
-  bo = @traveler("bo")
-  log_day(bo, date, [@cedar])
-  @send_and_accept(bo, "{on(date).year_month()}")
-  bo
+pub fn accept_first_waiting(clerk: TestClient) {
+  clerk.send(Server.review.accept(first_waiting(clerk)))
 }
 
-// It pays 5.8 miles.
-pub fn District.log_late_day(self, traveler: TestClient) {
-  log_day(traveler, "2027-02-03", [@birch, @cedar])
+pub fn return_first_waiting(clerk: TestClient, reason: Reason) {
+  clerk.send(Server.review.send_back(first_waiting(clerk), reason))
 }
 
 // No other claim may be waiting.
 pub fn District.send_and_accept(self, traveler: TestClient, month: Str) {
   send_month(traveler, month)
-  @clerk.send(Server.review.accept(seen_by(@clerk)))
-}
-
-pub fn delete_day(traveler: TestClient, date: Str) {
-  traveler.send(Server.days.delete(Seen.of(traveler.send(Server.days.to_edit(on(date))).saved)))
-}
-
-// What their screen would send now, with these dates ticked.
-pub fn ticking(traveler: TestClient, date: Str, ticked: [Text]) -> Seen<Repeat> {
-  saved = ticked.map(it => copy traveler.send(Server.days.to_edit(on(it))).saved)
-  Seen.of(Repeat { day: traveler.send(Server.repeats.offer(on(date))).day, ticked: saved })
-}
-
-// The first claim that's waiting, as the clerk's screen would have it.
-pub fn seen_by(clerk: TestClient) -> Seen<Submission> {
-  first = copy clerk.send(Server.review.inbox()).waiting[0]
-  Seen.of(clerk.send(Server.review.one(first.traveler_id, first.month, first.number)).submission)
+  accept_first_waiting(@clerk)
 }
 
 // Every claim that's ready for payroll, as the clerk's screen would have them ticked.
@@ -233,6 +235,66 @@ pub fn spreadsheet(clerk: TestClient, address: Str) -> List<Text> {
     cells = line.split(',').list()
     (cells[..6] + cells[7..]).join(",")
   })
+}
+
+// ## Where scenes start
+
+// Each is from home and back. The round is to Birch and then Cedar. By a traveler's first list,
+// they pay 5.8, 0.0 and 8.2 miles.
+pub type Outing = round | to_birch | to_cedar
+
+// A new district with the rate, and a traveler who has saved just that day.
+pub fn with_one_day(
+  outing: Outing,
+  date: Str = "2027-02-03",
+  note: Str = "",
+  name: Str = "ann",
+) -> (District, TestClient) {
+  district = new_district()
+  district.set_rate()
+  traveler = district.traveler(name)
+  visited: List<Text> = match outing {
+    :round => [district.birch, district.cedar]
+    :to_birch => [district.birch]
+    :to_cedar => [district.cedar]
+  }
+
+  log_day(traveler, date, visited, note: note)
+  (district, traveler)
+}
+
+// A traveler who has sent those three days of February, for 20.8 miles.
+pub fn District.claimant(self, name: Str) -> TestClient {
+  traveler = @traveler(name)
+  @log_february(traveler)
+  send_month(traveler, "2027-02")
+  traveler
+}
+
+// By her first list, the 12th, 14th and 15th pay 5.8, 8.2 and 8.2 miles. She hasn't sent them.
+pub fn District.ann_in_february(self) -> TestClient {
+  ann = @traveler("ann")
+  log_day(ann, "2027-02-12", [@birch, @cedar])
+  for date in ["2027-02-14", "2027-02-15"] { log_day(ann, date, [@cedar]) }
+  ann
+}
+
+// This sets the rate. Those days and the 10th, which pays nothing, are accepted, for 22.2 miles and
+// $16.10.
+pub fn District.accepted_ann(self) -> TestClient {
+  @set_rate()
+  ann = @ann_in_february()
+  log_day(ann, "2027-02-10", [@birch])
+  @send_and_accept(ann, "2027-02")
+  ann
+}
+
+// His one day is accepted, for 8.2 miles.
+pub fn District.accepted_bo(self, date: Str = "2027-01-20") -> TestClient {
+  bo = @traveler("bo")
+  log_day(bo, date, [@cedar])
+  @send_and_accept(bo, "{on(date).year_month()}")
+  bo
 }
 
 // ## Using a screen

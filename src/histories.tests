@@ -12,8 +12,8 @@ import ../share/trip { Trip }
 import ./claims
 import ./days
 import ./district {
-  District, all_ready, in_month, new_district, on, person, signed_in, spreadsheet, ticking,
-  with_distance,
+  District, all_ready, delete_day, in_month, new_district, on, person, signed_in, spreadsheet,
+  ticking, with_distance,
 }
 import ./homes
 import ./main { play }
@@ -116,10 +116,7 @@ fn Cast.perform(self, step: Action, model: Model) {
       seen = ticking(@travelers[Int(who)], day.iso(), ticked)
       _ = @travelers[Int(who)].send(Server.repeats.save(seen, on(last.iso())))
     }
-    :delete(who, day) => {
-      saved = @travelers[Int(who)].send(Server.days.to_edit(on(day.iso()))).saved
-      @travelers[Int(who)].send(Server.days.delete(Seen.of(saved)))
-    }
+    :delete(who, day) => delete_day(@travelers[Int(who)], day.iso())
     :remeasure(one, other, tenths) =>
       @district.set_distance(@school_id(one), @school_id(other), distance_of(tenths))
     :add_list(who, start, list) =>

@@ -9,8 +9,8 @@ import ../share/trip { Trip }
 import ./claims
 import ./days
 import ./district {
-  delete_day, in_month, latest_claim, log_day, new_district, on, rows_of, seen_by, send_month,
-  signed_in, stats_of,
+  accept_first_waiting, delete_day, first_waiting, in_month, latest_claim, log_day, new_district,
+  on, return_first_waiting, rows_of, send_month, signed_in, stats_of,
 }
 import ./main { play }
 import ./months
@@ -43,13 +43,13 @@ test "accepted dates stay locked, and a late claim keeps its number until it's a
     ann.send(Server.claims.take_back(february, 2))
     log_day(ann, "2027-02-20", [district.cedar])
     send_month(ann, "2027-02")
-    sent = seen_by(clerk).value.statement
+    sent = first_waiting(clerk).value.statement
     expect sent.number == 2
       and sent.days.size == 2
       and sent.miles() == 14.0
       and sent.amount() == 10.15
 
-    clerk.send(Server.review.send_back(seen_by(clerk), "You were on leave."))
+    return_first_waiting(clerk, "You were on leave.")
     for date in ["2027-02-03", "2027-02-20"] {
       expect clerk.send(Server.review.inbox()).returned.size == 1
       delete_day(ann, date)
@@ -93,7 +93,7 @@ test "when a late claim is accepted, taken back, changed and sent at once, no da
     (ann, admin, february) = (district.accepted_ann(), signed_in("admin"), in_month("2027-02"))
     district.log_late_day(ann)
     send_month(ann, "2027-02")
-    seen = seen_by(admin)
+    seen = first_waiting(admin)
     (again, as_third) = (copy seen.value.statement, Statement { ..seen.value.statement, number: 3 })
     another_day = Edit.of(Trip {}, Trip { stops: [:school(district.cedar)] })
     simulate(only: [], () => {
@@ -159,7 +159,7 @@ test "a traveler logs a late day, is reminded of it, and sees which days are in 
     expect tab.count(css("a[href^='/days/']")) == 0
     for label in ["Take it back", "Review and send", "Send to the clerk"] { tab.click(label) }
 
-    clerk.send(Server.review.accept(seen_by(clerk)))
+    accept_first_waiting(clerk)
     tab.reload()
     expect stats_of(tab)
       == ["Payable miles 28.0 $20.31 in 2 claims", "Driven 81.0", "Less commute 53.0", "Days 5"]
@@ -246,7 +246,7 @@ test "a returned late claim that loses its days keeps its history, and needs no 
     ann = district.accepted_ann()
     district.log_late_day(ann)
     send_month(ann, "2027-02")
-    district.clerk.send(Server.review.send_back(seen_by(district.clerk), "You were on leave."))
+    return_first_waiting(district.clerk, "You were on leave.")
     tab = ann.open_tab("/")
     expect tab.texts(css(".reminder")) == ["February 2027, late claim 2, was returned to you."]
     tab.click("February 2027, late claim 2")

@@ -1,17 +1,13 @@
 // A list that's put ahead of later ones doesn't change them, so its traveler is asked first.
 import test_tabs { BrowserTab, TabStorageArea, css }
 import server/scenarios { TestClient, checkpoint }
-import ./district { begin_list, in_month, log_day, new_district, on, pay_in }
+import ./district { begin_list, new_district, on, pay_in, with_one_day }
 import ./homes
 import ./main { play }
-import ./rates
 
 // Bo has Home, Cedar, Home on February 3, and adds Birch as his base from February 1.
 fn with_new_base() -> (TestClient, BrowserTab) {
-  district = new_district()
-  district.clerk.send(Server.rates.add(in_month("2027-01"), 0.725))
-  bo = district.traveler("bo")
-  log_day(bo, "2027-02-03", [district.cedar])
+  (_, bo) = with_one_day(:to_cedar, name: "bo")
   tab = bo.open_tab("/home")
   begin_list(tab, "I have a new base school", "2027-02-01")
   tab.type("Base school", "Birch")

@@ -1,11 +1,10 @@
 import test_tabs { css }
 import server/scenarios { wait }
 import ./district {
-  in_month, invited, log_day, new_district, rows_of, seen_by, send_month, stats_of,
+  accept_first_waiting, invited, log_day, new_district, return_first_waiting, rows_of, send_month,
+  stats_of,
 }
 import ./main { play }
-import ./rates
-import ./review
 
 test "a month shows each day's arithmetic, and adds up only its own days"
     with scenarios, test_tabs {
@@ -86,13 +85,13 @@ test "a traveler's list has each of their months, and reminds them of two"
     with scenarios, test_tabs {
   play(() => {
     district = new_district()
-    district.clerk.send(Server.rates.add(in_month("2027-01"), 0.725))
+    district.set_rate()
     ann = district.claimant("ann")
-    district.clerk.send(Server.review.accept(seen_by(district.clerk)))
+    accept_first_waiting(district.clerk)
     for date in ["2026-12-01", "2027-01-05", "2027-03-01"] { log_day(ann, date, [district.cedar]) }
     log_day(ann, "2026-11-30", [district.dogwood])
     send_month(ann, "2027-01")
-    district.clerk.send(Server.review.send_back(seen_by(district.clerk), "That was a snow day."))
+    return_first_waiting(district.clerk, "That was a snow day.")
     send_month(ann, "2026-12")
 
     tab = ann.open_tab("/")

@@ -6,22 +6,13 @@ import server/scenarios { TestClient }
 import ../share/mileage { Figures }
 import ../share/miles { Payable }
 import ./district {
-  District, begin_list, in_month, latest_claim, log_day, new_district, on, rows_of, seen_by,
+  begin_list, in_month, latest_claim, log_day, new_district, on, return_first_waiting, rows_of,
   send_month, stats_of,
 }
 import ./claims
 import ./homes
 import ./main { play }
-import ./review
 import ./schools
-
-// With her first list alone, these days pay 5.8, 8.2 and 8.2 miles.
-fn ann_in_february(district: District) -> TestClient {
-  ann = district.traveler("ann")
-  log_day(ann, "2027-02-12", [district.birch, district.cedar])
-  for date in ["2027-02-14", "2027-02-15"] { log_day(ann, date, [district.cedar]) }
-  ann
-}
 
 fn miles_in(traveler: TestClient, month: Str) -> Payable? {
   latest_claim(traveler, in_month(month)).statement?.miles()
@@ -33,7 +24,7 @@ test "a returned month pays the same after a later move" with scenarios {
     ann = district.traveler("ann")
     log_day(ann, "2027-01-20", [district.birch, district.cedar])
     send_month(ann, "2027-01")
-    district.clerk.send(Server.review.send_back(seen_by(district.clerk), "Add a note."))
+    return_first_waiting(district.clerk, "Add a note.")
     district.move_house(ann, "2027-02-15")
     expect miles_in(ann, "2027-01") == 5.8
   })
@@ -43,7 +34,7 @@ test "a move changes the days from its date, and the clerk sees one base"
     with scenarios, test_tabs {
   play(() => {
     district = new_district()
-    ann = ann_in_february(district)
+    ann = district.ann_in_february()
     district.move_house(ann, "2027-02-15")
     expect district.move_house(ann, "2027-02-15") fails e
       and e.message == "Another of your lists starts on that date."
@@ -63,7 +54,7 @@ test "a move changes the days from its date, and the clerk sees one base"
 test "a day's editor works from the list in force on its date" with scenarios, test_tabs {
   play(() => {
     district = new_district()
-    ann = ann_in_february(district)
+    ann = district.ann_in_february()
     district.move_house(ann, "2027-02-15")
     tab = ann.open_tab("/days/2027-02-14")
     expect tab.texts(css(".leg, .sum dd")) == ["10.1 mi", "10.1 mi", "20.2", "−12.0", "8.2"]
@@ -76,10 +67,9 @@ test "an accepted month keeps its figures and its arithmetic when its list is re
     with scenarios {
   play(() => {
     district = new_district()
-    ann = ann_in_february(district)
+    ann = district.ann_in_february()
     district.move_house(ann, "2027-02-15")
-    send_month(ann, "2027-02")
-    district.clerk.send(Server.review.accept(seen_by(district.clerk)))
+    district.send_and_accept(ann, "2027-02")
     ann.send(Server.homes.remove(Seen.of(ann.send(Server.homes.mine())[1])))
     expect miles_in(ann, "2027-02") == 26.0
     expect latest_claim(ann, in_month("2027-02")).days[2].figures
@@ -105,7 +95,7 @@ test "when two lists are put on one date as the month is sent, just one gets it,
     with scenarios {
   play(() => {
     district = new_district()
-    (ann, february, date) = (ann_in_february(district), in_month("2027-02"), on("2027-02-14"))
+    (ann, february, date) = (district.ann_in_february(), in_month("2027-02"), on("2027-02-14"))
     district.move_house(ann, "2027-02-15")
     moved = copy ann.send(Server.homes.mine())[1]
     seen = latest_claim(ann, february).statement else panic("it's complete")
@@ -127,7 +117,7 @@ test "a distance that one list lacks isn't borrowed from another, and its travel
     with scenarios, test_tabs {
   play(() => {
     district = new_district()
-    ann = ann_in_february(district)
+    ann = district.ann_in_february()
     district.move_house(ann, "2027-02-15", cedar: none)
     lacks_cedar = "Your distance from home to Cedar, which your list from Feb 15, 2027 lacks."
     tab = ann.open_tab("/months/2027-02")
@@ -148,7 +138,7 @@ test "a distance that one list lacks isn't borrowed from another, and its travel
 test "a dated list is redated and removed, but the first can't be" with scenarios, test_tabs {
   play(() => {
     district = new_district()
-    ann = ann_in_february(district)
+    ann = district.ann_in_february()
     for start in ["2027-02-15", "2027-02-16"] { district.move_house(ann, start) }
     tab = ann.open_tab("/home")
     expect tab.texts(css(".covers")) == [
@@ -183,7 +173,7 @@ test "a correction says which dates it applies to, and changes only those"
     with scenarios, test_tabs {
   play(() => {
     district = new_district()
-    ann = ann_in_february(district)
+    ann = district.ann_in_february()
     district.move_house(ann, "2027-02-15")
     tab = ann.open_tab("/home")
     for (list, dates, was, miles) in [
@@ -209,7 +199,7 @@ test "a traveler adds a move and then a new base, and their claim shows each day
     with scenarios, test_tabs {
   play(() => {
     district = new_district()
-    ann = ann_in_february(district)
+    ann = district.ann_in_february()
     log_day(ann, "2027-02-22", [district.cedar])
     tab = ann.open_tab("/home")
     begin_list(tab, "I moved house", "2027-02-15")

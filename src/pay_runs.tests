@@ -3,8 +3,8 @@ import tasks
 import test_tabs { css }
 import server/scenarios { TestClient, becomes_true, kill, move_clock, start, wait }
 import ./district {
-  all_ready, in_month, log_day, new_district, rename, rows_of, seen_by, send_month, signed_in,
-  spreadsheet, stats_of,
+  accept_first_waiting, all_ready, in_month, log_day, new_district, rename, rows_of, send_month,
+  signed_in, spreadsheet, stats_of,
 }
 import ./main { play }
 import ./rates
@@ -42,7 +42,7 @@ test "a run has only accepted claims, which may be the clerk's own, and changes 
     district.move_in(clerk)
     district.log_february(clerk)
     send_month(clerk, "2027-02")
-    admin.send(Server.review.accept(seen_by(admin)))
+    accept_first_waiting(admin)
     district.log_late_day(ann)
     send_month(ann, "2027-02")
     [own, anns] = all_ready(clerk) else panic("the late claim is still waiting")

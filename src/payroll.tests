@@ -2,17 +2,16 @@ import calls { Edit }
 import test_tabs
 import server/scenarios { anonymous, becomes_true }
 import ./district {
-  District, all_ready, in_month, log_day, new_district, rename, rows_of, seen_by, send_month,
+  District, accept_first_waiting, all_ready, log_day, new_district, rename, rows_of, send_month,
   spreadsheet, stats_of,
 }
 import ./main { play }
 import ./pay_runs
-import ./rates
 
 // Ann's February and Bo's January and February are accepted. Di's February is still waiting.
 fn busy_district() -> District {
   district = new_district()
-  district.clerk.send(Server.rates.add(in_month("2027-02"), 0.725))
+  district.set_rate(from: "2027-02")
   bo = district.traveler("bo")
   for month in ["2027-01", "2027-02"] {
     log_day(bo, "{month}-12", [district.cedar])
@@ -20,9 +19,7 @@ fn busy_district() -> District {
   }
 
   _ = district.claimant("ann")
-  for _ in 0..3 {
-    district.clerk.send(Server.review.accept(seen_by(district.clerk)))
-  }
+  for _ in 0..3 { accept_first_waiting(district.clerk) }
 
   _ = district.claimant("di")
   district
@@ -68,7 +65,7 @@ test "a late claim goes into the next run, and the first downloads just as befor
       "ann,ann@example.com,2027-02,4,22.2,16.10,1,1", "bo,bo@example.com,2027-01,1,8.2,5.95,1,1",
     ]
 
-    clerk.send(Server.review.accept(seen_by(clerk)))
+    accept_first_waiting(clerk)
     expect clerk.send(Server.pay_runs.make(all_ready(clerk))) == 2
     late = "ann,ann@example.com,2027-02,1,5.8,4.21,2,2"
     expect spreadsheet(clerk, "/payroll/runs/2") == [late]

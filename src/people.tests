@@ -2,7 +2,7 @@ import calls { Edit }
 import test_tabs { css, open_tab }
 import server/scenarios { TestClient, anonymous, checkpoint }
 import ./district {
-  in_month, invited, mailed_code, new_district, person, rename, seen_by, signed_in,
+  accept_first_waiting, in_month, invited, mailed_code, new_district, person, rename, signed_in,
 }
 import ./main { play }
 import ./people
@@ -55,7 +55,7 @@ test "a corrected name shows on an accepted claim, its history and the spreadshe
   play(() => {
     district = new_district()
     (clerk, ann) = (copy district.clerk, district.claimant("ann"))
-    clerk.send(Server.review.accept(seen_by(clerk)))
+    accept_first_waiting(clerk)
     reading = Server.review.one(person(clerk, "ann").id, in_month("2027-02"), 1)
     (was, sheet) = (clerk.send(reading), clerk.get("/payroll/2027-02").body)
 

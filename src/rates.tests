@@ -28,7 +28,7 @@ test "a clerk adds and removes rates, and sees which is current" with scenarios,
 test "a month gets the latest rate that had started by then" with scenarios, test_tabs {
   play(() => {
     district = new_district()
-    district.clerk.send(Server.rates.add(in_month("2027-01"), 0.725))
+    district.set_rate()
     district.clerk.send(Server.rates.add(in_month("2027-03"), 0.8))
     expect district.clerk.send(Server.rates.add(in_month("2027-03"), 0.9)) fails e
       and e.message.contains("already starts")

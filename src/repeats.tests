@@ -3,23 +3,13 @@ import tasks
 import test_tabs { BrowserTab, css }
 import server/scenarios { TestClient, becomes_true, kill, start, wait }
 import ./district {
-  District, delete_day, in_month, latest_claim, log_day, new_district, on, pay_in, seen_by,
-  send_month, tick_stops, ticking,
+  accept_first_waiting, delete_day, in_month, latest_claim, log_day, new_district, on, pay_in,
+  send_month, tick_stops, ticking, with_one_day,
 }
 import ./main { play }
 import ./months
-import ./rates
 import ./review
 import ./claims
-
-// The rate is 0.725 from January, and Ann has the round on `date`, which pays 5.8 miles.
-fn with_round(date: Str = "2027-02-03", note: Str = "") -> (District, TestClient) {
-  district = new_district()
-  district.clerk.send(Server.rates.add(in_month("2027-01"), 0.725))
-  ann = district.traveler("ann")
-  log_day(ann, date, [district.birch, district.cedar], note: note)
-  (district, ann)
-}
 
 // Each day that isn't accepted, as in "3: 5.8", with any note.
 fn days_in(traveler: TestClient, month: Str) -> List<Text> {
@@ -33,7 +23,7 @@ const february_end = on("2027-02-28")
 test "just the ticked dates get the route, with no note, and they outlast a restart"
     with scenarios {
   play(() => {
-    (district, ann) = with_round(note: "Sound field check")
+    (district, ann) = with_one_day(:round, note: "Sound field check")
     log_day(ann, "2027-02-24", [district.cedar], note: "Replaced")
     seen = ticking(ann, "2027-02-03", ["2027-02-24", "2027-02-10", "2027-02-24"])
 
@@ -50,7 +40,7 @@ test "just the ticked dates get the route, with no note, and they outlast a rest
 
 test "nothing is saved unless a date is ticked, and every ticked one is listed" with scenarios {
   play(() => {
-    (_, ann) = with_round()
+    (_, ann) = with_one_day(:round)
     expect ann.send(Server.repeats.save(ticking(ann, "2027-02-03", []), february_end)) fails e
       and e.message == "Tick at least one date."
     for stray in ["2027-01-27", "2027-02-03", "2027-02-11", "2027-02-24", "2027-03-03"] {
@@ -68,7 +58,7 @@ test "nothing is saved unless a date is ticked, and every ticked one is listed" 
 test "a last date can't be over 13 weeks on, or after today in the district's time zone"
     with scenarios {
   play(() => {
-    (district, ann) = with_round(date: "2026-11-04")
+    (district, ann) = with_one_day(:round, date: "2026-11-04")
     november = ticking(ann, "2026-11-04", ["2027-02-03"])
     expect ann.send(Server.repeats.save(november, on("2027-02-04"))) fails e
       and e.message.contains("13 weeks")
@@ -90,7 +80,7 @@ type Meanwhile = new_route | new_note | deleted
 test "nothing is saved if the repeated day or a ticked date has changed" with scenarios {
   (date, change) = (each("2027-02-03", "2027-02-17", "2027-02-24"), each(Meanwhile.all))
   play(() => {
-    (district, ann) = with_round()
+    (district, ann) = with_one_day(:round)
     log_day(ann, "2027-02-24", [district.birch, district.cedar])
     seen = ticking(ann, "2027-02-03", ["2027-02-10", "2027-02-17", "2027-02-24"])
     match change {
@@ -109,14 +99,14 @@ test "nothing is saved if the repeated day or a ticked date has changed" with sc
 test "a locked date is never saved, and a free one in an accepted month makes a late claim"
     with scenarios {
   play(() => {
-    (district, ann) = with_round(date: "2027-01-20")
+    (district, ann) = with_one_day(:round, date: "2027-01-20")
     log_day(ann, "2027-02-03", [district.cedar])
     free = ticking(ann, "2027-01-20", ["2027-01-27", "2027-02-10"])
     send_month(ann, "2027-02")
     expect ann.send(Server.repeats.save(free, february_end)) fails e
       and e.message.starts_with("February 2027 is with the clerk.")
 
-    district.clerk.send(Server.review.accept(seen_by(district.clerk)))
+    accept_first_waiting(district.clerk)
     accepted = ticking(ann, "2027-01-20", ["2027-01-27", "2027-02-03"])
     expect ann.send(Server.repeats.save(accepted, february_end)) fails e
       and e.message.contains("accepted claim")
@@ -131,7 +121,7 @@ test "a locked date is never saved, and a free one in an accepted month makes a 
 test "of a repeat, a new day and sending the month, all at once, none undoes another unseen"
     with scenarios {
   play(() => {
-    (district, ann) = with_round()
+    (district, ann) = with_one_day(:round)
     seen = ticking(ann, "2027-02-03", ["2027-02-10", "2027-02-17"])
     by_hand = Edit.of(Trip {}, Trip { stops: [:school(district.cedar)] })
     statement = latest_claim(ann, in_month("2027-02")).statement else panic("it's ready")
@@ -179,7 +169,7 @@ fn report(tab: BrowserTab) -> List<Text> { tab.texts(css(".repeat[role=status] p
 
 test "a day is repeated to the end of its month, as ordinary days" with scenarios, test_tabs {
   play(() => {
-    (district, ann) = with_round(note: "Sound field check")
+    (district, ann) = with_one_day(:round, note: "Sound field check")
     expect not ann.open_tab("/days/2027-02-04").is_visible("Repeat weekly")
     tab = open_repeat(ann)
     expect tab.is_visible("Home → Birch → Cedar → Home") and tab.value("Last date") == "2027-02-28"
@@ -198,7 +188,7 @@ test "a day is repeated to the end of its month, as ordinary days" with scenario
 
 test "a date that has a day is replaced only if it's ticked" with scenarios, test_tabs {
   play(() => {
-    (district, ann) = with_round()
+    (district, ann) = with_one_day(:round)
     log_day(ann, "2027-02-17", [district.cedar], note: "Spare parts")
     tab = open_repeat(ann)
     expect listed(tab) == [
@@ -226,7 +216,7 @@ test "a date that has a day is replaced only if it's ticked" with scenarios, tes
 
 test "each repeated day pays by the list in force on its own date" with scenarios, test_tabs {
   play(() => {
-    (district, ann) = with_round(date: "2027-01-20")
+    (district, ann) = with_one_day(:round, date: "2027-01-20")
     district.move_house(ann, "2027-02-01")
     tab = open_repeat(ann, date: "2027-01-20")
     tab.type("Last date", "2027-02-10")
@@ -275,7 +265,7 @@ test "a day that doesn't start from home is repeated so, as far as today"
 test "a day is repeated for up to 13 weeks, and only as far as is listed"
     with scenarios, test_tabs {
   play(() => {
-    (_, ann) = with_round(date: "2026-11-04")
+    (_, ann) = with_one_day(:round, date: "2026-11-04")
     tab = open_repeat(ann, date: "2026-11-04")
     tab.click("Wed, Nov 11")
     tab.type("Last date", "2027-02-03")
@@ -302,7 +292,7 @@ test "a list that's out of date saves nothing, and then shows the new day untick
     with scenarios, test_tabs {
   timing = each(Timing.all)
   play(() => {
-    (district, ann) = with_round()
+    (district, ann) = with_one_day(:round)
     tab = open_repeat(ann)
     if timing == :while_saving {
       tab.set_network(:late_request(5s), only: "repeats/save")
@@ -326,7 +316,7 @@ test "a list that's out of date saves nothing, and then shows the new day untick
 test "a new route for the repeated day stops the next save, and deleting it ends the list"
     with scenarios, test_tabs {
   play(() => {
-    (district, ann) = with_round()
+    (district, ann) = with_one_day(:round)
     tab = open_repeat(ann)
     log_day(ann, "2027-02-03", [district.cedar])
     expect becomes_true(5s, () => tab.is_visible("Home → Cedar → Home"))
@@ -339,7 +329,7 @@ test "a new route for the repeated day stops the next save, and deleting it ends
 
 test "a change to an unticked date stops nothing, and never ticks it" with scenarios, test_tabs {
   play(() => {
-    (district, ann) = with_round()
+    (district, ann) = with_one_day(:round)
     log_day(ann, "2027-02-17", [district.cedar])
     tab = open_repeat(ann)
     tab.click("Wed, Feb 24")
@@ -354,7 +344,7 @@ test "a change to an unticked date stops nothing, and never ticks it" with scena
 test "a date that a new day has unticked stays so when that day is deleted"
     with scenarios, test_tabs {
   play(() => {
-    (district, ann) = with_round()
+    (district, ann) = with_one_day(:round)
     tab = open_repeat(ann)
     log_day(ann, "2027-02-17", [district.cedar])
     expect becomes_true(5s, () => listed(tab)[1].starts_with("[ ] Wed, Feb 17 Already has"))
@@ -372,7 +362,7 @@ test "a date that a new day has unticked stays so when that day is deleted"
 test "so does one whose day is changed back, or whose month is taken back"
     with scenarios, test_tabs {
   play(() => {
-    (district, ann) = with_round()
+    (district, ann) = with_one_day(:round)
     log_day(ann, "2027-02-17", [district.cedar], note: "Spare parts")
     tab = open_repeat(ann)
     tab.click(checkbox(1))
@@ -398,7 +388,7 @@ test "ticking a date doesn't let a new route, or a later change, go unnoticed"
     with scenarios, test_tabs {
   (changed_date, is_tick_first) = each(("2027-02-03", false), ("2027-02-17", true))
   play(() => {
-    (district, ann) = with_round()
+    (district, ann) = with_one_day(:round)
     tab = open_repeat(ann)
     tab.click("Wed, Feb 10")
     if is_tick_first { tab.click("Wed, Feb 10") }
@@ -417,7 +407,7 @@ type Departure = reload | link_and_back
 test "a tick from before leaving the screen doesn't pass to a newer day" with scenarios, test_tabs {
   departure = each(Departure.all)
   play(() => {
-    (district, ann) = with_round()
+    (district, ann) = with_one_day(:round)
     log_day(ann, "2027-02-17", [district.cedar])
     tab = open_repeat(ann)
     tab.click(checkbox(1))
@@ -432,7 +422,7 @@ test "a tick from before leaving the screen doesn't pass to a newer day" with sc
 test "a locked date is listed with the reason, and the others are still saved"
     with scenarios, test_tabs {
   play(() => {
-    (district, ann) = with_round(date: "2026-12-30")
+    (district, ann) = with_one_day(:round, date: "2026-12-30")
     log_day(ann, "2027-01-06", [district.cedar])
     district.send_and_accept(ann, "2027-01")
     log_day(ann, "2027-02-01", [district.cedar])
@@ -459,7 +449,7 @@ test "a locked date is listed with the reason, and the others are still saved"
 test "a day is repeated while a distance is missing, and its miles follow"
     with scenarios, test_tabs {
   play(() => {
-    (district, ann) = with_round()
+    (district, ann) = with_one_day(:round)
     district.set_distance(district.birch, district.cedar, none)
     tab = open_repeat(ann)
     for label in [save_button, "February 2027"] { tab.click(label) }
@@ -485,7 +475,7 @@ type Step = toggle(Wednesday) | log(Wednesday) | delete(Wednesday) | send | take
 type Steps = List<Step> where it.size <= 10
 
 fn play_under_list(steps: [Step]) {
-  (district, ann) = with_round(date: "2027-01-20")
+  (district, ann) = with_one_day(:round, date: "2027-01-20")
   log_day(ann, "2027-02-01", [district.cedar])
   tab = open_repeat(ann, date: "2027-01-20")
   tab.type("Last date", "2027-02-10")

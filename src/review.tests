@@ -4,10 +4,9 @@ import test_tabs { css }
 import server/scenarios { becomes_true, kill, move_clock, start }
 import ../share/home_form { HomeForm }
 import ./claims
-import ./days
 import ./district {
-  in_month, invited, latest_claim, log_day, new_district, on, rows_of, seen_by, send_month,
-  signed_in, stats_of, with_distance,
+  delete_day, first_waiting, in_month, invited, latest_claim, log_day, new_district,
+  return_first_waiting, rows_of, send_month, signed_in, stats_of, with_distance,
 }
 import ./homes
 import ./main { play }
@@ -18,7 +17,7 @@ test "an accepted claim never changes, whatever happens afterward" with scenario
   play(() => {
     district = new_district()
     (clerk, ann, february) = (copy district.clerk, district.claimant("ann"), in_month("2027-02"))
-    seen = seen_by(clerk)
+    seen = first_waiting(clerk)
     clerk.send(Server.review.accept(seen))
     reading = Server.review.one(seen.value.traveler_id, february, 1)
     (anns_view, clerks_view) = (latest_claim(ann, february), clerk.send(reading))
@@ -58,7 +57,7 @@ test "a clerk can't accept figures that they haven't seen" with scenarios {
   play(() => {
     district = new_district()
     ann = district.claimant("ann")
-    stale = seen_by(district.clerk)
+    stale = first_waiting(district.clerk)
     ann.send(Server.claims.take_back(in_month("2027-02"), 1))
     expect district.clerk.send(Server.review.accept(stale)) fails e
       and e.message.contains("taken this claim back")
@@ -78,7 +77,7 @@ test "only another clerk can decide on a claim" with scenarios {
     district.move_in(district.clerk)
     district.log_february(district.clerk)
     send_month(district.clerk, "2027-02")
-    (seen, bo) = (seen_by(district.clerk), invited("bo"))
+    (seen, bo) = (first_waiting(district.clerk), invited("bo"))
     for deciding in [Server.review.accept(seen), Server.review.send_back(seen, "No")] {
       expect district.clerk.send(deciding) fails e and e.message.contains("your own claim")
       expect bo.send(deciding) fails e and e.kind is :forbidden
@@ -94,7 +93,7 @@ test "when two clerks and the traveler act at once, just one of them takes effec
   play(() => {
     district = new_district()
     (ann, admin, february) = (district.claimant("ann"), signed_in("admin"), in_month("2027-02"))
-    seen = seen_by(admin)
+    seen = first_waiting(admin)
     simulate(only: [], () => {
       (accepting, returning, _) = tasks.all(
         () => district.clerk.post_call(Server.review.accept(seen)),
@@ -114,10 +113,10 @@ test "a returned month leaves the clerk's list when its last day is deleted" wit
   play(() => {
     district = new_district()
     ann = district.claimant("ann")
-    district.clerk.send(Server.review.send_back(seen_by(district.clerk), "You were on leave."))
+    return_first_waiting(district.clerk, "You were on leave.")
     for date in ["2027-02-01", "2027-02-10", "2027-02-28"] {
       expect district.clerk.send(Server.review.inbox()).returned.size == 1
-      ann.send(Server.days.delete(Seen.of(ann.send(Server.days.to_edit(on(date))).saved)))
+      delete_day(ann, date)
     }
 
     expect district.clerk.send(Server.review.inbox()).returned.is_empty()
@@ -130,7 +129,7 @@ test "a claim is returned with a reason, mended, sent again and accepted"
     with scenarios, test_tabs {
   play(() => {
     district = new_district()
-    district.clerk.send(Server.rates.add(in_month("2027-01"), 0.725))
+    district.set_rate()
     ann = district.claimant("ann")
     (office, car) = (district.clerk.open_tab("/"), ann.open_tab("/months/2027-02"))
     expect office.texts(css(".waiting")) == ["1"]
@@ -180,7 +179,7 @@ test "the clerk is told if a claim's own distances or rate have changed" with sc
     if each(true, false) {
       district.set_distance(district.birch, district.cedar, 6.2)
     } else {
-      district.clerk.send(Server.rates.add(in_month("2027-02"), 0.725))
+      district.set_rate(from: "2027-02")
     }
 
     tab.reload()
@@ -220,7 +219,7 @@ test "a claim that goes out of date while the clerk is asked is accepted only on
     if each(true, false) {
       district.set_distance(district.birch, district.cedar, 0.2)
     } else {
-      district.clerk.send(Server.rates.add(february, 0.725))
+      district.set_rate(from: "2027-02")
     }
 
     tab.show()
@@ -256,7 +255,7 @@ test "the inbox lists waiting claims and then returned ones, each with its date"
     district = new_district()
     _ = district.claimant("ann")
     move_clock(48h)
-    district.clerk.send(Server.review.send_back(seen_by(district.clerk), "Check the 10th."))
+    return_first_waiting(district.clerk, "Check the 10th.")
     move_clock(24h)
     bo = district.traveler("bo")
     log_day(bo, "2027-03-02", [district.cedar])
@@ -318,9 +317,7 @@ test "the clerk is warned of a claim with no amount, until it's sent again with 
     with scenarios, test_tabs {
   play(() => {
     district = new_district()
-    ann = district.traveler("ann")
-    log_day(ann, "2027-02-12", [district.birch, district.cedar])
-    for date in ["2027-02-14", "2027-02-15"] { log_day(ann, date, [district.cedar]) }
+    ann = district.ann_in_february()
     send_month(ann, "2027-02")
     tab = district.clerk.open_tab("/claims")
     tab.click("ann, February 2027")
@@ -329,8 +326,8 @@ test "the clerk is warned of a claim with no amount, until it's sent again with 
     expect tab.is_visible("Accept 22.2 miles for ann?") and tab.has_text(css("dialog"), no_amount)
     tab.click("Cancel")
 
-    district.clerk.send(Server.rates.add(in_month("2027-01"), 0.725))
-    district.clerk.send(Server.review.send_back(seen_by(district.clerk), "There's a rate now."))
+    district.set_rate()
+    return_first_waiting(district.clerk, "There's a rate now.")
     tab.reload()
     expect tab.count(css(".alert")) == 0
     send_month(ann, "2027-02")
@@ -350,14 +347,14 @@ test "the clerk is warned in both places exactly when accepting leaves payroll's
   play(() => {
     district = new_district()
     clerk = copy district.clerk
-    if rate_from is some(month) { clerk.send(Server.rates.add(in_month(month), 0.725)) }
+    if rate_from is some(month) { district.set_rate(from: month) }
     _ = district.claimant("ann")
     if rates_change {
       for saved in clerk.send(Server.rates.list()) {
         clerk.send(Server.rates.remove(Seen.of(saved)))
       }
 
-      if rate_from is none { clerk.send(Server.rates.add(in_month("2027-02"), 0.725)) }
+      if rate_from is none { district.set_rate(from: "2027-02") }
     }
 
     tab = clerk.open_tab("/claims")

@@ -1,9 +1,11 @@
 import calls { Edit }
 import test_tabs { BrowserTab, css }
 import server/scenarios
-import ./district { invited, log_day, new_district, seen_by, signed_in, with_distance }
+import ./district {
+  accept_first_waiting, invited, log_day, new_district, return_first_waiting, signed_in,
+  with_distance,
+}
 import ./main { play }
-import ./review
 
 test "a clerk adds schools, which are listed by name" with scenarios, test_tabs {
   play(() => {
@@ -157,10 +159,10 @@ test "the clerk isn't asked for a distance that only a sent or accepted month dr
     district.set_distance(district.birch, district.cedar, none)
     expect clerk.send(Server.schools.needed()).is_empty()
     if each(true, false) {
-      clerk.send(Server.review.accept(seen_by(clerk)))
+      accept_first_waiting(clerk)
       expect clerk.send(Server.schools.needed()).is_empty()
     } else {
-      clerk.send(Server.review.send_back(seen_by(clerk), "That road is closed."))
+      return_first_waiting(clerk, "That road is closed.")
       expect clerk.send(Server.schools.needed()) == [pair_of(district.birch, district.cedar)]
     }
   })

@@ -3,23 +3,14 @@ import random
 import test_tabs { BrowserTab, css }
 import server/scenarios { TestClient, becomes_true, wait }
 import ./district {
-  District, in_month, latest_claim, log_day, new_district, rows_of, seen_by, signed_in, tick_stops,
+  accept_first_waiting, in_month, latest_claim, log_day, rows_of, signed_in, tick_stops,
+  with_one_day,
 }
 import ./claims
 import ./main { play }
-import ./rates
 import ./review
 
 const send_button = "Send to the clerk"
-
-// The rate is 0.725 from January, and Ann has Home, Birch, Home on February 3, which pays nothing.
-fn with_short_day() -> (District, TestClient) {
-  district = new_district()
-  district.clerk.send(Server.rates.add(in_month("2027-01"), 0.725))
-  ann = district.traveler("ann")
-  log_day(ann, "2027-02-03", [district.birch])
-  (district, ann)
-}
 
 fn tick(tab: BrowserTab, date: Str, school: Str) {
   tab.visit("/days/{date}")
@@ -33,7 +24,7 @@ fn follow(tab: BrowserTab, day: Str) { tab.click(css(".unsaved-days a", text: da
 test "a month and its preview link to its unsaved days, until they're saved or discarded"
     with scenarios, test_tabs {
   play(() => {
-    (district, ann) = with_short_day()
+    (district, ann) = with_one_day(:to_birch)
     tab = ann.open_tab("/")
     tick(tab, "2027-01-27", "Birch")
     tick(tab, "2027-02-10", "Cedar")
@@ -70,7 +61,7 @@ test "a month and its preview link to its unsaved days, until they're saved or d
 test "sending asks about an unsaved stop first, and then sends only what's saved"
     with scenarios, test_tabs {
   play(() => {
-    (district, ann) = with_short_day()
+    (district, ann) = with_one_day(:to_birch)
     (tab, office) = (ann.open_tab("/"), district.clerk.open_tab("/claims"))
     tick(tab, "2027-02-03", "Cedar")
     for label in ["February 2027", "Review and send", send_button] { tab.click(label) }
@@ -92,7 +83,7 @@ test "sending asks about an unsaved stop first, and then sends only what's saved
 test "a day that's changed in another tab while the question is open is asked about too"
     with scenarios, test_tabs {
   play(() => {
-    (district, ann) = with_short_day()
+    (district, ann) = with_one_day(:to_birch)
     (tab, other) = (ann.open_tab("/months/2027-02/send"), ann.open_tab("/"))
     tick(other, "2027-02-03", "Cedar")
     tab.click(send_button)
@@ -112,7 +103,7 @@ test "a day is named even if the device couldn't store it, or she tried to save 
   set_time_limit(2m)
   mishap = each(Mishap.all)
   play(() => {
-    tab = with_short_day().1.open_tab("/days/2027-02-03")
+    tab = with_one_day(:to_birch).1.open_tab("/days/2027-02-03")
     tab.set_storage_full(mishap == :storage_is_full)
     tab.click(if mishap == :save_is_refused { "Remove stop 1, Birch" } else { "Cedar" })
     if mishap == :save_fails { tab.set_network(:offline) }
@@ -177,7 +168,7 @@ fn type_note(tab: BrowserTab, day: Day, note: Str) {
 }
 
 fn play_steps(steps: [Step]) {
-  (district, ann) = with_short_day()
+  (district, ann) = with_one_day(:to_birch)
   (tab, preview) = (ann.open_tab("/months/2027-02"), ann.open_tab("/months/2027-02/send"))
   var model = Model {}
   for i, step in steps {
@@ -226,7 +217,7 @@ fn play_steps(steps: [Step]) {
         model.sent = []
       }
       :accept => {
-        district.clerk.send(Server.review.accept(seen_by(district.clerk)))
+        accept_first_waiting(district.clerk)
         model.accepted.extend(model.sent)
         model.sent = []
       }

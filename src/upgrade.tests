@@ -4,12 +4,10 @@
 import server/scenarios { kill, move_clock, start }
 import ../share/mileage { Figures }
 import ./district {
-  all_ready, in_month, latest_claim, log_day, seen_by, send_month, signed_in, spreadsheet,
+  accept_first_waiting, all_ready, find_district, in_month, latest_claim, signed_in, spreadsheet,
 }
 import ./main { play_on }
 import ./pay_runs
-import ./review
-import ./schools
 
 const snapshot: [u8] = embed "old_data/state.0"
 const journal: [u8] = embed "old_data/state.1"
@@ -50,11 +48,10 @@ test "an old claim is number 1, with the same figures, arithmetic and history" w
     expect clerk.send(Server.pay_runs.ready()).map(it => "{it.traveler} {it.number} {it.miles}")
       == ["ann 1 22.2"]
 
-    clerk.send(Server.review.accept(seen_by(clerk)))
-    ids = clerk.send(Server.schools.current()).schools.map(school => school.id)
-    log_day(ann, "2027-02-03", ids[1..3])
-    send_month(ann, "2027-02")
-    clerk.send(Server.review.accept(seen_by(clerk)))
+    accept_first_waiting(clerk)
+    district = find_district(clerk)
+    district.log_late_day(ann)
+    district.send_and_accept(ann, "2027-02")
     _ = clerk.send(Server.pay_runs.make(all_ready(clerk)))
     expect spreadsheet(clerk, "/payroll/runs/1") == [
       "ann,ann@example.com,2027-02,4,22.2,16.10,1,1",

@@ -4,12 +4,11 @@ import test_tabs { BrowserTab, css }
 import server/scenarios { TestClient }
 import ../share/home_form { HomeForm }
 import ./district {
-  District, all_ready, in_month, log_day, new_district, on, rename, send_month, signed_in,
+  District, all_ready, as_reviewed, log_day, new_district, on, rename, send_month, signed_in,
 }
 import ./homes
 import ./main { play }
 import ./pay_runs
-import ./rates
 import ./review
 
 // February is in a run, its late claim is ready, and January is waiting, with two bases.
@@ -84,7 +83,7 @@ const widest_name = "W".repeat(30)
 // ticked, for 38,992.6 miles and $28,269.64, and then a late claim of the same that was returned.
 fn crowded_district() -> (District, TestClient, TestClient) {
   district = new_district()
-  district.clerk.send(Server.rates.add(in_month("2026-09"), 0.725))
+  district.set_rate(from: "2026-09")
   (ann, bo) = (ann_with_three_claims(district), district.traveler("bo"))
   admin = signed_in("admin")
   district.set_distance(district.alder, district.birch, 999.9)
@@ -95,9 +94,7 @@ fn crowded_district() -> (District, TestClient, TestClient) {
     send_month(bo, "2026-09")
     waiting = admin.send(Server.review.inbox()).waiting.first_where(it => it.traveler == "bo")
       else panic("it was just sent")
-    seen = Seen.of(
-      admin.send(Server.review.one(waiting.traveler_id, waiting.month, waiting.number)).submission
-    )
+    seen = as_reviewed(admin, waiting)
 
     if waiting.number == 1 {
       district.clerk.send(Server.review.accept(seen))
