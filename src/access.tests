@@ -207,7 +207,7 @@ test "nobody else can tell what's in a month that's unsent or taken back" with s
 }
 
 // Ann's February is accepted, and she then lives 7.7 miles farther from every school in one world.
-test "nor does a late claim, or its pay run, tell how far away its traveler lives" with scenarios {
+test "a late claim and its pay run don't tell how far away its traveler lives" with scenarios {
   set_time_limit(5m)
   two_worlds.run(play, worlds => {
     district = new_district()

@@ -209,7 +209,7 @@ test "on a phone, a day can be saved without scrolling" with scenarios, test_tab
   })
 }
 
-test "so it can either way up, with any number of schools, and the button hides nothing"
+test "Save day is in view and hides nothing on a phone either way up, with any number of schools"
     with scenarios, test_tabs {
   set_time_limit(2m)
   (width, height) = each((320, 568), (390, 844), (844, 390))

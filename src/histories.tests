@@ -432,7 +432,8 @@ test "travelers, the clerk and payroll always get what the model says" (steps: A
 }
 
 // A generated history seldom has this many steps that depend on each other.
-test "so they do as claims go through every status, while all around them changes" with scenarios {
+test "the server matches the model as claims go through every status, while all around them changes"
+    with scenarios {
   play_history([
     :send_back(:cy, :ann, :december),
     :remeasure(:birch, :cedar, none),
@@ -464,8 +465,7 @@ test "so they do as claims go through every status, while all around them change
   ])
 }
 
-test "and as lists are added, corrected, redated and removed under months of every status"
-    with scenarios {
+test "the server matches the model as lists change under months of every status" with scenarios {
   play_history([
     :add_list(:cy, :far_ahead, FromHome { base: :dogwood, miles: [none, none, none, 0] }),
     :add_list(:ann, :november_30, FromHome { base: :cedar, miles: [10, none, 20, none] }),
@@ -491,7 +491,7 @@ test "and as lists are added, corrected, redated and removed under months of eve
   ])
 }
 
-test "and as late claims follow one another" with scenarios {
+test "the server matches the model as late claims follow one another" with scenarios {
   play_history([
     :accept(:admin, :cy, :january),
     :send(:cy, :january),
@@ -521,7 +521,8 @@ test "and as late claims follow one another" with scenarios {
   ])
 }
 
-test "and as days are repeated across months, lists and claims of every status" with scenarios {
+test "the server matches the model as days are repeated across months, lists and claims"
+    with scenarios {
   play_history([
     :repeat(:ann, :december_31, :january_31, none),
     :repeat(:ann, :december_18, :january_31, none),
@@ -547,7 +548,7 @@ test "and as days are repeated across months, lists and claims of every status" 
   ])
 }
 
-test "and as claims go into pay runs" with scenarios {
+test "the server matches the model as claims go into pay runs" with scenarios {
   play_history([
     :make_run(:cy, []),
     :make_run(:cy, [(:cy, :december, 1), (:ann, :december, 1)]),

@@ -58,8 +58,7 @@ test "a distance from home reaches no log, and isn't kept on the device" with sc
   })
 }
 
-test "nor does a dated list's distance or date reach a log or an address"
-    with scenarios, test_tabs {
+test "a dated list's distances and date reach no log or address" with scenarios, test_tabs {
   play(() => {
     (tab, since) = (new_district().traveler("ann").open_tab("/home"), checkpoint())
     begin_list(tab, "I moved house", "2019-07-23")

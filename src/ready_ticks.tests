@@ -158,7 +158,7 @@ test "a claim is unticked from when this clerk unticks it, until they tick it, p
 }
 
 // Back first shows the list as it was at that visit, without the newer claim.
-test "so it is when all are unticked, and on going back to before it was accepted"
+test "a claim stays unticked when all are, and on going back to before it was accepted"
     with scenarios, test_tabs {
   set_time_limit(5m)
   play(() => play_steps([

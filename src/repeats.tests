@@ -359,7 +359,7 @@ test "a date that a new day has unticked stays so when that day is deleted"
   })
 }
 
-test "so does one whose day is changed back, or whose month is taken back"
+test "an unticked date stays so when its day is changed back, or its month is taken back"
     with scenarios, test_tabs {
   play(() => {
     (district, ann) = with_one_day(:round)
@@ -527,7 +527,8 @@ test "a date is ticked only from the start, or from her tick, until she or a cha
   play(() => play_under_list(steps))
 }
 
-test "so it is if the repeated day is deleted and logged again" with scenarios, test_tabs {
+test "an unticked date stays so when the repeated day is deleted and logged again"
+    with scenarios, test_tabs {
   play(() => play_under_list([
     :toggle(:third),
     :delete(:source),

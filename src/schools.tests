@@ -33,7 +33,8 @@ test "a school's name can't be mistaken for another stop's" with scenarios, test
   })
 }
 
-test "nor can one that differs only in what a screen doesn't show" with scenarios {
+test "a school's name is refused if it differs from a stop's only in what a screen doesn't show"
+    with scenarios {
   play(() => {
     admin = signed_in("admin")
     _ = admin.send(Server.schools.add("Oak Hill"))
@@ -182,7 +183,7 @@ test "the chart's columns stay together on a wide screen" with scenarios, test_t
   })
 }
 
-test "so they do for any number of schools, and a chart that's too wide scrolls by itself"
+test "the chart's columns stay together for any number of schools, and a wide one scrolls by itself"
     with scenarios, test_tabs {
   set_time_limit(2m)
   count = each(1, 2, 8, 30)

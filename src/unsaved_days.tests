@@ -238,7 +238,8 @@ test "just this device's unsaved days that aren't locked are named, and asked ab
 }
 
 // A drawn history seldom gets as far as a late claim.
-test "so they are for a late claim, wherever they were typed" with scenarios, test_tabs {
+test "a late claim's unsaved days are named and asked about, whichever tab they were typed in"
+    with scenarios, test_tabs {
   set_time_limit(5m)
   play(() => play_steps([
     :change(:last, :tab_that_closes),

@@ -138,7 +138,7 @@ test "no list of claims loses a name or a figure, whatever the width" with scena
   })
 }
 
-test "nor does any list of days" with scenarios, test_tabs {
+test "no list of days loses a figure, whatever the width" with scenarios, test_tabs {
   set_time_limit(5m)
   play(() => {
     (district, ann, bo) = crowded_district()

@@ -32,7 +32,7 @@ fn Form.entries(self, tab: BrowserTab) -> List<Text> {
 }
 
 // A test's tab says no when it's asked at a link, but always agrees to a reload.
-test "what's entered comes back, or the person is asked before they leave"
+test "what's entered in a form comes back, or the person is asked before they leave it"
     with scenarios, test_tabs {
   (form, departure) = (each(Form.all), each(Departure.all))
   play(() => {
