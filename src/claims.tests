@@ -8,7 +8,7 @@ import ../share/trip { Trip }
 import ./days
 import ./district {
   delete_day, first_waiting, in_month, latest_claim, log_day, new_district, on, rows_of, send_month,
-  stats_of, with_distance,
+  stats_of, with_distance, with_one_day,
 }
 import ./main { play }
 import ./review
@@ -221,6 +221,31 @@ test "the preview names each day that doesn't start and end at home" with scenar
 
     expect ann.open_tab("/months/2027-02/send").texts(css(".alert"))[0]
       == commute_warning("Tue, Feb 2; Thu, Feb 4; Fri, Feb 5")
+  })
+}
+
+test "a month that's all accepted, or has no day, offers nothing to send"
+    with scenarios, test_tabs {
+  play(() => {
+    (district, ann) = with_one_day(:round, date: "2027-03-01")
+    tab = ann.open_tab("/months/2027-03")
+    expect tab.is_visible("Today's stops")
+    district.send_and_accept(ann, "2027-03")
+    tab.reload()
+    expect not tab.is_visible("Today's stops") and not tab.is_visible("Review and send")
+
+    for (month, heading, why) in [
+      ("2027-03", "Send March 2027", "This month has been sent."),
+      (
+        "2027-01",
+        "Send January 2027",
+        "This month can't be sent until it has a day, and no distance is missing.",
+      ),
+    ] {
+      tab.visit("/months/{month}/send")
+      expect tab.texts(css("h1, .alert")) == [heading, why]
+      expect not tab.is_visible("Send to the clerk")
+    }
   })
 }
 

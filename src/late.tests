@@ -1,7 +1,7 @@
 // Days that are logged after their month's claim was accepted.
 import calls { Edit, Seen }
 import tasks
-import test_tabs { css }
+import test_tabs { BrowserTab, css }
 import server/scenarios { becomes_true }
 import ../share/mileage { Figures }
 import ../share/statement { Statement }
@@ -236,6 +236,47 @@ test "a month adds up its claims' amounts, whatever rate each has" with scenario
     log_day(ann, "2027-02-20", [district.cedar])
     tab.reload()
     expect stats_of(tab)[0] == "Payable miles 49.9 $27.09 in 3 claims. Leaves out 1 with no rate"
+  })
+}
+
+fn figures_of_claims(tab: BrowserTab) -> List<Text> {
+  tab.texts(css(".month-claim hgroup p:first-of-type"))
+}
+
+test "a late day that lacks a distance isn't counted, and holds up its claim"
+    with scenarios, test_tabs {
+  play(() => {
+    district = new_district()
+    ann = district.accepted_ann()
+    district.log_late_day(ann)
+    log_day(ann, "2027-02-20", [district.dogwood])
+    tab = ann.open_tab("/months/2027-02")
+    expect stats_of(tab) == [
+      "Payable miles 28.0 $20.31 in 2 claims",
+      "Driven 81.0",
+      "Less commute 53.0",
+      "Days 6 1 not counted yet",
+    ]
+    expect figures_of_claims(tab)
+      == ["4 days · 22.2 miles · $16.10 at $0.725 a mile", "2 days · Needs a distance"]
+    expect not tab.is_visible("Review and send")
+  })
+}
+
+test "a month whose claims have no rate has no amount, until its late claim gets one"
+    with scenarios, test_tabs {
+  play(() => {
+    district = new_district()
+    district.set_rate()
+    bo = district.accepted_bo(date: "2026-12-15")
+    log_day(bo, "2026-12-16", [district.birch, district.cedar])
+    tab = bo.open_tab("/months/2026-12")
+    expect stats_of(tab)[0] == "Payable miles 14.0"
+    expect figures_of_claims(tab) == ["1 day · 8.2 miles · No rate", "1 day · 5.8 miles · No rate"]
+
+    district.clerk.send(Server.rates.add(in_month("2026-12"), 0.70))
+    tab.reload()
+    expect stats_of(tab)[0] == "Payable miles 14.0 $4.06 in 2 claims. Leaves out 1 with no rate"
   })
 }
 

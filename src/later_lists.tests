@@ -88,6 +88,29 @@ test "redating a list asks only if it's then ahead of another" with scenarios, t
   })
 }
 
+test "the question is asked again once the form's own error is corrected"
+    with scenarios, test_tabs {
+  play(() => {
+    district = new_district()
+    bo = district.traveler("bo")
+    district.move_house(bo, "2027-02-01")
+    tab = bo.open_tab("/home")
+    begin_list(tab, "I have a new base school", "2027-01-15")
+    tab.click("Add list")
+    expect tab.has_text(question, "Your list from Feb 1, 2027 keeps")
+    tab.click("Save anyway")
+    expect tab.is_visible("Choose your base school.")
+
+    tab.type("Base school", "Birch")
+    tab.click("Add list")
+    expect tab.has_text(question, "Your list from Feb 1, 2027 keeps")
+    tab.click("Save anyway")
+    expect tab.texts(css(".home-list .muted"))
+      == ["Your base is Alder.", "Your base is Birch.", "Your base is Alder."]
+    expect tab.texts(css(".covers"))[1] == "Covers Jan 15, 2027 through Jan 31, 2027."
+  })
+}
+
 test "a list that's added during the question is asked about too, and the device keeps none of it"
     with scenarios, test_tabs {
   play(() => {

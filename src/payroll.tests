@@ -1,6 +1,6 @@
 import calls { Edit }
-import test_tabs
-import server/scenarios { anonymous, becomes_true }
+import test_tabs { css }
+import server/scenarios { TestClient, anonymous, becomes_true }
 import ./district {
   District, accept_first_waiting, all_ready, log_day, new_district, rename, rows_of, send_month,
   spreadsheet, stats_of,
@@ -114,4 +114,30 @@ test "a run's rows go by name, then email, month and claim number" with scenario
       "Zoe,a@example.com,2026-11,1,8.2,,1,1",
     ]
   })
+}
+
+test "a month's spreadsheet goes by how names are spelled, unlike its screen and a run's"
+    with scenarios, test_tabs {
+  play(() => {
+    district = new_district()
+    district.set_rate()
+    clerk = copy district.clerk
+    for (login, name) in [("a", "Émile"), ("b", "Zoe"), ("c", "de Vries")] {
+      traveler = district.traveler(login)
+      rename(clerk, login, name)
+      log_day(traveler, "2027-02-03", [district.birch, district.cedar])
+      district.send_and_accept(traveler, "2027-02")
+    }
+
+    expect clerk.send(Server.pay_runs.make(all_ready(clerk))) == 1
+    tab = clerk.open_tab("/accepted")
+    expect tab.texts(css(".row-link")) == ["de Vries", "Émile", "Zoe"]
+    expect stats_of(tab) == ["Payable miles 17.4", "Amount $12.63", "Claims 3"]
+    expect names_in(clerk, "/payroll/runs/1") == ["de Vries", "Émile", "Zoe"]
+    expect names_in(clerk, "/payroll/2027-02") == ["Zoe", "de Vries", "Émile"]
+  })
+}
+
+fn names_in(clerk: TestClient, address: Str) -> List<Text> {
+  spreadsheet(clerk, address).map(row => Text(row.cut(',').0))
 }

@@ -45,6 +45,39 @@ test "an unticked claim stays so through other screens and a reload, until a run
   })
 }
 
+test "each of a clerk's tabs has its own ticks, and a run resets only those of its own"
+    with scenarios, test_tabs {
+  set_time_limit(2m)
+  play(() => {
+    district = new_district()
+    (_, _) = (district.accepted_ann(), district.accepted_bo())
+    first = district.clerk.open_tab("/pay-runs")
+    first.click(checkbox("bo"))
+    first.click(css("th button", text: "Amount"))
+    expect listed(first) == ["[ ] bo", "[x] ann"] and stats_of(first)[1] == "Amount $16.10"
+
+    second = district.clerk.open_tab("/pay-runs")
+    expect listed(second) == ["[x] ann", "[x] bo"] and stats_of(second)[1] == "Amount $22.05"
+    for target in [checkbox("bo"), "Make pay run", "Make run"] { second.click(target) }
+    expect becomes_true(5s, () => listed(first) == ["[ ] bo"]) and first.is_disabled("Make pay run")
+    second.back()
+    expect listed(second) == ["[x] bo"]
+  })
+}
+
+test "an unticked claim stays so as another arrives, even if the device can't store that"
+    with scenarios, test_tabs {
+  play(() => {
+    district = new_district()
+    _ = district.accepted_ann()
+    tab = district.clerk.open_tab("/pay-runs")
+    tab.set_storage_full(true)
+    tab.click(checkbox("ann"))
+    _ = district.accepted_bo()
+    expect becomes_true(5s, () => listed(tab) == ["[ ] ann", "[x] bo"])
+  })
+}
+
 // ## Any history of ticking, leaving and paying
 
 // A number picks one of the claims that are ready.

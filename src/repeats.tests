@@ -402,6 +402,21 @@ test "ticking a date doesn't let a new route, or a later change, go unnoticed"
   })
 }
 
+test "unticking a date doesn't let an earlier change go unnoticed" with scenarios, test_tabs {
+  play(() => {
+    (district, ann) = with_one_day(:round)
+    tab = open_repeat(ann)
+    log_day(ann, "2027-02-17", [district.cedar])
+    expect becomes_true(5s, () => listed(tab)[1].starts_with("[ ] Wed, Feb 17 Already has"))
+    wait(1s)
+    for label in ["Wed, Feb 24", save_button] { tab.click(label) }
+    expect tab.has_text(css("#notices"), "changed") and pay_in(ann, "2027-02") == "14.0 $10.15"
+    tab.click(save_button)
+    expect report(tab) == ["Saved: Wed, Feb 10", "Left as they were: Wed, Feb 17; Wed, Feb 24"]
+    expect pay_in(ann, "2027-02") == "19.8 $14.36"
+  })
+}
+
 type Departure = reload | link_and_back
 
 test "a tick from before leaving the screen doesn't pass to a newer day" with scenarios, test_tabs {

@@ -3,7 +3,7 @@ import random
 import test_tabs { BrowserTab, css }
 import server/scenarios { TestClient, becomes_true, wait }
 import ./district {
-  accept_first_waiting, in_month, latest_claim, log_day, rows_of, signed_in, tick_stops,
+  accept_first_waiting, in_month, latest_claim, log_day, rows_of, signed_in, stats_of, tick_stops,
   with_one_day,
 }
 import ./claims
@@ -93,6 +93,20 @@ test "a day that's changed in another tab while the question is open is asked ab
     expect tab.has_text(css("dialog"), "unsaved changes for Wed, Feb 3; Wed, Feb 10.")
     tab.click("Send anyway")
     expect district.clerk.send(Server.review.inbox()).waiting.size == 1
+  })
+}
+
+test "a deleted day's unsaved changes are named until they're discarded" with scenarios, test_tabs {
+  play(() => {
+    tab = with_one_day(:round).1.open_tab("/")
+    tick(tab, "2027-02-03", "Alder")
+    for label in ["Delete day", "Delete"] { tab.click(label) }
+    expect stats_of(tab)[3] == "Days 0" and named(tab) == ["Wed, Feb 3"]
+    follow(tab, "Wed, Feb 3")
+    expect tab.texts(css(".visit-name")) == ["Birch", "Cedar", "Alder"]
+    expect tab.texts(css(".sum .total dd")) == ["9.2"]
+    for label in ["Discard", "February 2027"] { tab.click(label) }
+    expect tab.address() == "/months/2027-02" and named(tab).is_empty()
   })
 }
 
