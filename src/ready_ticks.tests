@@ -65,16 +65,16 @@ test "each of a clerk's tabs has its own ticks, and a run resets only those of i
   })
 }
 
-test "an unticked claim stays so as another arrives, even if the device can't store that"
+test "an unticked claim stays so as another arrives in a sorted list, even if storage is full"
     with scenarios, test_tabs {
   play(() => {
     district = new_district()
     _ = district.accepted_ann()
     tab = district.clerk.open_tab("/pay-runs")
-    tab.set_storage_full(true)
-    tab.click(checkbox("ann"))
+    tab.set_storage_full(each(false, true))
+    for target in [checkbox("ann"), css("th button", text: "Amount")] { tab.click(target) }
     _ = district.accepted_bo()
-    expect becomes_true(5s, () => listed(tab) == ["[ ] ann", "[x] bo"])
+    expect becomes_true(5s, () => listed(tab) == ["[x] bo", "[ ] ann"])
   })
 }
 

@@ -10,6 +10,7 @@ import ./layout { Brand, Layout }
 import ./month_screen
 import ./my_claims_screen
 import ./new_list_screen
+import ./pay_run_screen
 import ./pay_runs_screen
 import ./people_screen
 import ./rates_screen
