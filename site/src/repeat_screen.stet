@@ -9,6 +9,7 @@ import ../../src/repeats { Offer, Outcome, Repeat, Week }
 import ../../src/schools
 import ./layout { BackLink }
 import ./shell { Shell }
+import ./week_ticks { week_ticks }
 import ./words { day_text, month_text, trip_text }
 
 view RepeatScreen(date: Date) at "/days/{date}/repeat" in Shell {
@@ -29,18 +30,7 @@ view RepeatScreen(date: Date) at "/days/{date}/repeat" in Shell {
 
 view DatePicker(offer: Offer, today: Date, chart: Chart, on.save: Outcome) {
   var last: Date? = usual_last_date(offer.day.date, today)
-
-  // A tick is for a date as it was then shown, so it doesn't pass to a day that's saved later.
-  var ticks = offer.weeks
-    .filter(week => week.lock is none and week.saved.trip.stops.is_empty())
-    .map(week => week.saved)
-
-  // Nor does it come back if the change is undone.
-  task drop_stale_ticks {
-    restart on offer.weeks
-
-    @ticks.retain(saved => offer.weeks.has(Week { saved, lock: none }))
-  }
+  live ticks = week_ticks(offer.weeks)
 
   live problem = if @last is some(last) {
     last_date_problem(offer.day.date, last, today)
@@ -52,13 +42,16 @@ view DatePicker(offer: Offer, today: Date, chart: Chart, on.save: Outcome) {
     @problem is none and @last is some(last) and week.saved.date <= last
   })
 
-  live ticked =
-    @listed.filter(week => week.lock is none).map(week => week.saved).filter(it => @ticks.has(it))
-
   // Someone who ticks a date has seen the others as they are now, so their save needn't be stopped
-  // for those. It still is if the repeated day has changed.
+  // for those. It still is if the repeated day has changed. A decision can't be told to forget a
+  // change, so this is SaveButton's key, and adding to it remakes that view with a new decision.
+  var decision_key = 0
   var first_shown = offer.day
-  var fresh_looks = 0
+
+  fn set_tick(week: Week, is_ticked: Bool) {
+    @ticks.set(week, is_ticked)
+    if is_ticked and offer.day == @first_shown { @decision_key += 1 }
+  }
 
   // The ticks are kept meanwhile, in case the day is logged again.
   if offer.day.trip.stops.is_empty() {
@@ -86,19 +79,15 @@ view DatePicker(offer: Offer, today: Date, chart: Chart, on.save: Outcome) {
           <WeekRow
             week={week}
             chart={chart}
-            is_ticked={@ticked.has(week.saved)}
-            on.tick={
-              @ticks.retain(it => it.date != week.saved.date)
-              if value { @ticks.push(week.saved) }
-              if value and offer.day == @first_shown { @fresh_looks += 1 }
-            }
+            is_ticked={@ticks.has(week)}
+            on.tick={set_tick(week, value)}
           />
         }
       </ul>
     }
     <SaveButton
-      key={@fresh_looks}
-      shown={Repeat { day: offer.day, ticked: @ticked }}
+      key={@decision_key}
+      shown={Repeat { day: offer.day, ticked: @ticks.among(@listed) }}
       last={@last}
       on.save={await on.save(value)}
     />
