@@ -13,6 +13,9 @@ pub data ClaimedDay { key date: Date, base: Text, stops: List<Text>, note: Text,
 pub data Statement { month: YearMonth, number: Int = 1, days: List<ClaimedDay>, rate: Rate? }
   where has_each_date_once(month, days)
 
+// A late claim has days that were logged after its month's earlier claims were accepted.
+pub fn is_late(number: Int) -> Bool { number > 1 }
+
 fn has_each_date_once(month: YearMonth, days: [ClaimedDay]) -> Bool {
   claim result == every j, day in days {
     day.date.year_month() == month and every i in 0..j { days[i].date < day.date }

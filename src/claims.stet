@@ -5,7 +5,7 @@ import server/backend { Tx, User }
 import server/private_rows { Private }
 import ../share/chart { Pair }
 import ../share/miles { Distance }
-import ../share/statement { Statement, claimed_days, is_locked }
+import ../share/statement { Statement, claimed_days, is_late, is_locked }
 import ./access
 import ./months
 import ./owed
@@ -42,10 +42,10 @@ export mutation send(user: User, edit db: State, edit tx: Tx, seen: Seen<Stateme
   statement = worked.statement else fail calls.invalid(
     if not worked.days.is_empty() {
       "A distance is missing, so this month can't be sent yet."
-    } else if worked.number == 1 {
-      "There are no days in this month to send."
-    } else {
+    } else if is_late(worked.number) {
       "All of this month's days have already been accepted."
+    } else {
+      "There are no days in this month to send."
     }
   )
 

@@ -5,7 +5,7 @@ import ../share/chart { Chart }
 import ../share/mileage { Stop }
 import ../share/miles { Payable }
 import ../share/money { Rate, Usd }
-import ../share/statement { Statement, Status, Step, claimed_days, is_locked }
+import ../share/statement { Statement, Status, Step, claimed_days, is_late, is_locked }
 import ../share/trip { Gap, Trip, gaps_in }
 import ../share/worksheet { WorkedDay, worked_day }
 import ./access
@@ -115,7 +115,7 @@ pub fn worked_out(db: State, user: User, month: YearMonth) -> OwnClaim {
   trips = access.own_current_trips(db, user, month)
 
   // Most accepted months have no late day, and so need no distance.
-  if number > 1 and trips.is_empty() {
+  if is_late(number) and trips.is_empty() {
     return OwnClaim { number, days: [], gaps: [], rate, statement: none }
   }
 

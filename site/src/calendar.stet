@@ -1,6 +1,7 @@
 // A month's calendar, with each day's stops and payable miles.
 import icons { Icon }
 import time { Date, YearMonth }
+import ../../share/statement { is_late }
 import ../../share/worksheet { WorkedDay }
 import ../../src/months { OwnClaim }
 import ./words { day_text, miles_text }
@@ -52,7 +53,7 @@ view DateContents(date: Date, day: WorkedDay?, number: Int) {
     } else {
       <span class="miles missing">"?"</span>
     }
-    if number > 1 { <span class="late">"Late {number}"</span> }
+    if is_late(number) { <span class="late">"Late {number}"</span> }
     <span class="schools">{worked.stops.filter(name => name != "Home").join(", ")}</span>
   }
 }

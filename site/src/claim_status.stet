@@ -1,6 +1,6 @@
 // Where a claim stands, and how it got there.
 import locale
-import ../../share/statement { Status, Step }
+import ../../share/statement { Status, Step, is_late }
 import ./words { number_text }
 
 pub table status_text(status: Status?) -> Str {
@@ -23,7 +23,7 @@ pub view StatusBadge(status: Status?) {
 
 // A month's first claim has no mark.
 pub view LateBadge(number: Int) {
-  if number > 1 { <span class="badge warning">{number_text(number)}</span> }
+  if is_late(number) { <span class="badge warning">{number_text(number)}</span> }
 }
 
 table step_text(status: Status) -> Str {

@@ -6,6 +6,7 @@ import time { Date }
 import extra/data_table
 import ../../share/miles { Payable }
 import ../../share/money { Usd }
+import ../../share/statement { is_late }
 import ../../share/totals { Totals }
 import ../../src/review { Summary }
 import ./claim_status { LateBadge }
@@ -109,7 +110,7 @@ view Cell(row: ClaimRow, field: Str) {
     "traveler" => <TravelerLink row={row}/>
     "month" => "{month_text(row.month.year_month())}"
     "since" => "{locale.moment_date(row.since)}"
-    "number" if row.number > 1 => <LateBadge number={row.number}/>
+    "number" if is_late(row.number) => <LateBadge number={row.number}/>
     "number" => "{row.number}"
     "days" => "{row.days}"
     "miles" => <strong>{miles_text(row.miles)}</strong>

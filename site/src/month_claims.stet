@@ -1,6 +1,6 @@
 // The claims in a traveler's month, with the days that are in each.
 import ../../share/miles { Payable }
-import ../../share/statement { is_locked }
+import ../../share/statement { is_late, is_locked }
 import ../../src/months { Month, OwnClaim }
 import ./claim_status { History, StatusBadge, Steps }
 import ./days_table { DaysTable }
@@ -9,7 +9,8 @@ import ./words { miles_text, number_text, pay_text, payroll_text }
 // A late claim isn't shown until it has a day or a history.
 pub fn claims_in(month: Month) -> List<OwnClaim> {
   current = month.current
-  is_begun = current.number == 1 or not current.days.is_empty() or not current.history.is_empty()
+  is_begun =
+    not is_late(current.number) or not current.days.is_empty() or not current.history.is_empty()
   if is_begun { month.accepted + [current] } else { month.accepted }
 }
 

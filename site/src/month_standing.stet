@@ -1,12 +1,13 @@
 // Tells a traveler where their month stands, and offers the next step.
 import time { YearMonth }
+import ../../share/statement { is_late }
 import ../../src/claims
 import ../../src/months { OwnClaim }
 import ./words { payroll_text }
 
 pub view MonthStanding(month: YearMonth, shown: OwnClaim) {
   latest = shown.history.last() else return
-  this = if shown.number == 1 { "this month" } else { "late claim {shown.number}" }
+  this = if is_late(shown.number) { "late claim {shown.number}" } else { "this month" }
 
   match latest.status {
     :sent => {

@@ -1,7 +1,7 @@
 // All of a traveler's claims, and where each stands.
 import icons
 import time { YearMonth }
-import ../../share/statement { is_locked }
+import ../../share/statement { is_late, is_locked }
 import ../../src/months { ClaimSummary }
 import ./claim_status { StatusBadge }
 import ./layout { Empty }
@@ -53,7 +53,7 @@ pub view Reminders(month: YearMonth, summaries: [ClaimSummary]) {
     <p class="alert reminder" class.danger={is_returned}>
       <span>
         <a href="/months/{earlier.month}">{claim_text(earlier.month, earlier.number)}</a>
-        if earlier.number > 1 { "," }
+        if is_late(earlier.number) { "," }
         if is_returned { " was returned to you." } else { " hasn't been sent yet." }
       </span>
     </p>

@@ -5,7 +5,7 @@ import router
 import time { Date, YearMonth }
 import widgets/dialog
 import widgets/toasts
-import ../../share/statement { is_over }
+import ../../share/statement { is_late, is_over }
 import ../../src/days
 import ../../src/review { Reason, Review, Submission }
 import ./claim_status { History, LateBadge, StatusBadge }
@@ -75,7 +75,7 @@ view Decision(submission: Submission, traveler: Str) {
 
   fn accept() {
     number = submission.statement.number
-    late = if number > 1 { ", in late claim {number}" } else { "" }
+    late = if is_late(number) { ", in late claim {number}" } else { "" }
     question = "Accept {miles_text(submission.statement.miles())} miles for {traveler}{late}?"
     finality = "An accepted claim can't be changed or reopened."
     detail = if submission.statement.amount() is none { "{no_amount} {finality}" } else { finality }

@@ -5,6 +5,7 @@ import ../../share/chart { Chart }
 import ../../share/home_form { Period }
 import ../../share/miles { Miles, Payable }
 import ../../share/money { Rate, Usd, amount_for }
+import ../../share/statement { is_late }
 import ../../share/totals { Totals }
 import ../../share/trip { Trip, stop_name }
 
@@ -31,12 +32,12 @@ pub fn month_text(month: YearMonth) -> Text { locale.date(month.first_day(), :mo
 
 // As in "February 2027", or "February 2027, late claim 2".
 pub fn claim_text(month: YearMonth, number: Int) -> Text {
-  if number == 1 { month_text(month) } else { "{month_text(month)}, late claim {number}" }
+  if is_late(number) { "{month_text(month)}, late claim {number}" } else { month_text(month) }
 }
 
 // This tells a claim from the others of its month.
 pub fn number_text(number: Int) -> Text {
-  if number == 1 { "Claim 1" } else { "Late claim {number}" }
+  if is_late(number) { "Late claim {number}" } else { "Claim 1" }
 }
 
 // This is for an accepted claim.
