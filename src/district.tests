@@ -16,12 +16,13 @@ import ../share/chart { DistanceTo }
 import ../share/home_form { HomeForm }
 import ../share/mileage { Stop }
 import ../share/miles { Distance }
+import ../share/own_month { OwnClaim }
 import ../share/trip { Trip }
 import ./account
 import ./claims
 import ./days
 import ./homes
-import ./months { OwnClaim }
+import ./months
 import ./pay_runs { ClaimId }
 import ./people { Person }
 import ./rates

@@ -7,6 +7,7 @@ import ../share/home_form { HomeForm, HomeList, Period }
 import ../share/mileage { Stop }
 import ../share/miles { Distance, Miles }
 import ../share/money { Rate, UsdPerMile }
+import ../share/own_month { OwnClaim }
 import ../share/statement { Statement, Status }
 import ../share/trip { Trip }
 import ./claims
@@ -20,7 +21,7 @@ import ./main { play }
 import ./model {
   Action, Day, FromHome, Line, Model, Month, Place, Route, School, Sheet, Start, Tenths, Traveler,
 }
-import ./months { OwnClaim }
+import ./months
 import ./pay_runs { ClaimId }
 import ./payroll
 import ./rates

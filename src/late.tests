@@ -2,7 +2,7 @@
 import calls { Edit, Seen }
 import tasks
 import test_tabs { BrowserTab, css }
-import server/scenarios { becomes_true }
+import server/scenarios
 import ../share/mileage { Figures }
 import ../share/statement { Statement }
 import ../share/trip { Trip }

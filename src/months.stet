@@ -4,30 +4,17 @@ import server/backend { ServerZone, User }
 import ../share/chart { Chart }
 import ../share/mileage { Stop }
 import ../share/miles { Payable }
-import ../share/money { Rate, Usd }
+import ../share/money { Usd }
+import ../share/own_month { Month, OwnClaim }
 import ../share/statement { Statement, Status, Step, claimed_days, is_late, is_locked }
 import ../share/trip { Gap, Trip, gaps_in }
-import ../share/worksheet { WorkedDay, worked_day }
+import ../share/worksheet { worked_day }
 import ./access
 import ./account
 import ./home_lists { HomeLists }
 import ./owed
 import ./rates { rate_in }
 import ./state { Claim, State, claim_key }
-
-pub data OwnClaim {
-  number: Int,
-  days: List<WorkedDay>,
-  gaps: List<Gap>,  // What has to be entered before every day can be worked out.
-  rate: Rate?,
-  statement: Statement?,  // What the clerk gets. It's none while there's a gap, or no day.
-  status: Status? = none,
-  history: List<Step> = [],
-  payroll_date: Date? = none,  // When it went to payroll.
-}
-
-// `current` is the claim after those that are accepted. It has no days until one is logged.
-pub data Month { accepted: List<OwnClaim>, current: OwnClaim }
 
 export query one(user: User, db: State, zone: ServerZone, month: YearMonth) -> Month {
   spec row = db.claims.row(claim_key(user.id, month, result.accepted.size + 1))

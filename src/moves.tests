@@ -1,5 +1,5 @@
 // What days pay when a traveler has several lists of distances from home.
-import calls { Edit, Seen }
+import calls { Seen }
 import tasks
 import test_tabs { BrowserTab, css }
 import server/scenarios { TestClient }

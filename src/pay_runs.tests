@@ -1,4 +1,4 @@
-import calls { Edit }
+import calls
 import tasks
 import test_tabs { css }
 import server/scenarios { TestClient, becomes_true, kill, move_clock, start, wait }

@@ -1,6 +1,6 @@
-import calls { Edit }
+import calls
 import test_tabs { css }
-import server/scenarios { TestClient, anonymous, becomes_true }
+import server/scenarios { TestClient, anonymous }
 import ./district {
   District, accept_first_waiting, all_ready, log_day, new_district, rename, rows_of, send_month,
   spreadsheet, stats_of,

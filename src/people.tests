@@ -1,6 +1,6 @@
 import calls { Edit }
-import test_tabs { css, open_tab }
-import server/scenarios { TestClient, anonymous, checkpoint }
+import test_tabs { css }
+import server/scenarios { anonymous, checkpoint }
 import ./district {
   accept_first_waiting, in_month, invited, mailed_code, new_district, person, rename, signed_in,
 }

@@ -1,7 +1,7 @@
 // A traveler is told of a month's days that are unsaved on their device, before they send it.
 import random
 import test_tabs { BrowserTab, css }
-import server/scenarios { TestClient, becomes_true, wait }
+import server/scenarios { becomes_true, wait }
 import ./district {
   accept_first_waiting, in_month, latest_claim, log_day, rows_of, signed_in, stats_of, tick_stops,
   with_one_day,

@@ -1,5 +1,5 @@
 // Names and figures can be read at any width, without scrolling sideways.
-import calls { Edit, Seen }
+import calls
 import test_tabs { BrowserTab, css }
 import server/scenarios { TestClient }
 import ../share/home_form { HomeForm }

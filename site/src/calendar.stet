@@ -1,13 +1,13 @@
 // A month's calendar, with each day's stops and payable miles.
 import icons { Icon }
 import time { Date, YearMonth }
+import ../../share/own_month { Month }
 import ../../share/statement { is_late }
 import ../../share/worksheet { WorkedDay }
-import ../../src/months { OwnClaim }
 import ./words { day_text, miles_text }
 
-// The month is open unless one of its claims is with the clerk.
-pub view Calendar(month: YearMonth, claims: [OwnClaim], today: Date, is_open: Bool) {
+pub view Calendar(month: YearMonth, own: Month, today: Date) {
+  live claims = own.claims()
   live dates = month.first_day().through(month.last_day())
 
   <div class="calendar" role="group" aria-label="Calendar">
@@ -18,10 +18,10 @@ pub view Calendar(month: YearMonth, claims: [OwnClaim], today: Date, is_open: Bo
     // Monday is weekday 1 and Sunday is 7.
     for _blank in 0..month.first_day().weekday() % 7 { <div class="blank"></div> }
     for date in @dates key date {
-      within = copy claims.first_where(it => it.days.any(day => day.date == date))
-      day = copy within?.days.first_where(it => it.date == date)
+      within = copy @claims.first_where(it => it.day_on(date) is not none)
+      day = copy within?.day_on(date)
       number = within?.number else 1
-      if is_open and date <= today and within?.status != :accepted {
+      if date <= today and own.is_free(date) {
         <a
           class="date"
           class.logged={day is not none}

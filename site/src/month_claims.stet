@@ -1,23 +1,9 @@
 // The claims in a traveler's month, with the days that are in each.
-import ../../share/miles { Payable }
-import ../../share/statement { is_late, is_locked }
-import ../../src/months { Month, OwnClaim }
+import ../../share/own_month { OwnClaim, day_totals }
+import ../../share/statement { is_locked }
 import ./claim_status { History, StatusBadge, Steps }
 import ./days_table { DaysTable }
 import ./words { miles_text, number_text, pay_text, payroll_text }
-
-// A late claim isn't shown until it has a day or a history.
-pub fn claims_in(month: Month) -> List<OwnClaim> {
-  current = month.current
-  is_begun =
-    not is_late(current.number) or not current.days.is_empty() or not current.history.is_empty()
-  if is_begun { month.accepted + [current] } else { month.accepted }
-}
-
-// This leaves out any day that lacks a distance.
-pub fn known_miles(shown: OwnClaim) -> Payable {
-  shown.days.filter_map(day => day.figures).sum(day => day.payable)
-}
 
 pub view MonthClaims(claims: [OwnClaim]) {
   if claims is [only] {
@@ -53,8 +39,9 @@ view ClaimSection(shown: OwnClaim) {
 
 fn figures_text(shown: OwnClaim) -> Text {
   if shown.days.is_empty() { return "No days" }
-  days = shown.days.size.with_noun("day", "days")
-  miles = shown.statement?.miles() else return "{days} · Needs a distance"
-  pay = if shown.rate is none { "No rate" } else { pay_text(miles, shown.rate) }
-  "{days} · {miles_text(miles)} miles · {pay}"
+  totals = day_totals(shown.days)
+  days = totals.day_count.with_noun("day", "days")
+  if totals.not_counted > 0 { return "{days} · Needs a distance" }
+  pay = if shown.rate is none { "No rate" } else { pay_text(totals.payable, shown.rate) }
+  "{days} · {miles_text(totals.payable)} miles · {pay}"
 }

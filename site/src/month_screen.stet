@@ -2,19 +2,19 @@
 import icons { Icon }
 import time { Date, YearMonth }
 import ../../share/chart { Chart }
-import ../../share/money { amount_for }
+import ../../share/miles { Payable }
+import ../../share/own_month { OwnClaim, day_totals }
 import ../../share/statement { is_locked }
 import ../../share/totals { totals_of }
 import ../../share/trip { Gap }
-import ../../share/worksheet { deducted }
 import ../../src/days
-import ../../src/months { OwnClaim }
+import ../../src/months
 import ../../src/schools
 import ./calendar { Calendar }
 import ./claim_status { LateBadge, StatusBadge }
 import ./gaps { GapList }
 import ./layout { Stat }
-import ./month_claims { MonthClaims, claims_in, known_miles }
+import ./month_claims { MonthClaims }
 import ./month_standing { MonthStanding }
 import ./my_claims_screen { Reminders }
 import ./shell { Shell }
@@ -26,22 +26,21 @@ view MonthScreen(month: YearMonth) at "/months/{month}" in Shell {
   live today = await Server.days.today()
   live chart = await Server.schools.current()
   live summaries = await Server.months.list()
-  live claims = claims_in(@own)
-  live latest = @claims.last_where(it => not it.days.is_empty()) else @own.current
-  live is_open = not is_locked(@own.current.status)
+  live claims = @own.claims()
+  live latest = @own.latest()
   live is_current = month == @today.year_month()
 
   <title>{month_text(month)}</title>
   <header>
     <MonthHeading month={month} today={@today} latest={@latest}/>
-    if @is_open {
+    if not is_locked(@own.current.status) {
       <div class="row">
         if @own.current.statement is not none {
           <a class="button" class.primary={not @is_current} href="/months/{month}/send">
             <Icon name={icons.send}/>"Review and send"
           </a>
         }
-        if @is_current and not @own.accepted.any(it => it.days.any(day => day.date == @today)) {
+        if @is_current and @own.is_free(@today) {
           <a class="button primary" href="/days/{@today}">
             <Icon name={icons.map_pin}/>"Today's stops"
           </a>
@@ -55,8 +54,8 @@ view MonthScreen(month: YearMonth) at "/months/{month}" in Shell {
   if not @own.current.gaps.is_empty() {
     <MissingDistances gaps={@own.current.gaps} chart={@chart}/>
   }
-  <Totals claims={@claims}/>
-  <Calendar month={month} claims={@claims} today={@today} is_open={@is_open}/>
+  <MonthStats claims={@claims}/>
+  <Calendar month={month} own={@own} today={@today}/>
   <MonthClaims claims={@claims}/>
 }
 
@@ -96,37 +95,31 @@ view MissingDistances(gaps: [Gap], chart: Chart) {
 }
 
 // Each claim is rounded on its own, and may have its own rate.
-fn month_pay_text(claims: [OwnClaim]) -> Text {
+fn month_pay_text(claims: [OwnClaim], payable: Payable) -> Text {
   with_days = claims.filter(it => not it.days.is_empty())
-  if with_days.size <= 1 { return pay_text(known_miles(claims[0]), claims[0].rate) }
-  totals = totals_of(with_days.map(it => {
-    (known_miles(it), it.rate.map(rate => amount_for(known_miles(it), rate)))
-  }))
-
+  if with_days.size <= 1 { return pay_text(payable, claims[0].rate) }
+  totals = totals_of(with_days.map(it => it.pay()))
   if totals.without_rate == totals.claim_count { return "" }
   pay = "{usd_text(totals.amount)} in {totals.claim_count} claims"
   if totals.without_rate == 0 { pay } else { "{pay}. {left_out_text(totals)}" }
 }
 
-view Totals(claims: [OwnClaim]) {
-  live days = claims.flat_map(it => it.days)
-  live known = @days.filter_map(day => day.figures)
-  live payable = @known.sum(day => day.payable)
-  live left_out = @days.size - @known.size
+view MonthStats(claims: [OwnClaim]) {
+  live totals = day_totals(claims.flat_map(it => it.days))
 
   <dl class="stats">
     <Stat
       label="Payable miles"
       class="payable"
-      value={miles_text(@payable)}
-      detail={month_pay_text(claims)}
+      value={miles_text(@totals.payable)}
+      detail={month_pay_text(claims, @totals.payable)}
     />
-    <Stat label="Driven" value={miles_text(@known.sum(day => day.driven))}/>
-    <Stat label="Less commute" value={miles_text(@known.sum(day => deducted(day)))}/>
+    <Stat label="Driven" value={miles_text(@totals.driven)}/>
+    <Stat label="Less commute" value={miles_text(@totals.deducted)}/>
     <Stat
       label="Days"
-      value="{@days.size}"
-      detail={if @left_out > 0 { "{@left_out} not counted yet" } else { "" }}
+      value="{@totals.day_count}"
+      detail={if @totals.not_counted > 0 { "{@totals.not_counted} not counted yet" } else { "" }}
     />
   </dl>
 }

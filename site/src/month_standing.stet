@@ -1,8 +1,8 @@
 // Tells a traveler where their month stands, and offers the next step.
 import time { YearMonth }
+import ../../share/own_month { OwnClaim }
 import ../../share/statement { is_late }
 import ../../src/claims
-import ../../src/months { OwnClaim }
 import ./words { payroll_text }
 
 pub view MonthStanding(month: YearMonth, shown: OwnClaim) {

@@ -4,11 +4,12 @@ import icons { Icon }
 import router
 import time { Date, YearMonth }
 import widgets/toasts
-import ../../share/statement { Statement, is_late, is_locked, is_over }
+import ../../share/own_month { Month }
+import ../../share/statement { Statement, is_locked, is_over }
 import ../../share/worksheet { WorkedDay }
 import ../../src/claims
 import ../../src/days
-import ../../src/months { Month }
+import ../../src/months
 import ./layout { BackLink }
 import ./shell { Shell }
 import ./statement_view { StatementView }
@@ -19,7 +20,7 @@ view SendScreen(month: YearMonth) at "/months/{month}/send" in Shell {
   live own = await Server.months.one(month)
   live today = await Server.days.today()
   live shown = @own.current
-  live is_all_accepted = is_late(@shown.number) and @shown.days.is_empty()
+  live is_all_accepted = @own.is_all_accepted()
   live name = if @is_all_accepted { month_text(month) } else { claim_text(month, @shown.number) }
 
   <title>"Send {@name}"</title>

@@ -2,17 +2,14 @@
 import drafts
 import time { Date, YearMonth }
 import widgets/dialog
-import ../../share/statement { is_locked }
-import ../../src/months { Month }
+import ../../share/own_month { Month }
 import ./words { day_text }
 
 // They're in order, and may be from any tab. A date that's locked can't be saved, so it's left out.
 fn unsaved_dates(month: YearMonth, own: Month) -> List<Date> {
-  if is_locked(own.current.status) { return [] }
   paths = drafts.on_other_screens().map(draft => copy draft.path)
   month.first_day().through(month.last_day()).filter(date => {
-    paths.any(path => path.starts_with("/days/{date}"))
-      and not own.accepted.any(it => it.days.any(day => day.date == date))
+    paths.any(path => path.starts_with("/days/{date}")) and own.is_free(date)
   })
 }
 
