@@ -3,23 +3,22 @@ import locale
 import time { Date }
 import widgets/dialog
 import ../../src/homes
+import ./asking { agrees_to_all }
 
-// It's true at once if no other list starts after `start`. `was` is the date of a list that's being
-// redated. Another device may add a later list while the question is open, and it's then asked
-// again.
+// `was` is the date of a list that's being redated.
 pub fn agrees_to_keep_later_lists(was: Date?, start: Date) -> Bool {
-  var named = List<Date>()
-  loop {
-    lists = await Server.homes.mine()
-    later = lists.filter_map(list => list.period.start).filter(date => date > start and was != date)
-    if later.all(date => named.has(date)) { return true }
-    question = "Put this ahead of {if later.size == 1 { "a later list" } else { "later lists" }}?"
-    if not await dialog.confirm(question, detail: keeps_text(later), accept: "Save anyway") {
-      return false
-    }
+  await agrees_to_all(
+    () => await later_starts(was, start),
+    later => {
+      question = "Put this ahead of {if later.size == 1 { "a later list" } else { "later lists" }}?"
+      await dialog.confirm(question, detail: keeps_text(later), accept: "Save anyway")
+    },
+  )
+}
 
-    named = later
-  }
+fn later_starts(was: Date?, start: Date) -> List<Date> {
+  lists = await Server.homes.mine()
+  lists.filter_map(list => list.period.start).filter(date => date > start and was != date)
 }
 
 fn keeps_text(starts: [Date]) -> Text {

@@ -3,6 +3,7 @@ import drafts
 import time { Date, YearMonth }
 import widgets/dialog
 import ../../share/own_month { Month }
+import ./asking { agrees_to_all }
 import ./words { day_text }
 
 // They're in order, and may be from any tab. A date that's locked can't be saved, so it's left out.
@@ -30,22 +31,16 @@ pub view UnsavedDays(month: YearMonth, own: Month) {
   }
 }
 
-// It's true at once if nothing is unsaved. Another tab may change a further day while the question
-// is open, and it's then asked again.
 pub fn agrees_to_leave_out_unsaved(month: YearMonth, own: Month) -> Bool {
-  var named = List<Date>()
-  loop {
-    dates = unsaved_dates(month, own)
-    if dates.all(date => named.has(date)) { return true }
-    detail = "This device has unsaved changes for {dates.map(day_text).join("; ")}. Only what's saved goes to the clerk, and a day can't be changed once it's accepted."
-    if not await dialog.confirm(
-      "Send without your unsaved changes?",
-      detail: detail,
-      accept: "Send anyway",
-    ) {
-      return false
-    }
-
-    named = dates
-  }
+  await agrees_to_all(
+    () => unsaved_dates(month, own),
+    dates => {
+      detail = "This device has unsaved changes for {dates.map(day_text).join("; ")}. Only what's saved goes to the clerk, and a day can't be changed once it's accepted."
+      await dialog.confirm(
+        "Send without your unsaved changes?",
+        detail: detail,
+        accept: "Send anyway",
+      )
+    },
+  )
 }
