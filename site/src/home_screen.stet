@@ -44,7 +44,7 @@ view HomeScreen() at "/home" in Shell {
   } else {
     <div class="with-aside">
       <div class="stack">
-        for list in @lists key list_name(list.period) { <ListCard list={list} chart={@chart}/> }
+        for list in @lists key list.period.start { <ListCard list={list} chart={@chart}/> }
       </div>
       <PrivacyNote/>
     </div>
