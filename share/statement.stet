@@ -102,6 +102,16 @@ pub fn is_over(month: YearMonth, today: Date) -> Bool {
   today > month.last_day()
 }
 
+// The months that those dates are in, each once, with the newest first.
+pub fn months_of(dates: [Date]) -> List<YearMonth> {
+  var months = List<YearMonth>()
+  for date in reverse dates.sorted() {
+    if months.last() != date.year_month() { months.push(date.year_month()) }
+  }
+
+  months
+}
+
 // A line of a claim's history. `by` is a name, and only a return has a reason.
 pub data Step { status: Status, by: Text, at: Moment, reason: Text }
 

@@ -6,7 +6,7 @@ import extra/text_order
 import server/backend { ServerZone, Staff, User }
 import server/private_rows { Private }
 import ../share/chart { Chart, Pair, School }
-import ../share/statement { Status }
+import ../share/statement { Status, months_of }
 import ../share/trip { Trip }
 import ./home_lists { HomeLists }
 import ./owed
@@ -91,15 +91,6 @@ fn own_trips_in(db: State, user: User, month: YearMonth) -> List<(Date, Trip)> {
 // The months that have a day, with the newest first.
 pub fn own_months(db: State, user: User) -> List<YearMonth> {
   months_of(db.days.all().under(user.id).keys().map(key => key.1))
-}
-
-fn months_of(dates: [Date]) -> List<YearMonth> {
-  var months = List<YearMonth>()
-  for date in reverse dates.sorted() {
-    if months.last() != date.year_month() { months.push(date.year_month()) }
-  }
-
-  months
 }
 
 // The newest come first.
@@ -231,78 +222,6 @@ pub fn is_in_open_day(db: State, _clerk: Staff, pair: Pair) -> Bool {
   db.days.all_with_key(it => it.school_pair, pair).keys().any(((traveler_id, date)) => {
     not is_accepted(db, traveler_id, date) and not is_waiting(db, traveler_id, date.year_month())
   })
-}
-
-pub fn claims_with(db: State, _clerk: Staff, status: Status) -> List<(ClaimKey, Claim)> {
-  claim every (key, saved) in result { db.claims.row(key) == saved and saved.status == status }
-  claim every key: ClaimKey {
-    if db.claims.row(key)?.status == status {
-      any found in result { found.0 == key }
-    }
-  }
-
-  db.claims.all_with_key(it => it.status, status.name).to_list()
-}
-
-// The newest come first.
-pub fn accepted_months(db: State, _clerk: Staff) -> List<YearMonth> {
-  months_of(db.claims.all_by(it => it.accepted_month).keys().map(key => key.1))
-}
-
-pub fn accepted_in(db: State, _clerk: Staff, month: YearMonth) -> List<(ClaimKey, Claim)> {
-  // Payroll gets each of the month's accepted claims once, and no other claim.
-  claim every (key, saved) in result {
-    db.claims.row(key) == saved and saved.status == :accepted and key.1 == month.first_day()
-  }
-
-  claim every key: ClaimKey {
-    if db.claims.row(key)?.status == :accepted and key.1 == month.first_day() {
-      any found in result { found.0 == key }
-    }
-  }
-
-  claim result.all_distinct(found => found.0)
-
-  db.claims.all_with_key(it => it.accepted_month, month.first_day()).to_list()
-}
-
-// The accepted claims that are in no pay run.
-pub fn ready_for_payroll(db: State, _clerk: Staff) -> List<(ClaimKey, Claim)> {
-  claim every (key, saved) in result {
-    db.claims.row(key) == saved and saved.status == :accepted and db.run_claims.row(key) is none
-  }
-
-  claim every key: ClaimKey {
-    if db.claims.row(key)?.status == :accepted and db.run_claims.row(key) is none {
-      any found in result { found.0 == key }
-    }
-  }
-
-  claim result.all_distinct(found => found.0)
-
-  accepted = db.claims.all_with_key(it => it.status, Status.accepted.name).keys()
-  with_claims(db, accepted.filter(key => not db.run_claims.has(key)))
-}
-
-pub fn claims_in_run(db: State, _clerk: Staff, number: Int) -> List<(ClaimKey, Claim)> {
-  // Payroll gets each of the run's claims once, and no other claim.
-  claim every (key, saved) in result {
-    db.claims.row(key) == saved and db.run_claims.row(key) == number
-  }
-
-  claim every key: ClaimKey {
-    if db.run_claims.row(key) == number {
-      any found in result { found.0 == key }
-    }
-  }
-
-  claim result.all_distinct(found => found.0)
-
-  with_claims(db, db.run_claims.all_with_key(it => it.run, number).keys())
-}
-
-fn with_claims(db: State, keys: [ClaimKey]) -> List<(ClaimKey, Claim)> {
-  keys.map(key => (copy key, db.claims.get(key) else panic("a claim is never deleted")))
 }
 
 pub fn claim_to_read(db: State, _clerk: Staff, key: ClaimKey) -> Claim {

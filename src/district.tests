@@ -20,6 +20,7 @@ import ../share/own_month { OwnClaim }
 import ../share/trip { Trip }
 import ./account
 import ./claims
+import ./clerk_lists { ClerkSummary }
 import ./days
 import ./homes
 import ./months
@@ -28,7 +29,7 @@ import ./people { Person }
 import ./rates
 import ./repeats { Repeat }
 import ./reset
-import ./review { Reason, Submission, Summary }
+import ./review { Reason, Submission }
 import ./roles { Role }
 import ./schools
 
@@ -200,7 +201,7 @@ pub fn send_month(traveler: TestClient, month: Str) {
 }
 
 // As that claim's screen would have it.
-pub fn as_reviewed(clerk: TestClient, listed: Summary) -> Seen<Submission> {
+pub fn as_reviewed(clerk: TestClient, listed: ClerkSummary) -> Seen<Submission> {
   reading = Server.review.one(listed.traveler_id, listed.month, listed.number)
   Seen.of(clerk.send(reading).submission)
 }

@@ -11,6 +11,7 @@ import ../share/own_month { OwnClaim }
 import ../share/statement { Statement, Status }
 import ../share/trip { Trip }
 import ./claims
+import ./clerk_lists { ClerkSummary }
 import ./days
 import ./district {
   District, all_ready, delete_day, in_month, new_district, on, person, signed_in, spreadsheet,
@@ -25,7 +26,7 @@ import ./months
 import ./pay_runs { ClaimId }
 import ./payroll
 import ./rates
-import ./review { Review, Summary }
+import ./review { Review }
 import ./schools
 import ./repeats
 
@@ -236,7 +237,7 @@ data Row {
   run: Int?,
 }
 
-fn rows_of(summaries: [Summary]) -> List<Row> {
+fn rows_of(summaries: [ClerkSummary]) -> List<Row> {
   summaries
     .map(it => Row {
       traveler: it.traveler,

@@ -58,8 +58,8 @@ fn current_claim(db: State, user: User, month: YearMonth, number: Int) -> OwnCla
   OwnClaim { ..worked_out(db, user, month), status: saved.status, history: steps_of(db, saved) }
 }
 
-// `miles` is none while a distance is missing.
-pub data ClaimSummary {
+// A line of "My claims". `miles` is none while a distance is missing.
+pub data OwnSummary {
   month: YearMonth,
   number: Int,
   status: Status?,
@@ -70,11 +70,11 @@ pub data ClaimSummary {
 }
 
 // Each claim that has a day, with the newest first.
-export query list(user: User, db: State, zone: ServerZone) -> List<ClaimSummary> {
+export query list(user: User, db: State, zone: ServerZone) -> List<OwnSummary> {
   access.own_months(db, user).flat_map(month => {
     Month { accepted, current } = one(user, db, zone, month)
     (accepted + [current]).reversed().filter(it => not it.days.is_empty()).map(shown => {
-      ClaimSummary {
+      OwnSummary {
         month,
         number: shown.number,
         status: shown.status,

@@ -3,17 +3,14 @@ import calls
 import time { YearMonth }
 import server/backend { Staff, Tx }
 import ../share/totals { Totals, totals_of }
-import ./access
 import ./account
-import ./review { Summary, summary_of }
+import ./clerk_lists { ClerkSummary, claims_in_run, ready_for_payroll, summaries_of }
 import ./state { ClaimKey, PayRun, State, claim_key }
 
-export query ready(clerk: Staff, db: State) -> List<Summary> {
-  claim succeeds
-    and result
-      == access.ready_for_payroll(db, clerk).map(((key, saved)) => summary_of(db, key, saved))
+export query ready(clerk: Staff, db: State) -> List<ClerkSummary> {
+  claim succeeds and result == summaries_of(db, ready_for_payroll(db, clerk))
 
-  access.ready_for_payroll(db, clerk).map(((key, saved)) => summary_of(db, key, saved))
+  summaries_of(db, ready_for_payroll(db, clerk))
 }
 
 // An accepted claim never changes, so this is enough to say what the clerk saw.
@@ -64,25 +61,20 @@ export mutation make(_clerk: Staff, edit db: State, edit tx: Tx, ticked: List<Cl
 
 // `by` is a name.
 pub data RunSummary { number: Int, by: Text, at: Moment, totals: Totals }
-pub data Run { summary: RunSummary, claims: List<Summary> }
+pub data Run { summary: RunSummary, claims: List<ClerkSummary> }
 
 export query one(clerk: Staff, db: State, number: Int) -> Run {
   claim succeeds == (db.pay_runs.row(number) is not none)
   claim if succeeds {
-    result.claims
-        == access.claims_in_run(db, clerk, number).map(((key, saved)) => summary_of(db, key, saved))
+    result.claims == summaries_of(db, claims_in_run(db, clerk, number))
       and result.summary.totals == totals_of(result.claims.map(it => (it.miles, it.amount)))
   }
 
   made = db.pay_runs.get(number) else fail calls.not_found("There's no such pay run.")
-  claims = summaries_in(db, clerk, number)
+  claims = summaries_of(db, claims_in_run(db, clerk, number))
   totals = totals_of(claims.map(it => (it.miles, it.amount)))
   summary = RunSummary { number, by: account.name_of(db, made.by), at: made.at, totals }
   Run { summary, claims }
-}
-
-pub fn summaries_in(db: State, clerk: Staff, number: Int) -> List<Summary> {
-  access.claims_in_run(db, clerk, number).map(((key, saved)) => summary_of(db, key, saved))
 }
 
 // The newest come first.

@@ -8,33 +8,24 @@ import server/backend { Request, Router, Staff }
 import server/http
 import server/sheets
 import server/verbs { Verbs }
-import ./access
-import ./pay_runs
-import ./review { Summary, summary_of }
+import ./clerk_lists { ClerkSummary, accepted_in, accepted_months, claims_in_run, summaries_of }
 import ./state { database, State }
 
 // `months` are those that have an accepted claim, with the newest first.
-pub data Accepted { month: YearMonth?, months: List<YearMonth>, claims: List<Summary> }
+pub data Accepted { month: YearMonth?, months: List<YearMonth>, claims: List<ClerkSummary> }
 
 // Without a month, it gives the newest that has any.
 export query accepted(clerk: Staff, db: State, month: YearMonth?) -> Accepted {
   claim if succeeds and month is some(asked) { result.month == asked }
   claim if succeeds and result.month is some(chosen) {
-    result.claims == summaries_in(db, clerk, chosen)
+    result.claims == summaries_of(db, accepted_in(db, clerk, chosen))
   }
 
-  months = access.accepted_months(db, clerk)
+  months = accepted_months(db, clerk)
   chosen = (if month is none { months.first() } else { month })
     else return Accepted { month: none, months, claims: [] }
 
-  Accepted { month: chosen, months, claims: summaries_in(db, clerk, chosen) }
-}
-
-fn summaries_in(db: State, clerk: Staff, month: YearMonth) -> List<Summary> {
-  claim result
-    == access.accepted_in(db, clerk, month).map(((key, saved)) => summary_of(db, key, saved))
-
-  access.accepted_in(db, clerk, month).map(((key, saved)) => summary_of(db, key, saved))
+  Accepted { month: chosen, months, claims: summaries_of(db, accepted_in(db, clerk, chosen)) }
 }
 
 pub fn add_downloads(edit router: Router) {
@@ -44,7 +35,10 @@ pub fn add_downloads(edit router: Router) {
 
 fn download_month(clerk: Staff, month: Str, request: Request) -> http.Response {
   chosen = YearMonth.parse(month) else fail error.not_found()
-  var claims = database.read(request, db => summaries_in(db, clerk, chosen))
+  var claims = database.read(request, db => summaries_of(db, accepted_in(db, clerk, chosen)))
+
+  // This goes by each name's characters, so Zoe comes before de Vries and Émile. A run's
+  // spreadsheet has another order, and people may rely on either, so don't make them the same.
   claims.sort_by(summary => summary.traveler[..])
   sheets.download("mileage-{chosen}.csv", sheet_of(claims))
 }
@@ -52,9 +46,10 @@ fn download_month(clerk: Staff, month: Str, request: Request) -> http.Response {
 fn download_run(clerk: Staff, number: Int, request: Request) -> http.Response {
   var claims = database.read(request, db => {
     if not db.pay_runs.has(number) { fail error.not_found() }
-    pay_runs.summaries_in(db, clerk, number)
+    summaries_of(db, claims_in_run(db, clerk, number))
   })
 
+  // This is what payroll gets. Unlike a month's, its order ignores case and accents.
   claims.sort_by(it => {
     (text_order.sort_key(it.traveler), email_of(it), it.month.first_day(), it.number)
   })
@@ -62,9 +57,11 @@ fn download_run(clerk: Staff, number: Int, request: Request) -> http.Response {
   sheets.download("mileage-pay-run-{number}.csv", sheet_of(claims))
 }
 
-fn email_of(summary: Summary) -> Text { database.members().get(summary.traveler_id)?.name else "" }
+fn email_of(summary: ClerkSummary) -> Text {
+  database.members().get(summary.traveler_id)?.name else ""
+}
 
-fn sheet_of(claims: [Summary]) -> csv.Writer {
+fn sheet_of(claims: [ClerkSummary]) -> csv.Writer {
   var sheet = csv.Writer.for_people(',', [:words, :words])
   sheet.write_row([
     "Traveler", "Email", "Month", "Days", "Payable miles", "Amount", "Accepted at", "Claim",

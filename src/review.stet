@@ -2,11 +2,10 @@
 import calls { Seen }
 import time { Date, YearMonth }
 import server/backend { Staff, Tx }
-import ../share/miles { Payable }
-import ../share/money { Usd }
 import ../share/statement { Statement, Status, Step }
 import ./access
 import ./account
+import ./clerk_lists { ClerkSummary, claims_with, summaries_of }
 import ./months { steps_of }
 import ./owed
 import ./rates { rate_in }
@@ -15,41 +14,7 @@ import ./state { Claim, ClaimKey, Event, State, claim_key }
 pub type Reason = Text
   where not it.is_blank() and it.char_count() <= 500, "Say what to change, in up to 500 characters."
 
-// `since` is when it got its status, and `run` is the number of the pay run that it's in.
-pub data Summary {
-  traveler_id: Text,
-  traveler: Text,
-  month: YearMonth,
-  number: Int,
-  status: Status,
-  day_count: Int,
-  miles: Payable,
-  amount: Usd?,
-  since: Moment,
-  run: Int?,
-}
-
-pub fn summary_of(db: State, key: ClaimKey, saved: Claim) -> Summary {
-  claim result.traveler_id == key.0 and result.month == saved.statement.month
-  claim result.number == saved.statement.number and result.run == db.run_claims.row(key)
-  claim result.status == saved.status and result.day_count == saved.statement.days.size
-  claim result.miles == saved.statement.miles() and result.amount == saved.statement.amount()
-
-  Summary {
-    traveler_id: key.0,
-    traveler: account.name_of(db, key.0),
-    month: saved.statement.month,
-    number: saved.statement.number,
-    status: saved.status,
-    day_count: saved.statement.days.size,
-    miles: saved.statement.miles(),
-    amount: saved.statement.amount(),
-    since: saved.history.last()?.at else panic("sending starts a claim's history"),
-    run: db.run_claims.get(key),
-  }
-}
-
-pub data Inbox { waiting: List<Summary>, returned: List<Summary> }
+pub data Inbox { waiting: List<ClerkSummary>, returned: List<ClerkSummary> }
 
 export query inbox(clerk: Staff, db: State) -> Inbox {
   claim succeeds
@@ -57,9 +22,8 @@ export query inbox(clerk: Staff, db: State) -> Inbox {
     and result.returned.all(it => it.status == :returned)
 
   Inbox {
-    waiting: access.claims_with(db, clerk, :sent).map(((key, saved)) => summary_of(db, key, saved)),
-    returned: access.claims_with(db, clerk, :returned)
-      .map(((key, saved)) => summary_of(db, key, saved)),
+    waiting: summaries_of(db, claims_with(db, clerk, :sent)),
+    returned: summaries_of(db, claims_with(db, clerk, :returned)),
   }
 }
 

@@ -8,7 +8,7 @@ import ../../share/miles { Payable }
 import ../../share/money { Usd }
 import ../../share/statement { is_late }
 import ../../share/totals { Totals }
-import ../../src/review { Summary }
+import ../../src/clerk_lists { ClerkSummary }
 import ./claim_status { LateBadge }
 import ./layout { Stat }
 import ./words { claim_text, left_out_text, miles_text, month_text, usd_text }
@@ -27,7 +27,7 @@ pub data ClaimRow {
 
 pub ClaimRow is fields.Fields
 
-pub fn row_for(summary: Summary) -> ClaimRow {
+pub fn row_for(summary: ClerkSummary) -> ClaimRow {
   ClaimRow {
     traveler_id: summary.traveler_id,
     traveler: summary.traveler,
@@ -69,7 +69,7 @@ pub fn compact_columns() -> List<data_table.Column> {
 }
 
 pub view ClaimsTable(
-  summaries: [Summary],
+  summaries: [ClerkSummary],
   label: Str,
   since_label: Str,
   default_sort: Str = "since",

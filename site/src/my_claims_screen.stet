@@ -2,7 +2,7 @@
 import icons
 import time { YearMonth }
 import ../../share/statement { is_late, is_locked }
-import ../../src/months { ClaimSummary }
+import ../../src/months { OwnSummary }
 import ./claim_status { StatusBadge }
 import ./layout { Empty }
 import ./shell { Shell }
@@ -20,11 +20,13 @@ view MyClaimsScreen() at "/my-claims" in Shell {
     </Empty>
   }
   <ul class="list my-claims">
-    for summary in @summaries key (summary.month, summary.number) { <ClaimRow summary={summary}/> }
+    for summary in @summaries key (summary.month, summary.number) {
+      <OwnClaimItem summary={summary}/>
+    }
   </ul>
 }
 
-view ClaimRow(summary: ClaimSummary) {
+view OwnClaimItem(summary: OwnSummary) {
   <li>
     <div>
       <a href="/months/{summary.month}">{claim_text(summary.month, summary.number)}</a>
@@ -46,7 +48,7 @@ view ClaimRow(summary: ClaimSummary) {
 }
 
 // Points to the claims for months before `month` that are still the traveler's to send.
-pub view Reminders(month: YearMonth, summaries: [ClaimSummary]) {
+pub view Reminders(month: YearMonth, summaries: [OwnSummary]) {
   for earlier in summaries key (earlier.month, earlier.number) {
     if earlier.month.first_day() >= month.first_day() or is_locked(earlier.status) { continue }
     is_returned = earlier.status == :returned

@@ -5,14 +5,14 @@ import extra/data_table
 import widgets/dialog
 import widgets/toasts
 import ../../share/totals { Totals, totals_of }
+import ../../src/clerk_lists { ClerkSummary }
 import ../../src/pay_runs { ClaimId }
-import ../../src/review { Summary }
 import ./claims_table { ClaimRow, ClaimRows, ClaimTotals, compact_columns, row_for, row_id }
 import ./layout { Empty }
 import ./ready_ticks { ready_ticks }
 import ./words { miles_text, usd_text }
 
-pub view NextRun(ready: [Summary]) {
+pub view NextRun(ready: [ClerkSummary]) {
   live table = data_table.table(
     ready.map(row_for),
     row_id,
