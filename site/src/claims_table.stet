@@ -57,17 +57,6 @@ pub fn claim_columns(since_label: Str, shows_runs: Bool = false) -> List<data_ta
   ]
 }
 
-// These are for accepted claims. On a card they put the amount beside the name, and leave the
-// rest to `Details`, which ClaimRows draws if it `is_compact`.
-pub fn compact_columns() -> List<data_table.Column> {
-  claim_columns("Accepted").map(column => match column.field {
-    "traveler" => copy column
-    "amount" => data_table.Column { ..column, cell_class: "card-top" }
-    "month" => data_table.Column { ..column, cell_class: "claim-details" }
-    else => data_table.Column { ..column, cell_class: "wide-only" }
-  })
-}
-
 pub view ClaimsTable(
   summaries: [ClerkSummary],
   label: Str,
@@ -83,20 +72,15 @@ pub view ClaimsTable(
     is_paged: false,
   )
 
-  <ClaimRows table={@table} label={label}/>
+  <ClaimRows table={@table} label={label} cell={ClaimCell}/>
 }
 
-pub view ClaimRows(table: data_table.table<ClaimRow>, label: Str, is_compact: Bool = false) {
+pub view ClaimRows(table: data_table.table<ClaimRow>, label: Str, cell: view(ClaimRow, Text)) {
   <data_table.Table table={table} label={label} class="in-pane">
     view row(index, listed) {
       // A traveler may have several claims, so their name alone won't do for a checkbox.
       named = data_table.Row { ..listed, label: name_of(listed.record) }
-      <data_table.TableRow table={table} index={index} row={named}>
-        view cell(record, field) {
-          <Cell row={record} field={field}/>
-          if is_compact and field == "month" { <Details row={record}/> }
-        }
-      </data_table.TableRow>
+      <data_table.TableRow table={table} index={index} row={named} cell={cell}/>
     }
   </data_table.Table>
 }
@@ -105,7 +89,7 @@ fn name_of(row: ClaimRow) -> Text {
   "{row.traveler}, {claim_text(row.month.year_month(), row.number)}"
 }
 
-view Cell(row: ClaimRow, field: Str) {
+pub view ClaimCell(row: ClaimRow, field: Text) {
   match field {
     "traveler" => <TravelerLink row={row}/>
     "month" => "{month_text(row.month.year_month())}"
@@ -117,15 +101,6 @@ view Cell(row: ClaimRow, field: Str) {
     "run" => "{row.run.map(run => "{run}") else ""}"
     else => "{row.amount.map(usd_text) else "No rate"}"
   }
-}
-
-view Details(row: ClaimRow) {
-  <span class="card-only">
-    " " <LateBadge number={row.number}/>
-    <small class="muted">
-      "{row.days.with_noun("day", "days")} · {miles_text(row.miles)} miles · Accepted {locale.moment_date(row.since)}"
-    </small>
-  </span>
 }
 
 view TravelerLink(row: ClaimRow) {

@@ -1,28 +1,20 @@
 // The claims that are ready for payroll, and making a run of those that are ticked.
 import icons { Icon }
 import router
-import extra/data_table
 import widgets/dialog
 import widgets/toasts
 import ../../share/totals { Totals, totals_of }
 import ../../src/clerk_lists { ClerkSummary }
 import ../../src/pay_runs { ClaimId }
-import ./claims_table { ClaimRow, ClaimRows, ClaimTotals, compact_columns, row_for, row_id }
+import ./claims_table { ClaimRow, ClaimTotals }
 import ./layout { Empty }
+import ./ready_table { ReadyTable, ready_table }
 import ./ready_ticks { ready_ticks }
 import ./words { miles_text, usd_text }
 
 pub view NextRun(ready: [ClerkSummary]) {
-  live table = data_table.table(
-    ready.map(row_for),
-    row_id,
-    compact_columns(),
-    default_sort: "traveler",
-    is_paged: false,
-    selectable: true,
-  )
-
-  live ticks = ready_ticks(@table)
+  live list = ready_table(ready)
+  live ticks = ready_ticks(@list.table)
   live ticked = @ticks.ticked
 
   // The list may change while the question is open, so this keeps to the claims that it asked
@@ -56,7 +48,7 @@ pub view NextRun(ready: [ClerkSummary]) {
       </Empty>
     } else {
       <ClaimTotals totals={totals_of(@ticked.map(row => (row.miles, row.amount)))}/>
-      <ClaimRows table={@table} label="Ready for payroll" is_compact={true}/>
+      <ReadyTable ready={@list}/>
     }
   </section>
 }
