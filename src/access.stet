@@ -1,5 +1,5 @@
 // Who may see and do what. Queries and mutations get their rows from these functions, and don't
-// test the user themselves.
+// test the user themselves. The clerk's lists of claims are in clerk_lists.stet.
 import calls
 import time { Date, YearMonth }
 import extra/text_order
@@ -9,6 +9,8 @@ import ../share/chart { Chart, Pair, School }
 import ../share/statement { Status, months_of }
 import ../share/trip { Trip }
 import ./home_lists { HomeLists }
+import ./locks
+import ./numbering { current_number, dates_before }
 import ./owed
 import ./roles { Role }
 import ./state { Claim, ClaimKey, State, Worksheet, claim_key }
@@ -124,7 +126,6 @@ pub fn own_worksheet(db: State, user: User, month: YearMonth, number: Int) -> Wo
   own(user, stored) else panic("a worksheet is saved under its owner's id")
 }
 
-// The number of the claim that a new day would go into. All of those before it are accepted.
 pub fn own_current_number(db: State, user: User, month: YearMonth) -> Int {
   current_number(db, user.id, month)
 }
@@ -146,70 +147,6 @@ pub fn own_current_trips(db: State, user: User, month: YearMonth) -> List<(Date,
   own_trips_in(db, user, month).filter(((date, _)) => not accepted.has(date))
 }
 
-fn current_number(db: State, traveler_id: Str, month: YearMonth) -> Int {
-  claim owed.is_current(db, traveler_id, month, result)
-
-  var number = 1
-  while db.claims.get(claim_key(traveler_id, month, number))?.status == :accepted { number += 1 }
-  number
-}
-
-// The dates in a month's claims before `number`.
-fn dates_before(db: State, traveler_id: Str, month: YearMonth, number: Int) -> List<Date> {
-  claim every date: Date {
-    result.has(date) == owed.is_claimed_before(db, traveler_id, month, number, date)
-  }
-
-  earlier = List.filled_by(number - 1, i => {
-    db.claims.get(claim_key(traveler_id, month, i + 1))?.statement
-      else panic("numbers have no gaps")
-  })
-
-  earlier.flat_map(statement => statement.days.map(day => day.date))
-}
-
-fn is_waiting(db: State, traveler_id: Str, month: YearMonth) -> Bool {
-  number = current_number(db, traveler_id, month)
-  db.claims.get(claim_key(traveler_id, month, number))?.status == :sent
-}
-
-fn is_accepted(db: State, traveler_id: Str, date: Date) -> Bool {
-  month = date.year_month()
-  dates_before(db, traveler_id, month, current_number(db, traveler_id, month)).has(date)
-}
-
-fn with_clerk(month: YearMonth) -> Text {
-  name = "{time.month_names[month.month - 1]} {month.year}"
-  "{name} is with the clerk. Take it back if you need to change it."
-}
-
-pub fn check_not_waiting(db: State, user: User, month: YearMonth) {
-  if is_waiting(db, user.id, month) { fail calls.forbidden(with_clerk(month)) }
-}
-
-// Returns why a traveler may not change or delete their day for `date`, or none if they may.
-pub fn lock_on(db: State, user: User, date: Date) -> Text? {
-  // A date is free exactly when no accepted claim has it, and none for its month is waiting.
-  spec month = date.year_month()
-  spec number = current_number(db, user.id, month)
-  claim (result is none)
-    == (db.claims.row(claim_key(user.id, month, number))?.status != :sent
-      and not owed.is_claimed_before(db, user.id, month, number, date))
-
-  if is_accepted(db, user.id, date) {
-    "That day is in an accepted claim, so it can't change."
-  } else if is_waiting(db, user.id, date.year_month()) {
-    with_clerk(date.year_month())
-  } else {
-    none
-  }
-}
-
-// Returns why a traveler may not save their day for `date`, or none if they may.
-pub fn day_refusal(db: State, user: User, date: Date, today: Date) -> Text? {
-  if date > today { "That day hasn't come yet." } else { lock_on(db, user, date) }
-}
-
 // ## What a clerk may see and do
 
 // `rank` is that of the person whose name it is.
@@ -219,9 +156,10 @@ pub fn may_rename(clerk: Staff, id: Str, rank: Int) -> Bool {
 
 // This is all that a clerk learns of days that haven't been sent. It doesn't say whose, or when.
 pub fn is_in_open_day(db: State, _clerk: Staff, pair: Pair) -> Bool {
-  db.days.all_with_key(it => it.school_pair, pair).keys().any(((traveler_id, date)) => {
-    not is_accepted(db, traveler_id, date) and not is_waiting(db, traveler_id, date.year_month())
-  })
+  db.days
+    .all_with_key(it => it.school_pair, pair)
+    .keys()
+    .any(((traveler_id, date)) => { locks.lock_on(db, traveler_id, date) is none })
 }
 
 pub fn claim_to_read(db: State, _clerk: Staff, key: ClaimKey) -> Claim {

@@ -7,6 +7,7 @@ import ../share/chart { Pair }
 import ../share/miles { Distance }
 import ../share/statement { Statement, claimed_days, is_late, is_locked }
 import ./access
+import ./locks
 import ./months
 import ./owed
 import ./state { Claim, Event, State, Worksheet, claim_key }
@@ -37,7 +38,7 @@ export mutation send(user: User, edit db: State, edit tx: Tx, seen: Seen<Stateme
   }
 
   month = seen.value.month
-  access.check_not_waiting(db, user, month)
+  locks.check_not_waiting(db, user, month)
   worked = months.worked_out(db, user, month)
   statement = worked.statement else fail calls.invalid(
     if not worked.days.is_empty() {

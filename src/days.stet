@@ -6,6 +6,7 @@ import server/backend { Now, ServerZone, Tx, User }
 import ../share/trip { Trip }
 import ./access
 import ./claims
+import ./locks
 import ./schools { no_such_school }
 import ./state { Day, State }
 
@@ -22,7 +23,7 @@ export query to_edit(user: User, db: State, now: Now, zone: ServerZone, date: Da
   DayToEdit {
     saved: DatedTrip { date, trip: access.own_trip(db, user, date) },
     recent: distinct_routes(access.latest_own_trips(db, user, 30), 4),
-    refusal: access.day_refusal(db, user, date, zone.to_local(now).date),
+    refusal: locks.day_refusal(db, user, date, zone.to_local(now).date),
   }
 }
 
@@ -43,7 +44,7 @@ export mutation save(
       and date <= zone.to_local(now).date
   }
 
-  if access.day_refusal(db, user, date, zone.to_local(now).date) is some(why) {
+  if locks.day_refusal(db, user, date, zone.to_local(now).date) is some(why) {
     fail calls.forbidden(why)
   }
 
@@ -66,7 +67,7 @@ export mutation delete(user: User, edit db: State, edit tx: Tx, seen: Seen<Dated
 
   date = seen.value.date
   if not db.days.has((user.id, date)) { return }
-  if access.lock_on(db, user, date) is some(why) { fail calls.forbidden(why) }
+  if locks.why_locked(db, user, date) is some(why) { fail calls.forbidden(why) }
   seen.check_unchanged(DatedTrip { date, trip: access.own_trip(db, user, date) })
   db.days.remove((user.id, date))
   claims.take_back_if_emptied(edit db, user, tx.now, date.year_month())

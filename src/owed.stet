@@ -53,6 +53,16 @@ pub spec fn is_claimed_before(
   }
 }
 
+// No accepted claim has that date, and none for its month is waiting.
+pub spec fn is_free(db: State, traveler_id: Text, date: Date) -> Bool {
+  month = date.year_month()
+  any number: Int {
+    is_current(db, traveler_id, month, number)
+      and db.claims.row((traveler_id, month.first_day(), number))?.status != :sent
+      and not is_claimed_before(db, traveler_id, month, number, date)
+  }
+}
+
 // A day is saved for that date of the month, and no claim before `number` has it.
 pub spec fn is_unclaimed(
   db: State,

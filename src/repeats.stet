@@ -6,8 +6,9 @@ import ../share/trip { Trip }
 import ../share/weekly { is_weeks_after, last_date_problem, weeks_after }
 import ./access
 import ./days { DatedTrip }
+import ./locks
 import ./owed
-import ./state { Day, State, claim_key }
+import ./state { Day, State }
 
 // `lock` says why that date can't be changed.
 pub data Week { saved: DatedTrip, lock: Text? }
@@ -37,7 +38,7 @@ export query offer(user: User, db: State, date: Date) -> Offer {
 }
 
 pub fn week_on(db: State, user: User, date: Date) -> Week {
-  Week { saved: as_saved(db, user, date), lock: access.lock_on(db, user, date) }
+  Week { saved: as_saved(db, user, date), lock: locks.why_locked(db, user, date) }
 }
 
 // The repeated day and each ticked date, as the traveler saw them.
@@ -67,7 +68,7 @@ export mutation save(
       and every it in shown.ticked {
         is_weeks_after(it.date, shown.day.date)
           and it.date <= last
-          and access.lock_on(old db, user, it.date) is none
+          and owed.is_free(old db, user.id, it.date)
           and is_saved(it, old db, user.id)
       })
 
@@ -90,7 +91,7 @@ export mutation save(
   // No date changes that an accepted claim has, or whose month is with the clerk.
   claim if succeeds {
     every key: (Text, Date) {
-      db.days.row(key) == (old db).days.row(key) or is_unlocked(old db, key.0, key.1)
+      db.days.row(key) == (old db).days.row(key) or owed.is_free(old db, key.0, key.1)
     }
   }
 
@@ -126,11 +127,9 @@ export mutation save(
   }
 
   for i, date in saved {
-    invariant every earlier in saved[..i] {
-      access.lock_on(db, user, earlier) is none and is_unlocked(db, user.id, earlier)
-    }
+    invariant every earlier in saved[..i] { owed.is_free(db, user.id, earlier) }
 
-    if access.lock_on(db, user, date) is some(why) { fail calls.forbidden(why) }
+    if locks.why_locked(db, user, date) is some(why) { fail calls.forbidden(why) }
   }
 
   repeated = Day(Trip { ..day, note: "" })
@@ -159,13 +158,4 @@ fn as_saved(db: State, user: User, date: Date) -> DatedTrip {
 // A date with no day is shown with no stops.
 spec fn is_saved(shown: DatedTrip, db: State, traveler_id: Text) -> Bool {
   shown.trip == (db.days.row((traveler_id, shown.date)) else Trip {})
-}
-
-spec fn is_unlocked(db: State, traveler_id: Text, date: Date) -> Bool {
-  month = date.year_month()
-  any number: Int {
-    owed.is_current(db, traveler_id, month, number)
-      and db.claims.row(claim_key(traveler_id, month, number))?.status != :sent
-      and not owed.is_claimed_before(db, traveler_id, month, number, date)
-  }
 }

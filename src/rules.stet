@@ -149,22 +149,17 @@ pub State is saved_state.Stored {
   }
 }
 
-// The mutations test this in their own way, in access.stet, so that one slip can't change both.
+// ## What's open
+// The mutations test these in their own way, in locks.stet, so that one slip can't change both.
+
 fn State.is_open(self, key: ClaimKey) -> Bool {
   @claims.get(key)?.status is none | some(:taken_back | :returned)
 }
 
-// Whether no accepted claim has that date, and none for its month is waiting.
 fn State.is_open_date(self, traveler_id: Str, date: Date) -> Bool {
-  spec month = date.year_month()
-  claim every current: Int {
-    if owed.is_current(self, traveler_id, month, current) {
-      result
-        == (@claims.row(claim_key(traveler_id, month, current))?.status != :sent
-          and not owed.is_claimed_before(self, traveler_id, month, current, date))
-    }
-  }
+  claim result == owed.is_free(self, traveler_id, date)
 
+  spec month = date.year_month()
   var number = 1
   loop {
     invariant number >= 1 and every earlier in 1..number {
