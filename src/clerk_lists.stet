@@ -25,7 +25,9 @@ pub data ClerkSummary {
 }
 
 pub fn summaries_of(db: State, claims: [(ClaimKey, Claim)]) -> List<ClerkSummary> {
-  claim result == claims.map(((key, saved)) => summary_of(db, key, saved))
+  // No claim is left out, repeated or given another's figures.
+  claim result.size == claims.size
+  claim every i, found in claims { result[i] == summary_of(db, found.0, found.1) }
 
   claims.map(((key, saved)) => summary_of(db, key, saved))
 }

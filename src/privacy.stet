@@ -36,7 +36,13 @@ pub type ClerkQuery =
   | school(Text)
   | needed_distances
 
-pub type TravelerQuery = chart | home | home_on(Date) | month(YearMonth) | day(Date)
+pub type TravelerQuery =
+  | chart
+  | home
+  | home_on(Date)
+  | month(YearMonth)
+  | day(Date)
+  | dates_to_repeat_on(Date)
 
 // A clerk is meant to see claims, their pay runs, and which missing distances someone has driven.
 pub fn clerk_cannot_tell(
@@ -98,31 +104,20 @@ pub fn another_traveler_cannot_tell(
       agree(db, other, state => months.one(user, state, zone, month))
     }
     :day(date) => agree(db, other, state => days.to_edit(user, state, now, zone, date))
-  }
-}
+    :dates_to_repeat_on(date) => {
+      // The dates are easier to compare one at a time.
+      prove every later: Date {
+        if repeats.week_on(db, user, later) returns one
+            and repeats.week_on(other, user, later) returns two {
+          identical(one, two)
+        }
+      } by {
+        week_is_own(db, other, user, later)
+      }
 
-// The same, for the dates that `user` is offered when they repeat a day.
-pub fn repeating_cannot_tell(
-  db: State,
-  user: User,
-  date: Date,
-  traveler_id: Text,
-  secret: Secret,
-) -> ProofOnly<Bool> fails nothing {
-  claim result
-
-  if user.id == traveler_id or secret is :day(_, _) { return proof_only(true) }
-  other = with_secret(db, traveler_id, secret)
-  prove every later: Date {
-    if repeats.week_on(db, user, later) returns one
-        and repeats.week_on(other, user, later) returns two {
-      identical(one, two)
+      agree(db, other, state => repeats.offer(user, state, date))
     }
-  } by {
-    week_is_own(db, other, user, later)
   }
-
-  agree(db, other, state => repeats.offer(user, state, date))
 }
 
 // Of the claims, only the user's own bear on a date that they're offered.

@@ -8,132 +8,25 @@ pub State is saved_state.Stored {
   staff_role = Role.clerk.rank()  // The lowest rank for an export that takes `Staff`.
 
   fn rules(before: State, after: State, edit tx: saved_state.Tx) {
-    // A new table won't compile until it's listed here.
+    // A new table won't compile until it's listed here. Give it a rule below.
     State {
-      names,
-      schools,
-      distances,
-      rates,
-      homes,
-      days,
+      names: _,
+      schools: _,
+      distances: _,
+      rates: _,
+      homes: _,
+      days: _,
+      worksheets: _,
       claims,
-      worksheets,
-      pay_runs,
-      run_claims,
+      pay_runs: _,
+      run_claims: _,
     } = after
 
-    is_clerk = tx.role >= Role.clerk.rank()
-
-    only_joins =
-      names.all_changes(before.names, (id, earlier, _) => id == tx.user_id and earlier is none)
-    tx.guard_rule("only a clerk can change a name, or set someone else's", only_joins or is_clerk)
-
-    by_clerk = schools.all_changes(
-      before.schools,
-      (_, _, school) => is_clerk and school is not none,
-    )
-      and distances.all_changes(before.distances, (_, _, _) => is_clerk)
-      and rates.all_changes(before.rates, (_, _, _) => is_clerk)
-    kept_by_clerk = tx.keeps_rule(
-      "only a clerk keeps the chart and the rates, and no school is deleted",
-      by_clerk,
-    )
-    proved require kept_by_clerk
-
-    only_own_home = homes.all_changes(before.homes, (traveler_id, _, home) => {
-      traveler_id == tx.user_id and (home is none or home?.owner == tx.user_id)
-    })
-
-    kept_own_home = tx.keeps_rule("only I can change my distances from home", only_own_home)
-    proved require kept_own_home
-
-    only_open_days = days.all_changes(before.days, (key, _, _) => {
-      key.0 == tx.user_id and before.is_open_date(key.0, key.1)
-    })
-      and worksheets.all_changes(before.worksheets, (key, _, worksheet) => {
-        key.0 == tx.user_id and worksheet?.owner == tx.user_id and before.is_open(key)
-      })
-
-    kept_open_days = tx.keeps_rule(
-      "only I can change my days, and not in a sent month or an accepted claim",
-      only_open_days,
-    )
-    proved require kept_open_days
-
-    // A claim's own type keeps its days in its month, and each date to one day.
-    in_own_month = claims.all_changes(before.claims, (key, earlier, later) => {
-      statement = later?.statement else return false
-      key == claim_key(key.0, statement.month, statement.number) or earlier?.statement == statement
-    })
-
-    kept_own_month = tx.keeps_rule(
-      "a claim is saved under its month and number, and is never deleted",
-      in_own_month,
-    )
-    proved require kept_own_month
-
-    in_turn = claims.all_changes(before.claims, (key, earlier, later) => {
-      is_in_turn(earlier, later else return false, is_own: key.0 == tx.user_id, is_clerk: is_clerk)
-    })
-
-    kept_in_turn = tx.keeps_rule(
-      "only I send my claim, and only another clerk decides on it, as it was sent",
-      in_turn,
-    )
-    proved require kept_in_turn
-
-    is_recorded = claims.all_changes(before.claims, (_, earlier, later) => {
-      adds_one_step(earlier, later else return false, tx.user_id, tx.now)
-    })
-
-    kept_recorded = tx.keeps_rule(
-      "each change to a claim adds a true step to its history, which is never rewritten",
-      is_recorded,
-    )
-    proved require kept_recorded
-
-    // Only sending changes a claim's days, and those before it are accepted, so they never change.
-    in_order = claims.all_changes(before.claims, (key, _, later) => {
-      later is some(saved)
-        and (saved.status != :sent or after.follows_accepted(key, saved.statement))
-    })
-
-    kept_in_order = tx.keeps_rule(
-      "a claim is sent after its month's earlier ones are accepted, and has none of their dates",
-      in_order,
-    )
-    proved require kept_in_order
-
-    is_final = claims.all_old_rows(before.claims, saved => saved.status != :accepted)
-    kept_final = tx.keeps_rule("an accepted claim never changes", is_final)
-    proved require kept_final
-
-    is_next_run = pay_runs.all_changes(before.pay_runs, (number, earlier, later) => {
-      is_clerk
-        and earlier is none
-        and number == before.pay_runs.size() + 1
-        and later == PayRun { by: tx.user_id, at: tx.now }
-    })
-
-    kept_next_run = tx.keeps_rule(
-      "only a clerk makes a pay run, which gets the next number, and never changes",
-      is_next_run,
-    )
-    proved require kept_next_run
-
-    is_paid_once = run_claims.all_changes(before.run_claims, (key, earlier, later) => {
-      number = later else return false
-      earlier is none
-        and before.claims.get(key)?.status == :accepted
-        and pay_runs.has(number)
-        and not before.pay_runs.has(number)
-    })
-
-    kept_paid_once = tx.keeps_rule(
-      "a claim goes into a run once it's accepted, as that run is made, and never leaves it",
-      is_paid_once,
-    )
-    proved require kept_paid_once
+    check_district(before, after, edit tx)
+    check_own_rows(before, after, edit tx)
+    check_claim_numbers(before, after, edit tx)
+    check_claim_steps(before, after, edit tx)
+    check_pay_runs(before, after, edit tx)
 
     // Whichever mutation sends a claim, it says what the saved days and distances come to. This is
     // only proved, since checking it would mean opening a private row.
@@ -147,6 +40,127 @@ pub State is saved_state.Stored {
       proved require if before.has_claims_in_order() { after.has_claims_in_order() }
     }
   }
+}
+
+fn is_by_clerk(tx: saved_state.Tx) -> Bool { tx.role >= Role.clerk.rank() }
+
+fn check_district(before: State, after: State, edit tx: saved_state.Tx) {
+  is_clerk = is_by_clerk(tx)
+  only_joins =
+    after.names.all_changes(before.names, (id, earlier, _) => id == tx.user_id and earlier is none)
+  tx.guard_rule("only a clerk can change a name, or set someone else's", only_joins or is_clerk)
+
+  by_clerk = after.schools.all_changes(
+    before.schools,
+    (_, _, school) => is_clerk and school is not none,
+  )
+    and after.distances.all_changes(before.distances, (_, _, _) => is_clerk)
+    and after.rates.all_changes(before.rates, (_, _, _) => is_clerk)
+  kept_by_clerk =
+    tx.keeps_rule("only a clerk keeps the chart and the rates, and no school is deleted", by_clerk)
+  proved require kept_by_clerk
+}
+
+fn check_own_rows(before: State, after: State, edit tx: saved_state.Tx) {
+  only_own_home = after.homes.all_changes(before.homes, (traveler_id, _, home) => {
+    traveler_id == tx.user_id and (home is none or home?.owner == tx.user_id)
+  })
+
+  kept_own_home = tx.keeps_rule("only I can change my distances from home", only_own_home)
+  proved require kept_own_home
+
+  only_open_days = after.days.all_changes(before.days, (key, _, _) => {
+    key.0 == tx.user_id and before.is_open_date(key.0, key.1)
+  })
+    and after.worksheets.all_changes(before.worksheets, (key, _, worksheet) => {
+      key.0 == tx.user_id and worksheet?.owner == tx.user_id and before.is_open(key)
+    })
+
+  kept_open_days = tx.keeps_rule(
+    "only I can change my days, and not in a sent month or an accepted claim",
+    only_open_days,
+  )
+  proved require kept_open_days
+}
+
+fn check_claim_numbers(before: State, after: State, edit tx: saved_state.Tx) {
+  // A claim's own type keeps its days in its month, and each date to one day.
+  in_own_month = after.claims.all_changes(before.claims, (key, earlier, later) => {
+    statement = later?.statement else return false
+    key == claim_key(key.0, statement.month, statement.number) or earlier?.statement == statement
+  })
+
+  kept_own_month =
+    tx.keeps_rule("a claim is saved under its month and number, and is never deleted", in_own_month)
+  proved require kept_own_month
+
+  // Only sending changes a claim's days, and those before it are accepted, so they never change.
+  in_order = after.claims.all_changes(before.claims, (key, _, later) => {
+    later is some(saved) and (saved.status != :sent or after.follows_accepted(key, saved.statement))
+  })
+
+  kept_in_order = tx.keeps_rule(
+    "a claim is sent after its month's earlier ones are accepted, and has none of their dates",
+    in_order,
+  )
+  proved require kept_in_order
+}
+
+fn check_claim_steps(before: State, after: State, edit tx: saved_state.Tx) {
+  is_clerk = is_by_clerk(tx)
+  in_turn = after.claims.all_changes(before.claims, (key, earlier, later) => {
+    is_in_turn(earlier, later else return false, is_own: key.0 == tx.user_id, is_clerk: is_clerk)
+  })
+
+  kept_in_turn = tx.keeps_rule(
+    "only I send my claim, and only another clerk decides on it, as it was sent",
+    in_turn,
+  )
+  proved require kept_in_turn
+
+  is_recorded = after.claims.all_changes(before.claims, (_, earlier, later) => {
+    adds_one_step(earlier, later else return false, tx.user_id, tx.now)
+  })
+
+  kept_recorded = tx.keeps_rule(
+    "each change to a claim adds a true step to its history, which is never rewritten",
+    is_recorded,
+  )
+  proved require kept_recorded
+
+  is_final = after.claims.all_old_rows(before.claims, saved => saved.status != :accepted)
+  kept_final = tx.keeps_rule("an accepted claim never changes", is_final)
+  proved require kept_final
+}
+
+fn check_pay_runs(before: State, after: State, edit tx: saved_state.Tx) {
+  is_clerk = is_by_clerk(tx)
+  is_next_run = after.pay_runs.all_changes(before.pay_runs, (number, earlier, later) => {
+    is_clerk
+      and earlier is none
+      and number == before.pay_runs.size() + 1
+      and later == PayRun { by: tx.user_id, at: tx.now }
+  })
+
+  kept_next_run = tx.keeps_rule(
+    "only a clerk makes a pay run, which gets the next number, and never changes",
+    is_next_run,
+  )
+  proved require kept_next_run
+
+  is_paid_once = after.run_claims.all_changes(before.run_claims, (key, earlier, later) => {
+    number = later else return false
+    earlier is none
+      and before.claims.get(key)?.status == :accepted
+      and after.pay_runs.has(number)
+      and not before.pay_runs.has(number)
+  })
+
+  kept_paid_once = tx.keeps_rule(
+    "a claim goes into a run once it's accepted, as that run is made, and never leaves it",
+    is_paid_once,
+  )
+  proved require kept_paid_once
 }
 
 // ## What's open
