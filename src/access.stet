@@ -130,7 +130,7 @@ pub fn own_current_number(db: State, user: User, month: YearMonth) -> Int {
   current_number(db, user.id, month)
 }
 
-// The days of that claim, which are all of the month's that no earlier one has.
+// The days of their current claim, which are all of the month's that no earlier one has.
 pub fn own_current_trips(db: State, user: User, month: YearMonth) -> List<(Date, Trip)> {
   spec number = current_number(db, user.id, month)
   claim every (date, trip) in result {
@@ -156,10 +156,8 @@ pub fn may_rename(clerk: Staff, id: Str, rank: Int) -> Bool {
 
 // This is all that a clerk learns of days that haven't been sent. It doesn't say whose, or when.
 pub fn is_in_open_day(db: State, _clerk: Staff, pair: Pair) -> Bool {
-  db.days
-    .all_with_key(it => it.school_pair, pair)
-    .keys()
-    .any(((traveler_id, date)) => { locks.lock_on(db, traveler_id, date) is none })
+  driven = db.days.all_with_key(it => it.school_pair, pair).keys()
+  driven.any(((traveler_id, date)) => locks.lock_on(db, traveler_id, date) is none)
 }
 
 pub fn claim_to_read(db: State, _clerk: Staff, key: ClaimKey) -> Claim {
