@@ -10,7 +10,7 @@ import ./claims
 import ./days
 import ./district {
   District, all_ready, as_reviewed, find_district, first_waiting, in_month, invited, log_day,
-  new_district, on, person, send_month, signed_in, ticking, with_distance,
+  new_district, on, person, return_first_waiting, send_month, signed_in, ticking, with_distance,
 }
 import ./homes
 import ./main { play }
@@ -215,6 +215,8 @@ test "a late claim and its pay run don't tell how far away its traveler lives" w
     district.log_late_day(ann)
     moving = move_away(ann, 7.7)
     _ = worlds.secretly(owner: ann, outsiders: [copy clerk], () => moving.send())
+    send_month(ann, "2027-02")
+    return_first_waiting(clerk, "Check the 3rd.")
     district.send_and_accept(ann, "2027-02")
     expect clerk.send(Server.pay_runs.make(all_ready(clerk))) == 1
     expect clerk.get("/payroll/runs/1").contains("4.21")
